@@ -1,0 +1,29 @@
+// Line numbers, and the rules that turn a line of shortened code into an original line.
+
+// Java reports a frame's line as an int.
+pub const max_line = 2_147_483_647
+
+pub type Line = Int where 0 <= it <= max_line
+pub type Offset = Int where -max_line <= it <= max_line
+
+// Both ends are included, as they are in a map.
+pub data Range { first: Line, last: Line } where first <= last
+
+pub fn Range.has(self, line: Line) -> Bool { @first <= line <= @last }
+
+pub type LineRule = shifted(Offset) | fixed(Line) | unknown
+
+// Returns the original line for a frame's line. A frame with no line is never given one.
+pub fn LineRule.apply(self, line: Line?) -> Line? {
+  number = try line
+  match self {
+    :shifted(offset) => Line.of(number + offset) else panic("a rule is only used within its range")
+    :fixed(original) => original
+    :unknown => none
+  }
+}
+
+expect LineRule.shifted(10).apply(5) == 15
+expect LineRule.fixed(10).apply(5) == 10
+expect LineRule.fixed(10).apply(none) is none
+expect LineRule.unknown.apply(5) is none
