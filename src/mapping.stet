@@ -1,0 +1,21 @@
+// A map that's been read, or combined from others. Everything is found by its short name.
+import ./methods { Method }
+
+pub data Field { class: Text, name: Text, field_type: Text, short_name: Text }
+
+pub data Class { original: Text, fields: List<Field> = [], methods: Map<Text, Method> = Map() }
+
+pub data Mapping {
+  classes: Map<Text, Class> = Map(),
+  source_files: Map<Text, Text> = Map(),  // by the class's original name
+}
+
+// A class that the map doesn't list kept its name.
+pub fn Mapping.original_class(self, short_name: Str) -> Str {
+  class = @classes.get(short_name) else return short_name
+  class.original
+}
+
+pub fn Mapping.method(self, class: Str, short_name: Str) -> read Method? {
+  (try @classes.get(class)).methods.get(short_name)
+}

@@ -1,0 +1,119 @@
+// Parses one header or member line of a map. Each function returns none if the line is malformed.
+import ./lines { Line, LineRule, Range }
+import ./mapping { Field }
+import ./methods { Call, Symbol }
+
+pub data Header { original: Str, short_name: Str }
+
+pub data MethodLine { short_name: Str, range: Range?, call: Call, has_original_lines: Bool }
+
+pub type Member = field(Field) | method(MethodLine)
+
+// These have a meaning in a map or a frame, so a name with one couldn't be written back.
+const punctuation = ascii_set("(),:#")
+
+// Kotlin allows spaces in the name of a member.
+fn is_member_name(name: Str) -> Bool {
+  not name.is_empty()
+    and name == name.trim()
+    and not name.has_controls()
+    and name.bytes.find_in(punctuation) is none
+}
+
+fn is_class_name(name: Str) -> Bool { is_member_name(name) and not name.has(' ') }
+
+fn parse_line_number(text: Str) -> Line? { Line.of(try text.parse_digits(10)) }
+
+fn parse_range(first_text: Str, last_text: Str) -> Range? {
+  first = try parse_line_number(first_text)
+  last = try parse_line_number(last_text)
+  if first <= last { Range { first, last } } else { none }
+}
+
+// Splits `original -> short` at its arrow.
+fn cut_arrow(line: Str) -> (Str, Str)? {
+  (left, right) = line.cut_last_text(" -> ")
+  (left.trim(), (try right).trim())
+}
+
+// Parses `com.example.Main -> a:`.
+pub fn parse_header(line: Str) -> Header? {
+  (original, short_name) = try cut_arrow(try line.strip_suffix(":"))
+  if not is_class_name(original) or not is_class_name(short_name) { return none }
+  Header { original, short_name }
+}
+
+// Parses `int count -> a` or `1:3:void run(int):10:12 -> b`, as a member of this original class.
+pub fn parse_member(line: Str, class: Str) -> Member? {
+  (left, short_name) = try cut_arrow(line)
+  if not is_member_name(short_name) { return none }
+  if left.has('(') { return :method(try parse_method(left, class, short_name)) }
+
+  (field_type, some(full_name)) = left.cut(' ') else return none
+  if not is_class_name(field_type) { return none }
+  (owner, name) = try split_name(full_name, class)
+  :field(Field { class: owner, name, field_type, short_name })
+}
+
+// Returns a member's class and name. A member that came from another class names it.
+fn split_name(full_name: Str, class: Str) -> (Str, Str)? {
+  (owner, name) = match full_name.trim().cut_last('.') {
+    (qualifier, some(simple_name)) => (qualifier, simple_name)
+    (simple_name, none) => (class, simple_name)
+  }
+
+  if is_class_name(owner) and is_member_name(name) { (owner, name) } else { none }
+}
+
+fn parse_method(text: Str, class: Str, short_name: Str) -> MethodLine? {
+  (head, some(rest)) = text.cut('(') else return none
+  (parameters, some(original_lines)) = rest.cut(')') else return none
+  (range_and_type, some(full_name)) = head.cut(' ') else return none
+  (range, return_type) = try split_range(range_and_type)
+  if not is_class_name(return_type) { return none }
+
+  (owner, name) = try split_name(full_name, class)
+  symbol = Symbol { class: owner, name, return_type, parameters: try parse_parameters(parameters) }
+  call = Call { symbol: Frozen.of(symbol), rule: try parse_rule(original_lines, range) }
+  MethodLine { short_name, range, call, has_original_lines: not original_lines.is_empty() }
+}
+
+// Splits `1:3:void` into its range and its type.
+fn split_range(text: Str) -> (Range?, Str)? {
+  match text.split(':').list() {
+    [return_type] => (none, return_type)
+    [first, last, return_type] => (try parse_range(first, last), return_type)
+    else => none
+  }
+}
+
+fn parse_parameters(text: Str) -> Text? {
+  if text.is_blank() { return "" }
+  types = text.split(',').map(each => each.trim())
+  if types.all(is_class_name) { types.join(",") } else { none }
+}
+
+// Parses what follows a method's parameters, which is nothing, `:10` or `:10:12`. Tools write an
+// original line of 0 where they don't know it.
+fn parse_rule(text: Str, range: Range?) -> LineRule? {
+  match text.split(':').list() {
+    [""] => :shifted(0)
+    ["", only] => {
+      line = try parse_line_number(only)
+      if line == 0 { :unknown } else { :fixed(line) }
+    }
+    ["", first, last] => rule_between(range, try parse_range(first, last))
+    else => none
+  }
+}
+
+// Returns none if counting up from the first original line would pass the highest line there is.
+fn rule_between(short: Range?, original: Range) -> LineRule? {
+  if short == original { return :shifted(0) }
+  if original.first == 0 { return :unknown }
+  if original.first == original.last { return :fixed(original.first) }
+
+  range = short else return :unknown
+  offset = original.first - range.first
+  if Line.of(range.last + offset) is none { none } else { :shifted(offset) }
+}
