@@ -5,7 +5,7 @@ import ./methods { Call, Symbol }
 
 pub data Header { original: Str, short_name: Str }
 
-pub data MethodLine { short_name: Str, range: Range?, call: Call, has_original_lines: Bool }
+pub data MethodLine { short_name: Text, range: Range?, call: Call, has_original_lines: Bool }
 
 pub type Member = field(Field) | method(MethodLine)
 

@@ -1,0 +1,54 @@
+import ./lines { Line }
+
+// Returns what `a.b` could mean at this line, in a map with these members of app.Main.
+fn meanings(member_lines: [Str], line: Line) -> List<Text> {
+  map = read_map("app.Main -> a:\n" + member_lines.map(each => "    {each}\n").join(""))
+  method = map.method("a", "b") else return []
+  method.candidates(line).map(chain => chain.map(call => call.symbol.name).join(" in "))
+}
+
+test "lines with one range are calls that were folded together" {
+  expect meanings(["1:2:void log():7:8 -> b", "1:2:void run():20 -> b"], 1) == ["log in run"]
+  expect meanings(["1:2:void log() -> b", "# why", "1:2:void run():20 -> b"], 1) == ["log in run"]
+}
+
+test "overloads that share a range are separate candidates" {
+  expect meanings(["1:2:void log() -> b", "1:2:void run() -> b"], 1) == ["log", "run"]
+  expect meanings(["1:2:void log():7 -> b", "1:3:void run():20 -> b"], 1) == ["log", "run"]
+
+  between = each(`# {"id":"namemap.alternative"}`, "1:2:void other():9 -> c", "int count -> b")
+  expect meanings(["1:2:void log():7 -> b", between, "1:2:void run():20 -> b"], 1) == ["log", "run"]
+}
+
+test "classes, fields and source files, in a map that was saved on Windows" {
+  map = read_map(
+    [
+      "\u{feff}# compiler: R8",
+      `# {"id":"namemap.sourceFile","class":"app.Gone","fileName":"Gone.kt"}`,
+      "app.Main -> a:",
+      `# {"id":"sourceFile","fileName":"Main.kt"}`,
+      "\tint count -> b",
+      "",
+      "app.Cart -> b:",
+    ].join("\r\n")
+  )
+
+  expect map.original_class("a") == "app.Main"
+  expect map.original_class("b") == "app.Cart"
+  expect map.original_class("c") == "c"
+  expect map.classes["a"].fields.map(field => field.name) == ["count"]
+  expect map.source_files.keys() == ["app.Gone", "app.Main"]
+  expect map.source_files.values() == ["Gone.kt", "Main.kt"]
+}
+
+test "a damaged map is refused, with the line" {
+  expect read_map("A -> a:\nB -> b") fails Malformed { line_number: 2, problem: :bad_header }
+  expect read_map("A -> a:\n\n  int x") fails Malformed { line_number: 3, problem: :bad_member }
+  expect read_map("  int x -> a") fails Malformed { line_number: 1, problem: :no_class }
+  expect read_map("A -> a:\nB -> a:") fails Malformed { line_number: 2, problem: :repeated_class }
+  expect read_map([u8(0xff)]) fails Malformed { line_number: 1, problem: :not_utf8 }
+  expect read_map("A -> a:\n" + `# {"id":"sourceFile","fileName":"a\nb"}`) fails Malformed {
+    line_number: 2,
+    problem: :bad_file_name,
+  }
+}
