@@ -1,0 +1,38 @@
+test "a frame, with all that can surround it" {
+  parsed = parse_frame("E AndroidRuntime: \tat app//a.b.c(SourceFile:3) ~[app.jar]")
+    else panic("not a frame")
+  expect parsed.before == "E AndroidRuntime: \tat app//".bytes
+  expect parsed.margin == "E AndroidRuntime:".size
+  expect parsed.frame == Frame { class: "a.b", method: "c", line: 3 }
+  expect parsed.source == "SourceFile"
+  expect parsed.after == " ~[app.jar]".bytes
+}
+
+test "a frame with no line" {
+  location = each("Unknown Source", "Native Method", "", "SourceFile:-1")
+  expect parse_frame("at a.b({location})")?.frame == Frame { class: "a", method: "b", line: none }
+}
+
+test "lines that aren't frames" {
+  line = each(
+    "",
+    "at ",
+    "it failed at a.b(SourceFile:3)",
+    "\tat b(SourceFile:3)",
+    "\tat a.(SourceFile:3)",
+    "\tat a.b(SourceFile:3",
+    "\tat a.b(SourceFile:three)",
+    "\tat a.b(SourceFile:2147483648)",
+  )
+
+  expect parse_frame(line) is none
+}
+
+test "an exception's name" {
+  expect parse_exception("a.b: c.d: e", 0)
+    == ExceptionName { start: 0, name: "a.b", is_labeled: false }
+  expect parse_exception("E Tag: \tSuppressed: a", 6)
+    == ExceptionName { start: 20, name: "a", is_labeled: true }
+  expect parse_exception(`Exception in thread "my pool" a.b: c`, 0)?.name == "a.b"
+  expect parse_exception("E Tagged: a.b", each(6, 99)) is none
+}
