@@ -1,0 +1,83 @@
+import ./map_reader { read_map }
+import ./samples { first_map, second_map }
+
+fn sample_maps() -> List<Mapping> { [read_map(first_map), read_map(second_map)] }
+
+fn restored(text: Str) -> Text { restore_trace(sample_maps(), text).utf8_lossy() }
+
+test "a whole trace" {
+  crash = """
+    Exception in thread "main" z: no more of x
+      at com.shop.Main.c(SourceFile:9)
+      at android.view.View.performClick(View.java:7448)
+    Caused by: z
+      at y.m(Unknown Source:2)
+      ... 1 more
+    """
+
+  expect restored(crash) == """
+    Exception in thread "main" com.shop.OutOfStock: no more of x
+      at com.shop.Item.check(Item.java:7)
+      at com.shop.Cart.add(Cart.kt:23)
+      at com.shop.Main.onClick(Main.java:51)
+      at android.view.View.performClick(View.java:7448)
+    Caused by: com.shop.OutOfStock
+      at com.shop.Item.price(Item.java:13)
+      ... 1 more
+    """
+}
+
+test "candidates are numbered" {
+  expect restored("\tat x.m(Unknown Source)")
+    == [
+      "\tat com.shop.Cart.add(Cart.kt) [candidate 1 of 2]",
+      "\tat com.shop.Cart.total(Cart.kt) [candidate 2 of 2]",
+    ].join("\n")
+}
+
+test "a log's prefix and a line's ending go on each line" {
+  log = "01-09 10:00:00.000  812  812 E AndroidRuntime: "
+  expect restored("{log}z: sold\r\n{log}\tat x.m(:1)\r\n")
+    == [
+      "{log}com.shop.OutOfStock: sold\r\n",
+      "{log}\tat com.shop.Item.check(Item.java:7)\r\n",
+      "{log}\tat com.shop.Cart.add(Cart.kt:23)\r\n",
+    ].join("")
+}
+
+test "the source file" {
+  expect restored("at y.hashCode(Native Method)") == "at com.shop.Item.hashCode(Native Method)"
+  expect restored("at y.m(Item.kt:1)") == "at com.shop.Item.price(Item.kt:12)"
+  expect guess_source_file("app.MainKt$run$1", "Main.kt") == "Main.kt"
+  expect guess_source_file("app.Main$1", each("a.java", "Main", "")) == "Main.java"
+  expect guess_source_file("app.$Proxy", "") == "$Proxy.java"
+}
+
+test "a bare word is only an exception above a frame" {
+  expect restored("x: 3\ny: 4\nz\nat b.c(D)") == "x: 3\ny: 4\ncom.shop.OutOfStock\nat b.c(D)"
+  expect restored("\u{feff}a.c: two\nlines") == "\u{feff}com.shop.OutOfStock: two\nlines"
+}
+
+test "a message needn't be UTF-8" {
+  expect restore_trace(sample_maps(), concat(["Caused by: z: ", [u8(0xe9)]]))
+    == concat(["Caused by: com.shop.OutOfStock: ", [u8(0xe9)]])
+}
+
+table Unrecognized | text: Str {
+  blank            | ""
+  carriage_return  | "\r"
+  library_frame    | "\tat java.lang.Thread.run(SourceFile:012)"
+  cut_off          | "\tat x.m(SourceFi"
+  sentence         | "it failed at x.m(SourceFile:1)"
+  library_cause    | "Caused by: java.io.IOException: z"
+  elided           | "\t... 3 more  "
+}
+
+test "unrecognized lines pass through" (lines: List<Unrecognized>, ends_in_newline: Bool) {
+  text = lines.map(line => line.text).join("\n") + if ends_in_newline { "\n" } else { "" }
+  expect restored(text) == text
+}
+
+test "any bytes pass through a map that doesn't name them" (text: List<u8>) {
+  expect restore_trace([read_map("app.Main -> a.name.that.no.input.has:")], text) == text
+}
