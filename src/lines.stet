@@ -23,6 +23,16 @@ pub fn LineRule.apply(self, line: Line?) -> Line? {
   }
 }
 
+// Returns one rule that does what this one and then `next` do.
+pub fn LineRule.then(self, next: LineRule) -> LineRule {
+  match (self, next) {
+    (:unknown, _) | (_, :unknown) => :unknown
+    (_, :fixed(line)) => :fixed(line)
+    (:fixed(line), :shifted(offset)) => :fixed(line + offset)
+    (:shifted(first), :shifted(second)) => :shifted(first + second)
+  }
+}
+
 expect LineRule.shifted(10).apply(5) == 15
 expect LineRule.fixed(10).apply(5) == 10
 expect LineRule.fixed(10).apply(none) is none

@@ -19,3 +19,9 @@ pub fn Mapping.original_class(self, short_name: Str) -> Str {
 pub fn Mapping.method(self, class: Str, short_name: Str) -> read Method? {
   (try @classes.get(class)).methods.get(short_name)
 }
+
+// Restores the class in a type such as `a.b[][]`.
+pub fn Mapping.original_type(self, short_type: Str) -> Text {
+  class = short_type.cut('[').0
+  "{@original_class(class)}{short_type[class.size..]}"
+}

@@ -1,5 +1,5 @@
 // What one short method name of one class can stand for, line by line.
-import ./lines { Line, LineRule, Range }
+import ./lines { Line, LineRule, Range, max_line }
 
 // An original method. `class` is always the full name, even where the map leaves it out.
 pub data Symbol { class: Text, name: Text, return_type: Text, parameters: Text }
@@ -7,9 +7,9 @@ pub data Symbol { class: Text, name: Text, return_type: Text, parameters: Text }
 pub data Call { symbol: Frozen<Symbol>, rule: LineRule }
 
 // The calls that were compiled into one frame, innermost first.
-pub type Chain = List<Call> where it.size > 0
+pub type Chain = List<Call>
 
-pub data Entry { range: Range, chain: Chain }
+pub data Entry { range: Range, chain: Chain } where chain.size > 0
 
 pub type Method {
   pub readonly ranged: List<Entry>,  // in order of their first lines
@@ -55,6 +55,14 @@ pub fn Method.candidates(self, line: Line?) -> List<Chain> {
   covering = @covering(number)
   if not covering.is_empty() { return covering.map(entry => entry.chain) }
   each_alone(if @unranged.is_empty() { @owners } else { @unranged })
+}
+
+// Returns how far the lines from this one on have its candidates.
+pub fn Method.same_until(self, line: Line) -> Line {
+  next = @ranged.partition_point(entry => entry.range.first <= line)
+  var last: Line = if next < @ranged.size { @ranged[next].range.first - 1 } else { max_line }
+  for entry in @covering(line) { last = min(last, entry.range.last) }
+  last
 }
 
 pub fn each_alone(calls: [Call]) -> List<Chain> { calls.map(call => [call]) }

@@ -35,3 +35,9 @@ test "a line that no range covers means the methods without a range, or else all
 test "no line means every method of that name, but not what was folded into them" {
   expect names(Method.new(overlapping(), [call("close")]), none) == ["load", "save", "close"]
 }
+
+test "the candidates stay the same until a range begins or ends" {
+  method = Method.new(overlapping(), [])
+  lines: List<Line> = [0, 1, 2, 4, 7, 9, 10]
+  expect lines.map(line => method.same_until(line)) == [0, 1, 3, 6, 8, 9, max_line]
+}
