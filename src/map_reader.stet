@@ -21,7 +21,7 @@ data MethodDraft { ranged: List<Entry> = [], unranged: List<Call> = [] }
 data ClassDraft {
   original: Text,
   short_name: Text,
-  fields: List<Field> = [],
+  fields: Map<Text, List<Field>> = Map(),
   methods: Map<Text, MethodDraft> = Map(),
   previous: MethodLine? = none,  // the line above, if the next one may be its caller
 }
@@ -75,8 +75,8 @@ fn Reader.add_member(edit self, line: Str) {
   member = members.parse_member(line, class.original) else fail Problem.bad_member
   match take member {
     :method(method) => class.add_method(method)
-    :field(field) => {
-      class.fields.push(field)
+    :field(short_name, field) => {
+      class.fields.get_or_insert(short_name, []).push(field)
       class.previous = none
     }
   }

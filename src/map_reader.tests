@@ -36,7 +36,7 @@ test "classes, fields and source files, in a map that was saved on Windows" {
   expect map.original_class("a") == "app.Main"
   expect map.original_class("b") == "app.Cart"
   expect map.original_class("c") == "c"
-  expect map.classes["a"].fields.map(field => field.name) == ["count"]
+  expect map.classes["a"].fields["b"].map(field => field.name) == ["count"]
   expect map.source_files.keys() == ["app.Gone", "app.Main"]
   expect map.source_files.values() == ["Gone.kt", "Main.kt"]
 }

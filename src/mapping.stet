@@ -1,9 +1,13 @@
 // A map that's been read, or combined from others. Everything is found by its short name.
 import ./methods { Method }
 
-pub data Field { class: Text, name: Text, field_type: Text, short_name: Text }
+pub data Field { class: Text, name: Text, field_type: Text }
 
-pub data Class { original: Text, fields: List<Field> = [], methods: Map<Text, Method> = Map() }
+pub data Class {
+  original: Text,
+  fields: Map<Text, List<Field>> = Map(),
+  methods: Map<Text, Method> = Map(),
+}
 
 pub data Mapping {
   classes: Map<Text, Class> = Map(),

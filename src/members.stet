@@ -7,7 +7,7 @@ pub data Header { original: Str, short_name: Str }
 
 pub data MethodLine { short_name: Text, range: Range?, call: Call, has_original_lines: Bool }
 
-pub type Member = field(Field) | method(MethodLine)
+pub type Member = field(short_name: Text, field: Field) | method(MethodLine)
 
 // These have a meaning in a map or a frame, so a name with one couldn't be written back.
 const punctuation = ascii_set("(),:#")
@@ -52,7 +52,7 @@ pub fn parse_member(line: Str, class: Str) -> Member? {
   (field_type, some(full_name)) = left.cut(' ') else return none
   if not is_class_name(field_type) { return none }
   (owner, name) = try split_name(full_name, class)
-  :field(Field { class: owner, name, field_type, short_name })
+  :field(short_name, Field { class: owner, name, field_type })
 }
 
 // Returns a member's class and name. A member that came from another class names it.

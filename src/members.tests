@@ -10,7 +10,7 @@ test "a header" {
 
 test "a field" {
   expect parse_member("int[] sizes -> a", "app.Main")
-    == :field(Field { class: "app.Main", name: "sizes", field_type: "int[]", short_name: "a" })
+    == :field("a", Field { class: "app.Main", name: "sizes", field_type: "int[]" })
 }
 
 test "a method of another class" {
