@@ -23,6 +23,21 @@ pub fn parse(comment: Str) -> Annotation? {
   }
 }
 
+// Returns the whole line.
+pub fn Annotation.comment(self) -> Text {
+  metadata = match self {
+    :source_file(file) => Metadata { id: "sourceFile", file_name: file }
+    :source_file_of(class, file) => Metadata { id: "namemap.sourceFile", class, file_name: file }
+    :alternative => Metadata { id: "namemap.alternative" }
+  }
+
+  "# {json.encode(metadata)}"
+}
+
+test "an annotation reads back" (annotation: Annotation) {
+  expect parse(annotation.comment()[1..]) == annotation
+}
+
 expect parse(` {"id":"sourceFile","fileName":"Main.kt"}`) == :source_file("Main.kt")
 expect parse(` {"id":"com.android.tools.r8.synthesized"}`) is none
 expect parse(" compiler: R8") is none

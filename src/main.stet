@@ -2,7 +2,9 @@
 import cli
 import io
 import system
+import ./compose
 import ./map_reader
+import ./map_writer
 import ./mapping { Mapping }
 import ./traces
 
@@ -11,9 +13,15 @@ import ./traces
 data Options { command: Command }
 
 type Command =
+  | compose(Compose)  // combine successive maps into one
   | restore(Restore)  // print a trace with its original names and lines
 
 type MapFiles = List<cli.File> where it.size > 0, "needs at least one map"
+
+data Compose {
+  maps: MapFiles,
+  out: cli.File?,  // save the combined map here, and don't print it
+}
 
 data Restore {
   maps: MapFiles,          // a map to apply; repeat it for each tool
@@ -21,6 +29,7 @@ data Restore {
 }
 
 Options is cli.Cli { command as "COMMAND" }
+Compose is cli.Cli { maps as "MAP", out as "-o --out FILE" }
 Restore is cli.Cli { maps as "-m --map MAP", trace as "TRACE" }
 
 // Each holds the message for the user.
@@ -37,18 +46,38 @@ fn load_map(file: cli.File) -> Mapping {
   }
 }
 
-fn print_output(bytes: [u8]) {
-  io.with_stdout(add => add(bytes)) catch e { fail Failure.write_failed(e.unquoted()) }
+// Prints the bytes if there's no path.
+fn write_output(path: Path?, bytes: [u8]) {
+  io.save_or_print(path, add => add(bytes)) catch e { fail Failure.write_failed(e.unquoted()) }
+}
+
+fn refuse_to_overwrite(out: cli.File, maps: [cli.File]) {
+  for map in maps {
+    is_input = io.is_same_file(out.path(), map.path()) catch e {
+      fail Failure.bad_input(e.unquoted())
+    }
+
+    if is_input {
+      fail Failure.bad_input("{out.text()} is one of the maps to combine")
+    }
+  }
+}
+
+fn run_compose(options: Compose) {
+  maps = options.maps.map(load_map)
+  if options.out is some(out) { refuse_to_overwrite(out, options.maps) }
+  write_output(options.out?.path(), map_writer.write_map(compose.compose_all(maps)))
 }
 
 fn run_restore(options: Restore) {
   maps = options.maps.map(load_map)
   text = read_input(options.trace?.path())
-  print_output(traces.restore_trace(maps, text))
+  write_output(none, traces.restore_trace(maps, text))
 }
 
 fn run(command: Command) {
   match command {
+    :compose(options) => run_compose(options)
     :restore(options) => run_restore(options)
   }
 }

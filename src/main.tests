@@ -1,5 +1,7 @@
 // These tests run the real main on a simulated machine.
-import server/scenarios { CommandResult, run_command, start_command, write_file }
+import server/scenarios {
+  CommandResult, check_all_or_nothing, read_file, run_command, start_command, write_file,
+}
 import ./samples { first_map, second_map }
 
 const crash = "z: sold\n\tat x.m(SourceFile:1)\n"
@@ -23,6 +25,33 @@ test "restore reads a file or standard input" with scenarios {
     expect run_command("restore -m first -m second crash") == restored
     expect run_command("restore -m first -m second", input: crash) == restored
     expect run_command("restore -m first -m second -", input: crash) == restored
+  })
+}
+
+test "a combined map restores what its maps do" with scenarios {
+  with_tool(() => {
+    expect run_command("compose first second -o both") == CommandResult {}
+    expect run_command("restore -m both crash") == CommandResult { stdout: restored_crash }
+    expect read_file("both") == run_command("compose first second").stdout
+  })
+}
+
+test "a map is never overwritten" with scenarios {
+  with_tool(() => {
+    expect run_command("compose first second -o ./second")
+      == refusal(2, "./second is one of the maps to combine")
+    expect read_file("second") == second_map
+  })
+}
+
+test "whatever fails, the combined map is saved whole or not at all" with scenarios {
+  with_tool(() => check_all_or_nothing("compose first second -o both"))
+}
+
+test "output that can't be saved exits with 3" with scenarios {
+  with_tool(() => {
+    expect run_command("compose first -o gone/both")
+      == refusal(3, "gone/both: no such file or folder")
   })
 }
 

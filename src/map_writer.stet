@@ -1,0 +1,87 @@
+// Writes a map as text, in the form that the reader takes.
+import ./annotations { Annotation }
+import ./lines { LineRule, Range }
+import ./mapping { Class, Mapping }
+import ./methods { Method, Symbol }
+
+const indent = "    "
+
+// A member's class is only named if it isn't the one in the header.
+fn member_name(class: Str, name: Str, header: Str) -> Text {
+  if class == header { name } else { "{class}.{name}" }
+}
+
+fn signature(symbol: Symbol, header: Str) -> Text {
+  "{symbol.return_type} {member_name(symbol.class, symbol.name, header)}({symbol.parameters})"
+}
+
+// This is never empty, since the reader would take two lines without it for overloads.
+fn original_lines(rule: LineRule, range: Range, is_caller: Bool) -> Text {
+  match rule {
+    :shifted(offset) => ":{range.first + offset}:{range.last + offset}"
+    :fixed(line) => if is_caller { ":{line}" } else { ":{line}:{line}" }
+    :unknown => ":0"
+  }
+}
+
+fn unranged_lines(rule: LineRule) -> Text {
+  match rule {
+    :shifted(0) => ""
+    :shifted(_) => panic("only a range can shift its lines")
+    :fixed(line) => ":{line}:{line}"
+    :unknown => ":0"
+  }
+}
+
+fn write_method(edit text: Text, short_name: Str, method: Method, header: Str) {
+  for at, entry in method.ranged {
+    range = entry.range
+    if at > 0 and method.ranged[at - 1].range == range {
+      text.add("{indent}{Annotation.alternative.comment()}\n")
+    }
+
+    for depth, call in entry.chain {
+      original = signature(call.symbol.value, header) + original_lines(call.rule, range, depth > 0)
+      text.add("{indent}{range.first}:{range.last}:{original} -> {short_name}\n")
+    }
+  }
+
+  for call in method.unranged {
+    original = signature(call.symbol.value, header) + unranged_lines(call.rule)
+    text.add("{indent}{original} -> {short_name}\n")
+  }
+}
+
+fn write_members(edit text: Text, class: Class) {
+  for short_name, fields in class.fields {
+    for field in fields {
+      name = member_name(field.class, field.name, class.original)
+      text.add("{indent}{field.field_type} {name} -> {short_name}\n")
+    }
+  }
+
+  for short_name, method in class.methods {
+    write_method(edit text, short_name, method, class.original)
+  }
+}
+
+pub fn write_map(map: Mapping) -> Text {
+  var text = ""
+  with_header = Set.of(map.classes.map((_, class) => class.original))
+  for class, file in map.source_files {
+    if not with_header.has(class) {
+      text.add("{Annotation.source_file_of(class, file).comment()}\n")
+    }
+  }
+
+  for short_name, class in map.classes {
+    text.add("{class.original} -> {short_name}:\n")
+    if map.source_files.get(class.original) is some(file) {
+      text.add("{Annotation.source_file(file).comment()}\n")
+    }
+
+    write_members(edit text, class)
+  }
+
+  text
+}

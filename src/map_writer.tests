@@ -1,0 +1,38 @@
+import ./compose { compose }
+import ./map_reader { read_map }
+import ./samples { first_map, second_map }
+
+test "a map is written as it was read" {
+  text = each(first_map, second_map)
+  expect write_map(read_map(text)) == text
+}
+
+test "a combined map" {
+  earlier = """
+    app.Log -> a:
+    # \{"id":"sourceFile","fileName":"Log.kt"}
+        1:2:void write():7:8 -> a
+    app.Main -> b:
+        void run() -> a
+        void stop(int) -> a
+    """
+  later = """
+    b -> a:
+        5:6:void a.a():1:2 -> a
+        5:6:void a():30 -> a
+    """
+
+  expect write_map(compose(read_map(earlier), read_map(later))) == """
+    # \{"id":"namemap.sourceFile","class":"app.Log","fileName":"Log.kt"}
+    app.Main -> a:
+        5:6:void app.Log.write():7:8 -> a
+        5:6:void run():30 -> a
+        # \{"id":"namemap.alternative"}
+        5:6:void app.Log.write():7:8 -> a
+        5:6:void stop(int):30 -> a
+    app.Main -> b:
+        void run() -> a
+        void stop(int) -> a
+
+    """
+}
