@@ -1,0 +1,90 @@
+// Compares the program with the model, and a combined map with its parts, on random maps.
+import random
+import ./compose { compose_all }
+import ./frames { Frame }
+import ./lines { Line, max_line }
+import ./map_reader { read_map }
+import ./map_writer { write_map }
+import ./mapping { Mapping }
+import ./model { Model, Place }
+import ./traces { restore_trace }
+
+type MapCount = Int where 1 <= it <= 3
+
+fn random_models(seed: u64, count: MapCount) -> List<Model> {
+  var rng = random.new(seed)
+  List.filled_by(count, _ => model.random_model(edit rng))
+}
+
+fn maps_of(models: [Model]) -> List<Mapping> {
+  List.filled_by(models.size, at => read_map(models[at].map_text("Tool{at}.kt")))
+}
+
+fn saved_and_read_back(maps: [Mapping]) -> Mapping { read_map(write_map(compose_all(copy maps))) }
+
+fn every_frame() -> List<Frame> {
+  var line_numbers: List<Line?> = [none, max_line], all = List<Frame>()
+  for line in 0..=model.highest_line { line_numbers.push(line) }
+  for class in model.class_names {
+    for method in model.method_names {
+      for line in line_numbers { all.push(Frame { class, method, line }) }
+    }
+  }
+
+  all
+}
+
+fn trace_line(frame: Frame) -> Text {
+  line = frame.line.map(number => ":{number}") else ""
+  "Caused by: {frame.class}\n\tat {frame.class}.{frame.method}(SourceFile{line})\n"
+}
+
+fn place_of(frame: Frame) -> Place {
+  Place { class: frame.class, method: frame.method, line: frame.line.map(line => Int(line)) }
+}
+
+fn answers(maps: [Mapping], frame: Frame) -> Set<List<Place>> {
+  Set.of(frames.restore(maps, frame).map(stack => stack.map(place_of)))
+}
+
+test "maps in turn, and their combined map, mean what the model says" (seed: u64, count: MapCount) {
+  models = random_models(seed, count)
+  maps = maps_of(models)
+  combined = [saved_and_read_back(maps)]
+  for frame in every_frame() {
+    expected = model.meanings_in_turn(models, place_of(frame))
+    expect answers(maps, frame) == expected
+    expect answers(combined, frame) == expected
+  }
+}
+
+test "a combined map prints the same trace as its maps" (seed: u64, count: MapCount) {
+  maps = maps_of(random_models(seed, count))
+  text = every_frame().map(trace_line).join("")
+  expect restore_trace([saved_and_read_back(maps)], text) == restore_trace(maps, text)
+}
+
+test "it doesn't matter which two of three maps are combined first" (seed: u64) {
+  maps = maps_of(random_models(seed, 3))
+  nested = [saved_and_read_back([maps[0], saved_and_read_back(maps[1..])])]
+  for frame in every_frame() { expect answers(nested, frame) == answers(maps, frame) }
+}
+
+// A trace can't say which candidates go together once it's printed, so this leaves those frames
+// out.
+test "restoring a restored trace gives the same calls as the combined map" (seed: u64) {
+  maps = maps_of(random_models(seed, 2))
+  combined = [saved_and_read_back(maps)]
+  for frame in every_frame() {
+    piped = restore_trace(maps[..1], restore_trace(maps[1..], trace_line(frame)))
+    if piped.contains("[candidate") { continue }
+    expect without_files(piped) == without_files(restore_trace(combined, trace_line(frame)))
+  }
+}
+
+fn without_files(text: [u8]) -> List<Text> {
+  text.utf8_lossy().lines().map(line => {
+    (call, location) = line.cut('(')
+    "{call} {(location else "").cut(':').1 else ""}"
+  })
+}
