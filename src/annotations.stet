@@ -2,6 +2,8 @@
 import json { Json }
 
 pub type Annotation =
+  | build(Text)
+  | map_id(Text)
   | source_file(Text)  // of the class whose header is above
 
   // The last two are our own, for what a combined map has no other way to say.
@@ -14,7 +16,11 @@ Metadata is Json { casing = :camel }
 
 // Parses what follows a comment's `#`.
 pub fn parse(comment: Str) -> Annotation? {
-  metadata = try json.try_decode<Metadata>(comment.trim())
+  text = comment.trim()
+  if text.strip_prefix("build_id:") is some(id) { return :build(id.trim()) }
+  if text.strip_prefix("pg_map_id:") is some(id) { return :map_id(id.trim()) }
+
+  metadata = try json.try_decode<Metadata>(text)
   match metadata.id {
     "sourceFile" => :source_file(try metadata.file_name)
     "namemap.sourceFile" => :source_file_of(try metadata.class, try metadata.file_name)
@@ -26,6 +32,8 @@ pub fn parse(comment: Str) -> Annotation? {
 // Returns the whole line.
 pub fn Annotation.comment(self) -> Text {
   metadata = match self {
+    :build(id) => return "# build_id: {id}"
+    :map_id(id) => return "# pg_map_id: {id}"
     :source_file(file) => Metadata { id: "sourceFile", file_name: file }
     :source_file_of(class, file) => Metadata { id: "namemap.sourceFile", class, file_name: file }
     :alternative => Metadata { id: "namemap.alternative" }
@@ -34,7 +42,15 @@ pub fn Annotation.comment(self) -> Text {
   "# {json.encode(metadata)}"
 }
 
-test "an annotation reads back" (annotation: Annotation) {
+test "an annotation reads back" (class: Text, file: Text) {
+  annotation: Annotation = each(
+    :build("4.2-rc1"),
+    :map_id("9f3c01a"),
+    :source_file(file),
+    :source_file_of(class, file),
+    :alternative,
+  )
+
   expect parse(annotation.comment()[1..]) == annotation
 }
 

@@ -44,7 +44,12 @@ fn compose_class(earlier: Mapping, later: Class) -> Class {
 }
 
 pub fn compose(earlier: Mapping, later: Mapping) -> Mapping {
-  var map = Mapping { source_files: copy earlier.source_files }
+  var map = Mapping {
+    build: earlier.build else later.build,
+    map_id: later.map_id else earlier.map_id,  // The last tool to mark the frames wins.
+    source_files: copy earlier.source_files,
+  }
+
   for name, class in later.classes { map.classes[name] = compose_class(earlier, class) }
   for name, class in earlier.classes {
     if not map.classes.has(name) { map.classes[name] = class }

@@ -9,6 +9,8 @@ pub table Problem | message: Str {
   bad_header      | "expected a class header, such as `com.example.Main -> a:`"
   bad_member      | "expected a member, such as `1:3:void run():10:12 -> a`"
   bad_file_name   | "a source file's name can't be blank or have control characters"
+  bad_id          | "an id has to be one word"
+  second_id       | "this map already has a different id"
   no_class        | "this member has no class header above it"
   repeated_class  | "another class already has this short name"
 }
@@ -87,8 +89,16 @@ fn Reader.set_source_file(edit self, class: Str, file: Str) {
   @map.source_files[class] = file
 }
 
+fn set_id(edit id: Text?, value: Str) {
+  if value.words().count() != 1 or value.has_controls() { fail Problem.bad_id }
+  if id is some(known) and known != value { fail Problem.second_id }
+  id = value
+}
+
 fn Reader.add_annotation(edit self, annotation: Annotation) {
   match annotation {
+    :build(id) => set_id(edit @map.build, id)
+    :map_id(id) => set_id(edit @map.map_id, id)
     :source_file(file) => if @class is some(class) { @set_source_file(class.original, file) }
     :source_file_of(class, file) => @set_source_file(class, file)
     :alternative => if edit @class is some(class) { class.previous = none }

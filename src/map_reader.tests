@@ -52,3 +52,17 @@ test "a damaged map is refused, with the line" {
     problem: :bad_file_name,
   }
 }
+
+test "a map's ids" {
+  map = read_map("# build_id: 41\n#pg_map_id:9f3c01a\n# build_id: 41")
+  expect map.build == "41" and map.map_id == "9f3c01a"
+  expect read_map(each("# build_id:", "# build_id: 4 1")) fails Malformed {
+    line_number: 1,
+    problem: :bad_id,
+  }
+
+  expect read_map("# build_id: 41\n# build_id: 42") fails Malformed {
+    line_number: 2,
+    problem: :second_id,
+  }
+}

@@ -67,6 +67,9 @@ fn write_members(edit text: Text, class: Class) {
 
 pub fn write_map(map: Mapping) -> Text {
   var text = ""
+  if map.build is some(id) { text.add("{Annotation.build(id).comment()}\n") }
+  if map.map_id is some(id) { text.add("{Annotation.map_id(id).comment()}\n") }
+
   with_header = Set.of(map.classes.map((_, class) => class.original))
   for class, file in map.source_files {
     if not with_header.has(class) {

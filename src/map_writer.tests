@@ -36,3 +36,10 @@ test "a combined map" {
 
     """
 }
+
+test "a combined map keeps the build's id, and the last map id" {
+  combined = compose(read_map("# build_id: 41\n# pg_map_id: aa"), read_map("# pg_map_id: bb"))
+  expect write_map(combined) == "# build_id: 41\n# pg_map_id: bb\n"
+  expect write_map(compose(combined, read_map(""))) == write_map(combined)
+  expect write_map(compose(read_map(""), combined)) == write_map(combined)
+}

@@ -10,6 +10,8 @@ pub data Class {
 }
 
 pub data Mapping {
+  build: Text? = none,   // the same in every map of one build
+  map_id: Text? = none,  // R8's id for this one map, which it also puts in frames
   classes: Map<Text, Class> = Map(),
   source_files: Map<Text, Text> = Map(),  // by the class's original name
 }
