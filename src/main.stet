@@ -2,6 +2,7 @@
 import cli
 import io
 import system
+import ./builds
 import ./compose
 import ./map_reader
 import ./map_writer
@@ -20,20 +21,25 @@ type MapFiles = List<cli.File> where it.size > 0, "needs at least one map"
 
 data Compose {
   maps: MapFiles,
+  build: Text?,    // refuse maps that aren't from this build
   out: cli.File?,  // save the combined map here, and don't print it
 }
 
 data Restore {
   maps: MapFiles,          // a map to apply; repeat it for each tool
+  build: Text?,            // refuse maps that aren't from this build
   trace: cli.FileOrDash?,  // standard input if it's left out
 }
 
 Options is cli.Cli { command as "COMMAND" }
-Compose is cli.Cli { maps as "MAP", out as "-o --out FILE" }
-Restore is cli.Cli { maps as "-m --map MAP", trace as "TRACE" }
+Compose is cli.Cli { maps as "MAP", build as "--build ID", out as "-o --out FILE" }
+
+Restore is cli.Cli {
+  maps as "-m --map MAP", build as "--build ID", trace as "TRACE"
+}
 
 // Each holds the message for the user.
-type Failure = bad_input(Text) | write_failed(Text)
+type Failure = refused(Text) | bad_input(Text) | write_failed(Text)
 
 fn read_input(path: Path?) -> List<u8> {
   io.reader_or_stdin(path).read_all() catch e { fail Failure.bad_input(e.unquoted()) }
@@ -44,6 +50,15 @@ fn load_map(file: cli.File) -> Mapping {
   map_reader.read_map(text) catch e {
     fail Failure.bad_input("{file.text()}:{e.line_number}: {e.problem.message}")
   }
+}
+
+fn load_maps(files: [cli.File], build: Str?) -> List<Mapping> {
+  maps = files.map(load_map)
+  builds.check_maps(maps, build) catch e {
+    fail Failure.refused("{files[e.map].text()}: {e.reason.message()}")
+  }
+
+  maps
 }
 
 // Prints the bytes if there's no path.
@@ -64,13 +79,13 @@ fn refuse_to_overwrite(out: cli.File, maps: [cli.File]) {
 }
 
 fn run_compose(options: Compose) {
-  maps = options.maps.map(load_map)
+  maps = load_maps(options.maps, options.build)
   if options.out is some(out) { refuse_to_overwrite(out, options.maps) }
   write_output(options.out?.path(), map_writer.write_map(compose.compose_all(maps)))
 }
 
 fn run_restore(options: Restore) {
-  maps = options.maps.map(load_map)
+  maps = load_maps(options.maps, options.build)
   text = read_input(options.trace?.path())
   write_output(none, traces.restore_trace(maps, text))
 }
@@ -90,6 +105,7 @@ fn main() -> u8 {
   options = cli.read<Options>("namemap") catch e { return cli.report(e) }
   run(options.command) catch failure {
     return match failure {
+      :refused(message) => report_error(1, message)
       :bad_input(message) => report_error(2, message)
       :write_failed(message) => report_error(3, message)
     }

@@ -36,6 +36,19 @@ test "a combined map restores what its maps do" with scenarios {
   })
 }
 
+test "a map from another build is refused, and nothing is written" with scenarios {
+  with_tool(() => {
+    write_file("old", "# build_id: 41\n{first_map}")
+    write_file("new", "# build_id: 42\n{second_map}")
+    expect run_command(each("compose old new -o both", "restore -m old -m new crash"))
+      == refusal(1, "new: this map is from build 42, not 41")
+    expect read_file("both") is none
+    expect run_command(each("compose old --build 42", "restore -m old --build 42 crash"))
+      == refusal(1, "old: this map is from build 41, not 42")
+    expect run_command("restore -m first -m new --build 42 crash").stdout == restored_crash
+  })
+}
+
 test "a map is never overwritten" with scenarios {
   with_tool(() => {
     expect run_command("compose first second -o ./second")

@@ -1,0 +1,88 @@
+// Decides whether maps are from one build, and were given in the order that their tools ran.
+import ./mapping { Mapping }
+
+pub type Reason =
+  | other_build(found: Text, expected: Text)
+  | no_build(expected: Text)
+  | renamed_earlier(class: Text)
+  | wrong_order
+  | unrelated
+
+// `map` is the position of the map that's refused.
+pub data Refusal { map: Size, reason: Reason }
+
+pub fn Reason.message(self) -> Text {
+  match self {
+    :other_build(found, expected) => "this map is from build {found}, not {expected}"
+    :no_build(expected) => "no map has a `# build_id:` line to show that it's from build {expected}"
+    :renamed_earlier(class) =>
+      "this map doesn't follow the one before it, whose tool had already renamed {class}"
+    :wrong_order => "this map's tool ran first, so it has to come before the other"
+    :unrelated => "this map doesn't follow the one before it: they have no class in common"
+  }
+}
+
+// Returns the first build that any of the maps names.
+pub fn build_of(maps: [Mapping]) -> Text? {
+  (try maps.first_where(map => map.build is not none)).build
+}
+
+fn check_ids(maps: [Mapping], wanted: Str?) {
+  stated = build_of(maps) else {
+    if wanted is some(id) { fail Refusal { map: 0, reason: :no_build(id) } }
+    return
+  }
+
+  expected = wanted else stated
+  for at, map in maps {
+    if map.build is some(id) and id != expected {
+      fail Refusal { map: at, reason: :other_build(id, expected) }
+    }
+  }
+}
+
+// Returns true if `later` starts from a name that `earlier` gave to a class.
+fn takes_new_name_from(later: Mapping, earlier: Mapping) -> Bool {
+  later.classes.any((_, class) => earlier.original_class(class.original) != class.original)
+}
+
+// Returns a class that `later` starts from, though the earlier tool left none of that name. Tools
+// name the classes that they generate with `$$`, and two of them may generate the same one.
+fn renamed_earlier(earlier: Mapping, later: Mapping) -> Text? {
+  originals = Set.of(earlier.classes.map((_, class) => class.original))
+  for _, class in later.classes {
+    name = class.original
+    if originals.has(name) and not earlier.classes.has(name) and not name.contains("$$") {
+      return name
+    }
+  }
+
+  none
+}
+
+// Class names are all there is to go by when maps have no ids.
+fn why_not_successive(earlier: Mapping, later: Mapping) -> Reason? {
+  if takes_new_name_from(earlier, later) and not takes_new_name_from(later, earlier) {
+    return :wrong_order
+  }
+
+  if renamed_earlier(earlier, later) is some(class) { return :renamed_earlier(class) }
+
+  have_same_id = earlier.build is not none and earlier.build == later.build
+  if have_same_id or earlier.classes.is_empty() or later.classes.is_empty() { return none }
+  if later.classes.any((_, class) => earlier.classes.has(class.original)) {
+    none
+  } else {
+    :unrelated
+  }
+}
+
+// `wanted` is the build that the user asked for, if any.
+pub fn check_maps(maps: [Mapping], wanted: Str?) {
+  check_ids(maps, wanted)
+  for at in 1..maps.size {
+    if why_not_successive(maps[at - 1], maps[at]) is some(reason) {
+      fail Refusal { map: at, reason }
+    }
+  }
+}

@@ -1,0 +1,42 @@
+import ./map_reader { read_map }
+import ./samples { first_map, second_map }
+
+fn check(texts: [Str], wanted: Str? = none) {
+  check_maps(texts.map(text => read_map(text)), wanted)
+}
+
+test "maps that name different builds are refused" {
+  expect check(["# build_id: 41", "", "# build_id: 42"]) fails Refusal {
+    map: 2,
+    reason: :other_build("42", "41"),
+  }
+
+  check(["# build_id: 41", "", "# build_id: 41"])
+}
+
+test "a build that's asked for has to be named" {
+  expect check(["", "# build_id: 41"], "42") fails Refusal {
+    map: 1,
+    reason: :other_build("41", "42"),
+  }
+
+  expect check([""], "42") fails Refusal { map: 0, reason: :no_build("42") }
+  check(["", "# build_id: 42"], "42")
+}
+
+test "without ids, class names show whether one map follows another" {
+  check([first_map, second_map])
+  expect check([second_map, first_map]) fails Refusal { map: 1, reason: :wrong_order }
+  expect check([first_map, first_map]) fails Refusal {
+    map: 1,
+    reason: :renamed_earlier("com.shop.Cart"),
+  }
+
+  expect check([first_map, "org.Other -> a:"]) fails Refusal { map: 1, reason: :unrelated }
+}
+
+test "maps that only look wrong are accepted" {
+  check(["A -> a:\nB -> b:", "a -> b:\nb -> a:\nLibrary -> c:"])
+  check(["A -> a:\nA$$Outline0 -> b:", "a -> x:\nA$$Outline0 -> y:"])
+  check(["# build_id: 41\nA -> a:", "# build_id: 41\nB -> b:"])
+}
