@@ -7,6 +7,7 @@ import ./compose
 import ./map_reader
 import ./map_writer
 import ./mapping { Mapping }
+import ./marks
 import ./traces
 
 // Combines the maps that code shrinkers leave, and restores crash traces with them.
@@ -84,9 +85,22 @@ fn run_compose(options: Compose) {
   write_output(options.out?.path(), map_writer.write_map(compose.compose_all(maps)))
 }
 
+fn check_trace(maps: [Mapping], text: [u8]) {
+  found = marks.marks_in(text)
+  marks.check_marks(maps, found) catch e {
+    fail Failure.refused("the trace is from {e.mark.description()}, not {e.expected}")
+  }
+
+  if found.first_where(mark => marks.expected_id(maps, mark) is none) is some(mark) {
+    warning = "the trace is from {mark.description()}, but no map has an id to compare with"
+    Log.line("namemap: warning: {system.unquoted_line(warning)}")
+  }
+}
+
 fn run_restore(options: Restore) {
   maps = load_maps(options.maps, options.build)
   text = read_input(options.trace?.path())
+  check_trace(maps, text)
   write_output(none, traces.restore_trace(maps, text))
 }
 

@@ -49,6 +49,27 @@ test "a map from another build is refused, and nothing is written" with scenario
   })
 }
 
+test "a trace from another build is refused" with scenarios {
+  with_tool(() => {
+    write_file("new", "# build_id: 42\n{second_map}")
+    expect run_command("compose first new -o both") == CommandResult {}
+    command = each("restore -m both", "restore -m first -m new")
+    expect run_command(command, input: "{crash}Build-Id: 41\n")
+      == refusal(1, "the trace is from build 41, not 42")
+    expect run_command(command, input: "{crash}Build-Id: 42\n")
+      == CommandResult { stdout: "{restored_crash}Build-Id: 42\n" }
+  })
+}
+
+test "a mark that can't be checked gets a warning" with scenarios {
+  with_tool(() => {
+    expect run_command("restore -m first", input: "Build-Id: 41\n") == CommandResult {
+      stdout: "Build-Id: 41\n",
+      stderr: "namemap: warning: the trace is from build 41, but no map has an id to compare with\n",
+    }
+  })
+}
+
 test "a map is never overwritten" with scenarios {
   with_tool(() => {
     expect run_command("compose first second -o ./second")

@@ -1,5 +1,6 @@
 // Reads the text of a map.
 import ./annotations { Annotation }
+import ./encoding { without_byte_order_mark }
 import ./mapping { Class, Field, Mapping }
 import ./members { MethodLine }
 import ./methods { Call, Entry, Method }
@@ -119,11 +120,9 @@ fn Reader.add_line(edit self, bytes: [u8]) {
   }
 }
 
-const byte_order_mark = "\u{feff}"
-
 pub fn read_map(text: [u8]) -> Mapping {
   var reader = Reader {}, line_number = 0
-  for line in (text.strip_prefix(byte_order_mark) else text).split('\n') {
+  for line in without_byte_order_mark(text).split('\n') {
     line_number += 1
     reader.add_line(line) catch problem { fail Malformed { line_number, problem } }
   }

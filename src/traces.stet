@@ -1,4 +1,5 @@
 // Rewrites a trace. Only names and locations that a map knows are changed.
+import ./encoding { without_byte_order_mark }
 import ./frames { Frame }
 import ./mapping { Mapping }
 import ./trace_lines { ExceptionName, FrameLine }
@@ -92,7 +93,7 @@ fn frames_below(lines: [[u8]]) -> List<FrameBelow?> {
 }
 
 pub fn restore_trace(maps: [Mapping], text: [u8]) -> List<u8> {
-  body = text.strip_prefix("\u{feff}") else text
+  body = without_byte_order_mark(text)
   var output = copy text[..text.size - body.size]
   lines = body.split_inclusive('\n')
   below = frames_below(lines)

@@ -1,0 +1,30 @@
+import ./map_reader { read_map }
+
+fn check(map_texts: [Str], trace_text: Str) {
+  check_marks(map_texts.map(text => read_map(text)), marks_in(trace_text))
+}
+
+test "marks are found behind a log's prefix, once each" {
+  expect marks_in("I Lab: build-id: 41\r\n\tat a.b(r8-map-id-9f:1)\n\tat a.c(r8-map-id-9f)")
+    == [Mark.build("41"), Mark.map_id("9f")]
+  expect marks_in("\u{feff}Build-Id: 41") == [Mark.build("41")]
+  expect marks_in("Build-Id:\n#00 pc 01 libc.so (BuildId: 7a)\n\tat a.b(SourceFile:1)").is_empty()
+}
+
+test "every build that a trace names has to be the maps' own" {
+  maps: List<Str> = ["", "# build_id: 41"]
+  check(maps, "Build-Id: 41")
+  expect check(maps, "Build-Id: 41\nBuild-Id: 412") fails ForeignMark {
+    mark: :build("412"),
+    expected: "41",
+  }
+}
+
+test "a frame's id has to be that of the last map that has one" {
+  maps: List<Str> = ["# pg_map_id: aa", "# pg_map_id: bb", ""]
+  check(maps, "at a.b(r8-map-id-bb:1)\nat a.b(r8-map-id-bb07:1)")
+  expect check(maps, "at a.b(r8-map-id-aa:1)") fails ForeignMark {
+    mark: :map_id("aa"),
+    expected: "bb",
+  }
+}
