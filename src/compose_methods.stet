@@ -39,9 +39,22 @@ fn call_same_until(earlier: Mapping, call: Call, line: Line) -> Line {
   min(method.same_until(line + offset) - offset, max_line)
 }
 
+// A method is looked up by its name alone, so its overloads all lead to the same candidates.
+fn without_signature(earlier: Mapping, call: Call) -> Call {
+  if earlier.method(call.symbol.class, call.symbol.name) is none { return call }
+  symbol = Symbol { ..call.symbol.value, return_type: "", parameters: "" }
+  Call { symbol: Frozen.of(symbol), rule: call.rule }
+}
+
+// Hundreds of overloads can share a name, and following each would take cubic time.
+fn distinct_lookups(earlier: Mapping, chains: [Chain]) -> List<Chain> {
+  if chains.size == 1 { return copy chains }
+  Set.of(chains.map(chain => chain.map(call => without_signature(earlier, call)))).into_list()
+}
+
 fn candidates_through(earlier: Mapping, chains: [Chain], line: Line?) -> List<Chain> {
   var found = Set<Chain>()
-  for chain in chains {
+  for chain in distinct_lookups(earlier, chains) {
     for joined in take combinations(chain.map(call => call_through(earlier, call, line))) {
       found.put(joined)
     }

@@ -1,0 +1,55 @@
+#!/bin/sh
+# Runs large maps through the built program, in the shapes that could make it slow.
+set -eu
+
+# Checks that the maps in turn, and their combined map, both restore `crash` to `expected`.
+check() {
+  timeout 50 "$PROGRAM" compose first second -o both
+  timeout 50 "$PROGRAM" restore -m both crash | cmp expected -
+  timeout 50 "$PROGRAM" restore -m first -m second crash | cmp expected -
+}
+
+# Many classes, each with a folded call.
+awk 'BEGIN {
+  for (c = 0; c < 10000; c++) {
+    print "app.Screen" c " -> a.c" c ":" > "first"
+    print "a.c" c " -> x" c ":" > "second"
+    for (m = 0; m < 10; m++) {
+      print "    1:5:void draw" m "():21:25 -> m" m > "first"
+      print "    6:6:int app.Util.help():7:7 -> m" m > "first"
+      print "    6:6:void draw" m "():26 -> m" m > "first"
+      print "    11:16:void m" m "():1:6 -> n" m > "second"
+      print "\tat x" c ".n" m "(SourceFile:16)" > "crash"
+      print "\tat app.Util.help(Util.java:7)" > "expected"
+      print "\tat app.Screen" c ".draw" m "(Screen" c ".java:26)" > "expected"
+    }
+  }
+}'
+check
+
+# One method with a range for each of its many lines, which the second tool reverses.
+awk 'BEGIN {
+  print "A -> a:" > "first"
+  print "a -> x:" > "second"
+  for (i = 1; i < 200000; i++) {
+    print "    " i ":" i ":void run():" (2 * i) " -> a" > "first"
+    print "    " i ":" i ":void a():" (200000 - i) " -> m" > "second"
+    print "\tat x.m(SourceFile:" i ")" > "crash"
+    print "\tat A.run(A.java:" (2 * (200000 - i)) ")" > "expected"
+  }
+}'
+check
+
+# Many overloads of one short name, with gaps between their ranges.
+awk 'BEGIN {
+  print "A -> a:" > "first"
+  print "a -> x:" > "second"
+  for (i = 1; i <= 1500; i++) {
+    range = (10 * i) ":" (10 * i + 5)
+    print "    " range ":void run" i "(T" i ") -> a" > "first"
+    print "    " range ":void a(T" i ") -> m" > "second"
+    print "\tat x.m(SourceFile:" (10 * i + 1) ")" > "crash"
+    print "\tat A.run" i "(A.java:" (10 * i + 1) ")" > "expected"
+  }
+}'
+check
