@@ -88,3 +88,33 @@ fn without_files(text: [u8]) -> List<Text> {
     "{call} {(location else "").cut(':').1 else ""}"
   })
 }
+
+const inserts: List<Text> = ["", " ", "\n", ":", ".", "(", "[", "#", "0", "2147483647", " -> ", "é"]
+
+fn damaged(text: Str, edit rng: random.Rng) -> List<u8> {
+  at = rng.below(text.size + 1)
+  rest = text.bytes[min(at + rng.below(3), text.size)..]
+  concat([text.bytes[..at], inserts[rng.below(inserts.size)], rest])
+}
+
+test "a damaged map is refused, or else still combines exactly" (seed: u64) {
+  var rng = random.new(seed), maps = List<Mapping>()
+  for each in random_models(seed, 2) {
+    map = read_map(damaged(each.map_text("Main.kt"), edit rng)) catch _ {
+      read_map(each.map_text("Main.kt"))
+    }
+
+    maps.push(map)
+  }
+
+  text = damaged(every_frame().map(trace_line).join(""), edit rng)
+  expect restore_trace([saved_and_read_back(maps)], text) == restore_trace(maps, text)
+}
+
+test "the highest lines don't overflow" {
+  rising = "1:2:void a():2147483646:2147483647 -> a"
+  falling = "2:2147483647:void a():1:2147483646 -> a"
+  maps = List.filled_by(3, _ => read_map("a -> a:\n {each(rising, falling, "void a() -> a")}"))
+  frame = Frame { class: "a", method: "a", line: each(0, 1, 2, 3, max_line - 1, max_line) }
+  expect answers([saved_and_read_back(maps)], frame) == answers(maps, frame)
+}
