@@ -28,6 +28,15 @@ pub fn build_of(maps: [Mapping]) -> Text? {
 }
 
 fn check_ids(maps: [Mapping], wanted: Str?) {
+  // Maps are only refused here if their ids give a reason.
+  claim if wanted is none and fails {
+    any a in maps {
+      any b in maps {
+        a.build is not none and b.build is not none and a.build != b.build
+      }
+    }
+  }
+
   stated = build_of(maps) else {
     if wanted is some(id) { fail Refusal { map: 0, reason: :no_build(id) } }
     return
@@ -79,6 +88,16 @@ fn why_not_successive(earlier: Mapping, later: Mapping) -> Reason? {
 
 // `wanted` is the build that the user asked for, if any.
 pub fn check_maps(maps: [Mapping], wanted: Str?) {
+  claim if succeeds {
+    every a in maps {
+      every b in maps { a.build is none or b.build is none or a.build == b.build }
+    }
+  }
+
+  claim if succeeds and wanted is some(id) {
+    any map in maps { map.build is some(own) and own == id }
+  }
+
   check_ids(maps, wanted)
   for at in 1..maps.size {
     if why_not_successive(maps[at - 1], maps[at]) is some(reason) {

@@ -13,8 +13,18 @@ pub fn Range.has(self, line: Line) -> Bool { @first <= line <= @last }
 
 pub type LineRule = shifted(Offset) | fixed(Line) | unknown
 
-// Returns the original line for a frame's line. A frame with no line is never given one.
+// The original line for a frame's line. A frame with no line is never given one.
+pub spec fn line_by(rule: LineRule, line: Int?) -> Int? {
+  match (rule, line) {
+    (:shifted(offset), some(number)) => number + offset
+    (:fixed(original), some(_)) => original
+    else => none
+  }
+}
+
 pub fn LineRule.apply(self, line: Line?) -> Line? {
+  claim result == line_by(self, line)
+
   number = try line
   match self {
     :shifted(offset) => Line.of(number + offset) else panic("a rule is only used within its range")
@@ -25,6 +35,8 @@ pub fn LineRule.apply(self, line: Line?) -> Line? {
 
 // Returns one rule that does what this one and then `next` do.
 pub fn LineRule.then(self, next: LineRule) -> LineRule {
+  claim every line: Int? { line_by(result, line) == line_by(next, line_by(self, line)) }
+
   match (self, next) {
     (:unknown, _) | (_, :unknown) => :unknown
     (_, :fixed(line)) => :fixed(line)

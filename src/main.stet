@@ -42,6 +42,9 @@ Restore is cli.Cli {
 // Each holds the message for the user.
 type Failure = refused(Text) | bad_input(Text) | write_failed(Text)
 
+// Nothing is printed or saved until the maps have passed their check.
+claim before io.save_or_print(_, _) { builds.check_maps returned _ }
+
 fn read_input(path: Path?) -> List<u8> {
   io.reader_or_stdin(path).read_all() catch e { fail Failure.bad_input(e.unquoted()) }
 }
@@ -98,6 +101,8 @@ fn check_trace(maps: [Mapping], text: [u8]) {
 }
 
 fn run_restore(options: Restore) {
+  claim before write_output(_, _) { marks.check_marks returned _ }
+
   maps = load_maps(options.maps, options.build)
   text = read_input(options.trace?.path())
   check_trace(maps, text)

@@ -47,6 +47,12 @@ fn Mark.matches(self, expected: Str) -> Bool {
 }
 
 pub fn check_marks(maps: [Mapping], marks: [Mark]) {
+  claim if succeeds {
+    every mark in marks {
+      if mark is :build(id) and builds.build_of(maps) is some(own) { id == own }
+    }
+  }
+
   for mark in marks {
     if expected_id(maps, mark) is some(expected) and not mark.matches(expected) {
       fail ForeignMark { mark, expected }

@@ -23,8 +23,24 @@ pub type Method {
   // takes this to find them by a binary search.
   reach: List<Line>,
 }
+  claim @reach.size == @ranged.size
+  claim every j in 0..@ranged.size {
+    every i in 0..=j {
+      @ranged[i].range.first <= @ranged[j].range.first and @ranged[i].range.last <= @reach[j]
+    }
+  }
+  claim every entry in @ranged { is_owner(outermost(entry), @owners) }
+  claim every call in @unranged { is_owner(call, @owners) }
+
+spec fn outermost(entry: Entry) -> Call { entry.chain[entry.chain.size - 1] }
+
+spec fn is_owner(call: Call, owners: [Call]) -> Bool {
+  any owner in owners { owner.symbol == call.symbol }
+}
 
 pub fn Method.new(take ranged: List<Entry>, take unranged: List<Call>) -> Method {
+  claim is_permutation(result.ranged, old ranged) and result.unranged == old unranged
+
   ranged.sort_by_int(entry => entry.range.first)
   var reach = List<Line>(), highest: Line = 0
   for entry in ranged {
@@ -37,6 +53,9 @@ pub fn Method.new(take ranged: List<Entry>, take unranged: List<Call>) -> Method
 }
 
 pub fn owners_of(ranged: [Entry], unranged: [Call]) -> List<Call> {
+  claim every entry in ranged { is_owner(outermost(entry), result) }
+  claim every call in unranged { is_owner(call, result) }
+
   var symbols = Set<Frozen<Symbol>>()
   for entry in ranged { symbols.add(entry.chain[entry.chain.size - 1].symbol) }
   for call in unranged { symbols.add(call.symbol) }
@@ -44,13 +63,30 @@ pub fn owners_of(ranged: [Entry], unranged: [Call]) -> List<Call> {
 }
 
 fn Method.covering(self, line: Line) -> List<Entry> {
+  claim result == @ranged.filter(entry => entry.range.has(line))
+
   from = @reach.partition_point(highest => highest < line)
   to = @ranged.partition_point(entry => entry.range.first <= line)
   @ranged[from..to].filter(entry => entry.range.has(line))
 }
 
+spec fn is_shown(call: Call, chains: [Chain]) -> Bool {
+  any chain in chains { chain.size == 1 and chain[0].symbol == call.symbol }
+}
+
 // Returns all that a frame at this line could mean.
 pub fn Method.candidates(self, line: Line?) -> List<Chain> {
+  // A line that's covered means the entries that cover it, and nothing else.
+  claim if line is some(number) and @ranged.any(entry => entry.range.has(number)) {
+    result == @ranged.filter(entry => entry.range.has(number)).map(entry => entry.chain)
+  }
+
+  // With no line to go by, no method of this name is left out.
+  claim if line is none {
+    every entry in @ranged { is_shown(outermost(entry), result) }
+      and every call in @unranged { is_shown(call, result) }
+  }
+
   number = line else return each_alone(@owners)
   covering = @covering(number)
   if not covering.is_empty() { return covering.map(entry => entry.chain) }
@@ -59,9 +95,22 @@ pub fn Method.candidates(self, line: Line?) -> List<Chain> {
 
 // Returns how far the lines from this one on have its candidates.
 pub fn Method.same_until(self, line: Line) -> Line {
+  claim result >= line
+  claim every other in line..=result {
+    every entry in @ranged { entry.range.has(other) == entry.range.has(line) }
+  }
+
   next = @ranged.partition_point(entry => entry.range.first <= line)
   var last: Line = if next < @ranged.size { @ranged[next].range.first - 1 } else { max_line }
-  for entry in @covering(line) { last = min(last, entry.range.last) }
+  covering = @covering(line)
+  for at, entry in covering {
+    invariant line <= last
+    invariant every later in @ranged[next..] { last < later.range.first }
+    invariant every done in covering[..at] { last <= done.range.last }
+
+    last = min(last, entry.range.last)
+  }
+
   last
 }
 

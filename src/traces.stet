@@ -73,6 +73,8 @@ fn restore_line(maps: [Mapping], line: [u8], below: FrameBelow?) -> List<List<u8
 
 // Takes a line with its ending, which is kept.
 fn rewrite(maps: [Mapping], line: [u8], below: FrameBelow?) -> List<u8> {
+  claim if maps.all(map => map.classes.is_empty()) { result == line }
+
   content = line.strip_suffix("\r\n") else line.strip_suffix("\n") else line
   restored = restore_line(maps, content, below) else return copy line
   ending = line[content.size..]
