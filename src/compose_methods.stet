@@ -3,9 +3,9 @@
 // A method's lines fall into stretches, within which both maps give the same calls and only the
 // line numbers move. So it's enough to apply the maps in turn at the start of each stretch.
 import ./frames { combinations }
-import ./lines { Line, Range, max_line }
+import ./lines { Line, Range, line_by, max_line }
 import ./mapping { Mapping }
-import ./methods { Call, Chain, Entry, Method, Symbol, each_alone }
+import ./methods { Call, Chain, Entry, Method, Symbol, each_alone, in_same_ranges }
 
 data Stretch { range: Range, candidates: List<Chain> }
 
@@ -23,8 +23,23 @@ fn kept_call(earlier: Mapping, call: Call) -> Call {
   Call { symbol: Frozen.of(symbol), rule: call.rule }
 }
 
+// `joined` is `inner` as it's reached through `outer`, at every line.
+spec fn is_joined(joined: Call, outer: Call, inner: Call) -> Bool {
+  joined.symbol == inner.symbol and every line: Int? {
+    line_by(joined.rule, line) == line_by(inner.rule, line_by(outer.rule, line))
+  }
+}
+
 // Returns what a call of the later map means by the earlier one, for a frame at this line.
 fn call_through(earlier: Mapping, call: Call, line: Line?) -> List<Chain> {
+  claim if earlier.method(call.symbol.class, call.symbol.name) is some(listed) {
+    chains = listed.candidates(call.rule.apply(line))
+    result.size == chains.size and every i, chain in chains {
+      result[i].size == chain.size
+        and every j, inner in chain { is_joined(result[i][j], call, inner) }
+    }
+  }
+
   method =
     earlier.method(call.symbol.class, call.symbol.name) else return [[kept_call(earlier, call)]]
   method.candidates(call.rule.apply(line)).map(chain => {
@@ -32,8 +47,19 @@ fn call_through(earlier: Mapping, call: Call, line: Line?) -> List<Chain> {
   })
 }
 
+// A frame at either line leads this call to the same ranges of the earlier map. A rule that doesn't
+// shift gives one line for both.
+spec fn leads_to_same_ranges(earlier: Mapping, call: Call, a: Int, b: Int) -> Bool {
+  :shifted(offset) = call.rule else return true
+  method = earlier.method(call.symbol.class, call.symbol.name) else return true
+  in_same_ranges(method, a + offset, b + offset)
+}
+
 // Returns how far the frame's line can rise before `call_through` gives something else.
 fn call_same_until(earlier: Mapping, call: Call, line: Line) -> Line {
+  claim result >= line
+  claim every other in line..=result { leads_to_same_ranges(earlier, call, line, other) }
+
   :shifted(offset) = call.rule else return max_line
   method = earlier.method(call.symbol.class, call.symbol.name) else return max_line
   min(method.same_until(line + offset) - offset, max_line)
@@ -64,6 +90,16 @@ fn candidates_through(earlier: Mapping, chains: [Chain], line: Line?) -> List<Ch
 }
 
 fn stretch_from(earlier: Mapping, method: Method, first: Line) -> Stretch {
+  claim result.range.first == first
+
+  // Both maps choose the same entries at every line of the stretch.
+  claim every other in first..=result.range.last { in_same_ranges(method, first, other) }
+  claim every chain in method.candidates(first) {
+    every call in chain {
+      every other in first..=result.range.last { leads_to_same_ranges(earlier, call, first, other) }
+    }
+  }
+
   chains = method.candidates(first)
   var last = method.same_until(first)
   for chain in chains {
@@ -73,8 +109,12 @@ fn stretch_from(earlier: Mapping, method: Method, first: Line) -> Stretch {
   Stretch { range: Range { first, last }, candidates: candidates_through(earlier, chains, first) }
 }
 
-// The stretches are in order, and cover every line.
 fn stretches_of(earlier: Mapping, method: Method) -> List<Stretch> {
+  // Every line is in exactly one stretch.
+  claim result.size > 0 and result[0].range.first == 0
+  claim result[result.size - 1].range.last == max_line
+  claim every at in 1..result.size { result[at].range.first == result[at - 1].range.last + 1 }
+
   var stretches = List<Stretch>(), first: Line = 0
   loop {
     stretch = stretch_from(earlier, method, first)

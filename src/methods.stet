@@ -93,12 +93,26 @@ pub fn Method.candidates(self, line: Line?) -> List<Chain> {
   each_alone(if @unranged.is_empty() { @owners } else { @unranged })
 }
 
+// Neither line is in a range that the other is outside of.
+pub spec fn in_same_ranges(method: Method, a: Int, b: Int) -> Bool {
+  every entry in method.ranged {
+    (entry.range.first <= a <= entry.range.last) == (entry.range.first <= b <= entry.range.last)
+  }
+}
+
+pub proof fn same_ranges_same_candidates(method: Method, a: Line, b: Line) {
+  require in_same_ranges(method, a, b)
+
+  claim method.candidates(a) == method.candidates(b)
+
+  prove method.ranged.filter(entry => entry.range.has(a))
+    == method.ranged.filter(entry => entry.range.has(b))
+}
+
 // Returns how far the lines from this one on have its candidates.
 pub fn Method.same_until(self, line: Line) -> Line {
   claim result >= line
-  claim every other in line..=result {
-    every entry in @ranged { entry.range.has(other) == entry.range.has(line) }
-  }
+  claim every other in line..=result { in_same_ranges(self, line, other) }
 
   next = @ranged.partition_point(entry => entry.range.first <= line)
   var last: Line = if next < @ranged.size { @ranged[next].range.first - 1 } else { max_line }
