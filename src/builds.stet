@@ -24,6 +24,9 @@ pub fn Reason.message(self) -> Text {
 
 // Returns the first build that any of the maps names.
 pub fn build_of(maps: [Mapping]) -> Text? {
+  claim (result is none) == maps.all(map => map.build is none)
+  claim result is none or maps.any(map => map.build == result)
+
   (try maps.first_where(map => map.build is not none)).build
 }
 

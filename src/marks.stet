@@ -47,6 +47,11 @@ fn Mark.matches(self, expected: Str) -> Bool {
 }
 
 pub fn check_marks(maps: [Mapping], marks: [Mark]) {
+  // A build that the trace names is refused just when it isn't the maps' own.
+  claim if marks.all(mark => mark is :build(_)) and builds.build_of(maps) is some(own) {
+    succeeds == every mark in marks { mark is :build(id) and id == own }
+  }
+
   claim if succeeds {
     every mark in marks {
       if mark is :build(id) and builds.build_of(maps) is some(own) { id == own }

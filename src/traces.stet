@@ -75,6 +75,9 @@ fn restore_line(maps: [Mapping], line: [u8], below: FrameBelow?) -> List<List<u8
 fn rewrite(maps: [Mapping], line: [u8], below: FrameBelow?) -> List<u8> {
   claim if maps.all(map => map.classes.is_empty()) { result == line }
 
+  // A line is only changed if it has a short class name in it.
+  tested claim result == line or maps.any(map => map.classes.any((name, _) => line.contains(name)))
+
   content = line.strip_suffix("\r\n") else line.strip_suffix("\n") else line
   restored = restore_line(maps, content, below) else return copy line
   ending = line[content.size..]
