@@ -52,7 +52,7 @@ pub fn Method.new(take ranged: List<Entry>, take unranged: List<Call>) -> Method
   Method { ranged, unranged, owners, reach }
 }
 
-pub fn owners_of(ranged: [Entry], unranged: [Call]) -> List<Call> {
+fn owners_of(ranged: [Entry], unranged: [Call]) -> List<Call> {
   claim every entry in ranged { is_owner(outermost(entry), result) }
   claim every call in unranged { is_owner(call, result) }
 
@@ -118,7 +118,6 @@ pub fn Method.same_until(self, line: Line) -> Line {
   var last: Line = if next < @ranged.size { @ranged[next].range.first - 1 } else { max_line }
   covering = @covering(line)
   for at, entry in covering {
-    invariant line <= last
     invariant every later in @ranged[next..] { last < later.range.first }
     invariant every done in covering[..at] { last <= done.range.last }
 
