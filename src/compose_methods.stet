@@ -115,6 +115,11 @@ fn stretches_of(earlier: Mapping, method: Method) -> List<Stretch> {
   claim result[result.size - 1].range.last == max_line
   claim every at in 1..result.size { result[at].range.first == result[at - 1].range.last + 1 }
 
+  // Each is one that `stretch_from` makes its claims about.
+  claim every stretch in result {
+    stretch.range == stretch_from(earlier, method, stretch.range.first).range
+  }
+
   var stretches = List<Stretch>(), first: Line = 0
   loop {
     stretch = stretch_from(earlier, method, first)
