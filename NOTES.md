@@ -23,4 +23,30 @@
 3. If a short name could mean several methods, I see all of them.
 4. A map from a different build is refused, and I get no output from it.
 5. A line that isn't recognized comes out byte for byte as it went in, and no line is lost.
-6. A damaged map is refused, and my maps are never overwritten.
+6. A map that can't be read in full is refused, and my maps are never overwritten.
+
+## Other rules
+
+- Candidates are sorted by class, method and line. Overloads that would print the same are shown once.
+- Neighbors with one range are overloads, and not folded calls, if neither gives an original line,
+  or if `# {"id":"namemap.alternative"}` is between them.
+- If a range and its original range differ in length, lines count up from the first original line,
+  as in ProGuard, even past the last.
+- Lines go from 0 to 2,147,483,647. A map with a higher one, or a range that runs backward, is
+  refused. A frame with a higher one isn't recognized, and a negative one counts as no line.
+- A map is refused if two classes have one short name, or if it has two different ids of one kind.
+- A combined map keeps the ids and source files, and drops other comments. R8's notes on outlines
+  and synthesized methods aren't used, so those frames are shown as the map lists them.
+- A frame's file is the one that a map gives for its class. Otherwise it's the trace's own if that's
+  named after the class, or else the outermost class with `.java`. `Native Method` stays.
+- A frame is `at class.method(…)`, indented or after a log's prefix. It's left alone if no map has
+  its class. What's around it, and its line ending, go on each line that replaces it.
+- An exception's class is restored at the start of a line, after the log prefix of the next frame,
+  and after `Caused by:`, `Suppressed:` or `Exception in thread "…"`. A name with no package needs
+  one of those labels, or a frame right below it. Messages and `... 3 more` aren't changed.
+- One mark of another build refuses the whole trace. If the maps have no id to compare a mark with,
+  the trace is restored with a warning.
+- One id is enough for a chain of maps, but `--build` refuses a chain that has none.
+- Going by class names, a map is refused if it only fits before its neighbor, if it starts from a
+  class that the previous tool had renamed, or if the two have no class in common. The last is
+  allowed if both name the same build.

@@ -19,6 +19,26 @@ fn refusal(exit_code: u8, message: Str) -> CommandResult {
   CommandResult { exit_code, stderr: "namemap: {message}\n" }
 }
 
+const example_files: [(Str, [u8])] = embed "../examples/"
+
+test "the README's example" with scenarios {
+  with_tool(() => {
+    for (name, contents) in example_files { write_file("./{name}", contents) }
+    expect run_command("compose first.map second.map -o both.map") == CommandResult {}
+    expect run_command("restore -m both.map crash.txt").stdout == """
+      Build-Id: shop-41
+      com.shop.OutOfStock: the last one was sold
+          at com.shop.Item.check(Item.java:7)
+          at com.shop.Cart.add(Cart.kt:23)
+          at com.shop.Main.onClick(Main.java:51)
+          at android.view.View.performClick(View.java:7448)
+          at com.shop.Main.onClick(Main.java) [candidate 1 of 2]
+          at com.shop.Main.onKey(Main.java) [candidate 2 of 2]
+
+      """
+  })
+}
+
 test "restore reads a file or standard input" with scenarios {
   with_tool(() => {
     restored = CommandResult { stdout: restored_crash }
