@@ -81,3 +81,34 @@ test "unrecognized lines pass through" (lines: List<Unrecognized>, ends_in_newli
 test "any bytes pass through a map that doesn't name them" (text: List<u8>) {
   expect restore_trace([read_map("app.Main -> a.name.that.no.input.has:")], text) == text
 }
+
+const shop_map = """
+  com.shop.Cart -> a.b:
+      1:3:void pay():20:22 -> a
+      4:4:void com.shop.Item.check():7:7 -> a
+      4:4:void pay():23 -> a
+      5:6:void total():40:41 -> a
+      1:1:void adds up():60:60 -> my test
+  com.shop.OutOfStock -> a.d:
+  """
+
+fn restored_in_shop(text: Str) -> Text { restore_trace([read_map(shop_map)], text).utf8_lossy() }
+
+test restored_in_shop {
+  "  at a.b.a (SourceFile:2)"        => "  at com.shop.Cart.pay (Cart.java:21)"
+  "  at a.b.toString (SourceFile:9)" => "  at com.shop.Cart.toString (Cart.java:9)"
+  "  at os.Looper.loop (L.java:288)" => "  at os.Looper.loop (L.java:288)"
+  "\tat a.b.my test (SourceFile:1)"  => "\tat com.shop.Cart.adds up (Cart.java:60)"
+  "\tat a.b.my test(SourceFile:1)"   => "\tat com.shop.Cart.adds up(Cart.java:60)"
+}
+
+test "blanks before a parenthesis go on each folded call and each candidate" {
+  maps = [read_map(shop_map), read_map("a.b -> x:\n    11:16:void a():1:6 -> m\na.d -> y:")]
+  expect restore_trace(maps, "  at x.m  (SourceFile:14)\n  at x.m\t(Unknown Source)\n").utf8_lossy()
+    == [
+      "  at com.shop.Item.check  (Item.java:7)\n",
+      "  at com.shop.Cart.pay  (Cart.java:23)\n",
+      "  at com.shop.Cart.pay\t(Cart.java) [candidate 1 of 2]\n",
+      "  at com.shop.Cart.total\t(Cart.java) [candidate 2 of 2]\n",
+    ].join("")
+}
