@@ -6,6 +6,7 @@ import ./lines { Line, max_line }
 import ./map_reader { read_map }
 import ./map_writer { write_map }
 import ./mapping { Mapping }
+import ./marks { marks_in }
 import ./model { Model, Place }
 import ./traces { restore_trace }
 
@@ -87,6 +88,23 @@ fn without_files(text: [u8]) -> List<Text> {
     (call, location) = line.cut('(')
     "{call} {(location else "").cut(':').1 else ""}"
   })
+}
+
+type Blank = space | tab
+
+// The odd names are there so that blanks can't make a frame of a line that isn't one, or unmake it.
+test "blanks before a parenthesis change no call, line or mark" (
+  seed: u64,
+  count: MapCount,
+  blanks: List<Blank>,
+) {
+  maps = maps_of(random_models(seed, count))
+  gap = blanks.map(blank => if blank is :space { " " } else { "\t" }).join("")
+  odd_lines = ["", "a b", "é"].map(name => "\tat a.{name}(r8-map-id-{name.size})\n")
+  tight = (every_frame().map(trace_line) + odd_lines).join("")
+  spaced = tight.replace("(", "{gap}(")
+  expect restore_trace(maps, spaced) == restore_trace(maps, tight).replace("(", "{gap}(")
+  expect marks_in(spaced) == marks_in(tight)
 }
 
 const inserts: List<Text> = ["", " ", "\n", ":", ".", "(", "[", "#", "0", "2147483647", " -> ", "é"]
