@@ -24,6 +24,7 @@
 4. A map from a different build is refused, and I get no output from it.
 5. A line that isn't recognized comes out byte for byte as it went in, and no line is lost.
 6. A map that can't be read in full is refused, and my maps are never overwritten.
+7. Blanks before a frame's parenthesis never change which calls and lines I'm shown.
 
 ## Other rules
 
@@ -41,6 +42,8 @@
   named after the class, or else the outermost class with `.java`. `Native Method` stays.
 - A frame is `at class.method(…)`, indented or after a log's prefix. It's left alone if no map has
   its class. What's around it, and its line ending, go on each line that replaces it.
+- Spaces or tabs before a frame's parenthesis are no part of the method's name, and go on each line
+  that replaces the frame. A space inside the name is part of it.
 - An exception's class is restored at the start of a line, after the log prefix of the next frame,
   and after `Caused by:`, `Suppressed:` or `Exception in thread "…"`. A name with no package needs
   one of those labels, or a frame right below it. Messages and `... 3 more` aren't changed.

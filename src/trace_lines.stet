@@ -2,11 +2,14 @@
 import ./frames { Frame }
 import ./lines { Line }
 
+const blanks = ascii_set(" \t")
+
 // A line such as `E AndroidRuntime:   at app//a.b(SourceFile:3) ~[app.jar]`.
 pub data FrameLine {
   before: [u8],  // all that's before the class
   margin: Size,  // how much of that is the log's own prefix
   frame: Frame,
+  gap: Str,  // the blanks between the method and its parenthesis
   source: Str,
   after: [u8],  // all that's after the closing parenthesis
 }
@@ -31,7 +34,8 @@ fn parse_frame_at(line: [u8], at: Size) -> FrameLine? {
 
   // Since Java 9, a class loader and a module may come before the class.
   class_start = name_bytes.find_last('/').map(slash => slash + 1) else 0
-  (class, some(method)) = (try name_bytes[class_start..].utf8()).cut_last('.') else return none
+  (class, some(padded)) = (try name_bytes[class_start..].utf8()).cut_last('.') else return none
+  method = padded.trim_end_chars(blanks)
   if method.is_empty() { return none }
 
   (source, line_number) = try parse_location(try location.utf8())
@@ -39,6 +43,7 @@ fn parse_frame_at(line: [u8], at: Size) -> FrameLine? {
     before: line[..name_start + class_start],
     margin: line[..at].trim_end().size,
     frame: Frame { class, method, line: line_number },
+    gap: padded[method.size..],
     source,
     after,
   }

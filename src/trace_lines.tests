@@ -20,6 +20,7 @@ test "lines that aren't frames" {
     "it failed at a.b(SourceFile:3)",
     "\tat b(SourceFile:3)",
     "\tat a.(SourceFile:3)",
+    "\tat a. (SourceFile:3)",
     "\tat a.b(SourceFile:3",
     "\tat a.b(SourceFile:three)",
     "\tat a.b(SourceFile:2147483648)",

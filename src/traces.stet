@@ -39,7 +39,7 @@ fn restore_frame(maps: [Mapping], line: FrameLine) -> List<List<u8>> {
   for index, stack in stacks {
     label = if stacks.size > 1 { " [candidate {index + 1} of {stacks.size}]" } else { "" }
     for frame in stack {
-      call = "{frame.class}.{frame.method}({location(maps, frame, line.source)})"
+      call = "{frame.class}.{frame.method}{line.gap}({location(maps, frame, line.source)})"
       restored.push(concat([line.before, call, line.after, label]))
     }
   }
