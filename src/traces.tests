@@ -112,3 +112,52 @@ test "blanks before a parenthesis go on each folded call and each candidate" {
       "  at com.shop.Cart.total\t(Cart.java) [candidate 2 of 2]\n",
     ].join("")
 }
+
+test "a cause with no frames of its own is restored behind a log's prefix" {
+  earlier = "01-09 10:00:00.123  4242  4242 E AndroidRuntime:"
+  later = "01-09 10:00:00.124  4242  4242 E AndroidRuntime:"
+  expect restored_in_shop("""
+    {earlier} java.lang.IllegalStateException: pay failed
+    {earlier} \tat a.b.a(SourceFile:2)
+    {later} Caused by: a.d: sold out
+    {later} \t... 2 more
+    """)
+    == """
+      {earlier} java.lang.IllegalStateException: pay failed
+      {earlier} \tat com.shop.Cart.pay(Cart.java:21)
+      {later} Caused by: com.shop.OutOfStock: sold out
+      {later} \t... 2 more
+      """
+}
+
+test "a cause is restored when the next frame has another prefix" {
+  expect restored_in_shop("""
+    E AndroidRuntime: \tat a.b.a(SourceFile:1)
+    E AndroidRuntime: \tSuppressed: a.d
+    E AndroidRuntime: \t\t... 1 more
+    E AndroidRuntime: Caused by: a.d: sold out
+    E AndroidRuntime: \t... 1 more
+    W System.err: a.d: again
+    W System.err: \tat a.b.a(SourceFile:3)
+    """)
+    == """
+      E AndroidRuntime: \tat com.shop.Cart.pay(Cart.java:20)
+      E AndroidRuntime: \tSuppressed: com.shop.OutOfStock
+      E AndroidRuntime: \t\t... 1 more
+      E AndroidRuntime: Caused by: com.shop.OutOfStock: sold out
+      E AndroidRuntime: \t... 1 more
+      W System.err: com.shop.OutOfStock: again
+      W System.err: \tat com.shop.Cart.pay(Cart.java:22)
+      """
+}
+
+test "a cause that's quoted in a message stays" {
+  quoted = "E AndroidRuntime: Caused by: java.lang.Error: Caused by: a.d: quoted\n"
+  expect restored_in_shop("E AndroidRuntime: \tat a.b.a(SourceFile:1)\n{quoted}")
+    == "E AndroidRuntime: \tat com.shop.Cart.pay(Cart.java:20)\n{quoted}"
+}
+
+test "a prefixed cause stays if no frame shows where its prefix ends" {
+  expect restored_in_shop("E AndroidRuntime: Caused by: a.d: sold out\nCaused by: a.d: sold out\n")
+    == "E AndroidRuntime: Caused by: a.d: sold out\nCaused by: com.shop.OutOfStock: sold out\n"
+}
