@@ -1,0 +1,83 @@
+// Puts traces behind the prefixes of several kinds of log, and checks which causes are restored.
+import ./map_reader { read_map }
+import ./traces { restore_trace }
+
+const map_text = "app.Cart -> a.b:\n    1:3:void pay():20:22 -> a\napp.Sold -> a.d:\napp.Late -> e:"
+
+fn restored(text: Str) -> Text { restore_trace([read_map(map_text)], text).utf8_lossy() }
+
+// A line of a trace, with `%` in place of the name that has to be restored.
+table Row       | template: Str                            | short: Str   | original: Str {
+  frame         | "\tat %"                                 | "a.b.a(S:1)" | "app.Cart.pay(Cart.java:20)"
+  library_frame | "  at os.Looper.loop (L.java:7)"         | ""           | ""
+  cause         | "Caused by: %: sold out"                 | "a.d"        | "app.Sold"
+  bare_cause    | "Caused by: %"                           | "e"          | "app.Late"
+  suppressed    | "\tSuppressed: %"                        | "a.d"        | "app.Sold"
+  nested_cause  | "\t\tCaused by: %: a.d"                  | "e"          | "app.Late"
+  quoting_cause | "Caused by: os.Error: Caused by: a.d: x" | ""           | ""
+  quoted_frame  | "Caused by: %: lost: at os.A.b(A.java)"  | "a.d"        | "app.Sold"
+  elided        | "\t... 2 more"                           | ""           | ""
+  blank         | ""                                       | ""           | ""
+}
+
+fn Row.before(self) -> Text { @template.replace("%", @short) }
+fn Row.after(self) -> Text { @template.replace("%", @original) }
+
+type LogKind = plain | tag | threadtime | brief | syslog | twelve_hour | unspaced | label_as_tag
+
+// The number stands for the time and the process, so it changes the prefix's length too.
+fn LogKind.prefix(self, number: u16) -> Text {
+  padded = "{number}".pad_start(4)
+  is_even = number % 2 == 0
+  match self {
+    :plain => ""
+    :tag => "E AndroidRuntime: "
+    :threadtime => "01-09 10:00:00.{(number % 1000).zero_pad(3)} {padded} {padded} E Shop: "
+    :brief => "E/AndroidRuntime({padded}): "
+    :syslog => "{if is_even { "Mon May 31" } else { "Tue Jun  1" }} phone shop[{number}]: "
+    :twelve_hour => "{if is_even { "11:59:59 AM" } else { "12:00:00 PM" }} "
+    :unspaced => "[{number}]shop"
+    :label_as_tag => "W Suppressed: "
+  }
+}
+
+test "a log's prefix doesn't change which causes are restored" (
+  first_number: u16,
+  rows: List<(Row, u16)>,
+  has_crlf: Bool,
+) {
+  kind = each(LogKind.all)
+  ending = if has_crlf { "\r\n" } else { "\n" }
+  var log = "", expected = ""
+  for (row, number) in [(each(Row.frame, Row.library_frame), first_number)] + rows {
+    log.add("{kind.prefix(number)}{row.before()}{ending}")
+    expected.add("{kind.prefix(number)}{row.after()}{ending}")
+  }
+
+  expect restored(log) == expected
+}
+
+test "the prefix of the frame below doesn't change a cause" {
+  prefix = each(LogKind.all).prefix(7)
+  cause = each(Row.all.filter(row => row.template.trim().starts_with("Caused by: ")))
+  above = "{prefix}{Row.library_frame.before()}\n{prefix}"
+  for width in 0..100 {
+    below = "\n{"W".repeat(width)}{Row.library_frame.before()}"
+    expect restored("{above}{cause.before()}{below}") == "{above}{cause.after()}{below}"
+  }
+}
+
+test "a label in another log's message stays, even where the prefix above would end" {
+  above = "{each(LogKind.all).prefix(7)}{Row.library_frame.before()}\n"
+  for width in 1..100 {
+    log = "{above}I: {"x".repeat(width)}: Caused by: a.d"
+    expect restored(log) == log
+  }
+}
+
+test "a label in the middle of a message stays" (frame_number: u16, number: u16) {
+  kind = each(LogKind.all)
+  above = "{kind.prefix(frame_number)}{Row.library_frame.before()}\n"
+  log = "{above}{kind.prefix(number)}{each("it was", "2", "os.Error:")} Caused by: a.d"
+  expect restored(log) == log
+}
