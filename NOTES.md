@@ -14,6 +14,9 @@
    the second tool reused them, since applying the maps in turn would restore them too.
 5. **Do unrecognized lines of a map pass through?** No, only those of a trace. A map with a line
    that can't be read is refused, since skipping it would give wrong answers.
+6. **Should the frame below have to match a line's prefix, as the frame above does?** Only its
+   prefix's length is used, since the ticket on causes keeps all other answers. So a name in a message
+   can be restored, if it begins just where the next frame's prefix ends.
 
 ## Rules that must always hold
 
@@ -25,6 +28,8 @@
 5. A line that isn't recognized comes out byte for byte as it went in, and no line is lost.
 6. A map that can't be read in full is refused, and my maps are never overwritten.
 7. Blanks before a frame's parenthesis never change which calls and lines I'm shown.
+8. A trace with one log prefix on all its lines, and at least one frame above its causes, has those
+   causes restored just as it does without the prefix.
 
 ## Other rules
 
@@ -47,6 +52,11 @@
 - An exception's class is restored at the start of a line, after the log prefix of the next frame,
   and after `Caused by:`, `Suppressed:` or `Exception in thread "…"`. A name with no package needs
   one of those labels, or a frame right below it. Messages and `... 3 more` aren't changed.
+- `Caused by:` and `Suppressed:` also count right after the log prefix of the nearest frame above,
+  whatever comes below, and the rest of that line is a message. The two prefixes may differ only in
+  numbers, blanks, `AM` or `PM`, and short English names of months and days.
+- A frame whose prefix extends the one above it may just be quoted in a message, so both count. A
+  cause whose message quotes a frame of a mapped class is restored as that frame, and not as a cause.
 - One mark of another build refuses the whole trace. If the maps have no id to compare a mark with,
   the trace is restored with a warning.
 - One id is enough for a chain of maps, but `--build` refuses a chain that has none.

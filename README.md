@@ -58,6 +58,13 @@ A combined map has the same format. It may list a class or a method a second tim
 that the first tool gave it, because the maps in turn would restore that name too. Other tools
 ignore its `namemap.*` comments, and so would take two candidates with one range for folded calls.
 
+## Traces in logs
+
+A frame may have blanks before its parenthesis, and a trace's lines may begin with a log's prefix,
+such as `E AndroidRuntime:`. Both are kept. It takes a frame to show where a prefix ends: the next one
+below, or for `Caused by:` and `Suppressed:` also the nearest one above. A prefixed line with no frame
+above or below to show that stays as it is.
+
 ## Builds
 
 Put `# build_id: ID` in each map, and `Build-Id: ID` in each trace, or pass `--build ID`. Ids that
@@ -83,6 +90,8 @@ Only tested:
 - That the whole combined map, saved and read back, gives the same answers as its maps in turn. This
   is compared with a separate, plain model on thousands of random chains of up to three maps.
 - Reading and writing maps and traces, finding the ids in them, and passing other lines through.
+- That blanks before a frame's parenthesis change no call or line, and that a log's prefix doesn't
+  change which causes are restored below a frame.
 - R8's map ids, and refusing maps by their class names.
 - That `-o` saves all or nothing, and never replaces one of the maps.
 

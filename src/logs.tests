@@ -15,6 +15,7 @@ table Row       | template: Str                            | short: Str   | orig
   suppressed    | "\tSuppressed: %"                        | "a.d"        | "app.Sold"
   nested_cause  | "\t\tCaused by: %: a.d"                  | "e"          | "app.Late"
   quoting_cause | "Caused by: os.Error: Caused by: a.d: x" | ""           | ""
+  two_labels    | "Caused by: %: lost: Caused by: e"       | "a.d"        | "app.Sold"
   quoted_frame  | "Caused by: %: lost: at os.A.b(A.java)"  | "a.d"        | "app.Sold"
   elided        | "\t... 2 more"                           | ""           | ""
   blank         | ""                                       | ""           | ""

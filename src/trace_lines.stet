@@ -1,8 +1,10 @@
 // Finds the parts of a trace's lines. A log can hold any bytes, so only names have to be UTF-8.
 import ./frames { Frame }
 import ./lines { Line }
+import ./log_prefixes
 
 const blanks = ascii_set(" \t")
+const cause_labels: List<Text> = ["Caused by: ", "Suppressed: "]
 
 // A line such as `E AndroidRuntime:   at app//a.b(SourceFile:3) ~[app.jar]`.
 pub data FrameLine {
@@ -69,12 +71,29 @@ pub fn parse_exception(line: [u8], margin: Size) -> ExceptionName? {
 
   content = line[margin..].trim_start()
   labeled = strip_label(content)
-  rest = labeled else content
+  parse_name(line, labeled else content, is_labeled: labeled is not none)
+}
+
+// Reads `Caused by: a.b` or `Suppressed: a.b`, if that's right after the log's prefix.
+pub fn parse_cause(line: [u8], prefix: [u8]) -> ExceptionName? {
+  // Few lines have a label, and it's quicker to look for one than to compare prefixes.
+  if not cause_labels.any(label => line.contains(label)) { return none }
+
+  content = try log_prefixes.strip(line, prefix)
+  parse_name(line, try strip_cause_label(content), is_labeled: true)
+}
+
+// Reads the name that begins `rest`, which is the end of the line.
+fn parse_name(line: [u8], rest: [u8], is_labeled: Bool) -> ExceptionName? {
   name = try rest.cut(':').0.trim_end().utf8()
-  ExceptionName { start: line.size - rest.size, name, is_labeled: labeled is not none }
+  ExceptionName { start: line.size - rest.size, name, is_labeled }
 }
 
 fn strip_label(text: [u8]) -> [u8]? {
   if text.strip_prefix("Exception in thread \"") is some(rest) { return rest.cut_bytes("\" ").1 }
-  text.strip_prefix("Caused by: ") else text.strip_prefix("Suppressed: ")
+  strip_cause_label(text)
+}
+
+fn strip_cause_label(text: [u8]) -> [u8]? {
+  text.strip_prefix(try cause_labels.first_where(label => text.starts_with(label)))
 }

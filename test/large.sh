@@ -53,3 +53,16 @@ awk 'BEGIN {
   }
 }'
 check
+
+# A long log, whose causes have no frames of their own.
+awk 'BEGIN {
+  print "A -> a:\n    1:1:void run():7 -> a" > "first"
+  print "a -> x:" > "second"
+  for (i = 1; i <= 200000; i++) {
+    print "E/Shop(" i "): \tat x.a (SourceFile:1)" > "crash"
+    print "E/Shop(" i "): \tat A.run (A.java:7)" > "expected"
+    print "E/Shop(" (i + 1) "): Caused by: x" > "crash"
+    print "E/Shop(" (i + 1) "): Caused by: A" > "expected"
+  }
+}'
+check

@@ -1,0 +1,47 @@
+// The prefix that a log puts on each line of a trace, such as `10:00:00.123  812 E Shop:`.
+
+const digits = ascii_set("0123456789")
+const capitals = ascii_set_where(c => c is 'A'..='Z')
+
+const time_words: List<Text> = [
+  "Jan", "Feb", "Mar", "Apr", "May", "Jun", "Jul", "Aug", "Sep", "Oct", "Nov", "Dec",
+  "Mon", "Tue", "Wed", "Thu", "Fri", "Sat", "Sun", "AM", "PM",
+]
+
+// Strips a number or a word of a time, since those differ from line to line.
+fn strip_varying(text: [u8]) -> [u8]? {
+  first = try text.first()
+  if digits.has(first) { return text.trim_start_chars(digits) }
+  if not capitals.has(first) { return none }
+  text.strip_prefix(try time_words.first_where(word => text.starts_with(word)))
+}
+
+// Returns the rest of the line, unindented, if it begins with this prefix. The line may have
+// another time and process number, and other blanks to pad them.
+pub fn strip(line: [u8], prefix: [u8]) -> [u8]? {
+  var rest = line.trim_start(), wanted = prefix.trim_start()
+  while not wanted.is_empty() {
+    (line_after, prefix_after) = match (strip_varying(rest), strip_varying(wanted)) {
+      (some(ours), some(theirs)) => (ours, theirs)
+      else => (try rest.strip_prefix(wanted[..1]), wanted[1..])
+    }
+
+    rest = line_after.trim_start()
+    wanted = prefix_after.trim_start()
+  }
+
+  rest
+}
+
+fn extends(prefix: [u8], shorter: [u8]) -> Bool {
+  prefix != shorter and strip(prefix, shorter) is some(rest) and not rest.is_empty()
+}
+
+// Adds a frame's prefix to those of the frames above it, and keeps only the ones that it extends. A
+// message that quotes a frame looks like a frame with a longer prefix, and mustn't hide the log's.
+pub fn remember(edit prefixes: List<[u8]>, prefix: [u8]) {
+  from prefix
+
+  while prefixes.last() is some(last) and not extends(prefix, last) { _ = prefixes.pop() }
+  prefixes.push(prefix)
+}
