@@ -79,7 +79,8 @@ test "unrecognized lines pass through" (lines: List<Unrecognized>, ends_in_newli
 }
 
 test "any bytes pass through a map that doesn't name them" (text: List<u8>) {
-  expect restore_trace([read_map("app.Main -> a.name.that.no.input.has:")], text) == text
+  too_long_to_occur = "a.{"b".repeat(text.size)}"
+  expect restore_trace([read_map("app.Main -> {too_long_to_occur}:")], text) == text
 }
 
 const shop_map = """
