@@ -140,6 +140,7 @@ fn method_with(stretches: [Stretch], owners: [Call], unranged: [Call]) -> Method
     for chain in stretch.candidates { ranged.push(Entry { range: stretch.range, chain }) }
   }
 
+  if ranged.is_empty() and unranged.is_empty() { return none }
   method = Method.new(ranged, copy unranged)
   if Set.of(method.owners) == Set.of(owners) { method } else { none }
 }

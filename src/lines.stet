@@ -22,6 +22,12 @@ pub spec fn line_by(rule: LineRule, line: Int?) -> Int? {
   }
 }
 
+// The rule takes no line from `first` to `last` out of the lines that there are.
+pub fn LineRule.fits(self, first: Line, last: Line) -> Bool {
+  :shifted(offset) = self else return true
+  first + offset >= 0 and last + offset <= max_line
+}
+
 pub fn LineRule.apply(self, line: Line?) -> Line? {
   claim result == line_by(self, line)
 

@@ -31,6 +31,11 @@ pub type Method {
   }
   claim every entry in @ranged { is_owner(outermost(entry), @owners) }
   claim every call in @unranged { is_owner(call, @owners) }
+  claim every owner in @owners {
+    owner.rule is :unknown and is_listed(owner, @ranged, @unranged)
+  }
+  claim @owners.size > 0
+  claim rules_fit(@ranged, @unranged)
 
 spec fn outermost(entry: Entry) -> Call { entry.chain[entry.chain.size - 1] }
 
@@ -38,7 +43,19 @@ spec fn is_owner(call: Call, owners: [Call]) -> Bool {
   any owner in owners { owner.symbol == call.symbol }
 }
 
+spec fn is_listed(owner: Call, ranged: [Entry], unranged: [Call]) -> Bool {
+  (any entry in ranged { outermost(entry).symbol == owner.symbol })
+    or any call in unranged { call.symbol == owner.symbol }
+}
+
+fn rules_fit(ranged: [Entry], unranged: [Call]) -> Bool {
+  ranged.all(entry => entry.chain.all(call => call.rule.fits(entry.range.first, entry.range.last)))
+    and unranged.all(call => call.rule.fits(0, max_line))
+}
+
 pub fn Method.new(take ranged: List<Entry>, take unranged: List<Call>) -> Method {
+  require ranged.size + unranged.size > 0, rules_fit(ranged, unranged)
+
   claim is_permutation(result.ranged, old ranged) and result.unranged == old unranged
 
   ranged.sort_by_int(entry => entry.range.first)
@@ -55,6 +72,9 @@ pub fn Method.new(take ranged: List<Entry>, take unranged: List<Call>) -> Method
 fn owners_of(ranged: [Entry], unranged: [Call]) -> List<Call> {
   claim every entry in ranged { is_owner(outermost(entry), result) }
   claim every call in unranged { is_owner(call, result) }
+  claim every owner in result {
+    owner.rule is :unknown and is_listed(owner, ranged, unranged)
+  }
 
   var symbols = Set<Frozen<Symbol>>()
   for entry in ranged { symbols.add(entry.chain[entry.chain.size - 1].symbol) }
@@ -74,8 +94,20 @@ spec fn is_shown(call: Call, chains: [Chain]) -> Bool {
   any chain in chains { chain.size == 1 and chain[0].symbol == call.symbol }
 }
 
+// What a frame at this line means: the entries that cover it, or else the methods that have no
+// range, or else every method of that name.
+pub spec fn chains_at(method: Method, line: Line?) -> [Chain] {
+  number = line else return method.owners.map(call => [call])
+  covering = method.ranged.filter(entry => entry.range.has(number))
+  if covering.size > 0 { return covering.map(entry => entry.chain) }
+  (if method.unranged.size > 0 { method.unranged } else { method.owners }).map(call => [call])
+}
+
 // Returns all that a frame at this line could mean.
 pub fn Method.candidates(self, line: Line?) -> List<Chain> {
+  claim result == chains_at(self, line)
+  claim result.size > 0 and every chain in result { chain.size > 0 }
+
   // A line that's covered means the entries that cover it, and nothing else.
   claim if line is some(number) and @ranged.any(entry => entry.range.has(number)) {
     result == @ranged.filter(entry => entry.range.has(number)).map(entry => entry.chain)
@@ -85,6 +117,16 @@ pub fn Method.candidates(self, line: Line?) -> List<Chain> {
   claim if line is none {
     every entry in @ranged { is_shown(outermost(entry), result) }
       and every call in @unranged { is_shown(call, result) }
+  }
+
+  // Nor is one made up, or given a line, when there's nothing to go by.
+  claim if line is none
+      or line is some(number)
+        and @unranged.is_empty()
+        and @ranged.all(entry => not entry.range.has(number)) {
+    every chain in result {
+      chain.size == 1 and chain[0].rule is :unknown and is_listed(chain[0], @ranged, @unranged)
+    }
   }
 
   number = line else return each_alone(@owners)
