@@ -2,8 +2,8 @@
 //
 // A method's lines fall into stretches, within which both maps give the same calls and only the
 // line numbers move. So it's enough to apply the maps in turn at the start of each stretch.
-import ./frames { combinations }
 import ./lines { Line, Range, line_by, max_line }
+import ./lists { combinations }
 import ./mapping { Mapping }
 import ./methods { Call, Chain, Entry, Method, Symbol, each_alone, in_same_ranges }
 

@@ -1,7 +1,11 @@
 // Restores one frame, by applying maps in turn. Maps are always listed in the order that their
 // tools ran, so the last is applied first.
 import ./lines { Line }
+import ./lists { combinations, same_members }
 import ./mapping { Mapping }
+import ./meanings {
+  class_in_turn, has_a_meaning, in_turn, meanings, same_stacks_through, stack_meanings, through,
+}
 import ./methods { Call }
 
 pub data Frame { class: Text, method: Text, line: Line? }
@@ -16,43 +20,68 @@ pub fn frame_of(call: Call, line: Line?) -> Frame {
 // Returns all that a frame could mean by one map. A method that isn't listed kept its name and its
 // lines.
 pub fn resolve(map: Mapping, frame: Frame) -> List<Stack> {
+  claim result == meanings(map, frame)
+
   method = map.method(frame.class, frame.method)
     else return [[Frame { ..frame, class: map.original_class(frame.class) }]]
 
   method.candidates(frame.line).map(chain => chain.map(call => frame_of(call, frame.line)))
 }
 
-// Returns every way to choose one list from each of the choices, joined in order.
-pub fn combinations<T: Copy>(choices: [List<List<T>>]) -> List<List<T>> {
-  var joined: List<List<T>> = [[]]
-  for options in choices {
-    joined = joined.flat_map(start => options.map(option => start + option))
-  }
+// Overloads that kept one name look the same in a trace, so they count as one meaning.
+fn without_repeats(stacks: [Stack]) -> List<Stack> {
+  claim same_members(result, stacks) and result.all_distinct(stack => stack)
 
-  joined
+  Set.of(stacks).into_list()
 }
 
-// Overloads that kept one name look the same in a trace, so they count as one meaning.
-fn without_repeats(stacks: [Stack]) -> List<Stack> { Set.of(stacks).into_list() }
-
 fn resolve_stack(map: Mapping, stack: Stack) -> List<Stack> {
-  combinations(stack.map(frame => without_repeats(resolve(map, frame))))
+  claim same_members(result, stack_meanings(map, stack))
+
+  choices = stack.map(frame => without_repeats(resolve(map, frame)))
+  proof lists.same_choices_same_ways(choices, stack.map(frame => meanings(map, frame)))
+  combinations(choices)
+}
+
+fn resolve_stacks(map: Mapping, stacks: [Stack]) -> List<Stack> {
+  claim same_members(result, through(map, stacks)) and result.all_distinct(stack => stack)
+
+  without_repeats(stacks.flat_map(stack => resolve_stack(map, stack)))
 }
 
 // Returns all that a frame could mean. They're sorted, so that their order doesn't depend on how
 // the maps were combined.
 pub fn restore(maps: [Mapping], frame: Frame) -> List<Stack> {
+  // No meaning is left out, made up or repeated.
+  claim same_members(result, in_turn(maps, frame))
+  claim result.all_distinct(stack => stack)
+
+  // A frame never just disappears.
+  claim result.size > 0 and every stack in result { stack.size > 0 }
+
+  proof has_a_meaning(maps, frame)
   var stacks: List<Stack> = [[frame]]
-  for map in reverse maps {
-    stacks = without_repeats(stacks.flat_map(stack => resolve_stack(map, stack)))
+  for at, map in reverse maps {
+    invariant same_members(stacks, in_turn(maps[at..], frame))
+    invariant stacks.all_distinct(stack => stack)
+
+    proof same_stacks_through(map, stacks, in_turn(maps[at + 1..], frame))
+    stacks = resolve_stacks(map, stacks)
   }
 
   stacks.sorted_by(stack => stack.map(each => (each.class, each.method, each.line else -1)))
 }
 
 pub fn restore_class(maps: [Mapping], short_name: Str) -> Text {
+  claim result == class_in_turn(maps, short_name)
+
   var name: Text = short_name
-  for map in reverse maps { name = map.original_class(name) }
+  for at, map in reverse maps {
+    invariant name == class_in_turn(maps[at..], short_name)
+
+    name = map.original_class(name)
+  }
+
   name
 }
 

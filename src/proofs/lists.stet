@@ -1,0 +1,48 @@
+part of lists
+
+pub proof fn joins_has<T: Exact>(starts: [[T]], ends: [[T]]) {
+  claim every start in starts {
+    every end in ends { joins(starts, ends).has(start + end) }
+  }
+
+  claim every both in joins(starts, ends) {
+    any start in starts {
+      any end in ends { both == start + end }
+    }
+  }
+}
+
+pub proof fn joins_of_subsets<T: Exact>(a: [[T]], b: [[T]], more_a: [[T]], more_b: [[T]]) {
+  require is_subset(a, more_a), is_subset(b, more_b)
+  claim is_subset(joins(a, b), joins(more_a, more_b))
+
+  joins_has(a, b)
+  joins_has(more_a, more_b)
+}
+
+pub proof fn same_choices_same_ways<T: Exact>(a: [[[T]]], b: [[[T]]]) {
+  require a.size == b.size, every at in 0..a.size { same_members(a[at], b[at]) }
+  claim same_members(every_way(a), every_way(b))
+
+  if a.size > 0 {
+    n = a.size - 1
+    same_choices_same_ways(a[..n], b[..n])
+    joins_of_subsets(every_way(a[..n]), a[n], every_way(b[..n]), b[n])
+    joins_of_subsets(every_way(b[..n]), b[n], every_way(a[..n]), a[n])
+  }
+}
+
+pub proof fn there_is_a_way<T: Exact>(choices: [[[T]]]) {
+  require every options in choices {
+    options.size > 0 and every option in options { option.size > 0 }
+  }
+
+  claim every_way(choices).size > 0
+  claim every way in every_way(choices) { way.size >= choices.size }
+
+  if choices.size > 0 {
+    n = choices.size - 1
+    there_is_a_way(choices[..n])
+    joins_has(every_way(choices[..n]), choices[n])
+  }
+}
