@@ -2,15 +2,24 @@
 //
 // A method's lines fall into stretches, within which both maps give the same calls and only the
 // line numbers move. So it's enough to apply the maps in turn at the start of each stretch.
+part proofs/compose_methods
+
 import ./lines { Line, Range, line_by, max_line }
-import ./lists { combinations }
+import ./lists { combinations, every_way, same_members, without_repeats }
 import ./mapping { Mapping }
-import ./methods { Call, Chain, Entry, Method, Symbol, each_alone, in_same_ranges }
+import ./meanings {
+  frame_at, meanings, same_chains_same_stacks, same_stacks_through, stack_meanings, stacks_at,
+  through,
+}
+import ./methods { Call, Chain, Entry, Method, Symbol, chains_at, each_alone, in_same_ranges }
 
 data Stretch { range: Range, candidates: List<Chain> }
 
 // The earlier tool didn't rename this method, though it may have renamed the classes around it.
 fn kept_call(earlier: Mapping, call: Call) -> Call {
+  claim result.symbol.class == earlier.original_class(call.symbol.class)
+  claim result.symbol.name == call.symbol.name and result.rule == call.rule
+
   symbol = Symbol {
     class: earlier.original_class(call.symbol.class),
     name: call.symbol.name,
@@ -30,6 +39,22 @@ spec fn is_joined(joined: Call, outer: Call, inner: Call) -> Bool {
   }
 }
 
+// What's worked out for this call at `line` also holds at `other`.
+spec fn goes_alike(earlier: Mapping, call: Call, line: Line?, other: Line?) -> Bool {
+  match (line, other) {
+    (some(a), some(b)) =>
+      call.rule.fits(a, a) and call.rule.fits(b, b) and leads_to_same_ranges(earlier, call, a, b)
+    (none, none) => true
+    else => false
+  }
+}
+
+spec fn all_go_alike(earlier: Mapping, chains: [Chain], line: Line?, other: Line?) -> Bool {
+  every chain in chains {
+    every call in chain { goes_alike(earlier, call, line, other) }
+  }
+}
+
 // Returns what a call of the later map means by the earlier one, for a frame at this line.
 fn call_through(earlier: Mapping, call: Call, line: Line?) -> List<Chain> {
   claim if earlier.method(call.symbol.class, call.symbol.name) is some(listed) {
@@ -37,6 +62,25 @@ fn call_through(earlier: Mapping, call: Call, line: Line?) -> List<Chain> {
     result.size == chains.size and every i, chain in chains {
       result[i].size == chain.size
         and every j, inner in chain { is_joined(result[i][j], call, inner) }
+    }
+  }
+
+  claim every other: Line? {
+    if goes_alike(earlier, call, line, other) {
+      stacks_at(result, other) == meanings(earlier, frame_at(call, other))
+    }
+  } by {
+    if earlier.method(call.symbol.class, call.symbol.name) is some(listed)
+        and goes_alike(earlier, call, line, other) {
+      alike_chains(earlier, call, line, other, listed)
+      chains = chains_at(listed, frame_at(call, line).line)
+      prove every i, chain in chains {
+        every j, inner in chain {
+          frame_at(result[i][j], other) == frame_at(inner, frame_at(call, other).line)
+        }
+      } by {
+        joined_frame(result[i][j], call, inner, other)
+      }
     }
   }
 
@@ -67,6 +111,9 @@ fn call_same_until(earlier: Mapping, call: Call, line: Line) -> Line {
 
 // A method is looked up by its name alone, so its overloads all lead to the same candidates.
 fn without_signature(earlier: Mapping, call: Call) -> Call {
+  claim result.symbol.class == call.symbol.class and result.symbol.name == call.symbol.name
+  claim result.rule == call.rule
+
   if earlier.method(call.symbol.class, call.symbol.name) is none { return call }
   symbol = Symbol { ..call.symbol.value, return_type: "", parameters: "" }
   Call { symbol: Frozen.of(symbol), rule: call.rule }
@@ -74,23 +121,99 @@ fn without_signature(earlier: Mapping, call: Call) -> Call {
 
 // Hundreds of overloads can share a name, and following each would take cubic time.
 fn distinct_lookups(earlier: Mapping, chains: [Chain]) -> List<Chain> {
-  if chains.size == 1 { return copy chains }
-  Set.of(chains.map(chain => chain.map(call => without_signature(earlier, call)))).into_list()
-}
+  claim every line: Line? {
+    same_members(stacks_at(result, line), stacks_at(chains, line))
+  }
 
-fn candidates_through(earlier: Mapping, chains: [Chain], line: Line?) -> List<Chain> {
-  var found = Set<Chain>()
-  for chain in distinct_lookups(earlier, chains) {
-    for joined in take combinations(chain.map(call => call_through(earlier, call, line))) {
-      found.put(joined)
+  claim every line: Line? {
+    every other: Line? {
+      if all_go_alike(earlier, chains, line, other) { all_go_alike(earlier, result, line, other) }
     }
   }
 
-  found.into_list()
+  if chains.size == 1 { return copy chains }
+  bare = chains.map(chain => chain.map(call => without_signature(earlier, call)))
+  prove every line: Line? { stacks_at(bare, line) == stacks_at(chains, line) }
+  without_repeats(bare)
+}
+
+fn chain_through(earlier: Mapping, chain: Chain, line: Line?) -> List<Chain> {
+  claim every other: Line? {
+    if every call in chain { goes_alike(earlier, call, line, other) } {
+      stacks_at(result, other) == stack_meanings(earlier, chain.map(call => frame_at(call, other)))
+    }
+  }
+
+  choices = chain.map(call => call_through(earlier, call, line))
+  prove every other: Line? {
+    stacks_at(every_way(choices), other)
+      == every_way(choices.map(chains => stacks_at(chains, other)))
+  } by {
+    ways_at(choices, other)
+  }
+
+  combinations(choices)
+}
+
+fn candidates_through(earlier: Mapping, chains: [Chain], line: Line?) -> List<Chain> {
+  claim every other: Line? {
+    if all_go_alike(earlier, chains, line, other) {
+      same_members(stacks_at(result, other), through(earlier, stacks_at(chains, other)))
+    }
+  }
+
+  lookups = distinct_lookups(earlier, chains)
+  found = lookups.flat_map(chain => chain_through(earlier, chain, line))
+  prove every other: Line? {
+    if all_go_alike(earlier, lookups, line, other) {
+      stacks_at(found, other) == through(earlier, stacks_at(lookups, other))
+    }
+  } by {
+    if all_go_alike(earlier, lookups, line, other) {
+      stacks_of_parts(
+        earlier,
+        lookups,
+        lookups.map(chain => chain_through(earlier, chain, line)),
+        other,
+      )
+    }
+  }
+
+  prove every other: Line? {
+    same_members(
+      through(earlier, stacks_at(lookups, other)),
+      through(earlier, stacks_at(chains, other)),
+    )
+  } by {
+    same_stacks_through(earlier, stacks_at(lookups, other), stacks_at(chains, other))
+  }
+
+  spec all = found
+  distinct = without_repeats(found)
+  prove every other: Line? {
+    same_members(stacks_at(distinct, other), stacks_at(all, other))
+  } by {
+    same_chains_same_stacks(distinct, all, other)
+  }
+
+  distinct
+}
+
+// At this line, the chains mean just what the later method and then the earlier map do.
+pub spec fn answers_for(chains: [Chain], earlier: Mapping, method: Method, line: Line?) -> Bool {
+  opaque
+  same_members(stacks_at(chains, line), through(earlier, stacks_at(chains_at(method, line), line)))
+}
+
+spec fn is_right(stretch: Stretch, earlier: Mapping, method: Method) -> Bool {
+  every line in stretch.range.first..=stretch.range.last {
+    answers_for(stretch.candidates, earlier, method, line)
+  }
 }
 
 fn stretch_from(earlier: Mapping, method: Method, first: Line) -> Stretch {
   claim result.range.first == first
+  claim is_right(result, earlier, method)
 
   // Both maps choose the same entries at every line of the stretch.
   claim every other in first..=result.range.last { in_same_ranges(method, first, other) }
@@ -102,11 +225,21 @@ fn stretch_from(earlier: Mapping, method: Method, first: Line) -> Stretch {
 
   chains = method.candidates(first)
   var last = method.same_until(first)
-  for chain in chains {
+  for at, chain in chains {
+    invariant first <= last <= method.same_until(first)
+    invariant every done in chains[..at] {
+      every call in done { last <= call_same_until(earlier, call, first) }
+    }
+
     for call in chain { last = min(last, call_same_until(earlier, call, first)) }
   }
 
-  Stretch { range: Range { first, last }, candidates: candidates_through(earlier, chains, first) }
+  candidates = candidates_through(earlier, chains, first)
+  prove every line in first..=last { answers_for(candidates, earlier, method, line) } by {
+    answers_carry_over(candidates, earlier, method, first, line)
+  }
+
+  Stretch { range: Range { first, last }, candidates }
 }
 
 fn stretches_of(earlier: Mapping, method: Method) -> List<Stretch> {
@@ -114,6 +247,8 @@ fn stretches_of(earlier: Mapping, method: Method) -> List<Stretch> {
   claim result.size > 0 and result[0].range.first == 0
   claim result[result.size - 1].range.last == max_line
   claim every at in 1..result.size { result[at].range.first == result[at - 1].range.last + 1 }
+
+  claim every stretch in result { is_right(stretch, earlier, method) }
 
   // Each is one that `stretch_from` makes its claims about.
   claim every stretch in result {

@@ -1,7 +1,7 @@
 // Restores one frame, by applying maps in turn. Maps are always listed in the order that their
 // tools ran, so the last is applied first.
 import ./lines { Line }
-import ./lists { combinations, same_members }
+import ./lists { combinations, same_members, without_repeats }
 import ./mapping { Mapping }
 import ./meanings {
   class_in_turn, has_a_meaning, in_turn, meanings, same_stacks_through, stack_meanings, through,
@@ -29,12 +29,6 @@ pub fn resolve(map: Mapping, frame: Frame) -> List<Stack> {
 }
 
 // Overloads that kept one name look the same in a trace, so they count as one meaning.
-fn without_repeats(stacks: [Stack]) -> List<Stack> {
-  claim same_members(result, stacks) and result.all_distinct(stack => stack)
-
-  Set.of(stacks).into_list()
-}
-
 fn resolve_stack(map: Mapping, stack: Stack) -> List<Stack> {
   claim same_members(result, stack_meanings(map, stack))
 

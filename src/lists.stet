@@ -31,6 +31,15 @@ pub fn combinations<T: Copy>(choices: [List<List<T>>]) -> List<List<T>> {
   joined
 }
 
+// Keeps the first of the items that are equal.
+pub fn without_repeats<T: Key>(take items: List<T>) -> List<T> {
+  claim same_members(result, old items) and result.all_distinct(item => item)
+
+  var seen = Set<T>()
+  for item in take items { seen.put(item) }
+  seen.into_list()
+}
+
 test "each choice goes with each of the others, in order" {
   expect combinations([[[1], [2, 3]], [[4], [5]]]) == [[1, 4], [1, 5], [2, 3, 4], [2, 3, 5]]
 }

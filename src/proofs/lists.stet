@@ -46,3 +46,19 @@ pub proof fn there_is_a_way<T: Exact>(choices: [[[T]]]) {
     joins_has(every_way(choices[..n]), choices[n])
   }
 }
+
+pub proof fn joins_mapped<T: Exact, U: Exact>(starts: [[T]], ends: [[T]], f: fn(T) -> U) {
+  claim joins(starts, ends).map(both => both.map(f))
+    == joins(starts.map(start => start.map(f)), ends.map(end => end.map(f)))
+}
+
+pub proof fn every_way_mapped<T: Exact, U: Exact>(choices: [[[T]]], f: fn(T) -> U) {
+  claim every_way(choices).map(way => way.map(f))
+    == every_way(choices.map(options => options.map(option => option.map(f))))
+
+  if choices.size > 0 {
+    n = choices.size - 1
+    every_way_mapped(choices[..n], f)
+    joins_mapped(every_way(choices[..n]), choices[n], f)
+  }
+}

@@ -33,3 +33,8 @@ pub proof fn has_a_meaning(maps: [Mapping], frame: Frame) {
     }
   }
 }
+
+pub proof fn same_chains_same_stacks(a: [Chain], b: [Chain], line: Line?) {
+  require same_members(a, b)
+  claim same_members(stacks_at(a, line), stacks_at(b, line))
+}
