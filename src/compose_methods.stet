@@ -4,12 +4,13 @@
 // line numbers move. So it's enough to apply the maps in turn at the start of each stretch.
 part proofs/compose_methods
 
+import ./frames { Frame }
 import ./lines { Line, Range, line_by, max_line }
 import ./lists { combinations, every_way, same_members, without_repeats }
 import ./mapping { Mapping }
 import ./meanings {
-  frame_at, meanings, same_chains_same_stacks, same_stacks_through, stack_meanings, stacks_at,
-  through,
+  frame_at, meanings, same_chains_same_stacks, same_stacks_through, stack_has_a_meaning,
+  stack_meanings, stacks_at, through,
 }
 import ./methods { Call, Chain, Entry, Method, Symbol, chains_at, each_alone, in_same_ranges }
 
@@ -242,12 +243,24 @@ fn stretch_from(earlier: Mapping, method: Method, first: Line) -> Stretch {
   Stretch { range: Range { first, last }, candidates }
 }
 
+spec fn are_apart(stretches: [Stretch]) -> Bool {
+  every j in 0..stretches.size {
+    every i in 0..j { stretches[i].range.last < stretches[j].range.first }
+  }
+}
+
+spec fn cover_every_line(stretches: [Stretch]) -> Bool {
+  stretches.size > 0
+    and stretches[0].range.first == 0
+    and stretches[stretches.size - 1].range.last == max_line
+    and every at in 1..stretches.size {
+      stretches[at].range.first == stretches[at - 1].range.last + 1
+    }
+}
+
 fn stretches_of(earlier: Mapping, method: Method) -> List<Stretch> {
   // Every line is in exactly one stretch.
-  claim result.size > 0 and result[0].range.first == 0
-  claim result[result.size - 1].range.last == max_line
-  claim every at in 1..result.size { result[at].range.first == result[at - 1].range.last + 1 }
-
+  claim cover_every_line(result) and are_apart(result)
   claim every stretch in result { is_right(stretch, earlier, method) }
 
   // Each is one that `stretch_from` makes its claims about.
@@ -257,6 +270,13 @@ fn stretches_of(earlier: Mapping, method: Method) -> List<Stretch> {
 
   var stretches = List<Stretch>(), first: Line = 0
   loop {
+    invariant first
+      == if stretches.is_empty() { 0 } else { stretches[stretches.size - 1].range.last + 1 }
+    invariant stretches.is_empty() or stretches[0].range.first == 0
+    invariant every at in 1..stretches.size {
+      stretches[at].range.first == stretches[at - 1].range.last + 1
+    }
+
     stretch = stretch_from(earlier, method, first)
     last = stretch.range.last
     stretches.push(stretch)
@@ -265,19 +285,62 @@ fn stretches_of(earlier: Mapping, method: Method) -> List<Stretch> {
   }
 }
 
+// The entries are the candidates of just those stretches that the fallback doesn't answer for.
+spec fn lists_stretches(entries: [Entry], stretches: [Stretch], fallback: [Chain]) -> Bool {
+  (every entry in entries {
+    any stretch in stretches {
+      entry.range == stretch.range
+        and stretch.candidates.has(entry.chain)
+        and not same_members(stretch.candidates, fallback)
+    }
+  })
+    and every stretch in stretches {
+      same_members(stretch.candidates, fallback) or every chain in stretch.candidates {
+        any entry in entries { entry.range == stretch.range and entry.chain == chain }
+      }
+    }
+}
+
+fn entries_for(stretches: [Stretch], fallback: [Chain]) -> List<Entry> {
+  claim lists_stretches(result, stretches, fallback)
+
+  fallback_set = Set.of(fallback)
+  var entries = List<Entry>()
+  for at, stretch in stretches {
+    invariant lists_stretches(entries, stretches[..at], fallback)
+
+    if Set.of(stretch.candidates) == fallback_set { continue }
+    entries.append(stretch.candidates.map(chain => Entry { range: stretch.range, chain }))
+  }
+
+  entries
+}
+
+spec fn has_candidates_of(method: Method, stretches: [Stretch], owners: [Call]) -> Bool {
+  same_members(method.owners, owners) and every stretch in stretches {
+    every line in stretch.range.first..=stretch.range.last {
+      same_members(chains_at(method, line), stretch.candidates)
+    }
+  }
+}
+
 // Returns the method that has these unranged calls, and a range for each stretch that they don't
 // answer for. But if that would change the candidates for a frame with no line, it returns none.
 fn method_with(stretches: [Stretch], owners: [Call], unranged: [Call]) -> Method? {
-  fallback = Set.of(each_alone(if unranged.is_empty() { owners } else { unranged }))
-  var ranged = List<Entry>()
-  for stretch in stretches {
-    if Set.of(stretch.candidates) == fallback { continue }
-    for chain in stretch.candidates { ranged.push(Entry { range: stretch.range, chain }) }
-  }
+  proved require are_apart(stretches), every stretch in stretches { stretch.candidates.size > 0 }
 
+  claim if result is some(method) { has_candidates_of(method, stretches, owners) }
+
+  fallback = each_alone(if unranged.is_empty() { owners } else { unranged })
+  ranged = entries_for(stretches, fallback)
   if ranged.is_empty() and unranged.is_empty() { return none }
+
+  spec entries = ranged
   method = Method.new(ranged, copy unranged)
-  if Set.of(method.owners) == Set.of(owners) { method } else { none }
+  if Set.of(method.owners) != Set.of(owners) { return none }
+
+  proof keeps_stretches(method, stretches, owners, entries, fallback)
+  method
 }
 
 // Returns the stretch's calls, if a map can list them without a range.
@@ -289,11 +352,13 @@ fn as_unranged(stretch: Stretch) -> List<Call>? {
   stretch.candidates.map(chain => chain[0])
 }
 
-pub fn compose_method(earlier: Mapping, method: Method) -> Method {
-  stretches = stretches_of(earlier, method)
-  owners = candidates_through(earlier, method.candidates(none), none).map(chain => chain[0])
+// Any of the three that it tries gives the same answers. The first two read as a shrinker would
+// write them.
+fn plainest_method(stretches: [Stretch], owners: [Call]) -> Method {
+  proved require are_apart(stretches), every stretch in stretches { stretch.candidates.size > 0 }
 
-  // Any of these three gives the same answers. The first two read as a shrinker would write them.
+  claim has_candidates_of(result, stretches, owners)
+
   if as_unranged(stretches[stretches.size - 1]) is some(calls) and Set.of(calls) != Set.of(owners) {
     if method_with(stretches, owners, calls) is some(composed) { return composed }
   }
@@ -301,4 +366,40 @@ pub fn compose_method(earlier: Mapping, method: Method) -> Method {
   method_with(stretches, owners, [])
     else method_with(stretches, owners, owners)
     else panic("a stretch only has methods that a frame with no line could mean")
+}
+
+// Returns what a frame with no line could mean.
+fn owners_through(earlier: Mapping, method: Method) -> List<Call> {
+  claim answers_for(result.map(call => [call]), earlier, method, none)
+
+  chains = candidates_through(earlier, method.candidates(none), none)
+  proof {
+    prove answers_for(chains, earlier, method, none) by {
+      unfold answers_for(chains, earlier, method, none)
+    }
+
+    none_is_folded(chains, earlier, method)
+    prove chains.map(chain => chain[0]).map(call => [call]) == chains
+  }
+
+  chains.map(chain => chain[0])
+}
+
+pub fn compose_method(earlier: Mapping, method: Method) -> Method {
+  claim every line: Line? { answers_for(chains_at(result, line), earlier, method, line) }
+
+  stretches = stretches_of(earlier, method)
+  prove every stretch in stretches { stretch.candidates.size > 0 } by {
+    has_an_answer(stretch.candidates, earlier, method, stretch.range.first)
+  }
+
+  owners = owners_through(earlier, method)
+  composed = plainest_method(stretches, owners)
+  prove every line: Line? {
+    answers_for(chains_at(composed, line), earlier, method, line)
+  } by {
+    answers_at(composed, stretches, owners, earlier, method, line)
+  }
+
+  composed
 }

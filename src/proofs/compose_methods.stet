@@ -80,3 +80,146 @@ proof fn answers_carry_over(
   prove all_go_alike(earlier, chains_at(method, first), first, line)
   unfold answers_for(candidates, earlier, method, line)
 }
+
+proof fn has_an_answer(chains: [Chain], earlier: Mapping, method: Method, line: Line?) {
+  require answers_for(chains, earlier, method, line)
+  claim chains.size > 0
+
+  unfold answers_for(chains, earlier, method, line)
+  stacks = stacks_at(chains_at(method, line), line)
+  stack_has_a_meaning(earlier, stacks[0])
+  prove through(earlier, stacks).has(stack_meanings(earlier, stacks[0])[0])
+}
+
+proof fn alone_with_no_line(earlier: Mapping, frame: Frame) {
+  require frame.line is none
+  claim every stack in stack_meanings(earlier, [frame]) { stack.size == 1 }
+  prove every stack in meanings(earlier, frame) { stack.size == 1 }
+  prove stack_meanings(earlier, [frame]) == lists.joins([[]], meanings(earlier, frame))
+}
+
+proof fn none_is_folded(chains: [Chain], earlier: Mapping, method: Method) {
+  require answers_for(chains, earlier, method, none)
+  claim every chain in chains { chain.size == 1 }
+
+  unfold answers_for(chains, earlier, method, none)
+  stacks = stacks_at(chains_at(method, none), none)
+  prove every stack in stacks {
+    every each in stack_meanings(earlier, stack) { each.size == 1 }
+  } by {
+    prove stack == [stack[0]]
+    alone_with_no_line(earlier, stack[0])
+  }
+
+  prove every stack in through(earlier, stacks) { stack.size == 1 }
+  prove every stack in stacks_at(chains, none) { stack.size == 1 }
+}
+
+proof fn same_chains_answer(a: [Chain], b: [Chain], earlier: Mapping, method: Method, line: Line?) {
+  require same_members(a, b), answers_for(b, earlier, method, line)
+  claim answers_for(a, earlier, method, line)
+
+  unfold answers_for(a, earlier, method, line)
+  unfold answers_for(b, earlier, method, line)
+  same_chains_same_stacks(a, b, line)
+}
+
+proof fn keeps_stretch(
+  method: Method,
+  stretches: [Stretch],
+  fallback: [Chain],
+  at: Int,
+  line: Line,
+) {
+  require are_apart(stretches), 0 <= at < stretches.size
+  require stretches[at].range.has(line), stretches[at].candidates.size > 0
+  require lists_stretches(method.ranged, stretches, fallback)
+  require same_members(
+    (if method.unranged.size > 0 { method.unranged } else { method.owners }).map(call => [call]),
+    fallback,
+  )
+  claim same_members(chains_at(method, line), stretches[at].candidates)
+
+  covering = method.ranged.filter(entry => entry.range.has(line))
+  candidates = stretches[at].candidates
+  prove every entry in covering {
+    candidates.has(entry.chain) and not same_members(candidates, fallback)
+  }
+
+  if not same_members(candidates, fallback) {
+    prove every chain in candidates {
+      any entry in covering { entry.chain == chain }
+    }
+
+    prove covering.size > 0
+    prove same_members(covering.map(entry => entry.chain), candidates)
+  } else {
+    prove covering.size == 0
+  }
+}
+
+proof fn in_some_stretch(stretches: [Stretch], line: Line) {
+  require stretches.size > 0,
+    stretches[0].range.first == 0,
+    line <= stretches[stretches.size - 1].range.last
+  require every at in 1..stretches.size {
+    stretches[at].range.first == stretches[at - 1].range.last + 1
+  }
+
+  claim any stretch in stretches { stretch.range.has(line) }
+
+  if line < stretches[stretches.size - 1].range.first {
+    in_some_stretch(stretches[..stretches.size - 1], line)
+  }
+}
+
+proof fn keeps_stretches(
+  method: Method,
+  stretches: [Stretch],
+  owners: [Call],
+  entries: [Entry],
+  fallback: [Chain],
+) {
+  require are_apart(stretches), every stretch in stretches { stretch.candidates.size > 0 }
+  require lists_stretches(entries, stretches, fallback), is_permutation(method.ranged, entries)
+  require same_members(method.owners, owners)
+  require fallback
+    == (if method.unranged.size > 0 { method.unranged } else { owners }).map(call => [call])
+  claim has_candidates_of(method, stretches, owners)
+  prove same_members(method.ranged, entries)
+  prove lists_stretches(method.ranged, stretches, fallback)
+  prove same_members(
+    (if method.unranged.size > 0 { method.unranged } else { method.owners }).map(call => [call]),
+    fallback,
+  )
+  prove every at, stretch in stretches {
+    every line in stretch.range.first..=stretch.range.last {
+      same_members(chains_at(method, line), stretch.candidates)
+    }
+  } by {
+    keeps_stretch(method, stretches, fallback, at, line)
+  }
+}
+
+proof fn answers_at(
+  composed: Method,
+  stretches: [Stretch],
+  owners: [Call],
+  earlier: Mapping,
+  method: Method,
+  line: Line?,
+) {
+  require has_candidates_of(composed, stretches, owners), cover_every_line(stretches)
+  require every stretch in stretches { is_right(stretch, earlier, method) }
+  require answers_for(owners.map(call => [call]), earlier, method, none)
+  claim answers_for(chains_at(composed, line), earlier, method, line)
+
+  if line is some(number) {
+    in_some_stretch(stretches, number)
+    if stretches.first_where(stretch => stretch.range.has(number)) is some(stretch) {
+      same_chains_answer(chains_at(composed, line), stretch.candidates, earlier, method, line)
+    }
+  } else {
+    same_chains_answer(chains_at(composed, none), owners.map(call => [call]), earlier, method, none)
+  }
+}

@@ -5,13 +5,13 @@ pub proof fn same_stacks_through(map: Mapping, a: [Stack], b: [Stack]) {
   claim same_members(through(map, a), through(map, b))
 }
 
-spec fn has_frames(stacks: [Stack]) -> Bool {
+pub spec fn has_frames(stacks: [Stack]) -> Bool {
   stacks.size > 0 and every stack in stacks { stack.size > 0 }
 }
 
 proof fn frame_has_a_meaning(map: Mapping, frame: Frame) { claim has_frames(meanings(map, frame)) }
 
-proof fn stack_has_a_meaning(map: Mapping, stack: Stack) {
+pub proof fn stack_has_a_meaning(map: Mapping, stack: Stack) {
   require stack.size > 0
   claim has_frames(stack_meanings(map, stack))
   prove every frame in stack { has_frames(meanings(map, frame)) } by {
