@@ -2,8 +2,14 @@
 //
 // A name that the later map doesn't list reaches the earlier map unchanged. So the combined map
 // also has each of the earlier map's classes and methods whose short name the later doesn't use.
-import ./compose_methods { compose_method }
+part proofs/compose
+
+import ./compose_methods { answers_for, compose_method, is_composed_method }
+import ./frames { Frame }
+import ./lists { same_members }
 import ./mapping { Class, Field, Mapping }
+import ./meanings { does_both, meanings, one_frame_through, through }
+import ./methods { Method, chains_at }
 
 // Fields may share a short name if their types differ.
 fn field_through(earlier: Mapping, field: Field) -> List<Field> {
@@ -18,6 +24,11 @@ fn field_through(earlier: Mapping, field: Field) -> List<Field> {
 // Adds the members that the later tool didn't list. No frame names a field, so one that it renamed
 // isn't needed under its old short name.
 fn add_unlisted(edit class: Class, earlier: Class, later: Class) {
+  claim class.original == old class.original
+  claim every name: Text {
+    class.methods.get(name) == ((old class).methods.get(name) else earlier.methods.get(name))
+  }
+
   var renamed = Set<Text>()
   for _, fields in later.fields {
     for field in fields { renamed.add(field.name) }
@@ -32,35 +43,116 @@ fn add_unlisted(edit class: Class, earlier: Class, later: Class) {
   }
 }
 
+spec fn is_composed_class(class: Class, earlier: Mapping, later: Class) -> Bool {
+  opaque
+  class.original == earlier.original_class(later.original) and every name: Text {
+    match later.methods.get(name) {
+      some(method) =>
+        class.methods.get(name) is some(composed) and is_composed_method(composed, earlier, method)
+      none => class.methods.get(name) == earlier.method(later.original, name)
+    }
+  }
+}
+
+fn compose_each_method(earlier: Mapping, later: Class) -> Map<Text, Method> {
+  claim every name: Text { result.has(name) == later.methods.has(name) }
+  claim every name, composed in result {
+    later.methods.get(name) is some(method) and is_composed_method(composed, earlier, method)
+  }
+
+  var composed = Map<Text, Method>()
+  for name, method in later.methods { composed[name] = compose_method(earlier, method) }
+  composed
+}
+
 fn compose_class(earlier: Mapping, later: Class) -> Class {
-  var class = Class { original: earlier.original_class(later.original) }
+  claim is_composed_class(result, earlier, later)
+
+  var class = Class {
+    original: earlier.original_class(later.original),
+    methods: compose_each_method(earlier, later),
+  }
+
   for name, fields in later.fields {
     class.fields[name] = Set.of(fields.flat_map(field => field_through(earlier, field))).into_list()
   }
 
-  for name, method in later.methods { class.methods[name] = compose_method(earlier, method) }
   if earlier.classes.get(later.original) is some(before) { add_unlisted(edit class, before, later) }
   class
 }
 
-pub fn compose(earlier: Mapping, later: Mapping) -> Mapping {
-  var map = Mapping {
-    build: earlier.build else later.build,
-    map_id: later.map_id else earlier.map_id,  // The last tool to mark the frames wins.
-    source_files: copy earlier.source_files,
+spec fn has_classes_of(classes: Map<Text, Class>, earlier: Mapping, later: Mapping) -> Bool {
+  every name: Text {
+    match later.classes.get(name) {
+      some(class) =>
+        classes.get(name) is some(composed) and is_composed_class(composed, earlier, class)
+      none => identical(classes.get(name), earlier.classes.get(name))
+    }
+  }
+}
+
+fn compose_classes(earlier: Mapping, later: Mapping) -> Map<Text, Class> {
+  claim has_classes_of(result, earlier, later)
+
+  var classes = Map<Text, Class>()
+  for name, class in later.classes {
+    invariant every key: Text {
+      classes.has(key) == (later.classes.has(key) and not _rest.has(key))
+    }
+
+    invariant every key: Text {
+      if classes.get(key) is some(composed) and later.classes.get(key) is some(listed) {
+        is_composed_class(composed, earlier, listed)
+      }
+    }
+
+    classes[name] = compose_class(earlier, class)
   }
 
-  for name, class in later.classes { map.classes[name] = compose_class(earlier, class) }
+  spec listed = classes
   for name, class in earlier.classes {
-    if not map.classes.has(name) { map.classes[name] = class }
+    invariant every key: Text {
+      identical(
+        classes.get(key),
+        listed.get(key) else if _rest.has(key) { none } else { earlier.classes.get(key) },
+      )
+    }
+
+    if not classes.has(name) { classes[name] = class }
   }
 
+  classes
+}
+
+fn compose_source_files(earlier: Mapping, later: Mapping) -> Map<Text, Text> {
+  claim every class: Text {
+    result.get(class)
+      == (earlier.source_files.get(class)
+        else if earlier.original_class(class) == class {
+          later.source_files.get(class)
+        } else {
+          none
+        })
+  }
+
+  var files = copy earlier.source_files
   for class, file in later.source_files {
     is_original = earlier.original_class(class) == class
-    if is_original and not map.source_files.has(class) { map.source_files[class] = file }
+    if is_original and not files.has(class) { files[class] = file }
   }
 
-  map
+  files
+}
+
+pub fn compose(earlier: Mapping, later: Mapping) -> Mapping {
+  claim does_both(result, earlier, later) by { frames_in_one_step(result, earlier, later) }
+
+  Mapping {
+    build: earlier.build else later.build,
+    map_id: later.map_id else earlier.map_id,  // The last tool to mark the frames wins.
+    classes: compose_classes(earlier, later),
+    source_files: compose_source_files(earlier, later),
+  }
 }
 
 // Takes the maps in the order that their tools ran.

@@ -385,8 +385,13 @@ fn owners_through(earlier: Mapping, method: Method) -> List<Call> {
   chains.map(chain => chain[0])
 }
 
+pub spec fn is_composed_method(composed: Method, earlier: Mapping, later: Method) -> Bool {
+  opaque
+  every line: Line? { answers_for(chains_at(composed, line), earlier, later, line) }
+}
+
 pub fn compose_method(earlier: Mapping, method: Method) -> Method {
-  claim every line: Line? { answers_for(chains_at(result, line), earlier, method, line) }
+  claim is_composed_method(result, earlier, method)
 
   stretches = stretches_of(earlier, method)
   prove every stretch in stretches { stretch.candidates.size > 0 } by {

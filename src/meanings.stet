@@ -4,7 +4,7 @@ part proofs/meanings
 
 import ./frames { Frame, Stack }
 import ./lines { Line, line_by }
-import ./lists { every_way, same_members }
+import ./lists { every_way, is_subset, joins, same_members }
 import ./mapping { Mapping }
 import ./methods { Call, Chain, chains_at }
 
@@ -41,6 +41,12 @@ pub spec fn through(map: Mapping, stacks: [Stack]) -> [Stack] {
 // The last map is applied first.
 pub spec fn in_turn(maps: [Mapping], frame: Frame) -> [Stack] {
   if maps.size == 0 { [[frame]] } else { through(maps[0], in_turn(maps[1..], frame)) }
+}
+
+pub spec fn does_both(combined: Mapping, earlier: Mapping, later: Mapping) -> Bool {
+  every frame: Frame {
+    same_members(meanings(combined, frame), through(earlier, meanings(later, frame)))
+  }
 }
 
 pub spec fn class_in_turn(maps: [Mapping], name: Text) -> Text {

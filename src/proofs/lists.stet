@@ -62,3 +62,41 @@ pub proof fn every_way_mapped<T: Exact, U: Exact>(choices: [[[T]]], f: fn(T) -> 
     joins_mapped(every_way(choices[..n]), choices[n], f)
   }
 }
+
+pub proof fn joins_regrouped<T: Exact>(a: [[T]], b: [[T]], c: [[T]]) {
+  claim same_members(joins(joins(a, b), c), joins(a, joins(b, c)))
+
+  joins_has(a, b)
+  joins_has(b, c)
+  joins_has(joins(a, b), c)
+  joins_has(a, joins(b, c))
+  prove every x in a {
+    every y in b {
+      every z in c { (x + y) + z == x + (y + z) }
+    }
+  }
+}
+
+pub proof fn same_parts_same_joins<T: Exact>(a: [[T]], b: [[T]], other_a: [[T]], other_b: [[T]]) {
+  require same_members(a, other_a), same_members(b, other_b)
+  claim same_members(joins(a, b), joins(other_a, other_b))
+
+  joins_of_subsets(a, b, other_a, other_b)
+  joins_of_subsets(other_a, other_b, a, b)
+}
+
+pub proof fn every_way_joined<T: Exact>(a: [[[T]]], b: [[[T]]]) {
+  claim same_members(every_way(a + b), joins(every_way(a), every_way(b)))
+
+  if b.size == 0 {
+    prove a + b == a
+    joins_has(every_way(a), every_way(b))
+  } else {
+    n = b.size - 1
+    every_way_joined(a, b[..n])
+    prove (a + b)[..a.size + n] == a + b[..n]
+    prove every_way(a + b) == joins(every_way(a + b[..n]), b[n])
+    same_parts_same_joins(every_way(a + b[..n]), b[n], joins(every_way(a), every_way(b[..n])), b[n])
+    joins_regrouped(every_way(a), every_way(b[..n]), b[n])
+  }
+}

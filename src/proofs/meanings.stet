@@ -38,3 +38,133 @@ pub proof fn same_chains_same_stacks(a: [Chain], b: [Chain], line: Line?) {
   require same_members(a, b)
   claim same_members(stacks_at(a, line), stacks_at(b, line))
 }
+
+pub proof fn one_frame_through(map: Mapping, frame: Frame) {
+  claim through(map, [[frame]]) == meanings(map, frame)
+  prove stack_meanings(map, [frame]) == joins([[]], meanings(map, frame))
+}
+
+proof fn joined_stack_meanings(map: Mapping, inner: Stack, outer: Stack) {
+  claim same_members(
+    stack_meanings(map, inner + outer),
+    joins(stack_meanings(map, inner), stack_meanings(map, outer)),
+  )
+
+  lists.every_way_joined(
+    inner.map(frame => meanings(map, frame)),
+    outer.map(frame => meanings(map, frame)),
+  )
+}
+
+proof fn through_has(map: Mapping, stacks: [Stack]) {
+  claim every stack in stacks { is_subset(stack_meanings(map, stack), through(map, stacks)) }
+  claim every each in through(map, stacks) {
+    any stack in stacks { stack_meanings(map, stack).has(each) }
+  }
+}
+
+proof fn one_join_through(map: Mapping, inner: Stack, outer: Stack, a: [Stack], b: [Stack]) {
+  require a.has(inner), b.has(outer)
+  claim is_subset(stack_meanings(map, inner + outer), joins(through(map, a), through(map, b)))
+  claim is_subset(
+    joins(stack_meanings(map, inner), stack_meanings(map, outer)),
+    through(map, joins(a, b)),
+  )
+
+  joined_stack_meanings(map, inner, outer)
+  through_has(map, a)
+  through_has(map, b)
+  lists.joins_of_subsets(
+    stack_meanings(map, inner),
+    stack_meanings(map, outer),
+    through(map, a),
+    through(map, b),
+  )
+  lists.joins_has(a, b)
+  prove joins(a, b).has(inner + outer)
+  through_has(map, joins(a, b))
+}
+
+proof fn meanings_join(map: Mapping, x: Stack, y: Stack, a: [Stack], b: [Stack]) {
+  require through(map, a).has(x), through(map, b).has(y)
+  claim through(map, joins(a, b)).has(x + y)
+
+  through_has(map, a)
+  through_has(map, b)
+  if a.first_where(inner => stack_meanings(map, inner).has(x)) is some(inner)
+      and b.first_where(outer => stack_meanings(map, outer).has(y)) is some(outer) {
+    one_join_through(map, inner, outer, a, b)
+    lists.joins_has(stack_meanings(map, inner), stack_meanings(map, outer))
+  }
+}
+
+proof fn joins_through(map: Mapping, a: [Stack], b: [Stack]) {
+  claim same_members(through(map, joins(a, b)), joins(through(map, a), through(map, b)))
+  prove is_subset(through(map, joins(a, b)), joins(through(map, a), through(map, b))) by {
+    prove every inner in a {
+      every outer in b {
+        is_subset(stack_meanings(map, inner + outer), joins(through(map, a), through(map, b)))
+      }
+    } by {
+      one_join_through(map, inner, outer, a, b)
+    }
+
+    lists.joins_has(a, b)
+    through_has(map, joins(a, b))
+  }
+
+  prove is_subset(joins(through(map, a), through(map, b)), through(map, joins(a, b))) by {
+    prove every x in through(map, a) {
+      every y in through(map, b) { through(map, joins(a, b)).has(x + y) }
+    } by {
+      meanings_join(map, x, y, a, b)
+    }
+
+    lists.joins_has(through(map, a), through(map, b))
+  }
+}
+
+proof fn stack_in_one_step(combined: Mapping, earlier: Mapping, later: Mapping, stack: Stack) {
+  require does_both(combined, earlier, later)
+  claim same_members(
+    stack_meanings(combined, stack),
+    through(earlier, stack_meanings(later, stack)),
+  )
+
+  if stack.size > 0 {
+    inner = stack[..stack.size - 1]
+    last = stack[stack.size - 1]
+    stack_in_one_step(combined, earlier, later, inner)
+    prove stack_meanings(combined, stack)
+      == joins(stack_meanings(combined, inner), meanings(combined, last))
+    prove stack_meanings(later, stack) == joins(stack_meanings(later, inner), meanings(later, last))
+    lists.same_parts_same_joins(
+      stack_meanings(combined, inner),
+      meanings(combined, last),
+      through(earlier, stack_meanings(later, inner)),
+      through(earlier, meanings(later, last)),
+    )
+    joins_through(earlier, stack_meanings(later, inner), meanings(later, last))
+  }
+}
+
+pub proof fn stacks_in_one_step(
+  combined: Mapping,
+  earlier: Mapping,
+  later: Mapping,
+  stacks: [Stack],
+) {
+  require does_both(combined, earlier, later)
+  claim same_members(through(combined, stacks), through(earlier, through(later, stacks)))
+
+  if stacks.size > 0 {
+    rest = stacks[..stacks.size - 1]
+    last = stacks[stacks.size - 1]
+    stacks_in_one_step(combined, earlier, later, rest)
+    stack_in_one_step(combined, earlier, later, last)
+    prove through(combined, stacks) == through(combined, rest) + stack_meanings(combined, last)
+    prove through(later, stacks) == through(later, rest) + stack_meanings(later, last)
+    prove through(earlier, through(later, stacks))
+      == through(earlier, through(later, rest)) + through(earlier, stack_meanings(later, last))
+  }
+}
