@@ -8,7 +8,10 @@ import ./compose_methods { answers_for, compose_method, is_composed_method }
 import ./frames { Frame }
 import ./lists { same_members }
 import ./mapping { Class, Field, Mapping }
-import ./meanings { does_both, meanings, one_frame_through, through }
+import ./meanings {
+  does_both, has_frames_of, has_names_of, in_turn, meanings, one_frame_through, through,
+  two_in_one_step,
+}
 import ./methods { Method, chains_at }
 
 // Fields may share a short name if their types differ.
@@ -124,16 +127,13 @@ fn compose_classes(earlier: Mapping, later: Mapping) -> Map<Text, Class> {
   classes
 }
 
+spec fn file_by_both(earlier: Mapping, later: Mapping, class: Text) -> Text? {
+  if earlier.source_files.get(class) is some(file) { return file }
+  if earlier.original_class(class) == class { later.source_files.get(class) } else { none }
+}
+
 fn compose_source_files(earlier: Mapping, later: Mapping) -> Map<Text, Text> {
-  claim every class: Text {
-    result.get(class)
-      == (earlier.source_files.get(class)
-        else if earlier.original_class(class) == class {
-          later.source_files.get(class)
-        } else {
-          none
-        })
-  }
+  claim every class: Text { result.get(class) == file_by_both(earlier, later, class) }
 
   var files = copy earlier.source_files
   for class, file in later.source_files {
@@ -144,8 +144,19 @@ fn compose_source_files(earlier: Mapping, later: Mapping) -> Map<Text, Text> {
   files
 }
 
+spec fn has_names_of_both(combined: Mapping, earlier: Mapping, later: Mapping) -> Bool {
+  combined.build == (earlier.build else later.build)
+    and combined.map_id == (later.map_id else earlier.map_id)
+    and every name: Text {
+      combined.classes.has(name) == (earlier.classes.has(name) or later.classes.has(name))
+        and combined.original_class(name) == earlier.original_class(later.original_class(name))
+        and combined.source_files.get(name) == file_by_both(earlier, later, name)
+    }
+}
+
 pub fn compose(earlier: Mapping, later: Mapping) -> Mapping {
   claim does_both(result, earlier, later) by { frames_in_one_step(result, earlier, later) }
+  claim has_names_of_both(result, earlier, later)
 
   Mapping {
     build: earlier.build else later.build,
@@ -159,7 +170,21 @@ pub fn compose(earlier: Mapping, later: Mapping) -> Mapping {
 pub fn compose_all(take maps: List<Mapping>) -> Mapping {
   require maps.size > 0
 
+  // The combined map gives every frame, class name and source file the same meanings as its maps
+  // in turn, and has their ids.
+  claim has_frames_of(result, old maps) and has_names_of(result, old maps)
+
+  spec all = maps
   var combined = maps.remove(0)
-  for later in take maps { combined = compose(combined, later) }
+  proof starts_with_first(all)
+  for at, later in take maps {
+    invariant stands_for_first(combined, all, at + 1)
+
+    spec earlier = combined
+    combined = compose(combined, later)
+    proof one_more_map(combined, earlier, all, at + 1)
+  }
+
+  proof ends_with_last(combined, all)
   combined
 }

@@ -4,7 +4,8 @@ import ./lines { Line }
 import ./lists { combinations, same_members, without_repeats }
 import ./mapping { Mapping }
 import ./meanings {
-  class_in_turn, has_a_meaning, in_turn, meanings, same_stacks_through, stack_meanings, through,
+  class_in_turn, file_in_turn, has_a_meaning, in_turn, meanings, same_stacks_through,
+  stack_meanings, through,
 }
 import ./methods { Call }
 
@@ -71,7 +72,7 @@ pub fn restore_class(maps: [Mapping], short_name: Str) -> Text {
 
   var name: Text = short_name
   for at, map in reverse maps {
-    invariant name == class_in_turn(maps[at..], short_name)
+    invariant class_in_turn(maps[..at], name) == class_in_turn(maps, short_name)
 
     name = map.original_class(name)
   }
@@ -82,7 +83,11 @@ pub fn restore_class(maps: [Mapping], short_name: Str) -> Text {
 // Returns the source file of an original class, if a map says. A later map knows the class by that
 // name only if the earlier tools left it alone.
 pub fn source_file(maps: [Mapping], class: Str) -> Str? {
+  claim result == file_in_turn(maps, class)
+
   for at, map in maps {
+    invariant file_in_turn(maps[..at], class) is none
+
     file = map.source_files.get(class) else continue
     if restore_class(maps[..at], class) == class { return file }
   }

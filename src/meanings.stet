@@ -50,7 +50,43 @@ pub spec fn does_both(combined: Mapping, earlier: Mapping, later: Mapping) -> Bo
 }
 
 pub spec fn class_in_turn(maps: [Mapping], name: Text) -> Text {
-  if maps.size == 0 { return name }
-  later = class_in_turn(maps[1..], name)
-  if maps[0].classes.get(later) is some(class) { class.original } else { later }
+  last = maps.last() else return name
+  class_in_turn(
+    maps[..maps.size - 1],
+    if last.classes.get(name) is some(class) { class.original } else { name },
+  )
+}
+
+// The first map that gives a file for an original class, and knows it by that name.
+pub spec fn file_in_turn(maps: [Mapping], class: Text) -> Text? {
+  last = maps.last() else return none
+  earlier = maps[..maps.size - 1]
+  if file_in_turn(earlier, class) is some(file) { return file }
+  if class_in_turn(earlier, class) == class { last.source_files.get(class) } else { none }
+}
+
+pub spec fn first_build(maps: [Mapping]) -> Text? {
+  last = maps.last() else return none
+  first_build(maps[..maps.size - 1]) else last.build
+}
+
+pub spec fn last_map_id(maps: [Mapping]) -> Text? {
+  last = maps.last() else return none
+  last.map_id else last_map_id(maps[..maps.size - 1])
+}
+
+pub spec fn has_frames_of(combined: Mapping, maps: [Mapping]) -> Bool {
+  every frame: Frame {
+    same_members(meanings(combined, frame), in_turn(maps, frame))
+  }
+}
+
+pub spec fn has_names_of(combined: Mapping, maps: [Mapping]) -> Bool {
+  combined.build == first_build(maps)
+    and combined.map_id == last_map_id(maps)
+    and every name: Text {
+      combined.classes.has(name) == (any map in maps { map.classes.has(name) })
+        and combined.original_class(name) == class_in_turn(maps, name)
+        and combined.source_files.get(name) == file_in_turn(maps, name)
+    }
 }

@@ -35,3 +35,54 @@ proof fn frames_in_one_step(combined: Mapping, earlier: Mapping, later: Mapping)
     frame_in_one_step(combined, earlier, later, frame)
   }
 }
+
+// `combined` can take the place of the first `count` maps.
+spec fn stands_for_first(combined: Mapping, maps: [Mapping], count: Int) -> Bool {
+  opaque
+  1 <= count <= maps.size and has_names_of(combined, maps[..count]) and every frame: Frame {
+    same_members(through(combined, in_turn(maps[count..], frame)), in_turn(maps, frame))
+  }
+}
+
+proof fn starts_with_first(maps: [Mapping]) {
+  require maps.size > 0
+  claim stands_for_first(maps[0], maps, 1)
+
+  unfold stands_for_first(maps[0], maps, 1)
+  prove has_names_of(maps[0], maps[..1])
+}
+
+proof fn names_of_one_more(combined: Mapping, earlier: Mapping, maps: [Mapping]) {
+  require maps.size > 0, has_names_of(earlier, maps[..maps.size - 1])
+  require has_names_of_both(combined, earlier, maps[maps.size - 1])
+  claim has_names_of(combined, maps)
+}
+
+proof fn one_more_map(combined: Mapping, earlier: Mapping, maps: [Mapping], count: Int) {
+  require 1 <= count < maps.size, stands_for_first(earlier, maps, count)
+  require does_both(combined, earlier, maps[count]),
+    has_names_of_both(combined, earlier, maps[count])
+  claim stands_for_first(combined, maps, count + 1)
+
+  unfold stands_for_first(earlier, maps, count)
+  unfold stands_for_first(combined, maps, count + 1)
+  names_of_one_more(combined, earlier, maps[..count + 1])
+  prove identical([maps[count]] + maps[count + 1..], maps[count..])
+  prove every frame: Frame {
+    same_members(through(combined, in_turn(maps[count + 1..], frame)), in_turn(maps, frame))
+  } by {
+    two_in_one_step(combined, earlier, maps[count], maps[count + 1..], frame)
+  }
+}
+
+proof fn ends_with_last(combined: Mapping, maps: [Mapping]) {
+  require stands_for_first(combined, maps, maps.size)
+  claim has_frames_of(combined, maps) and has_names_of(combined, maps)
+
+  unfold stands_for_first(combined, maps, maps.size)
+  prove every frame: Frame {
+    same_members(meanings(combined, frame), in_turn(maps, frame))
+  } by {
+    one_frame_through(combined, frame)
+  }
+}

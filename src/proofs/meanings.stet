@@ -168,3 +168,20 @@ pub proof fn stacks_in_one_step(
       == through(earlier, through(later, rest)) + through(earlier, stack_meanings(later, last))
   }
 }
+
+pub proof fn two_in_one_step(
+  combined: Mapping,
+  earlier: Mapping,
+  later: Mapping,
+  rest: [Mapping],
+  frame: Frame,
+) {
+  require does_both(combined, earlier, later)
+  claim same_members(
+    through(combined, in_turn(rest, frame)),
+    through(earlier, in_turn([later] + rest, frame)),
+  )
+
+  stacks_in_one_step(combined, earlier, later, in_turn(rest, frame))
+  prove identical(([later] + rest)[1..], rest)
+}
