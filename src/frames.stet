@@ -1,11 +1,13 @@
 // Restores one frame, by applying maps in turn. Maps are always listed in the order that their
 // tools ran, so the last is applied first.
+part proofs/frames
+
 import ./lines { Line }
 import ./lists { combinations, same_members, without_repeats }
 import ./mapping { Mapping }
 import ./meanings {
-  class_in_turn, file_in_turn, has_a_meaning, in_turn, meanings, same_stacks_through,
-  stack_meanings, through,
+  class_in_turn, file_in_turn, has_a_meaning, has_frames_of, one_frame_through, in_turn, meanings,
+  same_stacks_through, stack_meanings, through,
 }
 import ./methods { Call }
 
@@ -44,12 +46,49 @@ fn resolve_stacks(map: Mapping, stacks: [Stack]) -> List<Stack> {
   without_repeats(stacks.flat_map(stack => resolve_stack(map, stack)))
 }
 
+spec fn key_of(stack: Stack) -> [(Text, Text, Int)] {
+  stack.map(each => (each.class, each.method, each.line else -1))
+}
+
+spec fn is_in_order(stacks: [Stack]) -> Bool {
+  stacks.strictly_sorted((a, b) => key_of(a) < key_of(b))
+}
+
+fn sort_key(stack: Stack) -> List<(Text, Text, Int)> {
+  claim result == key_of(stack)
+
+  stack.map(each => (each.class, each.method, each.line else -1))
+}
+
+fn in_order(take stacks: List<Stack>) -> List<Stack> {
+  proved require stacks.all_distinct(stack => stack)
+  claim is_permutation(result, old stacks) and is_in_order(result)
+
+  if stacks.size == 1 { return stacks }
+  var keyed = stacks.map(stack => (sort_key(stack), copy stack))
+  keyed.sort_by(pair => pair.0[..])
+  sorted = keyed.map(pair => pair.1)
+  prove is_permutation(sorted, stacks)
+  prove sorted.all_distinct(stack => stack)
+  prove every j in 0..sorted.size {
+    every i in 0..j { not (key_of(sorted[j]) < key_of(sorted[i])) }
+  }
+
+  prove every j in 0..sorted.size {
+    every i in 0..j { key_of(sorted[i]) < key_of(sorted[j]) }
+  } by {
+    keys_differ(sorted[i], sorted[j])
+  }
+
+  sorted
+}
+
 // Returns all that a frame could mean. They're sorted, so that their order doesn't depend on how
 // the maps were combined.
 pub fn restore(maps: [Mapping], frame: Frame) -> List<Stack> {
   // No meaning is left out, made up or repeated.
   claim same_members(result, in_turn(maps, frame))
-  claim result.all_distinct(stack => stack)
+  claim result.all_distinct(stack => stack) and is_in_order(result)
 
   // A frame never just disappears.
   claim result.size > 0 and every stack in result { stack.size > 0 }
@@ -64,7 +103,7 @@ pub fn restore(maps: [Mapping], frame: Frame) -> List<Stack> {
     stacks = resolve_stacks(map, stacks)
   }
 
-  stacks.sorted_by(stack => stack.map(each => (each.class, each.method, each.line else -1)))
+  in_order(stacks)
 }
 
 pub fn restore_class(maps: [Mapping], short_name: Str) -> Text {
