@@ -8,6 +8,10 @@ pub spec fn is_subset<T: Exact>(some_of: [T], all: [T]) -> Bool {
 // The lists may differ in order and in repeats.
 pub spec fn same_members<T: Exact>(a: [T], b: [T]) -> Bool { is_subset(a, b) and is_subset(b, a) }
 
+pub spec fn is_suffix(end: [u8], whole: [u8]) -> Bool {
+  end.size <= whole.size and whole[whole.size - end.size..] == end
+}
+
 pub spec fn joins<T: Exact>(starts: [[T]], ends: [[T]]) -> [[T]] {
   starts.flat_map(start => ends.map(end => start + end))
 }

@@ -1,5 +1,7 @@
 // The prefix that a log puts on each line of a trace, such as `10:00:00.123  812 E Shop:`.
 
+import ./lists { is_suffix }
+
 const digits = ascii_set("0123456789")
 const capitals = ascii_set_where(c => c is 'A'..='Z')
 
@@ -10,6 +12,8 @@ const time_words: List<Text> = [
 
 // Strips a number or a word of a time, since those differ from line to line.
 fn strip_varying(text: [u8]) -> [u8]? {
+  claim if result is some(rest) { is_suffix(rest, text) }
+
   first = try text.first()
   if digits.has(first) { return text.trim_start_chars(digits) }
   if not capitals.has(first) { return none }
@@ -19,8 +23,12 @@ fn strip_varying(text: [u8]) -> [u8]? {
 // Returns the rest of the line, unindented, if it begins with this prefix. The line may have
 // another time and process number, and other blanks to pad them.
 pub fn strip(line: [u8], prefix: [u8]) -> [u8]? {
+  claim if result is some(rest) { is_suffix(rest, line) }
+
   var rest = line.trim_start(), wanted = prefix.trim_start()
   while not wanted.is_empty() {
+    invariant is_suffix(rest, line)
+
     (line_after, prefix_after) = match (strip_varying(rest), strip_varying(wanted)) {
       (some(ours), some(theirs)) => (ours, theirs)
       else => (try rest.strip_prefix(wanted[..1]), wanted[1..])

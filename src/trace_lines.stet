@@ -1,6 +1,7 @@
 // Finds the parts of a trace's lines. A log can hold any bytes, so only names have to be UTF-8.
 import ./frames { Frame }
 import ./lines { Line }
+import ./lists { is_suffix }
 import ./log_prefixes
 
 const blanks = ascii_set(" \t")
@@ -21,7 +22,33 @@ fn may_precede_frame(text: [u8]) -> Bool {
   text.trim().is_empty() or ["\t", "  ", ": ", "] "].any(ending => text.ends_with(ending))
 }
 
+// The line is made of just these parts, in this order.
+pub spec fn has_parts(line: [u8], parsed: FrameLine) -> Bool {
+  head = parsed.before + parsed.frame.class + "." + parsed.frame.method + parsed.gap + "("
+  tail = ")" + parsed.after
+  head.size + tail.size <= line.size
+    and line[..head.size] == head
+    and line[line.size - tail.size..] == tail
+    and is_location(line[head.size..line.size - tail.size], parsed.source, parsed.frame.line)
+}
+
+spec fn is_location(text: [u8], source: [u8], line: Line?) -> Bool {
+  if text == source { return line is none and not text.has(':') }
+  (source + ":").is_prefix_of(text)
+    and parsed_int(text[source.size + 1..]) is some(number)
+    and if number < 0 { line is none } else { line == number }
+}
+
+// All the blanks before the parenthesis are in the gap, and none is left in the method's name.
+spec fn has_whole_gap(parsed: FrameLine) -> Bool {
+  (every byte in parsed.gap.bytes { byte is ' ' | '\t' })
+    and parsed.frame.method.bytes.last() is some(last)
+    and last is not ' ' | '\t'
+}
+
 pub fn parse_frame(line: [u8]) -> FrameLine? {
+  claim if result is some(parsed) { has_parts(line, parsed) and has_whole_gap(parsed) }
+
   for at in line.find_all_bytes("at ") {
     if may_precede_frame(line[..at]) { return parse_frame_at(line, at) }
   }
@@ -30,6 +57,8 @@ pub fn parse_frame(line: [u8]) -> FrameLine? {
 }
 
 fn parse_frame_at(line: [u8], at: Size) -> FrameLine? {
+  claim if result is some(parsed) { has_parts(line, parsed) and has_whole_gap(parsed) }
+
   name_start = at + "at ".size
   (name_bytes, some(rest)) = line[name_start..].cut('(') else return none
   (location, some(after)) = rest.cut(')') else return none
@@ -53,6 +82,8 @@ fn parse_frame_at(line: [u8], at: Size) -> FrameLine? {
 
 // Parses `SourceFile:3` or `Unknown Source`. Java's line is negative if it isn't known.
 fn parse_location(location: Str) -> (Str, Line?)? {
+  claim if result is some((source, line)) { is_location(location, source, line) }
+
   (source, some(digits)) = location.cut_last(':') else return (location, none)
   number = try digits.to_int()
   (source, if number < 0 { none } else { try Line.of(number) })
@@ -65,8 +96,21 @@ pub data ExceptionName {
   is_labeled: Bool,  // by words such as "Caused by"
 }
 
+// The name is there, and the line has nothing after it but a message.
+spec fn ends_with_name(line: [u8], name: [u8], start: Int) -> Bool {
+  appears_at(line, name, start)
+    and every byte in line[start + name.size..].cut(':').0 { byte.is_space() }
+}
+
+// It's a whole name too, which begins the line or follows a space.
+pub spec fn names_exception(line: [u8], name: [u8], start: Int) -> Bool {
+  ends_with_name(line, name, start) and (start == 0 or line[start - 1].is_space())
+}
+
 // Reads `a.b` or `a.b: message`, which may have a label, from `margin` on.
 pub fn parse_exception(line: [u8], margin: Size) -> ExceptionName? {
+  claim if result is some(found) { names_exception(line, found.name, found.start) }
+
   if margin > 0 and not (try line.get(margin)).is_space() { return none }
 
   content = line[margin..].trim_start()
@@ -76,6 +120,8 @@ pub fn parse_exception(line: [u8], margin: Size) -> ExceptionName? {
 
 // Reads `Caused by: a.b` or `Suppressed: a.b`, if that's right after the log's prefix.
 pub fn parse_cause(line: [u8], prefix: [u8]) -> ExceptionName? {
+  claim if result is some(found) { names_exception(line, found.name, found.start) }
+
   // Few lines have a label, and it's quicker to look for one than to compare prefixes.
   if not cause_labels.any(label => line.contains(label)) { return none }
 
@@ -85,15 +131,28 @@ pub fn parse_cause(line: [u8], prefix: [u8]) -> ExceptionName? {
 
 // Reads the name that begins `rest`, which is the end of the line.
 fn parse_name(line: [u8], rest: [u8], is_labeled: Bool) -> ExceptionName? {
+  proved require is_suffix(rest, line)
+  claim if result is some(found) {
+    ends_with_name(line, found.name, found.start) and found.start == line.size - rest.size
+  }
+
   name = try rest.cut(':').0.trim_end().utf8()
   ExceptionName { start: line.size - rest.size, name, is_labeled }
 }
 
 fn strip_label(text: [u8]) -> [u8]? {
+  claim if result is some(rest) {
+    is_suffix(rest, text) and rest.size < text.size and text[text.size - rest.size - 1] == ' '
+  }
+
   if text.strip_prefix("Exception in thread \"") is some(rest) { return rest.cut_bytes("\" ").1 }
   strip_cause_label(text)
 }
 
 fn strip_cause_label(text: [u8]) -> [u8]? {
+  claim if result is some(rest) {
+    is_suffix(rest, text) and rest.size < text.size and text[text.size - rest.size - 1] == ' '
+  }
+
   text.strip_prefix(try cause_labels.first_where(label => text.starts_with(label)))
 }
