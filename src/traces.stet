@@ -3,46 +3,51 @@ import ./encoding { without_byte_order_mark }
 import ./frames { Frame }
 import ./log_prefixes
 import ./mapping { Mapping }
-import ./trace_lines { ExceptionName, FrameLine }
+import ./meanings { class_in_turn }
+import ./rewriting {
+  are_rewritten, call_line, ending_of, frame_lines, is_mapped, is_rewritten, label_text,
+  location_text, shows_exception, shows_frame, shows_line,
+}
+import ./source_files { guess_source_file }
+import ./trace_lines { ExceptionName, FrameLine, names_exception }
 
 // The next frame below a line. It shows where the log's prefix ends.
 data FrameBelow { margin: Size, is_adjacent: Bool }
 
 fn knows_class(maps: [Mapping], short_name: Str) -> Bool {
+  claim result == is_mapped(maps, short_name)
+
   maps.any(map => map.classes.has(short_name))
 }
 
-// Returns `Main` for `com.example.Main$Listener`.
-fn outermost_name(class: Str) -> Str {
-  simple_name = class.cut_last('.').1 else class
-  outer = simple_name.cut('$').0
-  if outer.is_empty() { simple_name } else { outer }
-}
-
-// Without a file from the map, the trace's own is kept if it suits the class. Kotlin compiles the
-// functions of Main.kt into MainKt.
-fn guess_source_file(class: Str, in_trace: Str) -> Text {
-  outer = outermost_name(class)
-  suits = in_trace.cut_last('.') is (stem, some(_)) and (outer == stem or outer == "{stem}Kt")
-  if suits { in_trace } else { "{outer}.java" }
-}
-
 fn location(maps: [Mapping], frame: Frame, in_trace: Str) -> Text {
+  claim result == location_text(maps, frame, in_trace)
+
   if in_trace == "Native Method" { return in_trace }
   file: Text = frames.source_file(maps, frame.class) else guess_source_file(frame.class, in_trace)
   if frame.line is some(line) { "{file}:{line}" } else { file }
 }
 
+fn write_call(maps: [Mapping], line: FrameLine, frame: Frame, label: Str) -> List<u8> {
+  claim result == call_line(maps, line, frame) + label
+
+  call = "{frame.class}.{frame.method}{line.gap}({location(maps, frame, line.source)})"
+  concat([line.before, call, line.after, label])
+}
+
 // Returns a line for each call of each candidate.
 fn restore_frame(maps: [Mapping], line: FrameLine) -> List<List<u8>> {
+  claim result.size > 0 and shows_frame(maps, line, result)
+
   stacks = frames.restore(maps, line.frame)
   var restored = List<List<u8>>()
   for index, stack in stacks {
+    invariant restored == frame_lines(maps, line, stacks, index)
+    invariant restored.size >= index
+
     label = if stacks.size > 1 { " [candidate {index + 1} of {stacks.size}]" } else { "" }
-    for frame in stack {
-      call = "{frame.class}.{frame.method}{line.gap}({location(maps, frame, line.source)})"
-      restored.push(concat([line.before, call, line.after, label]))
-    }
+    prove label == label_text(index, stacks.size)
+    restored.append(stack.map(frame => write_call(maps, line, frame, label)))
   }
 
   restored
@@ -55,6 +60,10 @@ fn find_exception(
   above: [[u8]],
   below: FrameBelow?,
 ) -> ExceptionName? {
+  claim if result is some(found) {
+    is_mapped(maps, found.name) and names_exception(line, found.name, found.start)
+  }
+
   // The rest of a cause's line is its message, whatever comes below.
   for prefix in above {
     cause = trace_lines.parse_cause(line, prefix) else continue
@@ -75,6 +84,11 @@ fn find_exception(
 
 // Returns the lines that replace this one, or none if it isn't recognized.
 fn restore_line(maps: [Mapping], line: [u8], above: [[u8]], below: FrameBelow?) -> List<List<u8>>? {
+  claim match result {
+    some(shown) => shown.size > 0 and shows_line(maps, line, shown)
+    none => shows_line(maps, line, [line])
+  }
+
   if trace_lines.parse_frame(line) is some(parsed) and knows_class(maps, parsed.frame.class) {
     return restore_frame(maps, parsed)
   }
@@ -86,10 +100,8 @@ fn restore_line(maps: [Mapping], line: [u8], above: [[u8]], below: FrameBelow?) 
 
 // Takes a line with its ending, which is kept.
 fn rewrite(maps: [Mapping], line: [u8], above: [[u8]], below: FrameBelow?) -> List<u8> {
+  claim is_rewritten(maps, line, result)
   claim if maps.all(map => map.classes.is_empty()) { result == line }
-
-  // A line is only changed if it has a short class name in it.
-  tested claim result == line or maps.any(map => map.classes.any((name, _) => line.contains(name)))
 
   content = line.strip_suffix("\r\n") else line.strip_suffix("\n") else line
   restored = restore_line(maps, content, above, below) else return copy line
@@ -111,17 +123,39 @@ fn frames_below(margins: [Size?]) -> List<FrameBelow?> {
   found.reversed()
 }
 
-pub fn restore_trace(maps: [Mapping], text: [u8]) -> List<u8> {
-  body = without_byte_order_mark(text)
-  var output = copy text[..text.size - body.size]
-  lines = body.split_inclusive('\n')
+fn rewrite_all(maps: [Mapping], lines: [[u8]], edit output: List<u8>) {
+  claim (old output).is_prefix_of(output) and are_rewritten(maps, lines, output[old output.size..])
+
   margins = lines.map(line => trace_lines.parse_frame(line)?.margin)
   below = frames_below(margins)
   var above = List<[u8]>()
   for at, line in lines {
-    output.append(rewrite(maps, line, above, below[at]))
+    invariant (old output).is_prefix_of(output)
+      and are_rewritten(maps, lines[..at], output[old output.size..])
+
+    spec done = output[old output.size..]
+    rewritten = rewrite(maps, line, above, below[at])
+    proof one_more_line(maps, lines[..at + 1], done, rewritten)
+    output.append(rewritten)
     if margins[at] is some(margin) { log_prefixes.remember(edit above, line[..margin]) }
   }
+}
 
+proof fn one_more_line(maps: [Mapping], lines: [[u8]], done: [u8], more: [u8]) {
+  require lines.size > 0,
+    are_rewritten(maps, lines[..lines.size - 1], done),
+    is_rewritten(maps, lines[lines.size - 1], more)
+  claim are_rewritten(maps, lines, done + more)
+  prove (done + more)[..done.size] == done and (done + more)[done.size..] == more
+}
+
+pub fn restore_trace(maps: [Mapping], text: [u8]) -> List<u8> {
+  spec start = if text.starts_with("\u{feff}") { 3 } else { 0 }
+  claim text[..start].is_prefix_of(result)
+    and are_rewritten(maps, text[start..].split_inclusive('\n'), result[start..])
+
+  body = without_byte_order_mark(text)
+  var output = copy text[..text.size - body.size]
+  rewrite_all(maps, body.split_inclusive('\n'), edit output)
   output
 }

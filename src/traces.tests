@@ -83,6 +83,60 @@ test "any bytes pass through a map that doesn't name them" (text: List<u8>) {
   expect restore_trace([read_map("app.Main -> {too_long_to_occur}:")], text) == text
 }
 
+// Bytes alone hardly ever make a frame or an exception, so these are mixed in.
+table Piece | text: Str {
+  name      | "a"
+  dotted    | "a.b"
+  cause     | "Caused by: "
+  thread    | "Exception in thread \"a\" "
+  call      | "\tat a.a("
+  frame     | "\tat a.b.a (a:1)"
+  close     | ")"
+  colon     | ": "
+  space     | " "
+  newline   | "\n"
+  crlf      | "\r\n"
+  marked    | "\u{feff}"
+}
+
+type Scrap = piece(Piece) | line(Piece, Piece) | noise(u8)
+
+fn Scrap.bytes(self) -> List<u8> {
+  match self {
+    :piece(piece) => copy piece.text.bytes
+    :line(first, second) => concat(["\n", first.text, second.text])
+    :noise(byte) => [byte]
+  }
+}
+
+test "in any bytes, only a class's name and its frame's file are changed" (scraps: List<Scrap>) {
+  text = scraps.flat_map(scrap => scrap.bytes())
+  long = "L".repeat(text.size + 1)
+  output = restore_trace([read_map("{long}1 -> a:\n{long}2 -> a.b:")], text)
+  (lines, restored_lines) = (text.split('\n').list(), output.split('\n').list())
+  expect restored_lines.size == lines.size
+  for at, restored_line in restored_lines {
+    (call, location) = restored_line.cut_bytes("({long}")
+    shortened = call.replace("{long}1", "a").replace("{long}2", "a.b")
+    expect call.find_all_bytes(long).size <= 1
+    if location is some(rest) {
+      expect lines[at].strip_prefix(concat([shortened, "("]))?.cut(')').1 == rest.cut(')').1
+    } else {
+      expect shortened == lines[at]
+    }
+  }
+}
+
+test "a short name in a message stays, whatever is around it" (scraps: List<Scrap>) {
+  message = scraps.flat_map(scrap => scrap.bytes()).filter(byte => byte is not '\n' | '(')
+  maps = [read_map("app.Main -> a:\napp.Cart -> a.b:")]
+  start = each("", "Caused by: ")
+  (short, original) = each(("a", "app.Main"), ("os.Error", "os.Error"))
+  frame = "\n\tat os.Looper.loop(Looper.java:7)"
+  expect restore_trace(maps, concat([start, short, ":", message, frame]))
+    == concat([start, original, ":", message, frame])
+}
+
 const shop_map = """
   com.shop.Cart -> a.b:
       1:3:void pay():20:22 -> a

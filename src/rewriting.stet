@@ -1,0 +1,105 @@
+// What may become of a trace's lines. The claims on restoring a trace are in these terms, and none
+// of this runs.
+import ./frames { Frame, Stack }
+import ./lists { same_members }
+import ./mapping { Mapping }
+import ./meanings { class_in_turn, file_in_turn, in_turn }
+import ./source_files { guessed_file }
+import ./trace_lines { FrameLine, names_exception, parse_frame }
+
+pub spec fn is_mapped(maps: [Mapping], class: Text) -> Bool {
+  any map in maps { map.classes.has(class) }
+}
+
+pub spec fn location_text(maps: [Mapping], frame: Frame, in_trace: Str) -> [u8] {
+  if in_trace == "Native Method" { return in_trace }
+  file = if file_in_turn(maps, frame.class) is some(listed) {
+    listed.bytes
+  } else {
+    guessed_file(frame.class, in_trace)
+  }
+
+  if frame.line is some(line) { file + ":" + signed_decimal(line) } else { file }
+}
+
+// The frame's line with this call in its place.
+pub spec fn call_line(maps: [Mapping], line: FrameLine, call: Frame) -> [u8] {
+  line.before
+    + call.class
+    + "."
+    + call.method
+    + line.gap
+    + "("
+    + location_text(maps, call, line.source)
+    + ")"
+    + line.after
+}
+
+pub spec fn label_text(index: Int, count: Int) -> [u8] {
+  if count > 1 {
+    " [candidate " + signed_decimal(index + 1) + " of " + signed_decimal(count) + "]"
+  } else {
+    ""
+  }
+}
+
+// A line for each call of each of the first `count` candidates, in order.
+pub spec fn frame_lines(maps: [Mapping], line: FrameLine, stacks: [Stack], count: Int) -> [[u8]] {
+  if count <= 0 or count > stacks.size { return [] }
+  frame_lines(maps, line, stacks, count - 1) + stacks[count - 1].map(
+    call => call_line(maps, line, call) + label_text(count - 1, stacks.size)
+  )
+}
+
+// The lines show every meaning of the frame once, and nothing else.
+pub spec fn shows_frame(maps: [Mapping], line: FrameLine, shown: [[u8]]) -> Bool {
+  any stacks: List<Stack> {
+    same_members(stacks, in_turn(maps, line.frame))
+      and stacks.all_distinct(stack => stack)
+      and shown == frame_lines(maps, line, stacks, stacks.size)
+  }
+}
+
+// An exception's short name is replaced by its original, and every other byte is kept.
+pub spec fn shows_exception(maps: [Mapping], line: [u8], shown: [u8]) -> Bool {
+  any name: Text {
+    is_mapped(maps, name) and any start in 0..=line.size {
+      names_exception(line, name, start)
+        and shown == line[..start] + class_in_turn(maps, name) + line[start + name.size..]
+    }
+  }
+}
+
+// `line` has no ending.
+pub spec fn shows_line(maps: [Mapping], line: [u8], shown: [[u8]]) -> Bool {
+  opaque
+  if parse_frame(line) is some(parsed) and is_mapped(maps, parsed.frame.class) {
+    shows_frame(maps, parsed, shown)
+  } else {
+    shown.size == 1 and (shown[0] == line or shows_exception(maps, line, shown[0]))
+  }
+}
+
+pub spec fn ending_of(line: [u8]) -> [u8] {
+  if line.ends_with("\r\n") { "\r\n" } else if line.ends_with("\n") { "\n" } else { "" }
+}
+
+// A line becomes one or more, which each have its ending.
+pub spec fn is_rewritten(maps: [Mapping], line: [u8], output: [u8]) -> Bool {
+  opaque
+  ending = ending_of(line)
+  any shown: List<List<u8>> {
+    shown.size > 0
+      and shows_line(maps, line[..line.size - ending.size], shown)
+      and output == shown.join(if ending.size == 0 { "\n" } else { ending }) + ending
+  }
+}
+
+// The output is each of the lines rewritten, in order, and nothing else.
+pub spec fn are_rewritten(maps: [Mapping], lines: [[u8]], output: [u8]) -> Bool {
+  last = lines.last() else return output.size == 0
+  any cut in 0..=output.size {
+    are_rewritten(maps, lines[..lines.size - 1], output[..cut])
+      and is_rewritten(maps, last, output[cut..])
+  }
+}
