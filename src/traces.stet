@@ -1,9 +1,11 @@
 // Rewrites a trace. Only names and locations that a map knows are changed.
+part proofs/traces
+
 import ./encoding { without_byte_order_mark }
-import ./frames { Frame }
+import ./frames { Frame, Stack }
 import ./log_prefixes
 import ./mapping { Mapping }
-import ./meanings { class_in_turn }
+import ./meanings { class_in_turn, file_in_turn, has_frames_of, has_names_of }
 import ./rewriting {
   are_rewritten, call_line, ending_of, frame_lines, is_mapped, is_rewritten, label_text,
   location_text, shows_exception, shows_frame, shows_line,
@@ -38,6 +40,12 @@ fn write_call(maps: [Mapping], line: FrameLine, frame: Frame, label: Str) -> Lis
 // Returns a line for each call of each candidate.
 fn restore_frame(maps: [Mapping], line: FrameLine) -> List<List<u8>> {
   claim result.size > 0 and shows_frame(maps, line, result)
+  claim result == frame_lines(
+    maps,
+    line,
+    frames.restore(maps, line.frame),
+    frames.restore(maps, line.frame).size,
+  )
 
   stacks = frames.restore(maps, line.frame)
   var restored = List<List<u8>>()
@@ -53,6 +61,24 @@ fn restore_frame(maps: [Mapping], line: FrameLine) -> List<List<u8>> {
   restored
 }
 
+fn find_cause(line: [u8], prefixes: [[u8]]) -> ExceptionName? {
+  claim if result is some(found) { names_exception(line, found.name, found.start) }
+
+  for prefix in prefixes {
+    if trace_lines.parse_cause(line, prefix) is some(cause) { return cause }
+  }
+
+  none
+}
+
+// A short name with no package, such as `a`, is an ordinary word too, so it takes a label or a
+// frame right below to make it an exception.
+fn exception_at(maps: [Mapping], line: [u8], margin: Size, is_above_frame: Bool) -> ExceptionName? {
+  found = try trace_lines.parse_exception(line, margin)
+  is_certain = found.is_labeled or found.name.has('.') or is_above_frame
+  if is_certain and knows_class(maps, found.name) { found } else { none }
+}
+
 // `above` has the log's prefixes, as the frames above show them, shortest first.
 fn find_exception(
   maps: [Mapping],
@@ -65,21 +91,13 @@ fn find_exception(
   }
 
   // The rest of a cause's line is its message, whatever comes below.
-  for prefix in above {
-    cause = trace_lines.parse_cause(line, prefix) else continue
+  if find_cause(line, above) is some(cause) {
     return if knows_class(maps, cause.name) { cause } else { none }
   }
 
-  // A short name with no package, such as `a`, is an ordinary word too, so it takes a label or a
-  // frame right below to make it an exception.
   is_above_frame = below?.is_adjacent == true
-  for margin in [below?.margin else 0, 0] {
-    found = trace_lines.parse_exception(line, margin) else continue
-    is_certain = found.is_labeled or found.name.has('.') or is_above_frame
-    if is_certain and knows_class(maps, found.name) { return found }
-  }
-
-  none
+  exception_at(maps, line, below?.margin else 0, is_above_frame)
+    else exception_at(maps, line, 0, is_above_frame)
 }
 
 // Returns the lines that replace this one, or none if it isn't recognized.
@@ -123,32 +141,6 @@ fn frames_below(margins: [Size?]) -> List<FrameBelow?> {
   found.reversed()
 }
 
-fn rewrite_all(maps: [Mapping], lines: [[u8]], edit output: List<u8>) {
-  claim (old output).is_prefix_of(output) and are_rewritten(maps, lines, output[old output.size..])
-
-  margins = lines.map(line => trace_lines.parse_frame(line)?.margin)
-  below = frames_below(margins)
-  var above = List<[u8]>()
-  for at, line in lines {
-    invariant (old output).is_prefix_of(output)
-      and are_rewritten(maps, lines[..at], output[old output.size..])
-
-    spec done = output[old output.size..]
-    rewritten = rewrite(maps, line, above, below[at])
-    proof one_more_line(maps, lines[..at + 1], done, rewritten)
-    output.append(rewritten)
-    if margins[at] is some(margin) { log_prefixes.remember(edit above, line[..margin]) }
-  }
-}
-
-proof fn one_more_line(maps: [Mapping], lines: [[u8]], done: [u8], more: [u8]) {
-  require lines.size > 0,
-    are_rewritten(maps, lines[..lines.size - 1], done),
-    is_rewritten(maps, lines[lines.size - 1], more)
-  claim are_rewritten(maps, lines, done + more)
-  prove (done + more)[..done.size] == done and (done + more)[done.size..] == more
-}
-
 pub fn restore_trace(maps: [Mapping], text: [u8]) -> List<u8> {
   spec start = if text.starts_with("\u{feff}") { 3 } else { 0 }
   claim text[..start].is_prefix_of(result)
@@ -156,6 +148,19 @@ pub fn restore_trace(maps: [Mapping], text: [u8]) -> List<u8> {
 
   body = without_byte_order_mark(text)
   var output = copy text[..text.size - body.size]
-  rewrite_all(maps, body.split_inclusive('\n'), edit output)
+  lines = body.split_inclusive('\n')
+  margins = lines.map(line => trace_lines.parse_frame(line)?.margin)
+  below = frames_below(margins)
+  var above = List<[u8]>()
+  for at, line in lines {
+    invariant text[..start].is_prefix_of(output)
+      and are_rewritten(maps, lines[..at], output[start..])
+
+    rewritten = rewrite(maps, line, above, below[at])
+    proof one_more_line(maps, lines[..at + 1], output[start..], rewritten)
+    output.append(rewritten)
+    if margins[at] is some(margin) { log_prefixes.remember(edit above, line[..margin]) }
+  }
+
   output
 }

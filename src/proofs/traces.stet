@@ -1,0 +1,122 @@
+part of traces
+
+proof fn one_more_line(maps: [Mapping], lines: [[u8]], done: [u8], more: [u8]) {
+  require lines.size > 0,
+    are_rewritten(maps, lines[..lines.size - 1], done),
+    is_rewritten(maps, lines[lines.size - 1], more)
+  claim are_rewritten(maps, lines, done + more)
+  prove (done + more)[..done.size] == done and (done + more)[done.size..] == more
+}
+
+proof fn names_of_one(combined: Mapping, maps: [Mapping]) {
+  require has_names_of(combined, maps)
+  claim every name: Text {
+    is_mapped([combined], name) == is_mapped(maps, name)
+      and class_in_turn([combined], name) == class_in_turn(maps, name)
+      and file_in_turn([combined], name) == file_in_turn(maps, name)
+  }
+}
+
+proof fn same_frame_lines(
+  combined: Mapping,
+  maps: [Mapping],
+  line: FrameLine,
+  stacks: [Stack],
+  count: Int,
+) {
+  require has_names_of(combined, maps)
+  claim frame_lines([combined], line, stacks, count) == frame_lines(maps, line, stacks, count)
+
+  names_of_one(combined, maps)
+  prove every call: Frame {
+    call_line([combined], line, call) == call_line(maps, line, call)
+  }
+
+  if count > 0 { same_frame_lines(combined, maps, line, stacks, count - 1) }
+}
+
+proof fn same_frame(combined: Mapping, maps: [Mapping], line: FrameLine) {
+  require has_frames_of(combined, maps), has_names_of(combined, maps)
+  claim restore_frame([combined], line) == restore_frame(maps, line)
+
+  frames.restores_the_same(combined, maps, line.frame)
+  stacks = frames.restore(maps, line.frame)
+  same_frame_lines(combined, maps, line, stacks, stacks.size)
+}
+
+proof fn same_exception(
+  combined: Mapping,
+  maps: [Mapping],
+  line: [u8],
+  above: [[u8]],
+  below: FrameBelow?,
+) {
+  require has_names_of(combined, maps)
+  claim find_exception([combined], line, above, below) == find_exception(maps, line, above, below)
+
+  names_of_one(combined, maps)
+}
+
+proof fn same_line(
+  combined: Mapping,
+  maps: [Mapping],
+  line: [u8],
+  above: [[u8]],
+  below: FrameBelow?,
+) {
+  require has_frames_of(combined, maps), has_names_of(combined, maps)
+  claim restore_line([combined], line, above, below) == restore_line(maps, line, above, below)
+
+  names_of_one(combined, maps)
+  if trace_lines.parse_frame(line) is some(parsed) { same_frame(combined, maps, parsed) }
+  same_exception(combined, maps, line, above, below)
+}
+
+proof fn same_rewriting(
+  combined: Mapping,
+  maps: [Mapping],
+  line: [u8],
+  above: [[u8]],
+  below: FrameBelow?,
+) {
+  require has_frames_of(combined, maps), has_names_of(combined, maps)
+  claim rewrite([combined], line, above, below) == rewrite(maps, line, above, below)
+
+  same_line(combined, maps, line[..line.size - ending_of(line).size], above, below)
+}
+
+proof fn same_passes(combined: Mapping, maps: [Mapping], text: [u8], count: Int) {
+  require has_frames_of(combined, maps), has_names_of(combined, maps), count >= 0
+  require restore_trace.given([combined], text).reaches(count),
+    restore_trace.given(maps, text).reaches(count)
+  claim restore_trace.given([combined], text).after(count).output
+    == restore_trace.given(maps, text).after(count).output
+  claim restore_trace.given([combined], text).after(count).above
+    == restore_trace.given(maps, text).after(count).above
+
+  if count > 0 {
+    same_passes(combined, maps, text, count - 1)
+    lines = without_byte_order_mark(text).split_inclusive('\n')
+    below = frames_below(lines.map(line => trace_lines.parse_frame(line)?.margin))
+    same_rewriting(
+      combined,
+      maps,
+      lines[count - 1],
+      restore_trace.given(maps, text).after(count - 1).above,
+      below[count - 1],
+    )
+  }
+}
+
+// A combined map restores every trace to the very bytes that its maps do.
+pub proof fn same_trace(combined: Mapping, maps: [Mapping], text: [u8]) {
+  require has_frames_of(combined, maps), has_names_of(combined, maps)
+  claim if restore_trace([combined], text) returns at_once
+      and restore_trace(maps, text) returns in_turn {
+    at_once == in_turn
+  }
+
+  if restore_trace([combined], text) returns _ and restore_trace(maps, text) returns _ {
+    same_passes(combined, maps, text, without_byte_order_mark(text).split_inclusive('\n').size)
+  }
+}
