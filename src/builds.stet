@@ -1,5 +1,6 @@
 // Decides whether maps are from one build, and were given in the order that their tools ran.
 import ./mapping { Mapping }
+import ./meanings { first_build }
 
 pub type Reason =
   | other_build(found: Text, expected: Text)
@@ -25,6 +26,7 @@ pub fn Reason.message(self) -> Text {
 // Returns the first build that any of the maps names.
 pub fn build_of(maps: [Mapping]) -> Text? {
   claim (result is none) == maps.all(map => map.build is none)
+  claim result == first_build(maps)
   claim result is none or maps.any(map => map.build == result)
 
   (try maps.first_where(map => map.build is not none)).build

@@ -2,6 +2,7 @@
 import ./builds
 import ./encoding { without_byte_order_mark }
 import ./mapping { Mapping }
+import ./meanings { first_build, last_map_id }
 import ./trace_lines
 
 pub type Mark = build(Text) | map_id(Text)
@@ -15,23 +16,61 @@ pub fn Mark.description(self) -> Text {
   }
 }
 
-// Finds `Build-Id: 41`, or a frame such as `at a.b(r8-map-id-9f3c01a:7)`.
-fn mark_in(line: [u8]) -> Mark? {
-  if trace_lines.parse_frame(line) is some(parsed) {
-    return :map_id(try parsed.source.strip_prefix("r8-map-id-"))
+fn is_build_label(word: [u8]) -> Bool { word.equals_no_case_ascii("Build-Id:") }
+
+// The line has `Build-Id: 41` anywhere, or is a frame such as `at a.b(r8-map-id-9f3c01a:7)`.
+spec fn has_mark(line: [u8], mark: Mark) -> Bool {
+  words = line.word_list()
+  match mark {
+    :build(id) => any at in 1..words.size {
+      is_build_label(words[at - 1]) and id == words[at].utf8_lossy()
+    }
+    :map_id(id) =>
+      trace_lines.parse_frame(line) is some(parsed) and parsed.source == "r8-map-id-" + id
+  }
+}
+
+pub spec fn is_marked(trace_text: [u8], mark: Mark) -> Bool {
+  any line in without_byte_order_mark(trace_text).parts('\n') { has_mark(line, mark) }
+}
+
+fn marks_on(line: [u8]) -> List<Mark> {
+  claim every mark: Mark { result.has(mark) == has_mark(line, mark) }
+
+  var marks = List<Mark>()
+  if trace_lines.parse_frame(line)?.source.strip_prefix("r8-map-id-") is some(id) {
+    marks.push(:map_id(id))
   }
 
   words = line.words().list()
-  label = try words.find_where(word => word.equals_no_case_ascii("Build-Id:"))
-  :build((try words.get(label + 1)).utf8_lossy())
+  for at in 1..words.size {
+    if is_build_label(words[at - 1]) { marks.push(:build(words[at].utf8_lossy())) }
+  }
+
+  marks
 }
 
 pub fn marks_in(trace_text: [u8]) -> List<Mark> {
-  Set.of(without_byte_order_mark(trace_text).split('\n').filter_map(mark_in)).into_list()
+  // No mark is missed, and none is made up.
+  claim every mark: Mark { result.has(mark) == is_marked(trace_text, mark) }
+
+  lines = without_byte_order_mark(trace_text).split('\n').list()
+  var marks = Set<Mark>()
+  for at, line in lines {
+    invariant every mark: Mark {
+      marks.has(mark) == any done in lines[..at] { has_mark(done, mark) }
+    }
+
+    marks.extend(marks_on(line))
+  }
+
+  marks.into_list()
 }
 
 // Returns the id to compare the mark with, if the maps have one.
 pub fn expected_id(maps: [Mapping], mark: Mark) -> Text? {
+  claim result == if mark is :build(_) { first_build(maps) } else { last_map_id(maps) }
+
   match mark {
     :build(_) => builds.build_of(maps)
     :map_id(_) => (try maps.last_where(map => map.map_id is not none)).map_id
@@ -46,7 +85,17 @@ fn Mark.matches(self, expected: Str) -> Bool {
   }
 }
 
+// The mark names another build than the maps do, or another R8 map than the last that has an id.
+pub spec fn is_foreign(mark: Mark, maps: [Mapping]) -> Bool {
+  match mark {
+    :build(id) => first_build(maps) is some(own) and id != own
+    :map_id(id) => last_map_id(maps) is some(own) and not own.bytes.is_prefix_of(id)
+  }
+}
+
 pub fn check_marks(maps: [Mapping], marks: [Mark]) {
+  claim fails == any mark in marks { is_foreign(mark, maps) }
+
   // A build that the trace names is refused just when it isn't the maps' own.
   claim if marks.all(mark => mark is :build(_)) and builds.build_of(maps) is some(own) {
     succeeds == every mark in marks { mark is :build(id) and id == own }

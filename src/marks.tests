@@ -11,6 +11,12 @@ test "marks are found behind a log's prefix, once each" {
   expect marks_in("Build-Id:\n#00 pc 01 libc.so (BuildId: 7a)\n\tat a.b(SourceFile:1)").is_empty()
 }
 
+test "a mark is found beside a frame, or beside another mark" {
+  expect marks_in("Build-Id: 41 \tat a.b(SourceFile:1)") == [Mark.build("41")]
+  expect marks_in("Build-Id: 42 Build-Id: 41") == [Mark.build("42"), Mark.build("41")]
+  expect marks_in("\tat a.b(r8-map-id-9f:1) Build-Id: 41") == [Mark.map_id("9f"), Mark.build("41")]
+}
+
 test "every build that a trace names has to be the maps' own" {
   maps: List<Str> = ["", "# build_id: 41"]
   check(maps, "Build-Id: 41")

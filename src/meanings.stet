@@ -66,6 +66,8 @@ pub spec fn file_in_turn(maps: [Mapping], class: Text) -> Text? {
 }
 
 pub spec fn first_build(maps: [Mapping]) -> Text? {
+  claim result == maps.first_where(map => map.build is not none)?.build
+
   last = maps.last() else return none
   first_build(maps[..maps.size - 1]) else last.build
 }
