@@ -32,15 +32,18 @@ pub fn build_of(maps: [Mapping]) -> Text? {
   (try maps.first_where(map => map.build is not none)).build
 }
 
-fn check_ids(maps: [Mapping], wanted: Str?) {
-  // Maps are only refused here if their ids give a reason.
-  claim if wanted is none and fails {
-    any a in maps {
-      any b in maps {
-        a.build is not none and b.build is not none and a.build != b.build
-      }
+// No two of the maps name different builds, and they name the one that's wanted, if any is.
+pub spec fn are_one_build(maps: [Mapping], wanted: Str?) -> Bool {
+  (every a in maps {
+    every b in maps { a.build is none or b.build is none or a.build == b.build }
+  })
+    and if wanted is some(id) {
+      any map in maps { map.build is some(own) and own == id }
     }
-  }
+}
+
+fn check_ids(maps: [Mapping], wanted: Str?) {
+  claim succeeds == are_one_build(maps, wanted)
 
   stated = build_of(maps) else {
     if wanted is some(id) { fail Refusal { map: 0, reason: :no_build(id) } }
@@ -93,15 +96,10 @@ fn why_not_successive(earlier: Mapping, later: Mapping) -> Reason? {
 
 // `wanted` is the build that the user asked for, if any.
 pub fn check_maps(maps: [Mapping], wanted: Str?) {
-  claim if succeeds {
-    every a in maps {
-      every b in maps { a.build is none or b.build is none or a.build == b.build }
-    }
-  }
-
-  claim if succeeds and wanted is some(id) {
-    any map in maps { map.build is some(own) and own == id }
-  }
+  // Maps are refused just if their ids or their class names give a reason.
+  claim succeeds
+    == (are_one_build(maps, wanted)
+      and every at in 1..maps.size { why_not_successive(maps[at - 1], maps[at]) is none })
 
   check_ids(maps, wanted)
   for at in 1..maps.size {

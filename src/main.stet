@@ -45,6 +45,26 @@ type Failure = refused(Text) | bad_input(Text) | write_failed(Text)
 // Nothing is printed or saved until the maps have passed their check.
 claim before io.save_or_print(_, _) { builds.check_maps returned _ }
 
+// The maps that are used are of one build, and a trace that's restored has no mark of another.
+claim before compose.compose_all(maps) { builds.are_one_build(maps, none) }
+
+claim before traces.restore_trace(maps, text) {
+  builds.are_one_build(maps, none) and marks.is_own_trace(text, maps)
+}
+
+// All that's written is a restored trace or a combined map, and only if every map could be read.
+claim before write_output(_, bytes) {
+  (last traces.restore_trace returned restored and restored == bytes)
+    or (last map_writer.write_map(map) returned text
+      and text == bytes
+      and last compose.compose_all returned combined
+      and identical(combined, map))
+}
+
+claim before write_output(_, _) { map_reader.read_map never failed }
+claim never uses files except [files.read, write_output]
+claim never uses Stdout except [cli.read, cli.report, write_output]
+
 fn read_input(path: Path?) -> List<u8> {
   io.reader_or_stdin(path).read_all() catch e { fail Failure.bad_input(e.unquoted()) }
 }
@@ -56,7 +76,16 @@ fn load_map(file: cli.File) -> Mapping {
   }
 }
 
+// These very maps have passed their check, and are from the build that was asked for.
+spec fn are_checked(maps: [Mapping], build: Str?) -> Bool {
+  builds.are_one_build(maps, build)
+    and last builds.check_maps(checked, _) returned _
+    and identical(checked, maps)
+}
+
 fn load_maps(files: [cli.File], build: Str?) -> List<Mapping> {
+  claim if succeeds { result.size == files.size and are_checked(result, build) }
+
   maps = files.map(load_map)
   builds.check_maps(maps, build) catch e {
     fail Failure.refused("{files[e.map].text()}: {e.reason.message()}")
@@ -67,11 +96,26 @@ fn load_maps(files: [cli.File], build: Str?) -> List<Mapping> {
 
 // Prints the bytes if there's no path.
 fn write_output(path: Path?, bytes: [u8]) {
+  claim before io.save_or_print(out, _) { out == path }
+
   io.save_or_print(path, add => add(bytes)) catch e { fail Failure.write_failed(e.unquoted()) }
 }
 
+// The system has said of each map that it isn't the file at this path.
+spec fn are_other_files(out: Path, maps: [cli.File]) -> Bool {
+  every map in maps {
+    any io.is_same_file(first, second) returned is_same {
+      first == out and second == map.path() and not is_same
+    }
+  }
+}
+
 fn refuse_to_overwrite(out: cli.File, maps: [cli.File]) {
-  for map in maps {
+  claim if succeeds { are_other_files(out.path(), maps) }
+
+  for at, map in maps {
+    invariant are_other_files(out.path(), maps[..at])
+
     is_input = io.is_same_file(out.path(), map.path()) catch e {
       fail Failure.bad_input(e.unquoted())
     }
@@ -83,12 +127,19 @@ fn refuse_to_overwrite(out: cli.File, maps: [cli.File]) {
 }
 
 fn run_compose(options: Compose) {
+  claim before compose.compose_all(maps) { are_checked(maps, options.build) }
+  claim before write_output(path, _) {
+    if path is some(out) { are_other_files(out, options.maps) }
+  }
+
   maps = load_maps(options.maps, options.build)
   if options.out is some(out) { refuse_to_overwrite(out, options.maps) }
   write_output(options.out?.path(), map_writer.write_map(compose.compose_all(maps)))
 }
 
 fn check_trace(maps: [Mapping], text: [u8]) {
+  claim succeeds == marks.is_own_trace(text, maps)
+
   found = marks.marks_in(text)
   marks.check_marks(maps, found) catch e {
     fail Failure.refused("the trace is from {e.mark.description()}, not {e.expected}")
@@ -102,6 +153,8 @@ fn check_trace(maps: [Mapping], text: [u8]) {
 
 fn run_restore(options: Restore) {
   claim before write_output(_, _) { marks.check_marks returned _ }
+  claim before traces.restore_trace(maps, _) { are_checked(maps, options.build) }
+  claim before write_output(path, _) { path is none }
 
   maps = load_maps(options.maps, options.build)
   text = read_input(options.trace?.path())

@@ -81,6 +81,18 @@ test "a trace from another build is refused" with scenarios {
   })
 }
 
+test "a frame from another R8 map is refused" with scenarios {
+  with_tool(() => {
+    write_file("new", "# pg_map_id: 9f3c\n{second_map}")
+    expect run_command("compose first new -o both") == CommandResult {}
+    command = each("restore -m both", "restore -m first -m new")
+    expect run_command(command, input: "{crash}\tat os.Looper.loop(r8-map-id-9f3:1)\n")
+      == refusal(1, "the trace is from R8 map 9f3, not 9f3c")
+    expect run_command(command, input: crash.replace("SourceFile", "r8-map-id-9f3c01"))
+      == CommandResult { stdout: restored_crash }
+  })
+}
+
 test "a mark that can't be checked gets a warning" with scenarios {
   with_tool(() => {
     expect run_command("restore -m first", input: "Build-Id: 41\n") == CommandResult {
@@ -95,6 +107,17 @@ test "a map is never overwritten" with scenarios {
     expect run_command("compose first second -o ./second")
       == refusal(2, "./second is one of the maps to combine")
     expect read_file("second") == second_map
+  })
+}
+
+test "a map that's refused leaves an earlier combined map as it was" with scenarios {
+  with_tool(() => {
+    write_file("both", "# last week's\n")
+    write_file("cut", "{second_map}    1:2:void ru")
+    (maps, exit_code) = each(("first cut", 2), ("first gone", 2), ("second first", 1))
+    result = run_command("compose {maps} -o both")
+    expect result.exit_code == exit_code and result.stdout == ""
+    expect read_file("both") == "# last week's\n"
   })
 }
 

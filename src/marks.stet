@@ -93,6 +93,10 @@ pub spec fn is_foreign(mark: Mark, maps: [Mapping]) -> Bool {
   }
 }
 
+pub spec fn is_own_trace(trace_text: [u8], maps: [Mapping]) -> Bool {
+  every mark: Mark { not (is_marked(trace_text, mark) and is_foreign(mark, maps)) }
+}
+
 pub fn check_marks(maps: [Mapping], marks: [Mark]) {
   claim fails == any mark in marks { is_foreign(mark, maps) }
 

@@ -27,5 +27,18 @@ cmp expected out
 expect_exit 2 "$PROGRAM" restore -m missing crash
 expect_text err 'no such file or folder'
 
+# A map isn't overwritten through another name for it, whichever of the two is given as the map.
+printf 'a -> x:\n' > second
+cp second kept
+ln -s second soft
+ln second hard
+for name in soft hard "$PWD/second"; do
+  expect_exit 2 "$PROGRAM" compose first second -o "$name"
+  expect_text err 'is one of the maps to combine'
+  expect_exit 2 "$PROGRAM" compose first "$name" -o second
+  expect_text err 'is one of the maps to combine'
+done
+cmp kept second
+
 expect_exit 0 "$PROGRAM" --help
 expect_text out usage
