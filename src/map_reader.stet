@@ -1,4 +1,6 @@
 // Reads the text of a map.
+part proofs/map_reader
+
 import ./annotations { Annotation }
 import ./encoding { without_byte_order_mark }
 import ./mapping { Class, Field, Mapping }
@@ -21,13 +23,18 @@ pub data Malformed { line_number: Int, problem: Problem }
 data MethodDraft { ranged: List<Entry> = [], unranged: List<Call> = [] }
 
 // The class whose members are being read.
-data ClassDraft {
+type ClassDraft {
   original: Text,
   short_name: Text,
   fields: Map<Text, List<Field>> = Map(),
   methods: Map<Text, MethodDraft> = Map(),
   previous: MethodLine? = none,  // the line above, if the next one may be its caller
 }
+  claim if @previous is some(line) and line.range is some(range) {
+    @methods.get(line.short_name) is some(draft)
+      and draft.ranged.last() is some(entry)
+      and entry.range == range
+  }
 
 // A call that was folded in is followed by its caller, with the same range and short name. But
 // overloads that share a range, and whose lines weren't changed, are listed that way too.
@@ -38,6 +45,12 @@ fn is_caller(line: MethodLine, previous: MethodLine) -> Bool {
 }
 
 fn ClassDraft.add_method(edit self, take line: MethodLine) {
+  claim @original == old @original and @short_name == old @short_name
+  claim draft_lists(self, old line)
+  claim every other: MethodLine {
+    if draft_lists(old self, other) { draft_lists(self, other) }
+  }
+
   continues_chain = @previous is some(previous) and is_caller(line, previous)
   edit method = @methods.get_or_insert(line.short_name, MethodDraft {})
   match line.range {
@@ -49,24 +62,54 @@ fn ClassDraft.add_method(edit self, take line: MethodLine) {
   @previous = line
 }
 
+fn MethodDraft.finish(take self) -> Method {
+  claim has_all_calls(result, old self)
+
+  Method.new(@ranged, @unranged)
+}
+
 fn ClassDraft.finish(take self) -> Class {
+  claim result.original == old @original
+  claim every line: MethodLine {
+    if draft_lists(old self, line) { class_lists(result, line) }
+  }
+
   var class = Class { original: @original, fields: @fields }
-  for (short_name, draft) in take @methods.into_list() {
-    class.methods.put(short_name, Method.new(draft.ranged, draft.unranged))
+  drafts = @methods.into_list()
+  spec all = drafts
+  for at, (short_name, draft) in take drafts {
+    invariant every done in all[..at] {
+      class.methods.get(done.0) is some(method) and has_all_calls(method, done.1)
+    }
+
+    class.methods.put(short_name, draft.finish())
+  }
+
+  prove every name, draft in old @methods {
+    class.methods.get(name) is some(method) and has_all_calls(method, draft)
   }
 
   class
 }
 
-data Reader { map: Mapping = Mapping {}, class: ClassDraft? = none }
+type Reader { map: Mapping = Mapping {}, class: ClassDraft? = none }
+  claim if @class is some(draft) { not @map.classes.has(draft.short_name) }
 
 fn Reader.finish_class(edit self) {
+  claim @class is none and keeps_all(self, old self)
+
   draft = @class.take() else return
   short_name = copy draft.short_name
   @map.classes.put(short_name, draft.finish())
 }
 
 fn Reader.add_header(edit self, line: Str) {
+  claim if succeeds { keeps_all(self, old self) }
+  claim if succeeds {
+    members.parse_header(line) is some(header)
+      and has_class(self, header.short_name, header.original)
+  }
+
   header = members.parse_header(line) else fail Problem.bad_header
   @finish_class()
   if @map.classes.has(header.short_name) { fail Problem.repeated_class }
@@ -74,6 +117,8 @@ fn Reader.add_header(edit self, line: Str) {
 }
 
 fn Reader.add_member(edit self, line: Str) {
+  claim if succeeds { keeps_all(self, old self) and has_member(self, line) }
+
   edit class = @class else fail Problem.no_class
   member = members.parse_member(line, class.original) else fail Problem.bad_member
   match take member {
@@ -97,6 +142,8 @@ fn set_id(edit id: Text?, value: Str) {
 }
 
 fn Reader.add_annotation(edit self, annotation: Annotation) {
+  claim if succeeds { keeps_all(self, old self) and has_ids(@map, annotation) }
+
   match annotation {
     :build(id) => set_id(edit @map.build, id)
     :map_id(id) => set_id(edit @map.map_id, id)
@@ -107,6 +154,8 @@ fn Reader.add_annotation(edit self, annotation: Annotation) {
 }
 
 fn Reader.add_line(edit self, bytes: [u8]) {
+  claim if succeeds { keeps_all(self, old self) and has_line(self, bytes) }
+
   line = bytes.utf8() else fail Problem.not_utf8
   content = line.trim()
   if content.is_empty() { return }
@@ -120,13 +169,71 @@ fn Reader.add_line(edit self, bytes: [u8]) {
   }
 }
 
-pub fn read_map(text: [u8]) -> Mapping {
-  var reader = Reader {}, line_number = 0
-  for line in without_byte_order_mark(text).split('\n') {
-    line_number += 1
-    reader.add_line(line) catch problem { fail Malformed { line_number, problem } }
+spec fn lists_call(ranged: [Entry], unranged: [Call], line: MethodLine) -> Bool {
+  range = line.range else return unranged.has(line.call)
+  any entry in ranged { entry.range == range and entry.chain.has(line.call) }
+}
+
+spec fn class_lists(class: Class, line: MethodLine) -> Bool {
+  class.methods.get(line.short_name) is some(method)
+    and lists_call(method.ranged, method.unranged, line)
+}
+
+spec fn has_ids(map: Mapping, annotation: Annotation) -> Bool {
+  match annotation {
+    :build(id) => map.build == id
+    :map_id(id) => map.map_id == id
+    else => true
+  }
+}
+
+// The line can be read, and any id, class or call that it gives is in the map.
+spec fn is_read_into(map: Mapping, bytes: [u8]) -> Bool {
+  line = bytes.utf8() else return false
+  content = line.trim()
+  if content.size == 0 { return true }
+  if content[0] == '#' {
+    return if annotations.parse(content[1..]) is some(annotation) {
+      has_ids(map, annotation)
+    } else {
+      true
+    }
   }
 
+  if not line[0].is_space() {
+    return members.parse_header(content) is some(header)
+      and map.classes.get(header.short_name)?.original == header.original
+  }
+
+  any _, class in map.classes {
+    members.parse_member(content, class.original) is some(member)
+      and if member is :method(method) { class_lists(class, method) }
+  }
+}
+
+pub fn read_map(text: [u8]) -> Mapping {
+  claim if succeeds {
+    every line in without_byte_order_mark(text).parts('\n') { is_read_into(result, line) }
+  }
+
+  spec lines = without_byte_order_mark(text).parts('\n')
+  var reader = Reader {}, line_number = 0
+  for line in without_byte_order_mark(text).split('\n') {
+    invariant 0 <= line_number <= lines.size and _rest.remaining() == lines[line_number..]
+    invariant every done in lines[..line_number] { has_line(reader, done) }
+
+    spec before = reader
+    line_number += 1
+    reader.add_line(line) catch problem { fail Malformed { line_number, problem } }
+    proof keeps_lines(reader, before, lines[..line_number - 1])
+  }
+
+  spec unfinished = reader
   reader.finish_class()
+  proof keeps_lines(reader, unfinished, lines)
+  prove every line in lines { is_read_into(reader.map, line) } by {
+    is_in_finished_map(reader, line)
+  }
+
   reader.map
 }

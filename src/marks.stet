@@ -54,14 +54,17 @@ pub fn marks_in(trace_text: [u8]) -> List<Mark> {
   // No mark is missed, and none is made up.
   claim every mark: Mark { result.has(mark) == is_marked(trace_text, mark) }
 
-  lines = without_byte_order_mark(trace_text).split('\n').list()
+  spec lines = without_byte_order_mark(trace_text).parts('\n')
+  spec var count = 0
   var marks = Set<Mark>()
-  for at, line in lines {
+  for line in without_byte_order_mark(trace_text).split('\n') {
+    invariant 0 <= count <= lines.size and _rest.remaining() == lines[count..]
     invariant every mark: Mark {
-      marks.has(mark) == any done in lines[..at] { has_mark(done, mark) }
+      marks.has(mark) == any done in lines[..count] { has_mark(done, mark) }
     }
 
     marks.extend(marks_on(line))
+    spec count += 1
   }
 
   marks.into_list()

@@ -1,5 +1,5 @@
 // Parses one header or member line of a map. Each function returns none if the line is malformed.
-import ./lines { Line, LineRule, Range }
+import ./lines { Line, LineRule, Range, line_by }
 import ./mapping { Field }
 import ./methods { Call, Symbol }
 
@@ -109,6 +109,24 @@ fn parse_rule(text: Str, range: Range?) -> LineRule? {
 
 // Returns none if counting up from the first original line would pass the highest line there is.
 fn rule_between(short: Range?, original: Range) -> LineRule? {
+  // Two ranges of one length are paired line by line, unless the original is 0 for "not known".
+  claim if short is some(range)
+      and range.last - range.first == original.last - original.first
+      and (original.first > 0 or range.first == 0) {
+    result is some(rule) and every step in 0..=range.last - range.first {
+      line_by(rule, range.first + step) == original.first + step
+    }
+  }
+
+  // One original line stands for every line.
+  claim if original.first == original.last and original.first > 0 and short != original {
+    result == :fixed(original.first)
+  }
+
+  claim if result is some(rule) {
+    rule.fits(short?.first else 0, short?.last else lines.max_line)
+  }
+
   if short == original { return :shifted(0) }
   if original.first == 0 { return :unknown }
   if original.first == original.last { return :fixed(original.first) }
