@@ -47,6 +47,8 @@
   named after the class, or else the outermost class with `.java`. `Native Method` stays.
 - A frame is `at class.method(…)`, indented or after a log's prefix. It's left alone if no map has
   its class. What's around it, and its line ending, go on each line that replaces it.
+- A frame's class and method have no colon. If a log's prefix has the word `at` where a frame could
+  begin, the frame is the last `at` of the line that follows a tab or two spaces.
 - Spaces or tabs before a frame's parenthesis are no part of the method's name, and go on each line
   that replaces the frame. A space inside the name is part of it.
 - An exception's class is restored at the start of a line, after the log prefix of the next frame,
@@ -57,6 +59,7 @@
   numbers, blanks, `AM` or `PM`, and short English names of months and days.
 - A frame whose prefix extends the one above it may just be quoted in a message, so both count. A
   cause whose message quotes a frame of a mapped class is restored as that frame, and not as a cause.
+- `Build-Id:` counts wherever it's a word of a line, even beside a frame or another mark.
 - One mark of another build refuses the whole trace. If the maps have no id to compare a mark with,
   the trace is restored with a warning.
 - One id is enough for a chain of maps, but `--build` refuses a chain that has none.

@@ -1,5 +1,6 @@
 // Puts traces behind the prefixes of several kinds of log, and checks which causes are restored.
 import ./map_reader { read_map }
+import ./trace_lines
 import ./traces { restore_trace }
 
 const map_text = "app.Cart -> a.b:\n    1:3:void pay():20:22 -> a\napp.Sold -> a.d:\napp.Late -> e:"
@@ -56,6 +57,51 @@ test "a log's prefix doesn't change which causes are restored" (
   }
 
   expect restored(log) == expected
+}
+
+// A log's tag is often a class's name, and `at` is one that shrinkers give out.
+test "a prefix may have the word that begins a frame" {
+  prefix = each("10:00:00.123  812-812  at    com.shop    E  ", "at 10:00 E/Shop( 812): ")
+  rows: List<Row> = [:frame, :quoted_frame, :cause, :elided]
+  expect restored(rows.map(row => "{prefix}{row.before()}\n").join(""))
+    == rows.map(row => "{prefix}{row.after()}\n").join("")
+}
+
+table PrefixPart | text: Str {
+  at             | "at "
+  space          | " "
+  padding        | "  "
+  tab            | "\t"
+  colon          | ": "
+  thread         | "[main] "
+  time           | "10:00:00.123"
+  month          | "May"
+  letter         | "S"
+  tag            | "E/Shop"
+  process        | "Shop( 812)"
+  package        | "com.shop"
+  label          | "Caused by: "
+  class          | "a.d"
+  accent         | "é"
+}
+
+test "whatever a prefix is made of, the same causes are restored" (
+  parts: List<PrefixPart>,
+  rows: List<Row>,
+) {
+  prefix = parts.map(part => part.text).join("")
+
+  // Nothing tells a prefix that holds a whole frame from a frame with text after it.
+  if trace_lines.parse_frame(prefix) is not none { return }
+
+  trace_rows = [each(Row.frame, Row.library_frame)] + rows
+  output = restored(trace_rows.map(row => "{prefix}{row.before()}\n").join("")).lines()
+  expect output.size == trace_rows.size
+  for at, row in trace_rows {
+    if row.template.trim().starts_with("Caused by: ") or row is :suppressed {
+      expect output[at] == "{prefix}{row.after()}"
+    }
+  }
 }
 
 test "the prefix of the frame below doesn't change a cause" {

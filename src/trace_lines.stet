@@ -17,9 +17,11 @@ pub data FrameLine {
   after: [u8],  // all that's after the closing parenthesis
 }
 
+fn is_indented(before: [u8]) -> Bool { before.ends_with("\t") or before.ends_with("  ") }
+
 // A frame is indented, or follows a log's prefix. An `at` anywhere else is just a word.
 fn may_precede_frame(text: [u8]) -> Bool {
-  text.trim().is_empty() or ["\t", "  ", ": ", "] "].any(ending => text.ends_with(ending))
+  text.trim().is_empty() or is_indented(text) or text.ends_with(": ") or text.ends_with("] ")
 }
 
 // The line is made of just these parts, in this order.
@@ -49,11 +51,14 @@ spec fn has_whole_gap(parsed: FrameLine) -> Bool {
 pub fn parse_frame(line: [u8]) -> FrameLine? {
   claim if result is some(parsed) { has_parts(line, parsed) and has_whole_gap(parsed) }
 
-  for at in line.find_all_bytes("at ") {
-    if may_precede_frame(line[..at]) { return parse_frame_at(line, at) }
-  }
+  starts = line.find_all_bytes("at ")
+  first = try starts.first_where(at => may_precede_frame(line[..at]))
+  parsed = parse_frame_at(line, first)
+  if parsed is some(found) and not found.frame.class.has(' ') { return parsed }
 
-  none
+  // That `at` may have been a word of the log's prefix, and the frame is then indented after it.
+  last = starts.last_where(at => at > first and is_indented(line[..at])) else return parsed
+  parse_frame_at(line, last) else parsed
 }
 
 fn parse_frame_at(line: [u8], at: Size) -> FrameLine? {
@@ -67,7 +72,7 @@ fn parse_frame_at(line: [u8], at: Size) -> FrameLine? {
   class_start = name_bytes.find_last('/').map(slash => slash + 1) else 0
   (class, some(padded)) = (try name_bytes[class_start..].utf8()).cut_last('.') else return none
   method = padded.trim_end_chars(blanks)
-  if method.is_empty() { return none }
+  if method.is_empty() or name_bytes[class_start..].has(':') { return none }
 
   (source, line_number) = try parse_location(try location.utf8())
   FrameLine {
