@@ -20,14 +20,40 @@ fn strip_varying(text: [u8]) -> [u8]? {
   text.strip_prefix(try time_words.first_where(word => text.starts_with(word)))
 }
 
+spec fn begins_with_digit(text: [u8]) -> Bool { text.size > 0 and digits.has(text[0]) }
+
+proof fn strips_alike(wanted: [u8], tail: [u8], rest: [u8]) {
+  require wanted.size > 0,
+    wanted == wanted.trim_start(),
+    not begins_with_digit(tail),
+    rest == (wanted + tail).trim_start()
+  claim rest == wanted + tail
+  claim if strip_varying(rest) is some(ours) and strip_varying(wanted) is some(theirs) {
+    ours == theirs + tail
+  }
+
+  claim every at in 0..=wanted.size {
+    (wanted[at..] + tail).trim_start() == (wanted[at..].trim_start() + tail).trim_start()
+  }
+}
+
 // Returns the rest of the line, unindented, if it begins with this prefix. The line may have
 // another time and process number, and other blanks to pad them.
 pub fn strip(line: [u8], prefix: [u8]) -> [u8]? {
   claim if result is some(rest) { is_suffix(rest, line) }
 
+  // A line that has this very prefix loses just that, unless it goes on with a number.
+  spec own = line.strip_prefix(prefix)
+  claim if own is some(tail) and not begins_with_digit(tail) { result == tail.trim_start() }
+
   var rest = line.trim_start(), wanted = prefix.trim_start()
   while not wanted.is_empty() {
     invariant is_suffix(rest, line)
+    invariant if own is some(tail) and not begins_with_digit(tail) {
+      rest == (wanted + tail).trim_start() and wanted == wanted.trim_start()
+    }
+
+    proof if own is some(tail) and not begins_with_digit(tail) { strips_alike(wanted, tail, rest) }
 
     (line_after, prefix_after) = match (strip_varying(rest), strip_varying(wanted)) {
       (some(ours), some(theirs)) => (ours, theirs)
@@ -49,6 +75,7 @@ fn extends(prefix: [u8], shorter: [u8]) -> Bool {
 // message that quotes a frame looks like a frame with a longer prefix, and mustn't hide the log's.
 pub fn remember(edit prefixes: List<[u8]>, prefix: [u8]) {
   from prefix
+  claim prefixes.last() == prefix and prefixes[..prefixes.size - 1].is_prefix_of(old prefixes)
 
   while prefixes.last() is some(last) and not extends(prefix, last) { _ = prefixes.pop() }
   prefixes.push(prefix)

@@ -12,7 +12,7 @@ pub data FrameLine {
   before: [u8],  // all that's before the class
   margin: Size,  // how much of that is the log's own prefix
   frame: Frame,
-  gap: Str,  // the blanks between the method and its parenthesis
+  gap: [u8],  // the blanks between the method and its parenthesis
   source: Str,
   after: [u8],  // all that's after the closing parenthesis
 }
@@ -43,7 +43,7 @@ spec fn is_location(text: [u8], source: [u8], line: Line?) -> Bool {
 
 // All the blanks before the parenthesis are in the gap, and none is left in the method's name.
 spec fn has_whole_gap(parsed: FrameLine) -> Bool {
-  (every byte in parsed.gap.bytes { byte is ' ' | '\t' })
+  (every byte in parsed.gap { byte is ' ' | '\t' })
     and parsed.frame.method.bytes.last() is some(last)
     and last is not ' ' | '\t'
 }
@@ -65,24 +65,55 @@ fn parse_frame_at(line: [u8], at: Size) -> FrameLine? {
   claim if result is some(parsed) { has_parts(line, parsed) and has_whole_gap(parsed) }
 
   name_start = at + "at ".size
-  (name_bytes, some(rest)) = line[name_start..].cut('(') else return none
+  (padded, some(rest)) = line[name_start..].cut('(') else return none
   (location, some(after)) = rest.cut(')') else return none
-
-  // Since Java 9, a class loader and a module may come before the class.
-  class_start = name_bytes.find_last('/').map(slash => slash + 1) else 0
-  (class, some(padded)) = (try name_bytes[class_start..].utf8()).cut_last('.') else return none
-  method = padded.trim_end_chars(blanks)
-  if method.is_empty() or name_bytes[class_start..].has(':') { return none }
-
+  name = padded.trim_end_chars(blanks)
+  (loader, class, method) = try parse_call(name)
   (source, line_number) = try parse_location(try location.utf8())
   FrameLine {
-    before: line[..name_start + class_start],
+    before: line[..name_start + loader.size],
     margin: line[..at].trim_end().size,
     frame: Frame { class, method, line: line_number },
-    gap: padded[method.size..],
+    gap: padded[name.size..],
     source,
     after,
   }
+}
+
+// Splits `app//a.b.c` into `app//`, `a.b` and `c`. Since Java 9, a class loader and a module may
+// come before the class.
+fn parse_call(name: [u8]) -> ([u8], Str, Str)? {
+  claim if result is some((loader, class, method)) {
+    name == loader + class + "." + method and method.size > 0
+  }
+
+  class_start = name.find_last('/').map(slash => slash + 1) else 0
+  call = try name[class_start..].utf8()
+  (class, some(method)) = call.cut_last('.') else return none
+  if method.is_empty() or call.has(':') { return none }
+  (name[..class_start], class, method)
+}
+
+// Once its `at` is found, a frame is read the same with any blanks before its parenthesis.
+pub proof fn blanks_change_nothing(
+  tight: [u8],
+  spaced: [u8],
+  at: Size,
+  parenthesis: Size,
+  gap: [u8],
+) {
+  require at + 3 <= parenthesis < tight.size,
+    tight[parenthesis] == '(',
+    not tight[at + 3..parenthesis].has('(')
+  require spaced == tight[..parenthesis] + gap + tight[parenthesis..],
+    every byte in gap { byte is ' ' | '\t' }
+  claim parse_frame_at(spaced, at)?.frame == parse_frame_at(tight, at)?.frame
+  claim parse_frame_at(spaced, at)?.source == parse_frame_at(tight, at)?.source
+
+  name = tight[at + 3..parenthesis]
+  prove tight[at + 3..].cut('(') == (name, some(tight[parenthesis + 1..]))
+  prove spaced[at + 3..].cut('(') == (name + gap, some(tight[parenthesis + 1..]))
+  prove (name + gap).trim_end_chars(blanks) == name.trim_end_chars(blanks)
 }
 
 // Parses `SourceFile:3` or `Unknown Source`. Java's line is negative if it isn't known.
@@ -123,9 +154,22 @@ pub fn parse_exception(line: [u8], margin: Size) -> ExceptionName? {
   parse_name(line, labeled else content, is_labeled: labeled is not none)
 }
 
+// The class that a line of a trace with no prefix gives as a cause.
+pub spec fn cause_in(line: [u8]) -> [u8]? {
+  content = line.trim_start()
+  rest = try (content.strip_prefix("Caused by: ") else content.strip_prefix("Suppressed: "))
+  rest.cut(':').0.trim_end()
+}
+
 // Reads `Caused by: a.b` or `Suppressed: a.b`, if that's right after the log's prefix.
 pub fn parse_cause(line: [u8], prefix: [u8]) -> ExceptionName? {
   claim if result is some(found) { names_exception(line, found.name, found.start) }
+
+  claim if line.strip_prefix(prefix) is some(rest)
+      and cause_in(rest) is some(name)
+      and is_utf8(name) {
+    result is some(found) and found.name == name
+  }
 
   // Few lines have a label, and it's quicker to look for one than to compare prefixes.
   if not cause_labels.any(label => line.contains(label)) { return none }

@@ -33,8 +33,8 @@ fn location(maps: [Mapping], frame: Frame, in_trace: Str) -> Text {
 fn write_call(maps: [Mapping], line: FrameLine, frame: Frame, label: Str) -> List<u8> {
   claim result == call_line(maps, line, frame) + label
 
-  call = "{frame.class}.{frame.method}{line.gap}({location(maps, frame, line.source)})"
-  concat([line.before, call, line.after, label])
+  call = "{frame.class}.{frame.method}"
+  concat([line.before, call, line.gap, "({location(maps, frame, line.source)})", line.after, label])
 }
 
 // Returns a line for each call of each candidate.
@@ -64,6 +64,11 @@ fn restore_frame(maps: [Mapping], line: FrameLine) -> List<List<u8>> {
 fn find_cause(line: [u8], prefixes: [[u8]]) -> ExceptionName? {
   claim if result is some(found) { names_exception(line, found.name, found.start) }
 
+  claim if prefixes.first() is some(prefix)
+      and trace_lines.parse_cause(line, prefix) is some(cause) {
+    result == cause
+  }
+
   for prefix in prefixes {
     if trace_lines.parse_cause(line, prefix) is some(cause) { return cause }
   }
@@ -88,6 +93,19 @@ fn find_exception(
 ) -> ExceptionName? {
   claim if result is some(found) {
     is_mapped(maps, found.name) and names_exception(line, found.name, found.start)
+  }
+
+  // Behind the prefix of the frames above, a cause is the one that it would be with no prefix.
+  claim every name: Text {
+    if above.first() is some(prefix)
+        and line.strip_prefix(prefix) is some(rest)
+        and trace_lines.cause_in(rest) == name.bytes {
+      if is_mapped(maps, name) {
+        result is some(found) and found.name == name
+      } else {
+        result is none
+      }
+    }
   }
 
   // The rest of a cause's line is its message, whatever comes below.
