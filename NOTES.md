@@ -41,6 +41,8 @@
 - Lines go from 0 to 2,147,483,647. A map with a higher one, or a range that runs backward, is
   refused. A frame with a higher one isn't recognized, and a negative one counts as no line.
 - A map is refused if two classes have one short name, or if it has two different ids of one kind.
+- A map is refused if a name couldn't be written back: an original class that begins with a byte-order
+  mark (after the file's own), or a member's short name that begins with `-> `.
 - A combined map keeps the ids and source files, and drops other comments. R8's notes on outlines
   and synthesized methods aren't used, so those frames are shown as the map lists them.
 - A frame's file is the one that a map gives for its class. Otherwise it's the trace's own if that's

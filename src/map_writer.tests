@@ -43,3 +43,41 @@ test "a combined map keeps the build's id, and the last map id" {
   expect write_map(compose(combined, read_map(""))) == write_map(combined)
   expect write_map(compose(read_map(""), combined)) == write_map(combined)
 }
+
+// Parts of names that mean something in a map's text.
+table NamePart | text: Str {
+  letter       | "a"
+  digit        | "1"
+  dot          | "."
+  space        | " "
+  tab          | "\t"
+  arrow        | "-> "
+  bracket      | "[]"
+  quote        | "\""
+  accent       | "é"
+  mark         | "\u{feff}"
+}
+
+type Name = List<NamePart> where it.size <= 3
+
+fn spelled(name: Name) -> Text { name.map(part => part.text).join("") }
+
+// The combined map is proved right as it stands in memory, so saving it mustn't change it.
+test "a map with odd names reads back as it was written" (name: Name) {
+  odd = spelled(name)
+  text = each(
+    "# R8\n{odd} -> a:",
+    "A -> {odd}:",
+    "A -> a:\n void {odd}() -> a",
+    "A -> a:\n void {odd}.run() -> a",
+    "A -> a:\n 1:2:{odd} run({odd}):7 -> a",
+    "A -> a:\n void run() -> {odd}a",
+    "A -> a:\n {odd} count -> a",
+    "A -> a:\n int {odd} -> a",
+    "A -> a:\n int count -> {odd}a",
+    "# build_id: {odd}",
+  )
+
+  map = read_map(text) catch _ { return }
+  expect read_map(write_map(map)) == map
+}

@@ -40,13 +40,18 @@ fn cut_arrow(line: Str) -> (Str, Str)? {
 pub fn parse_header(line: Str) -> Header? {
   (original, short_name) = try cut_arrow(try line.strip_suffix(":"))
   if not is_class_name(original) or not is_class_name(short_name) { return none }
+
+  // If this header were written first, the mark would be dropped when it was read back.
+  if original.starts_with("\u{feff}") { return none }
   Header { original, short_name }
 }
 
 // Parses `int count -> a` or `1:3:void run(int):10:12 -> b`, as a member of this original class.
 pub fn parse_member(line: Str, class: Str) -> Member? {
   (left, short_name) = try cut_arrow(line)
-  if not is_member_name(short_name) { return none }
+
+  // Once written back, a short name that begins with an arrow would be cut at that one.
+  if not is_member_name(short_name) or short_name.starts_with("-> ") { return none }
   if left.has('(') { return :method(try parse_method(left, class, short_name)) }
 
   (field_type, some(full_name)) = left.cut(' ') else return none

@@ -8,6 +8,11 @@ test "a header" {
   expect parse_header(each("app.Main -> a", "app.Main:", " -> a:", "a b -> c:", "a -> :")) is none
 }
 
+test "names that couldn't be written back are refused" {
+  expect parse_header("\u{feff}app.Main -> a:") is none
+  expect parse_member("void run() -> \t-> a", "app.Main") is none
+}
+
 test "a field" {
   expect parse_member("int[] sizes -> a", "app.Main")
     == :field("a", Field { class: "app.Main", name: "sizes", field_type: "int[]" })
