@@ -4,7 +4,7 @@
 // also has each of the earlier map's classes and methods whose short name the later doesn't use.
 part proofs/compose
 
-import ./compose_methods { answers_for, compose_method, is_composed_method }
+import ./compose_methods { compose_method, is_composed_method }
 import ./frames { Frame }
 import ./lists { same_members }
 import ./mapping { Class, Field, Mapping }
@@ -12,7 +12,7 @@ import ./meanings {
   does_both, has_frames_of, has_names_of, in_turn, meanings, one_frame_through, through,
   two_in_one_step,
 }
-import ./methods { Method, chains_at }
+import ./methods { Method }
 
 // Fields may share a short name if their types differ.
 fn field_through(earlier: Mapping, field: Field) -> List<Field> {
@@ -178,6 +178,7 @@ pub fn compose_all(take maps: List<Mapping>) -> Mapping {
   var combined = maps.remove(0)
   proof starts_with_first(all)
   for at, later in take maps {
+    // What's been combined so far can take the place of the maps that went into it.
     invariant stands_for_first(combined, all, at + 1)
 
     spec earlier = combined

@@ -169,15 +169,6 @@ fn candidates_through(earlier: Mapping, chains: [Chain], line: Line?) -> List<Ch
     if all_go_alike(earlier, lookups, line, other) {
       stacks_at(found, other) == through(earlier, stacks_at(lookups, other))
     }
-  } by {
-    if all_go_alike(earlier, lookups, line, other) {
-      stacks_of_parts(
-        earlier,
-        lookups,
-        lookups.map(chain => chain_through(earlier, chain, line)),
-        other,
-      )
-    }
   }
 
   prove every other: Line? {
@@ -272,10 +263,6 @@ fn stretches_of(earlier: Mapping, method: Method) -> List<Stretch> {
   loop {
     invariant first
       == if stretches.is_empty() { 0 } else { stretches[stretches.size - 1].range.last + 1 }
-    invariant stretches.is_empty() or stretches[0].range.first == 0
-    invariant every at in 1..stretches.size {
-      stretches[at].range.first == stretches[at - 1].range.last + 1
-    }
 
     stretch = stretch_from(earlier, method, first)
     last = stretch.range.last
@@ -373,15 +360,7 @@ fn owners_through(earlier: Mapping, method: Method) -> List<Call> {
   claim answers_for(result.map(call => [call]), earlier, method, none)
 
   chains = candidates_through(earlier, method.candidates(none), none)
-  proof {
-    prove answers_for(chains, earlier, method, none) by {
-      unfold answers_for(chains, earlier, method, none)
-    }
-
-    none_is_folded(chains, earlier, method)
-    prove chains.map(chain => chain[0]).map(call => [call]) == chains
-  }
-
+  proof none_is_folded(chains, earlier, method)
   chains.map(chain => chain[0])
 }
 

@@ -6,8 +6,8 @@ import ./lines { Line }
 import ./lists { combinations, same_members, without_repeats }
 import ./mapping { Mapping }
 import ./meanings {
-  class_in_turn, file_in_turn, has_a_meaning, has_frames_of, one_frame_through, in_turn, meanings,
-  same_stacks_through, stack_meanings, through,
+  class_in_turn, file_in_turn, has_a_meaning, has_frames_of, in_turn, meanings, same_stacks_through,
+  stack_meanings, through,
 }
 import ./methods { Call }
 
@@ -74,12 +74,6 @@ fn in_order(take stacks: List<Stack>) -> List<Stack> {
     every i in 0..j { not (key_of(sorted[j]) < key_of(sorted[i])) }
   }
 
-  prove every j in 0..sorted.size {
-    every i in 0..j { key_of(sorted[i]) < key_of(sorted[j]) }
-  } by {
-    keys_differ(sorted[i], sorted[j])
-  }
-
   sorted
 }
 
@@ -96,8 +90,8 @@ pub fn restore(maps: [Mapping], frame: Frame) -> List<Stack> {
   proof has_a_meaning(maps, frame)
   var stacks: List<Stack> = [[frame]]
   for at, map in reverse maps {
+    // The later maps have been applied.
     invariant same_members(stacks, in_turn(maps[at..], frame))
-    invariant stacks.all_distinct(stack => stack)
 
     proof same_stacks_through(map, stacks, in_turn(maps[at + 1..], frame))
     stacks = resolve_stacks(map, stacks)

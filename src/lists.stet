@@ -1,4 +1,4 @@
-// Ways to choose from lists and join the choices.
+// Lists that stand for sets of choices, and ways to join the choices.
 part proofs/lists
 
 pub spec fn is_subset<T: Exact>(some_of: [T], all: [T]) -> Bool {

@@ -1,4 +1,5 @@
 // The prefix that a log puts on each line of a trace, such as `10:00:00.123  812 E Shop:`.
+part proofs/log_prefixes
 
 import ./lists { is_suffix }
 
@@ -22,21 +23,6 @@ fn strip_varying(text: [u8]) -> [u8]? {
 
 spec fn begins_with_digit(text: [u8]) -> Bool { text.size > 0 and digits.has(text[0]) }
 
-proof fn strips_alike(wanted: [u8], tail: [u8], rest: [u8]) {
-  require wanted.size > 0,
-    wanted == wanted.trim_start(),
-    not begins_with_digit(tail),
-    rest == (wanted + tail).trim_start()
-  claim rest == wanted + tail
-  claim if strip_varying(rest) is some(ours) and strip_varying(wanted) is some(theirs) {
-    ours == theirs + tail
-  }
-
-  claim every at in 0..=wanted.size {
-    (wanted[at..] + tail).trim_start() == (wanted[at..].trim_start() + tail).trim_start()
-  }
-}
-
 // Returns the rest of the line, unindented, if it begins with this prefix. The line may have
 // another time and process number, and other blanks to pad them.
 pub fn strip(line: [u8], prefix: [u8]) -> [u8]? {
@@ -48,7 +34,6 @@ pub fn strip(line: [u8], prefix: [u8]) -> [u8]? {
 
   var rest = line.trim_start(), wanted = prefix.trim_start()
   while not wanted.is_empty() {
-    invariant is_suffix(rest, line)
     invariant if own is some(tail) and not begins_with_digit(tail) {
       rest == (wanted + tail).trim_start() and wanted == wanted.trim_start()
     }

@@ -113,9 +113,7 @@ spec fn are_other_files(out: Path, maps: [cli.File]) -> Bool {
 fn refuse_to_overwrite(out: cli.File, maps: [cli.File]) {
   claim if succeeds { are_other_files(out.path(), maps) }
 
-  for at, map in maps {
-    invariant are_other_files(out.path(), maps[..at])
-
+  for map in maps {
     is_input = io.is_same_file(out.path(), map.path()) catch e {
       fail Failure.bad_input(e.unquoted())
     }

@@ -85,10 +85,6 @@ fn ClassDraft.finish(take self) -> Class {
     class.methods.put(short_name, draft.finish())
   }
 
-  prove every name, draft in old @methods {
-    class.methods.get(name) is some(method) and has_all_calls(method, draft)
-  }
-
   class
 }
 
@@ -220,6 +216,8 @@ pub fn read_map(text: [u8]) -> Mapping {
   var reader = Reader {}, line_number = 0
   for line in without_byte_order_mark(text).split('\n') {
     invariant 0 <= line_number <= lines.size and _rest.remaining() == lines[line_number..]
+
+    // No later line undoes an earlier one.
     invariant every done in lines[..line_number] { has_line(reader, done) }
 
     spec before = reader
@@ -228,9 +226,7 @@ pub fn read_map(text: [u8]) -> Mapping {
     proof keeps_lines(reader, before, lines[..line_number - 1])
   }
 
-  spec unfinished = reader
   reader.finish_class()
-  proof keeps_lines(reader, unfinished, lines)
   prove every line in lines { is_read_into(reader.map, line) } by {
     is_in_finished_map(reader, line)
   }

@@ -7,8 +7,8 @@ import ./log_prefixes
 import ./mapping { Mapping }
 import ./meanings { class_in_turn, file_in_turn, has_frames_of, has_names_of }
 import ./rewriting {
-  are_rewritten, call_line, ending_of, frame_lines, is_mapped, is_rewritten, label_text,
-  location_text, shows_exception, shows_frame, shows_line,
+  are_rewritten, call_line, ending_of, frame_lines, is_mapped, is_rewritten, location_text,
+  shows_frame, shows_line,
 }
 import ./source_files { guess_source_file }
 import ./trace_lines { ExceptionName, FrameLine, names_exception }
@@ -51,10 +51,8 @@ fn restore_frame(maps: [Mapping], line: FrameLine) -> List<List<u8>> {
   var restored = List<List<u8>>()
   for index, stack in stacks {
     invariant restored == frame_lines(maps, line, stacks, index)
-    invariant restored.size >= index
 
     label = if stacks.size > 1 { " [candidate {index + 1} of {stacks.size}]" } else { "" }
-    prove label == label_text(index, stacks.size)
     restored.append(stack.map(frame => write_call(maps, line, frame, label)))
   }
 
@@ -160,6 +158,7 @@ fn frames_below(margins: [Size?]) -> List<FrameBelow?> {
 }
 
 pub fn restore_trace(maps: [Mapping], text: [u8]) -> List<u8> {
+  // Any byte-order mark is kept, and is followed by what each line became, in order.
   spec start = if text.starts_with("\u{feff}") { 3 } else { 0 }
   claim text[..start].is_prefix_of(result)
     and are_rewritten(maps, text[start..].split_inclusive('\n'), result[start..])
@@ -171,6 +170,7 @@ pub fn restore_trace(maps: [Mapping], text: [u8]) -> List<u8> {
   below = frames_below(margins)
   var above = List<[u8]>()
   for at, line in lines {
+    // The output has each line so far, and nothing else.
     invariant text[..start].is_prefix_of(output)
       and are_rewritten(maps, lines[..at], output[start..])
 

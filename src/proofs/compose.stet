@@ -1,3 +1,4 @@
+// Carries what is proved of one method to a whole map, and then to any number of maps.
 part of compose
 
 proof fn frame_in_one_step(combined: Mapping, earlier: Mapping, later: Mapping, frame: Frame) {
@@ -9,20 +10,9 @@ proof fn frame_in_one_step(combined: Mapping, earlier: Mapping, later: Mapping, 
       unfold is_composed_class(composed_class, earlier, class)
     }
 
-    if class.methods.get(frame.method) is some(method) {
-      prove combined.method(frame.class, frame.method) is not none
-      if combined.method(frame.class, frame.method) is some(composed) {
-        unfold is_composed_method(composed, earlier, method)
-        prove answers_for(chains_at(composed, frame.line), earlier, method, frame.line)
-        unfold answers_for(chains_at(composed, frame.line), earlier, method, frame.line)
-      }
-    } else {
+    if not class.methods.has(frame.method) {
       one_frame_through(earlier, Frame { ..frame, class: class.original })
-      prove meanings(combined, frame) == meanings(earlier, Frame { ..frame, class: class.original })
     }
-  } else {
-    one_frame_through(earlier, frame)
-    prove meanings(combined, frame) == meanings(earlier, frame)
   }
 }
 
@@ -47,15 +37,6 @@ spec fn stands_for_first(combined: Mapping, maps: [Mapping], count: Int) -> Bool
 proof fn starts_with_first(maps: [Mapping]) {
   require maps.size > 0
   claim stands_for_first(maps[0], maps, 1)
-
-  unfold stands_for_first(maps[0], maps, 1)
-  prove has_names_of(maps[0], maps[..1])
-}
-
-proof fn names_of_one_more(combined: Mapping, earlier: Mapping, maps: [Mapping]) {
-  require maps.size > 0, has_names_of(earlier, maps[..maps.size - 1])
-  require has_names_of_both(combined, earlier, maps[maps.size - 1])
-  claim has_names_of(combined, maps)
 }
 
 proof fn one_more_map(combined: Mapping, earlier: Mapping, maps: [Mapping], count: Int) {
@@ -65,8 +46,6 @@ proof fn one_more_map(combined: Mapping, earlier: Mapping, maps: [Mapping], coun
   claim stands_for_first(combined, maps, count + 1)
 
   unfold stands_for_first(earlier, maps, count)
-  unfold stands_for_first(combined, maps, count + 1)
-  names_of_one_more(combined, earlier, maps[..count + 1])
   prove identical([maps[count]] + maps[count + 1..], maps[count..])
   prove every frame: Frame {
     same_members(through(combined, in_turn(maps[count + 1..], frame)), in_turn(maps, frame))
@@ -79,7 +58,6 @@ proof fn ends_with_last(combined: Mapping, maps: [Mapping]) {
   require stands_for_first(combined, maps, maps.size)
   claim has_frames_of(combined, maps) and has_names_of(combined, maps)
 
-  unfold stands_for_first(combined, maps, maps.size)
   prove every frame: Frame {
     same_members(meanings(combined, frame), in_turn(maps, frame))
   } by {

@@ -1,3 +1,5 @@
+// What is found at the start of a stretch holds at each of its lines, and the composed method keeps
+// it.
 part of compose_methods
 
 proof fn same_ranges_same_chains(method: Method, a: Line, b: Line) {
@@ -39,20 +41,6 @@ proof fn chains_fit(method: Method, line: Line) {
   }
 }
 
-proof fn stacks_of_parts(earlier: Mapping, chains: [Chain], parts: [[Chain]], line: Line?) {
-  require parts.size == chains.size
-  require every at, chain in chains {
-    stacks_at(parts[at], line) == stack_meanings(earlier, chain.map(call => frame_at(call, line)))
-  }
-
-  claim stacks_at(parts.flat_map(part => part), line) == through(earlier, stacks_at(chains, line))
-
-  if chains.size > 0 {
-    n = chains.size - 1
-    stacks_of_parts(earlier, chains[..n], parts[..n], line)
-  }
-}
-
 proof fn answers_carry_over(
   candidates: [Chain],
   earlier: Mapping,
@@ -76,16 +64,12 @@ proof fn answers_carry_over(
 
   same_ranges_same_chains(method, first, line)
   chains_fit(method, first)
-  chains_fit(method, line)
-  prove all_go_alike(earlier, chains_at(method, first), first, line)
-  unfold answers_for(candidates, earlier, method, line)
 }
 
 proof fn has_an_answer(chains: [Chain], earlier: Mapping, method: Method, line: Line?) {
   require answers_for(chains, earlier, method, line)
   claim chains.size > 0
 
-  unfold answers_for(chains, earlier, method, line)
   stacks = stacks_at(chains_at(method, line), line)
   stack_has_a_meaning(earlier, stacks[0])
   prove through(earlier, stacks).has(stack_meanings(earlier, stacks[0])[0])
@@ -94,33 +78,24 @@ proof fn has_an_answer(chains: [Chain], earlier: Mapping, method: Method, line: 
 proof fn alone_with_no_line(earlier: Mapping, frame: Frame) {
   require frame.line is none
   claim every stack in stack_meanings(earlier, [frame]) { stack.size == 1 }
-  prove every stack in meanings(earlier, frame) { stack.size == 1 }
-  prove stack_meanings(earlier, [frame]) == lists.joins([[]], meanings(earlier, frame))
 }
 
 proof fn none_is_folded(chains: [Chain], earlier: Mapping, method: Method) {
   require answers_for(chains, earlier, method, none)
   claim every chain in chains { chain.size == 1 }
 
-  unfold answers_for(chains, earlier, method, none)
   stacks = stacks_at(chains_at(method, none), none)
   prove every stack in stacks {
     every each in stack_meanings(earlier, stack) { each.size == 1 }
   } by {
-    prove stack == [stack[0]]
     alone_with_no_line(earlier, stack[0])
   }
-
-  prove every stack in through(earlier, stacks) { stack.size == 1 }
-  prove every stack in stacks_at(chains, none) { stack.size == 1 }
 }
 
 proof fn same_chains_answer(a: [Chain], b: [Chain], earlier: Mapping, method: Method, line: Line?) {
   require same_members(a, b), answers_for(b, earlier, method, line)
   claim answers_for(a, earlier, method, line)
 
-  unfold answers_for(a, earlier, method, line)
-  unfold answers_for(b, earlier, method, line)
   same_chains_same_stacks(a, b, line)
 }
 
@@ -153,23 +128,6 @@ proof fn keeps_stretch(
 
     prove covering.size > 0
     prove same_members(covering.map(entry => entry.chain), candidates)
-  } else {
-    prove covering.size == 0
-  }
-}
-
-proof fn in_some_stretch(stretches: [Stretch], line: Line) {
-  require stretches.size > 0,
-    stretches[0].range.first == 0,
-    line <= stretches[stretches.size - 1].range.last
-  require every at in 1..stretches.size {
-    stretches[at].range.first == stretches[at - 1].range.last + 1
-  }
-
-  claim any stretch in stretches { stretch.range.has(line) }
-
-  if line < stretches[stretches.size - 1].range.first {
-    in_some_stretch(stretches[..stretches.size - 1], line)
   }
 }
 
@@ -186,8 +144,6 @@ proof fn keeps_stretches(
   require fallback
     == (if method.unranged.size > 0 { method.unranged } else { owners }).map(call => [call])
   claim has_candidates_of(method, stretches, owners)
-  prove same_members(method.ranged, entries)
-  prove lists_stretches(method.ranged, stretches, fallback)
   prove same_members(
     (if method.unranged.size > 0 { method.unranged } else { method.owners }).map(call => [call]),
     fallback,
@@ -215,7 +171,6 @@ proof fn answers_at(
   claim answers_for(chains_at(composed, line), earlier, method, line)
 
   if line is some(number) {
-    in_some_stretch(stretches, number)
     if stretches.first_where(stretch => stretch.range.has(number)) is some(stretch) {
       same_chains_answer(chains_at(composed, line), stretch.candidates, earlier, method, line)
     }

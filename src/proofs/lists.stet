@@ -1,3 +1,4 @@
+// Facts about which lists `joins` and `every_way` have.
 part of lists
 
 pub proof fn joins_has<T: Exact>(starts: [[T]], ends: [[T]]) {
@@ -16,7 +17,6 @@ pub proof fn joins_of_subsets<T: Exact>(a: [[T]], b: [[T]], more_a: [[T]], more_
   require is_subset(a, more_a), is_subset(b, more_b)
   claim is_subset(joins(a, b), joins(more_a, more_b))
 
-  joins_has(a, b)
   joins_has(more_a, more_b)
 }
 
@@ -28,7 +28,6 @@ pub proof fn same_choices_same_ways<T: Exact>(a: [[[T]]], b: [[[T]]]) {
     n = a.size - 1
     same_choices_same_ways(a[..n], b[..n])
     joins_of_subsets(every_way(a[..n]), a[n], every_way(b[..n]), b[n])
-    joins_of_subsets(every_way(b[..n]), b[n], every_way(a[..n]), a[n])
   }
 }
 
@@ -43,7 +42,6 @@ pub proof fn there_is_a_way<T: Exact>(choices: [[[T]]]) {
   if choices.size > 0 {
     n = choices.size - 1
     there_is_a_way(choices[..n])
-    joins_has(every_way(choices[..n]), choices[n])
   }
 }
 
@@ -70,11 +68,6 @@ pub proof fn joins_regrouped<T: Exact>(a: [[T]], b: [[T]], c: [[T]]) {
   joins_has(b, c)
   joins_has(joins(a, b), c)
   joins_has(a, joins(b, c))
-  prove every x in a {
-    every y in b {
-      every z in c { (x + y) + z == x + (y + z) }
-    }
-  }
 }
 
 pub proof fn same_parts_same_joins<T: Exact>(a: [[T]], b: [[T]], other_a: [[T]], other_b: [[T]]) {
@@ -82,20 +75,17 @@ pub proof fn same_parts_same_joins<T: Exact>(a: [[T]], b: [[T]], other_a: [[T]],
   claim same_members(joins(a, b), joins(other_a, other_b))
 
   joins_of_subsets(a, b, other_a, other_b)
-  joins_of_subsets(other_a, other_b, a, b)
 }
 
 pub proof fn every_way_joined<T: Exact>(a: [[[T]]], b: [[[T]]]) {
   claim same_members(every_way(a + b), joins(every_way(a), every_way(b)))
 
   if b.size == 0 {
-    prove a + b == a
     joins_has(every_way(a), every_way(b))
   } else {
     n = b.size - 1
     every_way_joined(a, b[..n])
     prove (a + b)[..a.size + n] == a + b[..n]
-    prove every_way(a + b) == joins(every_way(a + b[..n]), b[n])
     same_parts_same_joins(every_way(a + b[..n]), b[n], joins(every_way(a), every_way(b[..n])), b[n])
     joins_regrouped(every_way(a), every_way(b[..n]), b[n])
   }

@@ -1,3 +1,4 @@
+// Once a line has been read, what it gave stays in the reader until the map is finished.
 part of map_reader
 
 spec fn draft_lists(class: ClassDraft, line: MethodLine) -> Bool {
@@ -64,22 +65,12 @@ spec fn has_line(reader: Reader, bytes: [u8]) -> Bool {
     and has_class(reader, header.short_name, header.original)
 }
 
-proof fn keeps_line(now: Reader, before: Reader, line: [u8]) {
-  require keeps_all(now, before), has_line(before, line)
-  claim has_line(now, line)
-
-  unfold has_line(now, line)
-  unfold has_line(before, line)
-}
-
 proof fn keeps_lines(now: Reader, before: Reader, lines: [[u8]]) {
   require keeps_all(now, before), every line in lines { has_line(before, line) }
-  claim every line in lines { has_line(now, line) } by { keeps_line(now, before, line) }
+  claim every line in lines { has_line(now, line) }
 }
 
 proof fn is_in_finished_map(reader: Reader, line: [u8]) {
   require reader.class is none, has_line(reader, line)
   claim is_read_into(reader.map, line)
-
-  unfold has_line(reader, line)
 }

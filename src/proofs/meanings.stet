@@ -1,3 +1,4 @@
+// Every frame has a meaning, and a map that does the work of two on frames does it on stacks too.
 part of meanings
 
 pub proof fn same_stacks_through(map: Mapping, a: [Stack], b: [Stack]) {
@@ -9,14 +10,9 @@ pub spec fn has_frames(stacks: [Stack]) -> Bool {
   stacks.size > 0 and every stack in stacks { stack.size > 0 }
 }
 
-proof fn frame_has_a_meaning(map: Mapping, frame: Frame) { claim has_frames(meanings(map, frame)) }
-
 pub proof fn stack_has_a_meaning(map: Mapping, stack: Stack) {
   require stack.size > 0
   claim has_frames(stack_meanings(map, stack))
-  prove every frame in stack { has_frames(meanings(map, frame)) } by {
-    frame_has_a_meaning(map, frame)
-  }
 
   lists.there_is_a_way(stack.map(frame => meanings(map, frame)))
 }
@@ -41,7 +37,6 @@ pub proof fn same_chains_same_stacks(a: [Chain], b: [Chain], line: Line?) {
 
 pub proof fn one_frame_through(map: Mapping, frame: Frame) {
   claim through(map, [[frame]]) == meanings(map, frame)
-  prove stack_meanings(map, [frame]) == joins([[]], meanings(map, frame))
 }
 
 proof fn joined_stack_meanings(map: Mapping, inner: Stack, outer: Stack) {
@@ -73,14 +68,12 @@ proof fn one_join_through(map: Mapping, inner: Stack, outer: Stack, a: [Stack], 
 
   joined_stack_meanings(map, inner, outer)
   through_has(map, a)
-  through_has(map, b)
   lists.joins_of_subsets(
     stack_meanings(map, inner),
     stack_meanings(map, outer),
     through(map, a),
     through(map, b),
   )
-  lists.joins_has(a, b)
   prove joins(a, b).has(inner + outer)
   through_has(map, joins(a, b))
 }
@@ -163,7 +156,6 @@ pub proof fn stacks_in_one_step(
     stacks_in_one_step(combined, earlier, later, rest)
     stack_in_one_step(combined, earlier, later, last)
     prove through(combined, stacks) == through(combined, rest) + stack_meanings(combined, last)
-    prove through(later, stacks) == through(later, rest) + stack_meanings(later, last)
     prove through(earlier, through(later, stacks))
       == through(earlier, through(later, rest)) + through(earlier, stack_meanings(later, last))
   }
@@ -183,5 +175,4 @@ pub proof fn two_in_one_step(
   )
 
   stacks_in_one_step(combined, earlier, later, in_turn(rest, frame))
-  prove identical(([later] + rest)[1..], rest)
 }

@@ -1,3 +1,4 @@
+// A trace is rewritten line by line, and a combined map gives the same bytes at each line.
 part of traces
 
 proof fn one_more_line(maps: [Mapping], lines: [[u8]], done: [u8], more: [u8]) {
@@ -5,7 +6,6 @@ proof fn one_more_line(maps: [Mapping], lines: [[u8]], done: [u8], more: [u8]) {
     are_rewritten(maps, lines[..lines.size - 1], done),
     is_rewritten(maps, lines[lines.size - 1], more)
   claim are_rewritten(maps, lines, done + more)
-  prove (done + more)[..done.size] == done and (done + more)[done.size..] == more
 }
 
 proof fn names_of_one(combined: Mapping, maps: [Mapping]) {
@@ -28,9 +28,6 @@ proof fn same_frame_lines(
   claim frame_lines([combined], line, stacks, count) == frame_lines(maps, line, stacks, count)
 
   names_of_one(combined, maps)
-  prove every call: Frame {
-    call_line([combined], line, call) == call_line(maps, line, call)
-  }
 
   if count > 0 { same_frame_lines(combined, maps, line, stacks, count - 1) }
 }
@@ -44,19 +41,6 @@ proof fn same_frame(combined: Mapping, maps: [Mapping], line: FrameLine) {
   same_frame_lines(combined, maps, line, stacks, stacks.size)
 }
 
-proof fn same_exception(
-  combined: Mapping,
-  maps: [Mapping],
-  line: [u8],
-  above: [[u8]],
-  below: FrameBelow?,
-) {
-  require has_names_of(combined, maps)
-  claim find_exception([combined], line, above, below) == find_exception(maps, line, above, below)
-
-  names_of_one(combined, maps)
-}
-
 proof fn same_line(
   combined: Mapping,
   maps: [Mapping],
@@ -67,9 +51,7 @@ proof fn same_line(
   require has_frames_of(combined, maps), has_names_of(combined, maps)
   claim restore_line([combined], line, above, below) == restore_line(maps, line, above, below)
 
-  names_of_one(combined, maps)
   if trace_lines.parse_frame(line) is some(parsed) { same_frame(combined, maps, parsed) }
-  same_exception(combined, maps, line, above, below)
 }
 
 proof fn same_rewriting(
