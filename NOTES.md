@@ -17,6 +17,11 @@
 6. **Should the frame below have to match a line's prefix, as the frame above does?** Only its
    prefix's length is used, since the ticket on causes keeps all other answers. So a name in a message
    can be restored, if it begins just where the next frame's prefix ends.
+7. **What if a log's prefix itself reads as a whole frame,** such as `E: at com.shop(812)`? Nothing
+   tells that from a frame with text after it, so every line is taken for one, and rule 8 fails.
+8. **Should a map be refused if it may have been cut short?** One that ends after a whole line, or
+   inside a short name or a comment, still reads, so it's accepted. A damaged `# {…}` is a plain
+   comment too. The format has no end mark, and a map that's written by hand may lack a last newline.
 
 ## Rules that must always hold
 

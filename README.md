@@ -74,26 +74,50 @@ can't be checked.
 
 ## What's proved, and what's tested
 
-Proved, for every run that doesn't panic:
+The numbers are those of the rules in NOTES.md. Each proof covers every run that doesn't panic, and
+that no run panics is only tested. The proofs take what a frame means from src/meanings.stet, and
+what may become of a line from src/rewriting.stet.
 
-- Looking up a method at a line finds exactly the entries that cover it, if any do. With no line,
-  no method of that name is left out.
-- A line is shifted, fixed or dropped as its entry says, and a call that both maps list
-  gets the line that they give in turn.
-- Composing splits a method's lines into stretches that cover them all, and neither map changes its
-  choice of entries within a stretch.
-- Maps that name different builds don't pass the check, and nor does a trace that names another
-  build than its maps. No map or trace is written before those checks have passed.
+**Combining (1).** Proved: the combined map of any number of maps restores every trace to the same
+bytes as they do in turn, and has their first build id and their last R8 map id. That's the map as
+it's handed to the writer. Writing it as text and reading it back are only tested, against a
+separate, plain model on thousands of random chains of up to three maps, and on odd names. Fields
+and signatures, which no trace shows, are only tested too.
 
-Only tested:
+**Calls and candidates (2, 3).** Proved: a line that's taken for a frame of a mapped class is
+replaced by every meaning that the maps give it, once each, and by nothing else. Each comes with its
+class, method and line, and with all its folded calls in the order that they were read. With no line
+to go by, every method of that name is shown, and none is given a line. Which lines are taken for
+frames is only tested, as is the guess at a file that no map gives.
 
-- That the whole combined map, saved and read back, gives the same answers as its maps in turn. This
-  is compared with a separate, plain model on thousands of random chains of up to three maps.
-- Reading and writing maps and traces, finding the ids in them, and passing other lines through.
-- That blanks before a frame's parenthesis change no call or line, and that a log's prefix doesn't
-  change which causes are restored below a frame.
-- R8's map ids, and refusing maps by their class names.
-- That `-o` saves all or nothing, and never replaces one of the maps.
+**Builds (4).** Proved: the maps that are combined or applied name no two builds, and name the one
+that `--build` asks for. A trace fails its check just if it has a mark that the maps contradict:
+`Build-Id:` anywhere, or an R8 map id in a line that's taken for a frame. The maps and the trace that
+were checked are the ones that are used, and no map or trace is written before then. Only tested:
+which comments of a map give its ids, and which class names show that two maps don't follow each
+other.
+
+**Other lines (5).** Proved: the output is each line's replacement, in order, and nothing else. No
+line is lost. Apart from those frames, a line comes out byte for byte, or with one mapped class name
+restored, which follows whitespace or begins the line, and has nothing after it but a message. What's
+around a name or a frame is kept, as is the line's ending. Which such names are exceptions, and which
+are words of a message, is only tested, except as rule 8 says below.
+
+**Reading and saving maps (6).** Proved: a map is only accepted if each of its lines is blank, a
+comment, or a header or member that parses, and every class, call and id that they give is then in
+the map. If one is refused, no map or trace is written. Before `-o` is written, the system has said of
+each map that it's another file, and `restore` writes no file. Only tested: how each line is parsed,
+which neighbors are folded calls, that reading adds nothing of its own, that valid maps are accepted
+and passed on in their order, and that `-o` saves the whole text or nothing.
+
+**Blanks (7).** Proved: once a frame's `at` is found, blanks before its parenthesis don't change
+whether it's a frame, or its class, method, file or line. Finding the `at` is only tested.
+
+**Log prefixes (8).** Proved: a line that has the very prefix that was found on the frames above,
+followed by `Caused by:` or `Suppressed:`, is given the same cause as it is with no prefix. Only
+tested: finding and keeping that prefix, and prefixes that differ in their times.
+
+Checked at run time: that each method has a call, and no rule that takes a line out of range.
 
 Everything is held in memory, which takes about ten times the size of the maps. Composing an 80 MB
 map with a second one takes 3 seconds and 1.7 GB. If several folded calls of one frame are each
