@@ -113,9 +113,10 @@ and passed on in their order, and that `-o` saves the whole text or nothing.
 **Blanks (7).** Proved: once a frame's `at` is found, blanks before its parenthesis don't change
 whether it's a frame, or its class, method, file or line. Finding the `at` is only tested.
 
-**Log prefixes (8).** Proved: a line that has the very prefix that was found on the frames above,
-followed by `Caused by:` or `Suppressed:`, is given the same cause as it is with no prefix. Only
-tested: finding and keeping that prefix, and prefixes that differ in their times.
+**Log prefixes (8).** Proved: if a line has the shortest prefix that was found on the frames above,
+byte for byte, and then `Caused by:` or `Suppressed:`, the same cause is found in it as with no
+prefix. Only tested: finding and keeping that prefix, that such a line isn't taken for a frame, and
+prefixes that differ in their times.
 
 Checked at run time: that each method has a call, and no rule that takes a line out of range.
 
