@@ -34,12 +34,32 @@ pub spec fn is_marked(trace_text: [u8], mark: Mark) -> Bool {
   any line in without_byte_order_mark(trace_text).parts('\n') { has_mark(line, mark) }
 }
 
+proof fn has_no_label(line: [u8]) {
+  require not line.contains("d:"), not line.contains("D:")
+  decreases line.size
+  claim every word in line.word_list() { not is_build_label(word) }
+
+  start = line.word_start(0)
+  if start < line.size {
+    end = line.word_end(start + 1)
+    prove not appears_at(line, "d:", end - 2) and not appears_at(line, "D:", end - 2)
+    prove not is_build_label(line[start..end])
+    has_no_label(line[end..])
+  }
+}
+
 fn marks_on(line: [u8]) -> List<Mark> {
   claim every mark: Mark { result.has(mark) == has_mark(line, mark) }
 
   var marks = List<Mark>()
   if trace_lines.parse_frame(line)?.source.strip_prefix("r8-map-id-") is some(id) {
     marks.push(:map_id(id))
+  }
+
+  // Few lines have a label, and it's quicker to look for its end than to split them into words.
+  if not line.contains("d:") and not line.contains("D:") {
+    proof has_no_label(line)
+    return marks
   }
 
   words = line.words().list()
