@@ -43,7 +43,6 @@ proof fn has_no_label(line: [u8]) {
   if start < line.size {
     end = line.word_end(start + 1)
     prove not appears_at(line, "d:", end - 2) and not appears_at(line, "D:", end - 2)
-    prove not is_build_label(line[start..end])
     has_no_label(line[end..])
   }
 }

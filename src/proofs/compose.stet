@@ -46,7 +46,6 @@ proof fn one_more_map(combined: Mapping, earlier: Mapping, maps: [Mapping], coun
   claim stands_for_first(combined, maps, count + 1)
 
   unfold stands_for_first(earlier, maps, count)
-  prove identical([maps[count]] + maps[count + 1..], maps[count..])
   prove every frame: Frame {
     same_members(through(combined, in_turn(maps[count + 1..], frame)), in_turn(maps, frame))
   } by {

@@ -80,12 +80,9 @@ pub proof fn same_parts_same_joins<T: Exact>(a: [[T]], b: [[T]], other_a: [[T]],
 pub proof fn every_way_joined<T: Exact>(a: [[[T]]], b: [[[T]]]) {
   claim same_members(every_way(a + b), joins(every_way(a), every_way(b)))
 
-  if b.size == 0 {
-    joins_has(every_way(a), every_way(b))
-  } else {
+  if b.size > 0 {
     n = b.size - 1
     every_way_joined(a, b[..n])
-    prove (a + b)[..a.size + n] == a + b[..n]
     same_parts_same_joins(every_way(a + b[..n]), b[n], joins(every_way(a), every_way(b[..n])), b[n])
     joins_regrouped(every_way(a), every_way(b[..n]), b[n])
   }

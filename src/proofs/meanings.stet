@@ -67,7 +67,6 @@ proof fn one_join_through(map: Mapping, inner: Stack, outer: Stack, a: [Stack], 
   )
 
   joined_stack_meanings(map, inner, outer)
-  through_has(map, a)
   lists.joins_of_subsets(
     stack_meanings(map, inner),
     stack_meanings(map, outer),
@@ -75,7 +74,6 @@ proof fn one_join_through(map: Mapping, inner: Stack, outer: Stack, a: [Stack], 
     through(map, b),
   )
   prove joins(a, b).has(inner + outer)
-  through_has(map, joins(a, b))
 }
 
 proof fn meanings_join(map: Mapping, x: Stack, y: Stack, a: [Stack], b: [Stack]) {
