@@ -47,3 +47,11 @@ test "classes and their files" {
   expect source_file(maps, "com.shop.Cart") == "Cart.kt"
   expect source_file(maps, "com.shop.Item") is none
 }
+
+test "an original range that starts at 0 only lacks its first line" {
+  second = "a.a -> x:\n 11:16:void a():0:5 -> m"
+  expect restored([first_map, second], "x", "m", 11) == ["com.shop.Cart.add", "com.shop.Cart.total"]
+  expect restored([first_map, second], "x", "m", 13) == ["com.shop.Cart.add:21"]
+  expect restored([first_map, second], "x", "m", 15)
+    == ["com.shop.Item.check:7 in com.shop.Cart.add:23"]
+}
