@@ -114,10 +114,10 @@ fn parse_rule(text: Str, range: Range?) -> LineRule? {
 
 // Returns none if counting up from the first original line would pass the highest line there is.
 fn rule_between(short: Range?, original: Range) -> LineRule? {
-  // Two ranges of one length are paired line by line, unless the original is 0 for "not known".
+  // Two ranges of one length are paired line by line, unless all they give is 0 for "not known".
   claim if short is some(range)
       and range.last - range.first == original.last - original.first
-      and (original.first > 0 or range.first == 0) {
+      and (original.last > 0 or range.first == 0) {
     result is some(rule) and every step in 0..=range.last - range.first {
       line_by(rule, range.first + step) == original.first + step
     }

@@ -94,9 +94,9 @@ fn original_line(row: Row, range: (Int, Int)?, line: Int) -> Int? {
   first = row.original[0]
   last = row.original[row.original.size - 1]
   if row.original.size == 2 and range == (first, last) { return line }
-  if first == 0 { return none }
-  if first == last { return first }
-  first + (line - (try range).0)
+  original = if first == last { first } else { first + (line - (try range).0) }
+  is_unchanged = first < last and original == line
+  if original == 0 and not is_unchanged { none } else { original }
 }
 
 fn Model.meanings(self, place: Place) -> List<List<Place>> {
