@@ -42,7 +42,7 @@
 - Neighbors with one range are overloads, and not folded calls, if neither gives an original line,
   or if `# {"id":"namemap.alternative"}` is between them.
 - If a range and its original range differ in length, lines count up from the first original line,
-  as in ProGuard, even past the last.
+  as in ProGuard, even past the last. If that's 0, only the range's first line isn't known.
 - Lines go from 0 to 2,147,483,647. A map with a higher one, or a range that runs backward, is
   refused. A frame with a higher one isn't recognized, and a negative one counts as no line.
 - A map is refused if two classes have one short name, or if it has two different ids of one kind.

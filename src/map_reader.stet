@@ -3,6 +3,7 @@ part proofs/map_reader
 
 import ./annotations { Annotation }
 import ./encoding { without_byte_order_mark }
+import ./lines { Line, Range, line_by }
 import ./mapping { Class, Field, Mapping }
 import ./members { MethodLine }
 import ./methods { Call, Entry, Method }
@@ -62,10 +63,29 @@ fn ClassDraft.add_method(edit self, take line: MethodLine) {
   @previous = line
 }
 
+// An original line of 0 isn't known, even where it's the first of several.
+fn is_unknown_at(call: Call, line: Line) -> Bool { line > 0 and call.rule == :shifted(-line) }
+
+// Gives the entry's first line a range of its own, if a call's original line isn't known there.
+fn split_off_unknown(entry: Entry) -> List<Entry> {
+  claim result.size > 0 and every call in entry.chain { covers_range(result, entry.range, call) }
+
+  Range { first, last } = entry.range
+  if not entry.chain.any(call => is_unknown_at(call, first)) { return [entry] }
+
+  chain = entry.chain.map(call => {
+    if is_unknown_at(call, first) { Call { ..call, rule: :unknown } } else { call }
+  })
+
+  start = Entry { range: Range { first, last: first }, chain }
+  if first == last { return [start] }
+  [start, Entry { ..entry, range: Range { first: first + 1, last } }]
+}
+
 fn MethodDraft.finish(take self) -> Method {
   claim has_all_calls(result, old self)
 
-  Method.new(@ranged, @unranged)
+  Method.new(@ranged.flat_map(split_off_unknown), @unranged)
 }
 
 fn ClassDraft.finish(take self) -> Class {
@@ -165,14 +185,21 @@ fn Reader.add_line(edit self, bytes: [u8]) {
   }
 }
 
-spec fn lists_call(ranged: [Entry], unranged: [Call], line: MethodLine) -> Bool {
-  range = line.range else return unranged.has(line.call)
-  any entry in ranged { entry.range == range and entry.chain.has(line.call) }
+// Each line of the range has this call, with no original line where that would be 0.
+spec fn covers_range(ranged: [Entry], range: Range, call: Call) -> Bool {
+  every line in range.first..=range.last {
+    any entry in ranged {
+      entry.range.first <= line <= entry.range.last
+        and (entry.chain.has(call)
+          or line_by(call.rule, line) == 0 and entry.chain.has(Call { ..call, rule: :unknown }))
+    }
+  }
 }
 
 spec fn class_lists(class: Class, line: MethodLine) -> Bool {
-  class.methods.get(line.short_name) is some(method)
-    and lists_call(method.ranged, method.unranged, line)
+  method = class.methods.get(line.short_name) else return false
+  range = line.range else return method.unranged.has(line.call)
+  covers_range(method.ranged, range, line.call)
 }
 
 spec fn has_ids(map: Mapping, annotation: Annotation) -> Bool {

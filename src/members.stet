@@ -133,7 +133,7 @@ fn rule_between(short: Range?, original: Range) -> LineRule? {
   }
 
   if short == original { return :shifted(0) }
-  if original.first == 0 { return :unknown }
+  if original.last == 0 { return :unknown }
   if original.first == original.last { return :fixed(original.first) }
 
   range = short else return :unknown

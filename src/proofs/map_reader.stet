@@ -2,12 +2,15 @@
 part of map_reader
 
 spec fn draft_lists(class: ClassDraft, line: MethodLine) -> Bool {
-  class.methods.get(line.short_name) is some(draft)
-    and lists_call(draft.ranged, draft.unranged, line)
+  draft = class.methods.get(line.short_name) else return false
+  range = line.range else return draft.unranged.has(line.call)
+  any entry in draft.ranged { entry.range == range and entry.chain.has(line.call) }
 }
 
 spec fn has_all_calls(method: Method, draft: MethodDraft) -> Bool {
-  method.unranged == draft.unranged and every entry in draft.ranged { method.ranged.has(entry) }
+  method.unranged == draft.unranged and every entry in draft.ranged {
+    every call in entry.chain { covers_range(method.ranged, entry.range, call) }
+  }
 }
 
 // The class is finished, or is the one that's being read.
