@@ -34,3 +34,11 @@ test "a frame's id has to be that of the last map that has one" {
     expected: "bb",
   }
 }
+
+test "a build's id needs no blank before it" {
+  expect marks_in("Build-Id:41\n\tat a.b(SourceFile:1)") == [Mark.build("41")]
+  expect check(["# build_id:42"], "I Lab: build-id:41") fails ForeignMark {
+    mark: :build("41"),
+    expected: "42",
+  }
+}
