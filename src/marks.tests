@@ -42,3 +42,23 @@ test "a build's id needs no blank before it" {
     expected: "42",
   }
 }
+
+type Blank = space | tab
+
+fn spelled(blanks: [Blank]) -> Text {
+  blanks.map(blank => if blank is :space { " " } else { "\t" }).join("")
+}
+
+test "a trace that's marked as a map would be is refused by every other build's map" (
+  blanks: List<Blank>,
+  own: u8,
+  other: u8,
+) {
+  map = "# build_id:{spelled(blanks)}{own}"
+  start = each("", "I Lab: ") + each("Build-Id:", "build-id:", "BUILD-ID:") + spelled(blanks)
+  end = each("", "\r\n", " on phone 3")
+  check([map], "{start}{own}{end}")
+  if other != own {
+    expect check([map], "{start}{other}{end}") fails ForeignMark { .. }
+  }
+}
