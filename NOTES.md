@@ -66,7 +66,8 @@
   numbers, blanks, `AM` or `PM`, and short English names of months and days.
 - A frame whose prefix extends the one above it may just be quoted in a message, so both count. A
   cause whose message quotes a frame of a mapped class is restored as that frame, and not as a cause.
-- `Build-Id:` counts wherever it's a word of a line, even beside a frame or another mark.
+- `Build-Id:` counts wherever it begins a word, even beside a frame or another mark. The id is the
+  rest of that word, or else the next word.
 - One mark of another build refuses the whole trace. If the maps have no id to compare a mark with,
   the trace is restored with a warning.
 - One id is enough for a chain of maps, but `--build` refuses a chain that has none.

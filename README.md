@@ -92,7 +92,7 @@ frames is only tested, as is the guess at a file that no map gives.
 
 **Builds (4).** Proved: the maps that are combined or applied name no two builds, and name the one
 that `--build` asks for. A trace fails its check just if it has a mark that the maps contradict:
-`Build-Id:` anywhere, or an R8 map id in a line that's taken for a frame. The maps and the trace that
+`Build-Id:` at the start of any word, or an R8 map id in a line that's taken for a frame. The maps and the trace that
 were checked are the ones that are used, and no map or trace is written before then. Only tested:
 which comments of a map give its ids, and which class names show that two maps don't follow each
 other.

@@ -16,14 +16,22 @@ pub fn Mark.description(self) -> Text {
   }
 }
 
-fn is_build_label(word: [u8]) -> Bool { word.equals_no_case_ascii("Build-Id:") }
+const build_label = "Build-Id:"
 
-// The line has `Build-Id: 41` anywhere, or is a frame such as `at a.b(r8-map-id-9f3c01a:7)`.
+fn begins_with_label(word: [u8]) -> Bool { word.starts_with_no_case_ascii(build_label) }
+
+// The line has `Build-Id: 41` or `Build-Id:41` at the start of any word, or is a frame such as
+// `at a.b(r8-map-id-9f3c01a:7)`.
 spec fn has_mark(line: [u8], mark: Mark) -> Bool {
   words = line.word_list()
   match mark {
-    :build(id) => any at in 1..words.size {
-      is_build_label(words[at - 1]) and id == words[at].utf8_lossy()
+    :build(id) => any at, word in words {
+      begins_with_label(word)
+        and if word.size > build_label.size {
+          id == word[build_label.size..].utf8_lossy()
+        } else {
+          at + 1 < words.size and id == words[at + 1].utf8_lossy()
+        }
     }
     :map_id(id) =>
       trace_lines.parse_frame(line) is some(parsed) and parsed.source == "r8-map-id-" + id
@@ -37,12 +45,13 @@ pub spec fn is_marked(trace_text: [u8], mark: Mark) -> Bool {
 proof fn has_no_label(line: [u8]) {
   require not line.contains("d:"), not line.contains("D:")
   decreases line.size
-  claim every word in line.word_list() { not is_build_label(word) }
+  claim every word in line.word_list() { not begins_with_label(word) }
 
   start = line.word_start(0)
   if start < line.size {
     end = line.word_end(start + 1)
-    prove not appears_at(line, "d:", end - 2) and not appears_at(line, "D:", end - 2)
+    label_end = start + build_label.size
+    prove not appears_at(line, "d:", label_end - 2) and not appears_at(line, "D:", label_end - 2)
     has_no_label(line[end..])
   }
 }
@@ -62,8 +71,13 @@ fn marks_on(line: [u8]) -> List<Mark> {
   }
 
   words = line.words().list()
-  for at in 1..words.size {
-    if is_build_label(words[at - 1]) { marks.push(:build(words[at].utf8_lossy())) }
+  for at, word in words {
+    if not begins_with_label(word) { continue }
+    if word.size > build_label.size {
+      marks.push(:build(word[build_label.size..].utf8_lossy()))
+    } else if words.get(at + 1) is some(id) {
+      marks.push(:build(id.utf8_lossy()))
+    }
   }
 
   marks
