@@ -216,3 +216,10 @@ test "a prefixed cause stays if no frame shows where its prefix ends" {
   expect restored_in_shop("E AndroidRuntime: Caused by: a.d: sold out\nCaused by: a.d: sold out\n")
     == "E AndroidRuntime: Caused by: a.d: sold out\nCaused by: com.shop.OutOfStock: sold out\n"
 }
+
+// A shrinker can be told to put any text, such as the app's version, in place of the file's name.
+test "a frame's file may have parentheses" {
+  file = each("Shop 4.2 (41)", ":com.shop@41@4.2 (040400-3114)")
+  expect restored_in_shop("\tat a.b.a({file}:4) (main)")
+    == "\tat com.shop.Item.check(Item.java:7) (main)\n\tat com.shop.Cart.pay(Cart.java:23) (main)"
+}
