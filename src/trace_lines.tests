@@ -37,3 +37,23 @@ test "an exception's name" {
   expect parse_exception(`Exception in thread "my pool" a.b: c`, 0)?.name == "a.b"
   expect parse_exception("E Tagged: a.b", each(6, 99)) is none
 }
+
+table FilePart | text: Str {
+  name         | "SourceFile"
+  version      | "4.2"
+  space        | " "
+  colon        | ":"
+  slash        | "/"
+  at           | ": at "
+  build        | "(41)"
+  nested       | "(a (b:1))"
+  accent       | "é"
+}
+
+test "a frame is read the same whatever its file is called" (parts: List<FilePart>, line: Line) {
+  file = parts.map(part => part.text).join("")
+  after = each("", " ~[app.jar:1]", " (main)", ")")
+  parsed = parse_frame("\tat a.b({file}:{line}){after}") else panic("not a frame")
+  expect parsed.frame == Frame { class: "a", method: "b", line }
+  expect parsed.source == file and parsed.after == after.bytes
+}
