@@ -66,7 +66,8 @@ fn parse_frame_at(line: [u8], at: Size) -> FrameLine? {
 
   name_start = at + "at ".size
   (padded, some(rest)) = line[name_start..].cut('(') else return none
-  (location, some(after)) = rest.cut(')') else return none
+  end = try location_end(rest)
+  (location, after) = (rest[..end], rest[end + 1..])
   name = padded.trim_end_chars(blanks)
   (loader, class, method) = try parse_call(name)
   (source, line_number) = try parse_location(try location.utf8())
@@ -78,6 +79,23 @@ fn parse_frame_at(line: [u8], at: Size) -> FrameLine? {
     source,
     after,
   }
+}
+
+// Takes what follows a frame's opening parenthesis, and finds the one that closes it. A file's name
+// may have its own, such as `Shop 4.2 (41)`. If they don't pair up, the first is taken.
+fn location_end(text: [u8]) -> Size? {
+  claim if result is some(end) { end < text.size and text[end] == ')' }
+
+  var depth = 0
+  for at, byte in text {
+    if byte == '(' { depth += 1 }
+    if byte == ')' {
+      if depth == 0 { return at }
+      depth -= 1
+    }
+  }
+
+  text.find(')')
 }
 
 // Splits `app//a.b.c` into `app//`, `a.b` and `c`. Since Java 9, a class loader and a module may
