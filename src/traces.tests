@@ -223,3 +223,14 @@ test "a frame's file may have parentheses" {
   expect restored_in_shop("\tat a.b.a({file}:4) (main)")
     == "\tat com.shop.Item.check(Item.java:7) (main)\n\tat com.shop.Cart.pay(Cart.java:23) (main)"
 }
+
+test "a file's path in a message isn't a frame" {
+  line = "java.io.IOException: at /data/user/0/a.b.db (No such file or directory)"
+  expect restored_in_shop(line) == line
+}
+
+test "a class loader doesn't take in the rest of a log's prefix" {
+  log = "10:00:00.123  at    com.shop    E  "
+  expect restored_in_shop("{log}\tat app//a.b.a(SourceFile:1)\n{log}Caused by: a.d")
+    == "{log}\tat app//com.shop.Cart.pay(Cart.java:20)\n{log}Caused by: com.shop.OutOfStock"
+}
