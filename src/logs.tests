@@ -11,6 +11,8 @@ fn restored(text: Str) -> Text { restore_trace([read_map(map_text)], text).utf8_
 table Row       | template: Str                            | short: Str   | original: Str {
   frame         | "\tat %"                                 | "a.b.a(S:1)" | "app.Cart.pay(Cart.java:20)"
   library_frame | "  at os.Looper.loop (L.java:7)"         | ""           | ""
+  loaded_frame  | "\tat my app//%"                         | "a.b.a(S:1)" | "app.Cart.pay(Cart.java:20)"
+  module_frame  | "\tat boot/shop@4.2/%"                   | "a.b.a(S:1)" | "app.Cart.pay(Cart.java:20)"
   cause         | "Caused by: %: sold out"                 | "a.d"        | "app.Sold"
   bare_cause    | "Caused by: %"                           | "e"          | "app.Late"
   suppressed    | "\tSuppressed: %"                        | "a.d"        | "app.Sold"
@@ -126,5 +128,18 @@ test "a label in the middle of a message stays" (frame_number: u16, number: u16)
   kind = each(LogKind.all)
   above = "{kind.prefix(frame_number)}{Row.library_frame.before()}\n"
   log = "{above}{kind.prefix(number)}{each("it was", "2", "os.Error:")} Caused by: a.d"
+  expect restored(log) == log
+}
+
+table Folder | name_in_path: Str {
+  plain      | "data/"
+  spaced     | "my shop/"
+  dotted     | "a.b/"
+}
+
+test "a message that gives a file's full path stays" (folders: List<Folder>) {
+  names = folders.map(folder => folder.name_in_path).join("")
+  place = each("", "line 3 of ") + each("/", "file:/", "https://host/") + "{names}a.b.db"
+  log = each(LogKind.all).prefix(7) + each("os.Error: ", "\t") + "at {place} (No such file)"
   expect restored(log) == log
 }
