@@ -55,8 +55,10 @@
 - A frame is `at class.method(…)`, indented or after a log's prefix. It's left alone if no map has
   its class. What's around it, and its line ending, go on each line that replaces it.
 - A frame's file may be any text whose parentheses pair up, such as `Shop 4.2 (41)`.
-- A frame's class and method have no colon. If a log's prefix has the word `at` where a frame could
-  begin, the frame is the last `at` of the line that follows a tab or two spaces.
+- A frame's class and method have no colon. A loader or a module may come before the class, as in
+  `app//`, but a full path or a URL makes the line no frame.
+- If a log's prefix has the word `at` where a frame could begin, the frame is the last `at` of the
+  line that follows a tab or two spaces.
 - Spaces or tabs before a frame's parenthesis are no part of the method's name, and go on each line
   that replaces the frame. A space inside the name is part of it.
 - An exception's class is restored at the start of a line, after the log prefix of the next frame,

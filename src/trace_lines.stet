@@ -11,6 +11,7 @@ const cause_labels: List<Text> = ["Caused by: ", "Suppressed: "]
 pub data FrameLine {
   before: [u8],  // all that's before the class
   margin: Size,  // how much of that is the log's own prefix
+  loader: [u8],  // the end of it, between `at ` and the class
   frame: Frame,
   gap: [u8],  // the blanks between the method and its parenthesis
   source: Str,
@@ -54,7 +55,9 @@ pub fn parse_frame(line: [u8]) -> FrameLine? {
   starts = line.find_all_bytes("at ")
   first = try starts.first_where(at => may_precede_frame(line[..at]))
   parsed = parse_frame_at(line, first)
-  if parsed is some(found) and not found.frame.class.has(' ') { return parsed }
+  if parsed is some(found) and not found.loader.has(' ') and not found.frame.class.has(' ') {
+    return parsed
+  }
 
   // That `at` may have been a word of the log's prefix, and the frame is then indented after it.
   last = starts.last_where(at => at > first and is_indented(line[..at])) else return parsed
@@ -74,6 +77,7 @@ fn parse_frame_at(line: [u8], at: Size) -> FrameLine? {
   FrameLine {
     before: line[..name_start + loader.size],
     margin: line[..at].trim_end().size,
+    loader,
     frame: Frame { class, method, line: line_number },
     gap: padded[name.size..],
     source,
@@ -98,6 +102,12 @@ fn location_end(text: [u8]) -> Size? {
   text.find(')')
 }
 
+// What's before a class is `loader/module/`, `loader//` or `module/`, and not a file's full path.
+fn is_path(text: [u8]) -> Bool {
+  (start, some(rest)) = text.cut('/') else return false
+  start.last() is none | some(' ' | ':') or rest.count(byte => byte == '/') > 1
+}
+
 // Splits `app//a.b.c` into `app//`, `a.b` and `c`. Since Java 9, a class loader and a module may
 // come before the class.
 fn parse_call(name: [u8]) -> ([u8], Str, Str)? {
@@ -108,7 +118,7 @@ fn parse_call(name: [u8]) -> ([u8], Str, Str)? {
   class_start = name.find_last('/').map(slash => slash + 1) else 0
   call = try name[class_start..].utf8()
   (class, some(method)) = call.cut_last('.') else return none
-  if method.is_empty() or call.has(':') { return none }
+  if method.is_empty() or call.has(':') or is_path(name[..class_start]) { return none }
   (name[..class_start], class, method)
 }
 
