@@ -234,3 +234,9 @@ test "a class loader doesn't take in the rest of a log's prefix" {
   expect restored_in_shop("{log}\tat app//a.b.a(SourceFile:1)\n{log}Caused by: a.d")
     == "{log}\tat app//com.shop.Cart.pay(Cart.java:20)\n{log}Caused by: com.shop.OutOfStock"
 }
+
+test "a cause is restored though its message quotes one of the app's frames" {
+  frame = "E Shop: \tat os.Looper.loop(Looper.java:7)\n"
+  expect restored_in_shop("{frame}E Shop: Caused by: a.d: lost: at a.b.a(SourceFile:2)")
+    == "{frame}E Shop: Caused by: com.shop.OutOfStock: lost: at com.shop.Cart.pay(Cart.java:21)"
+}
