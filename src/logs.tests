@@ -143,3 +143,36 @@ test "a message that gives a file's full path stays" (folders: List<Folder>) {
   log = each(LogKind.all).prefix(7) + each("os.Error: ", "\t") + "at {place} (No such file)"
   expect restored(log) == log
 }
+
+table MessagePart | text: Str {
+  word            | "lost"
+  colon           | ": "
+  bracket         | "[main] "
+  tab             | "\t"
+  label           | "Caused by: e"
+  app_frame       | "at a.b.a(S:1)"
+  library_frame   | "at os.A.b(A.java)"
+}
+
+test "no message keeps an exception from being restored" (parts: List<MessagePart>) {
+  message = parts.map(part => part.text).join("")
+  prefix = each(LogKind.all).prefix(7)
+  frame = "{prefix}{Row.library_frame.before()}\n"
+  start = frame + prefix + each("Caused by: ", "\tSuppressed: ")
+  expect restored("{start}a.d: {message}\n{frame}").starts_with("{start}app.Sold: ")
+}
+
+test "an exception with no label is restored if its message quotes a frame" {
+  prefix = each(LogKind.all.filter(kind => kind is not :unspaced)).prefix(7)
+  (short, original) = each(("a.d", "app.Sold"), ("e", "app.Late"))
+  frame = "\n{prefix}{Row.library_frame.before()}"
+  expect restored("{prefix}{short}: lost: at a.b.a(S:1){frame}")
+    == "{prefix}{original}: lost: at app.Cart.pay(Cart.java:20){frame}"
+}
+
+test "what's before one of the app's frames stays, though it has a class's name" {
+  start = each("e: \tat ", "a.d:   at ", "E Shop: at ")
+  maps = [read_map("{map_text}\napp.Tag -> at:")]
+  expect restore_trace(maps, "{start}a.b.a(S:1)\n".repeat(2)).utf8_lossy()
+    == "{start}app.Cart.pay(Cart.java:20)\n".repeat(2)
+}
