@@ -67,8 +67,9 @@
 - `Caused by:` and `Suppressed:` also count right after the log prefix of the nearest frame above,
   whatever comes below, and the rest of that line is a message. The two prefixes may differ only in
   numbers, blanks, `AM` or `PM`, and short English names of months and days.
-- A frame whose prefix extends the one above it may just be quoted in a message, so both count. A
-  cause whose message quotes a frame of a mapped class is restored as that frame, and not as a cause.
+- A frame whose prefix extends the one above it may just be quoted in a message, so both count.
+- If an exception's message quotes a frame of a mapped class, both are restored, and the line is
+  repeated for each call or candidate. With no label, that takes a frame that isn't indented.
 - `Build-Id:` counts wherever it begins a word, even beside a frame or another mark. The id is the
   rest of that word, or else the next word.
 - One mark of another build refuses the whole trace. If the maps have no id to compare a mark with,

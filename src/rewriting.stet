@@ -74,7 +74,11 @@ pub spec fn shows_exception(maps: [Mapping], line: [u8], shown: [u8]) -> Bool {
 pub spec fn shows_line(maps: [Mapping], line: [u8], shown: [[u8]]) -> Bool {
   opaque
   if parse_frame(line) is some(parsed) and is_mapped(maps, parsed.frame.class) {
-    shows_frame(maps, parsed, shown)
+    // The frame may be quoted in an exception's message.
+    shows_frame(maps, parsed, shown) or any before: List<u8> {
+      shows_exception(maps, parsed.before, before)
+        and shows_frame(maps, FrameLine { ..parsed, before }, shown)
+    }
   } else {
     shown.size == 1 and (shown[0] == line or shows_exception(maps, line, shown[0]))
   }

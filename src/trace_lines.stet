@@ -9,9 +9,10 @@ const cause_labels: List<Text> = ["Caused by: ", "Suppressed: "]
 
 // A line such as `E AndroidRuntime:   at app//a.b(SourceFile:3) ~[app.jar]`.
 pub data FrameLine {
-  before: [u8],  // all that's before the class
-  margin: Size,  // how much of that is the log's own prefix
-  loader: [u8],  // the end of it, between `at ` and the class
+  before: [u8],       // all that's before the class
+  margin: Size,       // how much of that is the log's own prefix
+  is_indented: Bool,  // after that prefix, by a tab or two spaces
+  loader: [u8],       // what's between `at ` and the class
   frame: Frame,
   gap: [u8],  // the blanks between the method and its parenthesis
   source: Str,
@@ -77,6 +78,7 @@ fn parse_frame_at(line: [u8], at: Size) -> FrameLine? {
   FrameLine {
     before: line[..name_start + loader.size],
     margin: line[..at].trim_end().size,
+    is_indented: is_indented(line[..at]),
     loader,
     frame: Frame { class, method, line: line_number },
     gap: padded[name.size..],

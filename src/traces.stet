@@ -8,7 +8,7 @@ import ./mapping { Mapping }
 import ./meanings { class_in_turn, file_in_turn, has_frames_of, has_names_of }
 import ./rewriting {
   are_rewritten, call_line, ending_of, frame_lines, is_mapped, is_rewritten, location_text,
-  shows_frame, shows_line,
+  shows_exception, shows_frame, shows_line,
 }
 import ./source_files { guess_source_file }
 import ./trace_lines { ExceptionName, FrameLine, names_exception }
@@ -116,6 +116,31 @@ fn find_exception(
     else exception_at(maps, line, 0, is_above_frame)
 }
 
+fn restore_exception(maps: [Mapping], line: [u8], found: ExceptionName) -> List<u8> {
+  proved require is_mapped(maps, found.name), names_exception(line, found.name, found.start)
+  claim shows_exception(maps, line, result)
+
+  original = frames.restore_class(maps, found.name)
+  concat([line[..found.start], original, line[found.start + found.name.size..]])
+}
+
+// Finds the exception whose message quotes this frame, if there is one. Before an indented frame, a
+// name with no label is just a log's tag.
+fn find_quoter(
+  maps: [Mapping],
+  line: FrameLine,
+  above: [[u8]],
+  below: FrameBelow?,
+) -> ExceptionName? {
+  claim if result is some(found) {
+    is_mapped(maps, found.name) and names_exception(line.before, found.name, found.start)
+  }
+
+  found = try find_exception(maps, line.before, above, below)
+  has_message = line.before[found.start..].has(':')
+  if has_message and (found.is_labeled or not line.is_indented) { found } else { none }
+}
+
 // Returns the lines that replace this one, or none if it isn't recognized.
 fn restore_line(maps: [Mapping], line: [u8], above: [[u8]], below: FrameBelow?) -> List<List<u8>>? {
   claim match result {
@@ -124,12 +149,12 @@ fn restore_line(maps: [Mapping], line: [u8], above: [[u8]], below: FrameBelow?) 
   }
 
   if trace_lines.parse_frame(line) is some(parsed) and knows_class(maps, parsed.frame.class) {
-    return restore_frame(maps, parsed)
+    quoter = find_quoter(maps, parsed, above, below) else return restore_frame(maps, parsed)
+    before = restore_exception(maps, parsed.before, quoter)
+    return restore_frame(maps, FrameLine { ..parsed, before })
   }
 
-  found = try find_exception(maps, line, above, below)
-  original = frames.restore_class(maps, found.name)
-  [concat([line[..found.start], original, line[found.start + found.name.size..]])]
+  [restore_exception(maps, line, try find_exception(maps, line, above, below))]
 }
 
 // Takes a line with its ending, which is kept.

@@ -6,6 +6,8 @@ proof fn one_more_line(maps: [Mapping], lines: [[u8]], done: [u8], more: [u8]) {
     are_rewritten(maps, lines[..lines.size - 1], done),
     is_rewritten(maps, lines[lines.size - 1], more)
   claim are_rewritten(maps, lines, done + more)
+
+  prove (done + more)[..done.size] == done and (done + more)[done.size..] == more
 }
 
 proof fn names_of_one(combined: Mapping, maps: [Mapping]) {
@@ -41,6 +43,19 @@ proof fn same_frame(combined: Mapping, maps: [Mapping], line: FrameLine) {
   same_frame_lines(combined, maps, line, stacks, stacks.size)
 }
 
+proof fn same_exception(
+  combined: Mapping,
+  maps: [Mapping],
+  line: [u8],
+  above: [[u8]],
+  below: FrameBelow?,
+) {
+  require has_names_of(combined, maps)
+  claim find_exception([combined], line, above, below) == find_exception(maps, line, above, below)
+
+  names_of_one(combined, maps)
+}
+
 proof fn same_line(
   combined: Mapping,
   maps: [Mapping],
@@ -51,7 +66,16 @@ proof fn same_line(
   require has_frames_of(combined, maps), has_names_of(combined, maps)
   claim restore_line([combined], line, above, below) == restore_line(maps, line, above, below)
 
-  if trace_lines.parse_frame(line) is some(parsed) { same_frame(combined, maps, parsed) }
+  names_of_one(combined, maps)
+  same_exception(combined, maps, line, above, below)
+  if trace_lines.parse_frame(line) is some(parsed) {
+    same_exception(combined, maps, parsed.before, above, below)
+    same_frame(combined, maps, parsed)
+    if find_quoter(maps, parsed, above, below) is some(quoter) {
+      before = restore_exception(maps, parsed.before, quoter)
+      same_frame(combined, maps, FrameLine { ..parsed, before })
+    }
+  }
 }
 
 proof fn same_rewriting(
