@@ -240,3 +240,13 @@ test "a cause is restored though its message quotes one of the app's frames" {
   expect restored_in_shop("{frame}E Shop: Caused by: a.d: lost: at a.b.a(SourceFile:2)")
     == "{frame}E Shop: Caused by: com.shop.OutOfStock: lost: at com.shop.Cart.pay(Cart.java:21)"
 }
+
+test "an exception is restored when the time gets longer before its first frame" {
+  expect restored_in_shop("9:59:59 Shop: a.d: sold\n10:00:00 Shop: \tat a.b.a(SourceFile:1)")
+    == "9:59:59 Shop: com.shop.OutOfStock: sold\n10:00:00 Shop: \tat com.shop.Cart.pay(Cart.java:20)"
+}
+
+test "a word of a message stays, though it begins where the next frame's prefix ends" {
+  log = "I Net: looking up a.d\nI Net: done\nE AndroidRuntime: \tat os.Looper.loop(Looper.java:7)"
+  expect restored_in_shop(log) == log
+}
