@@ -176,3 +176,29 @@ test "what's before one of the app's frames stays, though it has a class's name"
   expect restore_trace(maps, "{start}a.b.a(S:1)\n".repeat(2)).utf8_lossy()
     == "{start}app.Cart.pay(Cart.java:20)\n".repeat(2)
 }
+
+test "the time doesn't change whether the exception above a frame is restored" (
+  number: u16,
+  frame_number: u16,
+) {
+  kind = each(LogKind.all.filter(kind => kind is not :unspaced))
+  start = kind.prefix(number) + each("", "Caused by: ", `Exception in thread "main" `)
+  (short, original) = each(("a.d", "app.Sold"), ("e", "app.Late"))
+  frame = "\n{kind.prefix(frame_number)}{Row.library_frame.before()}"
+  expect restored("{start}{short}: sold out{frame}") == "{start}{original}: sold out{frame}"
+}
+
+test "a name in the middle of a sentence stays, whatever prefix the frame below has" {
+  below = "\n{each("E AndroidRuntime: ", "[main] ", "web_1  | ")}{Row.library_frame.before()}"
+  message = each("a.d", "e", "Caused by: a.d")
+  for width in 1..40 {
+    log = "I {"x".repeat(width)} {message}{below}"
+    expect restored(log) == log
+  }
+}
+
+test "a prefix may differ from the frame's in its words, if it's as long and ends alike" {
+  (start, frame_start) = each(("W Cart: ", "E Shop: "), ("id 9f3c ", "id 07b1 "))
+  frame = "\n{frame_start}{Row.library_frame.before()}"
+  expect restored("{start}a.d: sold out{frame}") == "{start}app.Sold: sold out{frame}"
+}
