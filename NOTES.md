@@ -14,9 +14,9 @@
    the second tool reused them, since applying the maps in turn would restore them too.
 5. **Do unrecognized lines of a map pass through?** No, only those of a trace. A map with a line
    that can't be read is refused, since skipping it would give wrong answers.
-6. **Should the frame below have to match a line's prefix, as the frame above does?** Only its
-   prefix's length is used, since the ticket on causes keeps all other answers. So a name in a message
-   can be restored, if it begins just where the next frame's prefix ends.
+6. **Should the frame below have to match a line's prefix, as the frame above does?** Words in the same
+   columns are enough, since a prefix may hold a counter or an id. So the `a.d` of `I Seen: a.d` is
+   restored if the next frame's prefix is `E Shop:`.
 7. **What if a log's prefix itself reads as a whole frame,** such as `E: at com.shop(812)`? Nothing
    tells that from a frame with text after it, so every line is taken for one, and rule 8 fails.
 8. **Should a map be refused if it may have been cut short?** One that ends after a whole line, or
@@ -67,6 +67,8 @@
 - `Caused by:` and `Suppressed:` also count right after the log prefix of the nearest frame above,
   whatever comes below, and the rest of that line is a message. The two prefixes may differ only in
   numbers, blanks, `AM` or `PM`, and short English names of months and days.
+- The next frame's prefix may differ from a line's in those ways too. Or they may differ in any
+  words, if those are in the same columns and the last ends in any punctuation that the frame's does.
 - A frame whose prefix extends the one above it may just be quoted in a message, so both count.
 - If an exception's message quotes a frame of a mapped class, both are restored, and the line is
   repeated for each call or candidate. With no label, that takes a frame that isn't indented.

@@ -52,6 +52,26 @@ pub fn strip(line: [u8], prefix: [u8]) -> [u8]? {
   rest
 }
 
+// Returns true if the line begins with words in the prefix's columns, and has any punctuation that
+// the prefix ends in.
+fn has_shape_of(line: [u8], prefix: [u8]) -> Bool {
+  if line.get(prefix.size)?.is_space() != true { return false }
+  for at, byte in prefix {
+    if line[at].is_space() != byte.is_space() { return false }
+  }
+
+  last = prefix.last() else return true
+  last.is_letter() or last.is_digit() or line[prefix.size - 1] == last
+}
+
+// Returns how much of the line is a prefix like this one.
+pub fn margin_like(line: [u8], prefix: [u8]) -> Size? {
+  if has_shape_of(line, prefix) { return prefix.size }
+
+  rest = try strip(line, prefix)
+  line[..line.size - rest.size].trim_end().size
+}
+
 fn extends(prefix: [u8], shorter: [u8]) -> Bool {
   prefix != shorter and strip(prefix, shorter) is some(rest) and not rest.is_empty()
 }

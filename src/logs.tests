@@ -197,7 +197,7 @@ test "a name in the middle of a sentence stays, whatever prefix the frame below 
   }
 }
 
-test "a prefix may differ from the frame's in its words, if it's as long and ends alike" {
+test "a prefix may differ from the frame's in its words, if they're in the same columns" {
   (start, frame_start) = each(("W Cart: ", "E Shop: "), ("id 9f3c ", "id 07b1 "))
   frame = "\n{frame_start}{Row.library_frame.before()}"
   expect restored("{start}a.d: sold out{frame}") == "{start}app.Sold: sold out{frame}"

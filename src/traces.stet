@@ -14,7 +14,7 @@ import ./source_files { guess_source_file }
 import ./trace_lines { ExceptionName, FrameLine, names_exception }
 
 // The next frame below a line. It shows where the log's prefix ends.
-data FrameBelow { margin: Size, is_adjacent: Bool }
+data FrameBelow { prefix: [u8], is_adjacent: Bool }
 
 fn knows_class(maps: [Mapping], short_name: Str) -> Bool {
   claim result == is_mapped(maps, short_name)
@@ -112,8 +112,8 @@ fn find_exception(
   }
 
   is_above_frame = below?.is_adjacent == true
-  exception_at(maps, line, below?.margin else 0, is_above_frame)
-    else exception_at(maps, line, 0, is_above_frame)
+  margin = log_prefixes.margin_like(line, below?.prefix else "") else 0
+  exception_at(maps, line, margin, is_above_frame) else exception_at(maps, line, 0, is_above_frame)
 }
 
 fn restore_exception(maps: [Mapping], line: [u8], found: ExceptionName) -> List<u8> {
@@ -168,13 +168,15 @@ fn rewrite(maps: [Mapping], line: [u8], above: [[u8]], below: FrameBelow?) -> Li
   concat([restored.join(if ending.is_empty() { "\n" } else { ending }), ending])
 }
 
-// Takes the margin of each line that's a frame.
-fn frames_below(margins: [Size?]) -> List<FrameBelow?> {
+fn prefix_of_frame(line: [u8]) -> [u8]? { line[..(try trace_lines.parse_frame(line)).margin] }
+
+// Takes the log's prefix of each line that's a frame.
+fn frames_below(prefixes: [[u8]?]) -> List<FrameBelow?> {
   var found = List<FrameBelow?>(), next: FrameBelow? = none
-  for line_margin in reverse margins {
+  for line_prefix in reverse prefixes {
     found.push(next)
-    next = match line_margin {
-      some(margin) => FrameBelow { margin, is_adjacent: true }
+    next = match line_prefix {
+      some(prefix) => FrameBelow { prefix, is_adjacent: true }
       none => next.map(below => FrameBelow { ..below, is_adjacent: false })
     }
   }
@@ -191,8 +193,8 @@ pub fn restore_trace(maps: [Mapping], text: [u8]) -> List<u8> {
   body = without_byte_order_mark(text)
   var output = copy text[..text.size - body.size]
   lines = body.split_inclusive('\n')
-  margins = lines.map(line => trace_lines.parse_frame(line)?.margin)
-  below = frames_below(margins)
+  prefixes = lines.map(line => prefix_of_frame(line))
+  below = frames_below(prefixes)
   var above = List<[u8]>()
   for at, line in lines {
     // The output has each line so far, and nothing else.
@@ -202,7 +204,7 @@ pub fn restore_trace(maps: [Mapping], text: [u8]) -> List<u8> {
     rewritten = rewrite(maps, line, above, below[at])
     proof one_more_line(maps, lines[..at + 1], output[start..], rewritten)
     output.append(rewritten)
-    if margins[at] is some(margin) { log_prefixes.remember(edit above, line[..margin]) }
+    if prefixes[at] is some(prefix) { log_prefixes.remember(edit above, prefix) }
   }
 
   output

@@ -103,7 +103,7 @@ proof fn same_passes(combined: Mapping, maps: [Mapping], text: [u8], count: Int)
   if count > 0 {
     same_passes(combined, maps, text, count - 1)
     lines = without_byte_order_mark(text).split_inclusive('\n')
-    below = frames_below(lines.map(line => trace_lines.parse_frame(line)?.margin))
+    below = frames_below(lines.map(line => prefix_of_frame(line)))
     same_rewriting(
       combined,
       maps,
