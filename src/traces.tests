@@ -250,3 +250,10 @@ test "a word of a message stays, though it begins where the next frame's prefix 
   log = "I Net: looking up a.d\nI Net: done\nE AndroidRuntime: \tat os.Looper.loop(Looper.java:7)"
   expect restored_in_shop(log) == log
 }
+
+// That's how lines end when `adb shell logcat` is saved on Windows.
+test "a candidate's label comes before an ending of two carriage returns" {
+  expect restored_in_shop("\tat a.b.a(Unknown Source)\r\r\n")
+    == "\tat com.shop.Cart.pay(Cart.java) [candidate 1 of 2]\r\r\n"
+      + "\tat com.shop.Cart.total(Cart.java) [candidate 2 of 2]\r\r\n"
+}
