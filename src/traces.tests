@@ -257,3 +257,27 @@ test "a candidate's label comes before an ending of two carriage returns" {
     == "\tat com.shop.Cart.pay(Cart.java) [candidate 1 of 2]\r\r\n"
       + "\tat com.shop.Cart.total(Cart.java) [candidate 2 of 2]\r\r\n"
 }
+
+table TraceLine | text: Str {
+  exception     | "a.d"
+  cause         | "Caused by: a.d: sold"
+  folded        | "\tat a.b.a(SourceFile:4)"
+  ambiguous     | "\tat a.b.a(SourceFile) ~[app.jar]"
+  other         | "\t... 2 more"
+}
+
+type ReturnCount = Int where 0 <= it <= 3
+
+test "carriage returns at the ends of lines change nothing else" (
+  lines: List<TraceLine>,
+  count: ReturnCount,
+) {
+  text = lines.map(line => "{line.text}\n").join("")
+  ending = "\r".repeat(count) + "\n"
+  expected = restored_in_shop(text).replace("\n", ending)
+  expect restored_in_shop(text.replace("\n", ending)) == expected
+
+  // A shell drops the last line feed of a command's output.
+  expect restored_in_shop(text.replace("\n", ending).trim_suffix("\n"))
+    == expected.trim_suffix("\n")
+}
