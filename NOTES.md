@@ -54,6 +54,7 @@
   named after the class, or else the outermost class with `.java`. `Native Method` stays.
 - A frame is `at class.method(…)`, indented or after a log's prefix. It's left alone if no map has
   its class. What's around it, and its line ending, go on each line that replaces it.
+- A line ends at a line feed, and any carriage returns before that are part of its ending.
 - A frame's file may be any text whose parentheses pair up, such as `Shop 4.2 (41)`.
 - A frame's class and method have no colon. A loader or a module may come before the class, as in
   `app//`, but a full path or a URL makes the line no frame.

@@ -84,18 +84,19 @@ pub spec fn shows_line(maps: [Mapping], line: [u8], shown: [[u8]]) -> Bool {
   }
 }
 
-pub spec fn ending_of(line: [u8]) -> [u8] {
-  if line.ends_with("\r\n") { "\r\n" } else if line.ends_with("\n") { "\n" } else { "" }
-}
+const breaks = ascii_set("\r\n")
 
-// A line becomes one or more, which each have its ending.
+// That's any carriage returns, and the line feed that only a last line lacks.
+pub spec fn ending_of(line: [u8]) -> [u8] { line[line.trim_end_chars(breaks).size..] }
+
+// A line becomes one or more, which each have its ending, and all but the last a line feed.
 pub spec fn is_rewritten(maps: [Mapping], line: [u8], output: [u8]) -> Bool {
   opaque
   ending = ending_of(line)
   any shown: List<List<u8>> {
     shown.size > 0
       and shows_line(maps, line[..line.size - ending.size], shown)
-      and output == shown.join(if ending.size == 0 { "\n" } else { ending }) + ending
+      and output == shown.join(if ending.ends_with("\n") { ending } else { ending + "\n" }) + ending
   }
 }
 

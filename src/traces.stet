@@ -13,6 +13,8 @@ import ./rewriting {
 import ./source_files { guess_source_file }
 import ./trace_lines { ExceptionName, FrameLine, names_exception }
 
+const line_breaks = ascii_set("\r\n")
+
 // The next frame below a line. It shows where the log's prefix ends.
 data FrameBelow { prefix: [u8], is_adjacent: Bool }
 
@@ -162,10 +164,11 @@ fn rewrite(maps: [Mapping], line: [u8], above: [[u8]], below: FrameBelow?) -> Li
   claim is_rewritten(maps, line, result)
   claim if maps.all(map => map.classes.is_empty()) { result == line }
 
-  content = line.strip_suffix("\r\n") else line.strip_suffix("\n") else line
+  content = line.trim_end_chars(line_breaks)
   restored = restore_line(maps, content, above, below) else return copy line
   ending = line[content.size..]
-  concat([restored.join(if ending.is_empty() { "\n" } else { ending }), ending])
+  between = concat([ending.strip_suffix("\n") else ending, "\n"])
+  concat([restored.join(between), ending])
 }
 
 fn prefix_of_frame(line: [u8]) -> [u8]? { line[..(try trace_lines.parse_frame(line)).margin] }
