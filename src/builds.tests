@@ -40,3 +40,15 @@ test "maps that only look wrong are accepted" {
   check(["A -> a:\nA$$Outline0 -> b:", "a -> x:\nA$$Outline0 -> y:"])
   check(["# build_id: 41\nA -> a:", "# build_id: 41\nB -> b:"])
 }
+
+// The app's `a.a` is from a library whose names were already short.
+test "a library's short names don't hide that maps are out of order" {
+  first = "Cart -> a.b:\na.a -> a.c:\nMain -> Main:"
+  second = "a.b -> a.a:\na.c -> a.b:\nMain -> Main:"
+  check([first, second])
+  expect check([second, first]) fails Refusal { map: 1, reason: :wrong_order }
+}
+
+test "nor do they make maps look out of order" {
+  check(["Cart -> Cart:\na.a -> a.a:", "Cart -> a.a:\na.a -> a.b:"])
+}
