@@ -1,3 +1,4 @@
+import random
 import ./map_reader { read_map }
 import ./samples { first_map, second_map }
 
@@ -51,4 +52,29 @@ test "a library's short names don't hide that maps are out of order" {
 
 test "nor do they make maps look out of order" {
   check(["Cart -> Cart:\na.a -> a.a:", "Cart -> a.a:\na.a -> a.b:"])
+}
+
+const class_names: List<Text> = ["Main", "Cart", "a", "b", "c", "d"]
+
+fn some_names(edit rng: random.Rng, count: Int) -> List<Text> {
+  var names = copy class_names
+  rng.shuffle(edit names)
+  copy names[..count]
+}
+
+fn map_between(before: [Text], after: [Text]) -> Text {
+  List.filled_by(before.size, at => "{before[at]} -> {after[at]}:").join("\n")
+}
+
+test "the maps of two tools are accepted in their order, and not in the other" (seed: u64) {
+  var rng = random.new(seed)
+  count = 1 + rng.below(4)
+  original = some_names(edit rng, count)
+  between = each(original, some_names(edit rng, count))
+  last = some_names(edit rng, count)
+  (first, second) = (map_between(original, between), map_between(between, last))
+  check([first, second])
+
+  // If the second tool left just the names that the first began with, either order fits.
+  if Set.of(last) != Set.of(original) { expect check([second, first]) fails Refusal { map: 1, .. } }
 }
