@@ -78,6 +78,6 @@
 - One mark of another build refuses the whole trace. If the maps have no id to compare a mark with,
   the trace is restored with a warning.
 - One id is enough for a chain of maps, but `--build` refuses a chain that has none.
-- Going by class names, a map is refused if it only fits before its neighbor, if it starts from a
-  class that the previous tool had renamed, or if the two have no class in common. The last is
-  allowed if both name the same build.
+- Going by class names, a map is refused if more classes fit with it before its neighbor than after,
+  if it starts from a class that the previous tool had renamed, or if the two have no class in
+  common. The last is allowed if both name the same build.

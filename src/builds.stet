@@ -58,9 +58,10 @@ fn check_ids(maps: [Mapping], wanted: Str?) {
   }
 }
 
-// Returns true if `later` starts from a name that `earlier` gave to a class.
-fn takes_new_name_from(later: Mapping, earlier: Mapping) -> Bool {
-  later.classes.any((_, class) => earlier.original_class(class.original) != class.original)
+// Counts the classes that `later` starts from, and that `earlier` left under that name. An app may
+// have short names before any tool runs, so a few of those fit in the wrong order too.
+fn count_handed_on(earlier: Mapping, later: Mapping) -> Int {
+  later.classes.count((_, class) => earlier.classes.has(class.original))
 }
 
 // Returns a class that `later` starts from, though the earlier tool left none of that name. Tools
@@ -79,19 +80,13 @@ fn renamed_earlier(earlier: Mapping, later: Mapping) -> Text? {
 
 // Class names are all there is to go by when maps have no ids.
 fn why_not_successive(earlier: Mapping, later: Mapping) -> Reason? {
-  if takes_new_name_from(earlier, later) and not takes_new_name_from(later, earlier) {
-    return :wrong_order
-  }
-
+  handed_on = count_handed_on(earlier, later)
+  if count_handed_on(later, earlier) > handed_on { return :wrong_order }
   if renamed_earlier(earlier, later) is some(class) { return :renamed_earlier(class) }
 
   have_same_id = earlier.build is not none and earlier.build == later.build
   if have_same_id or earlier.classes.is_empty() or later.classes.is_empty() { return none }
-  if later.classes.any((_, class) => earlier.classes.has(class.original)) {
-    none
-  } else {
-    :unrelated
-  }
+  if handed_on == 0 { :unrelated } else { none }
 }
 
 // `wanted` is the build that the user asked for, if any.
