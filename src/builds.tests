@@ -78,3 +78,16 @@ test "the maps of two tools are accepted in their order, and not in the other" (
   // If the second tool left just the names that the first began with, either order fits.
   if Set.of(last) != Set.of(original) { expect check([second, first]) fails Refusal { map: 1, .. } }
 }
+
+// A tool that renames nothing leaves a map with few classes, or none.
+test "a map in between doesn't hide that two others don't fit" {
+  expect check([second_map, "# compiler: R8", first_map]) fails Refusal {
+    map: 2,
+    reason: :wrong_order,
+  }
+
+  expect check([first_map, "com.shop.Main -> com.shop.Main:", first_map]) fails Refusal {
+    map: 2,
+    reason: :renamed_earlier("com.shop.Cart"),
+  }
+}
