@@ -91,3 +91,28 @@ test "a map in between doesn't hide that two others don't fit" {
     reason: :renamed_earlier("com.shop.Cart"),
   }
 }
+
+fn is_accepted(texts: [Str]) -> Bool {
+  check(texts) catch _ { return false }
+  true
+}
+
+fn random_map(edit rng: random.Rng) -> Text {
+  count = rng.below(4)
+  before = some_names(edit rng, count)
+  map_between(before, some_names(edit rng, count))
+}
+
+test "a map with no classes never changes whether the others are accepted" (seed: u64) {
+  var rng = random.new(seed)
+  maps = List.filled_by(3, _ => random_map(edit rng))
+  var longer = copy maps
+  longer.insert(each(0..=3), "")
+  expect is_accepted(longer.map(text => text[..])) == is_accepted(maps.map(text => text[..]))
+}
+
+test "no later map can start from a class that a tool has renamed" (seed: u64) {
+  var rng = random.new(seed)
+  (first, second, third) = (random_map(edit rng), random_map(edit rng), random_map(edit rng))
+  expect not is_accepted(["{first}\nItem -> x:", second, "{third}\nItem -> y:"])
+}
