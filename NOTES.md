@@ -79,5 +79,5 @@
   the trace is restored with a warning.
 - One id is enough for a chain of maps, but `--build` refuses a chain that has none.
 - Going by class names, a map is refused if more classes fit with it before its neighbor than after,
-  if it starts from a class that the previous tool had renamed, or if the two have no class in
-  common. The last is allowed if both name the same build.
+  if it starts from a class that an earlier tool had renamed, or if the two have no class in
+  common. The last is allowed if both name the same build. A map with no classes is no neighbor.

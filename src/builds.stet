@@ -17,7 +17,7 @@ pub fn Reason.message(self) -> Text {
     :other_build(found, expected) => "this map is from build {found}, not {expected}"
     :no_build(expected) => "no map has a `# build_id:` line to show that it's from build {expected}"
     :renamed_earlier(class) =>
-      "this map doesn't follow the one before it, whose tool had already renamed {class}"
+      "this map doesn't follow an earlier one, whose tool had already renamed {class}"
     :wrong_order => "this map's tool ran first, so it has to come before the other"
     :unrelated => "this map doesn't follow the one before it: they have no class in common"
   }
@@ -64,29 +64,35 @@ fn count_handed_on(earlier: Mapping, later: Mapping) -> Int {
   later.classes.count((_, class) => earlier.classes.has(class.original))
 }
 
-// Returns a class that `later` starts from, though the earlier tool left none of that name. Tools
+// Returns a class that `later` starts from, though the earlier tools left none of that name. Tools
 // name the classes that they generate with `$$`, and two of them may generate the same one.
-fn renamed_earlier(earlier: Mapping, later: Mapping) -> Text? {
-  originals = Set.of(earlier.classes.map((_, class) => class.original))
+fn renamed_earlier(earlier: [Mapping], later: Mapping) -> Text? {
+  var gone = Set<Text>()
+  for map in earlier {
+    for _, class in map.classes { gone.add(class.original) }
+    gone.retain(name => not map.classes.has(name))
+  }
+
   for _, class in later.classes {
-    name = class.original
-    if originals.has(name) and not earlier.classes.has(name) and not name.contains("$$") {
-      return name
-    }
+    if gone.has(class.original) and not class.original.contains("$$") { return class.original }
   }
 
   none
 }
 
-// Class names are all there is to go by when maps have no ids.
-fn why_not_successive(earlier: Mapping, later: Mapping) -> Reason? {
-  handed_on = count_handed_on(earlier, later)
-  if count_handed_on(later, earlier) > handed_on { return :wrong_order }
+// Class names are all there is to go by when maps have no ids. A map with none is passed over.
+fn why_not_successive(earlier: [Mapping], later: Mapping) -> Reason? {
+  previous = try earlier.last_where(map => not map.classes.is_empty())
+  handed_on = count_handed_on(previous, later)
+  if count_handed_on(later, previous) > handed_on { return :wrong_order }
   if renamed_earlier(earlier, later) is some(class) { return :renamed_earlier(class) }
 
-  have_same_id = earlier.build is not none and earlier.build == later.build
-  if have_same_id or earlier.classes.is_empty() or later.classes.is_empty() { return none }
-  if handed_on == 0 { :unrelated } else { none }
+  have_same_id = previous.build is not none and previous.build == later.build
+  if handed_on == 0 and not have_same_id and not later.classes.is_empty() {
+    :unrelated
+  } else {
+    none
+  }
 }
 
 // `wanted` is the build that the user asked for, if any.
@@ -94,12 +100,10 @@ pub fn check_maps(maps: [Mapping], wanted: Str?) {
   // Maps are refused just if their ids or their class names give a reason.
   claim succeeds
     == (are_one_build(maps, wanted)
-      and every at in 1..maps.size { why_not_successive(maps[at - 1], maps[at]) is none })
+      and every at in 1..maps.size { why_not_successive(maps[..at], maps[at]) is none })
 
   check_ids(maps, wanted)
   for at in 1..maps.size {
-    if why_not_successive(maps[at - 1], maps[at]) is some(reason) {
-      fail Refusal { map: at, reason }
-    }
+    if why_not_successive(maps[..at], maps[at]) is some(reason) { fail Refusal { map: at, reason } }
   }
 }
