@@ -66,3 +66,12 @@ awk 'BEGIN {
   }
 }'
 check
+
+# A long line that begins with many blanks, and has many words that could begin a frame.
+awk 'BEGIN {
+  for (i = 0; i < 1000000; i++) printf " "
+  for (i = 0; i < 200000; i++) printf "x at "
+  print ""
+}' > crash
+cp crash expected
+check
