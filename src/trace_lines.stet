@@ -23,7 +23,7 @@ fn is_indented(before: [u8]) -> Bool { before.ends_with("\t") or before.ends_wit
 
 // A frame is indented, or follows a log's prefix. An `at` anywhere else is just a word.
 fn may_precede_frame(text: [u8]) -> Bool {
-  text.trim().is_empty() or is_indented(text) or text.ends_with(": ") or text.ends_with("] ")
+  text.trim_end().is_empty() or is_indented(text) or text.ends_with(": ") or text.ends_with("] ")
 }
 
 // The line is made of just these parts, in this order.
