@@ -1,4 +1,5 @@
 import random
+import ./compose { compose }
 import ./map_reader { read_map }
 import ./samples { first_map, second_map }
 
@@ -77,6 +78,15 @@ test "the maps of two tools are accepted in their order, and not in the other" (
 
   // If the second tool left just the names that the first began with, either order fits.
   if Set.of(last) != Set.of(original) { expect check([second, first]) fails Refusal { map: 1, .. } }
+}
+
+// A combined map lists a class under each of its short names.
+test "a third tool's map is accepted after the combined map of the first two" (seed: u64) {
+  var rng = random.new(seed)
+  count = 1 + rng.below(4)
+  names = List.filled_by(4, _ => some_names(edit rng, count))
+  maps = List.filled_by(3, at => read_map(map_between(names[at], names[at + 1])))
+  check_maps([compose(maps[0], maps[1]), maps[2]], none)
 }
 
 // A tool that renames nothing leaves a map with few classes, or none.
