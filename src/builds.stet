@@ -61,7 +61,9 @@ fn check_ids(maps: [Mapping], wanted: Str?) {
 // Counts the classes that `later` starts from, and that `earlier` left under that name. An app may
 // have short names before any tool runs, so a few of those fit in the wrong order too.
 fn count_handed_on(earlier: Mapping, later: Mapping) -> Int {
-  later.classes.count((_, class) => earlier.classes.has(class.original))
+  // A combined map may list a class more than once.
+  originals = Set.of(later.classes.map((_, class) => class.original))
+  originals.count(name => earlier.classes.has(name))
 }
 
 // Returns a class that `later` starts from, though the earlier tools left none of that name. Tools
