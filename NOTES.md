@@ -7,21 +7,44 @@
 2. **How is a build recognized?** A map may say `# build_id: ID`, and a trace `Build-Id: ID`. Both
    are our own convention. R8's `# pg_map_id:` is compared with `r8-map-id-…` in frames too. Two
    maps are also refused if their class names show that one doesn't follow the other. A trace with
-   no id can't be told from another build's, so it's restored, unless `--build` says otherwise.
+   no id can't be told from another build's, so it's restored. `--build` checks the maps, but one id
+   is enough for a chain, so another build's map that has no id passes too, if its class names fit.
 3. **Should composing use signatures to tell overloads apart?** It doesn't. A frame has no
    signature, so applying the maps in turn can't, and the combined map has to give the same answers.
+   That's costly if the first map has no lines: one frame with six folded calls, each of ten
+   overloads, has a million candidates, and takes 214 MB of the combined map.
 4. **Should the combined map drop the names that the second tool replaced?** It keeps them, unless
    the second tool reused them, since applying the maps in turn would restore them too.
 5. **Do unrecognized lines of a map pass through?** No, only those of a trace. A map with a line
    that can't be read is refused, since skipping it would give wrong answers.
-6. **Should the frame below have to match a line's prefix, as the frame above does?** Words in the same
-   columns are enough, since a prefix may hold a counter or an id. So the `a.d` of `I Seen: a.d` is
-   restored if the next frame's prefix is `E Shop:`.
+6. **Should the frame below have to match a line's prefix, as the frame above does?** Words in the
+   same columns are enough, since a prefix may hold a counter or an id. So the `a.d` of `I Seen: a.d`
+   is restored if the next frame's prefix is `E Shop:`.
 7. **What if a log's prefix itself reads as a whole frame,** such as `E: at com.shop(812)`? Nothing
    tells that from a frame with text after it, so every line is taken for one, and rule 8 fails.
 8. **Should a map be refused if it may have been cut short?** One that ends after a whole line, or
    inside a short name or a comment, still reads, so it's accepted. A damaged `# {…}` is a plain
    comment too. The format has no end mark, and a map that's written by hand may lack a last newline.
+   So a map that's cut between a folded call and its caller shows the call alone, and an empty file
+   restores nothing, both with no warning. Combined maps, at least, could be given an end mark.
+9. **Should a mark count beside punctuation?** Marks are read by words. So `[Build-Id: 41]` is no
+   mark, and its trace is restored by any build's map, while `Build-Id: 42,` is refused by build 42.
+   Ending an id at punctuation would mend both, but then no id could contain any.
+10. **What of text that looks just like a frame or an exception?** It's restored if a map has its
+    class. That changes a script's `at t.value (app.js:12:345)`, which could as well be Java with a
+    colon in its file, and a message's last line, if it's only `t` and is right above a frame.
+11. **Should other layouts of a trace be read?** `Fatal Exception: a.d`, and `Caused by a.d` with no
+    colon, stay as they are. If a whole trace is on one line, only its first frame is restored.
+12. **Should a class's name be allowed a space?** Kotlin gives one to a lambda in a method whose name
+    has one. Such a map is refused, since a member line wouldn't show where its type ends. So is a map
+    that gives a blank source file, which could be taken as giving none.
+13. **Can a caller have several original lines?** `1:3:void pay():20:22` and then
+    `1:3:void total(int):40:42`, with one short name, are read as `pay` folded into `total`. They
+    could be read as two candidates.
+14. **Should a trace's own file be kept if it isn't named after the class?** `Models.kt` becomes
+    `Cart.java` if no map gives a file, since nothing tells it from a name that a tool made up.
+15. **Should R8's notes on outlines be used?** They aren't, so an outlined frame is shown under its
+    generated name, and its caller without the line that those notes would give.
 
 ## Rules that must always hold
 
@@ -48,8 +71,8 @@
 - A map is refused if two classes have one short name, or if it has two different ids of one kind.
 - A map is refused if a name couldn't be written back: an original class that begins with a byte-order
   mark (after the file's own), or a member's short name that begins with `-> `.
-- A combined map keeps the ids and source files, and drops other comments. R8's notes on outlines
-  and synthesized methods aren't used, so those frames are shown as the map lists them.
+- A combined map keeps the ids and source files, and drops other comments. R8's notes on synthesized
+  methods aren't used, so those frames are shown as the map lists them.
 - A frame's file is the one that a map gives for its class. Otherwise it's the trace's own if that's
   named after the class, or else the outermost class with `.java`. `Native Method` stays.
 - A frame is `at class.method(…)`, indented or after a log's prefix. It's left alone if no map has
@@ -64,7 +87,7 @@
   that replaces the frame. A space inside the name is part of it.
 - An exception's class is restored at the start of a line, after the log prefix of the next frame,
   and after `Caused by:`, `Suppressed:` or `Exception in thread "…"`. A name with no package needs
-  one of those labels, or a frame right below it. Messages and `... 3 more` aren't changed.
+  one of those labels, or a frame right below it. Names in messages, and `... 3 more`, stay.
 - `Caused by:` and `Suppressed:` also count right after the log prefix of the nearest frame above,
   whatever comes below, and the rest of that line is a message. The two prefixes may differ only in
   numbers, blanks, `AM` or `PM`, and short English names of months and days.

@@ -69,8 +69,8 @@ above or below to show that stays as it is.
 
 Put `# build_id: ID` in each map, and `Build-Id: ID` in each trace, or pass `--build ID`. Ids that
 differ are refused, as is a frame whose `r8-map-id-…` doesn't match the map's `# pg_map_id:`. Without
-ids, two maps are refused if their class names show that one doesn't follow the other, but a trace
-can't be checked.
+ids, maps are refused if their class names show that one doesn't follow another, but a trace can't be
+checked. Keep blanks around a trace's mark: `[Build-Id: 41]` isn't seen.
 
 ## What's proved, and what's tested
 
@@ -92,31 +92,33 @@ frames is only tested, as is the guess at a file that no map gives.
 
 **Builds (4).** Proved: the maps that are combined or applied name no two builds, and name the one
 that `--build` asks for. A trace fails its check just if it has a mark that the maps contradict:
-`Build-Id:` at the start of any word, or an R8 map id in a line that's taken for a frame. The maps and the trace that
-were checked are the ones that are used, and no map or trace is written before then. Only tested:
-which comments of a map give its ids, and which class names show that two maps don't follow each
-other.
+`Build-Id:` at the start of any word, or an R8 map id in a line that's taken for a frame. The maps
+and the trace that were checked are the ones that are used, and no map or trace is written before
+then. Only tested: which comments of a map give its ids, and which class names show that two maps
+don't follow each other.
 
 **Other lines (5).** Proved: the output is each line's replacement, in order, and nothing else. No
 line is lost. Apart from those frames, a line comes out byte for byte, or with one mapped class name
 restored, which follows whitespace or begins the line, and has nothing after it but a message. What's
-around a name or a frame is kept, as is the line's ending. Which such names are exceptions, and which
-are words of a message, is only tested, except as rule 8 says below.
+around a name or a frame is kept, as is the line's ending, except that one such name may be restored
+before a frame too. Which such names are exceptions, and which are words of a message, is only
+tested, except as rule 8 says below.
 
 **Reading and saving maps (6).** Proved: a map is only accepted if each of its lines is blank, a
 comment, or a header or member that parses, and every class, call and id that they give is then in
-the map. If one is refused, no map or trace is written. Before `-o` is written, the system has said of
-each map that it's another file, and `restore` writes no file. Only tested: how each line is parsed,
-which neighbors are folded calls, that reading adds nothing of its own, that valid maps are accepted
-and passed on in their order, and that `-o` saves the whole text or nothing.
+the map. If one is refused, no map or trace is written. Before `-o` is written, the system has said
+of each map that it's another file, and `restore` writes no file. Only tested: how each line is
+parsed, which class a member goes under, which neighbors are folded calls, that reading adds nothing
+of its own, that valid maps are accepted and passed on in their order, and that `-o` saves the whole
+text or nothing.
 
 **Blanks (7).** Proved: once a frame's `at` is found, blanks before its parenthesis don't change
 whether it's a frame, or its class, method, file or line. Finding the `at` is only tested.
 
 **Log prefixes (8).** Proved: if a line has the shortest prefix that was found on the frames above,
 byte for byte, and then `Caused by:` or `Suppressed:`, the same cause is found in it as with no
-prefix. Only tested: finding and keeping that prefix, that such a line isn't taken for a frame, and
-prefixes that differ in their times.
+prefix. Only tested: finding and keeping that prefix, that the cause is then replaced, causes that
+quote a frame, and prefixes that differ in their times.
 
 Checked at run time: that each method has a call, and no rule that takes a line out of range.
 
