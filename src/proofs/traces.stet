@@ -52,8 +52,6 @@ proof fn same_exception(
 ) {
   require has_names_of(combined, maps)
   claim find_exception([combined], line, above, below) == find_exception(maps, line, above, below)
-
-  names_of_one(combined, maps)
 }
 
 proof fn same_line(
