@@ -109,6 +109,12 @@ fn Scrap.bytes(self) -> List<u8> {
   }
 }
 
+fn has_paired_parentheses(text: [u8]) -> Bool {
+  var left = text.filter(byte => byte is '(' | ')')
+  while left.contains("()") { left = left.replace("()", "") }
+  left.is_empty()
+}
+
 test "in any bytes, only a class's name and its frame's file are changed" (scraps: List<Scrap>) {
   text = scraps.flat_map(scrap => scrap.bytes())
   long = "L".repeat(text.size + 1)
@@ -118,11 +124,16 @@ test "in any bytes, only a class's name and its frame's file are changed" (scrap
   for at, restored_line in restored_lines {
     (call, location) = restored_line.cut_bytes("({long}")
     shortened = call.replace("{long}1", "a").replace("{long}2", "a.b")
-    expect call.find_all_bytes(long).size <= 1
+    names = call.find_all_bytes(long)
     if location is some(rest) {
-      expect lines[at].strip_prefix(concat([shortened, "("]))?.cut(')').1 == rest.cut(')').1
+      // A second name is that of an exception, whose message quotes the frame.
+      expect names.size == 1 or names.size == 2 and call[names[0]..names[1]].has(':')
+
+      after = concat([")", rest.cut(')').1 else panic("a frame's location is closed")])
+      replaced = lines[at].strip_prefix(concat([shortened, "("]))?.strip_suffix(after)
+      expect replaced is some(inside) and (has_paired_parentheses(inside) or not inside.has(')'))
     } else {
-      expect shortened == lines[at]
+      expect names.size <= 1 and shortened == lines[at]
     }
   }
 }
@@ -233,6 +244,16 @@ test "a class loader doesn't take in the rest of a log's prefix" {
   log = "10:00:00.123  at    com.shop    E  "
   expect restored_in_shop("{log}\tat app//a.b.a(SourceFile:1)\n{log}Caused by: a.d")
     == "{log}\tat app//com.shop.Cart.pay(Cart.java:20)\n{log}Caused by: com.shop.OutOfStock"
+}
+
+test "a frame's location ends at the parenthesis that pairs with its first" {
+  expect restored_in_shop("\tat a.b.c(\tat a.b.c())") == "\tat com.shop.Cart.c(Cart.java)"
+  expect restored_in_shop("\tat a.b.c(Shop (41:4)") == "\tat com.shop.Cart.c(Cart.java:4)"
+}
+
+test "a thread's exception is restored, as is the frame that its message quotes" {
+  expect restored_in_shop("Exception in thread \"a\" a.d: \tat a.b.a (a:1)")
+    == "Exception in thread \"a\" com.shop.OutOfStock: \tat com.shop.Cart.pay (Cart.java:20)"
 }
 
 test "a cause is restored though its message quotes one of the app's frames" {
