@@ -150,3 +150,26 @@ test "a reader that goes away ends the tool with 141" with scenarios {
     expect process.wait_for_exit(1m) == 141
   })
 }
+
+fn restore_with(map: Str, input: Str) -> CommandResult {
+  write_file("m", map)
+  run_command("restore -m m", input: input)
+}
+
+const pay_map = "com.shop.Cart -> a.b:\n    1:3:void pay():20:22 -> a\n"
+
+test "another build's mark in brackets refuses the trace" with scenarios {
+  with_tool(() => {
+    input = "Shop crashed [Build-Id: 41]\n\tat a.b.a(SourceFile:2)\n"
+    expect restore_with("# build_id: 42\n{pay_map}", input)
+      == refusal(1, "the trace is from build 41, not 42")
+  })
+}
+
+test "the maps' own mark is accepted before a comma" with scenarios {
+  with_tool(() => {
+    mark = "Build-Id: 42, phone 3\n"
+    expect restore_with("# build_id: 42\n{pay_map}", "{mark}\tat a.b.a(SourceFile:2)\n")
+      == CommandResult { stdout: "{mark}\tat com.shop.Cart.pay(Cart.java:21)\n" }
+  })
+}
