@@ -20,19 +20,34 @@ const build_label = "Build-Id:"
 
 fn begins_with_label(word: [u8]) -> Bool { word.starts_with_no_case_ascii(build_label) }
 
-// The line has `Build-Id: 41` or `Build-Id:41` at the start of any word, or is a frame such as
+// `Build-Id:` counts at the start of a word, and right after some punctuation.
+spec fn is_label_at(line: [u8], at: Int) -> Bool {
+  0 <= at < line.size
+    and line[at..].starts_with_no_case_ascii(build_label)
+    and (at == 0 or line[at - 1].is_space() or line[at - 1] is '(' | '[' | '{' | '"' | ',' | ';')
+}
+
+// A mark runs up to a blank, the line's end or the next mark.
+spec fn mark_end(line: [u8], from: Int) -> Int {
+  require 0 <= from <= line.size
+  decreases line.size - from
+  claim from <= result <= line.size
+
+  if from == line.size or line[from].is_space() or is_label_at(line, from) { return from }
+  mark_end(line, from + 1)
+}
+
+spec fn is_build_mark_at(line: [u8], at: Int, text: Text) -> Bool {
+  if not is_label_at(line, at) { return false }
+  start = line.word_start(at + build_label.size)
+  start < line.size and text == line[start..mark_end(line, start + 1)].utf8_lossy()
+}
+
+// The line has `Build-Id: 41` or `[Build-Id:41]`, or is a frame such as
 // `at a.b(r8-map-id-9f3c01a:7)`.
 spec fn has_mark(line: [u8], mark: Mark) -> Bool {
-  words = line.word_list()
   match mark {
-    :build(id) => any at, word in words {
-      begins_with_label(word)
-        and if word.size > build_label.size {
-          id == word[build_label.size..].utf8_lossy()
-        } else {
-          at + 1 < words.size and id == words[at + 1].utf8_lossy()
-        }
-    }
+    :build(text) => any at in 0..line.size { is_build_mark_at(line, at, text) }
     :map_id(id) =>
       trace_lines.parse_frame(line) is some(parsed) and parsed.source == "r8-map-id-" + id
   }
@@ -121,10 +136,16 @@ fn Mark.matches(self, expected: Str) -> Bool {
   }
 }
 
+// The text is the whole id, and then nothing, or punctuation that can end one.
+spec fn gives_id(text: [u8], id: [u8]) -> Bool {
+  id.is_prefix_of(text)
+    and (text.size == id.size or text[id.size] is ')' | ']' | '}' | '"' | ',' | ';')
+}
+
 // The mark names another build than the maps do, or another R8 map than the last that has an id.
 pub spec fn is_foreign(mark: Mark, maps: [Mapping]) -> Bool {
   match mark {
-    :build(id) => first_build(maps) is some(own) and id != own
+    :build(text) => first_build(maps) is some(own) and not gives_id(text, own)
     :map_id(id) => last_map_id(maps) is some(own) and not own.bytes.is_prefix_of(id)
   }
 }
@@ -138,12 +159,12 @@ pub fn check_marks(maps: [Mapping], marks: [Mark]) {
 
   // A build that the trace names is refused just when it isn't the maps' own.
   claim if marks.all(mark => mark is :build(_)) and builds.build_of(maps) is some(own) {
-    succeeds == every mark in marks { mark is :build(id) and id == own }
+    succeeds == every mark in marks { mark is :build(text) and gives_id(text, own) }
   }
 
   claim if succeeds {
     every mark in marks {
-      if mark is :build(id) and builds.build_of(maps) is some(own) { id == own }
+      if mark is :build(text) and builds.build_of(maps) is some(own) { gives_id(text, own) }
     }
   }
 

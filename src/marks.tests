@@ -62,3 +62,50 @@ test "a trace that's marked as a map would be is refused by every other build's 
     expect check([map], "{start}{other}{end}") fails ForeignMark { .. }
   }
 }
+
+table IdPart | text: Str {
+  four       | "4"
+  two        | "2"
+  dot        | "."
+  dash       | "-"
+  number     | "(41)"
+  flavor     | "[beta]"
+}
+
+type Id = List<IdPart> where 1 <= it.size <= 3
+
+fn id_text(id: Id) -> Text { id.map(part => part.text).join("") }
+
+test "whatever punctuation is around a mark, just its own build's map accepts it" (
+  own: Id,
+  other: Id,
+) {
+  map = "# build_id: {id_text(own)}"
+  start = "crashed" + each(" ", "(", "[", "\{", "\"", ",", ";") + each("Build-Id: ", "build-id:")
+  end = each("", "\r\n", " on", ")", "]", "}", "\"", ",", ";") + each("", "\tphone 3")
+  check([map], "{start}{id_text(own)}{end}")
+  if other != own {
+    expect check([map], "{start}{id_text(other)}{end}") fails ForeignMark { .. }
+  }
+}
+
+test "each of several marks in one word counts" (own: Id, other: Id) {
+  map = "# build_id: {id_text(own)}"
+  (ours, theirs) = ("Build-Id:{id_text(own)}", "Build-Id:{id_text(other)}")
+  between = each(",", ";", ")(", "][", `","`, ",phone=3,")
+  check([map], [ours, ours, ours].join(between))
+  if other != own {
+    var all = [ours, ours, ours]
+    all[each(0..3)] = theirs
+    expect check([map], all.join(between)) fails ForeignMark { .. }
+  }
+}
+
+test "no other character may stand before a label, or end an id" {
+  byte = u8(each(33..127))
+  next = Char(byte)
+  expect marks_in("x{next}Build-Id: 41").is_empty() == not `([{",;`.has(byte)
+  if not `)]}",;`.has(byte) {
+    expect check(["# build_id: 42"], "Build-Id: 42{next}") fails ForeignMark { .. }
+  }
+}
