@@ -27,9 +27,6 @@
    comment too. The format has no end mark, and a map that's written by hand may lack a last newline.
    So a map that's cut between a folded call and its caller shows the call alone, and an empty file
    restores nothing, both with no warning. Combined maps, at least, could be given an end mark.
-9. **Should a mark count beside punctuation?** Marks are read by words. So `[Build-Id: 41]` is no
-   mark, and its trace is restored by any build's map, while `Build-Id: 42,` is refused by build 42.
-   Ending an id at punctuation would mend both, but then no id could contain any.
 10. **What of text that looks just like a frame or an exception?** It's restored if a map has its
     class. That changes a script's `at t.value (app.js:12:345)`, which could as well be Java with a
     colon in its file, and a message's last line, if it's only `t` and is right above a frame.
@@ -58,6 +55,8 @@
 7. Blanks before a frame's parenthesis never change which calls and lines I'm shown.
 8. A trace with one log prefix on all its lines, and at least one frame above its causes, has those
    causes restored just as it does without the prefix.
+9. Another build's mark refuses my trace, and my own build's doesn't, also in brackets or before a
+   comma.
 
 ## Other rules
 
@@ -96,8 +95,8 @@
 - A frame whose prefix extends the one above it may just be quoted in a message, so both count.
 - If an exception's message quotes a frame of a mapped class, both are restored, and the line is
   repeated for each call or candidate. With no label, that takes a frame that isn't indented.
-- `Build-Id:` counts wherever it begins a word, even beside a frame or another mark. The id is the
-  rest of that word, or else the next word.
+- `Build-Id:` counts in any case of letters, and even beside a frame or another mark. Blanks after it
+  are skipped, and with nothing more on its line it's no mark.
 - One mark of another build refuses the whole trace. If the maps have no id to compare a mark with,
   the trace is restored with a warning.
 - One id is enough for a chain of maps, but `--build` refuses a chain that has none.

@@ -70,7 +70,11 @@ above or below to show that stays as it is.
 Put `# build_id: ID` in each map, and `Build-Id: ID` in each trace, or pass `--build ID`. Ids that
 differ are refused, as is a frame whose `r8-map-id-…` doesn't match the map's `# pg_map_id:`. Without
 ids, maps are refused if their class names show that one doesn't follow another, but a trace can't be
-checked. Keep blanks around a trace's mark: `[Build-Id: 41]` isn't seen.
+checked.
+
+`Build-Id:` counts at the start of a word, and right after any of `([{",;`. It agrees with the maps
+just if it gives their whole id and then a blank, the line's end, or one of `)]}",;`. An id may hold
+punctuation, as `4.2(41)` does.
 
 ## What's proved, and what's tested
 
@@ -90,12 +94,12 @@ class, method and line, and with all its folded calls in the order that they wer
 to go by, every method of that name is shown, and none is given a line. Which lines are taken for
 frames is only tested, as is the guess at a file that no map gives.
 
-**Builds (4).** Proved: the maps that are combined or applied name no two builds, and name the one
-that `--build` asks for. A trace fails its check just if it has a mark that the maps contradict:
-`Build-Id:` at the start of any word, or an R8 map id in a line that's taken for a frame. The maps
-and the trace that were checked are the ones that are used, and no map or trace is written before
-then. Only tested: which comments of a map give its ids, and which class names show that two maps
-don't follow each other.
+**Builds (4, 9).** Proved: the maps that are combined or applied name no two builds, and name the one
+that `--build` asks for. A trace fails its check just if it has a mark that the maps contradict: a
+`Build-Id:` that doesn't agree with them, as "Builds" says above, or an R8 map id in a line that's
+taken for a frame. The maps and the trace that were checked are the ones that are used, and no map or
+trace is written before then. Only tested: which comments of a map give its ids, and which class
+names show that two maps don't follow each other.
 
 **Other lines (5).** Proved: the output is each line's replacement, in order, and nothing else. No
 line is lost. Apart from those frames, a line comes out byte for byte, or with one mapped class name

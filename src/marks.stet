@@ -5,20 +5,30 @@ import ./mapping { Mapping }
 import ./meanings { first_build, last_map_id }
 import ./trace_lines
 
+// A build's text may go on after its id, as `41],` does. It takes the maps' id to tell where.
 pub type Mark = build(Text) | map_id(Text)
 
 pub data ForeignMark { mark: Mark, expected: Text }
 
+const before_label = ascii_set(" \t\n\r\u{c}([\{\",;")
+const after_id = ascii_set(")]}\",;")
+
+// For messages, this drops the punctuation after an id, but keeps what pairs up, as in `4.2(41)`.
+fn likely_id(text: Str) -> Str {
+  bare = text.trim_end_chars(after_id)
+  opened = bare.bytes.count(byte => byte is '(' | '[' | '{') + bare.count("\"") % 2
+  closed = bare.bytes.count(byte => byte is ')' | ']' | '}')
+  if bare.is_empty() { text } else { text.first_bytes(bare.size + max(opened - closed, 0)) }
+}
+
 pub fn Mark.description(self) -> Text {
   match self {
-    :build(id) => "build {id}"
+    :build(text) => "build {likely_id(text)}"
     :map_id(id) => "R8 map {id}"
   }
 }
 
 const build_label = "Build-Id:"
-
-fn begins_with_label(word: [u8]) -> Bool { word.starts_with_no_case_ascii(build_label) }
 
 // `Build-Id:` counts at the start of a word, and right after some punctuation.
 spec fn is_label_at(line: [u8], at: Int) -> Bool {
@@ -59,16 +69,36 @@ pub spec fn is_marked(trace_text: [u8], mark: Mark) -> Bool {
 
 proof fn has_no_label(line: [u8]) {
   require not line.contains("d:"), not line.contains("D:")
-  decreases line.size
-  claim every word in line.word_list() { not begins_with_label(word) }
-
-  start = line.word_start(0)
-  if start < line.size {
-    end = line.word_end(start + 1)
-    label_end = start + build_label.size
+  claim every at in 0..line.size { not is_label_at(line, at) } by {
+    label_end = at + build_label.size
     prove not appears_at(line, "d:", label_end - 2) and not appears_at(line, "D:", label_end - 2)
-    has_no_label(line[end..])
   }
+}
+
+fn has_label(line: [u8], at: Size) -> Bool {
+  proved require at < line.size
+  claim result == is_label_at(line, at)
+
+  (at == 0 or before_label.has(line[at - 1])) and line[at..].starts_with_no_case_ascii(build_label)
+}
+
+// Stopping at the next label keeps a long word of many marks from being copied for each of them.
+fn build_mark_at(line: [u8], at: Size) -> Text? {
+  proved require at < line.size
+  claim every text: Text { (result == text) == is_build_mark_at(line, at, text) }
+
+  if not has_label(line, at) { return none }
+  start = line.size - line[at + build_label.size..].trim_start().size
+  if start == line.size { return none }
+
+  var end = start + 1
+  while end < line.size and not line[end].is_space() and not has_label(line, end) {
+    invariant start < end <= line.size and mark_end(line, end) == mark_end(line, start + 1)
+
+    end += 1
+  }
+
+  line[start..end].utf8_lossy()
 }
 
 fn marks_on(line: [u8]) -> List<Mark> {
@@ -79,20 +109,14 @@ fn marks_on(line: [u8]) -> List<Mark> {
     marks.push(:map_id(id))
   }
 
-  // Few lines have a label, and it's quicker to look for its end than to split them into words.
+  // Few lines have a label, and it's quicker to look for its end than to try each byte.
   if not line.contains("d:") and not line.contains("D:") {
     proof has_no_label(line)
     return marks
   }
 
-  words = line.words().list()
-  for at, word in words {
-    if not begins_with_label(word) { continue }
-    if word.size > build_label.size {
-      marks.push(:build(word[build_label.size..].utf8_lossy()))
-    } else if words.get(at + 1) is some(id) {
-      marks.push(:build(id.utf8_lossy()))
-    }
+  for at in 0..line.size {
+    if build_mark_at(line, at) is some(text) { marks.push(:build(text)) }
   }
 
   marks
@@ -131,7 +155,8 @@ pub fn expected_id(maps: [Mapping], mark: Mark) -> Text? {
 // In a map, R8 may give only the start of the id that it puts in frames.
 fn Mark.matches(self, expected: Str) -> Bool {
   match self {
-    :build(id) => id == expected
+    :build(text) =>
+      text.strip_prefix(expected) is some(rest) and (rest.is_empty() or after_id.has(rest[0]))
     :map_id(id) => id.starts_with(expected)
   }
 }

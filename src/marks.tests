@@ -109,3 +109,10 @@ test "no other character may stand before a label, or end an id" {
     expect check(["# build_id: 42"], "Build-Id: 42{next}") fails ForeignMark { .. }
   }
 }
+
+test likely_id {
+  "41],"      => "41"
+  "4.2(41))," => "4.2(41)"
+  `"41"`      => `"41"`
+  "]"         => "]"
+}

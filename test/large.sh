@@ -75,3 +75,9 @@ awk 'BEGIN {
 }' > crash
 cp crash expected
 check
+
+# One long word of many marks, which are all the maps' own.
+printf '# build_id: 42\nA -> a:\n' > first
+awk 'BEGIN { for (i = 0; i < 500000; i++) printf "Build-Id:42," i ";"; print "" }' > crash
+cp crash expected
+check
