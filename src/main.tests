@@ -173,3 +173,26 @@ test "the maps' own mark is accepted before a comma" with scenarios {
       == CommandResult { stdout: "{mark}\tat com.shop.Cart.pay(Cart.java:21)\n" }
   })
 }
+
+const begin_mark = `# {"id":"namemap.begin"}` + "\n"
+
+test "a map that's cut between a folded call and its caller is refused" with scenarios {
+  with_tool(() => {
+    map = "{begin_mark}com.shop.Cart -> a.b:\n    4:4:void com.shop.Item.check():7:7 -> a\n"
+    expect restore_with(map, "\tat a.b.a(SourceFile:4)\n")
+      == refusal(2, "m: this map was cut short: it has a begin mark with no end mark below it")
+  })
+}
+
+test "a map that's empty, or lacks its last line feed, is refused" with scenarios {
+  with_tool(() => {
+    (map, reason) =
+      each(("", "it's empty"), (second_map.trim_end(), "it doesn't end in a line feed"))
+
+    write_file("cut", map)
+    command =
+      each("compose first cut", "compose first cut -o both", "restore -m first -m cut crash")
+    expect run_command(command) == refusal(2, "cut: this map was cut short: {reason}")
+    expect read_file("both") is none
+  })
+}
