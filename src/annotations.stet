@@ -6,9 +6,11 @@ pub type Annotation =
   | map_id(Text)
   | source_file(Text)  // of the class whose header is above
 
-  // The last two are our own, for what a combined map has no other way to say.
+  // The rest are our own, for what a combined map has no other way to say.
   | source_file_of(class: Text, file: Text)  // of a class that was folded away and has no header
   | alternative  // the next line is another candidate, and not the caller of the line above
+  | begin        // the first line, which promises the last
+  | end
 
 data Metadata { id: Text, class: Text? = none, file_name: Text? = none }
 
@@ -25,6 +27,8 @@ pub fn parse(comment: Str) -> Annotation? {
     "sourceFile" => :source_file(try metadata.file_name)
     "namemap.sourceFile" => :source_file_of(try metadata.class, try metadata.file_name)
     "namemap.alternative" => :alternative
+    "namemap.begin" => :begin
+    "namemap.end" => :end
     else => none
   }
 }
@@ -37,6 +41,8 @@ pub fn Annotation.comment(self) -> Text {
     :source_file(file) => Metadata { id: "sourceFile", file_name: file }
     :source_file_of(class, file) => Metadata { id: "namemap.sourceFile", class, file_name: file }
     :alternative => Metadata { id: "namemap.alternative" }
+    :begin => Metadata { id: "namemap.begin" }
+    :end => Metadata { id: "namemap.end" }
   }
 
   "# {json.encode(metadata)}"
@@ -49,6 +55,8 @@ test "an annotation reads back" (class: Text, file: Text) {
     :source_file(file),
     :source_file_of(class, file),
     :alternative,
+    :begin,
+    :end,
   )
 
   expect parse(annotation.comment()[1..]) == annotation

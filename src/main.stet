@@ -4,6 +4,7 @@ import io
 import system
 import ./builds
 import ./compose
+import ./map_ends
 import ./map_reader
 import ./map_writer
 import ./mapping { Mapping }
@@ -41,6 +42,9 @@ Restore is cli.Cli {
 
 // Each holds the message for the user.
 type Failure = refused(Text) | bad_input(Text) | write_failed(Text)
+
+// No map is read if its text shows that it was cut short.
+claim before map_reader.read_map(text) { map_ends.is_whole(text) }
 
 // Nothing is printed or saved until the maps have passed their check.
 claim before io.save_or_print(_, _) { builds.check_maps returned _ }

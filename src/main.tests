@@ -196,3 +196,18 @@ test "a map that's empty, or lacks its last line feed, is refused" with scenario
     expect read_file("both") is none
   })
 }
+
+test "a combined map that's cut at any byte is refused" with scenarios {
+  with_tool(() => {
+    write_file("new", "# build_id: 4é\n{second_map}")
+    whole = run_command("compose first new").stdout
+    for size in 0..whole.size {
+      write_file("cut", whole.bytes[..size])
+      for command in ["compose cut", "restore -m cut crash"] {
+        result = run_command(command)
+        expect result.exit_code == 2 and result.stdout == ""
+        expect result.stderr.starts_with("namemap: cut: this map was cut short")
+      }
+    }
+  })
+}
