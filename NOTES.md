@@ -22,11 +22,6 @@
    is restored if the next frame's prefix is `E Shop:`.
 7. **What if a log's prefix itself reads as a whole frame,** such as `E: at com.shop(812)`? Nothing
    tells that from a frame with text after it, so every line is taken for one, and rule 8 fails.
-8. **Should a map be refused if it may have been cut short?** One that ends after a whole line, or
-   inside a short name or a comment, still reads, so it's accepted. A damaged `# {…}` is a plain
-   comment too. The format has no end mark, and a map that's written by hand may lack a last newline.
-   So a map that's cut between a folded call and its caller shows the call alone, and an empty file
-   restores nothing, both with no warning. Combined maps, at least, could be given an end mark.
 10. **What of text that looks just like a frame or an exception?** It's restored if a map has its
     class. That changes a script's `at t.value (app.js:12:345)`, which could as well be Java with a
     colon in its file, and a message's last line, if it's only `t` and is right above a frame.
@@ -57,6 +52,7 @@
    causes restored just as it does without the prefix.
 9. Another build's mark refuses my trace, and my own build's doesn't, also in brackets or before a
    comma.
+10. A combined map that's cut short at any byte is refused.
 
 ## Other rules
 
@@ -67,6 +63,8 @@
   as in ProGuard, even past the last. If that's 0, only the range's first line isn't known.
 - Lines go from 0 to 2,147,483,647. A map with a higher one, or a range that runs backward, is
   refused. A frame with a higher one isn't recognized, and a negative one counts as no line.
+- A begin mark counts on any line, so lines may be added above or below a combined map. An end mark
+  with no begin mark is ignored. A map that's both cut short and malformed is reported as cut short.
 - A map is refused if two classes have one short name, or if it has two different ids of one kind.
 - A map is refused if a name couldn't be written back: an original class that begins with a byte-order
   mark (after the file's own), or a member's short name that begins with `-> `.

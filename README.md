@@ -58,6 +58,13 @@ A combined map has the same format. It may list a class or a method a second tim
 that the first tool gave it, because the maps in turn would restore that name too. Other tools
 ignore its `namemap.*` comments, and so would take two candidates with one range for folded calls.
 
+## Maps that were cut short
+
+A combined map's first line is `# {"id":"namemap.begin"}`, and its last is `# {"id":"namemap.end"}`.
+Both commands refuse a map that's empty, that doesn't end in a line feed, or that has a begin mark
+with no end mark below it. A map with neither mark, such as a shrinker's own or an older combined one,
+still opens. If such a map was cut after a whole line, that can't be detected.
+
 ## Traces in logs
 
 A frame may have blanks before its parenthesis, and a trace's lines may begin with a log's prefix,
@@ -115,6 +122,11 @@ of each map that it's another file, and `restore` writes no file. Only tested: h
 parsed, which class a member goes under, which neighbors are folded calls, that reading adds nothing
 of its own, that valid maps are accepted and passed on in their order, and that `-o` saves the whole
 text or nothing.
+
+**Cut maps (10).** Proved: a map is refused as cut short just if it's empty, doesn't end in a line
+feed, or has a begin mark with no end mark below it. No such map is read, and no map or trace is then
+written. Only tested: which lines are those marks, and that a combined map has them first and last
+and nowhere else, so that it's refused wherever it's cut.
 
 **Blanks (7).** Proved: once a frame's `at` is found, blanks before its parenthesis don't change
 whether it's a frame, or its class, method, file or line. Finding the `at` is only tested.

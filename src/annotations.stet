@@ -9,7 +9,7 @@ pub type Annotation =
   // The rest are our own, for what a combined map has no other way to say.
   | source_file_of(class: Text, file: Text)  // of a class that was folded away and has no header
   | alternative  // the next line is another candidate, and not the caller of the line above
-  | begin        // the first line, which promises the last
+  | begin  // the first line, which promises the last
   | end
 
 data Metadata { id: Text, class: Text? = none, file_name: Text? = none }

@@ -65,7 +65,10 @@ claim before write_output(_, bytes) {
       and identical(combined, map))
 }
 
-claim before write_output(_, _) { map_reader.read_map never failed }
+claim before write_output(_, _) {
+  map_ends.check_whole never failed and map_reader.read_map never failed
+}
+
 claim never uses files except [files.read, write_output]
 claim never uses Stdout except [cli.read, cli.report, write_output]
 
@@ -75,6 +78,12 @@ fn read_input(path: Path?) -> List<u8> {
 
 fn load_map(file: cli.File) -> Mapping {
   text = read_input(file.path())
+
+  // This comes first, since a cut may also leave half of a line.
+  map_ends.check_whole(text) catch e {
+    fail Failure.bad_input("{file.text()}: this map was cut short: {e.message}")
+  }
+
   map_reader.read_map(text) catch e {
     fail Failure.bad_input("{file.text()}:{e.line_number}: {e.problem.message}")
   }

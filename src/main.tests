@@ -2,7 +2,7 @@
 import server/scenarios {
   CommandResult, check_all_or_nothing, read_file, run_command, start_command, write_file,
 }
-import ./samples { first_map, second_map }
+import ./samples { begin_mark, first_map, second_map }
 
 const crash = "z: sold\n\tat x.m(SourceFile:1)\n"
 
@@ -114,7 +114,9 @@ test "a map that's refused leaves an earlier combined map as it was" with scenar
   with_tool(() => {
     write_file("both", "# last week's\n")
     write_file("cut", "{second_map}    1:2:void ru")
-    (maps, exit_code) = each(("first cut", 2), ("first gone", 2), ("second first", 1))
+    write_file("bad", "{second_map}    1:2:void ru\n")
+    (maps, exit_code) =
+      each(("first cut", 2), ("first bad", 2), ("first gone", 2), ("second first", 1))
     result = run_command("compose {maps} -o both")
     expect result.exit_code == exit_code and result.stdout == ""
     expect read_file("both") == "# last week's\n"
@@ -134,9 +136,9 @@ test "output that can't be saved exits with 3" with scenarios {
 
 test "input that can't be used exits with 2" with scenarios {
   with_tool(() => {
-    write_file("cut", "A -> a:\n    1:2:void ru")
-    expect run_command("restore -m cut crash")
-      == refusal(2, "cut:2: expected a member, such as `1:3:void run():10:12 -> a`")
+    write_file("bad", "A -> a:\n    1:2:void ru\n")
+    expect run_command("restore -m bad crash")
+      == refusal(2, "bad:2: expected a member, such as `1:3:void run():10:12 -> a`")
     expect run_command("restore -m gone crash") == refusal(2, "gone: no such file or folder")
     expect run_command("restore -m first gone") == refusal(2, "gone: no such file or folder")
     expect run_command("restore crash").exit_code == 2
@@ -173,8 +175,6 @@ test "the maps' own mark is accepted before a comma" with scenarios {
       == CommandResult { stdout: "{mark}\tat com.shop.Cart.pay(Cart.java:21)\n" }
   })
 }
-
-const begin_mark = `# {"id":"namemap.begin"}` + "\n"
 
 test "a map that's cut between a folded call and its caller is refused" with scenarios {
   with_tool(() => {

@@ -66,7 +66,7 @@ fn write_members(edit text: Text, class: Class) {
 }
 
 pub fn write_map(map: Mapping) -> Text {
-  var text = ""
+  var text = "{Annotation.begin.comment()}\n"
   if map.build is some(id) { text.add("{Annotation.build(id).comment()}\n") }
   if map.map_id is some(id) { text.add("{Annotation.map_id(id).comment()}\n") }
 
@@ -86,5 +86,6 @@ pub fn write_map(map: Mapping) -> Text {
     write_members(edit text, class)
   }
 
+  text.add("{Annotation.end.comment()}\n")
   text
 }

@@ -1,10 +1,11 @@
 import ./compose { compose }
+import ./map_ends { check_whole }
 import ./map_reader { read_map }
-import ./samples { first_map, second_map }
+import ./samples { begin_mark, end_mark, first_map, second_map }
 
 test "a map is written as it was read" {
   text = each(first_map, second_map)
-  expect write_map(read_map(text)) == text
+  expect write_map(read_map(text)) == "{begin_mark}{text}{end_mark}"
 }
 
 test "a combined map" {
@@ -23,6 +24,7 @@ test "a combined map" {
     """
 
   expect write_map(compose(read_map(earlier), read_map(later))) == """
+    # \{"id":"namemap.begin"}
     # \{"id":"namemap.sourceFile","class":"app.Log","fileName":"Log.kt"}
     app.Main -> a:
         5:6:void app.Log.write():7:8 -> a
@@ -33,13 +35,14 @@ test "a combined map" {
     app.Main -> b:
         void run() -> a
         void stop(int) -> a
+    # \{"id":"namemap.end"}
 
     """
 }
 
 test "a combined map keeps the build's id, and the last map id" {
   combined = compose(read_map("# build_id: 41\n# pg_map_id: aa"), read_map("# pg_map_id: bb"))
-  expect write_map(combined) == "# build_id: 41\n# pg_map_id: bb\n"
+  expect write_map(combined) == "{begin_mark}# build_id: 41\n# pg_map_id: bb\n{end_mark}"
   expect write_map(compose(combined, read_map(""))) == write_map(combined)
   expect write_map(compose(read_map(""), combined)) == write_map(combined)
 }
@@ -80,4 +83,18 @@ test "a map with odd names reads back as it was written" (name: Name) {
 
   map = read_map(text) catch _ { return }
   expect read_map(write_map(map)) == map
+}
+
+test "no id or file in a map can pass for its end mark" {
+  mark = end_mark.trim()
+  quoted = mark.replace(`"`, `\"`)
+  map = each(
+    "# build_id: {mark.replace(" ", "")}",
+    "# pg_map_id: {mark.trim_prefix("# ")}",
+    "A -> a:\n# \{\"id\":\"sourceFile\",\"fileName\":\"{quoted}\"}",
+  )
+
+  text = write_map(read_map(map))
+  check_whole(text)
+  for size in 0..text.size { expect check_whole(text.bytes[..size]) fails _ }
 }

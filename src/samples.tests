@@ -1,4 +1,7 @@
-// The maps of two tools that ran on one small app.
+// The maps of two tools that ran on one small app, and the lines that go around a combined map.
+
+pub const begin_mark = `# {"id":"namemap.begin"}` + "\n"
+pub const end_mark = `# {"id":"namemap.end"}` + "\n"
 
 pub const first_map = """
   com.shop.Cart -> a.a:
