@@ -211,3 +211,43 @@ test "a combined map that's cut at any byte is refused" with scenarios {
     }
   })
 }
+
+test "a map with a Kotlin lambda's spaced name is read" with scenarios {
+  with_tool(() => {
+    map = "com.shop.CartTest$adds up$1 -> a.c:\n    1:3:void run():20:22 -> a\n"
+    expect restore_with(map, "\tat a.c.a(SourceFile:2)\n")
+      == CommandResult { stdout: "\tat com.shop.CartTest$adds up$1.run(CartTest.java:21)\n" }
+  })
+}
+
+test "spaced names and a blank source file, in a combined map with its own marks" with scenarios {
+  with_tool(() => {
+    map = """
+      # \{"id":"namemap.begin"}
+      # build_id: 4.2(41)
+      com.shop.CartTest$adds up$1 -> a.c:
+      # \{"id":"sourceFile","fileName":""}
+          1:3:void run():20:22 -> a
+      com.shop.CartTest$pays twice$1 -> com.shop.CartTest$pays twice$1:
+          1:1:void com.shop.CartTest$adds up$1.run():22:22 -> b
+          1:1:void go(com.shop.CartTest$adds up$1):50 -> b
+      # \{"id":"namemap.end"}
+
+      """
+    input = """
+      Build-Id: 4.2(41), phone 3 (Build-Id:4.2(41))
+      \tat a.c.a(SourceFile:2)
+      \tat com.shop.CartTest$pays twice$1.b(SourceFile:1)
+
+      """
+    stdout = """
+      Build-Id: 4.2(41), phone 3 (Build-Id:4.2(41))
+      \tat com.shop.CartTest$adds up$1.run(CartTest.java:21)
+      \tat com.shop.CartTest$adds up$1.run(CartTest.java:22)
+      \tat com.shop.CartTest$pays twice$1.go(CartTest.java:50)
+
+      """
+
+    expect restore_with(map, input) == CommandResult { stdout }
+  })
+}
