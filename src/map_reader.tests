@@ -66,3 +66,33 @@ test "a map's ids" {
     problem: :second_id,
   }
 }
+
+table Word | text: Str {
+  plain    | "adds"
+  at       | "at"
+  dotted   | "shop.Cart"
+  lambda   | "up$1"
+  dash     | "-"
+  accent   | "é"
+}
+
+test "a class's name may have spaces, in a header, a parameter or a member's own class" (
+  first: Word,
+  rest: List<Word>,
+) {
+  name = ([first] + rest).map(word => word.text).join(each(" ", "  "))
+  map = read_map("{name} -> {name}:\n int {name}.count -> a\n int {name}.run(int, {name}[]) -> b")
+  class = map.classes[name]
+  expect class.original == name
+  expect class.fields["a"] == [Field { class: name, name: "count", field_type: "int" }]
+
+  symbol = class.methods["b"].owners[0].symbol
+  expect symbol.class == name and symbol.name == "run" and symbol.parameters == "int,{name}[]"
+}
+
+test "a map with a blank source file is read as if that line weren't there" {
+  file = each("", " ", "  ", `\t`, `\n`, "\u{a0}")
+  blank = each(`# {"id":"sourceFile",`, `# {"id":"namemap.sourceFile","class":"A",`)
+  above = "A -> a:\n" + each("", `# {"id":"sourceFile","fileName":"A.kt"}` + "\n")
+  expect read_map("{above}{blank}\"fileName\":\"{file}\"}\n") == read_map(above)
+}

@@ -85,6 +85,20 @@ test "a map with odd names reads back as it was written" (name: Name) {
   expect read_map(write_map(map)) == map
 }
 
+test "a class's odd name changes no member whose type it is, once the combined map is saved" (
+  name: Name,
+) {
+  earlier = read_map("A{spelled(name)}1 -> a:") catch _ { return }
+  later = read_map("B -> b:\n a[] count -> c\n a make(a) -> m\n 1:2:a a.find():7 -> n")
+  class = read_map(write_map(compose(earlier, later))).classes["b"]
+  original = earlier.original_class("a")
+  expect class.fields["c"].map(field => "{field.class}.{field.name}") == ["B.count"]
+
+  (make, find) = (class.methods["m"].owners[0].symbol, class.methods["n"].owners[0].symbol)
+  expect make.class == "B" and make.name == "make" and make.parameters == original
+  expect find.class == original and find.name == "find"
+}
+
 test "no id or file in a map can pass for its end mark" {
   mark = end_mark.trim()
   quoted = mark.replace(`"`, `\"`)

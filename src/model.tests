@@ -3,14 +3,14 @@
 import random { Rng }
 
 // With so few names and lines, maps often overlap, reuse each other's names and leave gaps.
-pub const class_names: List<Text> = ["a", "b", "c.d"]
+pub const class_names: List<Text> = ["a", "b", "c.d", "e f.g h$1"]
 pub const method_names: List<Text> = ["a", "b", "c"]
 pub const highest_line = 9
 
 pub data Place { class: Text, method: Text, line: Int? }
 
 // One member line. `original` is the numbers after its parameters.
-data Row { class: Text, method: Text, parameters: Text, original: List<Int> }
+data Row { return_type: Text, class: Text, method: Text, parameters: Text, original: List<Int> }
 
 // The member lines for one frame, innermost first.
 data Group { short_name: Text, range: (Int, Int)?, rows: List<Row> }
@@ -29,9 +29,10 @@ fn random_row(edit rng: Rng, class: Str, width: Int, needs_lines: Bool) -> Row {
   }
 
   Row {
+    return_type: pick(edit rng, ["void", "a", "b[]"]),  // An earlier map may give these a space.
     class: if rng.below(3) == 0 { pick(edit rng, class_names) } else { class },
     method: pick(edit rng, method_names),
-    parameters: pick(edit rng, ["", "int", "a[],b"]),
+    parameters: pick(edit rng, ["", "int", "a[],b", "e f.g h$1"]),
     original,
   }
 }
@@ -81,7 +82,8 @@ pub fn Model.map_text(self, file: Str) -> Text {
         }
 
         original = row.original.map(line => ":{line}").join("")
-        text.add("  {range}void {name}({row.parameters}){original} -> {group.short_name}\n")
+        signature = "{row.return_type} {name}({row.parameters})"
+        text.add("  {range}{signature}{original} -> {group.short_name}\n")
       }
     }
   }
