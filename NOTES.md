@@ -27,9 +27,6 @@
     colon in its file, and a message's last line, if it's only `t` and is right above a frame.
 11. **Should other layouts of a trace be read?** `Fatal Exception: a.d`, and `Caused by a.d` with no
     colon, stay as they are. If a whole trace is on one line, only its first frame is restored.
-12. **Should a class's name be allowed a space?** Kotlin gives one to a lambda in a method whose name
-    has one. Such a map is refused, since a member line wouldn't show where its type ends. So is a map
-    that gives a blank source file, which could be taken as giving none.
 13. **Can a caller have several original lines?** `1:3:void pay():20:22` and then
     `1:3:void total(int):40:42`, with one short name, are read as `pay` folded into `total`. They
     could be read as two candidates.
@@ -40,7 +37,8 @@
 
 ## Rules that must always hold
 
-1. The combined map restores every trace just as its maps do when they're applied in turn.
+1. The combined map restores every trace just as its maps do when they're applied in turn, also once
+   it's saved, and with spaced names.
 2. A frame comes back with the original class, method and line that the map gives it, and with every
    call that was folded into it, innermost first.
 3. If a short name could mean several methods, I see all of them.
@@ -66,8 +64,9 @@
 - A begin mark counts on any line, so lines may be added above or below a combined map. An end mark
   with no begin mark is ignored. A map that's both cut short and malformed is reported as cut short.
 - A map is refused if two classes have one short name, or if it has two different ids of one kind.
-- A map is refused if a name couldn't be written back: an original class that begins with a byte-order
-  mark (after the file's own), or a member's short name that begins with `-> `.
+- A map is refused if an original class begins with a byte-order mark (after the file's own), if `->`
+  is one of several words in a class's name, or if a member's short name begins with `-> `.
+- A blank source file is taken as giving none.
 - A combined map keeps the ids and source files, and drops other comments. R8's notes on synthesized
   methods aren't used, so those frames are shown as the map lists them.
 - A frame's file is the one that a map gives for its class. Otherwise it's the trace's own if that's

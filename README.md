@@ -53,6 +53,9 @@ into
   name that have no range. Failing that, or if the frame has no line, every method of that name is a
   candidate, and is shown without a line.
 - A class or a method that isn't listed kept its name.
+- A class's name may have spaces, as Kotlin's `CartTest$adds up$1` does. But a member's type ends at
+  its first space, and the rest is taken for part of the member's name. So where a combined map's
+  return type or field type would have a space, it has `_`.
 
 A combined map has the same format. It may list a class or a method a second time, under the name
 that the first tool gave it, because the maps in turn would restore that name too. Other tools

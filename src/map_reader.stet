@@ -12,7 +12,7 @@ pub table Problem | message: Str {
   not_utf8        | "this line isn't UTF-8"
   bad_header      | "expected a class header, such as `com.example.Main -> a:`"
   bad_member      | "expected a member, such as `1:3:void run():10:12 -> a`"
-  bad_file_name   | "a source file's name can't be blank or have control characters"
+  bad_file_name   | "a source file's name can't have control characters"
   bad_id          | "an id has to be one word"
   second_id       | "this map already has a different id"
   no_class        | "this member has no class header above it"
@@ -147,7 +147,8 @@ fn Reader.add_member(edit self, line: Str) {
 }
 
 fn Reader.set_source_file(edit self, class: Str, file: Str) {
-  if file.is_blank() or file.has_controls() { fail Problem.bad_file_name }
+  if file.is_blank() { return }
+  if file.has_controls() { fail Problem.bad_file_name }
   @map.source_files[class] = file
 }
 

@@ -11,8 +11,13 @@ fn member_name(class: Str, name: Str, header: Str) -> Text {
   if class == header { name } else { "{class}.{name}" }
 }
 
+// Composing can give a member's type a space, and what follows that would be read as the member's
+// name. No trace shows a type, so changing it changes no answer.
+fn member_type(name: Str) -> Text { name.replace(" ", "_") }
+
 fn signature(symbol: Symbol, header: Str) -> Text {
-  "{symbol.return_type} {member_name(symbol.class, symbol.name, header)}({symbol.parameters})"
+  name = member_name(symbol.class, symbol.name, header)
+  "{member_type(symbol.return_type)} {name}({symbol.parameters})"
 }
 
 // This is never empty, since the reader would take two lines without it for overloads.
@@ -56,7 +61,7 @@ fn write_members(edit text: Text, class: Class) {
   for short_name, fields in class.fields {
     for field in fields {
       name = member_name(field.class, field.name, class.original)
-      text.add("{indent}{field.field_type} {name} -> {short_name}\n")
+      text.add("{indent}{member_type(field.field_type)} {name} -> {short_name}\n")
     }
   }
 

@@ -40,6 +40,11 @@ test "a combined map" {
     """
 }
 
+test "a space in a member's type is written as an underscore" {
+  combined = compose(read_map("A b -> a:"), read_map("B -> b:\n a[] all -> c\n a like(a) -> d"))
+  expect write_map(combined).contains("    A_b[] all -> c\n    A_b like(A b) -> d\n")
+}
+
 test "a combined map keeps the build's id, and the last map id" {
   combined = compose(read_map("# build_id: 41\n# pg_map_id: aa"), read_map("# pg_map_id: bb"))
   expect write_map(combined) == "{begin_mark}# build_id: 41\n# pg_map_id: bb\n{end_mark}"

@@ -12,7 +12,7 @@ pub type Member = field(short_name: Text, field: Field) | method(MethodLine)
 // These have a meaning in a map or a frame, so a name with one couldn't be written back.
 const punctuation = ascii_set("(),:#")
 
-// Kotlin allows spaces in the name of a member.
+// Kotlin allows spaces in the name of a member, and names a lambda's class after its method.
 fn is_member_name(name: Str) -> Bool {
   not name.is_empty()
     and name == name.trim()
@@ -20,7 +20,10 @@ fn is_member_name(name: Str) -> Bool {
     and name.bytes.find_in(punctuation) is none
 }
 
-fn is_class_name(name: Str) -> Bool { is_member_name(name) and not name.has(' ') }
+// With an arrow among its words, a header wouldn't show where its original name ends.
+fn is_class_name(name: Str) -> Bool {
+  is_member_name(name) and not (name.has(' ') and name.words().has("->"))
+}
 
 fn parse_line_number(text: Str) -> Line? { Line.of(try text.parse_digits(10)) }
 
@@ -47,6 +50,7 @@ pub fn parse_header(line: Str) -> Header? {
 }
 
 // Parses `int count -> a` or `1:3:void run(int):10:12 -> b`, as a member of this original class.
+// Its type ends at the first space.
 pub fn parse_member(line: Str, class: Str) -> Member? {
   (left, short_name) = try cut_arrow(line)
 

@@ -5,7 +5,17 @@ fn method(line: Str) -> MethodLine {
 
 test "a header" {
   expect parse_header("app.Main$1 -> a.b:") == Header { original: "app.Main$1", short_name: "a.b" }
-  expect parse_header(each("app.Main -> a", "app.Main:", " -> a:", "a b -> c:", "a -> :")) is none
+  expect parse_header(each("app.Main -> a", "app.Main:", " -> a:", "a -> :")) is none
+}
+
+test "a header's names may have spaces, but no arrow" {
+  expect parse_header("a b -> c d:") == Header { original: "a b", short_name: "c d" }
+  expect parse_header(each("a -> b -> c:", "a -> -> c:", "a -> \t-> c:", "a\tb -> c:")) is none
+}
+
+test "a member's type ends at its first space" {
+  symbol = method("app.Test$adds up$1 make() -> a").call.symbol
+  expect symbol.return_type == "app.Test$adds" and symbol.name == "up$1 make"
 }
 
 test "names that couldn't be written back are refused" {

@@ -302,3 +302,11 @@ test "carriage returns at the ends of lines change nothing else" (
   expect restored_in_shop(text.replace("\n", ending).trim_suffix("\n"))
     == expected.trim_suffix("\n")
 }
+
+test "a short name with spaces is restored as an exception and as a frame" {
+  log = each("", "E Shop: ")
+  maps = [read_map("app.Test$looks at it$1 -> a.looks at b:")]
+  crash = "{log}%: sold\n{log}\tat %.run(Test.kt:3)\n{log}Caused by: %\n"
+  expect restore_trace(maps, crash.replace("%", "a.looks at b")).utf8_lossy()
+    == crash.replace("%", "app.Test$looks at it$1")
+}
