@@ -251,3 +251,12 @@ test "spaced names and a blank source file, in a combined map with its own marks
     expect restore_with(map, input) == CommandResult { stdout }
   })
 }
+
+test "a script's stack stays as it is" with scenarios {
+  with_tool(() => {
+    script = "    at t.value (app.js:12:345)\n    at t.a(index.android.bundle:1:2)\n"
+    map = "com.shop.Cart -> t:\n    1:3:void pay():20:22 -> a\n"
+    expect restore_with(map, "{script}\tat t.a(com.shop:cart@@18.0.1:2)\n")
+      == CommandResult { stdout: "{script}\tat com.shop.Cart.pay(Cart.java:21)\n" }
+  })
+}
