@@ -36,7 +36,19 @@ pub spec fn has_parts(line: [u8], parsed: FrameLine) -> Bool {
     and is_location(line[head.size..line.size - tail.size], parsed.source, parsed.frame.line)
 }
 
+// The text ends in a colon, digits, a colon and digits, as a script's `app.js:12:345` does.
+spec fn has_column(text: [u8]) -> Bool {
+  any first in 0..text.size {
+    any second in first + 2..text.size - 1 {
+      text[first] == ':'
+        and text[second] == ':'
+        and every at in first + 1..text.size { at == second or text[at].is_digit() }
+    }
+  }
+}
+
 spec fn is_location(text: [u8], source: [u8], line: Line?) -> Bool {
+  if has_column(text) { return false }
   if text == source { return line is none and not text.has(':') }
   (source + ":").is_prefix_of(text)
     and parsed_int(text[source.size + 1..]) is some(number)

@@ -57,3 +57,27 @@ test "a frame is read the same whatever its file is called" (parts: List<FilePar
   expect parsed.frame == Frame { class: "a", method: "b", line }
   expect parsed.source == file and parsed.after == after.bytes
 }
+
+test "a line and a column make no frame, whatever is before them" (
+  parts: List<FilePart>,
+  line: u64,
+  column: u64,
+) {
+  file = parts.map(part => part.text).join("")
+  start = each("    at ", "E ReactNative: at ") + each("a.b(", "a.b (")
+  expect parse_frame("{start}{file}:{line}:{column}){each("", " (main)")}") is none
+}
+
+test "a location that only comes close to having a column is a frame's" {
+  (source, line) = each(
+    ("12", "3"),
+    ("app.js:", "3"),
+    ("app:v12", "3"),
+    ("app:12 ", "3"),
+    ("app:-12", "3"),
+    ("app:1:2a", "3"),
+    ("app:12", "-1"),
+  )
+
+  expect parse_frame("\tat a.b({source}:{line})")?.source == source
+}
