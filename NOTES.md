@@ -22,9 +22,6 @@
    is restored if the next frame's prefix is `E Shop:`.
 7. **What if a log's prefix itself reads as a whole frame,** such as `E: at com.shop(812)`? Nothing
    tells that from a frame with text after it, so every line is taken for one, and rule 8 fails.
-10. **What of text that looks just like a frame or an exception?** It's restored if a map has its
-    class. That changes a script's `at t.value (app.js:12:345)`, which could as well be Java with a
-    colon in its file, and a message's last line, if it's only `t` and is right above a frame.
 11. **Should other layouts of a trace be read?** `Fatal Exception: a.d`, and `Caused by a.d` with no
     colon, stay as they are. If a whole trace is on one line, only its first frame is restored.
 13. **Can a caller have several original lines?** `1:3:void pay():20:22` and then
@@ -74,7 +71,8 @@
 - A frame is `at class.method(…)`, indented or after a log's prefix. It's left alone if no map has
   its class. What's around it, and its line ending, go on each line that replaces it.
 - A line ends at a line feed, and any carriage returns before that are part of its ending.
-- A frame's file may be any text whose parentheses pair up, such as `Shop 4.2 (41)`.
+- A frame's file may be any text whose parentheses pair up, such as `Shop 4.2 (41)`. But a location
+  that ends in a colon, digits, a colon and digits is a script's, and makes its line no frame.
 - A frame's class and method have no colon. A loader or a module may come before the class, as in
   `app//`, but a full path or a URL makes the line no frame.
 - If a log's prefix has the word `at` where a frame could begin, the frame is the last `at` of the
@@ -83,7 +81,8 @@
   that replaces the frame. A space inside the name is part of it.
 - An exception's class is restored at the start of a line, after the log prefix of the next frame,
   and after `Caused by:`, `Suppressed:` or `Exception in thread "…"`. A name with no package needs
-  one of those labels, or a frame right below it. Names in messages, and `... 3 more`, stay.
+  one of those labels, or a frame right below it. Names in messages, and `... 3 more`, stay. But
+  a message's last line is taken for an exception if it's just a class's name, right above a frame.
 - `Caused by:` and `Suppressed:` also count right after the log prefix of the nearest frame above,
   whatever comes below, and the rest of that line is a message. The two prefixes may differ only in
   numbers, blanks, `AM` or `PM`, and short English names of months and days.

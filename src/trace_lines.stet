@@ -158,11 +158,19 @@ pub proof fn blanks_change_nothing(
   prove (name + gap).trim_end_chars(blanks) == name.trim_end_chars(blanks)
 }
 
+fn is_digits(text: Str) -> Bool {
+  not text.is_empty() and text.bytes.all(byte => byte.is_digit())
+}
+
 // Parses `SourceFile:3` or `Unknown Source`. Java's line is negative if it isn't known.
 fn parse_location(location: Str) -> (Str, Line?)? {
   claim if result is some((source, line)) { is_location(location, source, line) }
 
   (source, some(digits)) = location.cut_last(':') else return (location, none)
+
+  // A script gives a line and then a column, which Java never does.
+  if source.cut_last(':').1 is some(line) and is_digits(line) and is_digits(digits) { return none }
+
   number = try digits.to_int()
   (source, if number < 0 { none } else { try Line.of(number) })
 }
