@@ -260,3 +260,34 @@ test "a script's stack stays as it is" with scenarios {
       == CommandResult { stdout: "{script}\tat com.shop.Cart.pay(Cart.java:21)\n" }
   })
 }
+
+test "a trace's Kotlin file is kept for the frame's own class" with scenarios {
+  with_tool(() => {
+    map = """
+      com.shop.Cart -> a.b:
+          1:3:void pay():20:22 -> a
+          4:4:void com.shop.Item.check():7:7 -> a
+          4:4:void pay():23 -> a
+      com.shop.Till -> a.e:
+      # \{"id":"sourceFile","fileName":"Tills.kt"}
+
+      """
+    input = """
+      \tat a.b.a(Models.kt:2)
+      \tat a.b.a(Models.kt:4)
+      \tat a.b.a(b.java:1)
+      \tat a.e.run(Models.kt:9)
+
+      """
+    stdout = """
+      \tat com.shop.Cart.pay(Models.kt:21)
+      \tat com.shop.Item.check(Item.java:7)
+      \tat com.shop.Cart.pay(Models.kt:23)
+      \tat com.shop.Cart.pay(Cart.java:20)
+      \tat com.shop.Till.run(Tills.kt:9)
+
+      """
+
+    expect restore_with(map, input) == CommandResult { stdout }
+  })
+}
