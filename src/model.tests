@@ -128,6 +128,17 @@ fn Model.stack_meanings(self, stack: [Place]) -> List<List<Place>> {
   @meanings(stack[0]).flat_map(inner => callers.map(outer => inner + outer))
 }
 
+pub fn original_class(models: [Model], short_name: Str) -> Text {
+  var name: Text = short_name
+  for model in reverse models {
+    if model.sections.first_where(each => each.short_name == name) is some(section) {
+      name = section.original
+    }
+  }
+
+  name
+}
+
 pub fn meanings_in_turn(models: [Model], place: Place) -> Set<List<Place>> {
   var stacks: List<List<Place>> = [[place]]
   for model in reverse models {

@@ -11,15 +11,18 @@ pub spec fn is_mapped(maps: [Mapping], class: Text) -> Bool {
   any map in maps { map.classes.has(class) }
 }
 
-pub spec fn location_text(maps: [Mapping], frame: Frame, in_trace: Str) -> [u8] {
-  if in_trace == "Native Method" { return in_trace }
-  file = if file_in_turn(maps, frame.class) is some(listed) {
+// A map's file comes first, then the trace's Kotlin file for the frame's own class, then a guess.
+pub spec fn location_text(maps: [Mapping], line: FrameLine, call: Frame) -> [u8] {
+  if line.source == "Native Method" { return line.source }
+  file = if file_in_turn(maps, call.class) is some(listed) {
     listed.bytes
+  } else if line.source.ends_with(".kt") and call.class == class_in_turn(maps, line.frame.class) {
+    line.source.bytes
   } else {
-    guessed_file(frame.class, in_trace)
+    guessed_file(call.class, line.source)
   }
 
-  if frame.line is some(line) { file + ":" + signed_decimal(line) } else { file }
+  if call.line is some(number) { file + ":" + signed_decimal(number) } else { file }
 }
 
 // The frame's line with this call in its place.
@@ -30,7 +33,7 @@ pub spec fn call_line(maps: [Mapping], line: FrameLine, call: Frame) -> [u8] {
     + call.method
     + line.gap
     + "("
-    + location_text(maps, call, line.source)
+    + location_text(maps, line, call)
     + ")"
     + line.after
 }

@@ -24,19 +24,19 @@ fn knows_class(maps: [Mapping], short_name: Str) -> Bool {
   maps.any(map => map.classes.has(short_name))
 }
 
-fn location(maps: [Mapping], frame: Frame, in_trace: Str) -> Text {
-  claim result == location_text(maps, frame, in_trace)
+fn location(maps: [Mapping], line: FrameLine, call: Frame) -> Text {
+  claim result == location_text(maps, line, call)
 
-  if in_trace == "Native Method" { return in_trace }
-  file: Text = frames.source_file(maps, frame.class) else guess_source_file(frame.class, in_trace)
-  if frame.line is some(line) { "{file}:{line}" } else { file }
+  if line.source == "Native Method" { return line.source }
+  file: Text = frames.source_file(maps, call.class) else guess_source_file(call.class, line.source)
+  if call.line is some(number) { "{file}:{number}" } else { file }
 }
 
 fn write_call(maps: [Mapping], line: FrameLine, frame: Frame, label: Str) -> List<u8> {
   claim result == call_line(maps, line, frame) + label
 
   call = "{frame.class}.{frame.method}"
-  concat([line.before, call, line.gap, "({location(maps, frame, line.source)})", line.after, label])
+  concat([line.before, call, line.gap, "({location(maps, line, frame)})", line.after, label])
 }
 
 // Returns a line for each call of each candidate.
