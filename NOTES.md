@@ -27,8 +27,6 @@
 13. **Can a caller have several original lines?** `1:3:void pay():20:22` and then
     `1:3:void total(int):40:42`, with one short name, are read as `pay` folded into `total`. They
     could be read as two candidates.
-14. **Should a trace's own file be kept if it isn't named after the class?** `Models.kt` becomes
-    `Cart.java` if no map gives a file, since nothing tells it from a name that a tool made up.
 15. **Should R8's notes on outlines be used?** They aren't, so an outlined frame is shown under its
     generated name, and its caller without the line that those notes would give.
 
@@ -66,8 +64,9 @@
 - A blank source file is taken as giving none.
 - A combined map keeps the ids and source files, and drops other comments. R8's notes on synthesized
   methods aren't used, so those frames are shown as the map lists them.
-- A frame's file is the one that a map gives for its class. Otherwise it's the trace's own if that's
-  named after the class, or else the outermost class with `.java`. `Native Method` stays.
+- A call's file is the one that a map gives for its class. Otherwise it's the trace's own, if that's
+  named after the class, or if it ends in `.kt` and the frame's class restores to the call's. Failing
+  that, it's the outermost class with `.java`. `Native Method` stays.
 - A frame is `at class.method(…)`, indented or after a log's prefix. It's left alone if no map has
   its class. What's around it, and its line ending, go on each line that replaces it.
 - A line ends at a line feed, and any carriage returns before that are part of its ending.

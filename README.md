@@ -101,8 +101,9 @@ and signatures, which no trace shows, are only tested too.
 **Calls and candidates (2, 3).** Proved: a line that's taken for a frame of a mapped class is
 replaced by every meaning that the maps give it, once each, and by nothing else. Each comes with its
 class, method and line, and with all its folded calls in the order that they were read. With no line
-to go by, every method of that name is shown, and none is given a line. Which lines are taken for
-frames is only tested, as is the guess at a file that no map gives.
+to go by, every method of that name is shown, and none is given a line. Where no map gives a file, a
+trace's `.kt` file is kept for the calls of the class that the frame's restores to. Which lines are
+taken for frames is only tested, as is the guess at any other file that no map gives.
 
 **Builds (4, 9).** Proved: the maps that are combined or applied name no two builds, and name the one
 that `--build` asks for. A trace fails its check just if it has a mark that the maps contradict: a

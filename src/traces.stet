@@ -24,11 +24,21 @@ fn knows_class(maps: [Mapping], short_name: Str) -> Bool {
   maps.any(map => map.classes.has(short_name))
 }
 
+// For a call whose file no map gives. A Kotlin file may hold any class, whatever its name, but it's
+// only the frame's own class that the trace gives a file for.
+fn unlisted_file(maps: [Mapping], line: FrameLine, class: Str) -> Text {
+  if line.source.ends_with(".kt") and class == frames.restore_class(maps, line.frame.class) {
+    line.source
+  } else {
+    guess_source_file(class, line.source)
+  }
+}
+
 fn location(maps: [Mapping], line: FrameLine, call: Frame) -> Text {
   claim result == location_text(maps, line, call)
 
   if line.source == "Native Method" { return line.source }
-  file: Text = frames.source_file(maps, call.class) else guess_source_file(call.class, line.source)
+  file: Text = frames.source_file(maps, call.class) else unlisted_file(maps, line, call.class)
   if call.line is some(number) { "{file}:{number}" } else { file }
 }
 
