@@ -126,3 +126,32 @@ test "no later map can start from a class that a tool has renamed" (seed: u64) {
   (first, second, third) = (random_map(edit rng), random_map(edit rng), random_map(edit rng))
   expect not is_accepted(["{first}\nItem -> x:", second, "{third}\nItem -> y:"])
 }
+
+test "maps with no class in common are only accepted if both name the same build" {
+  id = "# build_id: 42\n"
+  (first_id, second_id) = each((id, ""), ("", id), ("", ""))
+  expect check(["{first_id}com.shop.Cart -> a.b:", "{second_id}org.Other -> x:"]) fails Refusal {
+    map: 1,
+    reason: :unrelated,
+  }
+
+  check(["{id}com.shop.Cart -> a.b:", "{id}org.Other -> x:"])
+}
+
+test "the maps of any number of tools are accepted in their order" (seed: u64) {
+  var rng = random.new(seed)
+  count = 1 + rng.below(4)
+  tools = each(3..=5)
+  names = List.filled_by(tools + 1, _ => some_names(edit rng, count))
+  check_maps(List.filled_by(tools, at => read_map(map_between(names[at], names[at + 1]))), none)
+}
+
+test "an inner class that was renamed can't be started from, though a generated one can" {
+  class = each("Cart$Line", "Cart$1", "Cart$Line$1", "$Proxy", "CartTest$adds up$1")
+  expect check(["Cart -> a:\n{class} -> b:", "a -> x:\n{class} -> y:"]) fails Refusal {
+    map: 1,
+    reason: :renamed_earlier(found),
+  } and found == class
+
+  check(["Cart -> a:\n{class}$$Lambda0 -> b:", "a -> x:\n{class}$$Lambda0 -> y:"])
+}

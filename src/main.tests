@@ -291,3 +291,14 @@ test "a trace's Kotlin file is kept for the frame's own class" with scenarios {
     expect restore_with(map, input) == CommandResult { stdout }
   })
 }
+
+test "a map with an id isn't combined with an unrelated one that has none" with scenarios {
+  with_tool(() => {
+    write_file("first", "# build_id: 42\ncom.shop.Cart -> a.b:\n")
+    write_file("second", "org.Other -> x:\n")
+    expect run_command("compose first second") == refusal(
+      1,
+      "second: this map doesn't follow the one before it: they have no class in common",
+    )
+  })
+}
