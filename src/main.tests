@@ -302,3 +302,12 @@ test "a map with an id isn't combined with an unrelated one that has none" with 
     )
   })
 }
+
+test "a folded call is shown with a caller whose lines weren't changed" with scenarios {
+  with_tool(() => {
+    members = "    4:4:void com.shop.Item.check():7:7 -> a\n    4:4:void pay() -> a\n"
+    stdout = "\tat com.shop.Item.check(Item.java:7)\n\tat com.shop.Cart.pay(Cart.java:4)\n"
+    expect restore_with("com.shop.Cart -> a.b:\n{members}", "\tat a.b.a(SourceFile:4)\n")
+      == CommandResult { stdout }
+  })
+}

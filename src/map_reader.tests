@@ -12,6 +12,11 @@ test "lines with one range are calls that were folded together" {
   expect meanings(["1:2:void log() -> b", "# why", "1:2:void run():20 -> b"], 1) == ["log in run"]
 }
 
+test "a caller needs no original line if the call that was folded into it has one" {
+  call = "1:2:void log(){each(":7", ":7:7", ":7:8", ":0")} -> b"
+  expect meanings([call, "1:2:void run() -> b"], 1) == ["log in run"]
+}
+
 test "overloads that share a range are separate candidates" {
   expect meanings(["1:2:void log() -> b", "1:2:void run() -> b"], 1) == ["log", "run"]
   expect meanings(["1:2:void log():7 -> b", "1:3:void run():20 -> b"], 1) == ["log", "run"]

@@ -45,8 +45,12 @@ fn random_group(edit rng: Rng, class: Str) -> Group {
 
   first = rng.below(6)
   width = rng.below(4)
-  depth = if rng.below(3) == 0 { 2 } else { 1 }
-  rows = List.filled_by(depth, at => random_row(edit rng, class, width, needs_lines: at > 0))
+  var rows: List<Row> = [random_row(edit rng, class, width, needs_lines: false)]
+  if rng.below(3) == 0 {
+    // Two rows are a call and its caller if either gives an original line.
+    rows.push(random_row(edit rng, class, width, needs_lines: rows[0].original.is_empty()))
+  }
+
   Group { short_name, range: (first, first + width), rows }
 }
 
