@@ -311,3 +311,16 @@ test "a folded call is shown with a caller whose lines weren't changed" with sce
       == CommandResult { stdout }
   })
 }
+
+test "frames right after a bracketed time are restored through three maps" with scenarios {
+  with_tool(() => {
+    write_file("first", pay_map)
+    write_file("second", "a.b -> x:\n")
+    write_file("third", "x -> y:\n")
+    input = "[10:00:01] at a.b.a(SourceFile:2)\n[10:00:01] at y.a(SourceFile:3)\n"
+    stdout = "[10:00:01] at com.shop.Cart.pay(Cart.java:21)\n"
+      + "[10:00:01] at com.shop.Cart.pay(Cart.java:22)\n"
+    expect run_command("restore -m first -m second -m third", input: input)
+      == CommandResult { stdout }
+  })
+}

@@ -8,6 +8,11 @@ test "a frame, with all that can surround it" {
   expect parsed.after == " ~[app.jar]".bytes
 }
 
+test "a frame may begin its line, be indented, or follow a prefix that ends in `:` or `]`" {
+  before = each("", " ", "\t", "E Shop\t", "E Shop  ", "E Shop: ", "[10:00:01] ", "I [main] ")
+  expect parse_frame("{before}at a.b(SourceFile:3)")?.before == "{before}at ".bytes
+}
+
 test "a frame with no line" {
   location = each("Unknown Source", "Native Method", "", "SourceFile:-1")
   expect parse_frame("at a.b({location})")?.frame == Frame { class: "a", method: "b", line: none }
