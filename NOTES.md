@@ -2,33 +2,11 @@
 
 ## Open questions about the spec
 
-1. **Which format?** The spec names none. Its description fits the maps of ProGuard and R8, and
-   Java-style traces, so those are what's read.
-2. **How is a build recognized?** A map may say `# build_id: ID`, and a trace `Build-Id: ID`. Both
-   are our own convention. R8's `# pg_map_id:` is compared with `r8-map-id-…` in frames too. Two
-   maps are also refused if their class names show that one doesn't follow the other. A trace with
-   no id can't be told from another build's, so it's restored. `--build` checks the maps, but one id
-   is enough for a chain, so another build's map that has no id passes too, if its class names fit.
-3. **Should composing use signatures to tell overloads apart?** It doesn't. A frame has no
-   signature, so applying the maps in turn can't, and the combined map has to give the same answers.
-   That's costly if the first map has no lines: one frame with six folded calls, each of ten
-   overloads, has a million candidates, and takes 214 MB of the combined map.
-4. **Should the combined map drop the names that the second tool replaced?** It keeps them, unless
-   the second tool reused them, since applying the maps in turn would restore them too.
-5. **Do unrecognized lines of a map pass through?** No, only those of a trace. A map with a line
-   that can't be read is refused, since skipping it would give wrong answers.
-6. **Should the frame below have to match a line's prefix, as the frame above does?** Words in the
-   same columns are enough, since a prefix may hold a counter or an id. So the `a.d` of `I Seen: a.d`
-   is restored if the next frame's prefix is `E Shop:`.
-7. **What if a log's prefix itself reads as a whole frame,** such as `E: at com.shop(812)`? Nothing
-   tells that from a frame with text after it, so every line is taken for one, and rule 8 fails.
-11. **Should other layouts of a trace be read?** `Fatal Exception: a.d`, and `Caused by a.d` with no
-    colon, stay as they are. If a whole trace is on one line, only its first frame is restored.
-13. **Can a caller have several original lines?** `1:3:void pay():20:22` and then
-    `1:3:void total(int):40:42`, with one short name, are read as `pay` folded into `total`. They
-    could be read as two candidates.
-15. **Should R8's notes on outlines be used?** They aren't, so an outlined frame is shown under its
-    generated name, and its caller without the line that those notes would give.
+1. **Should a mark count as a field of JSON?** `"Build-Id": "41"` has a quote inside its label, so
+   it's no mark, and any build's map restores its trace. And `Build-Id: "42"` has a quote before its
+   id, so build 42's own map refuses it.
+2. **May one build's id be another's, with a comma or the like and more after it?** If so, the two
+   can't be told apart: build `42`'s map accepts `Build-Id: 42,1`.
 
 ## Rules that must always hold
 
@@ -42,7 +20,8 @@
 6. A map that can't be read in full is refused, and my maps are never overwritten.
 7. Blanks before a frame's parenthesis never change which calls and lines I'm shown.
 8. A trace with one log prefix on all its lines, and at least one frame above its causes, has those
-   causes restored just as it does without the prefix.
+   causes restored just as it does without the prefix. The exception is a prefix that itself reads as
+   a whole frame, such as `E: at com.shop(812)`, since every line is then taken for that frame.
 9. Another build's mark refuses my trace, and my own build's doesn't, also in brackets or before a
    comma.
 10. A combined map that's cut short at any byte is refused.
@@ -51,17 +30,20 @@
 
 - Candidates are sorted by class, method and line. Overloads that would print the same are shown once.
 - Neighbors with one range are overloads, and not folded calls, if neither gives an original line,
-  or if `# {"id":"namemap.alternative"}` is between them.
+  or if `# {"id":"namemap.alternative"}` is between them. Otherwise they're folded calls, even if the
+  caller has several original lines.
 - If a range and its original range differ in length, lines count up from the first original line,
   as in ProGuard, even past the last. If that's 0, only the range's first line isn't known.
 - Lines go from 0 to 2,147,483,647. A map with a higher one, or a range that runs backward, is
   refused. A frame with a higher one isn't recognized, and a negative one counts as no line.
 - A begin mark counts on any line, so lines may be added above or below a combined map. An end mark
   with no begin mark is ignored. A map that's both cut short and malformed is reported as cut short.
+- Only a trace's unrecognized lines pass through. A map with a line that can't be read is refused.
 - A map is refused if two classes have one short name, or if it has two different ids of one kind.
 - A map is refused if an original class begins with a byte-order mark (after the file's own), if `->`
   is one of several words in a class's name, or if a member's short name begins with `-> `.
 - A blank source file is taken as giving none.
+- Composing doesn't tell overloads apart by their signatures, since a frame has none.
 - A combined map keeps the ids and source files, and drops other comments. R8's notes on synthesized
   methods aren't used, so those frames are shown as the map lists them.
 - A call's file is the one that a map gives for its class. Otherwise it's the trace's own, if that's
@@ -75,7 +57,7 @@
 - A frame's class and method have no colon. A loader or a module may come before the class, as in
   `app//`, but a full path or a URL makes the line no frame.
 - If a log's prefix has the word `at` where a frame could begin, the frame is the last `at` of the
-  line that follows a tab or two spaces.
+  line that follows a tab or two spaces. Such an `at` inside a class's name is taken that way too.
 - Spaces or tabs before a frame's parenthesis are no part of the method's name, and go on each line
   that replaces the frame. A space inside the name is part of it.
 - An exception's class is restored at the start of a line, after the log prefix of the next frame,
@@ -87,6 +69,7 @@
   numbers, blanks, `AM` or `PM`, and short English names of months and days.
 - The next frame's prefix may differ from a line's in those ways too. Or they may differ in any
   words, if those are in the same columns and the last ends in any punctuation that the frame's does.
+  So the `a.d` of `I Seen: a.d` is restored if the next frame's prefix is `E Shop:`.
 - A frame whose prefix extends the one above it may just be quoted in a message, so both count.
 - If an exception's message quotes a frame of a mapped class, both are restored, and the line is
   repeated for each call or candidate. With no label, that takes a frame that isn't indented.
@@ -94,7 +77,8 @@
   are skipped, and with nothing more on its line it's no mark.
 - One mark of another build refuses the whole trace. If the maps have no id to compare a mark with,
   the trace is restored with a warning.
-- One id is enough for a chain of maps, but `--build` refuses a chain that has none.
+- One id is enough for a chain of maps, but `--build` refuses a chain that has none. So another
+  build's map that has no id passes, if its class names fit.
 - Going by class names, a map is refused if more classes fit with it before its neighbor than after,
   if it starts from a class that an earlier tool had renamed, or if the two have no class in
   common. The last is allowed if both name the same build. A map with no classes is no neighbor.

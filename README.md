@@ -86,6 +86,13 @@ checked.
 just if it gives their whole id and then a blank, the line's end, or one of `)]}",;`. An id may hold
 punctuation, as `4.2(41)` does.
 
+## Limits
+
+- Other layouts of a trace aren't read. `Fatal Exception: a.d`, and `Caused by a.d` with no colon, stay
+  as they are. If a whole trace is on one line, only one of its frames is restored.
+- R8's notes on outlines aren't used. An outlined frame is shown under its generated name, and its
+  caller without the line that those notes would give.
+
 ## What's proved, and what's tested
 
 The numbers are those of the rules in NOTES.md. Each proof covers every run that doesn't panic, and
@@ -145,4 +152,5 @@ Checked at run time: that each method has a call, and no rule that takes a line 
 
 Everything is held in memory, which takes about ten times the size of the maps. Composing an 80 MB
 map with a second one takes 3 seconds and 1.7 GB. If several folded calls of one frame are each
-ambiguous, every combination is a candidate, so their numbers multiply.
+ambiguous, every combination is a candidate, so their numbers multiply: six calls of ten overloads
+each take 214 MB of a combined map.
