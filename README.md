@@ -84,7 +84,7 @@ checked.
 
 `Build-Id:` counts at the start of a word, and right after any of `([{",;`. It agrees with the maps
 just if it gives their whole id and then a blank, the line's end, or one of `)]}",;`. An id may hold
-punctuation, as `4.2(41)` does.
+punctuation, as `4.2(41)` does. A mark also ends where the next one begins.
 
 ## Limits
 
@@ -123,8 +123,8 @@ names show that two maps don't follow each other.
 line is lost. Apart from those frames, a line comes out byte for byte, or with one mapped class name
 restored, which follows whitespace or begins the line, and has nothing after it but a message. What's
 around a name or a frame is kept, as is the line's ending, except that one such name may be restored
-before a frame too. A location that ends in a line and a column, such as `app.js:12:345`, is never taken
-for a frame's. Which names are exceptions, and which are words of a message, is only tested,
+before a frame too. A location that ends in a line and a column, such as `app.js:12:345`, is never
+taken for a frame's. Which names are exceptions, and which are words of a message, is only tested,
 except as rule 8 says below.
 
 **Reading and saving maps (6).** Proved: a map is only accepted if each of its lines is blank, a
