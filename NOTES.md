@@ -2,18 +2,19 @@
 
 ## Open questions about the spec
 
-1. **Should a mark count as a field of JSON?** `"Build-Id": "41"` has a quote inside its label, so
-   it's no mark, and any build's map restores its trace. And `Build-Id: "42"` has a quote before its
-   id, so build 42's own map refuses it.
-2. **May one build's id be another's, with a comma or the like and more after it?** If so, the two
-   can't be told apart: build `42`'s map accepts `Build-Id: 42,1`.
+1. **Is a frame an outline's if none of the outline's ranges has its line?** It's taken not to be, since
+   notes change nothing for such a frame. So an outline with no range never gives its caller a line.
+2. **With several maps, when are the candidates of the frame above counted?** They're counted as each
+   map is applied. So a map's positions aren't used if the later maps gave that frame several
+   candidates, even ones that end up alike. They are used if only an earlier map does.
 
 ## Rules that must always hold
 
 1. The combined map restores every trace just as its maps do when they're applied in turn, also once
-   it's saved, and with spaced names.
+   it's saved, with spaced names, and with notes or `--ignore-notes`, whichever tools wrote the notes.
 2. A frame comes back with the original class, method and line that the map gives it, and with every
-   call that was folded into it, innermost first.
+   call that was folded into it, innermost first. The only exceptions are R8's notes on null checks,
+   generated callers and outlines.
 3. If a short name could mean several methods, I see all of them.
 4. A map from a different build is refused, and I get no output from it.
 5. A line that isn't recognized comes out byte for byte as it went in, and no line is lost.
@@ -25,6 +26,9 @@
 9. Another build's mark refuses my trace, and my own build's doesn't, also in brackets or before a
    comma.
 10. A combined map that's cut short at any byte is refused.
+11. A call is left out or replaced only where a note says so, and every frame still shows at least one
+    call.
+12. With `--ignore-notes`, I get just what the maps would give with R8's notes deleted.
 
 ## Other rules
 
@@ -44,8 +48,15 @@
   is one of several words in a class's name, or if a member's short name begins with `-> `.
 - A blank source file is taken as giving none.
 - Composing doesn't tell overloads apart by their signatures, since a frame has none.
-- A combined map keeps the ids and source files, and drops other comments. R8's notes on synthesized
-  methods aren't used, so those frames are shown as the map lists them.
+- A combined map keeps the ids, the source files and R8's four notes, and drops other comments.
+- A note marks a method by its class, name and signature, so its overloads aren't marked. A frame is an
+  outline's if the outermost call of each entry that has its line is marked as one.
+- Of an entry's null checks, the one that leaves out the most calls counts, unless it would leave none.
+  Its positions are put together, and the first to list a line counts.
+- One position that isn't a line makes its whole note malformed. A `rewriteFrame` or an
+  `outlineCallsite` below a method with no range is ignored.
+- `java.lang.NullPointerException` counts as the trace spells it, and not once it's restored. A frame
+  that its message quotes is never taken for an outline's.
 - A call's file is the one that a map gives for its class. Otherwise it's the trace's own, if that's
   named after the class, or if it ends in `.kt` and the frame's class restores to the call's. Failing
   that, it's the outermost class with `.java`. `Native Method` stays.

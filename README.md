@@ -90,6 +90,10 @@ punctuation, as `4.2(41)` does. A mark also ends where the next one begins.
 
 - Other layouts of a trace aren't read. `Fatal Exception: a.d`, and `Caused by a.d` with no colon, stay
   as they are. If a whole trace is on one line, only one of its frames is restored.
+- A mark isn't read as a field of JSON. `"Build-Id": "41"` is no mark, so any build's map restores its
+  trace, and build 42's own map refuses `Build-Id: "42"`.
+- Two builds can't be told apart if one's id is the other's, with a comma or the like and more after
+  it. Build `42`'s map accepts `Build-Id: 42,1`.
 - R8's notes on outlines aren't used. An outlined frame is shown under its generated name, and its
   caller without the line that those notes would give.
 
