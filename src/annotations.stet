@@ -1,10 +1,12 @@
 // The comments in a map that mean something. Any other is ignored.
 import json { Json }
+import ./notes { Note, Positions }
 
 pub type Annotation =
   | build(Text)
   | map_id(Text)
   | source_file(Text)  // of the class whose header is above
+  | note(Note)         // on the method line above
 
   // The rest are our own, for what a combined map has no other way to say.
   | source_file_of(class: Text, file: Text)  // of a class that was folded away and has no header
@@ -12,8 +14,10 @@ pub type Annotation =
   | begin  // the first line, which promises the last
   | end
 
+data Kind { id: Text }
 data Metadata { id: Text, class: Text? = none, file_name: Text? = none }
 
+Kind is Json
 Metadata is Json { casing = :camel }
 
 // Parses what follows a comment's `#`.
@@ -21,6 +25,10 @@ pub fn parse(comment: Str) -> Annotation? {
   text = comment.trim()
   if text.strip_prefix("build_id:") is some(id) { return :build(id.trim()) }
   if text.strip_prefix("pg_map_id:") is some(id) { return :map_id(id.trim()) }
+
+  // R8's comments may have keys of any type, which would fail as metadata.
+  kind = try json.try_decode<Kind>(text)
+  if kind.id.starts_with(notes.id_prefix) { return :note(try notes.parse(kind.id, text)) }
 
   metadata = try json.try_decode<Metadata>(text)
   match metadata.id {
@@ -38,6 +46,7 @@ pub fn Annotation.comment(self) -> Text {
   metadata = match self {
     :build(id) => return "# build_id: {id}"
     :map_id(id) => return "# pg_map_id: {id}"
+    :note(note) => return "# {note.json()}"
     :source_file(file) => Metadata { id: "sourceFile", file_name: file }
     :source_file_of(class, file) => Metadata { id: "namemap.sourceFile", class, file_name: file }
     :alternative => Metadata { id: "namemap.alternative" }
@@ -48,11 +57,12 @@ pub fn Annotation.comment(self) -> Text {
   "# {json.encode(metadata)}"
 }
 
-test "an annotation reads back" (class: Text, file: Text) {
+test "an annotation reads back" (class: Text, file: Text, calls: Size, positions: Positions) {
   annotation: Annotation = each(
     :build("4.2-rc1"),
     :map_id("9f3c01a"),
     :source_file(file),
+    :note(each(:synthesized, :outline, :null_check(calls), :outline_call(positions))),
     :source_file_of(class, file),
     :alternative,
     :begin,
@@ -63,5 +73,5 @@ test "an annotation reads back" (class: Text, file: Text) {
 }
 
 expect parse(` {"id":"sourceFile","fileName":"Main.kt"}`) == :source_file("Main.kt")
-expect parse(` {"id":"com.android.tools.r8.synthesized"}`) is none
+expect parse(` {"id":"com.android.tools.r8.synthesized"}`) == :note(:synthesized)
 expect parse(" compiler: R8") is none

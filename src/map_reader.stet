@@ -166,6 +166,7 @@ fn Reader.add_annotation(edit self, annotation: Annotation) {
     :map_id(id) => set_id(edit @map.map_id, id)
     :source_file(file) => if @class is some(class) { @set_source_file(class.original, file) }
     :source_file_of(class, file) => @set_source_file(class, file)
+    :note(_) => {}
     :alternative => if edit @class is some(class) { class.previous = none }
     :begin | :end => {}  // These are for map_ends, which looks at the text before it's read.
   }
