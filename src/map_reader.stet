@@ -7,6 +7,8 @@ import ./lines { Line, Range, line_by }
 import ./mapping { Class, Field, Mapping }
 import ./members { MethodLine }
 import ./methods { Call, Entry, Method }
+import ./notes { Note }
+import ./placed_notes { PlacedNote, with_notes }
 
 pub table Problem | message: Str {
   not_utf8        | "this line isn't UTF-8"
@@ -21,7 +23,11 @@ pub table Problem | message: Str {
 
 pub data Malformed { line_number: Int, problem: Problem }
 
-data MethodDraft { ranged: List<Entry> = [], unranged: List<Call> = [] }
+data MethodDraft {
+  ranged: List<Entry> = [],
+  unranged: List<Call> = [],
+  notes: List<PlacedNote> = [],
+}
 
 // The class whose members are being read.
 type ClassDraft {
@@ -29,7 +35,8 @@ type ClassDraft {
   short_name: Text,
   fields: Map<Text, List<Field>> = Map(),
   methods: Map<Text, MethodDraft> = Map(),
-  previous: MethodLine? = none,  // the line above, if the next one may be its caller
+  previous: MethodLine? = none,  // the member above, if it's a method
+  is_chain_ended: Bool = false,  // so the next line isn't that one's caller
 }
   claim if @previous is some(line) and line.range is some(range) {
     @methods.get(line.short_name) is some(draft)
@@ -52,7 +59,8 @@ fn ClassDraft.add_method(edit self, take line: MethodLine) {
     if draft_lists(old self, other) { draft_lists(self, other) }
   }
 
-  continues_chain = @previous is some(previous) and is_caller(line, previous)
+  continues_chain =
+    not @is_chain_ended and @previous is some(previous) and is_caller(line, previous)
   edit method = @methods.get_or_insert(line.short_name, MethodDraft {})
   match line.range {
     none => method.unranged.push(line.call)
@@ -61,6 +69,15 @@ fn ClassDraft.add_method(edit self, take line: MethodLine) {
   }
 
   @previous = line
+  @is_chain_ended = false
+}
+
+// A note that's right below a header or a field is ignored.
+fn ClassDraft.add_note(edit self, note: Note) {
+  line = @previous else return
+  edit method = @methods.get(line.short_name) else panic("the line above was added")
+  entry: Size? = if line.range is none { none } else { method.ranged.size - 1 }
+  method.notes.push(PlacedNote { note, symbol: line.call.symbol, entry })
 }
 
 // An original line of 0 isn't known, even where it's the first of several.
@@ -77,7 +94,7 @@ fn split_off_unknown(entry: Entry) -> List<Entry> {
     if is_unknown_at(call, first) { Call { ..call, rule: :unknown } } else { call }
   })
 
-  start = Entry { range: Range { first, last: first }, chain }
+  start = Entry { ..entry, range: Range { first, last: first }, chain }
   if first == last { return [start] }
   [start, Entry { ..entry, range: Range { first: first + 1, last } }]
 }
@@ -85,7 +102,7 @@ fn split_off_unknown(entry: Entry) -> List<Entry> {
 fn MethodDraft.finish(take self) -> Method {
   claim has_all_calls(result, old self)
 
-  Method.new(@ranged.flat_map(split_off_unknown), @unranged)
+  Method.new(with_notes(@ranged, @notes).flat_map(split_off_unknown), @unranged)
 }
 
 fn ClassDraft.finish(take self) -> Class {
@@ -166,8 +183,8 @@ fn Reader.add_annotation(edit self, annotation: Annotation) {
     :map_id(id) => set_id(edit @map.map_id, id)
     :source_file(file) => if @class is some(class) { @set_source_file(class.original, file) }
     :source_file_of(class, file) => @set_source_file(class, file)
-    :note(_) => {}
-    :alternative => if edit @class is some(class) { class.previous = none }
+    :note(note) => if edit @class is some(class) { class.add_note(note) }
+    :alternative => if edit @class is some(class) { class.is_chain_ended = true }
     :begin | :end => {}  // These are for map_ends, which looks at the text before it's read.
   }
 }
@@ -261,5 +278,6 @@ pub fn read_map(text: [u8]) -> Mapping {
     is_in_finished_map(reader, line)
   }
 
+  if mapping.has_notes(reader.map.classes) { reader.map.notes = :on_entries }
   reader.map
 }

@@ -49,6 +49,10 @@ fn write_method(edit text: Text, short_name: Str, method: Method, header: Str) {
       original = signature(call.symbol.value, header) + original_lines(call.rule, range, depth > 0)
       text.add("{indent}{range.first}:{range.last}:{original} -> {short_name}\n")
     }
+
+    if entry.notes is some(noted) {
+      for note in noted.value.list() { text.add("{indent}{Annotation.note(note).comment()}\n") }
+    }
   }
 
   for call in method.unranged {

@@ -9,11 +9,23 @@ pub data Class {
   methods: Map<Text, Method> = Map(),
 }
 
+pub type Classes = Map<Text, Class>
+
+// Where a map has R8's notes.
+pub type NotePlace = nowhere | on_entries
+
 pub data Mapping {
   build: Text? = none,   // the same in every map of one build
   map_id: Text? = none,  // R8's id for this one map, which it also puts in frames
-  classes: Map<Text, Class> = Map(),
+  classes: Classes = Map(),
   source_files: Map<Text, Text> = Map(),  // by the class's original name
+  notes: NotePlace = :nowhere,
+}
+
+pub fn has_notes(classes: Classes) -> Bool {
+  classes.any((_, class) => {
+    class.methods.any((_, method) => method.ranged.any(entry => entry.notes is not none))
+  })
 }
 
 // A class that the map doesn't list kept its name.

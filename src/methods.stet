@@ -1,5 +1,6 @@
 // What one short method name of one class can stand for, line by line.
 import ./lines { Line, LineRule, Range, max_line }
+import ./notes { EntryNotes }
 
 // An original method. `class` is always the full name, even where the map leaves it out.
 pub data Symbol { class: Text, name: Text, return_type: Text, parameters: Text }
@@ -9,7 +10,8 @@ pub data Call { symbol: Frozen<Symbol>, rule: LineRule }
 // The calls that were compiled into one frame, innermost first.
 pub type Chain = List<Call>
 
-pub data Entry { range: Range, chain: Chain } where chain.size > 0
+pub data Entry { range: Range, chain: Chain, notes: Frozen<EntryNotes>? = none }
+  where chain.size > 0, notes is not some(noted) or noted.null_checked < chain.size
 
 pub type Method {
   pub readonly ranged: List<Entry>,  // in order of their first lines

@@ -11,6 +11,14 @@ pub type Note =
   | null_check(calls: Int)  // this many of the innermost calls never began if a pointer was null
   | outline_call(Positions)
 
+// All that the notes say of one entry. The marks are those of its outermost call's method.
+pub data EntryNotes {
+  is_synthesized: Bool = false,
+  is_outline: Bool = false,
+  null_checked: Size = 0,  // how many of its calls a null check leaves out
+  positions: Positions = Map(),
+}
+
 pub const id_prefix = "com.android.tools.r8."
 const null_condition = "throws(Ljava/lang/NullPointerException;)"
 
@@ -52,6 +60,16 @@ pub fn parse(id: Str, text: Str) -> Note? {
     "outlineCallsite" => parse_outline_call(text)
     else => none
   }
+}
+
+// Returns the notes that say this, if they're put below the entry's last line.
+pub fn EntryNotes.list(self) -> List<Note> {
+  var all = List<Note>()
+  if @is_synthesized { all.push(:synthesized) }
+  if @is_outline { all.push(:outline) }
+  if @null_checked > 0 { all.push(:null_check(@null_checked)) }
+  if not @positions.is_empty() { all.push(:outline_call(@positions)) }
+  all
 }
 
 pub fn Note.json(self) -> Text {

@@ -31,3 +31,23 @@ pub const second_map = """
       7:9:void b():2 -> c
 
   """
+
+// R8's notes, each as a line of a map.
+pub const synthesized = `# {"id":"com.android.tools.r8.synthesized"}`
+pub const outline = `# {"id":"com.android.tools.r8.outline"}`
+
+pub fn null_check(calls: Int) -> Text {
+  `# {"id":"com.android.tools.r8.rewriteFrame",`
+    + `"conditions":["throws(Ljava/lang/NullPointerException;)"],`
+    + "\"actions\":[\"removeInnerFrames({calls})\"]}"
+}
+
+pub fn outline_call(positions: [(Int, Int)]) -> Text {
+  pairs = positions.map(((from, to)) => "\"{from}\":{to}").join(",")
+  `# {"id":"com.android.tools.r8.outlineCallsite","positions":{` + pairs + "}}"
+}
+
+// Indents every line but the headers.
+pub fn map_text(lines: [Text]) -> Text {
+  lines.map(line => if line.ends_with(":") { "{line}\n" } else { "    {line}\n" }).join("")
+}
