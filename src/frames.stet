@@ -60,7 +60,7 @@ fn sort_key(stack: Stack) -> List<(Text, Text, Int)> {
   stack.map(each => (each.class, each.method, each.line else -1))
 }
 
-fn in_order(take stacks: List<Stack>) -> List<Stack> {
+pub fn in_order(take stacks: List<Stack>) -> List<Stack> {
   proved require stacks.all_distinct(stack => stack)
   claim is_permutation(result, old stacks) and is_in_order(result)
 

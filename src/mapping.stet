@@ -43,3 +43,13 @@ pub fn Mapping.original_type(self, short_type: Str) -> Text {
   class = short_type.cut('[').0
   "{@original_class(class)}{short_type[class.size..]}"
 }
+
+// The classes of one tool's map.
+pub data Step { classes: read Classes }
+
+// Returns what has to be applied in turn to use the maps' notes, which is nothing if they have
+// none.
+pub fn steps_of(maps: [Mapping]) -> List<Step> {
+  if maps.all(map => map.notes is :nowhere) { return [] }
+  maps.map(map => Step { classes: map.classes })
+}

@@ -84,7 +84,7 @@ fn owners_of(ranged: [Entry], unranged: [Call]) -> List<Call> {
   symbols.map(symbol => Call { symbol, rule: :unknown })
 }
 
-fn Method.covering(self, line: Line) -> List<Entry> {
+pub fn Method.covering(self, line: Line) -> List<Entry> {
   claim result == @ranged.filter(entry => entry.range.has(line))
 
   from = @reach.partition_point(highest => highest < line)

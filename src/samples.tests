@@ -33,8 +33,8 @@ pub const second_map = """
   """
 
 // R8's notes, each as a line of a map.
-pub const synthesized = `# {"id":"com.android.tools.r8.synthesized"}`
-pub const outline = `# {"id":"com.android.tools.r8.outline"}`
+pub const synthesized: Text = `# {"id":"com.android.tools.r8.synthesized"}`
+pub const outline: Text = `# {"id":"com.android.tools.r8.outline"}`
 
 pub fn null_check(calls: Int) -> Text {
   `# {"id":"com.android.tools.r8.rewriteFrame",`

@@ -1,0 +1,102 @@
+// Restores one frame as R8's notes say. They depend on the line above, which differs for each map,
+// so the maps are always applied one at a time.
+import ./frames { Frame, Stack, frame_of, in_order }
+import ./lines { Line }
+import ./lists { combinations, without_repeats }
+import ./mapping { Classes, Step }
+import ./methods { Call, Entry, Method }
+
+// What the line right above a frame is, as one map sees it.
+pub type Cue = other | null_pointer | outline(Line)
+
+// `below` is the cue for the next frame down.
+data Resolved { stacks: List<Stack>, below: Cue }
+
+// `below` has the next frame's cue for each step.
+pub data Restored { stacks: List<Stack>, below: List<Cue> }
+
+// Leaves out the calls that never began, and then a generated caller.
+fn calls_shown(entry: Entry, cue: Cue) -> [Call] {
+  notes = entry.notes else return entry.chain
+  begun = entry.chain[if cue is :null_pointer { notes.null_checked } else { 0 }..]
+  if notes.is_synthesized and begun.size > 1 { begun[..begun.size - 1] } else { begun }
+}
+
+fn entry_stack(entry: Entry, line: Line, cue: Cue) -> Stack {
+  calls_shown(entry, cue).map(call => frame_of(call, line))
+}
+
+fn stacks_without_notes(method: Method, line: Line?) -> List<Stack> {
+  method.candidates(line).map(chain => chain.map(call => frame_of(call, line)))
+}
+
+// Returns what a line means when an outline's position leads to it.
+fn stacks_at_position(method: Method, line: Line) -> List<Stack> {
+  entries = method.covering(line)
+  if entries.is_empty() { return stacks_without_notes(method, line) }
+  entries.map(entry => entry_stack(entry, line, :other))
+}
+
+fn entry_stacks(method: Method, entry: Entry, line: Line, cue: Cue) -> List<Stack> {
+  if cue is :outline(above) and entry.notes?.positions.get(above) is some(position) {
+    stacks_at_position(method, position)
+  } else {
+    [entry_stack(entry, line, cue)]
+  }
+}
+
+fn resolve_method(method: Method, line: Line?, cue: Cue) -> Resolved {
+  if line is some(number) {
+    entries = method.covering(number)
+    if not entries.is_empty() {
+      stacks = without_repeats(entries.flat_map(entry => entry_stacks(method, entry, number, cue)))
+      is_outline = stacks.size == 1 and entries.all(entry => entry.notes?.is_outline == true)
+      return Resolved { stacks, below: if is_outline { :outline(number) } else { :other } }
+    }
+  }
+
+  Resolved { stacks: without_repeats(stacks_without_notes(method, line)), below: :other }
+}
+
+fn resolve(classes: Classes, frame: Frame, cue: Cue) -> Resolved {
+  class = classes.get(frame.class) else return Resolved { stacks: [[frame]], below: :other }
+  method = class.methods.get(frame.method)
+    else return Resolved { stacks: [[Frame { ..frame, class: class.original }]], below: :other }
+
+  resolve_method(method, frame.line, cue)
+}
+
+// Each of the stack's calls is the line above the next.
+fn resolve_stack(classes: Classes, stack: Stack, cue: Cue) -> Resolved {
+  var choices = List<List<Stack>>(), below = cue
+  for frame in stack {
+    resolved = resolve(classes, frame, below)
+    below = resolved.below
+    choices.push(resolved.stacks)
+  }
+
+  Resolved { stacks: combinations(choices), below }
+}
+
+// A frame that already has several candidates is no outline's.
+fn resolve_stacks(classes: Classes, stacks: [Stack], cue: Cue) -> Resolved {
+  each = stacks.map(stack => resolve_stack(classes, stack, cue))
+  Resolved {
+    stacks: without_repeats(each.flat_map(resolved => resolved.stacks)),
+    below: if each.size == 1 { each[0].below } else { :other },
+  }
+}
+
+// Returns all that a frame could mean, sorted. Takes the cue for each step.
+pub fn restore(steps: [Step], frame: Frame, cues: [Cue]) -> Restored {
+  require cues.size == steps.size
+
+  var stacks: List<Stack> = [[frame]], below = List<Cue>()
+  for at, step in reverse steps {
+    resolved = resolve_stacks(step.classes, stacks, cues[at])
+    below.insert(0, resolved.below)
+    stacks = resolved.stacks
+  }
+
+  Restored { stacks: in_order(stacks), below }
+}
