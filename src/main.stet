@@ -30,6 +30,7 @@ data Compose {
 data Restore {
   maps: MapFiles,          // a map to apply; repeat it for each tool
   build: Text?,            // refuse maps that aren't from this build
+  ignore_notes: Bool,      // show every call that was compiled in, whatever R8's notes say
   trace: cli.FileOrDash?,  // standard input if it's left out
 }
 
@@ -52,7 +53,7 @@ claim before io.save_or_print(_, _) { builds.check_maps returned _ }
 // The maps that are used are of one build, and a trace that's restored has no mark of another.
 claim before compose.compose_all(maps) { builds.are_one_build(maps, none) }
 
-claim before traces.restore_trace(maps, text) {
+claim before traces.restore_trace(maps, text, _) {
   builds.are_one_build(maps, none) and marks.is_own_trace(text, maps)
 }
 
@@ -164,13 +165,13 @@ fn check_trace(maps: [Mapping], text: [u8]) {
 
 fn run_restore(options: Restore) {
   claim before write_output(_, _) { marks.check_marks returned _ }
-  claim before traces.restore_trace(maps, _) { are_checked(maps, options.build) }
+  claim before traces.restore_trace(maps, _, _) { are_checked(maps, options.build) }
   claim before write_output(path, _) { path is none }
 
   maps = load_maps(options.maps, options.build)
   text = read_input(options.trace?.path())
   check_trace(maps, text)
-  write_output(none, traces.restore_trace(maps, text))
+  write_output(none, traces.restore_trace(maps, text, options.ignore_notes))
 }
 
 fn run(command: Command) {

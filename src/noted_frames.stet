@@ -9,6 +9,9 @@ import ./methods { Call, Entry, Method }
 // What the line right above a frame is, as one map sees it.
 pub type Cue = other | null_pointer | outline(Line)
 
+// The steps whose notes are used, if any are, and a frame's cue for each.
+pub data Context { steps: [Step], cues: [Cue] } where cues.size == steps.size
+
 // `below` is the cue for the next frame down.
 data Resolved { stacks: List<Stack>, below: Cue }
 

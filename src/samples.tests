@@ -51,3 +51,58 @@ pub fn outline_call(positions: [(Int, Int)]) -> Text {
 pub fn map_text(lines: [Text]) -> Text {
   lines.map(line => if line.ends_with(":") { "{line}\n" } else { "    {line}\n" }).join("")
 }
+
+// An app that R8 shrank, with each kind of note.
+pub fn noted_map() -> Text {
+  generated = `# {"id":"sourceFile","fileName":"R8$$SyntheticClass"}`
+  map_text([
+    "com.shop.Cart -> a.b:",
+    `# {"id":"sourceFile","fileName":"Cart.kt"}`,
+    "1:3:void pay():20:22 -> a",
+    "4:4:int com.shop.Item.price():7:7 -> a",
+    "4:4:void pay():23 -> a",
+    null_check(1),
+    "5:5:void pay():0:0 -> a",
+    outline_call([(1, 6), (2, 7)]).replace("}}", `},"outline":"La/o;a()V"}`),
+    "6:6:void pay():30:30 -> a",
+    "7:7:void com.shop.Item.label():12:12 -> a",
+    "7:7:void pay():31 -> a",
+    "com.shop.Cart$$Outline0 -> a.o:",
+    generated,
+    synthesized,
+    "1:1:void m():0:0 -> a",
+    synthesized,
+    outline,
+    "2:3:void m():1:2 -> a",
+    "com.shop.Main$$Lambda0 -> a.l:",
+    generated,
+    synthesized,
+    "1:2:void com.shop.Main.lambda$show$0():51:52 -> run",
+    "1:2:void run():0 -> run",
+    synthesized,
+    "3:3:void com.shop.Main.lambda$show$0():54:54 -> run",
+    "3:3:void run():0 -> run",
+    "4:4:void run():0:0 -> run",
+  ])
+}
+
+// A second run of R8 on that app, which moves one outline, folds it in, and adds another.
+pub fn later_noted_map() -> Text {
+  map_text([
+    "a.b -> x:",
+    "11:17:void a():1:7 -> m",
+    "20:20:void a.o.a():2:2 -> m",
+    "20:20:void a():5 -> m",
+    "21:21:void lib.Log.note():9:9 -> m",
+    "21:21:void a():4 -> m",
+    null_check(1),
+    "22:22:void a():0:0 -> m",
+    outline_call([(1, 12)]).replace("}}", `},"outline":"Lw;n()V"}`),
+    "a.o -> y:",
+    "31:33:void a():1:3 -> n",
+    "a.l -> z:",
+    "a.b$$Outline1 -> w:",
+    "1:1:void m():0:0 -> n",
+    outline,
+  ])
+}

@@ -4,8 +4,9 @@ part proofs/traces
 import ./encoding { without_byte_order_mark }
 import ./frames { Frame, Stack }
 import ./log_prefixes
-import ./mapping { Mapping }
+import ./mapping { Mapping, Step }
 import ./meanings { class_in_turn, file_in_turn, has_frames_of, has_names_of }
+import ./noted_frames { Context, Cue }
 import ./rewriting {
   are_rewritten, call_line, ending_of, frame_lines, is_mapped, is_rewritten, location_text,
   shows_exception, shows_frame, shows_line,
@@ -14,6 +15,8 @@ import ./source_files { guess_source_file }
 import ./trace_lines { ExceptionName, FrameLine, names_exception }
 
 const line_breaks = ascii_set("\r\n")
+
+const null_pointer = "java.lang.NullPointerException"
 
 // The next frame below a line. It shows where the log's prefix ends.
 data FrameBelow { prefix: [u8], is_adjacent: Bool }
@@ -49,17 +52,22 @@ fn write_call(maps: [Mapping], line: FrameLine, frame: Frame, label: Str) -> Lis
   concat([line.before, call, line.gap, "({location(maps, line, frame)})", line.after, label])
 }
 
+fn candidates(maps: [Mapping], context: Context, frame: Frame) -> List<Stack> {
+  if context.steps.is_empty() { return frames.restore(maps, frame) }
+  noted_frames.restore(context.steps, frame, context.cues).stacks
+}
+
 // Returns a line for each call of each candidate.
-fn restore_frame(maps: [Mapping], line: FrameLine) -> List<List<u8>> {
+fn restore_frame(maps: [Mapping], context: Context, line: FrameLine) -> List<List<u8>> {
   claim result.size > 0 and shows_frame(maps, line, result)
   claim result == frame_lines(
     maps,
     line,
-    frames.restore(maps, line.frame),
-    frames.restore(maps, line.frame).size,
+    candidates(maps, context, line.frame),
+    candidates(maps, context, line.frame).size,
   )
 
-  stacks = frames.restore(maps, line.frame)
+  stacks = candidates(maps, context, line.frame)
   var restored = List<List<u8>>()
   for index, stack in stacks {
     invariant restored == frame_lines(maps, line, stacks, index)
@@ -154,28 +162,41 @@ fn find_quoter(
 }
 
 // Returns the lines that replace this one, or none if it isn't recognized.
-fn restore_line(maps: [Mapping], line: [u8], above: [[u8]], below: FrameBelow?) -> List<List<u8>>? {
+fn restore_line(
+  maps: [Mapping],
+  context: Context,
+  line: [u8],
+  above: [[u8]],
+  below: FrameBelow?,
+) -> List<List<u8>>? {
   claim match result {
     some(shown) => shown.size > 0 and shows_line(maps, line, shown)
     none => shows_line(maps, line, [line])
   }
 
   if trace_lines.parse_frame(line) is some(parsed) and knows_class(maps, parsed.frame.class) {
-    quoter = find_quoter(maps, parsed, above, below) else return restore_frame(maps, parsed)
+    quoter =
+      find_quoter(maps, parsed, above, below) else return restore_frame(maps, context, parsed)
     before = restore_exception(maps, parsed.before, quoter)
-    return restore_frame(maps, FrameLine { ..parsed, before })
+    return restore_frame(maps, context, FrameLine { ..parsed, before })
   }
 
   [restore_exception(maps, line, try find_exception(maps, line, above, below))]
 }
 
 // Takes a line with its ending, which is kept.
-fn rewrite(maps: [Mapping], line: [u8], above: [[u8]], below: FrameBelow?) -> List<u8> {
+fn rewrite(
+  maps: [Mapping],
+  context: Context,
+  line: [u8],
+  above: [[u8]],
+  below: FrameBelow?,
+) -> List<u8> {
   claim is_rewritten(maps, line, result)
   claim if maps.all(map => map.classes.is_empty()) { result == line }
 
   content = line.trim_end_chars(line_breaks)
-  restored = restore_line(maps, content, above, below) else return copy line
+  restored = restore_line(maps, context, content, above, below) else return copy line
   ending = line[content.size..]
   between = concat([ending.strip_suffix("\n") else ending, "\n"])
   concat([restored.join(between), ending])
@@ -197,7 +218,26 @@ fn frames_below(prefixes: [[u8]?]) -> List<FrameBelow?> {
   found.reversed()
 }
 
-pub fn restore_trace(maps: [Mapping], text: [u8]) -> List<u8> {
+// Looks for the exception where `find_exception` does, though no map has this one.
+fn is_null_pointer(line: [u8], above: [[u8]], below: FrameBelow) -> Bool {
+  if find_cause(line, above) is some(cause) { return cause.name == null_pointer }
+
+  margin = log_prefixes.margin_like(line, below.prefix) else 0
+  trace_lines.parse_exception(line, margin)?.name == null_pointer
+    or trace_lines.parse_exception(line, 0)?.name == null_pointer
+}
+
+// Returns what a line is to a frame right below it, for each step.
+fn cues_below(context: Context, line: [u8], above: [[u8]], below: FrameBelow?) -> List<Cue> {
+  if below is some(next) and next.is_adjacent and is_null_pointer(line, above, next) {
+    return List.filled(context.steps.size, :null_pointer)
+  }
+
+  parsed = trace_lines.parse_frame(line) else return List.filled(context.steps.size, :other)
+  noted_frames.restore(context.steps, parsed.frame, context.cues).below
+}
+
+pub fn restore_trace(maps: [Mapping], text: [u8], ignores_notes: Bool = false) -> List<u8> {
   // Any byte-order mark is kept, and is followed by what each line became, in order.
   spec start = if text.starts_with("\u{feff}") { 3 } else { 0 }
   claim text[..start].is_prefix_of(result)
@@ -208,15 +248,18 @@ pub fn restore_trace(maps: [Mapping], text: [u8]) -> List<u8> {
   lines = body.split_inclusive('\n')
   prefixes = lines.map(line => prefix_of_frame(line))
   below = frames_below(prefixes)
-  var above = List<[u8]>()
+  steps = if ignores_notes { List<Step>() } else { mapping.steps_of(maps) }
+  var above = List<[u8]>(), cues = List.filled(steps.size, Cue.other)
   for at, line in lines {
     // The output has each line so far, and nothing else.
     invariant text[..start].is_prefix_of(output)
       and are_rewritten(maps, lines[..at], output[start..])
 
-    rewritten = rewrite(maps, line, above, below[at])
+    context = Context { steps, cues }
+    rewritten = rewrite(maps, context, line, above, below[at])
     proof one_more_line(maps, lines[..at + 1], output[start..], rewritten)
     output.append(rewritten)
+    if not steps.is_empty() { cues = cues_below(context, line, above, below[at]) }
     if prefixes[at] is some(prefix) { log_prefixes.remember(edit above, prefix) }
   }
 

@@ -34,9 +34,9 @@ proof fn same_frame_lines(
   if count > 0 { same_frame_lines(combined, maps, line, stacks, count - 1) }
 }
 
-proof fn same_frame(combined: Mapping, maps: [Mapping], line: FrameLine) {
+proof fn same_frame(combined: Mapping, maps: [Mapping], context: Context, line: FrameLine) {
   require has_frames_of(combined, maps), has_names_of(combined, maps)
-  claim restore_frame([combined], line) == restore_frame(maps, line)
+  claim restore_frame([combined], context, line) == restore_frame(maps, context, line)
 
   frames.restores_the_same(combined, maps, line.frame)
   stacks = frames.restore(maps, line.frame)
@@ -57,21 +57,23 @@ proof fn same_exception(
 proof fn same_line(
   combined: Mapping,
   maps: [Mapping],
+  context: Context,
   line: [u8],
   above: [[u8]],
   below: FrameBelow?,
 ) {
   require has_frames_of(combined, maps), has_names_of(combined, maps)
-  claim restore_line([combined], line, above, below) == restore_line(maps, line, above, below)
+  claim restore_line([combined], context, line, above, below)
+    == restore_line(maps, context, line, above, below)
 
   names_of_one(combined, maps)
   same_exception(combined, maps, line, above, below)
   if trace_lines.parse_frame(line) is some(parsed) {
     same_exception(combined, maps, parsed.before, above, below)
-    same_frame(combined, maps, parsed)
+    same_frame(combined, maps, context, parsed)
     if find_quoter(maps, parsed, above, below) is some(quoter) {
       before = restore_exception(maps, parsed.before, quoter)
-      same_frame(combined, maps, FrameLine { ..parsed, before })
+      same_frame(combined, maps, context, FrameLine { ..parsed, before })
     }
   }
 }
@@ -79,24 +81,26 @@ proof fn same_line(
 proof fn same_rewriting(
   combined: Mapping,
   maps: [Mapping],
+  context: Context,
   line: [u8],
   above: [[u8]],
   below: FrameBelow?,
 ) {
   require has_frames_of(combined, maps), has_names_of(combined, maps)
-  claim rewrite([combined], line, above, below) == rewrite(maps, line, above, below)
+  claim rewrite([combined], context, line, above, below)
+    == rewrite(maps, context, line, above, below)
 
-  same_line(combined, maps, line[..line.size - ending_of(line).size], above, below)
+  same_line(combined, maps, context, line[..line.size - ending_of(line).size], above, below)
 }
 
 proof fn same_passes(combined: Mapping, maps: [Mapping], text: [u8], count: Int) {
   require has_frames_of(combined, maps), has_names_of(combined, maps), count >= 0
-  require restore_trace.given([combined], text).reaches(count),
-    restore_trace.given(maps, text).reaches(count)
-  claim restore_trace.given([combined], text).after(count).output
-    == restore_trace.given(maps, text).after(count).output
-  claim restore_trace.given([combined], text).after(count).above
-    == restore_trace.given(maps, text).after(count).above
+  require restore_trace.given([combined], text, true).reaches(count),
+    restore_trace.given(maps, text, true).reaches(count)
+  claim restore_trace.given([combined], text, true).after(count).output
+    == restore_trace.given(maps, text, true).after(count).output
+  claim restore_trace.given([combined], text, true).after(count).above
+    == restore_trace.given(maps, text, true).after(count).above
 
   if count > 0 {
     same_passes(combined, maps, text, count - 1)
@@ -105,8 +109,9 @@ proof fn same_passes(combined: Mapping, maps: [Mapping], text: [u8], count: Int)
     same_rewriting(
       combined,
       maps,
+      Context { steps: [], cues: [] },
       lines[count - 1],
-      restore_trace.given(maps, text).after(count - 1).above,
+      restore_trace.given(maps, text, true).after(count - 1).above,
       below[count - 1],
     )
   }
@@ -115,12 +120,12 @@ proof fn same_passes(combined: Mapping, maps: [Mapping], text: [u8], count: Int)
 // A combined map restores every trace to the very bytes that its maps do.
 pub proof fn same_trace(combined: Mapping, maps: [Mapping], text: [u8]) {
   require has_frames_of(combined, maps), has_names_of(combined, maps)
-  claim if restore_trace([combined], text) returns at_once
-      and restore_trace(maps, text) returns in_turn {
+  claim if restore_trace([combined], text, true) returns at_once
+      and restore_trace(maps, text, true) returns in_turn {
     at_once == in_turn
   }
 
-  if restore_trace([combined], text) returns _ and restore_trace(maps, text) returns _ {
+  if restore_trace([combined], text, true) returns _ and restore_trace(maps, text, true) returns _ {
     same_passes(combined, maps, text, without_byte_order_mark(text).split_inclusive('\n').size)
   }
 }
