@@ -11,8 +11,11 @@ pub type Annotation =
   // The rest are our own, for what a combined map has no other way to say.
   | source_file_of(class: Text, file: Text)  // of a class that was folded away and has no header
   | alternative  // the next line is another candidate, and not the caller of the line above
+  | step  // the comments below, each after `step_prefix`, are the lines of one tool's map
   | begin  // the first line, which promises the last
   | end
+
+pub const step_prefix = "#| "
 
 data Kind { id: Text }
 data Metadata { id: Text, class: Text? = none, file_name: Text? = none }
@@ -35,6 +38,7 @@ pub fn parse(comment: Str) -> Annotation? {
     "sourceFile" => :source_file(try metadata.file_name)
     "namemap.sourceFile" => :source_file_of(try metadata.class, try metadata.file_name)
     "namemap.alternative" => :alternative
+    "namemap.step" => :step
     "namemap.begin" => :begin
     "namemap.end" => :end
     else => none
@@ -50,6 +54,7 @@ pub fn Annotation.comment(self) -> Text {
     :source_file(file) => Metadata { id: "sourceFile", file_name: file }
     :source_file_of(class, file) => Metadata { id: "namemap.sourceFile", class, file_name: file }
     :alternative => Metadata { id: "namemap.alternative" }
+    :step => Metadata { id: "namemap.step" }
     :begin => Metadata { id: "namemap.begin" }
     :end => Metadata { id: "namemap.end" }
   }
@@ -65,6 +70,7 @@ test "an annotation reads back" (class: Text, file: Text, calls: Size, positions
     :note(each(:synthesized, :outline, :null_check(calls), :outline_call(positions))),
     :source_file_of(class, file),
     :alternative,
+    :step,
     :begin,
     :end,
   )

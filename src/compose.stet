@@ -166,12 +166,8 @@ pub fn compose(earlier: Mapping, later: Mapping) -> Mapping {
   }
 }
 
-// Takes the maps in the order that their tools ran.
-pub fn compose_all(take maps: List<Mapping>) -> Mapping {
+fn compose_without_notes(take maps: List<Mapping>) -> Mapping {
   require maps.size > 0
-
-  // The combined map gives every frame, class name and source file the same meanings as its maps
-  // in turn, and has their ids.
   claim has_frames_of(result, old maps) and has_names_of(result, old maps)
 
   spec all = maps
@@ -187,5 +183,22 @@ pub fn compose_all(take maps: List<Mapping>) -> Mapping {
   }
 
   proof ends_with_last(combined, all)
+  combined
+}
+
+// Takes the maps in the order that their tools ran.
+pub fn compose_all(take maps: List<Mapping>) -> Mapping {
+  require maps.size > 0
+
+  // The combined map gives every frame, class name and source file the same meanings as its maps
+  // in turn, and has their ids.
+  claim has_frames_of(result, old maps) and has_names_of(result, old maps)
+
+  // One map keeps its notes where they are.
+  if maps.size == 1 { return compose_without_notes(maps) }
+
+  steps = mapping.steps_of(maps).map(step => copy step.classes)
+  var combined = compose_without_notes(maps)
+  combined.notes = if steps.is_empty() { :nowhere } else { :in_steps(steps) }
   combined
 }

@@ -202,6 +202,10 @@ test "a map that's empty, or lacks its last line feed, is refused" with scenario
 test "a combined map that's cut at any byte is refused" with scenarios {
   with_tool(() => {
     write_file("new", "# build_id: 4é\n{second_map}")
+    if each(false, true) {
+      write_file("first", first_map.replace("):23 -> a", "):23 -> a\n{synthesized}"))
+    }
+
     whole = run_command("compose first new").stdout
     for size in 0..whole.size {
       write_file("cut", whole.bytes[..size])
@@ -523,11 +527,13 @@ const restored_without_notes = """
 
   """
 
-test "both tools' notes are used, unless they're to be ignored" with scenarios {
+test "both tools' notes are used or ignored, also through a combined map" with scenarios {
   with_tool(() => {
     write_file("first", noted_map())
     write_file("second", later_noted_map())
-    maps = "-m first -m second"
+    expect run_command("compose first second -o both") == CommandResult {}
+    expect run_command("compose both -o again") == CommandResult {}
+    maps = each("-m first -m second", "-m both", "-m again")
     expect run_command("restore {maps}", input: noted_crash)
       == CommandResult { stdout: restored_with_notes }
     expect run_command("restore --ignore-notes {maps}", input: noted_crash)

@@ -9,7 +9,7 @@ pub table CutShort | message: Str {
 }
 
 // Returns what a line says, if it's one of the comments that only a combined map has.
-fn own_annotation(line: [u8]) -> Annotation? {
+pub fn own_annotation(line: [u8]) -> Annotation? {
   comment = try line.trim_start().strip_prefix("#")
 
   // R8 writes a great many comments, which would be slow to decode both here and in the reader.

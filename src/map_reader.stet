@@ -1,10 +1,11 @@
 // Reads the text of a map.
 part proofs/map_reader
 
-import ./annotations { Annotation }
+import ./annotations { Annotation, step_prefix }
 import ./encoding { without_byte_order_mark }
 import ./lines { Line, Range, line_by }
-import ./mapping { Class, Field, Mapping }
+import ./map_ends { own_annotation }
+import ./mapping { Class, Classes, Field, Mapping, NotePlace }
 import ./members { MethodLine }
 import ./methods { Call, Entry, Method }
 import ./notes { Note }
@@ -185,6 +186,7 @@ fn Reader.add_annotation(edit self, annotation: Annotation) {
     :source_file_of(class, file) => @set_source_file(class, file)
     :note(note) => if edit @class is some(class) { class.add_note(note) }
     :alternative => if edit @class is some(class) { class.is_chain_ended = true }
+    :step => {}          // Steps are read afterward.
     :begin | :end => {}  // These are for map_ends, which looks at the text before it's read.
   }
 }
@@ -203,6 +205,47 @@ fn Reader.add_line(edit self, bytes: [u8]) {
   } else {
     @add_header(content)
   }
+}
+
+// Returns the classes of each map that a combined map keeps in its comments.
+fn read_steps(text: [u8]) -> List<Classes> {
+  var readers = List<Reader>(), is_in_step = false, line_number = 0
+  for line in without_byte_order_mark(text).split('\n') {
+    line_number += 1
+    if is_in_step and line.trim_start().strip_prefix(step_prefix) is some(rest) {
+      readers[readers.size - 1].add_line(rest) catch problem {
+        fail Malformed { line_number, problem }
+      }
+    } else if own_annotation(line) is some(annotation) {
+      is_in_step = annotation is :step
+      if is_in_step { readers.push(Reader {}) }
+    }
+  }
+
+  var steps = List<Classes>()
+  for edit reader in readers {
+    reader.finish_class()
+    steps.push(replace(edit reader.map.classes, Map()))
+  }
+
+  steps
+}
+
+// Takes a map's text, and the classes that were read from it.
+fn find_notes(text: [u8], classes: Classes) -> NotePlace {
+  var steps = if text.contains("namemap.step") { read_steps(text) } else { List<Classes>() }
+  if steps.is_empty() {
+    return if mapping.has_notes(classes) { :on_entries } else { :nowhere }
+  }
+
+  // No step has the classes that were added above or below the combined map.
+  var added = Classes()
+  for name, class in classes {
+    if not steps.any(step => step.has(name)) { added[name] = class }
+  }
+
+  if not added.is_empty() { steps.insert(0, added) }
+  :in_steps(steps)
 }
 
 // Each line of the range has this call, with no original line where that would be 0.
@@ -278,6 +321,6 @@ pub fn read_map(text: [u8]) -> Mapping {
     is_in_finished_map(reader, line)
   }
 
-  if mapping.has_notes(reader.map.classes) { reader.map.notes = :on_entries }
+  reader.map.notes = find_notes(text, reader.map.classes)
   reader.map
 }

@@ -1,7 +1,7 @@
 // Writes a map as text, in the form that the reader takes.
-import ./annotations { Annotation }
+import ./annotations { Annotation, step_prefix }
 import ./lines { LineRule, Range }
-import ./mapping { Class, Mapping }
+import ./mapping { Class, Classes, Mapping }
 import ./methods { Method, Symbol }
 
 const indent = "    "
@@ -38,7 +38,7 @@ fn unranged_lines(rule: LineRule) -> Text {
   }
 }
 
-fn write_method(edit text: Text, short_name: Str, method: Method, header: Str) {
+fn write_method(edit text: Text, short_name: Str, method: Method, header: Str, with_notes: Bool) {
   for at, entry in method.ranged {
     range = entry.range
     if at > 0 and method.ranged[at - 1].range == range {
@@ -50,7 +50,7 @@ fn write_method(edit text: Text, short_name: Str, method: Method, header: Str) {
       text.add("{indent}{range.first}:{range.last}:{original} -> {short_name}\n")
     }
 
-    if entry.notes is some(noted) {
+    if with_notes and entry.notes is some(noted) {
       for note in noted.value.list() { text.add("{indent}{Annotation.note(note).comment()}\n") }
     }
   }
@@ -61,7 +61,7 @@ fn write_method(edit text: Text, short_name: Str, method: Method, header: Str) {
   }
 }
 
-fn write_members(edit text: Text, class: Class) {
+fn write_members(edit text: Text, class: Class, with_notes: Bool) {
   for short_name, fields in class.fields {
     for field in fields {
       name = member_name(field.class, field.name, class.original)
@@ -70,7 +70,22 @@ fn write_members(edit text: Text, class: Class) {
   }
 
   for short_name, method in class.methods {
-    write_method(edit text, short_name, method, class.original)
+    write_method(edit text, short_name, method, class.original, with_notes)
+  }
+}
+
+fn header_line(class: Class, short_name: Str) -> Text { "{class.original} -> {short_name}:\n" }
+
+// A step is only used for frames, so it needs no fields, files or ids.
+fn write_step(edit text: Text, classes: Classes) {
+  text.add("{Annotation.step.comment()}\n")
+  for short_name, class in classes {
+    var lines = header_line(class, short_name)
+    for name, method in class.methods {
+      write_method(edit lines, name, method, class.original, with_notes: true)
+    }
+
+    for line in lines.lines() { text.add("{step_prefix}{line}\n") }
   }
 }
 
@@ -87,12 +102,16 @@ pub fn write_map(map: Mapping) -> Text {
   }
 
   for short_name, class in map.classes {
-    text.add("{class.original} -> {short_name}:\n")
+    text.add(header_line(class, short_name))
     if map.source_files.get(class.original) is some(file) {
       text.add("{Annotation.source_file(file).comment()}\n")
     }
 
-    write_members(edit text, class)
+    write_members(edit text, class, with_notes: map.notes is :on_entries)
+  }
+
+  if map.notes is :in_steps(steps) {
+    for classes in steps { write_step(edit text, classes) }
   }
 
   text.add("{Annotation.end.comment()}\n")

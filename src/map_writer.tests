@@ -1,7 +1,10 @@
-import ./compose { compose }
+import ./compose { compose, compose_all }
 import ./map_ends { check_whole }
-import ./map_reader { read_map }
-import ./samples { begin_mark, end_mark, first_map, second_map }
+import ./map_reader { Malformed, read_map }
+import ./samples {
+  begin_mark, end_mark, first_map, later_noted_map, map_text, noted_map, second_map, synthesized,
+}
+import ./traces { restore_trace }
 
 test "a map is written as it was read" {
   text = each(first_map, second_map)
@@ -116,4 +119,54 @@ test "no id or file in a map can pass for its end mark" {
   text = write_map(read_map(map))
   check_whole(text)
   for size in 0..text.size { expect check_whole(text.bytes[..size]) fails _ }
+}
+
+fn combined_text(texts: [Text]) -> Text {
+  write_map(compose_all(texts.map(text => read_map(text))))
+}
+
+fn lambda_map() -> Text {
+  map_text([
+    "A -> a:",
+    "int count -> c",
+    "1:1:void log():7:7 -> b",
+    "1:1:void run():9 -> b",
+    synthesized,
+  ])
+}
+
+test "a combined map with notes keeps each map's methods in its comments" {
+  expect combined_text([lambda_map(), "a -> x:"]) == """
+    # \{"id":"namemap.begin"}
+    A -> x:
+        int count -> c
+        1:1:void log():7:7 -> b
+        1:1:void run():9 -> b
+    A -> a:
+        int count -> c
+        1:1:void log():7:7 -> b
+        1:1:void run():9 -> b
+    # \{"id":"namemap.step"}
+    #| A -> a:
+    #|     1:1:void log():7:7 -> b
+    #|     1:1:void run():9 -> b
+    #|     # \{"id":"com.android.tools.r8.synthesized"}
+    # \{"id":"namemap.step"}
+    #| a -> x:
+    # \{"id":"namemap.end"}
+
+    """
+}
+
+test "a combined map's notes are read after it's saved on Windows, or has lines added around it" {
+  text = combined_text([noted_map(), later_noted_map()]).replace("\n", each("\n", "\r\n"))
+  added = each(lambda_map(), combined_text([lambda_map(), "a -> q:"])) + "#| no step's line\n"
+  map = read_map(each(added + text, text + added))
+  expect restore_trace([map], "at z.run(:3)\nat a.b(:1)")
+    == "at com.shop.Main.lambda$show$0(Main.java:54)\nat A.log(A.java:7)".bytes
+}
+
+test "a combined map whose step can't be read is refused, with the line" {
+  text = combined_text([lambda_map(), "a -> x:"]).replace("#| a -> x:", "#| a -> x")
+  expect read_map(text) fails Malformed { line_number: 16, problem: :bad_header }
 }

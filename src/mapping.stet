@@ -12,7 +12,14 @@ pub data Class {
 pub type Classes = Map<Text, Class>
 
 // Where a map has R8's notes.
-pub type NotePlace = nowhere | on_entries
+pub type NotePlace =
+  | nowhere
+  | on_entries
+
+  // What a tool's notes do depends on the calls that the later tools' maps gave for the line above,
+  // which no one entry could say. So a combined map also keeps the classes of each map in it, in
+  // the order that their tools ran, and any notes on its own entries mean nothing.
+  | in_steps(List<Classes>)
 
 pub data Mapping {
   build: Text? = none,   // the same in every map of one build
@@ -51,5 +58,14 @@ pub data Step { classes: read Classes }
 // none.
 pub fn steps_of(maps: [Mapping]) -> List<Step> {
   if maps.all(map => map.notes is :nowhere) { return [] }
-  maps.map(map => Step { classes: map.classes })
+
+  var steps = List<Step>()
+  for map in maps {
+    match map.notes {
+      :nowhere | :on_entries => steps.push(Step { classes: map.classes })
+      :in_steps(kept) => for classes in kept { steps.push(Step { classes }) }
+    }
+  }
+
+  steps
 }
