@@ -1,6 +1,7 @@
 // A slow, plain model of what maps mean, and random maps to try it on. It's written from the README
 // and calls none of the program's code.
 import random { Rng }
+import ./samples
 
 // With so few names and lines, maps often overlap, reuse each other's names and leave gaps.
 pub const class_names: List<Text> = ["a", "b", "c.d", "e f.g h$1"]
@@ -9,8 +10,17 @@ pub const highest_line = 9
 
 pub data Place { class: Text, method: Text, line: Int? }
 
-// One member line. `original` is the numbers after its parameters.
-data Row { return_type: Text, class: Text, method: Text, parameters: Text, original: List<Int> }
+type Note = synthesized | outline | null_check(Int) | positions(List<(Int, Int)>) | malformed
+
+// One member line, and the notes below it. `original` is the numbers after its parameters.
+data Row {
+  return_type: Text,
+  class: Text,
+  method: Text,
+  parameters: Text,
+  original: List<Int>,
+  notes: List<Note> = [],
+}
 
 // The member lines for one frame, innermost first.
 data Group { short_name: Text, range: (Int, Int)?, rows: List<Row> }
@@ -67,6 +77,44 @@ pub fn random_model(edit rng: Rng) -> Model {
   Model { sections }
 }
 
+fn random_note(edit rng: Rng) -> Note {
+  match rng.below(9) {
+    0 | 1 => :synthesized
+    2 | 3 | 4 => :outline
+    5 => :null_check(rng.below(4))
+    6 | 7 => :positions(
+      List
+        .filled_by(highest_line, from => (from, rng.below(highest_line + 1)))
+        .filter(((_, to)) => to != 4)
+    )
+    else => :malformed
+  }
+}
+
+// Adds callers too, since the notes work together on longer entries, and on several of one method.
+pub fn Model.add_notes(edit self, edit rng: Rng) {
+  for edit section in @sections {
+    caller = random_row(edit rng, section.original, 0, needs_lines: true)
+    for edit group in section.groups {
+      if group.range is not none and rng.below(2) == 0 { group.rows.push(caller) }
+      for edit row in group.rows {
+        count = rng.below(3)
+        row.notes = List.filled_by(count, _ => random_note(edit rng))
+      }
+    }
+  }
+}
+
+fn Note.comment(self) -> Text {
+  match self {
+    :synthesized => samples.synthesized
+    :outline => samples.outline
+    :null_check(calls) => samples.null_check(calls)
+    :positions(pairs) => samples.outline_call(pairs)
+    :malformed => samples.null_check(1).replace("Null", "")
+  }
+}
+
 pub fn Model.map_text(self, file: Str) -> Text {
   var text = ""
   for section in @sections {
@@ -88,6 +136,7 @@ pub fn Model.map_text(self, file: Str) -> Text {
         original = row.original.map(line => ":{line}").join("")
         signature = "{row.return_type} {name}({row.parameters})"
         text.add("  {range}{signature}{original} -> {group.short_name}\n")
+        for note in row.notes { text.add("    {note.comment()}\n") }
       }
     }
   }
@@ -150,4 +199,98 @@ pub fn meanings_in_turn(models: [Model], place: Place) -> Set<List<Place>> {
   }
 
   Set.of(stacks)
+}
+
+// A line of a trace. A frame has the candidates that the maps so far gave it.
+pub type TraceLine = null_pointer | other | frame(Set<List<Place>>)
+
+fn Model.groups_named(self, place: Place) -> List<Group> {
+  section = @sections.first_where(each => each.short_name == place.class) else return []
+  section.groups.filter(group => group.short_name == place.method)
+}
+
+fn Model.entries(self, place: Place) -> List<Group> {
+  line = place.line else return []
+  @groups_named(place).filter(group => group.range is some((first, last)) and first <= line <= last)
+}
+
+fn Row.signature(self) -> Text { "{@return_type} {@class}.{@method}({@parameters})" }
+
+fn Model.is_marked(self, place: Place, entry: Group, mark: Note) -> Bool {
+  outermost = entry.rows[entry.rows.size - 1]
+  @groups_named(place).any(group => {
+    group.rows.any(row => row.signature() == outermost.signature() and row.notes.has(mark))
+  })
+}
+
+// `outline_line` is the line of the frame above, if that's an outline's.
+fn Model.noted_meanings(
+  self,
+  place: Place,
+  is_null: Bool,
+  outline_line: Int?,
+) -> List<List<Place>> {
+  line = place.line else return @meanings(place)
+  if @entries(place).is_empty() { return @meanings(place) }
+
+  @entries(place).flat_map(entry => {
+    var rows = copy entry.rows
+    for note in entry.rows.flat_map(row => row.notes) {
+      if note is :positions(pairs)
+          and pairs.first_where(pair => pair.0 == outline_line) is some(pair) {
+        return @noted_meanings(Place { ..place, line: pair.1 }, false, none)
+      }
+
+      if note is :null_check(count) and is_null and count < entry.rows.size {
+        while rows.size > entry.rows.size - count { _ = rows.remove(0) }
+      }
+    }
+
+    if rows.size > 1 and @is_marked(place, entry, :synthesized) { _ = rows.pop() }
+    [
+      rows.map(row => {
+        Place { class: row.class, method: row.method, line: original_line(row, entry.range, line) }
+      }),
+    ]
+  })
+}
+
+fn Model.restore_trace(self, trace: [TraceLine]) -> List<TraceLine> {
+  var restored = List<TraceLine>(), outline_line: Int? = none
+  for at, line in trace {
+    :frame(candidates) = line else {
+      restored.push(line)
+      outline_line = none
+      continue
+    }
+
+    var all = Set<List<Place>>()
+    from_above = outline_line
+    for candidate in candidates {
+      var stacks: List<List<Place>> = [[]]
+      outline_line = from_above
+      for depth, place in candidate {
+        is_null = depth == 0 and at > 0 and trace[at - 1] is :null_pointer
+        meanings = @noted_meanings(place, is_null, outline_line)
+        stacks = stacks.flat_map(inner => meanings.map(outer => inner + outer))
+
+        entries = @entries(place)
+        is_outline = entries.size > 0 and entries.all(entry => @is_marked(place, entry, :outline))
+        outline_line = if is_outline and Set.of(meanings).size == 1 { place.line } else { none }
+      }
+
+      all.extend(stacks)
+    }
+
+    if candidates.size > 1 { outline_line = none }
+    restored.push(:frame(all))
+  }
+
+  restored
+}
+
+// Each map goes over the whole trace, before the one whose tool ran earlier does.
+pub fn trace_in_turn(models: [Model], take trace: List<TraceLine>) -> List<TraceLine> {
+  for model in reverse models { trace = model.restore_trace(trace) }
+  trace
 }
