@@ -97,6 +97,11 @@ test "positions are only used right below one outline, at a line that they list"
   expect below([outlined() + ["1:2:void shared():1 -> o"]], :other, [("o", 1), ("a", 5)]) == ["pay"]
 }
 
+test "outlines that would be shown as one candidate count as one" {
+  map = outlined() + ["1:2:void shared(int):11 -> o", outline]
+  expect below([map], :other, [("o", 1), ("a", 5)]) == ["pay:30"]
+}
+
 test "an outline that calls another is at its own line, before that's restored" {
   map = outlined()
     + ["8:8:void inner():0 -> o", outline, outline_call([(1, 2)])]

@@ -54,6 +54,51 @@ awk 'BEGIN {
 }'
 check
 
+# Many classes, with a note of each kind on nearly every other line.
+awk 'BEGIN {
+  note = "      # {\"id\":\"com.android.tools.r8."
+  on_null = "\"conditions\":[\"throws(Ljava/lang/NullPointerException;)\"]"
+  for (c = 0; c < 10000; c++) {
+    print "app.Screen" c " -> a.c" c ":" > "first"
+    print "a.c" c " -> x" c ":" > "second"
+    print "    1:2:void shared():0:0 -> o\n" note "outline\"}" > "first"
+    print "    11:12:void o():1:2 -> p" > "second"
+    for (m = 0; m < 10; m++) {
+      print "    5:5:void draw" m "():0:0 -> m" m > "first"
+      print note "outlineCallsite\",\"positions\":{\"2\":6}}" > "first"
+      print "    6:6:int app.Util.help():7:7 -> m" m > "first"
+      print "    6:6:void draw" m "():26 -> m" m > "first"
+      print note "rewriteFrame\"," on_null ",\"actions\":[\"removeInnerFrames(1)\"]}" > "first"
+      print "    11:16:void m" m "():1:6 -> n" m "\n    11:16:void bridge():0 -> n" m > "second"
+      print note "synthesized\"}" > "second"
+      print "java.lang.NullPointerException\n\tat x" c ".n" m "(SourceFile:16)" > "crash"
+      print "\tat x" c ".p(SourceFile:12)\n\tat x" c ".n" m "(SourceFile:15)" > "crash"
+      draw = "\tat app.Screen" c ".draw" m "(Screen" c ".java:26)"
+      print "java.lang.NullPointerException\n" draw > "expected"
+      print "\tat app.Screen" c ".shared(Screen" c ".java)" > "expected"
+      print "\tat app.Util.help(Util.java:7)\n" draw > "expected"
+    }
+  }
+}'
+check
+
+# One outline with a mark on each of its many ranges, and one call of it with a position for each.
+awk 'BEGIN {
+  print "A -> a:" > "first"
+  print "a -> x:" > "second"
+  for (i = 1; i <= 100000; i++) {
+    print "    " i ":" i ":void shared():0 -> o" > "first"
+    print "      # {\"id\":\"com.android.tools.r8.outline\"}" > "first"
+    print "\tat x.o(SourceFile:" i ")\n\tat x.a(SourceFile:1)" > "crash"
+    print "\tat A.shared(A.java)\n\tat A.run(A.java:" (i + 1) ")" > "expected"
+  }
+  print "    2:100001:void run():2:100001 -> a\n    1:1:void run():0 -> a" > "first"
+  printf "      # {\"id\":\"com.android.tools.r8.outlineCallsite\",\"positions\":{\"0\":0" > "first"
+  for (i = 1; i <= 100000; i++) printf ",\"%d\":%d", i, i + 1 > "first"
+  print "}}" > "first"
+}'
+check
+
 # A long log, whose causes have no frames of their own.
 awk 'BEGIN {
   print "A -> a:\n    1:1:void run():7 -> a" > "first"
