@@ -12,6 +12,7 @@ import ./meanings {
   does_both, has_frames_of, has_names_of, in_turn, meanings, one_frame_through, through,
   two_in_one_step,
 }
+import ./noted_meanings { has_steps_of }
 import ./methods { Method }
 
 // Fields may share a short name if their types differ.
@@ -29,7 +30,7 @@ fn field_through(earlier: Mapping, field: Field) -> List<Field> {
 fn add_unlisted(edit class: Class, earlier: Class, later: Class) {
   claim class.original == old class.original
   claim every name: Text {
-    class.methods.get(name) == ((old class).methods.get(name) else earlier.methods.get(name))
+    identical(class.methods.get(name), (old class).methods.get(name) else earlier.methods.get(name))
   }
 
   var renamed = Set<Text>()
@@ -52,7 +53,7 @@ spec fn is_composed_class(class: Class, earlier: Mapping, later: Class) -> Bool 
     match later.methods.get(name) {
       some(method) =>
         class.methods.get(name) is some(composed) and is_composed_method(composed, earlier, method)
-      none => class.methods.get(name) == earlier.method(later.original, name)
+      none => identical(class.methods.get(name), earlier.method(later.original, name))
     }
   }
 }
@@ -169,6 +170,7 @@ pub fn compose(earlier: Mapping, later: Mapping) -> Mapping {
 fn compose_without_notes(take maps: List<Mapping>) -> Mapping {
   require maps.size > 0
   claim has_frames_of(result, old maps) and has_names_of(result, old maps)
+  claim if (old maps).size == 1 { identical(result, (old maps)[0]) }
 
   spec all = maps
   var combined = maps.remove(0)
@@ -193,6 +195,9 @@ pub fn compose_all(take maps: List<Mapping>) -> Mapping {
   // The combined map gives every frame, class name and source file the same meanings as its maps
   // in turn, and has their ids.
   claim has_frames_of(result, old maps) and has_names_of(result, old maps)
+
+  // It has the very steps that they do, so its notes do the same.
+  claim has_steps_of(result, old maps)
 
   // One map keeps its notes where they are.
   if maps.size == 1 { return compose_without_notes(maps) }

@@ -50,7 +50,7 @@ spec fn key_of(stack: Stack) -> [(Text, Text, Int)] {
   stack.map(each => (each.class, each.method, each.line else -1))
 }
 
-spec fn is_in_order(stacks: [Stack]) -> Bool {
+pub spec fn is_in_order(stacks: [Stack]) -> Bool {
   stacks.strictly_sorted((a, b) => key_of(a) < key_of(b))
 }
 

@@ -166,6 +166,7 @@ fn check_trace(maps: [Mapping], text: [u8]) {
 fn run_restore(options: Restore) {
   claim before write_output(_, _) { marks.check_marks returned _ }
   claim before traces.restore_trace(maps, _, _) { are_checked(maps, options.build) }
+  claim before traces.restore_trace(_, _, ignores_notes) { ignores_notes == options.ignore_notes }
   claim before write_output(path, _) { path is none }
 
   maps = load_maps(options.maps, options.build)

@@ -1,5 +1,6 @@
 // A map that's been read, or combined from others. Everything is found by its short name.
 import ./methods { Method }
+import ./noted_meanings { noted_steps, own_steps }
 
 pub data Field { class: Text, name: Text, field_type: Text }
 
@@ -57,13 +58,17 @@ pub data Step { classes: read Classes }
 // Returns what has to be applied in turn to use the maps' notes, which is nothing if they have
 // none.
 pub fn steps_of(maps: [Mapping]) -> List<Step> {
+  claim identical(result, noted_steps(maps))
+
   if maps.all(map => map.notes is :nowhere) { return [] }
 
   var steps = List<Step>()
-  for map in maps {
+  for at, map in maps {
+    invariant identical(steps, maps[..at].flat_map(each => own_steps(each)))
+
     match map.notes {
       :nowhere | :on_entries => steps.push(Step { classes: map.classes })
-      :in_steps(kept) => for classes in kept { steps.push(Step { classes }) }
+      :in_steps(kept) => steps.append(kept.map(classes => Step { classes }))
     }
   }
 

@@ -85,7 +85,7 @@ fn owners_of(ranged: [Entry], unranged: [Call]) -> List<Call> {
 }
 
 pub fn Method.covering(self, line: Line) -> List<Entry> {
-  claim result == @ranged.filter(entry => entry.range.has(line))
+  claim identical(result, @ranged.filter(entry => entry.range.has(line)))
 
   from = @reach.partition_point(highest => highest < line)
   to = @ranged.partition_point(entry => entry.range.first <= line)
@@ -149,8 +149,10 @@ pub proof fn same_ranges_same_candidates(method: Method, a: Line, b: Line) {
 
   claim method.candidates(a) == method.candidates(b)
 
-  prove method.ranged.filter(entry => entry.range.has(a))
-    == method.ranged.filter(entry => entry.range.has(b))
+  prove identical(
+    method.ranged.filter(entry => entry.range.has(a)),
+    method.ranged.filter(entry => entry.range.has(b)),
+  )
 }
 
 // Returns how far the lines from this one on have its candidates.

@@ -37,6 +37,11 @@ fn notes_of_each(entries: [Entry], placed: [PlacedNote]) -> List<EntryNotes> {
 
 // Takes the entries of one short name under one header, in the order that they were read.
 pub fn with_notes(take entries: List<Entry>, placed: [PlacedNote]) -> List<Entry> {
+  // No note changes a range or a call.
+  claim result.size == (old entries).size and every at, entry in old entries {
+    result[at].range == entry.range and result[at].chain == entry.chain
+  }
+
   if placed.is_empty() { return entries }
 
   for at, noted in take notes_of_each(entries, placed) {

@@ -2,8 +2,10 @@
 // of this runs.
 import ./frames { Frame, Stack }
 import ./lists { same_members }
-import ./mapping { Mapping }
+import ./mapping { Mapping, Step }
 import ./meanings { class_in_turn, file_in_turn, in_turn }
+import ./noted_frames { Context, Cue }
+import ./noted_meanings { are_cues_below, noted_in_turn }
 import ./source_files { guessed_file }
 import ./trace_lines { FrameLine, names_exception, parse_frame }
 
@@ -54,10 +56,16 @@ pub spec fn frame_lines(maps: [Mapping], line: FrameLine, stacks: [Stack], count
   )
 }
 
+// There are no steps if the maps have no notes, or if those are ignored.
+pub spec fn meanings_in(maps: [Mapping], context: Context, frame: Frame) -> [Stack] {
+  if context.steps.size == 0 { return in_turn(maps, frame) }
+  noted_in_turn(context.steps, frame, context.cues, 0)
+}
+
 // The lines show every meaning of the frame once, and nothing else.
-pub spec fn shows_frame(maps: [Mapping], line: FrameLine, shown: [[u8]]) -> Bool {
+pub spec fn shows_frame(maps: [Mapping], context: Context, line: FrameLine, shown: [[u8]]) -> Bool {
   any stacks: List<Stack> {
-    same_members(stacks, in_turn(maps, line.frame))
+    same_members(stacks, meanings_in(maps, context, line.frame))
       and stacks.all_distinct(stack => stack)
       and shown == frame_lines(maps, line, stacks, stacks.size)
   }
@@ -74,13 +82,13 @@ pub spec fn shows_exception(maps: [Mapping], line: [u8], shown: [u8]) -> Bool {
 }
 
 // `line` has no ending.
-pub spec fn shows_line(maps: [Mapping], line: [u8], shown: [[u8]]) -> Bool {
+pub spec fn shows_line(maps: [Mapping], context: Context, line: [u8], shown: [[u8]]) -> Bool {
   opaque
   if parse_frame(line) is some(parsed) and is_mapped(maps, parsed.frame.class) {
     // The frame may be quoted in an exception's message.
-    shows_frame(maps, parsed, shown) or any before: List<u8> {
+    shows_frame(maps, context, parsed, shown) or any before: List<u8> {
       shows_exception(maps, parsed.before, before)
-        and shows_frame(maps, FrameLine { ..parsed, before }, shown)
+        and shows_frame(maps, context, FrameLine { ..parsed, before }, shown)
     }
   } else {
     shown.size == 1 and (shown[0] == line or shows_exception(maps, line, shown[0]))
@@ -93,21 +101,51 @@ const breaks = ascii_set("\r\n")
 pub spec fn ending_of(line: [u8]) -> [u8] { line[line.trim_end_chars(breaks).size..] }
 
 // A line becomes one or more, which each have its ending, and all but the last a line feed.
-pub spec fn is_rewritten(maps: [Mapping], line: [u8], output: [u8]) -> Bool {
+pub spec fn is_rewritten(maps: [Mapping], context: Context, line: [u8], output: [u8]) -> Bool {
   opaque
   ending = ending_of(line)
   any shown: List<List<u8>> {
     shown.size > 0
-      and shows_line(maps, line[..line.size - ending.size], shown)
+      and shows_line(maps, context, line[..line.size - ending.size], shown)
       and output == shown.join(if ending.ends_with("\n") { ending } else { ending + "\n" }) + ending
   }
 }
 
-// The output is each of the lines rewritten, in order, and nothing else.
-pub spec fn are_rewritten(maps: [Mapping], lines: [[u8]], output: [u8]) -> Bool {
-  last = lines.last() else return output.size == 0
+pub spec fn are_all(cues: [Cue], wanted: Cue) -> Bool {
+  every cue in cues { cue == wanted }
+}
+
+// The line has that exception as a whole name, with nothing after it but a message.
+pub spec fn names_null_pointer(line: [u8]) -> Bool {
+  any start in 0..=line.size {
+    names_exception(line, "java.lang.NullPointerException", start)
+  }
+}
+
+// `below` is what this line is to the next. Only a null pointer or an outline's frame is anything.
+pub spec fn leaves_cues(context: Context, line: [u8], below: [Cue]) -> Bool {
+  opaque
+  if names_null_pointer(line) and are_all(below, :null_pointer) { return true }
+  parsed = parse_frame(line) else return are_all(below, :other)
+  are_cues_below(below, context.steps, parsed.frame, context.cues)
+}
+
+// The output is each of the lines rewritten, in order, and nothing else. Each has the cues that the
+// line above left, and the last leaves `below`.
+pub spec fn are_rewritten(
+  maps: [Mapping],
+  steps: [Step],
+  lines: [[u8]],
+  output: [u8],
+  below: [Cue],
+) -> Bool {
+  last = lines.last() else return output.size == 0 and are_all(below, :other)
   any cut in 0..=output.size {
-    are_rewritten(maps, lines[..lines.size - 1], output[..cut])
-      and is_rewritten(maps, last, output[cut..])
+    any cues: List<Cue> {
+      cues.size == steps.size
+        and are_rewritten(maps, steps, lines[..lines.size - 1], output[..cut], cues)
+        and is_rewritten(maps, Context { steps, cues }, last, output[cut..])
+        and leaves_cues(Context { steps, cues }, last, below)
+    }
   }
 }

@@ -3,13 +3,15 @@ part proofs/traces
 
 import ./encoding { without_byte_order_mark }
 import ./frames { Frame, Stack }
+import ./lists { same_members }
 import ./log_prefixes
 import ./mapping { Mapping, Step }
 import ./meanings { class_in_turn, file_in_turn, has_frames_of, has_names_of }
 import ./noted_frames { Context, Cue }
+import ./noted_meanings { has_steps_of, noted_steps }
 import ./rewriting {
-  are_rewritten, call_line, ending_of, frame_lines, is_mapped, is_rewritten, location_text,
-  shows_exception, shows_frame, shows_line,
+  are_rewritten, leaves_cues, meanings_in, names_null_pointer, call_line, ending_of, frame_lines,
+  is_mapped, is_rewritten, location_text, shows_exception, shows_frame, shows_line,
 }
 import ./source_files { guess_source_file }
 import ./trace_lines { ExceptionName, FrameLine, names_exception }
@@ -53,13 +55,17 @@ fn write_call(maps: [Mapping], line: FrameLine, frame: Frame, label: Str) -> Lis
 }
 
 fn candidates(maps: [Mapping], context: Context, frame: Frame) -> List<Stack> {
+  claim same_members(result, meanings_in(maps, context, frame))
+    and result.all_distinct(stack => stack)
+  claim result.size > 0 and every stack in result { stack.size > 0 }
+
   if context.steps.is_empty() { return frames.restore(maps, frame) }
   noted_frames.restore(context.steps, frame, context.cues).stacks
 }
 
 // Returns a line for each call of each candidate.
 fn restore_frame(maps: [Mapping], context: Context, line: FrameLine) -> List<List<u8>> {
-  claim result.size > 0 and shows_frame(maps, line, result)
+  claim result.size > 0 and shows_frame(maps, context, line, result)
   claim result == frame_lines(
     maps,
     line,
@@ -170,8 +176,8 @@ fn restore_line(
   below: FrameBelow?,
 ) -> List<List<u8>>? {
   claim match result {
-    some(shown) => shown.size > 0 and shows_line(maps, line, shown)
-    none => shows_line(maps, line, [line])
+    some(shown) => shown.size > 0 and shows_line(maps, context, line, shown)
+    none => shows_line(maps, context, line, [line])
   }
 
   if trace_lines.parse_frame(line) is some(parsed) and knows_class(maps, parsed.frame.class) {
@@ -192,7 +198,7 @@ fn rewrite(
   above: [[u8]],
   below: FrameBelow?,
 ) -> List<u8> {
-  claim is_rewritten(maps, line, result)
+  claim is_rewritten(maps, context, line, result)
   claim if maps.all(map => map.classes.is_empty()) { result == line }
 
   content = line.trim_end_chars(line_breaks)
@@ -220,6 +226,8 @@ fn frames_below(prefixes: [[u8]?]) -> List<FrameBelow?> {
 
 // Looks for the exception where `find_exception` does, though no map has this one.
 fn is_null_pointer(line: [u8], above: [[u8]], below: FrameBelow) -> Bool {
+  claim if result { names_null_pointer(line) }
+
   if find_cause(line, above) is some(cause) { return cause.name == null_pointer }
 
   margin = log_prefixes.margin_like(line, below.prefix) else 0
@@ -229,6 +237,9 @@ fn is_null_pointer(line: [u8], above: [[u8]], below: FrameBelow) -> Bool {
 
 // Returns what a line is to a frame right below it, for each step.
 fn cues_below(context: Context, line: [u8], above: [[u8]], below: FrameBelow?) -> List<Cue> {
+  claim result.size == context.steps.size and leaves_cues(context, line, result)
+
+  if context.steps.is_empty() { return [] }
   if below is some(next) and next.is_adjacent and is_null_pointer(line, above, next) {
     return List.filled(context.steps.size, :null_pointer)
   }
@@ -240,8 +251,10 @@ fn cues_below(context: Context, line: [u8], above: [[u8]], below: FrameBelow?) -
 pub fn restore_trace(maps: [Mapping], text: [u8], ignores_notes: Bool = false) -> List<u8> {
   // Any byte-order mark is kept, and is followed by what each line became, in order.
   spec start = if text.starts_with("\u{feff}") { 3 } else { 0 }
-  claim text[..start].is_prefix_of(result)
-    and are_rewritten(maps, text[start..].split_inclusive('\n'), result[start..])
+  spec used = if ignores_notes { [] } else { noted_steps(maps) }
+  claim text[..start].is_prefix_of(result) and any last_cues: List<Cue> {
+    are_rewritten(maps, used, text[start..].split_inclusive('\n'), result[start..], last_cues)
+  }
 
   body = without_byte_order_mark(text)
   var output = copy text[..text.size - body.size]
@@ -253,13 +266,15 @@ pub fn restore_trace(maps: [Mapping], text: [u8], ignores_notes: Bool = false) -
   for at, line in lines {
     // The output has each line so far, and nothing else.
     invariant text[..start].is_prefix_of(output)
-      and are_rewritten(maps, lines[..at], output[start..])
+      and cues.size == steps.size
+      and are_rewritten(maps, steps, lines[..at], output[start..], cues)
 
     context = Context { steps, cues }
     rewritten = rewrite(maps, context, line, above, below[at])
-    proof one_more_line(maps, lines[..at + 1], output[start..], rewritten)
+    next_cues = cues_below(context, line, above, below[at])
+    proof one_more_line(maps, steps, lines[..at + 1], output[start..], rewritten, cues, next_cues)
     output.append(rewritten)
-    if not steps.is_empty() { cues = cues_below(context, line, above, below[at]) }
+    cues = next_cues
     if prefixes[at] is some(prefix) { log_prefixes.remember(edit above, prefix) }
   }
 

@@ -5,8 +5,10 @@ part of compose_methods
 proof fn same_ranges_same_chains(method: Method, a: Line, b: Line) {
   require in_same_ranges(method, a, b)
   claim chains_at(method, a) == chains_at(method, b)
-  prove method.ranged.filter(entry => entry.range.has(a))
-    == method.ranged.filter(entry => entry.range.has(b))
+  prove identical(
+    method.ranged.filter(entry => entry.range.has(a)),
+    method.ranged.filter(entry => entry.range.has(b)),
+  )
 }
 
 proof fn alike_chains(earlier: Mapping, call: Call, line: Line?, other: Line?, listed: Method) {

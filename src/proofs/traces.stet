@@ -1,11 +1,21 @@
 // A trace is rewritten line by line, and a combined map gives the same bytes at each line.
 part of traces
 
-proof fn one_more_line(maps: [Mapping], lines: [[u8]], done: [u8], more: [u8]) {
+proof fn one_more_line(
+  maps: [Mapping],
+  steps: [Step],
+  lines: [[u8]],
+  done: [u8],
+  more: [u8],
+  cues: List<Cue>,
+  below: [Cue],
+) {
   require lines.size > 0,
-    are_rewritten(maps, lines[..lines.size - 1], done),
-    is_rewritten(maps, lines[lines.size - 1], more)
-  claim are_rewritten(maps, lines, done + more)
+    cues.size == steps.size,
+    are_rewritten(maps, steps, lines[..lines.size - 1], done, cues),
+    is_rewritten(maps, Context { steps, cues }, lines[lines.size - 1], more),
+    leaves_cues(Context { steps, cues }, lines[lines.size - 1], below)
+  claim are_rewritten(maps, steps, lines, done + more, below)
 
   prove (done + more)[..done.size] == done and (done + more)[done.size..] == more
 }
@@ -39,7 +49,7 @@ proof fn same_frame(combined: Mapping, maps: [Mapping], context: Context, line: 
   claim restore_frame([combined], context, line) == restore_frame(maps, context, line)
 
   frames.restores_the_same(combined, maps, line.frame)
-  stacks = frames.restore(maps, line.frame)
+  stacks = candidates(maps, context, line.frame)
   same_frame_lines(combined, maps, line, stacks, stacks.size)
 }
 
@@ -93,39 +103,52 @@ proof fn same_rewriting(
   same_line(combined, maps, context, line[..line.size - ending_of(line).size], above, below)
 }
 
-proof fn same_passes(combined: Mapping, maps: [Mapping], text: [u8], count: Int) {
-  require has_frames_of(combined, maps), has_names_of(combined, maps), count >= 0
-  require restore_trace.given([combined], text, true).reaches(count),
-    restore_trace.given(maps, text, true).reaches(count)
-  claim restore_trace.given([combined], text, true).after(count).output
-    == restore_trace.given(maps, text, true).after(count).output
-  claim restore_trace.given([combined], text, true).after(count).above
-    == restore_trace.given(maps, text, true).after(count).above
+proof fn same_passes(
+  combined: Mapping,
+  maps: [Mapping],
+  text: [u8],
+  ignores_notes: Bool,
+  count: Int,
+) {
+  require has_frames_of(combined, maps), has_names_of(combined, maps), has_steps_of(combined, maps)
+  require count >= 0,
+    restore_trace.given([combined], text, ignores_notes).reaches(count),
+    restore_trace.given(maps, text, ignores_notes).reaches(count)
+  claim restore_trace.given([combined], text, ignores_notes).after(count).output
+    == restore_trace.given(maps, text, ignores_notes).after(count).output
+  claim restore_trace.given([combined], text, ignores_notes).after(count).above
+    == restore_trace.given(maps, text, ignores_notes).after(count).above
+  claim restore_trace.given([combined], text, ignores_notes).after(count).cues
+    == restore_trace.given(maps, text, ignores_notes).after(count).cues
 
   if count > 0 {
-    same_passes(combined, maps, text, count - 1)
+    same_passes(combined, maps, text, ignores_notes, count - 1)
     lines = without_byte_order_mark(text).split_inclusive('\n')
     below = frames_below(lines.map(line => prefix_of_frame(line)))
+    steps = if ignores_notes { List<Step>() } else { mapping.steps_of(maps) }
+    cues = restore_trace.given(maps, text, ignores_notes).after(count - 1).cues
     same_rewriting(
       combined,
       maps,
-      Context { steps: [], cues: [] },
+      Context { steps, cues },
       lines[count - 1],
-      restore_trace.given(maps, text, true).after(count - 1).above,
+      restore_trace.given(maps, text, ignores_notes).after(count - 1).above,
       below[count - 1],
     )
   }
 }
 
-// A combined map restores every trace to the very bytes that its maps do.
-pub proof fn same_trace(combined: Mapping, maps: [Mapping], text: [u8]) {
-  require has_frames_of(combined, maps), has_names_of(combined, maps)
-  claim if restore_trace([combined], text, true) returns at_once
-      and restore_trace(maps, text, true) returns in_turn {
+// A combined map restores every trace to the very bytes that its maps do, with notes or without.
+pub proof fn same_trace(combined: Mapping, maps: [Mapping], text: [u8], ignores_notes: Bool) {
+  require has_frames_of(combined, maps), has_names_of(combined, maps), has_steps_of(combined, maps)
+  claim if restore_trace([combined], text, ignores_notes) returns at_once
+      and restore_trace(maps, text, ignores_notes) returns in_turn {
     at_once == in_turn
   }
 
-  if restore_trace([combined], text, true) returns _ and restore_trace(maps, text, true) returns _ {
-    same_passes(combined, maps, text, without_byte_order_mark(text).split_inclusive('\n').size)
+  if restore_trace([combined], text, ignores_notes) returns _
+      and restore_trace(maps, text, ignores_notes) returns _ {
+    count = without_byte_order_mark(text).split_inclusive('\n').size
+    same_passes(combined, maps, text, ignores_notes, count)
   }
 }
