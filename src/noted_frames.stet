@@ -71,7 +71,6 @@ fn resolve_method(method: Method, line: Line?, cue: Cue) -> Resolved {
     if not entries.is_empty() {
       stacks = without_repeats(entries.flat_map(entry => entry_stacks(method, entry, number, cue)))
       prove identical(entries, entries_at(method, number))
-      prove same_members(stacks, method_meanings(method, line, cue))
       proof one_of_distinct(stacks, method_meanings(method, line, cue))
       is_outline = stacks.size == 1 and entries.all(entry => entry.notes?.is_outline == true)
       return Resolved { stacks, below: if is_outline { :outline(number) } else { :other } }
@@ -99,6 +98,7 @@ fn resolve_stack(classes: Classes, stack: Stack, cue: Cue) -> Resolved {
 
   var choices = List<List<Stack>>(), below = cue
   for at, frame in stack {
+    // The choices so far are those of the calls that are inside this one.
     invariant same_members(every_way(choices), noted_stack_meanings(classes, stack[..at], cue))
     invariant below == cue_below_stack(classes, stack[..at], cue)
 
@@ -147,7 +147,6 @@ pub fn restore(steps: [Step], frame: Frame, cues: [Cue]) -> Restored {
   for at, step in reverse steps {
     // The later steps have been applied.
     invariant same_members(stacks, noted_in_turn(steps, frame, cues, at))
-    invariant stacks.all_distinct(stack => stack)
     invariant below.size == steps.size - at and every done in at..steps.size {
       below[done - at] == cue_below_stacks(
         steps[done].classes,

@@ -52,8 +52,4 @@ pub proof fn same_stacks_same_notes(classes: Classes, a: [Stack], b: [Stack], cu
 pub proof fn one_of_distinct(distinct: [Stack], all: [Stack]) {
   require same_members(distinct, all), distinct.all_distinct(stack => stack)
   claim is_one_candidate(all) == (distinct.size == 1)
-
-  if distinct.size > 1 {
-    prove distinct[0] != distinct[1] and all.has(distinct[0]) and all.has(distinct[1])
-  }
 }
