@@ -49,6 +49,9 @@
 - A blank source file is taken as giving none.
 - Composing doesn't tell overloads apart by their signatures, since a frame has none.
 - A combined map keeps the ids, the source files and R8's four notes, and drops other comments.
+- A combined map is refused if one of the lines that it keeps in `#|` comments can't be read. Classes
+  that are added around it are restored too. Two combined maps with notes in one file are applied in
+  turn, the lower one first.
 - A note marks a method by its class, name and signature, so its overloads aren't marked. A frame is an
   outline's if the outermost call of each entry that has its line is marked as one.
 - Of an entry's null checks, the one that leaves out the most calls counts, unless it would leave none.

@@ -231,21 +231,30 @@ fn read_steps(text: [u8]) -> List<Classes> {
   steps
 }
 
+// No step has the classes that were added above or below a combined map. Their frames go past the
+// steps under a name of our own, so that neither part of the file restores what the other gave.
+fn with_added_classes(take steps: List<Classes>, classes: Classes) -> List<Classes> {
+  var added = Classes(), renamed = Classes()
+  for name, class in classes {
+    if steps.any(step => step.has(name)) { continue }
+    passing_name = "namemap$added${name}"
+    added[passing_name] = class
+    renamed[name] = Class { original: passing_name }
+  }
+
+  if not added.is_empty() {
+    steps.insert(0, added)
+    steps.push(renamed)
+  }
+
+  steps
+}
+
 // Takes a map's text, and the classes that were read from it.
 fn find_notes(text: [u8], classes: Classes) -> NotePlace {
-  var steps = if text.contains("namemap.step") { read_steps(text) } else { List<Classes>() }
-  if steps.is_empty() {
-    return if mapping.has_notes(classes) { :on_entries } else { :nowhere }
-  }
-
-  // No step has the classes that were added above or below the combined map.
-  var added = Classes()
-  for name, class in classes {
-    if not steps.any(step => step.has(name)) { added[name] = class }
-  }
-
-  if not added.is_empty() { steps.insert(0, added) }
-  :in_steps(steps)
+  steps = if text.contains("namemap.step") { read_steps(text) } else { List<Classes>() }
+  if not steps.is_empty() { return :in_steps(with_added_classes(steps, classes)) }
+  if mapping.has_notes(classes) { :on_entries } else { :nowhere }
 }
 
 // Each line of the range has this call, with no original line where that would be 0.

@@ -166,6 +166,13 @@ test "a combined map's notes are read after it's saved on Windows, or has lines 
     == "at com.shop.Main.lambda$show$0(Main.java:54)\nat A.log(A.java:7)".bytes
 }
 
+test "a class that's added to a combined map isn't mistaken for one of its steps' classes" {
+  text = combined_text([lambda_map(), "a -> x:"]) + "x -> A:\n    void stop() -> log\n"
+  map = read_map(each(text, combined_text([text]), combined_text([text, "y -> y:"])))
+  expect restore_trace([map], "at x.b(:1)\nat A.log(:1)")
+    == "at A.log(A.java:7)\nat x.stop(x.java:1)".bytes
+}
+
 test "a combined map whose step can't be read is refused, with the line" {
   text = combined_text([lambda_map(), "a -> x:"]).replace("#| a -> x:", "#| a -> x")
   expect read_map(text) fails Malformed { line_number: 16, problem: :bad_header }
