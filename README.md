@@ -7,7 +7,7 @@ a short name that could mean several methods.
 Build it with `stet release -o out/namemap`.
 
     namemap compose MAP... [-o FILE] [--build ID]
-    namemap restore -m MAP [-m MAP]... [--build ID] [TRACE]
+    namemap restore -m MAP [-m MAP]... [--build ID] [--ignore-notes] [TRACE]
 
 Give maps in the order that their tools ran. `restore` reads standard input if there's no TRACE.
 The exit code is 1 if a map is from a different build or out of order, 2 for a wrong command line or
@@ -61,6 +61,64 @@ A combined map has the same format. It may list a class or a method a second tim
 that the first tool gave it, because the maps in turn would restore that name too. Other tools
 ignore its `namemap.*` comments, and so would take two candidates with one range for folded calls.
 
+## R8's notes
+
+A note is a JSON comment whose `id` is `com.android.tools.r8.` and one of four names. It belongs to the
+nearest method line above it. `synthesized` and `outline` mark that line's method, in all its ranges
+under that header and short name. The other two belong to its entry: one range's folded calls.
+
+1. `rewriteFrame` leaves out an entry's innermost calls, which never began, if the line right above the
+   frame has `java.lang.NullPointerException` as its exception.
+2. If several of an entry's calls remain and the outermost is `synthesized`, that one is left out.
+3. `outlineCallsite` has positions, such as `{"1":6}`. If the line right above is a frame of an `outline`
+   at line 1, and has one candidate, the entry means what line 6 would, with rule 2 applied.
+
+With examples/noted.map, which is
+
+    com.shop.Cart -> a:
+        4:4:int com.shop.Item.price():7:7 -> a
+        4:4:void pay():23 -> a
+          # {"id":"com.android.tools.r8.rewriteFrame","conditions":["throws(Ljava/lang/NullPointerException;)"],"actions":["removeInnerFrames(1)"]}
+        5:5:void pay():0:0 -> a
+          # {"id":"com.android.tools.r8.outlineCallsite","positions":{"1":6}}
+        6:6:void pay():30:30 -> a
+    com.shop.Cart$$Outline0 -> b:
+        1:1:void m():0:0 -> a
+          # {"id":"com.android.tools.r8.outline"}
+    com.shop.Main$$Lambda0 -> c:
+        1:1:void com.shop.Main.lambda$show$0():51:51 -> run
+        1:1:void run():0 -> run
+          # {"id":"com.android.tools.r8.synthesized"}
+
+`out/namemap restore -m examples/noted.map examples/noted.txt` turns
+
+    java.lang.NullPointerException
+        at a.a(SourceFile:4)
+        at c.run(SourceFile:1)
+    Caused by: java.lang.Error
+        at b.a(SourceFile:1)
+        at a.a(SourceFile:5)
+
+into
+
+    java.lang.NullPointerException
+        at com.shop.Cart.pay(Cart.java:23)
+        at com.shop.Main.lambda$show$0(Main.java:51)
+    Caused by: java.lang.Error
+        at com.shop.Cart$$Outline0.m(Cart.java)
+        at com.shop.Cart.pay(Cart.java:30)
+
+`--ignore-notes` shows everything that was compiled in, as if the notes were deleted. Here that brings
+back `Item.price` and `Main$$Lambda0.run`, and the last frame loses its line.
+
+Notes change nothing for a frame with no line, or with one that no entry has. A note is ignored if it's
+malformed, is right below a header or a field, has other conditions or actions, or would leave no call.
+
+Any of the tools may have notes. Each map's apply to the calls that the later maps gave, as though those
+were frames of the trace. So if there are notes, a combined map also keeps each map's classes and
+methods, in comments that begin with `#|`, which can double its size. **Older combined maps have no
+notes. Compose them again from the tools' own maps to gain them.**
+
 ## Maps that were cut short
 
 A combined map's first line is `# {"id":"namemap.begin"}`, and its last is `# {"id":"namemap.end"}`.
@@ -94,27 +152,38 @@ punctuation, as `4.2(41)` does. A mark also ends where the next one begins.
   trace, and build 42's own map refuses `Build-Id: "42"`.
 - Two builds can't be told apart if one's id is the other's, with a comma or the like and more after
   it. Build `42`'s map accepts `Build-Id: 42,1`.
-- R8's notes on outlines aren't used. An outlined frame is shown under its generated name, and its
-  caller without the line that those notes would give.
+- Other tools don't see the notes in a map that combines several. And where such a map has notes, its
+  frames are restored from its `#|` comments, so a member or a note that's changed by hand elsewhere in
+  one of its classes has no effect on them without `--ignore-notes`.
 
 ## What's proved, and what's tested
 
 The numbers are those of the rules in NOTES.md. Each proof covers every run that doesn't panic, and
-that no run panics is only tested. The proofs take what a frame means from src/meanings.stet, and
-what may become of a line from src/rewriting.stet.
+that no run panics is only tested. The proofs take what a frame means from src/meanings.stet and
+src/noted_meanings.stet, and what may become of a line from src/rewriting.stet.
 
 **Combining (1).** Proved: the combined map of any number of maps restores every trace to the same
-bytes as they do in turn, and has their first build id and their last R8 map id. That's the map as
-it's handed to the writer. Writing it as text and reading it back are only tested, against a
-separate, plain model on thousands of random chains of up to three maps, and on odd names. Fields
-and signatures, which no trace shows, are only tested too.
+bytes as they do in turn, with notes or with `--ignore-notes`, and has their first build id and their
+last R8 map id. That's the map as it's handed to the writer. Writing it as text and reading it back
+are only tested, against a separate, plain model on thousands of random chains of up to three maps,
+and on odd names. Fields and signatures, which no trace shows, are only tested too, as is using a
+combined map beside other maps.
 
 **Calls and candidates (2, 3).** Proved: a line that's taken for a frame of a mapped class is
 replaced by every meaning that the maps give it, once each, and by nothing else. Each comes with its
-class, method and line, and with all its folded calls in the order that they were read. With no line
-to go by, every method of that name is shown, and none is given a line. Where no map gives a file, a
-trace's `.kt` file is kept for the calls of the class that the frame's restores to. Which lines are
-taken for frames is only tested, as is the guess at any other file that no map gives.
+class, method and line, and with all its folded calls in the order that they were read, but for what
+notes change. With no line to go by, every method of that name is shown, and none is given a line.
+Where no map gives a file, a trace's `.kt` file is kept for the calls of the class that the frame's
+restores to. Which lines are taken for frames is only tested, as is the guess at any other file that
+no map gives.
+
+**Notes (11, 12).** Proved: given the notes that were read onto each entry, a frame's candidates are
+just those that "R8's notes" describes, map by map, and each has at least one call. Whatever is above
+a frame, a map gives an entry with no notes in full. A null check is only used right below a line that
+has `java.lang.NullPointerException` as a whole name, and positions only right below an outline's
+frame. With `--ignore-notes`, a frame's meanings come from the maps' ranges and calls alone. Only
+tested: how notes are parsed, which entries they're read onto, that they change nothing else that's
+read, and whether that name is its line's exception or part of a message.
 
 **Builds (4, 9).** Proved: the maps that are combined or applied name no two builds, and name the one
 that `--build` asks for. A trace fails its check just if it has a mark that the maps contradict: a
@@ -152,9 +221,12 @@ byte for byte, and then `Caused by:` or `Suppressed:`, the same cause is found i
 prefix. Only tested: finding and keeping that prefix, that the cause is then replaced, causes that
 quote a frame, and prefixes that differ in their times.
 
-Checked at run time: that each method has a call, and no rule that takes a line out of range.
+Checked at run time: that each method has a call, and no rule that takes a line out of range, and
+that no entry is given a null check that would leave it no call.
 
 Everything is held in memory, which takes about ten times the size of the maps. Composing an 80 MB
 map with a second one takes 3 seconds and 1.7 GB. If several folded calls of one frame are each
 ambiguous, every combination is a candidate, so their numbers multiply: six calls of ten overloads
-each take 214 MB of a combined map.
+each take 214 MB of a combined map. With a note on every third line, maps of 164 MB compose in 3
+seconds, to 357 MB. Restoring with that takes 2 seconds and 2.4 GB, and with the maps in turn 1
+second and 0.8 GB.

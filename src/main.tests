@@ -41,6 +41,21 @@ test "the README's example" with scenarios {
   })
 }
 
+test "the README's example of notes" with scenarios {
+  with_tool(() => {
+    for (name, contents) in example_files { write_file("./{name}", contents) }
+    expect run_command("restore -m noted.map noted.txt").stdout == """
+      java.lang.NullPointerException
+          at com.shop.Cart.pay(Cart.java:23)
+          at com.shop.Main.lambda$show$0(Main.java:51)
+      Caused by: java.lang.Error
+          at com.shop.Cart$$Outline0.m(Cart.java)
+          at com.shop.Cart.pay(Cart.java:30)
+
+      """
+  })
+}
+
 test "restore reads a file or standard input" with scenarios {
   with_tool(() => {
     restored = CommandResult { stdout: restored_crash }
