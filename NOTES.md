@@ -7,6 +7,9 @@
 2. **With several maps, when are the candidates of the frame above counted?** They're counted as each
    map is applied. So a map's positions aren't used if the later maps gave that frame several
    candidates, even ones that end up alike. They are used if only an earlier map does.
+3. **Should a class that one tool renames, and the next renames back, keep the file that a third gives
+   it?** It does with the three maps in turn or combined at once, but not if the later two are combined
+   first. Mending that would change the combined maps of maps with no notes, which are to stay as they are.
 
 ## Rules that must always hold
 
