@@ -206,7 +206,7 @@ the map. If one is refused, no map or trace is written. Before `-o` is written, 
 of each map that it's another file, and `restore` writes no file. Only tested: how each line is
 parsed, which class a member goes under, which neighbors are folded calls, that reading adds nothing
 of its own, that valid maps are accepted and passed on in their order, and that `-o` saves the whole
-text or nothing.
+text or nothing. So is all the reading of a combined map's `#|` comments.
 
 **Cut maps (10).** Proved: a map is refused as cut short just if it's empty, doesn't end in a line
 feed, or has a begin mark with no end mark below it. No such map is read, and no map or trace is then
