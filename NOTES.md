@@ -2,14 +2,9 @@
 
 ## Open questions about the spec
 
-1. **Is a frame an outline's if none of the outline's ranges has its line?** It's taken not to be, since
-   notes change nothing for such a frame. So an outline with no range never gives its caller a line.
-2. **With several maps, when are the candidates of the frame above counted?** They're counted as each
-   map is applied. So a map's positions aren't used if the later maps gave that frame several
-   candidates, even ones that end up alike. They are used if only an earlier map does.
-3. **Should a class that one tool renames, and the next renames back, keep the file that a third gives
-   it?** It does with the three maps in turn or combined at once, but not if the later two are combined
-   first. Mending that would change the combined maps of maps with no notes, which are to stay as they are.
+1. **Should `--stamp` replace another id that the maps already have?** It doesn't: those maps are refused
+   with exit code 1. Otherwise build 41's map would restore build 42's traces and refuse its own, against
+   rules 4 and 13. So a mistyped stamp is mended by composing the tools' own maps again.
 
 ## Rules that must always hold
 
@@ -32,6 +27,8 @@
 11. A call is left out or replaced only where a note says so, and every frame still shows at least one
     call.
 12. With `--ignore-notes`, I get just what the maps would give with R8's notes deleted.
+13. A stamped map, once saved, restores its own build's traces to the same bytes as it would without
+    the stamp.
 
 ## Other rules
 
@@ -56,7 +53,11 @@
   that are added around it are restored too. Two combined maps with notes in one file are applied in
   turn, the lower one first.
 - A note marks a method by its class, name and signature, so its overloads aren't marked. A frame is an
-  outline's if the outermost call of each entry that has its line is marked as one.
+  outline's if the outermost call of each entry that has its line is marked as one. If none of an
+  outline's ranges has the frame's line, it isn't, so an outline with no range gives its caller no line.
+- With several maps, the candidates of the frame above are counted as each map is applied. So a map's
+  positions aren't used if the later maps gave that frame several candidates, even ones that end up
+  alike. They are used if only an earlier map does.
 - Of an entry's null checks, the one that leaves out the most calls counts, unless it would leave none.
   Its positions are put together, and the first to list a line counts.
 - One position that isn't a line makes its whole note malformed. A `rewriteFrame` or an
@@ -99,3 +100,9 @@
 - Going by class names, a map is refused if more classes fit with it before its neighbor than after,
   if it starts from a class that an earlier tool had renamed, or if the two have no class in
   common. The last is allowed if both name the same build. A map with no classes is no neighbor.
+- `compose --stamp ID` writes `# build_id: ID` once, right below the begin mark, and changes no other
+  line. From then on it counts like an id that was written by hand.
+- A stamp has to be one word: not empty, and with no space or control character, even at either end.
+  Any other is a wrong command line, whatever is wrong with the maps.
+- The maps are checked as they're given. A stamp doesn't satisfy `--build`, or let maps with no class in
+  common be combined.

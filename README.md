@@ -155,6 +155,8 @@ punctuation, as `4.2(41)` does. A mark also ends where the next one begins.
 - Other tools don't see the notes in a map that combines several. And where such a map has notes, its
   frames are restored from its `#|` comments, so a member or a note that's changed by hand elsewhere in
   one of its classes has no effect on them without `--ignore-notes`.
+- If one tool renames a class, the next renames it back and a third gives it a source file, that file is
+  lost when the later two maps are combined first. Combine all the maps in one run.
 
 ## What's proved, and what's tested
 
