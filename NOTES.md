@@ -102,7 +102,7 @@
   common. The last is allowed if both name the same build. A map with no classes is no neighbor.
 - `compose --stamp ID` writes `# build_id: ID` once, right below the begin mark, and changes no other
   line. From then on it counts like an id that was written by hand.
-- A stamp has to be one word: not empty, and with no space or control character, even at either end.
-  Any other is a wrong command line, whatever is wrong with the maps.
+- A stamp has to be one word: UTF-8, not empty, and with no space or control character, even at either
+  end. Any other is a wrong command line, whatever is wrong with the maps.
 - The maps are checked as they're given. A stamp doesn't satisfy `--build`, or let maps with no class in
   common be combined.

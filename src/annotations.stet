@@ -17,6 +17,11 @@ pub type Annotation =
 
 pub const step_prefix = "#| "
 
+// An id is one word. Any blank but a space is a control character.
+pub fn is_id(text: Str) -> Bool {
+  not text.is_empty() and not text.has(' ') and not text.has_controls()
+}
+
 data Kind { id: Text }
 data Metadata { id: Text, class: Text? = none, file_name: Text? = none }
 

@@ -58,6 +58,11 @@ fn check_ids(maps: [Mapping], wanted: Str?) {
   }
 }
 
+// A stamp never replaces another id, which would pass one build's map off as another's.
+pub fn check_stamp(maps: [Mapping], id: Str) {
+  if build_of(maps) is not none { check_ids(maps, id) }
+}
+
 // Counts the classes that `later` starts from, and that `earlier` left under that name. An app may
 // have short names before any tool runs, so a few of those fit in the wrong order too.
 fn count_handed_on(earlier: Mapping, later: Mapping) -> Int {

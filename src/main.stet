@@ -2,6 +2,7 @@
 import cli
 import io
 import system
+import ./annotations
 import ./builds
 import ./compose
 import ./map_ends
@@ -21,9 +22,14 @@ type Command =
 
 type MapFiles = List<cli.File> where it.size > 0, "needs at least one map"
 
+// An argument's bytes that aren't UTF-8 come escaped, and no trace would have them in that form.
+type Stamp = Text
+  where annotations.is_id(it) and system.raw_name_bytes(it) == it.bytes, "has to be one word"
+
 data Compose {
   maps: MapFiles,
   build: Text?,    // refuse maps that aren't from this build
+  stamp: Stamp?,   // give the combined map this build id
   out: cli.File?,  // save the combined map here, and don't print it
 }
 
@@ -35,7 +41,10 @@ data Restore {
 }
 
 Options is cli.Cli { command as "COMMAND" }
-Compose is cli.Cli { maps as "MAP", build as "--build ID", out as "-o --out FILE" }
+
+Compose is cli.Cli {
+  maps as "MAP", build as "--build ID", stamp as "--stamp ID", out as "-o --out FILE"
+}
 
 Restore is cli.Cli {
   maps as "-m --map MAP", build as "--build ID", trace as "TRACE"
@@ -97,13 +106,15 @@ spec fn are_checked(maps: [Mapping], build: Str?) -> Bool {
     and identical(checked, maps)
 }
 
+fn refusal_of(files: [cli.File], refusal: builds.Refusal) -> Failure {
+  :refused("{files[refusal.map].text()}: {refusal.reason.message()}")
+}
+
 fn load_maps(files: [cli.File], build: Str?) -> List<Mapping> {
   claim if succeeds { result.size == files.size and are_checked(result, build) }
 
   maps = files.map(load_map)
-  builds.check_maps(maps, build) catch e {
-    fail Failure.refused("{files[e.map].text()}: {e.reason.message()}")
-  }
+  builds.check_maps(maps, build) catch e { fail refusal_of(files, e) }
 
   maps
 }
@@ -145,8 +156,14 @@ fn run_compose(options: Compose) {
   }
 
   maps = load_maps(options.maps, options.build)
+  if options.stamp is some(id) {
+    builds.check_stamp(maps, id) catch e { fail refusal_of(options.maps, e) }
+  }
+
   if options.out is some(out) { refuse_to_overwrite(out, options.maps) }
-  write_output(options.out?.path(), map_writer.write_map(compose.compose_all(maps)))
+  var combined = compose.compose_all(maps)
+  if options.stamp is some(id) { combined.build = id }
+  write_output(options.out?.path(), map_writer.write_map(combined))
 }
 
 fn check_trace(maps: [Mapping], text: [u8]) {

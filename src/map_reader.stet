@@ -171,7 +171,7 @@ fn Reader.set_source_file(edit self, class: Str, file: Str) {
 }
 
 fn set_id(edit id: Text?, value: Str) {
-  if value.words().count() != 1 or value.has_controls() { fail Problem.bad_id }
+  if not annotations.is_id(value) { fail Problem.bad_id }
   if id is some(known) and known != value { fail Problem.second_id }
   id = value
 }

@@ -40,5 +40,10 @@ for name in soft hard "$PWD/second"; do
 done
 cmp kept second
 
+# As in a map, an id has to be UTF-8.
+expect_exit 2 "$PROGRAM" compose first --stamp "$(printf 'caf\351')"
+expect_text err 'has to be one word'
+cmp /dev/null out
+
 expect_exit 0 "$PROGRAM" --help
 expect_text out usage
