@@ -60,6 +60,8 @@ fn check_ids(maps: [Mapping], wanted: Str?) {
 
 // A stamp never replaces another id, which would pass one build's map off as another's.
 pub fn check_stamp(maps: [Mapping], id: Str) {
+  claim succeeds == every map in maps { map.build is none or map.build == id }
+
   if build_of(maps) is not none { check_ids(maps, id) }
 }
 

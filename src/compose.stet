@@ -9,7 +9,7 @@ import ./frames { Frame }
 import ./lists { same_members }
 import ./mapping { Class, Field, Mapping }
 import ./meanings {
-  does_both, has_frames_of, has_names_of, in_turn, meanings, one_frame_through, through,
+  does_both, has_frames_of, has_ids_of, has_names_of, in_turn, meanings, one_frame_through, through,
   two_in_one_step,
 }
 import ./noted_meanings { has_steps_of }
@@ -170,6 +170,7 @@ pub fn compose(earlier: Mapping, later: Mapping) -> Mapping {
 fn compose_without_notes(take maps: List<Mapping>) -> Mapping {
   require maps.size > 0
   claim has_frames_of(result, old maps) and has_names_of(result, old maps)
+  claim has_ids_of(result, old maps)
   claim if (old maps).size == 1 { identical(result, (old maps)[0]) }
 
   spec all = maps
@@ -195,6 +196,7 @@ pub fn compose_all(take maps: List<Mapping>) -> Mapping {
   // The combined map gives every frame, class name and source file the same meanings as its maps
   // in turn, and has their ids.
   claim has_frames_of(result, old maps) and has_names_of(result, old maps)
+  claim has_ids_of(result, old maps)
 
   // It has the very steps that they do, so its notes do the same.
   claim has_steps_of(result, old maps)

@@ -66,13 +66,14 @@ claim before traces.restore_trace(maps, text, _) {
   builds.are_one_build(maps, none) and marks.is_own_trace(text, maps)
 }
 
-// All that's written is a restored trace or a combined map, and only if every map could be read.
+// All that's written is a restored trace or a combined map, and only if every map could be read. A
+// combined map may gain a build id, but never has its own replaced.
 claim before write_output(_, bytes) {
   (last traces.restore_trace returned restored and restored == bytes)
     or (last map_writer.write_map(map) returned text
       and text == bytes
       and last compose.compose_all returned combined
-      and identical(combined, map))
+      and identical(map, Mapping { ..combined, build: combined.build else map.build }))
 }
 
 claim before write_output(_, _) {
@@ -151,6 +152,13 @@ fn refuse_to_overwrite(out: cli.File, maps: [cli.File]) {
 
 fn run_compose(options: Compose) {
   claim before compose.compose_all(maps) { are_checked(maps, options.build) }
+
+  // The stamp is all that's added, and with none the map is written as it was combined.
+  claim before map_writer.write_map(map) {
+    last compose.compose_all returned plain
+      and identical(map, Mapping { ..plain, build: options.stamp else plain.build })
+  }
+
   claim before write_output(path, _) {
     if path is some(out) { are_other_files(out, options.maps) }
   }

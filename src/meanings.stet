@@ -84,11 +84,13 @@ pub spec fn has_frames_of(combined: Mapping, maps: [Mapping]) -> Bool {
 }
 
 pub spec fn has_names_of(combined: Mapping, maps: [Mapping]) -> Bool {
-  combined.build == first_build(maps)
-    and combined.map_id == last_map_id(maps)
-    and every name: Text {
-      combined.classes.has(name) == (any map in maps { map.classes.has(name) })
-        and combined.original_class(name) == class_in_turn(maps, name)
-        and combined.source_files.get(name) == file_in_turn(maps, name)
-    }
+  every name: Text {
+    combined.classes.has(name) == (any map in maps { map.classes.has(name) })
+      and combined.original_class(name) == class_in_turn(maps, name)
+      and combined.source_files.get(name) == file_in_turn(maps, name)
+  }
+}
+
+pub spec fn has_ids_of(combined: Mapping, maps: [Mapping]) -> Bool {
+  combined.build == first_build(maps) and combined.map_id == last_map_id(maps)
 }

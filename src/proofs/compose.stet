@@ -29,9 +29,12 @@ proof fn frames_in_one_step(combined: Mapping, earlier: Mapping, later: Mapping)
 // `combined` can take the place of the first `count` maps.
 spec fn stands_for_first(combined: Mapping, maps: [Mapping], count: Int) -> Bool {
   opaque
-  1 <= count <= maps.size and has_names_of(combined, maps[..count]) and every frame: Frame {
-    same_members(through(combined, in_turn(maps[count..], frame)), in_turn(maps, frame))
-  }
+  1 <= count <= maps.size
+    and has_names_of(combined, maps[..count])
+    and has_ids_of(combined, maps[..count])
+    and every frame: Frame {
+      same_members(through(combined, in_turn(maps[count..], frame)), in_turn(maps, frame))
+    }
 }
 
 proof fn starts_with_first(maps: [Mapping]) {
@@ -55,7 +58,9 @@ proof fn one_more_map(combined: Mapping, earlier: Mapping, maps: [Mapping], coun
 
 proof fn ends_with_last(combined: Mapping, maps: [Mapping]) {
   require stands_for_first(combined, maps, maps.size)
-  claim has_frames_of(combined, maps) and has_names_of(combined, maps)
+  claim has_frames_of(combined, maps)
+    and has_names_of(combined, maps)
+    and has_ids_of(combined, maps)
 
   prove every frame: Frame {
     same_members(meanings(combined, frame), in_turn(maps, frame))

@@ -152,3 +152,14 @@ pub proof fn same_trace(combined: Mapping, maps: [Mapping], text: [u8], ignores_
     same_passes(combined, maps, text, ignores_notes, count)
   }
 }
+
+// Nor does a stamp change those bytes.
+pub proof fn same_stamped_trace(map: Mapping, id: Text, text: [u8], ignores_notes: Bool) {
+  spec stamped = Mapping { ..map, build: id }
+  claim if restore_trace([stamped], text, ignores_notes) returns with_stamp
+      and restore_trace([map], text, ignores_notes) returns without {
+    with_stamp == without
+  }
+
+  same_trace(stamped, [map], text, ignores_notes)
+}
