@@ -93,6 +93,16 @@ test "a map with odd names reads back as it was written" (name: Name) {
   expect read_map(write_map(map)) == map
 }
 
+test "a text is an id just if a map that's stamped with it reads back the same" (
+  any_text: Text,
+  name: Name,
+) {
+  id = each(any_text, spelled(name))
+  map = Mapping { ..read_map(first_map), build: id }
+  read_back = read_map(write_map(map)) catch _ { Mapping {} }
+  expect annotations.is_id(id) == (read_back == map)
+}
+
 test "a class's odd name changes no member whose type it is, once the combined map is saved" (
   name: Name,
 ) {

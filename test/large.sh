@@ -82,6 +82,11 @@ awk 'BEGIN {
 }'
 check
 
+# A stamp adds just its line to that map.
+timeout 50 "$PROGRAM" compose first second --stamp 41 -o stamped
+awk '{ print } NR == 1 { print "# build_id: 41" }' both | cmp stamped -
+timeout 50 "$PROGRAM" restore -m stamped --build 41 crash | cmp expected -
+
 # One outline with a mark on each of its many ranges, and one call of it with a position for each.
 awk 'BEGIN {
   print "A -> a:" > "first"
