@@ -6,7 +6,7 @@ a short name that could mean several methods.
 
 Build it with `stet release -o out/namemap`.
 
-    namemap compose MAP... [-o FILE] [--build ID]
+    namemap compose MAP... [-o FILE] [--build ID] [--stamp ID]
     namemap restore -m MAP [-m MAP]... [--build ID] [--ignore-notes] [TRACE]
 
 Give maps in the order that their tools ran. `restore` reads standard input if there's no TRACE.
@@ -140,6 +140,15 @@ differ are refused, as is a frame whose `r8-map-id-…` doesn't match the map's 
 ids, maps are refused if their class names show that one doesn't follow another, but a trace can't be
 checked.
 
+Shrinkers write no `# build_id:`, so let `compose` add it, to one map or several:
+
+    namemap compose first.map second.map --stamp shop-41 -o both.map
+
+The combined map then has `# build_id: shop-41` right below its begin mark, and that counts like an id
+that was written by hand, also when the map is combined again. The maps that you give aren't changed.
+An id has to be one word. `--build` looks at the maps as they're given, so a stamp doesn't satisfy it in
+the same run. A stamp never replaces an id: maps that already have a different one are refused.
+
 `Build-Id:` counts at the start of a word, and right after any of `([{",;`. It agrees with the maps
 just if it gives their whole id and then a blank, the line's end, or one of `)]}",;`. An id may hold
 punctuation, as `4.2(41)` does. A mark also ends where the next one begins.
@@ -152,6 +161,8 @@ punctuation, as `4.2(41)` does. A mark also ends where the next one begins.
   trace, and build 42's own map refuses `Build-Id: "42"`.
 - Two builds can't be told apart if one's id is the other's, with a comma or the like and more after
   it. Build `42`'s map accepts `Build-Id: 42,1`.
+- An id that itself holds a mark, as `Build-Id:41` does, is read in a trace as two marks. So a map with
+  such an id, stamped or written by hand, refuses its own traces.
 - Other tools don't see the notes in a map that combines several. And where such a map has notes, its
   frames are restored from its `#|` comments, so a member or a note that's changed by hand elsewhere in
   one of its classes has no effect on them without `--ignore-notes`.
@@ -166,10 +177,10 @@ src/noted_meanings.stet, and what may become of a line from src/rewriting.stet.
 
 **Combining (1).** Proved: the combined map of any number of maps restores every trace to the same
 bytes as they do in turn, with notes or with `--ignore-notes`, and has their first build id and their
-last R8 map id. That's the map as it's handed to the writer. Writing it as text and reading it back
-are only tested, against a separate, plain model on thousands of random chains of up to three maps,
-and on odd names. Fields and signatures, which no trace shows, are only tested too, as is using a
-combined map beside other maps.
+last R8 map id. That's the map as it's handed to the writer, but for any stamp. Writing it as text
+and reading it back are only tested, against a separate, plain model on thousands of random chains of
+up to three maps, and on odd names. Fields and signatures, which no trace shows, are only tested too,
+as is using a combined map beside other maps.
 
 **Calls and candidates (2, 3).** Proved: a line that's taken for a frame of a mapped class is
 replaced by every meaning that the maps give it, once each, and by nothing else. Each comes with its
@@ -193,6 +204,11 @@ that `--build` asks for. A trace fails its check just if it has a mark that the 
 taken for a frame. The maps and the trace that were checked are the ones that are used, and no map or
 trace is written before then. Only tested: which comments of a map give its ids, and which class
 names show that two maps don't follow each other.
+
+**Stamps (4, 13).** Proved: the map that's handed to the writer is the combined map with the stamp as
+its build id, and nothing else is changed. With no stamp, nothing is. An id that the maps have is never
+replaced. A trace that passes the check above is restored to the same bytes with the stamp as without.
+Only tested: which ids are one word, where the line is written, and that it reads back from a saved map.
 
 **Other lines (5).** Proved: the output is each line's replacement, in order, and nothing else. No
 line is lost. Apart from those frames, a line comes out byte for byte, or with one mapped class name
