@@ -171,76 +171,82 @@ punctuation, as `4.2(41)` does. A mark also ends where the next one begins.
 
 ## What's proved, and what's tested
 
-The numbers are those of the rules in NOTES.md. Each proof covers every run that doesn't panic, and
-that no run panics is only tested. The proofs take what a frame means from src/meanings.stet and
-src/noted_meanings.stet, and what may become of a line from src/rewriting.stet.
+The numbers are those of the rules in NOTES.md. Three gaps apply throughout:
 
-**Combining (1).** Proved: the combined map of any number of maps restores every trace to the same
-bytes as they do in turn, with notes or with `--ignore-notes`, and has their first build id and their
-last R8 map id. That's the map as it's handed to the writer, but for any stamp. Writing it as text
-and reading it back are only tested, against a separate, plain model on thousands of random chains of
-up to three maps, and on odd names. Fields and signatures, which no trace shows, are only tested too,
-as is using a combined map beside other maps.
+- **Reading and writing a map's text are mostly only tested.** That includes how each line is parsed,
+  which class a member goes under, which neighbors are folded calls, which comments give ids and files,
+  and the `#|` comments. Unless they say otherwise, the proofs are about the maps as they were read.
+- **Recognizing a trace's lines is only tested:** which are frames, which names are exceptions, and where
+  a log's prefix ends. A frame or an exception that's missed stays short, with no warning.
+- **That no run panics is only tested.** Each proof covers every run that doesn't.
 
-**Calls and candidates (2, 3).** Proved: a line that's taken for a frame of a mapped class is
-replaced by every meaning that the maps give it, once each, and by nothing else. Each comes with its
-class, method and line, and with all its folded calls in the order that they were read, but for what
-notes change. With no line to go by, every method of that name is shown, and none is given a line.
-Where no map gives a file, a trace's `.kt` file is kept for the calls of the class that the frame's
-restores to. Which lines are taken for frames is only tested, as is the guess at any other file that
-no map gives.
+The proofs take what a frame means from src/meanings.stet and src/noted_meanings.stet, and what may
+become of a line from src/rewriting.stet.
 
-**Notes (11, 12).** Proved: given the notes that were read onto each entry, a frame's candidates are
-just those that "R8's notes" describes, map by map, and each has at least one call. Whatever is above
-a frame, a map gives an entry with no notes in full. A null check is only used right below a line that
-has `java.lang.NullPointerException` as a whole name, and positions only right below an outline's
-frame. With `--ignore-notes`, a frame's meanings come from the maps' ranges and calls alone. Only
-tested: how notes are parsed, which entries they're read onto, that they change nothing else that's
-read, and whether that name is its line's exception or part of a message.
+**Combining (1).** Proved: before it's written as text, the combined map of any number of maps restores
+every trace to the same bytes as `restore -m FIRST -m SECOND …` does, with notes or with
+`--ignore-notes`. It has their first build id and their last R8 map id. Piping one `restore` into another
+isn't covered, and can give a better file name: in one run, a later map's source file is dropped for a
+class that an earlier tool renamed. Only tested: that the saved map gives those answers too, on thousands
+of random chains of up to three maps. So are fields and signatures, which no trace shows, and using a
+combined map beside other maps.
 
-**Builds (4, 9).** Proved: the maps that are combined or applied name no two builds, and name the one
-that `--build` asks for. A trace fails its check just if it has a mark that the maps contradict: a
-`Build-Id:` that doesn't agree with them, as "Builds" says above, or an R8 map id in a line that's
-taken for a frame. The maps and the trace that were checked are the ones that are used, and no map or
-trace is written before then. Only tested: which comments of a map give its ids, and which class
-names show that two maps don't follow each other.
+**Calls and candidates (2, 3).** Proved: a frame of a mapped class is replaced by every meaning that the
+maps give it, once each, and by nothing else. Each comes with its class, method and line, and with all
+its folded calls in order, apart from what notes change. If the frame has no line, every method of that
+name is shown, and none is given a line. Where no map's file applies, a trace's `.kt` file is kept for
+the calls of the frame's own class. The guess at any other file is only tested.
 
-**Stamps (4, 13).** Proved: the map that's handed to the writer is the combined map with the stamp as
-its build id, and nothing else is changed. With no stamp, nothing is. An id that the maps have is never
-replaced. A trace that passes the check above is restored to the same bytes with the stamp as without.
-Only tested: which ids are one word, where the line is written, and that it reads back from a saved map.
+**Notes (11, 12).** Proved: given an entry's notes and what's above the frame, its candidates are just
+those that "R8's notes" describes, map by map, and each has at least one call. An entry with no notes is
+shown in full. A null check is never used unless the line right above has
+`java.lang.NullPointerException` as a whole name, nor positions unless it's an outline's frame. With
+`--ignore-notes`, only the maps' ranges and calls count. Only tested: that a map's notes are found and
+put on the right entries, that reading them changes nothing else, and that a null check is used when
+that name is the line's exception, and not when it's part of a message.
 
-**Other lines (5).** Proved: the output is each line's replacement, in order, and nothing else. No
-line is lost. Apart from those frames, a line comes out byte for byte, or with one mapped class name
-restored, which follows whitespace or begins the line, and has nothing after it but a message. What's
-around a name or a frame is kept, as is the line's ending, except that one such name may be restored
-before a frame too. A location that ends in a line and a column, such as `app.js:12:345`, is never
-taken for a frame's. Which names are exceptions, and which are words of a message, is only tested,
-except as rule 8 says below.
+**Builds (4, 9).** Proved: the maps that are combined or applied never name two builds, and they name the
+one that `--build` asks for. A trace is refused as another build's just if it has a `Build-Id:` that
+disagrees with the maps' id, or a frame whose R8 map id disagrees with the last one that the maps give.
+No map or trace is written until the ones that are used have passed these checks. This covers only the
+marks that "Builds" describes, so one such as `crash.txt:Build-Id: 42` refuses nothing. Telling from
+class names that two maps don't follow each other is only tested.
 
-**Reading and saving maps (6).** Proved: a map is only accepted if each of its lines is blank, a
-comment, or a header or member that parses, and every class, call and id that they give is then in
-the map. If one is refused, no map or trace is written. Before `-o` is written, the system has said
-of each map that it's another file, and `restore` writes no file. Only tested: how each line is
-parsed, which class a member goes under, which neighbors are folded calls, that reading adds nothing
-of its own, that valid maps are accepted and passed on in their order, and that `-o` saves the whole
-text or nothing. So is all the reading of a combined map's `#|` comments.
+**Stamps (4, 13).** Proved: before the combined map is written as text, a stamp sets its build id and
+changes nothing else. An id that the maps already have is never replaced. A trace that isn't refused is
+restored to the same bytes with the stamp as without. Only tested: which ids are one word, where the line
+is written, and that it reads back from a saved map.
 
-**Cut maps (10).** Proved: a map is refused as cut short just if it's empty, doesn't end in a line
-feed, or has a begin mark with no end mark below it. No such map is read, and no map or trace is then
-written. Only tested: which lines are those marks, and that a combined map has them first and last
-and nowhere else, so that it's refused wherever it's cut.
+**Other lines (5).** Proved: the output is each line's replacement, in order, and nothing else. No line
+is lost. A line that isn't a frame of a mapped class comes out byte for byte, or with one class name
+restored. Such a name begins the line or follows a blank, and has nothing after it but a message. The
+text around a frame is kept, as is each line's ending, except that one such name may be restored before
+the frame. A location that ends in a line and a column, such as `app.js:12:345`, is never taken for a
+frame's.
 
-**Blanks (7).** Proved: once a frame's `at` is found, blanks before its parenthesis don't change
-whether it's a frame, or its class, method, file or line. Finding the `at` is only tested.
+**Reading and saving maps (6).** Proved: a map is only accepted if each of its lines is blank, a comment,
+or a header or member that parses, and no class, call or id that they give is then lost. If a map is
+refused, no map or trace is written. `-o` is only written once the system has said that it's none of the
+given maps, and `restore` writes no file. Only tested: that reading adds nothing of its own, that valid
+maps are accepted and used in their order, and that `-o` saves the whole text or nothing.
 
-**Log prefixes (8).** Proved: if a line has the shortest prefix that was found on the frames above,
-byte for byte, and then `Caused by:` or `Suppressed:`, the same cause is found in it as with no
-prefix. Only tested: finding and keeping that prefix, that the cause is then replaced, causes that
-quote a frame, and prefixes that differ in their times.
+**Cut maps (10).** Proved: a map is refused as cut short just if it's empty, doesn't end in a line feed,
+or has a begin mark with no end mark below it. No map or trace is then written. Any end mark will do, so
+a cut map can pass if another combined map follows it in the file. Only tested: which lines are those
+marks, and that a combined map has them first and last and nowhere else, so that on its own it's refused
+wherever it's cut.
 
-Checked at run time: that each method has a call, and no rule that takes a line out of range, and
-that no entry is given a null check that would leave it no call.
+**Blanks (7).** Proved: once a frame's `at` is found, blanks before its parenthesis don't change whether
+it's a frame, or its class, method, file or line.
+
+**Log prefixes (8).** Proved: once a log's prefix is known from the frames above, a `Caused by:` or
+`Suppressed:` right after that very prefix gives the same class as it would with no prefix. Only tested:
+that the class is then restored, causes that quote a frame, and prefixes that differ in their times.
+
+Checked at run time: that each method has a call, that no restored line falls outside the lines that Java
+allows, and that no entry has a null check that would leave it no call.
+
+## Time and memory
 
 Everything is held in memory, which takes about ten times the size of the maps. Composing an 80 MB
 map with a second one takes 3 seconds and 1.7 GB. If several folded calls of one frame are each
