@@ -674,3 +674,48 @@ test "restore has no stamp" with scenarios {
       == refusal(2, "unknown option --stamp (see --help)")
   })
 }
+
+fn write_two_tools_maps() {
+  write_file("first", map_text([
+    "com.shop.Cart -> a.b:",
+    "1:3:void pay():20:22 -> a",
+    "4:4:void com.shop.Item.check():7:7 -> a",
+    "4:4:void pay():23 -> a",
+    "5:7:void add():30:32 -> a",
+    "com.shop.Item -> a.c:",
+    "com.shop.Till -> a.e:",
+    `# {"id":"sourceFile","fileName":"Tills.kt"}`,
+    "com.shop.Main -> a.f:",
+  ]))
+  write_file("second", map_text([
+    "a.b -> x:",
+    `# {"id":"sourceFile","fileName":"Models.kt"}`,
+    "11:17:void a():1:7 -> m",
+    "a.c -> y:",
+    `# {"id":"sourceFile","fileName":"Stock.kt"}`,
+    "a.e -> z:",
+    `# {"id":"sourceFile","fileName":"Other.kt"}`,
+    "a.f -> w:",
+    `# {"id":"sourceFile","fileName":"SourceFile"}`,
+  ]))
+}
+
+test "another build's second map is refused after the combined map too" with scenarios {
+  with_tool(() => {
+    write_two_tools_maps()
+    write_file("other", "a.b -> q:\n    1:3:void a():5:7 -> m\n")
+    expect run_command("compose first second -o both") == CommandResult {}
+    command = each(
+      "restore -m first -m second -m other",
+      "restore -m both -m other",
+      "compose both other",
+      "compose both other -o all",
+    )
+
+    expect run_command(command, input: "\tat q.m(SourceFile:2)\n") == refusal(
+      1,
+      "other: this map doesn't follow an earlier one, whose tool had already renamed a.b",
+    )
+    expect read_file("all") is none
+  })
+}
