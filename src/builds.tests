@@ -1,6 +1,7 @@
 import random
-import ./compose { compose }
+import ./compose { compose, compose_all }
 import ./map_reader { read_map }
+import ./map_writer { write_map }
 import ./samples { first_map, second_map }
 
 fn check(texts: [Str], wanted: Str? = none) {
@@ -154,4 +155,60 @@ test "an inner class that was renamed can't be started from, though a generated 
   } and found == class
 
   check(["Cart -> a:\n{class}$$Lambda0 -> b:", "a -> x:\n{class}$$Lambda0 -> y:"])
+}
+
+fn reason_after(earlier: [Mapping], later: Mapping) -> Reason? {
+  check_maps(earlier + [later], none) catch e { return e.reason }
+  none
+}
+
+fn saved(maps: [Mapping]) -> Mapping { read_map(write_map(compose_all(copy maps))) }
+
+// A tool may leave out a class, or add one. A map is drawn again until it fits.
+fn accepted_chain(edit rng: random.Rng, count: Int) -> List<Mapping> {
+  var maps = List<Mapping>()
+  while maps.size < count {
+    map = read_map(random_map(edit rng))
+    if reason_after(maps, map) is none { maps.push(map) }
+  }
+
+  maps
+}
+
+test "combining maps never changes which classes a later map can't start from" (seed: u64) {
+  var rng = random.new(seed)
+  maps = accepted_chain(edit rng, 3)
+  (first_two, last_two) = (saved(maps[..2]), saved(maps[1..]))
+  groupings: List<List<Mapping>> = [
+    [saved(maps)],
+    [saved([saved(maps)])],
+    [first_two, maps[2]],
+    [saved([first_two, maps[2]])],
+    [maps[0], last_two],
+    [saved([maps[0], last_two])],
+  ]
+
+  // No map has this short name, so it can't look out of order.
+  for class in class_names {
+    later = read_map("{class} -> q:")
+    is_refused = reason_after(maps, later) == :renamed_earlier(class)
+    for grouped in groupings {
+      expect (reason_after(grouped, later) == :renamed_earlier(class)) == is_refused
+    }
+  }
+}
+
+test "a map that starts from a renamed class is refused after the combined map too" (seed: u64) {
+  var rng = random.new(seed)
+  maps = accepted_chain(edit rng, each(2..=4))
+  combined = [saved(maps)]
+  for later in List.filled_by(20, _ => read_map(random_map(edit rng))) {
+    if reason_after(maps, later) is some(:renamed_earlier(class)) {
+      reason = reason_after(combined, later)
+      expect reason is not none
+
+      // A map that starts from the app's own names may be refused as out of order instead.
+      if maps.any(map => map.classes.has(class)) { expect reason == :renamed_earlier(class) }
+    }
+  }
 }
