@@ -29,6 +29,8 @@
 12. With `--ignore-notes`, I get just what the maps would give with R8's notes deleted.
 13. A stamped map, once saved, restores its own build's traces to the same bytes as it would without
     the stamp.
+14. A map that's refused because an earlier tool had renamed its class is also refused once those
+    earlier maps are combined and saved.
 
 ## Other rules
 
@@ -48,7 +50,8 @@
   is one of several words in a class's name, or if a member's short name begins with `-> `.
 - A blank source file is taken as giving none.
 - Composing doesn't tell overloads apart by their signatures, since a frame has none.
-- A combined map keeps the ids, the source files and R8's four notes, and drops other comments.
+- A combined map keeps the ids, the source files, R8's four notes and which classes were renamed, and
+  drops other comments.
 - A combined map is refused if one of the lines that it keeps in `#|` comments can't be read. Classes
   that are added around it are restored too. Two combined maps with notes in one file are applied in
   turn, the lower one first.
@@ -100,6 +103,8 @@
 - Going by class names, a map is refused if more classes fit with it before its neighbor than after,
   if it starts from a class that an earlier tool had renamed, or if the two have no class in
   common. The last is allowed if both name the same build. A map with no classes is no neighbor.
+- A map that starts from a renamed class, and fits better before its neighbor too, is reported as out
+  of order. But it's reported as starting from that class if its neighbor has a `namemap.renamed` for it.
 - `compose --stamp ID` writes `# build_id: ID` once, right below the begin mark, and changes no other
   line. From then on it counts like an id that was written by hand.
 - A stamp has to be one word: UTF-8, not empty, and with no space or control character, even at either

@@ -140,6 +140,12 @@ differ are refused, as is a frame whose `r8-map-id-…` doesn't match the map's 
 ids, maps are refused if their class names show that one doesn't follow another, but a trace can't be
 checked.
 
+One such sign is a map that starts from a class that an earlier tool had already renamed, unless the
+class has `$$` in its name. A combined map lists those classes in `namemap.renamed` comments, where its
+headers don't show them, so it refuses such a map too. **Older combined maps don't have that list. They
+still open, but a map that starts from a name between their tools isn't refused. Compose them again from
+the tools' own maps.**
+
 Shrinkers write no `# build_id:`, so let `compose` add it, to one map or several:
 
     namemap compose first.map second.map --stamp shop-41 -o both.map
@@ -205,12 +211,14 @@ shown in full. A null check is never used unless the line right above has
 put on the right entries, that reading them changes nothing else, and that a null check is used when
 that name is the line's exception, and not when it's part of a message.
 
-**Builds (4, 9).** Proved: the maps that are combined or applied never name two builds, and they name the
+**Builds (4, 9, 14).** Proved: the maps that are combined or applied never name two builds, and they name the
 one that `--build` asks for. A trace is refused as another build's just if it has a `Build-Id:` that
 disagrees with the maps' id, or a frame whose R8 map id disagrees with the last one that the maps give.
 No map or trace is written until the ones that are used have passed these checks. This covers only the
-marks that "Builds" describes, so one such as `crash.txt:Build-Id: 42` refuses nothing. Telling from
-class names that two maps don't follow each other is only tested.
+marks that "Builds" describes, so one such as `crash.txt:Build-Id: 42` refuses nothing. Before it's
+written as text, a combined map counts just the same classes as renamed as its maps do, and a map that's
+refused for starting from one is refused after it too. Only tested: that the saved map does so, the
+reason that's given, and the other ways of telling from class names that maps don't follow each other.
 
 **Stamps (4, 13).** Proved: before the combined map is written as text, a stamp sets its build id and
 changes nothing else. An id that the maps already have is never replaced. A trace that isn't refused is

@@ -1,6 +1,6 @@
 // Decides whether maps are from one build, and were given in the order that their tools ran.
 import ./mapping { Mapping }
-import ./meanings { first_build }
+import ./meanings { first_build, has_names_of, has_renamed_of, is_renamed }
 
 pub type Reason =
   | other_build(found: Text, expected: Text)
@@ -68,20 +68,32 @@ pub fn check_stamp(maps: [Mapping], id: Str) {
 // Counts the classes that `later` starts from, and that `earlier` left under that name. An app may
 // have short names before any tool runs, so a few of those fit in the wrong order too.
 fn count_handed_on(earlier: Mapping, later: Mapping) -> Int {
-  // A combined map may list a class more than once.
-  originals = Set.of(later.classes.map((_, class) => class.original))
-  originals.count(name => earlier.classes.has(name))
+  later.originals().count(name => earlier.classes.has(name))
+}
+
+pub fn renamed_classes(maps: [Mapping]) -> Set<Text> {
+  claim every name: Text { result.has(name) == is_renamed(maps, name) }
+
+  var gone = Set<Text>()
+  for at, map in maps {
+    invariant every name: Text { gone.has(name) == is_renamed(maps[..at], name) }
+
+    gone.add_all(map.originals())
+    gone.retain(name => not map.classes.has(name))
+    gone.add_all(map.renamed)
+  }
+
+  gone
 }
 
 // Returns a class that `later` starts from, though the earlier tools left none of that name. Tools
 // name the classes that they generate with `$$`, and two of them may generate the same one.
 fn renamed_earlier(earlier: [Mapping], later: Mapping) -> Text? {
-  var gone = Set<Text>()
-  for map in earlier {
-    for _, class in map.classes { gone.add(class.original) }
-    gone.retain(name => not map.classes.has(name))
+  claim (result is none) == every _, class in later.classes {
+    not is_renamed(earlier, class.original) or class.original.contains("$$")
   }
 
+  gone = renamed_classes(earlier)
   for _, class in later.classes {
     if gone.has(class.original) and not class.original.contains("$$") { return class.original }
   }
@@ -92,9 +104,14 @@ fn renamed_earlier(earlier: [Mapping], later: Mapping) -> Text? {
 // Class names are all there is to go by when maps have no ids. A map with none is passed over.
 fn why_not_successive(earlier: [Mapping], later: Mapping) -> Reason? {
   previous = try earlier.last_where(map => not map.classes.is_empty())
+  renamed = renamed_earlier(earlier, later)
+
+  // A map that starts from a name between a combined map's tools didn't run before them.
+  if renamed is some(class) and previous.renamed.has(class) { return :renamed_earlier(class) }
+
   handed_on = count_handed_on(previous, later)
   if count_handed_on(later, previous) > handed_on { return :wrong_order }
-  if renamed_earlier(earlier, later) is some(class) { return :renamed_earlier(class) }
+  if renamed is some(class) { return :renamed_earlier(class) }
 
   have_same_id = previous.build is not none and previous.build == later.build
   if handed_on == 0 and not have_same_id and not later.classes.is_empty() {
@@ -114,5 +131,13 @@ pub fn check_maps(maps: [Mapping], wanted: Str?) {
   check_ids(maps, wanted)
   for at in 1..maps.size {
     if why_not_successive(maps[..at], maps[at]) is some(reason) { fail Refusal { map: at, reason } }
+  }
+}
+
+// A map that starts from a renamed class is still refused once the maps before it are combined.
+pub proof fn stays_refused(combined: Mapping, maps: [Mapping], later: Mapping) {
+  require has_names_of(combined, maps), has_renamed_of(combined, maps)
+  claim if why_not_successive(maps, later) is some(:renamed_earlier(_)) {
+    why_not_successive([combined], later) is not none
   }
 }

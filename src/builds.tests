@@ -157,11 +157,6 @@ test "an inner class that was renamed can't be started from, though a generated 
   check(["Cart -> a:\n{class}$$Lambda0 -> b:", "a -> x:\n{class}$$Lambda0 -> y:"])
 }
 
-fn reason_after(earlier: [Mapping], later: Mapping) -> Reason? {
-  check_maps(earlier + [later], none) catch e { return e.reason }
-  none
-}
-
 fn saved(maps: [Mapping]) -> Mapping { read_map(write_map(compose_all(copy maps))) }
 
 // A tool may leave out a class, or add one. A map is drawn again until it fits.
@@ -169,7 +164,7 @@ fn accepted_chain(edit rng: random.Rng, count: Int) -> List<Mapping> {
   var maps = List<Mapping>()
   while maps.size < count {
     map = read_map(random_map(edit rng))
-    if reason_after(maps, map) is none { maps.push(map) }
+    if why_not_successive(maps, map) is none { maps.push(map) }
   }
 
   maps
@@ -191,9 +186,9 @@ test "combining maps never changes which classes a later map can't start from" (
   // No map has this short name, so it can't look out of order.
   for class in class_names {
     later = read_map("{class} -> q:")
-    is_refused = reason_after(maps, later) == :renamed_earlier(class)
+    is_refused = why_not_successive(maps, later) == :renamed_earlier(class)
     for grouped in groupings {
-      expect (reason_after(grouped, later) == :renamed_earlier(class)) == is_refused
+      expect (why_not_successive(grouped, later) == :renamed_earlier(class)) == is_refused
     }
   }
 }
@@ -203,12 +198,30 @@ test "a map that starts from a renamed class is refused after the combined map t
   maps = accepted_chain(edit rng, each(2..=4))
   combined = [saved(maps)]
   for later in List.filled_by(20, _ => read_map(random_map(edit rng))) {
-    if reason_after(maps, later) is some(:renamed_earlier(class)) {
-      reason = reason_after(combined, later)
+    if why_not_successive(maps, later) is some(:renamed_earlier(class)) {
+      reason = why_not_successive(combined, later)
       expect reason is not none
 
       // A map that starts from the app's own names may be refused as out of order instead.
       if maps.any(map => map.classes.has(class)) { expect reason == :renamed_earlier(class) }
     }
   }
+}
+
+test "a map that could pass for the first tool's still gets the reason that its maps give" {
+  maps = [read_map("a -> p:\nb -> q:"), read_map("p -> x:\nq -> y:")]
+  expect why_not_successive(each(maps, [saved(maps)]), read_map("p -> a:\nz -> b:"))
+    == :renamed_earlier("p")
+}
+
+test "a true third map passes, as does one with a class that two tools generated" {
+  maps = [read_map("Cart -> a.b:\nA$$L0 -> A$$L1:"), read_map("a.b -> x:\nA$$L1 -> y:")]
+  expect why_not_successive(
+    [saved(maps)],
+    read_map("x -> r:\n{each("", "A$$L0 -> s:", "A$$L1 -> s:")}"),
+  ) is none
+}
+
+test "an older combined map still opens, though it doesn't say which classes were renamed" {
+  check(["Cart -> x:\nCart -> a.b:", each("x -> r:", "a.b -> q:")])
 }

@@ -4,13 +4,14 @@
 // also has each of the earlier map's classes and methods whose short name the later doesn't use.
 part proofs/compose
 
+import ./builds
 import ./compose_methods { compose_method, is_composed_method }
 import ./frames { Frame }
 import ./lists { same_members }
 import ./mapping { Class, Field, Mapping }
 import ./meanings {
-  does_both, has_frames_of, has_ids_of, has_names_of, in_turn, meanings, one_frame_through, through,
-  two_in_one_step,
+  class_in_turn, does_both, has_frames_of, has_ids_of, has_names_of, has_renamed_of, in_turn,
+  is_renamed, meanings, one_frame_through, through, two_in_one_step,
 }
 import ./noted_meanings { has_steps_of }
 import ./methods { Method }
@@ -201,11 +202,21 @@ pub fn compose_all(take maps: List<Mapping>) -> Mapping {
   // It has the very steps that they do, so its notes do the same.
   claim has_steps_of(result, old maps)
 
+  // A later map can start from just the classes that it could after them.
+  claim has_renamed_of(result, old maps)
+
   // One map keeps its notes where they are.
   if maps.size == 1 { return compose_without_notes(maps) }
 
   steps = mapping.steps_of(maps).map(step => copy step.classes)
+  renamed = builds.renamed_classes(maps)
+  spec all = maps
   var combined = compose_without_notes(maps)
   combined.notes = if steps.is_empty() { :nowhere } else { :in_steps(steps) }
+
+  // The headers already show that an original was renamed, unless that's a short name too.
+  proof originals_are_renamed(combined, all)
+  originals = combined.originals()
+  combined.renamed = renamed.filter(name => combined.classes.has(name) or not originals.has(name))
   combined
 }

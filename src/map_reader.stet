@@ -184,6 +184,7 @@ fn Reader.add_annotation(edit self, annotation: Annotation) {
     :map_id(id) => set_id(edit @map.map_id, id)
     :source_file(file) => if @class is some(class) { @set_source_file(class.original, file) }
     :source_file_of(class, file) => @set_source_file(class, file)
+    :renamed(class) => @map.renamed.add(class)
     :note(note) => if edit @class is some(class) { class.add_note(note) }
     :alternative => if edit @class is some(class) { class.is_chain_ended = true }
     :step => {}          // Steps are read afterward.

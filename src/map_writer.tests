@@ -148,6 +148,7 @@ fn lambda_map() -> Text {
 test "a combined map with notes keeps each map's methods in its comments" {
   expect combined_text([lambda_map(), "a -> x:"]) == """
     # \{"id":"namemap.begin"}
+    # \{"id":"namemap.renamed","class":"a"}
     A -> x:
         int count -> c
         1:1:void log():7:7 -> b
@@ -185,5 +186,5 @@ test "a class that's added to a combined map isn't mistaken for one of its steps
 
 test "a combined map whose step can't be read is refused, with the line" {
   text = combined_text([lambda_map(), "a -> x:"]).replace("#| a -> x:", "#| a -> x")
-  expect read_map(text) fails Malformed { line_number: 16, problem: :bad_header }
+  expect read_map(text) fails Malformed { line_number: 17, problem: :bad_header }
 }

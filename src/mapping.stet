@@ -28,6 +28,9 @@ pub data Mapping {
   classes: Classes = Map(),
   source_files: Map<Text, Text> = Map(),  // by the class's original name
   notes: NotePlace = :nowhere,
+
+  // The classes that a combined map's tools renamed, where its headers don't show that.
+  renamed: Set<Text> = Set(),
 }
 
 pub fn has_notes(classes: Classes) -> Bool {
@@ -41,6 +44,9 @@ pub fn Mapping.original_class(self, short_name: Str) -> Str {
   class = @classes.get(short_name) else return short_name
   class.original
 }
+
+// A combined map may list a class more than once.
+pub fn Mapping.originals(self) -> Set<Text> { Set.of(@classes.map((_, class) => class.original)) }
 
 pub fn Mapping.method(self, class: Str, short_name: Str) -> read Method? {
   (try @classes.get(class)).methods.get(short_name)

@@ -65,6 +65,15 @@ pub spec fn file_in_turn(maps: [Mapping], class: Text) -> Text? {
   if class_in_turn(earlier, class) == class { last.source_files.get(class) } else { none }
 }
 
+// A tool renamed this class, and none since has left a class of that name.
+pub spec fn is_renamed(maps: [Mapping], name: Text) -> Bool {
+  last = maps.last() else return false
+  if last.renamed.has(name) { return true }
+  if last.classes.has(name) { return false }
+  (any _, class in last.classes { class.original == name })
+    or is_renamed(maps[..maps.size - 1], name)
+}
+
 pub spec fn first_build(maps: [Mapping]) -> Text? {
   claim result == maps.first_where(map => map.build is not none)?.build
 
@@ -93,4 +102,8 @@ pub spec fn has_names_of(combined: Mapping, maps: [Mapping]) -> Bool {
 
 pub spec fn has_ids_of(combined: Mapping, maps: [Mapping]) -> Bool {
   combined.build == first_build(maps) and combined.map_id == last_map_id(maps)
+}
+
+pub spec fn has_renamed_of(combined: Mapping, maps: [Mapping]) -> Bool {
+  every name: Text { is_renamed([combined], name) == is_renamed(maps, name) }
 }

@@ -68,3 +68,22 @@ proof fn ends_with_last(combined: Mapping, maps: [Mapping]) {
     one_frame_through(combined, frame)
   }
 }
+
+proof fn original_is_renamed(maps: [Mapping], name: Text) {
+  claim class_in_turn(maps, name) == name
+    or is_renamed(maps, class_in_turn(maps, name))
+    or any map in maps { map.classes.has(class_in_turn(maps, name)) }
+
+  if maps.last() is some(last) {
+    original_is_renamed(maps[..maps.size - 1], last.original_class(name))
+  }
+}
+
+proof fn originals_are_renamed(combined: Mapping, maps: [Mapping]) {
+  require has_names_of(combined, maps)
+  claim every name, class in combined.classes {
+    combined.classes.has(class.original) or is_renamed(maps, class.original)
+  } by {
+    original_is_renamed(maps, name)
+  }
+}
