@@ -719,3 +719,49 @@ test "another build's second map is refused after the combined map too" with sce
     expect read_file("all") is none
   })
 }
+
+const shop_map = """
+  # build_id: 41
+  com.shop.Cart -> a.b:
+      1:3:void pay():20:22 -> a
+      4:4:void com.shop.Item.check():7:7 -> a
+      4:4:void pay():23 -> a
+      1:3:void <init>():10:12 -> <init>
+      1:2:void adds 1 + 2():40:41 -> adds 1 + 2
+  com.shop.OutOfStock -> a.d:
+  com.shop.Wallet -> E:
+
+  """
+
+test "another build's trace is refused when saved traces are joined" with scenarios {
+  with_tool(() => {
+    input = "\u{feff}Build-Id: 41\n\tat a.b.a(S:2)\n\u{feff}Build-Id: 42\n\tat a.b.a(S:2)\n"
+    expect restore_with(shop_map, input) == refusal(1, "the trace is from build 42, not 41")
+  })
+}
+
+test "joined traces are each restored, and keep their byte-order marks" with scenarios {
+  with_tool(() => {
+    input = """
+      \u{feff}Build-Id: 41
+      \tat a.b.a(S:2)
+      \u{feff}a.d: sold out
+      \tat a.b.a(S:3)
+      \u{feff}\tat a.b.a(S:4)
+      \u{feff}Build-Id: 41
+
+      """
+    stdout = """
+      \u{feff}Build-Id: 41
+      \tat com.shop.Cart.pay(Cart.java:21)
+      \u{feff}com.shop.OutOfStock: sold out
+      \tat com.shop.Cart.pay(Cart.java:22)
+      \u{feff}\tat com.shop.Item.check(Item.java:7)
+      \tat com.shop.Cart.pay(Cart.java:23)
+      \u{feff}Build-Id: 41
+
+      """
+
+    expect restore_with(shop_map, input) == CommandResult { stdout }
+  })
+}
