@@ -64,7 +64,7 @@ spec fn has_mark(line: [u8], mark: Mark) -> Bool {
 }
 
 pub spec fn is_marked(trace_text: [u8], mark: Mark) -> Bool {
-  any line in without_byte_order_mark(trace_text).parts('\n') { has_mark(line, mark) }
+  any line in trace_text.parts('\n') { has_mark(without_byte_order_mark(line), mark) }
 }
 
 proof fn has_no_label(line: [u8]) {

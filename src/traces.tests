@@ -1,4 +1,5 @@
 import ./map_reader { read_map }
+import ./marks { marks_in }
 import ./samples { first_map, noted_map, second_map }
 
 fn sample_maps() -> List<Mapping> { [read_map(first_map), read_map(second_map)] }
@@ -356,4 +357,44 @@ test "an outline's line is only used by the very next line" {
   crash = "{log}\tat a.o.a (SourceFile:1)\r\n{between}{log}\tat a.b.a(SourceFile:5)"
   expect restore_trace([read_map(noted_map())], crash)
     .ends_with(if between == "" { "pay(Cart.kt:30)" } else { "pay(Cart.kt)" })
+}
+
+// Each is a line that means something to `noted_map`, to the line below it or to the build's check.
+table SavedLine | text: Str {
+  build_id      | "Build-Id: 42"
+  exception     | "a.o: sold"
+  null_pointer  | "java.lang.NullPointerException"
+  cause         | "Caused by: a.l"
+  folded        | "\tat a.b.a(S:4)"
+  unindented    | "at a.b.a(r8-map-id-9f:4)"
+  outline       | "\tat a.o.a(S:1)"
+  outline_call  | "\tat a.b.a(S:5)"
+  blank         | ""
+}
+
+test "a byte-order mark before any line stays there once, and changes nothing else" (
+  lines: List<(SavedLine, Bool)>,
+) {
+  maps = [read_map(noted_map())]
+  log = each("", "E Shop: ")
+  var plain = "", joined = ""
+  for (line, is_marked) in lines {
+    mark = if is_marked { "\u{feff}" } else { "" }
+    plain.add("{log}{line.text}\n")
+    joined.add("{mark}{log}{line.text}\n")
+  }
+
+  // A line becomes several only if it's a folded call and its caller.
+  output = restore_trace(maps, plain).utf8_lossy()
+  var restored_lines = output.lines().reversed(), expected = ""
+  for (_, is_marked) in lines {
+    if is_marked { expected.add("\u{feff}") }
+    while restored_lines.pop() is some(line) {
+      expected.add("{line}\n")
+      if not line.contains("Item.") { break }
+    }
+  }
+
+  expect marks_in(joined) == marks_in(plain)
+  expect restore_trace(maps, joined).utf8_lossy() == expected
 }
