@@ -133,6 +133,9 @@ such as `E AndroidRuntime:`. Both are kept. It takes a frame to show where a pre
 below, or for `Caused by:` and `Suppressed:` also the nearest one above. A prefixed line with no frame
 above or below to show that stays as it is.
 
+Saved traces may be joined. A byte-order mark at the start of any line is passed over, and stays in the
+output once.
+
 ## Builds
 
 Put `# build_id: ID` in each map, and `Build-Id: ID` in each trace, or pass `--build ID`. Ids that
@@ -165,6 +168,8 @@ punctuation, as `4.2(41)` does. A mark also ends where the next one begins.
   as they are. If a whole trace is on one line, only one of its frames is restored.
 - A mark isn't read as a field of JSON. `"Build-Id": "41"` is no mark, so any build's map restores its
   trace, and build 42's own map refuses `Build-Id: "42"`.
+- A byte-order mark only counts at the very start of a line. So end each trace with a line feed before you
+  join them, or a `Build-Id:` that begins the next is missed.
 - Two builds can't be told apart if one's id is the other's, with a comma or the like and more after
   it. Build `42`'s map accepts `Build-Id: 42,1`.
 - An id that itself holds a mark, as `Build-Id:41` does, is read in a trace as two marks. So a map with
@@ -228,9 +233,9 @@ is written, and that it reads back from a saved map.
 **Other lines (5).** Proved: the output is each line's replacement, in order, and nothing else. No line
 is lost. A line that isn't a frame of a mapped class comes out byte for byte, or with one class name
 restored. Such a name begins the line or follows a blank, and has nothing after it but a message. The
-text around a frame is kept, as is each line's ending, except that one such name may be restored before
-the frame. A location that ends in a line and a column, such as `app.js:12:345`, is never taken for a
-frame's.
+text around a frame is kept, except that one such name may be restored before the frame. Each line keeps
+its ending and, once, a byte-order mark at its start. A location that ends in a line and a column, such
+as `app.js:12:345`, is never taken for a frame's.
 
 **Reading and saving maps (6).** Proved: a map is only accepted if each of its lines is blank, a comment,
 or a header or member that parses, and no class, call or id that they give is then lost. If a map is

@@ -126,16 +126,17 @@ pub fn marks_in(trace_text: [u8]) -> List<Mark> {
   // No mark is missed, and none is made up.
   claim every mark: Mark { result.has(mark) == is_marked(trace_text, mark) }
 
-  spec lines = without_byte_order_mark(trace_text).parts('\n')
+  spec lines = trace_text.parts('\n')
   spec var count = 0
   var marks = Set<Mark>()
-  for line in without_byte_order_mark(trace_text).split('\n') {
+  for line in trace_text.split('\n') {
     invariant 0 <= count <= lines.size and _rest.remaining() == lines[count..]
     invariant every mark: Mark {
-      marks.has(mark) == any done in lines[..count] { has_mark(done, mark) }
+      marks.has(mark)
+        == any done in lines[..count] { has_mark(without_byte_order_mark(done), mark) }
     }
 
-    marks.extend(marks_on(line))
+    marks.extend(marks_on(without_byte_order_mark(line)))
     spec count += 1
   }
 

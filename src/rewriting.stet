@@ -100,14 +100,22 @@ const breaks = ascii_set("\r\n")
 // That's any carriage returns, and the line feed that only a last line lacks.
 pub spec fn ending_of(line: [u8]) -> [u8] { line[line.trim_end_chars(breaks).size..] }
 
-// A line becomes one or more, which each have its ending, and all but the last a line feed.
+// How much of the line is a byte-order mark at its start.
+pub spec fn mark_size(line: [u8]) -> Int {
+  if line.starts_with("\u{feff}") { 3 } else { 0 }
+}
+
+// A line becomes one or more, which each have its ending, and all but the last a line feed. Only
+// the first has its byte-order mark.
 pub spec fn is_rewritten(maps: [Mapping], context: Context, line: [u8], output: [u8]) -> Bool {
   opaque
   ending = ending_of(line)
+  content = line[..line.size - ending.size]
+  between = if ending.ends_with("\n") { ending } else { ending + "\n" }
   any shown: List<List<u8>> {
     shown.size > 0
-      and shows_line(maps, context, line[..line.size - ending.size], shown)
-      and output == shown.join(if ending.ends_with("\n") { ending } else { ending + "\n" }) + ending
+      and shows_line(maps, context, content[mark_size(content)..], shown)
+      and output == content[..mark_size(content)] + shown.join(between) + ending
   }
 }
 
@@ -145,7 +153,7 @@ pub spec fn are_rewritten(
       cues.size == steps.size
         and are_rewritten(maps, steps, lines[..lines.size - 1], output[..cut], cues)
         and is_rewritten(maps, Context { steps, cues }, last, output[cut..])
-        and leaves_cues(Context { steps, cues }, last, below)
+        and leaves_cues(Context { steps, cues }, last[mark_size(last)..], below)
     }
   }
 }

@@ -11,7 +11,7 @@ import ./noted_frames { Context, Cue }
 import ./noted_meanings { has_steps_of, noted_steps }
 import ./rewriting {
   are_rewritten, leaves_cues, meanings_in, names_null_pointer, call_line, ending_of, frame_lines,
-  is_mapped, is_rewritten, location_text, shows_exception, shows_frame, shows_line,
+  is_mapped, is_rewritten, location_text, mark_size, shows_exception, shows_frame, shows_line,
 }
 import ./source_files { guess_source_file }
 import ./trace_lines { ExceptionName, FrameLine, names_exception }
@@ -190,7 +190,7 @@ fn restore_line(
   [restore_exception(maps, line, try find_exception(maps, line, above, below))]
 }
 
-// Takes a line with its ending, which is kept.
+// Takes a line with its ending and any byte-order mark, which are kept.
 fn rewrite(
   maps: [Mapping],
   context: Context,
@@ -202,10 +202,11 @@ fn rewrite(
   claim if maps.all(map => map.classes.is_empty()) { result == line }
 
   content = line.trim_end_chars(line_breaks)
-  restored = restore_line(maps, context, content, above, below) else return copy line
+  body = without_byte_order_mark(content)
+  restored = restore_line(maps, context, body, above, below) else return copy line
   ending = line[content.size..]
   between = concat([ending.strip_suffix("\n") else ending, "\n"])
-  concat([restored.join(between), ending])
+  concat([content[..content.size - body.size], restored.join(between), ending])
 }
 
 fn prefix_of_frame(line: [u8]) -> [u8]? { line[..(try trace_lines.parse_frame(line)).margin] }
@@ -249,30 +250,26 @@ fn cues_below(context: Context, line: [u8], above: [[u8]], below: FrameBelow?) -
 }
 
 pub fn restore_trace(maps: [Mapping], text: [u8], ignores_notes: Bool = false) -> List<u8> {
-  // Any byte-order mark is kept, and is followed by what each line became, in order.
-  spec start = if text.starts_with("\u{feff}") { 3 } else { 0 }
+  // The output is what each line became, in order.
   spec used = if ignores_notes { [] } else { noted_steps(maps) }
-  claim text[..start].is_prefix_of(result) and any last_cues: List<Cue> {
-    are_rewritten(maps, used, text[start..].split_inclusive('\n'), result[start..], last_cues)
+  claim any last_cues: List<Cue> {
+    are_rewritten(maps, used, text.split_inclusive('\n'), result, last_cues)
   }
 
-  body = without_byte_order_mark(text)
-  var output = copy text[..text.size - body.size]
-  lines = body.split_inclusive('\n')
-  prefixes = lines.map(line => prefix_of_frame(line))
+  var output = List<u8>()
+  lines = text.split_inclusive('\n')
+  prefixes = lines.map(line => prefix_of_frame(without_byte_order_mark(line)))
   below = frames_below(prefixes)
   steps = if ignores_notes { List<Step>() } else { mapping.steps_of(maps) }
   var above = List<[u8]>(), cues = List.filled(steps.size, Cue.other)
   for at, line in lines {
     // The output has each line so far, and nothing else.
-    invariant text[..start].is_prefix_of(output)
-      and cues.size == steps.size
-      and are_rewritten(maps, steps, lines[..at], output[start..], cues)
+    invariant cues.size == steps.size and are_rewritten(maps, steps, lines[..at], output, cues)
 
     context = Context { steps, cues }
     rewritten = rewrite(maps, context, line, above, below[at])
-    next_cues = cues_below(context, line, above, below[at])
-    proof one_more_line(maps, steps, lines[..at + 1], output[start..], rewritten, cues, next_cues)
+    next_cues = cues_below(context, without_byte_order_mark(line), above, below[at])
+    proof one_more_line(maps, steps, lines[..at + 1], output, rewritten, cues, next_cues)
     output.append(rewritten)
     cues = next_cues
     if prefixes[at] is some(prefix) { log_prefixes.remember(edit above, prefix) }

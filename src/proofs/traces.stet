@@ -10,11 +10,15 @@ proof fn one_more_line(
   cues: List<Cue>,
   below: [Cue],
 ) {
-  require lines.size > 0,
-    cues.size == steps.size,
+  require lines.size > 0
+
+  spec last = lines[lines.size - 1]
+
+  require cues.size == steps.size,
     are_rewritten(maps, steps, lines[..lines.size - 1], done, cues),
-    is_rewritten(maps, Context { steps, cues }, lines[lines.size - 1], more),
-    leaves_cues(Context { steps, cues }, lines[lines.size - 1], below)
+    is_rewritten(maps, Context { steps, cues }, last, more),
+    leaves_cues(Context { steps, cues }, last[mark_size(last)..], below)
+
   claim are_rewritten(maps, steps, lines, done + more, below)
 
   prove (done + more)[..done.size] == done and (done + more)[done.size..] == more
@@ -100,7 +104,14 @@ proof fn same_rewriting(
   claim rewrite([combined], context, line, above, below)
     == rewrite(maps, context, line, above, below)
 
-  same_line(combined, maps, context, line[..line.size - ending_of(line).size], above, below)
+  same_line(
+    combined,
+    maps,
+    context,
+    without_byte_order_mark(line[..line.size - ending_of(line).size]),
+    above,
+    below,
+  )
 }
 
 proof fn same_passes(
@@ -123,8 +134,8 @@ proof fn same_passes(
 
   if count > 0 {
     same_passes(combined, maps, text, ignores_notes, count - 1)
-    lines = without_byte_order_mark(text).split_inclusive('\n')
-    below = frames_below(lines.map(line => prefix_of_frame(line)))
+    lines = text.split_inclusive('\n')
+    below = frames_below(lines.map(line => prefix_of_frame(without_byte_order_mark(line))))
     steps = if ignores_notes { List<Step>() } else { mapping.steps_of(maps) }
     cues = restore_trace.given(maps, text, ignores_notes).after(count - 1).cues
     same_rewriting(
@@ -148,7 +159,7 @@ pub proof fn same_trace(combined: Mapping, maps: [Mapping], text: [u8], ignores_
 
   if restore_trace([combined], text, ignores_notes) returns _
       and restore_trace(maps, text, ignores_notes) returns _ {
-    count = without_byte_order_mark(text).split_inclusive('\n').size
+    count = text.split_inclusive('\n').size
     same_passes(combined, maps, text, ignores_notes, count)
   }
 }
