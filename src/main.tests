@@ -765,3 +765,46 @@ test "joined traces are each restored, and keep their byte-order marks" with sce
     expect restore_with(shop_map, input) == CommandResult { stdout }
   })
 }
+
+test "a later map's Kotlin file counts for a class that the first tool renamed" with scenarios {
+  with_tool(() => {
+    write_two_tools_maps()
+    expect run_command("compose first second -o both") == CommandResult {}
+    input = """
+      \tat x.m(SourceFile:12)
+      \tat x.m(SourceFile:14)
+      \tat z.run(SourceFile:9)
+      \tat w.run(SourceFile:3)
+
+      """
+    stdout = """
+      \tat com.shop.Cart.pay(Models.kt:21)
+      \tat com.shop.Item.check(Stock.kt:7)
+      \tat com.shop.Cart.pay(Models.kt:23)
+      \tat com.shop.Till.run(Tills.kt:9)
+      \tat com.shop.Main.run(Main.java:3)
+
+      """
+
+    expect run_command("restore {each("-m first -m second", "-m both")}", input: input)
+      == CommandResult { stdout }
+  })
+}
+
+test "a true third map passes after the combined map, which keeps those files" with scenarios {
+  with_tool(() => {
+    write_two_tools_maps()
+    write_file("third", "x -> r:\n    1:7:void m():11:17 -> k\n")
+    expect run_command("compose first second -o both") == CommandResult {}
+    input = "\tat r.k(SourceFile:4)\n\tat r.k(SourceFile:6)\n\tat w.run(SourceFile:3)\n"
+    stdout = """
+      \tat com.shop.Item.check(Stock.kt:7)
+      \tat com.shop.Cart.pay(Models.kt:23)
+      \tat com.shop.Cart.add(Models.kt:31)
+      \tat com.shop.Main.run(Main.java:3)
+
+      """
+
+    expect run_command("restore -m both -m third", input: input) == CommandResult { stdout }
+  })
+}
