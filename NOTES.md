@@ -9,7 +9,8 @@
 ## Rules that must always hold
 
 1. The combined map restores every trace just as its maps do when they're applied in turn, also once
-   it's saved, with spaced names, and with notes or `--ignore-notes`, whichever tools wrote the notes.
+   it's saved, files included, with spaced names, and with notes or `--ignore-notes`, whichever tools
+   wrote the notes.
 2. A frame comes back with the original class, method and line that the map gives it, and with every
    call that was folded into it, innermost first. The only exceptions are R8's notes on null checks,
    generated callers and outlines.
@@ -67,9 +68,10 @@
   `outlineCallsite` below a method with no range is ignored.
 - `java.lang.NullPointerException` counts as the trace spells it, and not once it's restored. A frame
   that its message quotes is never taken for an outline's.
-- A call's file is the one that a map gives for its class. Otherwise it's the trace's own, if that's
-  named after the class, or if it ends in `.kt` and the frame's class restores to the call's. Failing
-  that, it's the outermost class with `.java`. `Native Method` stays.
+- A call's file is the first that a map gives for its class, though once a tool has renamed the class,
+  a later file has to end in `.kt`. Otherwise it's the trace's own, if that's named after the class, or
+  if it ends in `.kt` and the frame's class restores to the call's. Failing that, it's the outermost
+  class with `.java`. `Native Method` stays.
 - A frame is `at class.method(…)`, indented or after a log's prefix. It's left alone if no map has
   its class. What's around it, and its line ending, go on each line that replaces it.
 - A line ends at a line feed, and any carriage returns before that are part of its ending.

@@ -53,6 +53,8 @@ into
   name that have no range. Failing that, or if the frame has no line, every method of that name is a
   candidate, and is shown without a line.
 - A class or a method that isn't listed kept its name.
+- A class's file is the first that its maps give. If an earlier tool renamed it and gave it none, the
+  first later file that ends in `.kt` counts, in folded calls too.
 - A class's name may have spaces, as Kotlin's `CartTest$adds up$1` does. But a member's type ends at
   its first space, and the rest is taken for part of the member's name. So where a combined map's
   return type or field type would have a space, it has `_`.
@@ -177,8 +179,12 @@ punctuation, as `4.2(41)` does. A mark also ends where the next one begins.
 - Other tools don't see the notes in a map that combines several. And where such a map has notes, its
   frames are restored from its `#|` comments, so a member or a note that's changed by hand elsewhere in
   one of its classes has no effect on them without `--ignore-notes`.
-- If one tool renames a class, the next renames it back and a third gives it a source file, that file is
-  lost when the later two maps are combined first. Combine all the maps in one run.
+- Once a tool has renamed a class, a later map's file for it is ignored unless it ends in `.kt`. That
+  keeps out `SourceFile`, but also a true `Shop.java`, so the file is guessed. Older combined maps lost
+  the `.kt` files too, until they're composed again.
+- If the later maps are combined first, and put behind the first, two odd kinds of class can get another
+  file. One is renamed, renamed back, and then given a file that isn't Kotlin's. The other has two short
+  names in one map, which are given different files. Combine all the maps in one run.
 
 ## What's proved, and what's tested
 
@@ -197,15 +203,15 @@ become of a line from src/rewriting.stet.
 **Combining (1).** Proved: before it's written as text, the combined map of any number of maps restores
 every trace to the same bytes as `restore -m FIRST -m SECOND …` does, with notes or with
 `--ignore-notes`. It has their first build id and their last R8 map id. Piping one `restore` into another
-isn't covered, and can give a better file name: in one run, a later map's source file is dropped for a
-class that an earlier tool renamed. Only tested: that the saved map gives those answers too, on thousands
-of random chains of up to three maps. So are fields and signatures, which no trace shows, and using a
-combined map beside other maps.
+isn't covered, and can give another file name. Only tested: that the saved map gives those answers too,
+on thousands of random chains of up to four maps. So are fields and signatures, which no trace shows, and
+using a combined map beside other maps.
 
 **Calls and candidates (2, 3).** Proved: a frame of a mapped class is replaced by every meaning that the
 maps give it, once each, and by nothing else. Each comes with its class, method and line, and with all
 its folded calls in order, apart from what notes change. If the frame has no line, every method of that
-name is shown, and none is given a line. Where no map's file applies, a trace's `.kt` file is kept for
+name is shown, and none is given a line. A call has the first file that counts for its class, which
+after a renaming is the first `.kt` file. Where no map's file applies, a trace's `.kt` file is kept for
 the calls of the frame's own class. The guess at any other file is only tested.
 
 **Notes (11, 12).** Proved: given an entry's notes and what's above the frame, its candidates are just

@@ -10,6 +10,7 @@ pub type Annotation =
 
   // The rest are our own, for what a combined map has no other way to say.
   | source_file_of(class: Text, file: Text)  // of a class that was folded away and has no header
+  | kotlin_file_of(class: Text, file: Text)  // which a later tool gave, after another kind of file
   | renamed(class: Text)  // by one of the map's tools, so no later map can start from it
   | alternative  // the next line is another candidate, and not the caller of the line above
   | step  // the comments below, each after `step_prefix`, are the lines of one tool's map
@@ -43,6 +44,7 @@ pub fn parse(comment: Str) -> Annotation? {
   match metadata.id {
     "sourceFile" => :source_file(try metadata.file_name)
     "namemap.sourceFile" => :source_file_of(try metadata.class, try metadata.file_name)
+    "namemap.kotlinFile" => :kotlin_file_of(try metadata.class, try metadata.file_name)
     "namemap.renamed" => :renamed(try metadata.class)
     "namemap.alternative" => :alternative
     "namemap.step" => :step
@@ -60,6 +62,7 @@ pub fn Annotation.comment(self) -> Text {
     :note(note) => return "# {note.json()}"
     :source_file(file) => Metadata { id: "sourceFile", file_name: file }
     :source_file_of(class, file) => Metadata { id: "namemap.sourceFile", class, file_name: file }
+    :kotlin_file_of(class, file) => Metadata { id: "namemap.kotlinFile", class, file_name: file }
     :renamed(class) => Metadata { id: "namemap.renamed", class }
     :alternative => Metadata { id: "namemap.alternative" }
     :step => Metadata { id: "namemap.step" }
@@ -77,6 +80,7 @@ test "an annotation reads back" (class: Text, file: Text, calls: Size, positions
     :source_file(file),
     :note(each(:synthesized, :outline, :null_check(calls), :outline_call(positions))),
     :source_file_of(class, file),
+    :kotlin_file_of(class, file),
     :renamed(class),
     :alternative,
     :step,

@@ -10,11 +10,13 @@ import ./frames { Frame }
 import ./lists { same_members }
 import ./mapping { Class, Field, Mapping }
 import ./meanings {
-  class_in_turn, does_both, has_frames_of, has_ids_of, has_names_of, has_renamed_of, in_turn,
-  is_renamed, meanings, one_frame_through, through, two_in_one_step,
+  class_in_turn, does_both, file_among, file_in_turn, has_files_of, has_frames_of, has_ids_of,
+  has_names_of, has_renamed_of, in_turn, is_renamed, meanings, one_frame_through, through,
+  two_in_one_step,
 }
 import ./noted_meanings { has_steps_of }
 import ./methods { Method }
+import ./source_files
 
 // Fields may share a short name if their types differ.
 fn field_through(earlier: Mapping, field: Field) -> List<Field> {
@@ -129,33 +131,16 @@ fn compose_classes(earlier: Mapping, later: Mapping) -> Map<Text, Class> {
   classes
 }
 
-spec fn file_by_both(earlier: Mapping, later: Mapping, class: Text) -> Text? {
-  if earlier.source_files.get(class) is some(file) { return file }
-  if earlier.original_class(class) == class { later.source_files.get(class) } else { none }
-}
-
-fn compose_source_files(earlier: Mapping, later: Mapping) -> Map<Text, Text> {
-  claim every class: Text { result.get(class) == file_by_both(earlier, later, class) }
-
-  var files = copy earlier.source_files
-  for class, file in later.source_files {
-    is_original = earlier.original_class(class) == class
-    if is_original and not files.has(class) { files[class] = file }
-  }
-
-  files
-}
-
 spec fn has_names_of_both(combined: Mapping, earlier: Mapping, later: Mapping) -> Bool {
   combined.build == (earlier.build else later.build)
     and combined.map_id == (later.map_id else earlier.map_id)
     and every name: Text {
       combined.classes.has(name) == (earlier.classes.has(name) or later.classes.has(name))
         and combined.original_class(name) == earlier.original_class(later.original_class(name))
-        and combined.source_files.get(name) == file_by_both(earlier, later, name)
     }
 }
 
+// Leaves out the files, the notes and the renamed classes, which `compose_all` adds.
 pub fn compose(earlier: Mapping, later: Mapping) -> Mapping {
   claim does_both(result, earlier, later) by { frames_in_one_step(result, earlier, later) }
   claim has_names_of_both(result, earlier, later)
@@ -164,7 +149,6 @@ pub fn compose(earlier: Mapping, later: Mapping) -> Mapping {
     build: earlier.build else later.build,
     map_id: later.map_id else earlier.map_id,  // The last tool to mark the frames wins.
     classes: compose_classes(earlier, later),
-    source_files: compose_source_files(earlier, later),
   }
 }
 
@@ -197,7 +181,7 @@ pub fn compose_all(take maps: List<Mapping>) -> Mapping {
   // The combined map gives every frame, class name and source file the same meanings as its maps
   // in turn, and has their ids.
   claim has_frames_of(result, old maps) and has_names_of(result, old maps)
-  claim has_ids_of(result, old maps)
+  claim has_files_of(result, old maps) and has_ids_of(result, old maps)
 
   // It has the very steps that they do, so its notes do the same.
   claim has_steps_of(result, old maps)
@@ -210,8 +194,12 @@ pub fn compose_all(take maps: List<Mapping>) -> Mapping {
 
   steps = mapping.steps_of(maps).map(step => copy step.classes)
   renamed = builds.renamed_classes(maps)
+  (files, kotlin_files) = (source_files.listed_files(maps), source_files.kotlin_files(maps))
   spec all = maps
   var combined = compose_without_notes(maps)
+  combined.kotlin_files = kotlin_files.filter((class, file) => files.get(class) != file)
+  combined.source_files = files
+  proof files_of_one(combined)
   combined.notes = if steps.is_empty() { :nowhere } else { :in_steps(steps) }
 
   // The headers already show that an original was renamed, unless that's a short name too.

@@ -6,7 +6,7 @@ import ./lines { Line }
 import ./lists { combinations, same_members, without_repeats }
 import ./mapping { Mapping }
 import ./meanings {
-  class_in_turn, file_in_turn, has_a_meaning, has_frames_of, in_turn, meanings, same_stacks_through,
+  class_in_turn, has_a_meaning, has_frames_of, in_turn, meanings, same_stacks_through,
   stack_meanings, through,
 }
 import ./methods { Call }
@@ -111,19 +111,4 @@ pub fn restore_class(maps: [Mapping], short_name: Str) -> Text {
   }
 
   name
-}
-
-// Returns the source file of an original class, if a map says. A later map knows the class by that
-// name only if the earlier tools left it alone.
-pub fn source_file(maps: [Mapping], class: Str) -> Str? {
-  claim result == file_in_turn(maps, class)
-
-  for at, map in maps {
-    invariant file_in_turn(maps[..at], class) is none
-
-    file = map.source_files.get(class) else continue
-    if restore_class(maps[..at], class) == class { return file }
-  }
-
-  none
 }

@@ -1,5 +1,6 @@
 import ./map_reader { read_map }
 import ./samples { first_map, second_map }
+import ./source_files { listed_files }
 
 fn show(frame: Frame) -> Text {
   "{frame.class}.{frame.method}" + (frame.line.map(line => ":{line}") else "")
@@ -44,8 +45,8 @@ test "overloads that look the same are shown once" {
 test "classes and their files" {
   maps = [read_map(first_map), read_map(second_map)]
   expect restore_class(maps, "z") == "com.shop.OutOfStock"
-  expect source_file(maps, "com.shop.Cart") == "Cart.kt"
-  expect source_file(maps, "com.shop.Item") is none
+  expect listed_files(maps).get("com.shop.Cart") == "Cart.kt"
+  expect listed_files(maps).get("com.shop.Item") is none
 }
 
 test "an original range that starts at 0 only lacks its first line" {

@@ -164,10 +164,10 @@ fn Reader.add_member(edit self, line: Str) {
   }
 }
 
-fn Reader.set_source_file(edit self, class: Str, file: Str) {
+fn set_file(edit files: Map<Text, Text>, class: Str, file: Str) {
   if file.is_blank() { return }
   if file.has_controls() { fail Problem.bad_file_name }
-  @map.source_files[class] = file
+  files[class] = file
 }
 
 fn set_id(edit id: Text?, value: Str) {
@@ -182,8 +182,11 @@ fn Reader.add_annotation(edit self, annotation: Annotation) {
   match annotation {
     :build(id) => set_id(edit @map.build, id)
     :map_id(id) => set_id(edit @map.map_id, id)
-    :source_file(file) => if @class is some(class) { @set_source_file(class.original, file) }
-    :source_file_of(class, file) => @set_source_file(class, file)
+    :source_file(file) => if @class is some(class) {
+      set_file(edit @map.source_files, class.original, file)
+    }
+    :source_file_of(class, file) => set_file(edit @map.source_files, class, file)
+    :kotlin_file_of(class, file) => set_file(edit @map.kotlin_files, class, file)
     :renamed(class) => @map.renamed.add(class)
     :note(note) => if edit @class is some(class) { class.add_note(note) }
     :alternative => if edit @class is some(class) { class.is_chain_ended = true }

@@ -95,6 +95,10 @@ pub fn write_map(map: Mapping) -> Text {
   if map.map_id is some(id) { text.add("{Annotation.map_id(id).comment()}\n") }
   for class in map.renamed { text.add("{Annotation.renamed(class).comment()}\n") }
 
+  for class, file in map.kotlin_files {
+    text.add("{Annotation.kotlin_file_of(class, file).comment()}\n")
+  }
+
   with_header = map.originals()
   for class, file in map.source_files {
     if not with_header.has(class) {

@@ -26,8 +26,10 @@ test "a combined map" {
         5:6:void a():30 -> a
     """
 
-  expect write_map(compose(read_map(earlier), read_map(later))) == """
+  expect combined_text([earlier, later]) == """
     # \{"id":"namemap.begin"}
+    # \{"id":"namemap.renamed","class":"app.Log"}
+    # \{"id":"namemap.renamed","class":"b"}
     # \{"id":"namemap.sourceFile","class":"app.Log","fileName":"Log.kt"}
     app.Main -> a:
         5:6:void app.Log.write():7:8 -> a

@@ -31,6 +31,10 @@ pub data Mapping {
 
   // The classes that a combined map's tools renamed, where its headers don't show that.
   renamed: Set<Text> = Set(),
+
+  // A combined map's first Kotlin file for a class whose source file is another kind. It's needed
+  // if the map is put behind one that renamed the class.
+  kotlin_files: Map<Text, Text> = Map(),
 }
 
 pub fn has_notes(classes: Classes) -> Bool {

@@ -57,12 +57,28 @@ pub spec fn class_in_turn(maps: [Mapping], name: Text) -> Text {
   )
 }
 
-// The first map that gives a file for an original class, and knows it by that name.
+// The file that counts for the class that a map knows by this name. If the earlier tools renamed
+// the class, only a Kotlin file does.
+pub spec fn file_under(earlier: [Mapping], map: Mapping, name: Text) -> Text? {
+  file = try map.source_files.get(name)
+  if class_in_turn(earlier, name) == name or file.ends_with(".kt") { return file }
+  map.kotlin_files.get(name)
+}
+
+// The first file that counts for an original class, among the first `count` that a map gives.
+pub spec fn file_among(earlier: [Mapping], map: Mapping, class: Text, count: Int) -> Text? {
+  if count <= 0 or count > map.source_files.size { return none }
+  if file_among(earlier, map, class, count - 1) is some(file) { return file }
+  name = map.source_files.key_at(count - 1)
+  if class_in_turn(earlier, name) == class { file_under(earlier, map, name) } else { none }
+}
+
+// The first map's file that counts for an original class.
 pub spec fn file_in_turn(maps: [Mapping], class: Text) -> Text? {
   last = maps.last() else return none
   earlier = maps[..maps.size - 1]
   if file_in_turn(earlier, class) is some(file) { return file }
-  if class_in_turn(earlier, class) == class { last.source_files.get(class) } else { none }
+  file_among(earlier, last, class, last.source_files.size)
 }
 
 // A tool renamed this class, and none since has left a class of that name.
@@ -96,8 +112,15 @@ pub spec fn has_names_of(combined: Mapping, maps: [Mapping]) -> Bool {
   every name: Text {
     combined.classes.has(name) == (any map in maps { map.classes.has(name) })
       and combined.original_class(name) == class_in_turn(maps, name)
-      and combined.source_files.get(name) == file_in_turn(maps, name)
   }
+}
+
+pub spec fn are_files_of(files: Map<Text, Text>, maps: [Mapping]) -> Bool {
+  every class: Text { files.get(class) == file_in_turn(maps, class) }
+}
+
+pub spec fn has_files_of(combined: Mapping, maps: [Mapping]) -> Bool {
+  every class: Text { file_in_turn([combined], class) == file_in_turn(maps, class) }
 }
 
 pub spec fn has_ids_of(combined: Mapping, maps: [Mapping]) -> Bool {

@@ -1,4 +1,53 @@
-// Guesses the source file of a class that no map gives one for.
+// Finds a class's source file in the maps, and guesses it if none of them gives one.
+import ./frames { restore_class }
+import ./mapping { Mapping }
+import ./meanings { are_files_of, file_among, file_in_turn }
+
+pub fn is_kotlin(file: Str) -> Bool { file.ends_with(".kt") }
+
+fn kotlin_file(map: Mapping, name: Str) -> Str? {
+  file = try map.source_files.get(name)
+  if is_kotlin(file) { file } else { try map.kotlin_files.get(name) }
+}
+
+// Returns the file of each original class that the maps give one for. Once a class is renamed, a
+// later tool may only have seen a stand-in such as `SourceFile`, so just its Kotlin files count.
+pub fn listed_files(maps: [Mapping]) -> Map<Text, Text> {
+  claim are_files_of(result, maps)
+
+  var files = Map<Text, Text>()
+  for at, map in maps {
+    invariant are_files_of(files, maps[..at])
+
+    for index in 0..map.source_files.size {
+      invariant every class: Text {
+        files.get(class)
+          == (file_in_turn(maps[..at], class) else file_among(maps[..at], map, class, index))
+      }
+
+      (name, own) = (map.source_files.key_at(index), map.source_files.value_at(index))
+      class = restore_class(maps[..at], name)
+      file: Str = if class == name { own } else { kotlin_file(map, name) else continue }
+      if not files.has(class) { files[class] = file }
+    }
+  }
+
+  files
+}
+
+// Returns the first file that the maps give each original class, of those that are Kotlin's.
+pub fn kotlin_files(maps: [Mapping]) -> Map<Text, Text> {
+  var files = Map<Text, Text>()
+  for at, map in maps {
+    for name, _ in map.source_files {
+      file = kotlin_file(map, name) else continue
+      class = restore_class(maps[..at], name)
+      if not files.has(class) { files[class] = file }
+    }
+  }
+
+  files
+}
 
 // Returns `Main` for `com.example.Main$Listener`.
 fn outermost_name(class: Str) -> Str {

@@ -6,14 +6,16 @@ import ./frames { Frame, Stack }
 import ./lists { same_members }
 import ./log_prefixes
 import ./mapping { Mapping, Step }
-import ./meanings { class_in_turn, file_in_turn, has_frames_of, has_names_of }
+import ./meanings {
+  are_files_of, class_in_turn, file_in_turn, has_files_of, has_frames_of, has_names_of,
+}
 import ./noted_frames { Context, Cue }
 import ./noted_meanings { has_steps_of, noted_steps }
 import ./rewriting {
   are_rewritten, leaves_cues, meanings_in, names_null_pointer, call_line, ending_of, frame_lines,
   is_mapped, is_rewritten, location_text, mark_size, shows_exception, shows_frame, shows_line,
 }
-import ./source_files { guess_source_file }
+import ./source_files { guess_source_file, is_kotlin, listed_files }
 import ./trace_lines { ExceptionName, FrameLine, names_exception }
 
 const line_breaks = ascii_set("\r\n")
@@ -32,26 +34,32 @@ fn knows_class(maps: [Mapping], short_name: Str) -> Bool {
 // For a call whose file no map gives. A Kotlin file may hold any class, whatever its name, but it's
 // only the frame's own class that the trace gives a file for.
 fn unlisted_file(maps: [Mapping], line: FrameLine, class: Str) -> Text {
-  if line.source.ends_with(".kt") and class == frames.restore_class(maps, line.frame.class) {
+  if is_kotlin(line.source) and class == frames.restore_class(maps, line.frame.class) {
     line.source
   } else {
     guess_source_file(class, line.source)
   }
 }
 
-fn location(maps: [Mapping], line: FrameLine, call: Frame) -> Text {
-  claim result == location_text(maps, line, call)
+fn location(maps: [Mapping], files: Map<Text, Text>, line: FrameLine, call: Frame) -> Text {
+  claim if are_files_of(files, maps) { result == location_text(maps, line, call) }
 
   if line.source == "Native Method" { return line.source }
-  file: Text = frames.source_file(maps, call.class) else unlisted_file(maps, line, call.class)
+  file: Text = files.get(call.class) else unlisted_file(maps, line, call.class)
   if call.line is some(number) { "{file}:{number}" } else { file }
 }
 
-fn write_call(maps: [Mapping], line: FrameLine, frame: Frame, label: Str) -> List<u8> {
-  claim result == call_line(maps, line, frame) + label
+fn write_call(
+  maps: [Mapping],
+  files: Map<Text, Text>,
+  line: FrameLine,
+  frame: Frame,
+  label: Str,
+) -> List<u8> {
+  claim if are_files_of(files, maps) { result == call_line(maps, line, frame) + label }
 
   call = "{frame.class}.{frame.method}"
-  concat([line.before, call, line.gap, "({location(maps, line, frame)})", line.after, label])
+  concat([line.before, call, line.gap, "({location(maps, files, line, frame)})", line.after, label])
 }
 
 fn candidates(maps: [Mapping], context: Context, frame: Frame) -> List<Stack> {
@@ -64,22 +72,30 @@ fn candidates(maps: [Mapping], context: Context, frame: Frame) -> List<Stack> {
 }
 
 // Returns a line for each call of each candidate.
-fn restore_frame(maps: [Mapping], context: Context, line: FrameLine) -> List<List<u8>> {
-  claim result.size > 0 and shows_frame(maps, context, line, result)
-  claim result == frame_lines(
-    maps,
-    line,
-    candidates(maps, context, line.frame),
-    candidates(maps, context, line.frame).size,
-  )
+fn restore_frame(
+  maps: [Mapping],
+  files: Map<Text, Text>,
+  context: Context,
+  line: FrameLine,
+) -> List<List<u8>> {
+  claim if are_files_of(files, maps) {
+    result.size > 0
+      and shows_frame(maps, context, line, result)
+      and result == frame_lines(
+        maps,
+        line,
+        candidates(maps, context, line.frame),
+        candidates(maps, context, line.frame).size,
+      )
+  }
 
   stacks = candidates(maps, context, line.frame)
   var restored = List<List<u8>>()
   for index, stack in stacks {
-    invariant restored == frame_lines(maps, line, stacks, index)
+    invariant if are_files_of(files, maps) { restored == frame_lines(maps, line, stacks, index) }
 
     label = if stacks.size > 1 { " [candidate {index + 1} of {stacks.size}]" } else { "" }
-    restored.append(stack.map(frame => write_call(maps, line, frame, label)))
+    restored.append(stack.map(frame => write_call(maps, files, line, frame, label)))
   }
 
   restored
@@ -170,21 +186,24 @@ fn find_quoter(
 // Returns the lines that replace this one, or none if it isn't recognized.
 fn restore_line(
   maps: [Mapping],
+  files: Map<Text, Text>,
   context: Context,
   line: [u8],
   above: [[u8]],
   below: FrameBelow?,
 ) -> List<List<u8>>? {
-  claim match result {
-    some(shown) => shown.size > 0 and shows_line(maps, context, line, shown)
-    none => shows_line(maps, context, line, [line])
+  claim if are_files_of(files, maps) {
+    match result {
+      some(shown) => shown.size > 0 and shows_line(maps, context, line, shown)
+      none => shows_line(maps, context, line, [line])
+    }
   }
 
   if trace_lines.parse_frame(line) is some(parsed) and knows_class(maps, parsed.frame.class) {
-    quoter =
-      find_quoter(maps, parsed, above, below) else return restore_frame(maps, context, parsed)
+    quoter = find_quoter(maps, parsed, above, below)
+      else return restore_frame(maps, files, context, parsed)
     before = restore_exception(maps, parsed.before, quoter)
-    return restore_frame(maps, context, FrameLine { ..parsed, before })
+    return restore_frame(maps, files, context, FrameLine { ..parsed, before })
   }
 
   [restore_exception(maps, line, try find_exception(maps, line, above, below))]
@@ -193,17 +212,18 @@ fn restore_line(
 // Takes a line with its ending and any byte-order mark, which are kept.
 fn rewrite(
   maps: [Mapping],
+  files: Map<Text, Text>,
   context: Context,
   line: [u8],
   above: [[u8]],
   below: FrameBelow?,
 ) -> List<u8> {
-  claim is_rewritten(maps, context, line, result)
+  claim if are_files_of(files, maps) { is_rewritten(maps, context, line, result) }
   claim if maps.all(map => map.classes.is_empty()) { result == line }
 
   content = line.trim_end_chars(line_breaks)
   body = without_byte_order_mark(content)
-  restored = restore_line(maps, context, body, above, below) else return copy line
+  restored = restore_line(maps, files, context, body, above, below) else return copy line
   ending = line[content.size..]
   between = concat([ending.strip_suffix("\n") else ending, "\n"])
   concat([content[..content.size - body.size], restored.join(between), ending])
@@ -261,13 +281,14 @@ pub fn restore_trace(maps: [Mapping], text: [u8], ignores_notes: Bool = false) -
   prefixes = lines.map(line => prefix_of_frame(without_byte_order_mark(line)))
   below = frames_below(prefixes)
   steps = if ignores_notes { List<Step>() } else { mapping.steps_of(maps) }
+  files = listed_files(maps)
   var above = List<[u8]>(), cues = List.filled(steps.size, Cue.other)
   for at, line in lines {
     // The output has each line so far, and nothing else.
     invariant cues.size == steps.size and are_rewritten(maps, steps, lines[..at], output, cues)
 
     context = Context { steps, cues }
-    rewritten = rewrite(maps, context, line, above, below[at])
+    rewritten = rewrite(maps, files, context, line, above, below[at])
     next_cues = cues_below(context, without_byte_order_mark(line), above, below[at])
     proof one_more_line(maps, steps, lines[..at + 1], output, rewritten, cues, next_cues)
     output.append(rewritten)

@@ -87,3 +87,22 @@ proof fn originals_are_renamed(combined: Mapping, maps: [Mapping]) {
     original_is_renamed(maps, name)
   }
 }
+
+proof fn own_files(map: Mapping, class: Text, count: Int) {
+  require 0 <= count <= map.source_files.size
+  claim file_among([], map, class, count)
+    == if map.source_files.position(class) is some(at) and at < count {
+      map.source_files.get(class)
+    } else {
+      none
+    }
+
+  if count > 0 { own_files(map, class, count - 1) }
+}
+
+// On its own, a map gives each class the file that it lists.
+proof fn files_of_one(map: Mapping) {
+  claim every class: Text { file_in_turn([map], class) == map.source_files.get(class) } by {
+    own_files(map, class, map.source_files.size)
+  }
+}

@@ -29,7 +29,6 @@ proof fn names_of_one(combined: Mapping, maps: [Mapping]) {
   claim every name: Text {
     is_mapped([combined], name) == is_mapped(maps, name)
       and class_in_turn([combined], name) == class_in_turn(maps, name)
-      and file_in_turn([combined], name) == file_in_turn(maps, name)
   }
 }
 
@@ -40,7 +39,7 @@ proof fn same_frame_lines(
   stacks: [Stack],
   count: Int,
 ) {
-  require has_names_of(combined, maps)
+  require has_names_of(combined, maps), has_files_of(combined, maps)
   claim frame_lines([combined], line, stacks, count) == frame_lines(maps, line, stacks, count)
 
   names_of_one(combined, maps)
@@ -49,8 +48,9 @@ proof fn same_frame_lines(
 }
 
 proof fn same_frame(combined: Mapping, maps: [Mapping], context: Context, line: FrameLine) {
-  require has_frames_of(combined, maps), has_names_of(combined, maps)
-  claim restore_frame([combined], context, line) == restore_frame(maps, context, line)
+  require has_frames_of(combined, maps), has_names_of(combined, maps), has_files_of(combined, maps)
+  claim restore_frame([combined], listed_files([combined]), context, line)
+    == restore_frame(maps, listed_files(maps), context, line)
 
   frames.restores_the_same(combined, maps, line.frame)
   stacks = candidates(maps, context, line.frame)
@@ -76,9 +76,9 @@ proof fn same_line(
   above: [[u8]],
   below: FrameBelow?,
 ) {
-  require has_frames_of(combined, maps), has_names_of(combined, maps)
-  claim restore_line([combined], context, line, above, below)
-    == restore_line(maps, context, line, above, below)
+  require has_frames_of(combined, maps), has_names_of(combined, maps), has_files_of(combined, maps)
+  claim restore_line([combined], listed_files([combined]), context, line, above, below)
+    == restore_line(maps, listed_files(maps), context, line, above, below)
 
   names_of_one(combined, maps)
   same_exception(combined, maps, line, above, below)
@@ -100,9 +100,9 @@ proof fn same_rewriting(
   above: [[u8]],
   below: FrameBelow?,
 ) {
-  require has_frames_of(combined, maps), has_names_of(combined, maps)
-  claim rewrite([combined], context, line, above, below)
-    == rewrite(maps, context, line, above, below)
+  require has_frames_of(combined, maps), has_names_of(combined, maps), has_files_of(combined, maps)
+  claim rewrite([combined], listed_files([combined]), context, line, above, below)
+    == rewrite(maps, listed_files(maps), context, line, above, below)
 
   same_line(
     combined,
@@ -121,7 +121,10 @@ proof fn same_passes(
   ignores_notes: Bool,
   count: Int,
 ) {
-  require has_frames_of(combined, maps), has_names_of(combined, maps), has_steps_of(combined, maps)
+  require has_frames_of(combined, maps),
+    has_names_of(combined, maps),
+    has_files_of(combined, maps),
+    has_steps_of(combined, maps)
   require count >= 0,
     restore_trace.given([combined], text, ignores_notes).reaches(count),
     restore_trace.given(maps, text, ignores_notes).reaches(count)
@@ -151,7 +154,10 @@ proof fn same_passes(
 
 // A combined map restores every trace to the very bytes that its maps do, with notes or without.
 pub proof fn same_trace(combined: Mapping, maps: [Mapping], text: [u8], ignores_notes: Bool) {
-  require has_frames_of(combined, maps), has_names_of(combined, maps), has_steps_of(combined, maps)
+  require has_frames_of(combined, maps),
+    has_names_of(combined, maps),
+    has_files_of(combined, maps),
+    has_steps_of(combined, maps)
   claim if restore_trace([combined], text, ignores_notes) returns at_once
       and restore_trace(maps, text, ignores_notes) returns in_turn {
     at_once == in_turn
