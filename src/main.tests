@@ -808,3 +808,38 @@ test "a true third map passes after the combined map, which keeps those files" w
     expect run_command("restore -m both -m third", input: input) == CommandResult { stdout }
   })
 }
+
+test "a log's prefix stays, though it's a class's short name" with scenarios {
+  with_tool(() => {
+    input = """
+      E: java.lang.IllegalStateException: empty
+      E: \tat a.b.a(S:2)
+      E: Caused by: E: gone
+      E: \t... 3 more
+      a.b: starting
+      a.b: a.d: sold out
+      a.b: \tat a.b.a(S:3)
+      a.b: \t... 3 more
+      a.b: done
+      E: no prefix
+      \tat a.b.a(S:1)
+
+      """
+    stdout = """
+      E: java.lang.IllegalStateException: empty
+      E: \tat com.shop.Cart.pay(Cart.java:21)
+      E: Caused by: com.shop.Wallet: gone
+      E: \t... 3 more
+      a.b: starting
+      a.b: com.shop.OutOfStock: sold out
+      a.b: \tat com.shop.Cart.pay(Cart.java:22)
+      a.b: \t... 3 more
+      a.b: done
+      com.shop.Wallet: no prefix
+      \tat com.shop.Cart.pay(Cart.java:20)
+
+      """
+
+    expect restore_with(shop_map, input) == CommandResult { stdout }
+  })
+}
