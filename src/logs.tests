@@ -1,5 +1,6 @@
 // Puts traces behind the prefixes of several kinds of log, and checks which causes are restored.
 import ./map_reader { read_map }
+import ./samples { noted_map }
 import ./trace_lines
 import ./traces { restore_trace }
 
@@ -201,4 +202,51 @@ test "a prefix may differ from the frame's in its words, if they're in the same 
   (start, frame_start) = each(("W Cart: ", "E Shop: "), ("id 9f3c ", "id 07b1 "))
   frame = "\n{frame_start}{Row.library_frame.before()}"
   expect restored("{start}a.d: sold out{frame}") == "{start}app.Sold: sold out{frame}"
+}
+
+// Parts of a prefix that would make an exception at the start of a line.
+table TagPart | text: Str {
+  word        | "e"
+  class       | "a.d"
+  colon       | ":"
+  spaced      | ": "
+  space       | " "
+  cause       | "Caused by: "
+  thread      | "Exception in thread \"main\" "
+  time        | "10:00"
+}
+
+table Message  | text: Str {
+  plain        | "starting"
+  blank        | ""
+  exception    | "a.d: sold out"
+  cause        | "Caused by: e: late"
+  quoted_frame | "a.d: lost: at a.b.a(S:1)"
+  elided       | "\t... 3 more"
+  frame        | "\tat a.b.a(S:1)"
+}
+
+test "a prefix that an indented frame shows comes out as it went in" (
+  parts: List<TagPart>,
+  above: List<Message>,
+  below: List<Message>,
+) {
+  prefix = parts.map(part => part.text).join("") + each(": ", "e: ", "a.d ")
+  frame = "{prefix}{each("\t", "    ")}at os.Looper.loop(L.java:7)\n"
+  first = logged(prefix, above.filter(message => message is not :quoted_frame))
+  for line in restored(first + frame + frame + logged(prefix, below)).lines() {
+    expect line.starts_with(prefix)
+  }
+}
+
+fn logged(prefix: Str, messages: [Message]) -> Text {
+  messages.map(message => "{prefix}{message.text}\n").join("")
+}
+
+test "a prefix that's a class's name does just what any other does" (rows: List<(Message, Bool)>) {
+  tag = each("e", "a.d", "java.lang.NullPointerException")
+  maps = [read_map("{noted_map()}app.Sold -> a.d:\napp.Late -> e:")]
+  lines = rows.map(((message, is_frame)) => if is_frame { "\tat a.b.a(S:4)" } else { message.text })
+  log = (["\tat {each("a.b.a", "os.A.b")}(S:4)"] + lines).map(line => "%: {line}\n").join("")
+  expect restore_trace(maps, log.replace("%", tag)) == restore_trace(maps, log).replace("%", tag)
 }
