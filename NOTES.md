@@ -32,6 +32,8 @@
     the stamp.
 14. A map that's refused because an earlier tool had renamed its class is also refused once those
     earlier maps are combined and saved.
+15. A log's prefix comes out as it went in, on each line that begins with the very prefix of the next
+    frame or of the nearest one above, if that frame is indented behind it.
 
 ## Other rules
 
@@ -94,6 +96,10 @@
   words, if those are in the same columns and the last ends in any punctuation that the frame's does.
   So the `a.d` of `I Seen: a.d` is restored if the next frame's prefix is `E Shop:`.
 - A frame whose prefix extends the one above it may just be quoted in a message, so both count.
+- A name in a prefix that rule 15 keeps is no exception, and no null pointer. Nor is a name that has just
+  a colon and an indented frame after it, at the start of a line.
+- For rule 15, a prefix with no colon needs a blank or the line's end after it, so `a.d` doesn't begin
+  with the prefix `a`. And a line's own frame is restored, even if it's inside a neighbor's prefix.
 - If an exception's message quotes a frame of a mapped class, both are restored, and the line is
   repeated for each call or candidate. With no label, that takes a frame that isn't indented.
 - `Build-Id:` counts in any case of letters, and even beside a frame or another mark. Blanks after it

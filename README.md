@@ -135,6 +135,11 @@ such as `E AndroidRuntime:`. Both are kept. It takes a frame to show where a pre
 below, or for `Caused by:` and `Suppressed:` also the nearest one above. A prefixed line with no frame
 above or below to show that stays as it is.
 
+A prefix may also be a class's short name, such as `E:`. If a line begins with the very prefix of the next
+frame or of the nearest one above, and that frame is indented behind it, the prefix stays, and only an
+exception after it is restored. So a true exception of that name stays short if it begins such a line.
+If the frame isn't indented, or its prefix has another time, the name can still be taken for an exception.
+
 Saved traces may be joined. A byte-order mark at the start of any line is passed over, and stays in the
 output once.
 
@@ -258,9 +263,11 @@ wherever it's cut.
 **Blanks (7).** Proved: once a frame's `at` is found, blanks before its parenthesis don't change whether
 it's a frame, or its class, method, file or line.
 
-**Log prefixes (8).** Proved: once a log's prefix is known from the frames above, a `Caused by:` or
-`Suppressed:` right after that very prefix gives the same class as it would with no prefix. Only tested:
-that the class is then restored, causes that quote a frame, and prefixes that differ in their times.
+**Log prefixes (8, 15).** Proved: once a log's prefix is known from the frames above, a `Caused by:` or
+`Suppressed:` right after that very prefix gives the same class as it would with no prefix. And a line
+that begins with an indented frame's known prefix keeps it, on each line that replaces it, unless the
+line's own frame begins inside it. Only tested: finding those frames, that a cause's class is then
+restored, causes that quote a frame, and prefixes that differ in their times.
 
 Checked at run time: that each method has a call, that no restored line falls outside the lines that Java
 allows, and that no entry has a null check that would leave it no call.

@@ -11,6 +11,16 @@ const time_words: List<Text> = [
   "Mon", "Tue", "Wed", "Thu", "Fri", "Sat", "Sun", "AM", "PM",
 ]
 
+// A prefix as a frame shows it, without the blanks that follow.
+pub data Prefix { text: [u8], is_indented: Bool }
+
+// Returns true if the line begins with this very prefix, and its frame is indented behind it. The
+// class `a.d` doesn't begin with the prefix `a`.
+pub fn Prefix.begins(self, line: [u8]) -> Bool {
+  rest = line.strip_prefix(@text) else return false
+  @is_indented and (@text.has(':') or rest.is_empty() or rest[0].is_space())
+}
+
 // Strips a number or a word of a time, since those differ from line to line.
 fn strip_varying(text: [u8]) -> [u8]? {
   claim if result is some(rest) { is_suffix(rest, text) }
@@ -78,10 +88,10 @@ fn extends(prefix: [u8], shorter: [u8]) -> Bool {
 
 // Adds a frame's prefix to those of the frames above it, and keeps only the ones that it extends. A
 // message that quotes a frame looks like a frame with a longer prefix, and mustn't hide the log's.
-pub fn remember(edit prefixes: List<[u8]>, prefix: [u8]) {
+pub fn remember(edit prefixes: List<Prefix>, prefix: Prefix) {
   from prefix
   claim prefixes.last() == prefix and prefixes[..prefixes.size - 1].is_prefix_of(old prefixes)
 
-  while prefixes.last() is some(last) and not extends(prefix, last) { _ = prefixes.pop() }
+  while prefixes.last() is some(last) and not extends(prefix.text, last.text) { _ = prefixes.pop() }
   prefixes.push(prefix)
 }

@@ -250,3 +250,25 @@ test "a prefix that's a class's name does just what any other does" (rows: List<
   log = (["\tat {each("a.b.a", "os.A.b")}(S:4)"] + lines).map(line => "%: {line}\n").join("")
   expect restore_trace(maps, log.replace("%", tag)) == restore_trace(maps, log).replace("%", tag)
 }
+
+test "one frame is enough to show a prefix, whichever class it's of" {
+  frame = "a.d: \tat {each("os.A.b", "app.Cart.pay")}(Cart.java:20)\n"
+  log = "a.d: starting\n{frame}a.d:\na.d:done\n"
+  expect restored(log.replace("app.Cart.pay(Cart.java:20)", "a.b.a(S:1)")) == log
+}
+
+test "a prefix stays below a message that quotes a frame" {
+  log = "a.d: \tat os.A.b(A.java)\na.d: os.Error: at os.A.b(A.java)\na.d: \t... 3 more"
+  expect restored(log) == log
+}
+
+test "an exception is restored if no indented frame shows that it's the prefix" {
+  rest = each(
+    "\na.d: at os.A.b(A.java)",
+    "\na \tat os.A.b(A.java)",
+    "\n\tat os.A.b(A.java)\na.d: \tat os.A.b(A.java)",
+    "\tat os.A.b(A.java)",
+  )
+
+  expect restored("a.d: sold out{rest}").starts_with("app.Sold: sold out")
+}

@@ -4,7 +4,7 @@ part proofs/traces
 import ./encoding { without_byte_order_mark }
 import ./frames { Frame, Stack }
 import ./lists { same_members }
-import ./log_prefixes
+import ./log_prefixes { Prefix }
 import ./mapping { Mapping, Step }
 import ./meanings {
   are_files_of, class_in_turn, file_in_turn, has_files_of, has_frames_of, has_names_of,
@@ -23,7 +23,7 @@ const line_breaks = ascii_set("\r\n")
 const null_pointer = "java.lang.NullPointerException"
 
 // The next frame below a line. It shows where the log's prefix ends.
-data FrameBelow { prefix: [u8], is_adjacent: Bool }
+data FrameBelow { prefix: Prefix, is_adjacent: Bool }
 
 fn knows_class(maps: [Mapping], short_name: Str) -> Bool {
   claim result == is_mapped(maps, short_name)
@@ -57,6 +57,7 @@ fn write_call(
   label: Str,
 ) -> List<u8> {
   claim if are_files_of(files, maps) { result == call_line(maps, line, frame) + label }
+  claim line.before.is_prefix_of(result)
 
   call = "{frame.class}.{frame.method}"
   concat([line.before, call, line.gap, "({location(maps, files, line, frame)})", line.after, label])
@@ -89,6 +90,8 @@ fn restore_frame(
       )
   }
 
+  claim every each in result { line.before.is_prefix_of(each) }
+
   stacks = candidates(maps, context, line.frame)
   var restored = List<List<u8>>()
   for index, stack in stacks {
@@ -101,16 +104,16 @@ fn restore_frame(
   restored
 }
 
-fn find_cause(line: [u8], prefixes: [[u8]]) -> ExceptionName? {
+fn find_cause(line: [u8], prefixes: [Prefix]) -> ExceptionName? {
   claim if result is some(found) { names_exception(line, found.name, found.start) }
 
   claim if prefixes.first() is some(prefix)
-      and trace_lines.parse_cause(line, prefix) is some(cause) {
+      and trace_lines.parse_cause(line, prefix.text) is some(cause) {
     result == cause
   }
 
   for prefix in prefixes {
-    if trace_lines.parse_cause(line, prefix) is some(cause) { return cause }
+    if trace_lines.parse_cause(line, prefix.text) is some(cause) { return cause }
   }
 
   none
@@ -128,7 +131,7 @@ fn exception_at(maps: [Mapping], line: [u8], margin: Size, is_above_frame: Bool)
 fn find_exception(
   maps: [Mapping],
   line: [u8],
-  above: [[u8]],
+  above: [Prefix],
   below: FrameBelow?,
 ) -> ExceptionName? {
   claim if result is some(found) {
@@ -138,7 +141,7 @@ fn find_exception(
   // Behind the prefix of the frames above, a cause is the one that it would be with no prefix.
   claim every name: Text {
     if above.first() is some(prefix)
-        and line.strip_prefix(prefix) is some(rest)
+        and line.strip_prefix(prefix.text) is some(rest)
         and trace_lines.cause_in(rest) == name.bytes {
       if is_mapped(maps, name) {
         result is some(found) and found.name == name
@@ -154,13 +157,29 @@ fn find_exception(
   }
 
   is_above_frame = below?.is_adjacent == true
-  margin = log_prefixes.margin_like(line, below?.prefix else "") else 0
+  margin = log_prefixes.margin_like(line, below?.prefix.text else "") else 0
   exception_at(maps, line, margin, is_above_frame) else exception_at(maps, line, 0, is_above_frame)
+}
+
+fn prefix_of_frame(line: [u8]) -> Prefix? {
+  parsed = try trace_lines.parse_frame(line)
+  Prefix { text: line[..parsed.margin], is_indented: parsed.is_indented }
+}
+
+// A name in the log's prefix is no exception, though a class may have that name.
+fn is_in_prefix(found: ExceptionName, line: [u8], above: [Prefix], below: FrameBelow?) -> Bool {
+  if above.any(prefix => prefix.begins(line) and found.start < prefix.text.size) { return true }
+  if below is some(next) and next.prefix.begins(line) and found.start < next.prefix.text.size {
+    return true
+  }
+
+  // A log's only frame shows its own prefix, if that's just the name and a colon.
+  prefix_of_frame(line) is some(own) and own.is_indented and own.text == "{found.name}:"
 }
 
 fn restore_exception(maps: [Mapping], line: [u8], found: ExceptionName) -> List<u8> {
   proved require is_mapped(maps, found.name), names_exception(line, found.name, found.start)
-  claim shows_exception(maps, line, result)
+  claim shows_exception(maps, line, result) and line[..found.start].is_prefix_of(result)
 
   original = frames.restore_class(maps, found.name)
   concat([line[..found.start], original, line[found.start + found.name.size..]])
@@ -171,7 +190,7 @@ fn restore_exception(maps: [Mapping], line: [u8], found: ExceptionName) -> List<
 fn find_quoter(
   maps: [Mapping],
   line: FrameLine,
-  above: [[u8]],
+  above: [Prefix],
   below: FrameBelow?,
 ) -> ExceptionName? {
   claim if result is some(found) {
@@ -183,13 +202,29 @@ fn find_quoter(
   if has_message and (found.is_labeled or not line.is_indented) { found } else { none }
 }
 
+// Each of the lines has any prefix that this one does, if a frame above or below shows it. But a
+// frame of the line's own is restored, even if it's inside that prefix.
+spec fn keeps_prefixes(line: [u8], shown: [[u8]], above: [Prefix], below: FrameBelow?) -> Bool {
+  (every prefix in above { keeps_prefix(line, shown, prefix) })
+    and if below is some(next) { keeps_prefix(line, shown, next.prefix) }
+}
+
+spec fn keeps_prefix(line: [u8], shown: [[u8]], prefix: Prefix) -> Bool {
+  if not prefix.begins(line) { return true }
+  if trace_lines.parse_frame(line) is some(parsed) and parsed.before.size < prefix.text.size {
+    return true
+  }
+
+  every each in shown { prefix.text.is_prefix_of(each) }
+}
+
 // Returns the lines that replace this one, or none if it isn't recognized.
 fn restore_line(
   maps: [Mapping],
   files: Map<Text, Text>,
   context: Context,
   line: [u8],
-  above: [[u8]],
+  above: [Prefix],
   below: FrameBelow?,
 ) -> List<List<u8>>? {
   claim if are_files_of(files, maps) {
@@ -199,14 +234,21 @@ fn restore_line(
     }
   }
 
+  claim if result is some(shown) { keeps_prefixes(line, shown, above, below) }
+
   if trace_lines.parse_frame(line) is some(parsed) and knows_class(maps, parsed.frame.class) {
-    quoter = find_quoter(maps, parsed, above, below)
-      else return restore_frame(maps, files, context, parsed)
-    before = restore_exception(maps, parsed.before, quoter)
-    return restore_frame(maps, files, context, FrameLine { ..parsed, before })
+    if find_quoter(maps, parsed, above, below) is some(quoter)
+        and not is_in_prefix(quoter, line, above, below) {
+      before = restore_exception(maps, parsed.before, quoter)
+      return restore_frame(maps, files, context, FrameLine { ..parsed, before })
+    }
+
+    return restore_frame(maps, files, context, parsed)
   }
 
-  [restore_exception(maps, line, try find_exception(maps, line, above, below))]
+  found = try find_exception(maps, line, above, below)
+  if is_in_prefix(found, line, above, below) { return none }
+  [restore_exception(maps, line, found)]
 }
 
 // Takes a line with its ending and any byte-order mark, which are kept.
@@ -215,7 +257,7 @@ fn rewrite(
   files: Map<Text, Text>,
   context: Context,
   line: [u8],
-  above: [[u8]],
+  above: [Prefix],
   below: FrameBelow?,
 ) -> List<u8> {
   claim if are_files_of(files, maps) { is_rewritten(maps, context, line, result) }
@@ -229,10 +271,8 @@ fn rewrite(
   concat([content[..content.size - body.size], restored.join(between), ending])
 }
 
-fn prefix_of_frame(line: [u8]) -> [u8]? { line[..(try trace_lines.parse_frame(line)).margin] }
-
 // Takes the log's prefix of each line that's a frame.
-fn frames_below(prefixes: [[u8]?]) -> List<FrameBelow?> {
+fn frames_below(prefixes: [Prefix?]) -> List<FrameBelow?> {
   var found = List<FrameBelow?>(), next: FrameBelow? = none
   for line_prefix in reverse prefixes {
     found.push(next)
@@ -246,18 +286,28 @@ fn frames_below(prefixes: [[u8]?]) -> List<FrameBelow?> {
 }
 
 // Looks for the exception where `find_exception` does, though no map has this one.
-fn is_null_pointer(line: [u8], above: [[u8]], below: FrameBelow) -> Bool {
+fn find_null_pointer(line: [u8], above: [Prefix], below: FrameBelow) -> ExceptionName? {
+  if find_cause(line, above) is some(cause) {
+    return if cause.name == null_pointer { cause } else { none }
+  }
+
+  for margin in [log_prefixes.margin_like(line, below.prefix.text) else 0, 0] {
+    found = trace_lines.parse_exception(line, margin) else continue
+    if found.name == null_pointer { return found }
+  }
+
+  none
+}
+
+fn is_null_pointer(line: [u8], above: [Prefix], below: FrameBelow) -> Bool {
   claim if result { names_null_pointer(line) }
 
-  if find_cause(line, above) is some(cause) { return cause.name == null_pointer }
-
-  margin = log_prefixes.margin_like(line, below.prefix) else 0
-  trace_lines.parse_exception(line, margin)?.name == null_pointer
-    or trace_lines.parse_exception(line, 0)?.name == null_pointer
+  found = find_null_pointer(line, above, below) else return false
+  not is_in_prefix(found, line, above, below)
 }
 
 // Returns what a line is to a frame right below it, for each step.
-fn cues_below(context: Context, line: [u8], above: [[u8]], below: FrameBelow?) -> List<Cue> {
+fn cues_below(context: Context, line: [u8], above: [Prefix], below: FrameBelow?) -> List<Cue> {
   claim result.size == context.steps.size and leaves_cues(context, line, result)
 
   if context.steps.is_empty() { return [] }
@@ -282,7 +332,7 @@ pub fn restore_trace(maps: [Mapping], text: [u8], ignores_notes: Bool = false) -
   below = frames_below(prefixes)
   steps = if ignores_notes { List<Step>() } else { mapping.steps_of(maps) }
   files = listed_files(maps)
-  var above = List<[u8]>(), cues = List.filled(steps.size, Cue.other)
+  var above = List<Prefix>(), cues = List.filled(steps.size, Cue.other)
   for at, line in lines {
     // The output has each line so far, and nothing else.
     invariant cues.size == steps.size and are_rewritten(maps, steps, lines[..at], output, cues)

@@ -61,7 +61,7 @@ proof fn same_exception(
   combined: Mapping,
   maps: [Mapping],
   line: [u8],
-  above: [[u8]],
+  above: [Prefix],
   below: FrameBelow?,
 ) {
   require has_names_of(combined, maps)
@@ -73,7 +73,7 @@ proof fn same_line(
   maps: [Mapping],
   context: Context,
   line: [u8],
-  above: [[u8]],
+  above: [Prefix],
   below: FrameBelow?,
 ) {
   require has_frames_of(combined, maps), has_names_of(combined, maps), has_files_of(combined, maps)
@@ -97,7 +97,7 @@ proof fn same_rewriting(
   maps: [Mapping],
   context: Context,
   line: [u8],
-  above: [[u8]],
+  above: [Prefix],
   below: FrameBelow?,
 ) {
   require has_frames_of(combined, maps), has_names_of(combined, maps), has_files_of(combined, maps)
