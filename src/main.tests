@@ -843,3 +843,28 @@ test "a log's prefix stays, though it's a class's short name" with scenarios {
     expect restore_with(shop_map, input) == CommandResult { stdout }
   })
 }
+
+test "a frame stays as it is if its method is garbled, unless the map lists it" with scenarios {
+  with_tool(() => {
+    input = """
+      \tat a.b.&lt;init&gt;(S:2)
+      \tat a.b.<init>(S:2)
+      \tat a.b.a + 2(S:2)
+      \tat a.b.a + 2 (S:2)
+      \tat a.b.adds 1 + 2(S:2)
+      \tat a.b.toString(S:9)
+
+      """
+    stdout = """
+      \tat a.b.&lt;init&gt;(S:2)
+      \tat com.shop.Cart.<init>(Cart.java:11)
+      \tat a.b.a + 2(S:2)
+      \tat a.b.a + 2 (S:2)
+      \tat com.shop.Cart.adds 1 + 2(Cart.java:41)
+      \tat com.shop.Cart.toString(Cart.java:9)
+
+      """
+
+    expect restore_with(shop_map, input) == CommandResult { stdout }
+  })
+}
