@@ -253,3 +253,39 @@ test "to ignore the notes is to delete them" (seed: u64, count: MapCount) {
   expect restore_trace(maps, crash, ignores_notes: true) == expected
   expect restore_trace([saved_and_read_back(maps)], crash, ignores_notes: true) == expected
 }
+
+table MethodEnd | text: Str      | is_garbled: Bool {
+  escaped       | "&lt;init&gt;" | true
+  numbered      | "&#60;a"       | true
+  offset        | " + 2"         | true
+  long_offset   | " + 1 + 0460"  | true
+  bare          | ""             | false
+  no_digits     | " + x"         | false
+  more_words    | " + 2 items"   | false
+  signed        | " + -2"        | false
+  unspaced      | "+2"           | false
+  half_spaced   | " +2"          | false
+  minus         | " - 2"         | false
+}
+
+test "a garbled method's frame is left alone, just if no map lists it for its class" (
+  seed: u64,
+  count: MapCount,
+  end: MethodEnd,
+) {
+  models = random_models(seed, count)
+
+  // Whichever methods had the short name `c` now have the odd one.
+  odd = "c{end.text}"
+  maps = models.map(each => read_map(each.map_text("").replace("-> c\n", "-> {odd}\n")))
+  combined = [saved_and_read_back(maps)]
+  for class in model.class_names {
+    crash = "\tat {class}.{odd} (SourceFile:2)\n"
+    restored = restore_trace(maps, crash)
+    expect restore_trace(combined, crash) == restored
+
+    is_mapped = maps.any(map => map.classes.has(class))
+    is_restored = is_mapped and (not end.is_garbled or model.lists_method(models, class, "c"))
+    expect (restored != crash.bytes) == is_restored
+  }
+}

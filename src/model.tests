@@ -192,6 +192,16 @@ pub fn original_class(models: [Model], short_name: Str) -> Text {
   name
 }
 
+// Each map is asked about the class under the name that it knows.
+pub fn lists_method(models: [Model], class: Str, method: Str) -> Bool {
+  for at, model in models {
+    place = Place { class: original_class(models[at + 1..], class), method, line: none }
+    if not model.groups_named(place).is_empty() { return true }
+  }
+
+  false
+}
+
 pub fn meanings_in_turn(models: [Model], place: Place) -> Set<List<Place>> {
   var stacks: List<List<Place>> = [[place]]
   for model in reverse models {
