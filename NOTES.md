@@ -76,6 +76,8 @@
   class with `.java`. `Native Method` stays.
 - A frame is `at class.method(…)`, indented or after a log's prefix. It's left alone if no map has
   its class. What's around it, and its line ending, go on each line that replaces it.
+- A method that holds a `;`, or ends in ` + ` and digits, only counts as listed if a map gives it as a
+  short name. If none does, its frame still shows a log's prefix, and its R8 map id is still checked.
 - A line ends at a line feed, and any carriage returns before that are part of its ending.
 - A frame's file may be any text whose parentheses pair up, such as `Shop 4.2 (41)`. But a location
   that ends in a colon, digits, a colon and digits is a script's, and makes its line no frame.

@@ -52,7 +52,7 @@ into
 - A frame means every entry whose range has its line. If there's none, it means the methods of that
   name that have no range. Failing that, or if the frame has no line, every method of that name is a
   candidate, and is shown without a line.
-- A class or a method that isn't listed kept its name.
+- A class or a method that isn't listed kept its name, but see "Limits" for garbled methods.
 - A class's file is the first that its maps give. If an earlier tool renamed it and gave it none, the
   first later file that ends in `.kt` counts, in folded calls too.
 - A class's name may have spaces, as Kotlin's `CartTest$adds up$1` does. But a member's type ends at
@@ -173,6 +173,9 @@ punctuation, as `4.2(41)` does. A mark also ends where the next one begins.
 
 - Other layouts of a trace aren't read. `Fatal Exception: a.d`, and `Caused by a.d` with no colon, stay
   as they are. If a whole trace is on one line, only one of its frames is restored.
+- A garbled method isn't decoded. If a frame's method holds a `;`, as XML's `&lt;init&gt;` does, or ends in
+  ` + ` and digits, its line stays as it is, unless the maps list that very method for its class. That
+  also goes for a true method of such a name that they don't list.
 - A mark isn't read as a field of JSON. `"Build-Id": "41"` is no mark, so any build's map restores its
   trace, and build 42's own map refuses `Build-Id: "42"`.
 - A byte-order mark only counts at the very start of a line. So end each trace with a line feed before you
@@ -198,8 +201,9 @@ The numbers are those of the rules in NOTES.md. Three gaps apply throughout:
 - **Reading and writing a map's text are mostly only tested.** That includes how each line is parsed,
   which class a member goes under, which neighbors are folded calls, which comments give ids and files,
   and the `#|` comments. Unless they say otherwise, the proofs are about the maps as they were read.
-- **Recognizing a trace's lines is only tested:** which are frames, which names are exceptions, and where
-  a log's prefix ends. A frame or an exception that's missed stays short, with no warning.
+- **Recognizing a trace's lines is only tested:** which are frames, which methods look garbled, which
+  names are exceptions, and where a log's prefix ends. A frame or an exception that's missed stays short,
+  with no warning.
 - **That no run panics is only tested.** Each proof covers every run that doesn't.
 
 The proofs take what a frame means from src/meanings.stet and src/noted_meanings.stet, and what may
@@ -213,7 +217,7 @@ on thousands of random chains of up to four maps. So are fields and signatures, 
 using a combined map beside other maps.
 
 **Calls and candidates (2, 3).** Proved: a frame of a mapped class is replaced by every meaning that the
-maps give it, once each, and by nothing else. Each comes with its class, method and line, and with all
+maps give it, once each, and by nothing else, unless its method looks garbled and isn't listed. Each comes with its class, method and line, and with all
 its folded calls in order, apart from what notes change. If the frame has no line, every method of that
 name is shown, and none is given a line. A call has the first file that counts for its class, which
 after a renaming is the first `.kt` file. Where no map's file applies, a trace's `.kt` file is kept for
@@ -242,7 +246,8 @@ restored to the same bytes with the stamp as without. Only tested: which ids are
 is written, and that it reads back from a saved map.
 
 **Other lines (5).** Proved: the output is each line's replacement, in order, and nothing else. No line
-is lost. A line that isn't a frame of a mapped class comes out byte for byte, or with one class name
+is lost. A line that isn't a frame of a mapped class, or whose method looks garbled and isn't listed,
+comes out byte for byte, or with one class name
 restored. Such a name begins the line or follows a blank, and has nothing after it but a message. The
 text around a frame is kept, except that one such name may be restored before the frame. Each line keeps
 its ending and, once, a byte-order mark at its start. A location that ends in a line and a column, such

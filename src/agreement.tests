@@ -256,7 +256,7 @@ test "to ignore the notes is to delete them" (seed: u64, count: MapCount) {
 
 table MethodEnd | text: Str      | is_garbled: Bool {
   escaped       | "&lt;init&gt;" | true
-  numbered      | "&#60;a"       | true
+  inner         | "&amp;a"       | true
   offset        | " + 2"         | true
   long_offset   | " + 1 + 0460"  | true
   bare          | ""             | false

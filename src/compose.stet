@@ -137,6 +137,11 @@ spec fn has_names_of_both(combined: Mapping, earlier: Mapping, later: Mapping) -
     and every name: Text {
       combined.classes.has(name) == (earlier.classes.has(name) or later.classes.has(name))
         and combined.original_class(name) == earlier.original_class(later.original_class(name))
+        and every method: Text {
+          (combined.method(name, method) is none)
+            == (later.method(name, method) is none
+              and earlier.method(later.original_class(name), method) is none)
+        }
     }
 }
 

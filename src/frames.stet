@@ -6,8 +6,8 @@ import ./lines { Line }
 import ./lists { combinations, same_members, without_repeats }
 import ./mapping { Mapping }
 import ./meanings {
-  class_in_turn, has_a_meaning, has_frames_of, in_turn, meanings, same_stacks_through,
-  stack_meanings, through,
+  class_in_turn, has_a_meaning, has_frames_of, in_turn, is_listed_in_turn, meanings,
+  same_stacks_through, stack_meanings, through,
 }
 import ./methods { Call }
 
@@ -111,4 +111,19 @@ pub fn restore_class(maps: [Mapping], short_name: Str) -> Text {
   }
 
   name
+}
+
+pub fn is_listed(maps: [Mapping], frame: Frame) -> Bool {
+  claim result == is_listed_in_turn(maps, frame.class, frame.method)
+
+  var class: Text = frame.class
+  for at, map in reverse maps {
+    invariant is_listed_in_turn(maps[..at], class, frame.method)
+      == is_listed_in_turn(maps, frame.class, frame.method)
+
+    if map.method(class, frame.method) is not none { return true }
+    class = map.original_class(class)
+  }
+
+  false
 }

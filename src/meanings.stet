@@ -57,6 +57,13 @@ pub spec fn class_in_turn(maps: [Mapping], name: Text) -> Text {
   )
 }
 
+// One of the maps lists a method of this short name, for the class as that map knows it.
+pub spec fn is_listed_in_turn(maps: [Mapping], class: Text, method: Text) -> Bool {
+  last = maps.last() else return false
+  last.method(class, method) is not none
+    or is_listed_in_turn(maps[..maps.size - 1], last.original_class(class), method)
+}
+
 // The file that counts for the class that a map knows by this name. If the earlier tools renamed
 // the class, only a Kotlin file does.
 pub spec fn file_under(earlier: [Mapping], map: Mapping, name: Text) -> Text? {
@@ -112,6 +119,9 @@ pub spec fn has_names_of(combined: Mapping, maps: [Mapping]) -> Bool {
   every name: Text {
     combined.classes.has(name) == (any map in maps { map.classes.has(name) })
       and combined.original_class(name) == class_in_turn(maps, name)
+      and every method: Text {
+        (combined.method(name, method) is not none) == is_listed_in_turn(maps, name, method)
+      }
   }
 }
 

@@ -3,14 +3,20 @@
 import ./frames { Frame, Stack }
 import ./lists { same_members }
 import ./mapping { Mapping, Step }
-import ./meanings { class_in_turn, file_in_turn, in_turn }
+import ./meanings { class_in_turn, file_in_turn, in_turn, is_listed_in_turn }
 import ./noted_frames { Context, Cue }
 import ./noted_meanings { are_cues_below, noted_in_turn }
 import ./source_files { guessed_file }
-import ./trace_lines { FrameLine, names_exception, parse_frame }
+import ./trace_lines { FrameLine, looks_garbled, names_exception, parse_frame }
 
 pub spec fn is_mapped(maps: [Mapping], class: Text) -> Bool {
   any map in maps { map.classes.has(class) }
+}
+
+// A method that isn't listed kept its name, unless that looks garbled.
+pub spec fn is_known(maps: [Mapping], frame: Frame) -> Bool {
+  is_mapped(maps, frame.class)
+    and (not looks_garbled(frame.method) or is_listed_in_turn(maps, frame.class, frame.method))
 }
 
 // A map's file comes first, then the trace's Kotlin file for the frame's own class, then a guess.
@@ -84,7 +90,7 @@ pub spec fn shows_exception(maps: [Mapping], line: [u8], shown: [u8]) -> Bool {
 // `line` has no ending.
 pub spec fn shows_line(maps: [Mapping], context: Context, line: [u8], shown: [[u8]]) -> Bool {
   opaque
-  if parse_frame(line) is some(parsed) and is_mapped(maps, parsed.frame.class) {
+  if parse_frame(line) is some(parsed) and is_known(maps, parsed.frame) {
     // The frame may be quoted in an exception's message.
     shows_frame(maps, context, parsed, shown) or any before: List<u8> {
       shows_exception(maps, parsed.before, before)

@@ -162,6 +162,12 @@ fn is_digits(text: Str) -> Bool {
   not text.is_empty() and text.bytes.all(byte => byte.is_digit())
 }
 
+// A report may have escaped a method's name, as in `&lt;init&gt;`, or added an offset, as in
+// `a + 2`.
+pub fn looks_garbled(method: Str) -> Bool {
+  method.has(';') or method.cut_last_text(" + ").1 is some(offset) and is_digits(offset)
+}
+
 // Parses `SourceFile:3` or `Unknown Source`. Java's line is negative if it isn't known.
 fn parse_location(location: Str) -> (Str, Line?)? {
   claim if result is some((source, line)) { is_location(location, source, line) }

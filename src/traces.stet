@@ -8,12 +8,14 @@ import ./log_prefixes { Prefix }
 import ./mapping { Mapping, Step }
 import ./meanings {
   are_files_of, class_in_turn, file_in_turn, has_files_of, has_frames_of, has_names_of,
+  is_listed_in_turn,
 }
 import ./noted_frames { Context, Cue }
 import ./noted_meanings { has_steps_of, noted_steps }
 import ./rewriting {
   are_rewritten, leaves_cues, meanings_in, names_null_pointer, call_line, ending_of, frame_lines,
-  is_mapped, is_rewritten, location_text, mark_size, shows_exception, shows_frame, shows_line,
+  is_known, is_mapped, is_rewritten, location_text, mark_size, shows_exception, shows_frame,
+  shows_line,
 }
 import ./source_files { guess_source_file, is_kotlin, listed_files }
 import ./trace_lines { ExceptionName, FrameLine, names_exception }
@@ -29,6 +31,14 @@ fn knows_class(maps: [Mapping], short_name: Str) -> Bool {
   claim result == is_mapped(maps, short_name)
 
   maps.any(map => map.classes.has(short_name))
+}
+
+// A garbled method can't be taken to have kept its name and its lines.
+fn knows_frame(maps: [Mapping], frame: Frame) -> Bool {
+  claim result == is_known(maps, frame)
+
+  knows_class(maps, frame.class)
+    and (not trace_lines.looks_garbled(frame.method) or frames.is_listed(maps, frame))
 }
 
 // For a call whose file no map gives. A Kotlin file may hold any class, whatever its name, but it's
@@ -236,7 +246,7 @@ fn restore_line(
 
   claim if result is some(shown) { keeps_prefixes(line, shown, above, below) }
 
-  if trace_lines.parse_frame(line) is some(parsed) and knows_class(maps, parsed.frame.class) {
+  if trace_lines.parse_frame(line) is some(parsed) and knows_frame(maps, parsed.frame) {
     if find_quoter(maps, parsed, above, below) is some(quoter)
         and not is_in_prefix(quoter, line, above, below) {
       before = restore_exception(maps, parsed.before, quoter)

@@ -398,3 +398,8 @@ test "a byte-order mark before any line stays there once, and changes nothing el
   expect marks_in(joined) == marks_in(plain)
   expect restore_trace(maps, joined).utf8_lossy() == expected
 }
+
+test "an exception is restored though the frame that its message quotes is garbled" {
+  quote = ": lost: at a.b.{each("&lt;init&gt;", "&#60;init&#62;")}(S:2)"
+  expect restored_in_shop("Caused by: a.d{quote}") == "Caused by: com.shop.OutOfStock{quote}"
+}

@@ -29,6 +29,9 @@ proof fn names_of_one(combined: Mapping, maps: [Mapping]) {
   claim every name: Text {
     is_mapped([combined], name) == is_mapped(maps, name)
       and class_in_turn([combined], name) == class_in_turn(maps, name)
+      and every method: Text {
+        is_listed_in_turn([combined], name, method) == is_listed_in_turn(maps, name, method)
+      }
   }
 }
 
