@@ -2,9 +2,7 @@
 
 ## Open questions about the spec
 
-1. **Should `--stamp` replace another id that the maps already have?** It doesn't: those maps are refused
-   with exit code 1. Otherwise build 41's map would restore build 42's traces and refuse its own, against
-   rules 4 and 13. So a mistyped stamp is mended by composing the tools' own maps again.
+None.
 
 ## Rules that must always hold
 
@@ -34,6 +32,10 @@
     earlier maps are combined and saved.
 15. A log's prefix comes out as it went in, on each line that begins with the very prefix of the next
     frame or of the nearest one above, if that frame is indented behind it.
+16. A stamp never replaces another id. Maps that have one are refused with exit code 1, so a mistyped
+    stamp is mended by composing the tools' own maps again.
+
+README.md's "Limits" gives the known cases in which the program falls short of these rules.
 
 ## Other rules
 

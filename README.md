@@ -193,6 +193,18 @@ punctuation, as `4.2(41)` does. A mark also ends where the next one begins.
 - If the later maps are combined first, and put behind the first, two odd kinds of class can get another
   file. One is renamed, renamed back, and then given a file that isn't Kotlin's. The other has two short
   names in one map, which are given different files. Combine all the maps in one run.
+- A combined map that was cut short is still used if another combined map follows it in the file, and its
+  frames can then lose calls. Keep each combined map in a file of its own.
+- A frame with no line stays as it is if its file has a colon, as Play services'
+  `com.google.android.gms:play-services-tasks@@18.0.2` does.
+- Behind a prefix that no blank follows, such as `grep -H`'s `crash.txt:`, frames are restored, but the
+  exception above them isn't seen. It stays short, and a null check isn't used.
+- Frames that aren't indented are missed, and so are their causes, behind a prefix that doesn't end in
+  `: ` or `] `, such as `web_1 | ` or `> `.
+- Composing is slow if the later map has no line ranges, and gives many overloads names of their own. With
+  1,000 of them, maps of 60 KB take over two minutes.
+- An original line of 0 is taken for a real line if its range begins at 0 too, as in `0:0:void a():0:0`.
+  That can show line 0, or hide a candidate that an earlier map has.
 
 ## What's proved, and what's tested
 
@@ -240,7 +252,7 @@ written as text, a combined map counts just the same classes as renamed as its m
 refused for starting from one is refused after it too. Only tested: that the saved map does so, the
 reason that's given, and the other ways of telling from class names that maps don't follow each other.
 
-**Stamps (4, 13).** Proved: before the combined map is written as text, a stamp sets its build id and
+**Stamps (4, 13, 16).** Proved: before the combined map is written as text, a stamp sets its build id and
 changes nothing else. An id that the maps already have is never replaced. A trace that isn't refused is
 restored to the same bytes with the stamp as without. Only tested: which ids are one word, where the line
 is written, and that it reads back from a saved map.

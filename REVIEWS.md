@@ -1,5 +1,8 @@
 # Reviews
 
+Bugs 1 and 4 of the first review, and 1 and 2 of the second, have been mended, and an escaped `<init>` is
+now left alone. README.md gives the other six bugs as limits.
+
 ## 2027-01-09, at 9f8effe
 
 **Tried, with nothing found.** About 19,000 random chains of three maps, with notes, spaced names, line 0
