@@ -131,3 +131,20 @@ printf '# build_id: 42\nA -> a:\n' > first
 awk 'BEGIN { for (i = 0; i < 500000; i++) printf "Build-Id:42," i ";"; print "" }' > crash
 cp crash expected
 check
+
+# Many classes whose files only the second tool gives, and which another build's map starts from.
+awk 'BEGIN {
+  for (c = 0; c < 100000; c++) {
+    print "app.Screen" c " -> a.c" c ":\n    1:5:void draw():21:25 -> a" > "first"
+    print "a.c" c " -> x" c ":\n# {\"id\":\"sourceFile\",\"fileName\":\"F" c ".kt\"}" > "second"
+    print "a.c" c " -> y" c ":" > "other"
+    print "\357\273\277x" c ": \tat x" c ".a(SourceFile:2)\nx" c ": \tat x" c ".a + 2(S:2)" > "crash"
+    print "\357\273\277x" c ": \tat app.Screen" c ".draw(F" c ".kt:22)" > "expected"
+    print "x" c ": \tat x" c ".a + 2(S:2)" > "expected"
+  }
+}'
+check
+code=0
+timeout 50 "$PROGRAM" compose both other 2> err || code=$?
+[ "$code" = 1 ]
+grep -q 'already renamed a.c0' err
