@@ -229,11 +229,12 @@ on thousands of random chains of up to four maps. So are fields and signatures, 
 using a combined map beside other maps.
 
 **Calls and candidates (2, 3).** Proved: a frame of a mapped class is replaced by every meaning that the
-maps give it, once each, and by nothing else, unless its method looks garbled and isn't listed. Each comes with its class, method and line, and with all
-its folded calls in order, apart from what notes change. If the frame has no line, every method of that
-name is shown, and none is given a line. A call has the first file that counts for its class, which
-after a renaming is the first `.kt` file. Where no map's file applies, a trace's `.kt` file is kept for
-the calls of the frame's own class. The guess at any other file is only tested.
+maps give it, once each, and by nothing else, unless its method looks garbled and isn't listed. Each
+comes with its class, method and line, and with all its folded calls in order, apart from what notes
+change. If the frame has no line, every method of that name is shown, and none is given a line. Unless
+the trace says `Native Method`, a call has the first file that counts for its class, which after a
+renaming has to be a `.kt` file. Where no map's file applies, a trace's `.kt` file is kept for the calls
+of the frame's own class. The guess at any other file is only tested.
 
 **Notes (11, 12).** Proved: given an entry's notes and what's above the frame, its candidates are just
 those that "R8's notes" describes, map by map, and each has at least one call. An entry with no notes is
@@ -243,8 +244,8 @@ shown in full. A null check is never used unless the line right above has
 put on the right entries, that reading them changes nothing else, and that a null check is used when
 that name is the line's exception, and not when it's part of a message.
 
-**Builds (4, 9, 14).** Proved: the maps that are combined or applied never name two builds, and they name the
-one that `--build` asks for. A trace is refused as another build's just if it has a `Build-Id:` that
+**Builds (4, 9, 14).** Proved: the maps that are combined or applied never name two builds, and they name
+the one that `--build` asks for. A trace is refused as another build's just if it has a `Build-Id:` that
 disagrees with the maps' id, or a frame whose R8 map id disagrees with the last one that the maps give.
 No map or trace is written until the ones that are used have passed these checks. This covers only the
 marks that "Builds" describes, so one such as `crash.txt:Build-Id: 42` refuses nothing. Before it's
@@ -259,11 +260,10 @@ is written, and that it reads back from a saved map.
 
 **Other lines (5).** Proved: the output is each line's replacement, in order, and nothing else. No line
 is lost. A line that isn't a frame of a mapped class, or whose method looks garbled and isn't listed,
-comes out byte for byte, or with one class name
-restored. Such a name begins the line or follows a blank, and has nothing after it but a message. The
-text around a frame is kept, except that one such name may be restored before the frame. Each line keeps
-its ending and, once, a byte-order mark at its start. A location that ends in a line and a column, such
-as `app.js:12:345`, is never taken for a frame's.
+comes out byte for byte, or with one class name restored. Such a name begins the line or follows a blank,
+and has nothing after it but a message. The text around a frame is kept, except that one such name may be
+restored before the frame. Each line keeps its ending and, once, a byte-order mark at its start. A
+location that ends in a line and a column, such as `app.js:12:345`, is never taken for a frame's.
 
 **Reading and saving maps (6).** Proved: a map is only accepted if each of its lines is blank, a comment,
 or a header or member that parses, and no class, call or id that they give is then lost. If a map is
@@ -283,8 +283,9 @@ it's a frame, or its class, method, file or line.
 **Log prefixes (8, 15).** Proved: once a log's prefix is known from the frames above, a `Caused by:` or
 `Suppressed:` right after that very prefix gives the same class as it would with no prefix. And a line
 that begins with an indented frame's known prefix keeps it, on each line that replaces it, unless the
-line's own frame begins inside it. Only tested: finding those frames, that a cause's class is then
-restored, causes that quote a frame, and prefixes that differ in their times.
+line's own frame begins inside it, or the prefix has no colon and the line goes on with its last word.
+Only tested: finding those frames, that a cause's class is then restored, causes that quote a frame, and
+prefixes that differ in their times.
 
 Checked at run time: that each method has a call, that no restored line falls outside the lines that Java
 allows, and that no entry has a null check that would leave it no call.

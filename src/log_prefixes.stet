@@ -17,6 +17,12 @@ pub data Prefix { text: [u8], is_indented: Bool }
 // Returns true if the line begins with this very prefix, and its frame is indented behind it. The
 // class `a.d` doesn't begin with the prefix `a`.
 pub fn Prefix.begins(self, line: [u8]) -> Bool {
+  claim if @is_indented and @text.is_prefix_of(line) {
+    result == (@text.has(':') or line.size == @text.size or line[@text.size].is_space())
+  } else {
+    not result
+  }
+
   rest = line.strip_prefix(@text) else return false
   @is_indented and (@text.has(':') or rest.is_empty() or rest[0].is_space())
 }
