@@ -45,8 +45,6 @@ proof fn same_frame_lines(
   require has_names_of(combined, maps), has_files_of(combined, maps)
   claim frame_lines([combined], line, stacks, count) == frame_lines(maps, line, stacks, count)
 
-  names_of_one(combined, maps)
-
   if count > 0 { same_frame_lines(combined, maps, line, stacks, count - 1) }
 }
 
