@@ -184,7 +184,10 @@ fn is_in_prefix(found: ExceptionName, line: [u8], above: [Prefix], below: FrameB
   }
 
   // A log's only frame shows its own prefix, if that's just the name and a colon.
-  prefix_of_frame(line) is some(own) and own.is_indented and own.text == "{found.name}:"
+  found.start == 0
+    and prefix_of_frame(line) is some(own)
+    and own.is_indented
+    and own.text == "{found.name}:"
 }
 
 fn restore_exception(maps: [Mapping], line: [u8], found: ExceptionName) -> List<u8> {
