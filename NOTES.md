@@ -6,40 +6,37 @@ None.
 
 ## Rules that must always hold
 
-1. The combined map restores every trace just as its maps do when they're applied in turn, also once
-   it's saved, files included, with spaced names, and with notes or `--ignore-notes`, whichever tools
-   wrote the notes.
-2. A frame comes back with the original class, method and line that the map gives it, and with every
-   call that was folded into it, innermost first. The only exceptions are R8's notes on null checks,
-   generated callers and outlines.
-3. If a short name could mean several methods, I see all of them.
-4. A map from a different build is refused, and I get no output from it.
-5. A line that isn't recognized comes out byte for byte as it went in, and no line is lost.
-6. A map that can't be read in full is refused, and my maps are never overwritten.
-7. Blanks before a frame's parenthesis never change which calls and lines I'm shown.
-8. A trace with one log prefix on all its lines, and at least one frame above its causes, has those
-   causes restored just as it does without the prefix. The exception is a prefix that itself reads as
-   a whole frame, such as `E: at com.shop(812)`, since every line is then taken for that frame.
-9. Another build's mark refuses my trace, and my own build's doesn't, also in brackets or before a
-   comma.
-10. A combined map that's cut short at any byte is refused.
-11. A call is left out or replaced only where a note says so, and every frame still shows at least one
-    call.
-12. With `--ignore-notes`, I get just what the maps would give with R8's notes deleted.
-13. A stamped map, once saved, restores its own build's traces to the same bytes as it would without
-    the stamp.
-14. A map that's refused because an earlier tool had renamed its class is also refused once those
-    earlier maps are combined and saved.
-15. A log's prefix comes out as it went in, on each line that begins with the very prefix of the next
-    frame or of the nearest one above, if that frame is indented behind it.
-16. A stamp never replaces another id. Maps that have one are refused with exit code 1, so a mistyped
-    stamp is mended by composing the tools' own maps again.
+1. **Combining.** The combined map restores every trace just as its maps do when they're applied in
+   turn, files included. That holds once it's saved, with spaced names, and with notes or
+   `--ignore-notes`, whichever tools wrote the notes. With a stamp, it holds for its own build's traces.
+2. **Calls.** A frame comes back with the original class, method and line that the map gives it, and with
+   every call that was folded into it, innermost first. A call is left out or replaced only where one of
+   R8's notes says so, and every frame still shows at least one call. With `--ignore-notes`, I get just
+   what the maps would give with those notes deleted.
+3. **Candidates.** If a short name could mean several methods, I see all of them.
+4. **Builds.** A map from a different build is refused, and I get no output from it.
+   - Another build's mark refuses my trace, and my own build's doesn't, also in brackets or before a comma.
+   - A map that's refused because an earlier tool had renamed its class is also refused once those
+     earlier maps are combined and saved.
+   - A stamp never replaces another id. Maps that have one are refused with exit code 1, so a mistyped
+     stamp is mended by composing the tools' own maps again.
+5. **Other lines.** A line that isn't recognized comes out byte for byte as it went in, and no line is lost.
+6. **Whole maps.** A map that can't be read in full is refused, as is a combined map that's cut short at
+   any byte. My maps are never overwritten.
+7. **Blanks.** Blanks before a frame's parenthesis never change which calls and lines I'm shown.
+8. **Log prefixes.** A log's prefix neither hides a cause nor gets changed.
+   - A trace with one prefix on all its lines, and at least one frame above its causes, has those causes
+     restored just as it does without the prefix. The exception is a prefix that itself reads as a whole
+     frame, such as `E: at com.shop(812)`, since every line is then taken for that frame.
+   - The prefix comes out as it went in, on each line that begins with the very prefix of the next frame
+     or of the nearest one above, if that frame is indented behind it.
 
 README.md's "Limits" gives the known cases in which the program falls short of these rules.
 
 ## Other rules
 
-- Candidates are sorted by class, method and line. Overloads that would print the same are shown once.
+### Reading a map
+
 - Neighbors with one range are overloads, and not folded calls, if neither gives an original line,
   or if `# {"id":"namemap.alternative"}` is between them. Otherwise they're folded calls, even if the
   caller has several original lines.
@@ -47,22 +44,28 @@ README.md's "Limits" gives the known cases in which the program falls short of t
   as in ProGuard, even past the last. If that's 0, only the range's first line isn't known.
 - Lines go from 0 to 2,147,483,647. A map with a higher one, or a range that runs backward, is
   refused. A frame with a higher one isn't recognized, and a negative one counts as no line.
-- A begin mark counts on any line, so lines may be added above or below a combined map. An end mark
-  with no begin mark is ignored. A map that's both cut short and malformed is reported as cut short.
-- Only a trace's unrecognized lines pass through. A map with a line that can't be read is refused.
-- A map is refused if two classes have one short name, or if it has two different ids of one kind.
-- A map is refused if an original class begins with a byte-order mark (after the file's own), if `->`
-  is one of several words in a class's name, or if a member's short name begins with `-> `.
+- A map is refused if two classes have one short name, if it has two different ids of one kind, if an
+  original class begins with a byte-order mark (after the file's own), if `->` is one of several words in
+  a class's name, or if a member's short name begins with `-> `.
 - A blank source file is taken as giving none.
+
+### Combined maps
+
 - Composing doesn't tell overloads apart by their signatures, since a frame has none.
 - A combined map keeps the ids, the source files, R8's four notes and which classes were renamed, and
-  drops other comments.
-- A combined map is refused if one of the lines that it keeps in `#|` comments can't be read. Classes
-  that are added around it are restored too. Two combined maps with notes in one file are applied in
-  turn, the lower one first.
-- A note marks a method by its class, name and signature, so its overloads aren't marked. A frame is an
-  outline's if the outermost call of each entry that has its line is marked as one. If none of an
-  outline's ranges has the frame's line, it isn't, so an outline with no range gives its caller no line.
+  drops other comments. It's refused if one of the lines that it keeps in `#|` comments can't be read.
+- A begin mark counts on any line, so lines may be added above or below a combined map, and classes that
+  are added there are restored too. Two combined maps with notes in one file are applied in turn, the
+  lower one first.
+- An end mark with no begin mark is ignored. A map that's both cut short and malformed is reported as
+  cut short.
+
+### R8's notes
+
+- A `synthesized` or `outline` note covers a method by its class, name and signature, and so not its
+  overloads. A frame is an outline's if the outermost call of each entry that has its line is an outline.
+  If none of an outline's ranges has the frame's line, it isn't, so an outline with no range gives its
+  caller no line.
 - With several maps, the candidates of the frame above are counted as each map is applied. So a map's
   positions aren't used if the later maps gave that frame several candidates, even ones that end up
   alike. They are used if only an earlier map does.
@@ -72,54 +75,60 @@ README.md's "Limits" gives the known cases in which the program falls short of t
   `outlineCallsite` below a method with no range is ignored.
 - `java.lang.NullPointerException` counts as the trace spells it, and not once it's restored. A frame
   that its message quotes is never taken for an outline's.
-- A call's file is the first that a map gives for its class, though once a tool has renamed the class,
-  a later file has to end in `.kt`. Otherwise it's the trace's own, if that's named after the class, or
-  if it ends in `.kt` and the frame's class restores to the call's. Failing that, it's the outermost
-  class with `.java`. `Native Method` stays.
-- A frame is `at class.method(…)`, indented or after a log's prefix. It's left alone if no map has
-  its class. What's around it, and its line ending, go on each line that replaces it.
-- A method that holds a `;`, or ends in ` + ` and digits, only counts as listed if a map gives it as a
-  short name. If none does, its frame still shows a log's prefix, and its R8 map id is still checked.
+
+### Frames
+
+- A frame is `at class.method(…)`, indented or after a log's prefix. It's left alone if no map has its
+  class. What's around it, any spaces or tabs before its parenthesis, and its line ending go on each line
+  that replaces it. A space inside the method's name is part of that name.
 - A line ends at a line feed, and any carriage returns before that are part of its ending.
+- Candidates are sorted by class, method and line. Overloads that would print the same are shown once.
+- If no map's file counts for a call, it has the trace's own, if that's named after the class, or if it
+  ends in `.kt` and the frame's class restores to the call's. Failing that, it's the outermost class with
+  `.java`. `Native Method` always stays.
 - A frame's file may be any text whose parentheses pair up, such as `Shop 4.2 (41)`. But a location
   that ends in a colon, digits, a colon and digits is a script's, and makes its line no frame.
 - A frame's class and method have no colon. A loader or a module may come before the class, as in
   `app//`, but a full path or a URL makes the line no frame.
-- If a log's prefix has the word `at` where a frame could begin, the frame is the last `at` of the
-  line that follows a tab or two spaces. Such an `at` inside a class's name is taken that way too.
-- Spaces or tabs before a frame's parenthesis are no part of the method's name, and go on each line
-  that replaces the frame. A space inside the name is part of it.
+- A garbled method only counts as listed if a map gives it as a short name. If none does, its frame still
+  shows a log's prefix, and its R8 map id is still checked.
+
+### Exceptions and log prefixes
+
 - An exception's class is restored at the start of a line, after the log prefix of the next frame,
   and after `Caused by:`, `Suppressed:` or `Exception in thread "…"`. A name with no package needs
   one of those labels, or a frame right below it. Names in messages, and `... 3 more`, stay. But
   a message's last line is taken for an exception if it's just a class's name, right above a frame.
-- `Caused by:` and `Suppressed:` also count right after the log prefix of the nearest frame above,
-  whatever comes below, and the rest of that line is a message. The two prefixes may differ only in
-  numbers, blanks, `AM` or `PM`, and short English names of months and days.
-- The next frame's prefix may differ from a line's in those ways too. Or they may differ in any
-  words, if those are in the same columns and the last ends in any punctuation that the frame's does.
-  So the `a.d` of `I Seen: a.d` is restored if the next frame's prefix is `E Shop:`.
-- A frame whose prefix extends the one above it may just be quoted in a message, so both count.
-- A name in a prefix that rule 15 keeps is no exception, and no null pointer. Nor is a name that has just
-  a colon and an indented frame after it, at the start of a line.
-- For rule 15, a prefix with no colon needs a blank or the line's end after it, so `a.d` doesn't begin
-  with the prefix `a`. And a line's own frame is restored, even if it's inside a neighbor's prefix.
 - If an exception's message quotes a frame of a mapped class, both are restored, and the line is
   repeated for each call or candidate. With no label, that takes a frame that isn't indented.
-- `Build-Id:` counts in any case of letters, and even beside a frame or another mark. Blanks after it
-  are skipped, and with nothing more on its line it's no mark.
+- A cause that's right after the prefix of the nearest frame above counts whatever comes below, and the
+  rest of its line is a message. A frame whose prefix extends the one above it may just be quoted in a
+  message, so both prefixes count.
+- A line's prefix may differ from a frame's in numbers, blanks, `AM` or `PM`, and short English names of
+  months and days. From the next frame's it may also differ in any words, if those are in the same columns
+  and the last ends in any punctuation that the frame's does. So the `a.d` of `I Seen: a.d` is restored if
+  the next frame's prefix is `E Shop:`.
+- If a log's prefix has the word `at` where a frame could begin, the frame is the last `at` of the
+  line that follows a tab or two spaces. Such an `at` inside a class's name is taken that way too.
+- A name in a prefix that rule 8 keeps is no exception, and no null pointer. Nor is a name that has just
+  a colon and an indented frame after it, at the start of a line.
+- For rule 8, a prefix with no colon needs a blank or the line's end after it, so `a.d` doesn't begin
+  with the prefix `a`. And a line's own frame is restored, even if it's inside a neighbor's prefix.
+
+### Builds
+
+- `Build-Id:` counts in any case of letters, and even beside a frame or another build mark. Blanks after
+  it are skipped, and with nothing more on its line it's no mark.
 - One mark of another build refuses the whole trace. If the maps have no id to compare a mark with,
   the trace is restored with a warning.
 - One id is enough for a chain of maps, but `--build` refuses a chain that has none. So another
   build's map that has no id passes, if its class names fit.
-- Going by class names, a map is refused if more classes fit with it before its neighbor than after,
-  if it starts from a class that an earlier tool had renamed, or if the two have no class in
-  common. The last is allowed if both name the same build. A map with no classes is no neighbor.
-- A map that starts from a renamed class, and fits better before its neighbor too, is reported as out
-  of order. But it's reported as starting from that class if its neighbor has a `namemap.renamed` for it.
-- `compose --stamp ID` writes `# build_id: ID` once, right below the begin mark, and changes no other
-  line. From then on it counts like an id that was written by hand.
-- A stamp has to be one word: UTF-8, not empty, and with no space or control character, even at either
-  end. Any other is a wrong command line, whatever is wrong with the maps.
-- The maps are checked as they're given. A stamp doesn't satisfy `--build`, or let maps with no class in
-  common be combined.
+- Going by class names, a map is refused for the first of these reasons that applies. A map with no
+  classes is no neighbor.
+  1. It's out of order, since more classes fit with it before its neighbor than after. That doesn't apply
+     if it starts from a renamed class for which its neighbor has a `namemap.renamed`.
+  2. It starts from a class that an earlier tool had renamed.
+  3. It has no class in common with its neighbor. That's allowed if both name the same build, which a
+     stamp doesn't make them do.
+- A stamp has to be UTF-8, not empty, and with no space or control character, even at either end. Any
+  other is a wrong command line, whatever is wrong with the maps.

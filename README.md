@@ -236,7 +236,7 @@ the trace says `Native Method`, a call has the first file that counts for its cl
 renaming has to be a `.kt` file. Where no map's file applies, a trace's `.kt` file is kept for the calls
 of the frame's own class. The guess at any other file is only tested.
 
-**Notes (11, 12).** Proved: given an entry's notes and what's above the frame, its candidates are just
+**Notes (2).** Proved: given an entry's notes and what's above the frame, its candidates are just
 those that "R8's notes" describes, map by map, and each has at least one call. An entry with no notes is
 shown in full. A null check is never used unless the line right above has
 `java.lang.NullPointerException` as a whole name, nor positions unless it's an outline's frame. With
@@ -244,7 +244,7 @@ shown in full. A null check is never used unless the line right above has
 put on the right entries, that reading them changes nothing else, and that a null check is used when
 that name is the line's exception, and not when it's part of a message.
 
-**Builds (4, 9, 14).** Proved: the maps that are combined or applied never name two builds, and they name
+**Builds (4).** Proved: the maps that are combined or applied never name two builds, and they name
 the one that `--build` asks for. A trace is refused as another build's just if it has a `Build-Id:` that
 disagrees with the maps' id, or a frame whose R8 map id disagrees with the last one that the maps give.
 No map or trace is written until the ones that are used have passed these checks. This covers only the
@@ -253,7 +253,7 @@ written as text, a combined map counts just the same classes as renamed as its m
 refused for starting from one is refused after it too. Only tested: that the saved map does so, the
 reason that's given, and the other ways of telling from class names that maps don't follow each other.
 
-**Stamps (4, 13, 16).** Proved: before the combined map is written as text, a stamp sets its build id and
+**Stamps (1, 4).** Proved: before the combined map is written as text, a stamp sets its build id and
 changes nothing else. An id that the maps already have is never replaced. A trace that isn't refused is
 restored to the same bytes with the stamp as without. Only tested: which ids are one word, where the line
 is written, and that it reads back from a saved map.
@@ -271,7 +271,7 @@ refused, no map or trace is written. `-o` is only written once the system has sa
 given maps, and `restore` writes no file. Only tested: that reading adds nothing of its own, that valid
 maps are accepted and used in their order, and that `-o` saves the whole text or nothing.
 
-**Cut maps (10).** Proved: a map is refused as cut short just if it's empty, doesn't end in a line feed,
+**Cut maps (6).** Proved: a map is refused as cut short just if it's empty, doesn't end in a line feed,
 or has a begin mark with no end mark below it. No map or trace is then written. Any end mark will do, so
 a cut map can pass if another combined map follows it in the file. Only tested: which lines are those
 marks, and that a combined map has them first and last and nowhere else, so that on its own it's refused
@@ -280,7 +280,7 @@ wherever it's cut.
 **Blanks (7).** Proved: once a frame's `at` is found, blanks before its parenthesis don't change whether
 it's a frame, or its class, method, file or line.
 
-**Log prefixes (8, 15).** Proved: once a log's prefix is known from the frames above, a `Caused by:` or
+**Log prefixes (8).** Proved: once a log's prefix is known from the frames above, a `Caused by:` or
 `Suppressed:` right after that very prefix gives the same class as it would with no prefix. And a line
 that begins with an indented frame's known prefix keeps it, on each line that replaces it, unless the
 line's own frame begins inside it, or the prefix has no colon and the line goes on with its last word.
