@@ -1,10 +1,9 @@
 // Compares the program with the model, and a combined map with its parts, on random maps.
 import random
-import ./compose { compose_all }
 import ./frames { Frame }
+import ./helpers { Blank, blank_text, saved }
 import ./lines { Line, max_line }
 import ./map_reader { read_map }
-import ./map_writer { write_map }
 import ./mapping { Mapping }
 import ./marks { marks_in }
 import ./model { Model, Place, TraceLine }
@@ -20,8 +19,6 @@ fn random_models(seed: u64, count: MapCount) -> List<Model> {
 fn maps_of(models: [Model]) -> List<Mapping> {
   List.filled_by(models.size, at => read_map(models[at].map_text("Tool{at}.kt")))
 }
-
-fn saved_and_read_back(maps: [Mapping]) -> Mapping { read_map(write_map(compose_all(copy maps))) }
 
 fn every_frame() -> List<Frame> {
   var line_numbers: List<Line?> = [none, max_line], all = List<Frame>()
@@ -51,7 +48,7 @@ fn answers(maps: [Mapping], frame: Frame) -> Set<List<Place>> {
 test "maps in turn, and their combined map, mean what the model says" (seed: u64, count: MapCount) {
   models = random_models(seed, count)
   maps = maps_of(models)
-  combined = [saved_and_read_back(maps)]
+  combined = [saved(maps)]
   for frame in every_frame() {
     expected = model.meanings_in_turn(models, place_of(frame))
     expect answers(maps, frame) == expected
@@ -62,12 +59,12 @@ test "maps in turn, and their combined map, mean what the model says" (seed: u64
 test "a combined map prints the same trace as its maps" (seed: u64, count: MapCount) {
   maps = maps_of(random_models(seed, count))
   text = every_frame().map(trace_line).join("")
-  expect restore_trace([saved_and_read_back(maps)], text) == restore_trace(maps, text)
+  expect restore_trace([saved(maps)], text) == restore_trace(maps, text)
 }
 
 test "it doesn't matter which two of three maps are combined first" (seed: u64) {
   maps = maps_of(random_models(seed, 3))
-  nested = [saved_and_read_back([maps[0], saved_and_read_back(maps[1..])])]
+  nested = [saved([maps[0], saved(maps[1..])])]
   for frame in every_frame() { expect answers(nested, frame) == answers(maps, frame) }
 }
 
@@ -75,19 +72,13 @@ test "it doesn't matter which two of three maps are combined first" (seed: u64) 
 // out.
 test "restoring a restored trace gives the same calls as the combined map" (seed: u64) {
   maps = maps_of(random_models(seed, 2))
-  combined = [saved_and_read_back(maps)]
+  combined = [saved(maps)]
   for frame in every_frame() {
     piped = restore_trace(maps[..1], restore_trace(maps[1..], trace_line(frame)))
     if piped.contains("[candidate") { continue }
-    expect without_files(piped) == without_files(restore_trace(combined, trace_line(frame)))
+    expect without_file_names(piped)
+      == without_file_names(restore_trace(combined, trace_line(frame)))
   }
-}
-
-fn without_files(text: [u8]) -> List<Text> {
-  text.utf8_lossy().lines().map(line => {
-    (call, location) = line.cut('(')
-    "{call} {(location else "").cut(':').1 else ""}"
-  })
 }
 
 test "a Kotlin file stays on the calls of the frame's own class, and on no others" (
@@ -98,7 +89,7 @@ test "a Kotlin file stays on the calls of the frame's own class, and on no other
 
   // A blank file is none, so these maps give no class a file.
   maps = models.map(each => read_map(each.map_text("")))
-  combined = [saved_and_read_back(maps)]
+  combined = [saved(maps)]
   for frame in every_frame() {
     text = trace_line(frame).replace("SourceFile", "Models.kt")
     restored = restore_trace(maps, text)
@@ -111,8 +102,6 @@ test "a Kotlin file stays on the calls of the frame's own class, and on no other
   }
 }
 
-type Blank = space | tab
-
 // The odd names are there so that blanks can't make a frame of a line that isn't one, or unmake it.
 test "blanks before a parenthesis change no call, line or mark" (
   seed: u64,
@@ -120,7 +109,7 @@ test "blanks before a parenthesis change no call, line or mark" (
   blanks: List<Blank>,
 ) {
   maps = maps_of(random_models(seed, count))
-  gap = blanks.map(blank => if blank is :space { " " } else { "\t" }).join("")
+  gap = blank_text(blanks)
   odd_lines = ["", "a b", "é"].map(name => "\tat a.{name}(r8-map-id-{name.size})\n")
   tight = (every_frame().map(trace_line) + odd_lines).join("")
   spaced = tight.replace("(", "{gap}(")
@@ -147,7 +136,7 @@ test "a damaged map is refused, or else still combines exactly" (seed: u64) {
   }
 
   text = damaged(every_frame().map(trace_line).join(""), edit rng)
-  expect restore_trace([saved_and_read_back(maps)], text) == restore_trace(maps, text)
+  expect restore_trace([saved(maps)], text) == restore_trace(maps, text)
 }
 
 test "the highest lines don't overflow" {
@@ -155,7 +144,7 @@ test "the highest lines don't overflow" {
   falling = "2:2147483647:void a():1:2147483646 -> a"
   maps = List.filled_by(3, _ => read_map("a -> a:\n {each(rising, falling, "void a() -> a")}"))
   frame = Frame { class: "a", method: "a", line: each(0, 1, 2, 3, max_line - 1, max_line) }
-  expect answers([saved_and_read_back(maps)], frame) == answers(maps, frame)
+  expect answers([saved(maps)], frame) == answers(maps, frame)
 }
 
 // Any of the tools may have notes.
@@ -228,9 +217,9 @@ test "notes do what the model says" (seed: u64, count: MapCount) {
 test "with notes or without, any neighbors may be combined, and combined again" (seed: u64) {
   maps = maps_of(noted_models(seed, 3))
   text = trace_text(random_trace(seed, maps[2]))
-  earlier = [saved_and_read_back(maps[..2]), maps[2]]
-  later = [maps[0], saved_and_read_back(maps[1..])]
-  (earlier_again, later_again) = ([saved_and_read_back(earlier)], [saved_and_read_back(later)])
+  earlier = [saved(maps[..2]), maps[2]]
+  later = [maps[0], saved(maps[1..])]
+  (earlier_again, later_again) = ([saved(earlier)], [saved(later)])
   for ignores_notes in [false, true] {
     expected = restore_trace(maps, text, ignores_notes)
     expect restore_trace(earlier, text, ignores_notes) == expected
@@ -251,7 +240,7 @@ test "to ignore the notes is to delete them" (seed: u64, count: MapCount) {
   crash = trace_text(random_trace(seed, maps[count - 1]))
   expected = restore_trace(plain, crash)
   expect restore_trace(maps, crash, ignores_notes: true) == expected
-  expect restore_trace([saved_and_read_back(maps)], crash, ignores_notes: true) == expected
+  expect restore_trace([saved(maps)], crash, ignores_notes: true) == expected
 }
 
 table MethodEnd | text: Str      | is_garbled: Bool {
@@ -278,7 +267,7 @@ test "a garbled method's frame is left alone, just if no map lists it for its cl
   // Whichever methods had the short name `c` now have the odd one.
   odd = "c{end.text}"
   maps = models.map(each => read_map(each.map_text("").replace("-> c\n", "-> {odd}\n")))
-  combined = [saved_and_read_back(maps)]
+  combined = [saved(maps)]
   for class in model.class_names {
     crash = "\tat {class}.{odd} (SourceFile:2)\n"
     restored = restore_trace(maps, crash)

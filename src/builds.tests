@@ -1,65 +1,63 @@
 import random
 import ./compose { compose, compose_all }
+import ./helpers { read_maps, saved }
 import ./map_reader { read_map }
-import ./map_writer { write_map }
 import ./samples { first_map, second_map }
 
-fn check(texts: [Str], wanted: Str? = none) {
-  check_maps(texts.map(text => read_map(text)), wanted)
-}
+fn check_texts(texts: [Str], wanted: Str? = none) { check_maps(read_maps(texts), wanted) }
 
 test "maps that name different builds are refused" {
-  expect check(["# build_id: 41", "", "# build_id: 42"]) fails Refusal {
+  expect check_texts(["# build_id: 41", "", "# build_id: 42"]) fails Refusal {
     map: 2,
     reason: :other_build("42", "41"),
   }
 
-  check(["# build_id: 41", "", "# build_id: 41"])
+  check_texts(["# build_id: 41", "", "# build_id: 41"])
 }
 
 test "a build that's asked for has to be named" {
-  expect check(["", "# build_id: 41"], "42") fails Refusal {
+  expect check_texts(["", "# build_id: 41"], "42") fails Refusal {
     map: 1,
     reason: :other_build("41", "42"),
   }
 
-  expect check([""], "42") fails Refusal { map: 0, reason: :no_build("42") }
-  check(["", "# build_id: 42"], "42")
+  expect check_texts([""], "42") fails Refusal { map: 0, reason: :no_build("42") }
+  check_texts(["", "# build_id: 42"], "42")
 }
 
 test "without ids, class names show whether one map follows another" {
-  check([first_map, second_map])
-  expect check([second_map, first_map]) fails Refusal { map: 1, reason: :wrong_order }
-  expect check([first_map, first_map]) fails Refusal {
+  check_texts([first_map, second_map])
+  expect check_texts([second_map, first_map]) fails Refusal { map: 1, reason: :wrong_order }
+  expect check_texts([first_map, first_map]) fails Refusal {
     map: 1,
     reason: :renamed_earlier("com.shop.Cart"),
   }
 
-  expect check([first_map, "org.Other -> a:"]) fails Refusal { map: 1, reason: :unrelated }
+  expect check_texts([first_map, "org.Other -> a:"]) fails Refusal { map: 1, reason: :unrelated }
 }
 
 test "maps that only look wrong are accepted" {
-  check(["A -> a:\nB -> b:", "a -> b:\nb -> a:\nLibrary -> c:"])
-  check(["A -> a:\nA$$Outline0 -> b:", "a -> x:\nA$$Outline0 -> y:"])
-  check(["# build_id: 41\nA -> a:", "# build_id: 41\nB -> b:"])
+  check_texts(["A -> a:\nB -> b:", "a -> b:\nb -> a:\nLibrary -> c:"])
+  check_texts(["A -> a:\nA$$Outline0 -> b:", "a -> x:\nA$$Outline0 -> y:"])
+  check_texts(["# build_id: 41\nA -> a:", "# build_id: 41\nB -> b:"])
 }
 
 // The app's `a.a` is from a library whose names were already short.
 test "a library's short names don't hide that maps are out of order" {
   first = "Cart -> a.b:\na.a -> a.c:\nMain -> Main:"
   second = "a.b -> a.a:\na.c -> a.b:\nMain -> Main:"
-  check([first, second])
-  expect check([second, first]) fails Refusal { map: 1, reason: :wrong_order }
+  check_texts([first, second])
+  expect check_texts([second, first]) fails Refusal { map: 1, reason: :wrong_order }
 }
 
 test "nor do they make maps look out of order" {
-  check(["Cart -> Cart:\na.a -> a.a:", "Cart -> a.a:\na.a -> a.b:"])
+  check_texts(["Cart -> Cart:\na.a -> a.a:", "Cart -> a.a:\na.a -> a.b:"])
 }
 
-const class_names: List<Text> = ["Main", "Cart", "a", "b", "c", "d"]
+const name_pool: List<Text> = ["Main", "Cart", "a", "b", "c", "d"]
 
 fn some_names(edit rng: random.Rng, count: Int) -> List<Text> {
-  var names = copy class_names
+  var names = copy name_pool
   rng.shuffle(edit names)
   copy names[..count]
 }
@@ -75,10 +73,12 @@ test "the maps of two tools are accepted in their order, and not in the other" (
   between = each(original, some_names(edit rng, count))
   last = some_names(edit rng, count)
   (first, second) = (map_between(original, between), map_between(between, last))
-  check([first, second])
+  check_texts([first, second])
 
   // If the second tool left just the names that the first began with, either order fits.
-  if Set.of(last) != Set.of(original) { expect check([second, first]) fails Refusal { map: 1, .. } }
+  if Set.of(last) != Set.of(original) {
+    expect check_texts([second, first]) fails Refusal { map: 1, .. }
+  }
 }
 
 // A combined map lists a class under each of its short names.
@@ -92,19 +92,19 @@ test "a third tool's map is accepted after the combined map of the first two" (s
 
 // A tool that renames nothing leaves a map with few classes, or none.
 test "a map in between doesn't hide that two others don't fit" {
-  expect check([second_map, "# compiler: R8", first_map]) fails Refusal {
+  expect check_texts([second_map, "# compiler: R8", first_map]) fails Refusal {
     map: 2,
     reason: :wrong_order,
   }
 
-  expect check([first_map, "com.shop.Main -> com.shop.Main:", first_map]) fails Refusal {
+  expect check_texts([first_map, "com.shop.Main -> com.shop.Main:", first_map]) fails Refusal {
     map: 2,
     reason: :renamed_earlier("com.shop.Cart"),
   }
 }
 
 fn is_accepted(texts: [Str]) -> Bool {
-  check(texts) catch _ { return false }
+  check_texts(texts) catch _ { return false }
   true
 }
 
@@ -131,12 +131,12 @@ test "no later map can start from a class that a tool has renamed" (seed: u64) {
 test "maps with no class in common are only accepted if both name the same build" {
   id = "# build_id: 42\n"
   (first_id, second_id) = each((id, ""), ("", id), ("", ""))
-  expect check(["{first_id}com.shop.Cart -> a.b:", "{second_id}org.Other -> x:"]) fails Refusal {
-    map: 1,
-    reason: :unrelated,
-  }
+  expect check_texts([
+    "{first_id}com.shop.Cart -> a.b:",
+    "{second_id}org.Other -> x:",
+  ]) fails Refusal { map: 1, reason: :unrelated }
 
-  check(["{id}com.shop.Cart -> a.b:", "{id}org.Other -> x:"])
+  check_texts(["{id}com.shop.Cart -> a.b:", "{id}org.Other -> x:"])
 }
 
 test "the maps of any number of tools are accepted in their order" (seed: u64) {
@@ -149,15 +149,13 @@ test "the maps of any number of tools are accepted in their order" (seed: u64) {
 
 test "an inner class that was renamed can't be started from, though a generated one can" {
   class = each("Cart$Line", "Cart$1", "Cart$Line$1", "$Proxy", "CartTest$adds up$1")
-  expect check(["Cart -> a:\n{class} -> b:", "a -> x:\n{class} -> y:"]) fails Refusal {
+  expect check_texts(["Cart -> a:\n{class} -> b:", "a -> x:\n{class} -> y:"]) fails Refusal {
     map: 1,
     reason: :renamed_earlier(found),
   } and found == class
 
-  check(["Cart -> a:\n{class}$$Lambda0 -> b:", "a -> x:\n{class}$$Lambda0 -> y:"])
+  check_texts(["Cart -> a:\n{class}$$Lambda0 -> b:", "a -> x:\n{class}$$Lambda0 -> y:"])
 }
-
-fn saved(maps: [Mapping]) -> Mapping { read_map(write_map(compose_all(copy maps))) }
 
 // A tool may leave out a class, or add one. A map is drawn again until it fits.
 fn accepted_chain(edit rng: random.Rng, count: Int) -> List<Mapping> {
@@ -184,7 +182,7 @@ test "combining maps never changes which classes a later map can't start from" (
   ]
 
   // No map has this short name, so it can't look out of order.
-  for class in class_names {
+  for class in name_pool {
     later = read_map("{class} -> q:")
     is_refused = why_not_successive(maps, later) == :renamed_earlier(class)
     for grouped in groupings {
@@ -223,5 +221,5 @@ test "a true third map passes, as does one with a class that two tools generated
 }
 
 test "an older combined map still opens, though it doesn't say which classes were renamed" {
-  check(["Cart -> x:\nCart -> a.b:", each("x -> r:", "a.b -> q:")])
+  check_texts(["Cart -> x:\nCart -> a.b:", each("x -> r:", "a.b -> q:")])
 }

@@ -1,6 +1,6 @@
 import ./map_reader { read_map }
 
-fn show(chain: Chain) -> Text {
+fn chain_text(chain: Chain) -> Text {
   chain.map(call => "{call.symbol.name} {call.rule}").join(" in ")
 }
 
@@ -9,8 +9,8 @@ fn composed(first: [Str], second: [Str]) -> List<Text> {
   earlier = read_map("A -> a:" + first.map(line => "\n {line}").join(""))
   later = read_map("a -> x:" + second.map(line => "\n {line}").join(""))
   method = compose_method(earlier, later.classes["x"].methods["m"])
-  method.ranged.map(entry => "{entry.range.first}-{entry.range.last} {show(entry.chain)}")
-    + method.unranged.map(call => show([call]))
+  method.ranged.map(entry => "{entry.range.first}-{entry.range.last} {chain_text(entry.chain)}")
+    + method.unranged.map(call => chain_text([call]))
 }
 
 test "a range is split where the earlier map's ranges end" {

@@ -1,12 +1,13 @@
 // Puts traces behind the prefixes of several kinds of log, and checks which causes are restored.
+import ./helpers { restored }
 import ./map_reader { read_map }
 import ./samples { noted_map }
 import ./trace_lines
 import ./traces { restore_trace }
 
-const map_text = "app.Cart -> a.b:\n    1:3:void pay():20:22 -> a\napp.Sold -> a.d:\napp.Late -> e:"
+const app_map = "app.Cart -> a.b:\n    1:3:void pay():20:22 -> a\napp.Sold -> a.d:\napp.Late -> e:"
 
-fn restored(text: Str) -> Text { restore_trace([read_map(map_text)], text).utf8_lossy() }
+fn restored_in_app(text: Str) -> Text { restored([app_map], text) }
 
 // A line of a trace, with `%` in place of the name that has to be restored.
 table Row       | template: Str                            | short: Str   | original: Str {
@@ -59,14 +60,14 @@ test "a log's prefix doesn't change which causes are restored" (
     expected.add("{kind.prefix(number)}{row.after()}{ending}")
   }
 
-  expect restored(log) == expected
+  expect restored_in_app(log) == expected
 }
 
 // A log's tag is often a class's name, and `at` is one that shrinkers give out.
 test "a prefix may have the word that begins a frame" {
   prefix = each("10:00:00.123  812-812  at    com.shop    E  ", "at 10:00 E/Shop( 812): ")
   rows: List<Row> = [:frame, :quoted_frame, :cause, :elided]
-  expect restored(rows.map(row => "{prefix}{row.before()}\n").join(""))
+  expect restored_in_app(rows.map(row => "{prefix}{row.before()}\n").join(""))
     == rows.map(row => "{prefix}{row.after()}\n").join("")
 }
 
@@ -98,7 +99,7 @@ test "whatever a prefix is made of, the same causes are restored" (
   if trace_lines.parse_frame(prefix) is not none { return }
 
   trace_rows = [each(Row.frame, Row.library_frame)] + rows
-  output = restored(trace_rows.map(row => "{prefix}{row.before()}\n").join("")).lines()
+  output = restored_in_app(trace_rows.map(row => "{prefix}{row.before()}\n").join("")).lines()
   expect output.size == trace_rows.size
   for at, row in trace_rows {
     if row.template.trim().starts_with("Caused by: ") or row is :suppressed {
@@ -113,7 +114,7 @@ test "the prefix of the frame below doesn't change a cause" {
   above = "{prefix}{Row.library_frame.before()}\n{prefix}"
   for width in 0..100 {
     below = "\n{"W".repeat(width)}{Row.library_frame.before()}"
-    expect restored("{above}{cause.before()}{below}") == "{above}{cause.after()}{below}"
+    expect restored_in_app("{above}{cause.before()}{below}") == "{above}{cause.after()}{below}"
   }
 }
 
@@ -121,7 +122,7 @@ test "a label in another log's message stays, even where the prefix above would 
   above = "{each(LogKind.all).prefix(7)}{Row.library_frame.before()}\n"
   for width in 1..100 {
     log = "{above}I: {"x".repeat(width)}: Caused by: a.d"
-    expect restored(log) == log
+    expect restored_in_app(log) == log
   }
 }
 
@@ -129,7 +130,7 @@ test "a label in the middle of a message stays" (frame_number: u16, number: u16)
   kind = each(LogKind.all)
   above = "{kind.prefix(frame_number)}{Row.library_frame.before()}\n"
   log = "{above}{kind.prefix(number)}{each("it was", "2", "os.Error:")} Caused by: a.d"
-  expect restored(log) == log
+  expect restored_in_app(log) == log
 }
 
 table Folder | name_in_path: Str {
@@ -142,7 +143,7 @@ test "a message that gives a file's full path stays" (folders: List<Folder>) {
   names = folders.map(folder => folder.name_in_path).join("")
   place = each("", "line 3 of ") + each("/", "file:/", "https://host/") + "{names}a.b.db"
   log = each(LogKind.all).prefix(7) + each("os.Error: ", "\t") + "at {place} (No such file)"
-  expect restored(log) == log
+  expect restored_in_app(log) == log
 }
 
 table MessagePart | text: Str {
@@ -160,20 +161,20 @@ test "no message keeps an exception from being restored" (parts: List<MessagePar
   prefix = each(LogKind.all).prefix(7)
   frame = "{prefix}{Row.library_frame.before()}\n"
   start = frame + prefix + each("Caused by: ", "\tSuppressed: ")
-  expect restored("{start}a.d: {message}\n{frame}").starts_with("{start}app.Sold: ")
+  expect restored_in_app("{start}a.d: {message}\n{frame}").starts_with("{start}app.Sold: ")
 }
 
 test "an exception with no label is restored if its message quotes a frame" {
   prefix = each(LogKind.all.filter(kind => kind is not :unspaced)).prefix(7)
   (short, original) = each(("a.d", "app.Sold"), ("e", "app.Late"))
   frame = "\n{prefix}{Row.library_frame.before()}"
-  expect restored("{prefix}{short}: lost: at a.b.a(S:1){frame}")
+  expect restored_in_app("{prefix}{short}: lost: at a.b.a(S:1){frame}")
     == "{prefix}{original}: lost: at app.Cart.pay(Cart.java:20){frame}"
 }
 
 test "what's before one of the app's frames stays, though it has a class's name" {
   start = each("e: \tat ", "a.d:   at ", "E Shop: at ")
-  maps = [read_map("{map_text}\napp.Tag -> at:")]
+  maps = [read_map("{app_map}\napp.Tag -> at:")]
   expect restore_trace(maps, "{start}a.b.a(S:1)\n".repeat(2)).utf8_lossy()
     == "{start}app.Cart.pay(Cart.java:20)\n".repeat(2)
 }
@@ -186,7 +187,7 @@ test "the time doesn't change whether the exception above a frame is restored" (
   start = kind.prefix(number) + each("", "Caused by: ", `Exception in thread "main" `)
   (short, original) = each(("a.d", "app.Sold"), ("e", "app.Late"))
   frame = "\n{kind.prefix(frame_number)}{Row.library_frame.before()}"
-  expect restored("{start}{short}: sold out{frame}") == "{start}{original}: sold out{frame}"
+  expect restored_in_app("{start}{short}: sold out{frame}") == "{start}{original}: sold out{frame}"
 }
 
 test "a name in the middle of a sentence stays, whatever prefix the frame below has" {
@@ -194,14 +195,14 @@ test "a name in the middle of a sentence stays, whatever prefix the frame below 
   message = each("a.d", "e", "Caused by: a.d")
   for width in 1..40 {
     log = "I {"x".repeat(width)} {message}{below}"
-    expect restored(log) == log
+    expect restored_in_app(log) == log
   }
 }
 
 test "a prefix may differ from the frame's in its words, if they're in the same columns" {
   (start, frame_start) = each(("W Cart: ", "E Shop: "), ("id 9f3c ", "id 07b1 "))
   frame = "\n{frame_start}{Row.library_frame.before()}"
-  expect restored("{start}a.d: sold out{frame}") == "{start}app.Sold: sold out{frame}"
+  expect restored_in_app("{start}a.d: sold out{frame}") == "{start}app.Sold: sold out{frame}"
 }
 
 // Parts of a prefix that would make an exception at the start of a line.
@@ -234,7 +235,7 @@ test "a prefix that an indented frame shows comes out as it went in" (
   prefix = parts.map(part => part.text).join("") + each(": ", "e: ", "a.d ")
   frame = "{prefix}{each("\t", "    ")}at os.Looper.loop(L.java:7)\n"
   first = logged(prefix, above.filter(message => message is not :quoted_frame))
-  for line in restored(first + frame + frame + logged(prefix, below)).lines() {
+  for line in restored_in_app(first + frame + frame + logged(prefix, below)).lines() {
     expect line.starts_with(prefix)
   }
 }
@@ -254,12 +255,12 @@ test "a prefix that's a class's name does just what any other does" (rows: List<
 test "one frame is enough to show a prefix, whichever class it's of" {
   frame = "a.d: \tat {each("os.A.b", "app.Cart.pay")}(Cart.java:20)\n"
   log = "a.d: starting\n{frame}a.d:\na.d:done\n"
-  expect restored(log.replace("app.Cart.pay(Cart.java:20)", "a.b.a(S:1)")) == log
+  expect restored_in_app(log.replace("app.Cart.pay(Cart.java:20)", "a.b.a(S:1)")) == log
 }
 
 test "a prefix stays below a message that quotes a frame" {
   log = "a.d: \tat os.A.b(A.java)\na.d: os.Error: at os.A.b(A.java)\na.d: \t... 3 more"
-  expect restored(log) == log
+  expect restored_in_app(log) == log
 }
 
 test "an exception is restored if no indented frame shows that it's the prefix" {
@@ -270,5 +271,5 @@ test "an exception is restored if no indented frame shows that it's the prefix" 
     "\tat os.A.b(A.java)",
   )
 
-  expect restored("a.d: sold out{rest}").starts_with("app.Sold: sold out")
+  expect restored_in_app("a.d: sold out{rest}").starts_with("app.Sold: sold out")
 }

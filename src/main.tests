@@ -720,7 +720,7 @@ test "another build's second map is refused after the combined map too" with sce
   })
 }
 
-const shop_map = """
+const build_41_map = """
   # build_id: 41
   com.shop.Cart -> a.b:
       1:3:void pay():20:22 -> a
@@ -736,7 +736,7 @@ const shop_map = """
 test "another build's trace is refused when saved traces are joined" with scenarios {
   with_tool(() => {
     input = "\u{feff}Build-Id: 41\n\tat a.b.a(S:2)\n\u{feff}Build-Id: 42\n\tat a.b.a(S:2)\n"
-    expect restore_with(shop_map, input) == refusal(1, "the trace is from build 42, not 41")
+    expect restore_with(build_41_map, input) == refusal(1, "the trace is from build 42, not 41")
   })
 }
 
@@ -762,7 +762,7 @@ test "joined traces are each restored, and keep their byte-order marks" with sce
 
       """
 
-    expect restore_with(shop_map, input) == CommandResult { stdout }
+    expect restore_with(build_41_map, input) == CommandResult { stdout }
   })
 }
 
@@ -840,7 +840,7 @@ test "a log's prefix stays, though it's a class's short name" with scenarios {
 
       """
 
-    expect restore_with(shop_map, input) == CommandResult { stdout }
+    expect restore_with(build_41_map, input) == CommandResult { stdout }
   })
 }
 
@@ -865,6 +865,6 @@ test "a frame stays as it is if its method is garbled, unless the map lists it" 
 
       """
 
-    expect restore_with(shop_map, input) == CommandResult { stdout }
+    expect restore_with(build_41_map, input) == CommandResult { stdout }
   })
 }

@@ -1,4 +1,5 @@
 import ./compose { compose, compose_all }
+import ./helpers { combined_text, read_maps }
 import ./map_ends { check_whole }
 import ./map_reader { Malformed, read_map }
 import ./samples {
@@ -26,7 +27,7 @@ test "a combined map" {
         5:6:void a():30 -> a
     """
 
-  expect combined_text([earlier, later]) == """
+  expect combined_text(read_maps([earlier, later])) == """
     # \{"id":"namemap.begin"}
     # \{"id":"namemap.renamed","class":"app.Log"}
     # \{"id":"namemap.renamed","class":"b"}
@@ -133,10 +134,6 @@ test "no id or file in a map can pass for its end mark" {
   for size in 0..text.size { expect check_whole(text.bytes[..size]) fails _ }
 }
 
-fn combined_text(texts: [Text]) -> Text {
-  write_map(compose_all(texts.map(text => read_map(text))))
-}
-
 fn lambda_map() -> Text {
   map_text([
     "A -> a:",
@@ -148,7 +145,7 @@ fn lambda_map() -> Text {
 }
 
 test "a combined map with notes keeps each map's methods in its comments" {
-  expect combined_text([lambda_map(), "a -> x:"]) == """
+  expect combined_text(read_maps([lambda_map(), "a -> x:"])) == """
     # \{"id":"namemap.begin"}
     # \{"id":"namemap.renamed","class":"a"}
     A -> x:
@@ -172,21 +169,25 @@ test "a combined map with notes keeps each map's methods in its comments" {
 }
 
 test "a combined map's notes are read after it's saved on Windows, or has lines added around it" {
-  text = combined_text([noted_map(), later_noted_map()]).replace("\n", each("\n", "\r\n"))
-  added = each(lambda_map(), combined_text([lambda_map(), "a -> q:"])) + "#| no step's line\n"
+  text =
+    combined_text(read_maps([noted_map(), later_noted_map()])).replace("\n", each("\n", "\r\n"))
+  added =
+    each(lambda_map(), combined_text(read_maps([lambda_map(), "a -> q:"]))) + "#| no step's line\n"
   map = read_map(each(added + text, text + added))
   expect restore_trace([map], "at z.run(:3)\nat a.b(:1)")
     == "at com.shop.Main.lambda$show$0(Main.java:54)\nat A.log(A.java:7)".bytes
 }
 
 test "a class that's added to a combined map isn't mistaken for one of its steps' classes" {
-  text = combined_text([lambda_map(), "a -> x:"]) + "x -> A:\n    void stop() -> log\n"
-  map = read_map(each(text, combined_text([text]), combined_text([text, "y -> y:"])))
+  text = combined_text(read_maps([lambda_map(), "a -> x:"])) + "x -> A:\n    void stop() -> log\n"
+  map = read_map(
+    each(text, combined_text(read_maps([text])), combined_text(read_maps([text, "y -> y:"])))
+  )
   expect restore_trace([map], "at x.b(:1)\nat A.log(:1)")
     == "at A.log(A.java:7)\nat x.stop(x.java:1)".bytes
 }
 
 test "a combined map whose step can't be read is refused, with the line" {
-  text = combined_text([lambda_map(), "a -> x:"]).replace("#| a -> x:", "#| a -> x")
+  text = combined_text(read_maps([lambda_map(), "a -> x:"])).replace("#| a -> x:", "#| a -> x")
   expect read_map(text) fails Malformed { line_number: 17, problem: :bad_header }
 }

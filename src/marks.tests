@@ -1,7 +1,7 @@
-import ./map_reader { read_map }
+import ./helpers { Blank, blank_text, read_maps }
 
-fn check(map_texts: [Str], trace_text: Str) {
-  check_marks(map_texts.map(text => read_map(text)), marks_in(trace_text))
+fn check_trace_text(map_texts: [Str], trace_text: Str) {
+  check_marks(read_maps(map_texts), marks_in(trace_text))
 }
 
 test "marks are found behind a log's prefix, once each" {
@@ -19,8 +19,8 @@ test "a mark is found beside a frame, or beside another mark" {
 
 test "every build that a trace names has to be the maps' own" {
   maps: List<Str> = ["", "# build_id: 41"]
-  check(maps, "Build-Id: 41")
-  expect check(maps, "Build-Id: 41\nBuild-Id: 412") fails ForeignMark {
+  check_trace_text(maps, "Build-Id: 41")
+  expect check_trace_text(maps, "Build-Id: 41\nBuild-Id: 412") fails ForeignMark {
     mark: :build("412"),
     expected: "41",
   }
@@ -28,8 +28,8 @@ test "every build that a trace names has to be the maps' own" {
 
 test "a frame's id has to be that of the last map that has one" {
   maps: List<Str> = ["# pg_map_id: aa", "# pg_map_id: bb", ""]
-  check(maps, "at a.b(r8-map-id-bb:1)\nat a.b(r8-map-id-bb07:1)")
-  expect check(maps, "at a.b(r8-map-id-aa:1)") fails ForeignMark {
+  check_trace_text(maps, "at a.b(r8-map-id-bb:1)\nat a.b(r8-map-id-bb07:1)")
+  expect check_trace_text(maps, "at a.b(r8-map-id-aa:1)") fails ForeignMark {
     mark: :map_id("aa"),
     expected: "bb",
   }
@@ -37,16 +37,10 @@ test "a frame's id has to be that of the last map that has one" {
 
 test "a build's id needs no blank before it" {
   expect marks_in("Build-Id:41\n\tat a.b(SourceFile:1)") == [Mark.build("41")]
-  expect check(["# build_id:42"], "I Lab: build-id:41") fails ForeignMark {
+  expect check_trace_text(["# build_id:42"], "I Lab: build-id:41") fails ForeignMark {
     mark: :build("41"),
     expected: "42",
   }
-}
-
-type Blank = space | tab
-
-fn spelled(blanks: [Blank]) -> Text {
-  blanks.map(blank => if blank is :space { " " } else { "\t" }).join("")
 }
 
 test "a trace that's marked as a map would be is refused by every other build's map" (
@@ -54,12 +48,12 @@ test "a trace that's marked as a map would be is refused by every other build's 
   own: u8,
   other: u8,
 ) {
-  map = "# build_id:{spelled(blanks)}{own}"
-  start = each("", "I Lab: ") + each("Build-Id:", "build-id:", "BUILD-ID:") + spelled(blanks)
+  map = "# build_id:{blank_text(blanks)}{own}"
+  start = each("", "I Lab: ") + each("Build-Id:", "build-id:", "BUILD-ID:") + blank_text(blanks)
   end = each("", "\r\n", " on phone 3")
-  check([map], "{start}{own}{end}")
+  check_trace_text([map], "{start}{own}{end}")
   if other != own {
-    expect check([map], "{start}{other}{end}") fails ForeignMark { .. }
+    expect check_trace_text([map], "{start}{other}{end}") fails ForeignMark { .. }
   }
 }
 
@@ -83,9 +77,9 @@ test "whatever punctuation is around a mark, just its own build's map accepts it
   map = "# build_id: {id_text(own)}"
   start = "crashed" + each(" ", "(", "[", "\{", "\"", ",", ";") + each("Build-Id: ", "build-id:")
   end = each("", "\r\n", " on", ")", "]", "}", "\"", ",", ";") + each("", "\tphone 3")
-  check([map], "{start}{id_text(own)}{end}")
+  check_trace_text([map], "{start}{id_text(own)}{end}")
   if other != own {
-    expect check([map], "{start}{id_text(other)}{end}") fails ForeignMark { .. }
+    expect check_trace_text([map], "{start}{id_text(other)}{end}") fails ForeignMark { .. }
   }
 }
 
@@ -93,11 +87,11 @@ test "each of several marks in one word counts" (own: Id, other: Id) {
   map = "# build_id: {id_text(own)}"
   (ours, theirs) = ("Build-Id:{id_text(own)}", "Build-Id:{id_text(other)}")
   between = each(",", ";", ")(", "][", `","`, ",phone=3,")
-  check([map], [ours, ours, ours].join(between))
+  check_trace_text([map], [ours, ours, ours].join(between))
   if other != own {
     var all = [ours, ours, ours]
     all[each(0..3)] = theirs
-    expect check([map], all.join(between)) fails ForeignMark { .. }
+    expect check_trace_text([map], all.join(between)) fails ForeignMark { .. }
   }
 }
 
@@ -106,7 +100,7 @@ test "no other character may stand before a label, or end an id" {
   next = Char(byte)
   expect marks_in("x{next}Build-Id: 41").is_empty() == not `([{",;`.has(byte)
   if not `)]}",;`.has(byte) {
-    expect check(["# build_id: 42"], "Build-Id: 42{next}") fails ForeignMark { .. }
+    expect check_trace_text(["# build_id: 42"], "Build-Id: 42{next}") fails ForeignMark { .. }
   }
 }
 

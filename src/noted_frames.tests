@@ -2,7 +2,7 @@ import ./map_reader { read_map }
 import ./mapping { steps_of }
 import ./samples { map_text, null_check, outline, outline_call, synthesized }
 
-fn show(stack: Stack) -> Text {
+fn stack_text(stack: Stack) -> Text {
   stack.map(call => call.method + (call.line.map(line => ":{line}") else "")).join(" in ")
 }
 
@@ -16,7 +16,7 @@ fn below(members: [List<Text>], top: Cue, trace: [(Str, Line?)]) -> List<Text> {
     restored = restore(steps, Frame { class: "a", method, line }, restored.below)
   }
 
-  restored.stacks.map(show)
+  restored.stacks.map(stack_text)
 }
 
 const three_calls: List<Text> = [

@@ -1,8 +1,7 @@
 // Follows each of an app's classes through its tools, and checks which file it's given.
 import random
-import ./compose { compose_all }
+import ./helpers { saved }
 import ./map_reader { read_map }
-import ./map_writer { write_map }
 import ./mapping { Mapping }
 import ./traces { restore_trace }
 
@@ -36,8 +35,6 @@ fn run_tool(edit classes: List<Followed>, edit rng: random.Rng, tool: Int) -> Ma
 
   read_map(text)
 }
-
-fn saved(maps: [Mapping]) -> Mapping { read_map(write_map(compose_all(copy maps))) }
 
 test "a class has its tools' first file that counts, whichever maps are combined" (seed: u64) {
   var rng = random.new(seed)

@@ -1,10 +1,9 @@
+import ./helpers { read_maps, restored }
 import ./map_reader { read_map }
 import ./marks { marks_in }
 import ./samples { first_map, noted_map, second_map }
 
-fn sample_maps() -> List<Mapping> { [read_map(first_map), read_map(second_map)] }
-
-fn restored(text: Str) -> Text { restore_trace(sample_maps(), text).utf8_lossy() }
+fn restored_by_both(text: Str) -> Text { restored([first_map, second_map], text) }
 
 test "a whole trace" {
   crash = """
@@ -16,7 +15,7 @@ test "a whole trace" {
       ... 1 more
     """
 
-  expect restored(crash) == """
+  expect restored_by_both(crash) == """
     Exception in thread "main" com.shop.OutOfStock: no more of x
       at com.shop.Item.check(Item.java:7)
       at com.shop.Cart.add(Cart.kt:23)
@@ -29,7 +28,7 @@ test "a whole trace" {
 }
 
 test "candidates are numbered" {
-  expect restored("\tat x.m(Unknown Source)")
+  expect restored_by_both("\tat x.m(Unknown Source)")
     == [
       "\tat com.shop.Cart.add(Cart.kt) [candidate 1 of 2]",
       "\tat com.shop.Cart.total(Cart.kt) [candidate 2 of 2]",
@@ -38,7 +37,7 @@ test "candidates are numbered" {
 
 test "a log's prefix and a line's ending go on each line" {
   log = "01-09 10:00:00.000  812  812 E AndroidRuntime: "
-  expect restored("{log}z: sold\r\n{log}\tat x.m(:1)\r\n")
+  expect restored_by_both("{log}z: sold\r\n{log}\tat x.m(:1)\r\n")
     == [
       "{log}com.shop.OutOfStock: sold\r\n",
       "{log}\tat com.shop.Item.check(Item.java:7)\r\n",
@@ -47,20 +46,22 @@ test "a log's prefix and a line's ending go on each line" {
 }
 
 test "the source file" {
-  expect restored("at y.hashCode(Native Method)") == "at com.shop.Item.hashCode(Native Method)"
-  expect restored("at y.m(Item.kt:1)") == "at com.shop.Item.price(Item.kt:12)"
+  expect restored_by_both("at y.hashCode(Native Method)")
+    == "at com.shop.Item.hashCode(Native Method)"
+  expect restored_by_both("at y.m(Item.kt:1)") == "at com.shop.Item.price(Item.kt:12)"
   expect guess_source_file("app.MainKt$run$1", "Main.kt") == "Main.kt"
   expect guess_source_file("app.Main$1", each("a.java", "Main", "")) == "Main.java"
   expect guess_source_file("app.$Proxy", "") == "$Proxy.java"
 }
 
 test "a bare word is only an exception above a frame" {
-  expect restored("x: 3\ny: 4\nz\nat b.c(D)") == "x: 3\ny: 4\ncom.shop.OutOfStock\nat b.c(D)"
-  expect restored("\u{feff}a.c: two\nlines") == "\u{feff}com.shop.OutOfStock: two\nlines"
+  expect restored_by_both("x: 3\ny: 4\nz\nat b.c(D)")
+    == "x: 3\ny: 4\ncom.shop.OutOfStock\nat b.c(D)"
+  expect restored_by_both("\u{feff}a.c: two\nlines") == "\u{feff}com.shop.OutOfStock: two\nlines"
 }
 
 test "a message needn't be UTF-8" {
-  expect restore_trace(sample_maps(), concat(["Caused by: z: ", [u8(0xe9)]]))
+  expect restore_trace(read_maps([first_map, second_map]), concat(["Caused by: z: ", [u8(0xe9)]]))
     == concat(["Caused by: com.shop.OutOfStock: ", [u8(0xe9)]])
 }
 
@@ -76,7 +77,7 @@ table Unrecognized | text: Str {
 
 test "unrecognized lines pass through" (lines: List<Unrecognized>, ends_in_newline: Bool) {
   text = lines.map(line => line.text).join("\n") + if ends_in_newline { "\n" } else { "" }
-  expect restored(text) == text
+  expect restored_by_both(text) == text
 }
 
 test "any bytes pass through a map that doesn't name them" (text: List<u8>) {
@@ -159,7 +160,7 @@ const shop_map = """
   com.shop.OutOfStock -> a.d:
   """
 
-fn restored_in_shop(text: Str) -> Text { restore_trace([read_map(shop_map)], text).utf8_lossy() }
+fn restored_in_shop(text: Str) -> Text { restored([shop_map], text) }
 
 test restored_in_shop {
   "  at a.b.a (SourceFile:2)"        => "  at com.shop.Cart.pay (Cart.java:21)"
@@ -280,18 +281,18 @@ test "a candidate's label comes before an ending of two carriage returns" {
       + "\tat com.shop.Cart.total(Cart.java) [candidate 2 of 2]\r\r\n"
 }
 
-table TraceLine | text: Str {
-  exception     | "a.d"
-  cause         | "Caused by: a.d: sold"
-  folded        | "\tat a.b.a(SourceFile:4)"
-  ambiguous     | "\tat a.b.a(SourceFile) ~[app.jar]"
-  other         | "\t... 2 more"
+table ShopLine | text: Str {
+  exception    | "a.d"
+  cause        | "Caused by: a.d: sold"
+  folded       | "\tat a.b.a(SourceFile:4)"
+  ambiguous    | "\tat a.b.a(SourceFile) ~[app.jar]"
+  other        | "\t... 2 more"
 }
 
 type ReturnCount = Int where 0 <= it <= 3
 
 test "carriage returns at the ends of lines change nothing else" (
-  lines: List<TraceLine>,
+  lines: List<ShopLine>,
   count: ReturnCount,
 ) {
   text = lines.map(line => "{line.text}\n").join("")
