@@ -1,8 +1,10 @@
 import random
+import server/scenarios { CommandResult, read_file, run_command, write_file }
 import ./compose { compose, compose_all }
 import ./helpers { read_maps, saved }
+import ./main { refusal, with_tool, write_two_tools_maps }
 import ./map_reader { read_map }
-import ./samples { first_map, second_map }
+import ./samples { first_map, restored_crash, second_map }
 
 fn check_texts(texts: [Str], wanted: Str? = none) { check_maps(read_maps(texts), wanted) }
 
@@ -23,6 +25,19 @@ test "a build that's asked for has to be named" {
 
   expect check_texts([""], "42") fails Refusal { map: 0, reason: :no_build("42") }
   check_texts(["", "# build_id: 42"], "42")
+}
+
+test "a map from another build is refused, and nothing is written" with scenarios {
+  with_tool(() => {
+    write_file("old", "# build_id: 41\n{first_map}")
+    write_file("new", "# build_id: 42\n{second_map}")
+    expect run_command(each("compose old new -o both", "restore -m old -m new crash"))
+      == refusal(1, "new: this map is from build 42, not 41")
+    expect read_file("both") is none
+    expect run_command(each("compose old --build 42", "restore -m old --build 42 crash"))
+      == refusal(1, "old: this map is from build 41, not 42")
+    expect run_command("restore -m first -m new --build 42 crash").stdout == restored_crash
+  })
 }
 
 test "without ids, class names show whether one map follows another" {
@@ -139,6 +154,17 @@ test "maps with no class in common are only accepted if both name the same build
   check_texts(["{id}com.shop.Cart -> a.b:", "{id}org.Other -> x:"])
 }
 
+test "a map with an id isn't combined with an unrelated one that has none" with scenarios {
+  with_tool(() => {
+    write_file("first", "# build_id: 42\ncom.shop.Cart -> a.b:\n")
+    write_file("second", "org.Other -> x:\n")
+    expect run_command("compose first second") == refusal(
+      1,
+      "second: this map doesn't follow the one before it: they have no class in common",
+    )
+  })
+}
+
 test "the maps of any number of tools are accepted in their order" (seed: u64) {
   var rng = random.new(seed)
   count = 1 + rng.below(4)
@@ -218,6 +244,26 @@ test "a true third map passes, as does one with a class that two tools generated
     [saved(maps)],
     read_map("x -> r:\n{each("", "A$$L0 -> s:", "A$$L1 -> s:")}"),
   ) is none
+}
+
+test "another build's second map is refused after the combined map too" with scenarios {
+  with_tool(() => {
+    write_two_tools_maps()
+    write_file("other", "a.b -> q:\n    1:3:void a():5:7 -> m\n")
+    expect run_command("compose first second -o both") == CommandResult {}
+    command = each(
+      "restore -m first -m second -m other",
+      "restore -m both -m other",
+      "compose both other",
+      "compose both other -o all",
+    )
+
+    expect run_command(command, input: "\tat q.m(SourceFile:2)\n") == refusal(
+      1,
+      "other: this map doesn't follow an earlier one, whose tool had already renamed a.b",
+    )
+    expect read_file("all") is none
+  })
 }
 
 test "an older combined map still opens, though it doesn't say which classes were renamed" {

@@ -1,26 +1,52 @@
-// These tests run the real main on a simulated machine.
-import shlex
+// Runs the real main on a simulated machine. The tests here are of its arguments, input and output.
+// Those of a rule are with that rule's other tests, and import the helpers below.
 import server/scenarios {
   CommandResult, check_all_or_nothing, read_file, run_command, start_command, write_file,
 }
 import ./samples {
-  begin_mark, end_mark, first_map, later_noted_map, map_text, noted_map, null_check, second_map,
-  synthesized,
+  build_41_map, crash, noted_crash, pay_map, restored_crash, first_map, later_noted_map, map_text,
+  noted_map, null_check, second_map, synthesized,
 }
 
-const crash = "z: sold\n\tat x.m(SourceFile:1)\n"
-
-const restored_crash = "com.shop.OutOfStock: sold\n"
-  + "\tat com.shop.Item.check(Item.java:7)\n"
-  + "\tat com.shop.Cart.add(Cart.kt:23)\n"
-
-fn with_tool(scene: fn()) {
+// The machine starts with the files `first`, `second` and `crash`.
+pub fn with_tool(scene: fn()) {
   files = [("first", first_map), ("second", second_map), ("crash", crash)]
   scenarios.run(main, autostart: false, files: files.map(x => (x.0, x.1.bytes)), scene)
 }
 
-fn refusal(exit_code: u8, message: Str) -> CommandResult {
+pub fn refusal(exit_code: u8, message: Str) -> CommandResult {
   CommandResult { exit_code, stderr: "namemap: {message}\n" }
+}
+
+pub fn restore_with(map: Str, input: Str) -> CommandResult {
+  write_file("m", map)
+  run_command("restore -m m", input: input)
+}
+
+// Replaces `first` and `second` with maps of which the second gives files for renamed classes.
+pub fn write_two_tools_maps() {
+  write_file("first", map_text([
+    "com.shop.Cart -> a.b:",
+    "1:3:void pay():20:22 -> a",
+    "4:4:void com.shop.Item.check():7:7 -> a",
+    "4:4:void pay():23 -> a",
+    "5:7:void add():30:32 -> a",
+    "com.shop.Item -> a.c:",
+    "com.shop.Till -> a.e:",
+    `# {"id":"sourceFile","fileName":"Tills.kt"}`,
+    "com.shop.Main -> a.f:",
+  ]))
+  write_file("second", map_text([
+    "a.b -> x:",
+    `# {"id":"sourceFile","fileName":"Models.kt"}`,
+    "11:17:void a():1:7 -> m",
+    "a.c -> y:",
+    `# {"id":"sourceFile","fileName":"Stock.kt"}`,
+    "a.e -> z:",
+    `# {"id":"sourceFile","fileName":"Other.kt"}`,
+    "a.f -> w:",
+    `# {"id":"sourceFile","fileName":"SourceFile"}`,
+  ]))
 }
 
 const example_files: [(Str, [u8])] = embed "../examples/"
@@ -75,52 +101,6 @@ test "a combined map restores what its maps do" with scenarios {
   })
 }
 
-test "a map from another build is refused, and nothing is written" with scenarios {
-  with_tool(() => {
-    write_file("old", "# build_id: 41\n{first_map}")
-    write_file("new", "# build_id: 42\n{second_map}")
-    expect run_command(each("compose old new -o both", "restore -m old -m new crash"))
-      == refusal(1, "new: this map is from build 42, not 41")
-    expect read_file("both") is none
-    expect run_command(each("compose old --build 42", "restore -m old --build 42 crash"))
-      == refusal(1, "old: this map is from build 41, not 42")
-    expect run_command("restore -m first -m new --build 42 crash").stdout == restored_crash
-  })
-}
-
-test "a trace from another build is refused" with scenarios {
-  with_tool(() => {
-    write_file("new", "# build_id: 42\n{second_map}")
-    expect run_command("compose first new -o both") == CommandResult {}
-    command = each("restore -m both", "restore -m first -m new")
-    expect run_command(command, input: "{crash}Build-Id: 41\n")
-      == refusal(1, "the trace is from build 41, not 42")
-    expect run_command(command, input: "{crash}Build-Id: 42\n")
-      == CommandResult { stdout: "{restored_crash}Build-Id: 42\n" }
-  })
-}
-
-test "a frame from another R8 map is refused" with scenarios {
-  with_tool(() => {
-    write_file("new", "# pg_map_id: 9f3c\n{second_map}")
-    expect run_command("compose first new -o both") == CommandResult {}
-    command = each("restore -m both", "restore -m first -m new")
-    expect run_command(command, input: "{crash}\tat os.Looper.loop(r8-map-id-9f3:1)\n")
-      == refusal(1, "the trace is from R8 map 9f3, not 9f3c")
-    expect run_command(command, input: crash.replace("SourceFile", "r8-map-id-9f3c01"))
-      == CommandResult { stdout: restored_crash }
-  })
-}
-
-test "a mark that can't be checked gets a warning" with scenarios {
-  with_tool(() => {
-    expect run_command("restore -m first", input: "Build-Id: 41\n") == CommandResult {
-      stdout: "Build-Id: 41\n",
-      stderr: "namemap: warning: the trace is from build 41, but no map has an id to compare with\n",
-    }
-  })
-}
-
 test "a map is never overwritten" with scenarios {
   with_tool(() => {
     expect run_command("compose first second -o ./second")
@@ -169,69 +149,6 @@ test "a reader that goes away ends the tool with 141" with scenarios {
     process = start_command("restore -m first crash")
     process.close_output()
     expect process.wait_for_exit(1m) == 141
-  })
-}
-
-fn restore_with(map: Str, input: Str) -> CommandResult {
-  write_file("m", map)
-  run_command("restore -m m", input: input)
-}
-
-const pay_map = "com.shop.Cart -> a.b:\n    1:3:void pay():20:22 -> a\n"
-
-test "another build's mark in brackets refuses the trace" with scenarios {
-  with_tool(() => {
-    input = "Shop crashed [Build-Id: 41]\n\tat a.b.a(SourceFile:2)\n"
-    expect restore_with("# build_id: 42\n{pay_map}", input)
-      == refusal(1, "the trace is from build 41, not 42")
-  })
-}
-
-test "the maps' own mark is accepted before a comma" with scenarios {
-  with_tool(() => {
-    mark = "Build-Id: 42, phone 3\n"
-    expect restore_with("# build_id: 42\n{pay_map}", "{mark}\tat a.b.a(SourceFile:2)\n")
-      == CommandResult { stdout: "{mark}\tat com.shop.Cart.pay(Cart.java:21)\n" }
-  })
-}
-
-test "a map that's cut between a folded call and its caller is refused" with scenarios {
-  with_tool(() => {
-    map = "{begin_mark}com.shop.Cart -> a.b:\n    4:4:void com.shop.Item.check():7:7 -> a\n"
-    expect restore_with(map, "\tat a.b.a(SourceFile:4)\n")
-      == refusal(2, "m: this map was cut short: it has a begin mark with no end mark below it")
-  })
-}
-
-test "a map that's empty, or lacks its last line feed, is refused" with scenarios {
-  with_tool(() => {
-    (map, reason) =
-      each(("", "it's empty"), (second_map.trim_end(), "it doesn't end in a line feed"))
-
-    write_file("cut", map)
-    command =
-      each("compose first cut", "compose first cut -o both", "restore -m first -m cut crash")
-    expect run_command(command) == refusal(2, "cut: this map was cut short: {reason}")
-    expect read_file("both") is none
-  })
-}
-
-test "a combined map that's cut at any byte is refused" with scenarios {
-  with_tool(() => {
-    write_file("new", "# build_id: 4é\n{second_map}")
-    if each(false, true) {
-      write_file("first", first_map.replace("):23 -> a", "):23 -> a\n{synthesized}"))
-    }
-
-    whole = run_command("compose first new").stdout
-    for size in 0..whole.size {
-      write_file("cut", whole.bytes[..size])
-      for command in ["compose cut", "restore -m cut crash"] {
-        result = run_command(command)
-        expect result.exit_code == 2 and result.stdout == ""
-        expect result.stderr.starts_with("namemap: cut: this map was cut short")
-      }
-    }
   })
 }
 
@@ -312,17 +229,6 @@ test "a trace's Kotlin file is kept for the frame's own class" with scenarios {
       """
 
     expect restore_with(map, input) == CommandResult { stdout }
-  })
-}
-
-test "a map with an id isn't combined with an unrelated one that has none" with scenarios {
-  with_tool(() => {
-    write_file("first", "# build_id: 42\ncom.shop.Cart -> a.b:\n")
-    write_file("second", "org.Other -> x:\n")
-    expect run_command("compose first second") == refusal(
-      1,
-      "second: this map doesn't follow the one before it: they have no class in common",
-    )
   })
 }
 
@@ -493,21 +399,6 @@ test "notes that can't be used are ignored, and the others apply in order" with 
   })
 }
 
-const noted_crash = """
-  java.lang.NullPointerException
-  \tat x.m(SourceFile:21)
-  \tat z.run(SourceFile:3)
-  java.lang.Error
-  \tat y.n(SourceFile:31)
-  \tat x.m(SourceFile:15)
-  java.lang.Error
-  \tat x.m(SourceFile:20)
-  java.lang.Error
-  \tat w.n(SourceFile:1)
-  \tat x.m(SourceFile:22)
-
-  """
-
 const restored_with_notes = """
   java.lang.NullPointerException
   \tat com.shop.Cart.pay(Cart.kt:23)
@@ -555,188 +446,6 @@ test "both tools' notes are used or ignored, also through a combined map" with s
       == CommandResult { stdout: restored_with_notes }
     expect run_command("restore --ignore-notes {maps}", input: noted_crash)
       == CommandResult { stdout: restored_without_notes }
-  })
-}
-
-const r8_comments = "# compiler: R8\n# pg_map_id: 5b46fdc\n"
-
-test "a stamp goes right below the begin mark" with scenarios {
-  with_tool(() => {
-    write_file("only.map", r8_comments + pay_map)
-    stdout = "{begin_mark}# build_id: shop-41\n# pg_map_id: 5b46fdc\n{pay_map}{end_mark}"
-    expect run_command("compose only.map --stamp shop-41") == CommandResult { stdout }
-  })
-}
-
-test "a stamp counts like an id that was written by hand" with scenarios {
-  with_tool(() => {
-    write_file(
-      "first.map",
-      r8_comments + map_text([
-        "com.shop.Cart -> a.b:",
-        `# {"id":"sourceFile","fileName":"Cart.kt"}`,
-        "4:4:int com.shop.Item.price():7:7 -> a",
-        "4:4:void pay():23 -> a",
-        null_check(1),
-      ]),
-    )
-    write_file("second.map", "a.b -> c:\n    9:9:void a():4:4 -> z\n")
-    write_file("third.map", "c -> d:\n")
-    expect run_command("compose first.map second.map --stamp '4.2(41)' -o both.map")
-      == CommandResult {}
-    expect run_command("compose both.map third.map --build '4.2(41)' -o all.map")
-      == CommandResult {}
-
-    input = "Build-Id: 4.2(41)\njava.lang.NullPointerException\n\tat c.z(SourceFile:9)\n"
-    stdout = input.replace("c.z(SourceFile:9)", "com.shop.Cart.pay(Cart.kt:23)")
-    map = each("both.map", "all.map")
-    expect run_command("restore -m {map} --build '4.2(41)'", input: input)
-      == CommandResult { stdout }
-    expect run_command("restore -m {map}", input: input.replace("(41)", "(40)"))
-      == refusal(1, "the trace is from build 4.2(40), not 4.2(41)")
-
-    // The maps that went into it still have no id.
-    expect run_command("restore -m first.map -m second.map --build '4.2(41)'", input: input)
-      == refusal(
-        1,
-        "first.map: no map has a `# build_id:` line to show that it's from build 4.2(41)",
-      )
-  })
-}
-
-test "a stamp changes no other line, no map that's given and no restored trace" with scenarios {
-  with_tool(() => {
-    (first, second, trace) =
-      each((first_map, second_map, crash), (noted_map(), later_noted_map(), noted_crash))
-    write_file("first", first)
-    write_file("second", second)
-    expect run_command("compose first second -o both") == CommandResult {}
-    maps = each("first", "first second", "both")
-    plain = run_command("compose {maps}").stdout
-
-    // The reader looks for some of these elsewhere in a map.
-    id = each("41", "-4é", "namemap.step", `{"id":"namemap.end"}`, "#|", "build_id:41", "41,")
-    command = "compose {maps} {shlex.join(["--stamp={id}"])}"
-    stamped = "{begin_mark}# build_id: {id}\n{plain.trim_prefix(begin_mark)}"
-    expect run_command(command) == CommandResult { stdout: stamped }
-    expect run_command("{command} -o stamped") == CommandResult {}
-    expect read_file("stamped") == stamped
-    expect read_file("first") == first and read_file("second") == second
-
-    input = "Build-Id: {id}\n{trace}"
-    expect run_command("restore -m stamped", input: input)
-      == CommandResult { stdout: restore_with(plain, input).stdout }
-  })
-}
-
-test "a stamp that isn't one word is a wrong command line" with scenarios {
-  with_tool(() => {
-    id = each("shop 41", "", " ", " 41", "41 ", "4\t1", "41\n", "41\r", "41\nA->a:", "4\u{85}1")
-    command = each("compose first second", "compose first second -o both", "compose gone")
-    expect run_command("{command} --stamp {shlex.join([id])}")
-      == refusal(2, "--stamp: has to be one word (see --help)")
-    expect read_file("both") is none
-  })
-}
-
-test "maps are checked as they're given, whatever the stamp" with scenarios {
-  with_tool(() => {
-    write_file("first", pay_map)
-    write_file("second", "a.b -> c:\n    5:7:void a():1:3 -> a\n")
-    expect run_command("compose first second --build 41 --stamp 41")
-      == refusal(1, "first: no map has a `# build_id:` line to show that it's from build 41")
-
-    write_file("other", "# build_id: 41\norg.Other -> x:\n")
-    expect run_command("compose first other --stamp 41") == refusal(
-      1,
-      "other: this map doesn't follow the one before it: they have no class in common",
-    )
-  })
-}
-
-test "a stamp may repeat the maps' id, but never replaces it" with scenarios {
-  with_tool(() => {
-    write_file("old", "# build_id: 41\n{second_map}")
-    expect run_command("compose first second --stamp 41 -o stamped") == CommandResult {}
-    (maps, refused) = each(("old", "old"), ("first old", "old"), ("stamped", "stamped"))
-    command = "compose {maps} {each("", "--build 41")}"
-    expect run_command("{command} --stamp 41")
-      == CommandResult { stdout: run_command(command).stdout }
-    expect run_command("{command} --stamp 42 {each("", "-o both")}")
-      == refusal(1, "{refused}: this map is from build 41, not 42")
-    expect read_file("both") is none
-  })
-}
-
-test "restore has no stamp" with scenarios {
-  with_tool(() => {
-    expect run_command("restore -m first --stamp 41 crash")
-      == refusal(2, "unknown option --stamp (see --help)")
-  })
-}
-
-fn write_two_tools_maps() {
-  write_file("first", map_text([
-    "com.shop.Cart -> a.b:",
-    "1:3:void pay():20:22 -> a",
-    "4:4:void com.shop.Item.check():7:7 -> a",
-    "4:4:void pay():23 -> a",
-    "5:7:void add():30:32 -> a",
-    "com.shop.Item -> a.c:",
-    "com.shop.Till -> a.e:",
-    `# {"id":"sourceFile","fileName":"Tills.kt"}`,
-    "com.shop.Main -> a.f:",
-  ]))
-  write_file("second", map_text([
-    "a.b -> x:",
-    `# {"id":"sourceFile","fileName":"Models.kt"}`,
-    "11:17:void a():1:7 -> m",
-    "a.c -> y:",
-    `# {"id":"sourceFile","fileName":"Stock.kt"}`,
-    "a.e -> z:",
-    `# {"id":"sourceFile","fileName":"Other.kt"}`,
-    "a.f -> w:",
-    `# {"id":"sourceFile","fileName":"SourceFile"}`,
-  ]))
-}
-
-test "another build's second map is refused after the combined map too" with scenarios {
-  with_tool(() => {
-    write_two_tools_maps()
-    write_file("other", "a.b -> q:\n    1:3:void a():5:7 -> m\n")
-    expect run_command("compose first second -o both") == CommandResult {}
-    command = each(
-      "restore -m first -m second -m other",
-      "restore -m both -m other",
-      "compose both other",
-      "compose both other -o all",
-    )
-
-    expect run_command(command, input: "\tat q.m(SourceFile:2)\n") == refusal(
-      1,
-      "other: this map doesn't follow an earlier one, whose tool had already renamed a.b",
-    )
-    expect read_file("all") is none
-  })
-}
-
-const build_41_map = """
-  # build_id: 41
-  com.shop.Cart -> a.b:
-      1:3:void pay():20:22 -> a
-      4:4:void com.shop.Item.check():7:7 -> a
-      4:4:void pay():23 -> a
-      1:3:void <init>():10:12 -> <init>
-      1:2:void adds 1 + 2():40:41 -> adds 1 + 2
-  com.shop.OutOfStock -> a.d:
-  com.shop.Wallet -> E:
-
-  """
-
-test "another build's trace is refused when saved traces are joined" with scenarios {
-  with_tool(() => {
-    input = "\u{feff}Build-Id: 41\n\tat a.b.a(S:2)\n\u{feff}Build-Id: 42\n\tat a.b.a(S:2)\n"
-    expect restore_with(build_41_map, input) == refusal(1, "the trace is from build 42, not 41")
   })
 }
 

@@ -1,6 +1,5 @@
 import ./compose { compose, compose_all }
 import ./helpers { combined_text, read_maps }
-import ./map_ends { check_whole }
 import ./map_reader { Malformed, read_map }
 import ./samples {
   begin_mark, end_mark, first_map, later_noted_map, map_text, noted_map, second_map, synthesized,
@@ -59,22 +58,22 @@ test "a combined map keeps the build's id, and the last map id" {
 }
 
 // Parts of names that mean something in a map's text.
-table NamePart | text: Str {
-  letter       | "a"
-  digit        | "1"
-  dot          | "."
-  space        | " "
-  tab          | "\t"
-  arrow        | "-> "
-  bracket      | "[]"
-  quote        | "\""
-  accent       | "é"
-  mark         | "\u{feff}"
+pub table NamePart | text: Str {
+  letter           | "a"
+  digit            | "1"
+  dot              | "."
+  space            | " "
+  tab              | "\t"
+  arrow            | "-> "
+  bracket          | "[]"
+  quote            | "\""
+  accent           | "é"
+  mark             | "\u{feff}"
 }
 
-type Name = List<NamePart> where it.size <= 3
+pub type Name = List<NamePart> where it.size <= 3
 
-fn spelled(name: Name) -> Text { name.map(part => part.text).join("") }
+pub fn spelled(name: Name) -> Text { name.map(part => part.text).join("") }
 
 // The combined map is proved right as it stands in memory, so saving it mustn't change it.
 test "a map with odd names reads back as it was written" (name: Name) {
@@ -96,16 +95,6 @@ test "a map with odd names reads back as it was written" (name: Name) {
   expect read_map(write_map(map)) == map
 }
 
-test "a text is an id just if a map that's stamped with it reads back the same" (
-  any_text: Text,
-  name: Name,
-) {
-  id = each(any_text, spelled(name))
-  map = Mapping { ..read_map(first_map), build: id }
-  read_back = read_map(write_map(map)) catch _ { Mapping {} }
-  expect annotations.is_id(id) == (read_back == map)
-}
-
 test "a class's odd name changes no member whose type it is, once the combined map is saved" (
   name: Name,
 ) {
@@ -118,20 +107,6 @@ test "a class's odd name changes no member whose type it is, once the combined m
   (make, find) = (class.methods["m"].owners[0].symbol, class.methods["n"].owners[0].symbol)
   expect make.class == "B" and make.name == "make" and make.parameters == original
   expect find.class == original and find.name == "find"
-}
-
-test "no id or file in a map can pass for its end mark" {
-  mark = end_mark.trim()
-  quoted = mark.replace(`"`, `\"`)
-  map = each(
-    "# build_id: {mark.replace(" ", "")}",
-    "# pg_map_id: {mark.trim_prefix("# ")}",
-    "A -> a:\n# \{\"id\":\"sourceFile\",\"fileName\":\"{quoted}\"}",
-  )
-
-  text = write_map(read_map(map))
-  check_whole(text)
-  for size in 0..text.size { expect check_whole(text.bytes[..size]) fails _ }
 }
 
 fn lambda_map() -> Text {

@@ -1,4 +1,7 @@
+import server/scenarios { CommandResult, read_file, run_command, write_file }
 import ./helpers { Blank, blank_text, read_maps }
+import ./main { refusal, restore_with, with_tool }
+import ./samples { build_41_map, crash, pay_map, restored_crash, second_map }
 
 fn check_trace_text(map_texts: [Str], trace_text: Str) {
   check_marks(read_maps(map_texts), marks_in(trace_text))
@@ -109,4 +112,60 @@ test likely_id {
   "4.2(41))," => "4.2(41)"
   `"41"`      => `"41"`
   "]"         => "]"
+}
+
+test "a trace from another build is refused" with scenarios {
+  with_tool(() => {
+    write_file("new", "# build_id: 42\n{second_map}")
+    expect run_command("compose first new -o both") == CommandResult {}
+    command = each("restore -m both", "restore -m first -m new")
+    expect run_command(command, input: "{crash}Build-Id: 41\n")
+      == refusal(1, "the trace is from build 41, not 42")
+    expect run_command(command, input: "{crash}Build-Id: 42\n")
+      == CommandResult { stdout: "{restored_crash}Build-Id: 42\n" }
+  })
+}
+
+test "a frame from another R8 map is refused" with scenarios {
+  with_tool(() => {
+    write_file("new", "# pg_map_id: 9f3c\n{second_map}")
+    expect run_command("compose first new -o both") == CommandResult {}
+    command = each("restore -m both", "restore -m first -m new")
+    expect run_command(command, input: "{crash}\tat os.Looper.loop(r8-map-id-9f3:1)\n")
+      == refusal(1, "the trace is from R8 map 9f3, not 9f3c")
+    expect run_command(command, input: crash.replace("SourceFile", "r8-map-id-9f3c01"))
+      == CommandResult { stdout: restored_crash }
+  })
+}
+
+test "a mark that can't be checked gets a warning" with scenarios {
+  with_tool(() => {
+    expect run_command("restore -m first", input: "Build-Id: 41\n") == CommandResult {
+      stdout: "Build-Id: 41\n",
+      stderr: "namemap: warning: the trace is from build 41, but no map has an id to compare with\n",
+    }
+  })
+}
+
+test "another build's mark in brackets refuses the trace" with scenarios {
+  with_tool(() => {
+    input = "Shop crashed [Build-Id: 41]\n\tat a.b.a(SourceFile:2)\n"
+    expect restore_with("# build_id: 42\n{pay_map}", input)
+      == refusal(1, "the trace is from build 41, not 42")
+  })
+}
+
+test "the maps' own mark is accepted before a comma" with scenarios {
+  with_tool(() => {
+    mark = "Build-Id: 42, phone 3\n"
+    expect restore_with("# build_id: 42\n{pay_map}", "{mark}\tat a.b.a(SourceFile:2)\n")
+      == CommandResult { stdout: "{mark}\tat com.shop.Cart.pay(Cart.java:21)\n" }
+  })
+}
+
+test "another build's trace is refused when saved traces are joined" with scenarios {
+  with_tool(() => {
+    input = "\u{feff}Build-Id: 41\n\tat a.b.a(S:2)\n\u{feff}Build-Id: 42\n\tat a.b.a(S:2)\n"
+    expect restore_with(build_41_map, input) == refusal(1, "the trace is from build 42, not 41")
+  })
 }

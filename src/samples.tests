@@ -1,8 +1,10 @@
-// The maps of two tools that ran on one small app, and the lines that go around a combined map.
+// Maps and traces that the tests of several modules use, and the lines that go around a combined
+// map.
 
 pub const begin_mark = `# {"id":"namemap.begin"}` + "\n"
 pub const end_mark = `# {"id":"namemap.end"}` + "\n"
 
+// The maps of two tools that ran on one small app.
 pub const first_map = """
   com.shop.Cart -> a.a:
   # \{"id":"sourceFile","fileName":"Cart.kt"}
@@ -29,6 +31,28 @@ pub const second_map = """
   com.shop.Main -> com.shop.Main:
       7:9:void a.a.a(a.b):2:4 -> c
       7:9:void b():2 -> c
+
+  """
+
+// A crash of that app, and what those maps make of it.
+pub const crash = "z: sold\n\tat x.m(SourceFile:1)\n"
+
+pub const restored_crash = "com.shop.OutOfStock: sold\n"
+  + "\tat com.shop.Item.check(Item.java:7)\n"
+  + "\tat com.shop.Cart.add(Cart.kt:23)\n"
+
+pub const pay_map = "com.shop.Cart -> a.b:\n    1:3:void pay():20:22 -> a\n"
+
+pub const build_41_map = """
+  # build_id: 41
+  com.shop.Cart -> a.b:
+      1:3:void pay():20:22 -> a
+      4:4:void com.shop.Item.check():7:7 -> a
+      4:4:void pay():23 -> a
+      1:3:void <init>():10:12 -> <init>
+      1:2:void adds 1 + 2():40:41 -> adds 1 + 2
+  com.shop.OutOfStock -> a.d:
+  com.shop.Wallet -> E:
 
   """
 
@@ -106,3 +130,19 @@ pub fn later_noted_map() -> Text {
     outline,
   ])
 }
+
+// A crash that uses the notes of both runs.
+pub const noted_crash = """
+  java.lang.NullPointerException
+  \tat x.m(SourceFile:21)
+  \tat z.run(SourceFile:3)
+  java.lang.Error
+  \tat y.n(SourceFile:31)
+  \tat x.m(SourceFile:15)
+  java.lang.Error
+  \tat x.m(SourceFile:20)
+  java.lang.Error
+  \tat w.n(SourceFile:1)
+  \tat x.m(SourceFile:22)
+
+  """
