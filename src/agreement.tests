@@ -1,45 +1,14 @@
 // Compares the program with the model, and a combined map with its parts, on random maps.
 import random
 import ./frames { Frame }
-import ./helpers { Blank, blank_text, saved }
+import ./helpers { Blank, blank_text, saved, without_file_names }
 import ./lines { Line, max_line }
 import ./map_reader { read_map }
 import ./mapping { Mapping }
 import ./marks { marks_in }
 import ./model { Model, Place, TraceLine }
+import ./random_maps { MapCount, every_frame, maps_of, place_of, random_models, trace_line }
 import ./traces { restore_trace }
-
-type MapCount = Int where 1 <= it <= 3
-
-fn random_models(seed: u64, count: MapCount) -> List<Model> {
-  var rng = random.new(seed)
-  List.filled_by(count, _ => model.random_model(edit rng))
-}
-
-fn maps_of(models: [Model]) -> List<Mapping> {
-  List.filled_by(models.size, at => read_map(models[at].map_text("Tool{at}.kt")))
-}
-
-fn every_frame() -> List<Frame> {
-  var line_numbers: List<Line?> = [none, max_line], all = List<Frame>()
-  for line in 0..=model.highest_line { line_numbers.push(line) }
-  for class in model.class_names {
-    for method in model.method_names {
-      for line in line_numbers { all.push(Frame { class, method, line }) }
-    }
-  }
-
-  all
-}
-
-fn trace_line(frame: Frame) -> Text {
-  line = frame.line.map(number => ":{number}") else ""
-  "Caused by: {frame.class}\n\tat {frame.class}.{frame.method}(SourceFile{line})\n"
-}
-
-fn place_of(frame: Frame) -> Place {
-  Place { class: frame.class, method: frame.method, line: frame.line.map(line => Int(line)) }
-}
 
 fn answers(maps: [Mapping], frame: Frame) -> Set<List<Place>> {
   Set.of(frames.restore(maps, frame).map(stack => stack.map(place_of)))
@@ -145,102 +114,6 @@ test "the highest lines don't overflow" {
   maps = List.filled_by(3, _ => read_map("a -> a:\n {each(rising, falling, "void a() -> a")}"))
   frame = Frame { class: "a", method: "a", line: each(0, 1, 2, 3, max_line - 1, max_line) }
   expect answers([saved(maps)], frame) == answers(maps, frame)
-}
-
-// Any of the tools may have notes.
-fn noted_models(seed: u64, count: MapCount) -> List<Model> {
-  var rng = random.new(seed +% 1), models = random_models(seed, count)
-  for edit each in models {
-    if rng.below(4) > 0 { each.add_notes(edit rng) }
-  }
-
-  models
-}
-
-// Most frames are of methods that the last map lists, so that outlines often meet their callers.
-fn random_trace(seed: u64, last_map: Mapping) -> List<TraceLine> {
-  var rng = random.new(seed +% 2)
-  all = every_frame()
-  likely = all + all.flat_map(frame => {
-    is_covered = frame.line is some(line)
-      and last_map.method(frame.class, frame.method)?.covering(line).is_empty() == false
-    List.filled(if is_covered { 10 } else { 0 }, frame)
-  })
-
-  List.filled_by(100, _ => match rng.below(10) {
-    0 | 1 => TraceLine.null_pointer
-    2 => TraceLine.other
-    else => TraceLine.frame(Set.of([[place_of(likely[rng.below(likely.size)])]]))
-  })
-}
-
-fn trace_text(trace: [TraceLine]) -> Text {
-  var text = ""
-  for line in trace {
-    match line {
-      :null_pointer => text.add("java.lang.NullPointerException\n")
-      :other => text.add("java.lang.Error\n")
-      :frame(candidates) => {
-        sorted = candidates.keys().sorted_by(stack => {
-          stack.map(call => (call.class, call.method, call.line else -1))
-        })
-
-        for at, stack in sorted {
-          label = if sorted.size > 1 { " [candidate {at + 1} of {sorted.size}]" } else { "" }
-          for call in stack {
-            number = call.line.map(each => ":{each}") else ""
-            text.add("\tat {call.class}.{call.method}(SourceFile{number}){label}\n")
-          }
-        }
-      }
-    }
-  }
-
-  text
-}
-
-fn without_file_names(text: [u8]) -> List<Text> {
-  text.utf8_lossy().lines().map(line => {
-    (call, some(rest)) = line.cut('(') else return line
-    call + rest[rest.bytes.find_where(byte => byte is ':' | ')') else panic("no location")..]
-  })
-}
-
-test "notes do what the model says" (seed: u64, count: MapCount) {
-  models = noted_models(seed, count)
-  maps = maps_of(models)
-  trace = random_trace(seed, maps[count - 1])
-  expect without_file_names(restore_trace(maps, trace_text(trace)))
-    == without_file_names(trace_text(model.trace_in_turn(models, trace)))
-}
-
-test "with notes or without, any neighbors may be combined, and combined again" (seed: u64) {
-  maps = maps_of(noted_models(seed, 3))
-  text = trace_text(random_trace(seed, maps[2]))
-  earlier = [saved(maps[..2]), maps[2]]
-  later = [maps[0], saved(maps[1..])]
-  (earlier_again, later_again) = ([saved(earlier)], [saved(later)])
-  for ignores_notes in [false, true] {
-    expected = restore_trace(maps, text, ignores_notes)
-    expect restore_trace(earlier, text, ignores_notes) == expected
-    expect restore_trace(earlier_again, text, ignores_notes) == expected
-
-    // If the later two go first, a class that was renamed and then renamed back can lose its file.
-    restored = restore_trace(later, text, ignores_notes)
-    expect without_file_names(restored) == without_file_names(expected)
-    expect restore_trace(later_again, text, ignores_notes) == restored
-  }
-}
-
-test "to ignore the notes is to delete them" (seed: u64, count: MapCount) {
-  texts = noted_models(seed, count).map(each => each.map_text("Main.kt"))
-  maps = texts.map(text => read_map(text))
-  plain =
-    texts.map(text => read_map(text.lines().filter(line => not line.contains(".r8.")).join("\n")))
-  crash = trace_text(random_trace(seed, maps[count - 1]))
-  expected = restore_trace(plain, crash)
-  expect restore_trace(maps, crash, ignores_notes: true) == expected
-  expect restore_trace([saved(maps)], crash, ignores_notes: true) == expected
 }
 
 table MethodEnd | text: Str      | is_garbled: Bool {

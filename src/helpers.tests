@@ -18,6 +18,13 @@ pub fn restored(map_texts: [Str], trace: Str) -> Text {
   restore_trace(read_maps(map_texts), trace).utf8_lossy()
 }
 
+pub fn without_file_names(text: [u8]) -> List<Text> {
+  text.utf8_lossy().lines().map(line => {
+    (call, some(rest)) = line.cut('(') else return line
+    call + rest[rest.bytes.find_where(byte => byte is ':' | ')') else panic("no location")..]
+  })
+}
+
 pub type Blank = space | tab
 
 pub fn blank_text(blanks: [Blank]) -> Text {

@@ -254,201 +254,6 @@ test "frames right after a bracketed time are restored through three maps" with 
   })
 }
 
-test "a lambda's generated caller is left out" with scenarios {
-  with_tool(() => {
-    input = """
-      \tat a.l.run(SourceFile:2)
-      \tat a.l.run(SourceFile:3)
-      \tat a.l.run(SourceFile:4)
-      \tat a.l.run(Unknown Source)
-
-      """
-    stdout = """
-      \tat com.shop.Main.lambda$show$0(Main.java:52)
-      \tat com.shop.Main.lambda$show$0(Main.java:54)
-      \tat com.shop.Main$$Lambda0.run(R8$$SyntheticClass)
-      \tat com.shop.Main$$Lambda0.run(R8$$SyntheticClass)
-
-      """
-
-    expect restore_with(noted_map(), input) == CommandResult { stdout }
-  })
-}
-
-test "a null pointer isn't blamed on a call that never began" with scenarios {
-  with_tool(() => {
-    input = """
-      E Shop: java.lang.NullPointerException: no item
-      E Shop: \tat a.b.a(SourceFile:4)
-      E Shop: \tat a.b.a(SourceFile:4)
-      E Shop: Caused by: java.lang.RuntimeException: java.lang.NullPointerException
-      E Shop: \tat a.b.a(SourceFile:4)
-      E Shop: Caused by: java.lang.NullPointerException
-      E Shop: \tat a.b.a(SourceFile:4)
-
-      """
-    stdout = """
-      E Shop: java.lang.NullPointerException: no item
-      E Shop: \tat com.shop.Cart.pay(Cart.kt:23)
-      E Shop: \tat com.shop.Item.price(Item.java:7)
-      E Shop: \tat com.shop.Cart.pay(Cart.kt:23)
-      E Shop: Caused by: java.lang.RuntimeException: java.lang.NullPointerException
-      E Shop: \tat com.shop.Item.price(Item.java:7)
-      E Shop: \tat com.shop.Cart.pay(Cart.kt:23)
-      E Shop: Caused by: java.lang.NullPointerException
-      E Shop: \tat com.shop.Cart.pay(Cart.kt:23)
-
-      """
-
-    expect restore_with(noted_map(), input) == CommandResult { stdout }
-  })
-}
-
-test "a crash in an outline has its caller's line" with scenarios {
-  with_tool(() => {
-    input = """
-      \tat a.o.a(SourceFile:1)
-      \tat a.b.a(SourceFile:5)
-      \tat a.o.a(SourceFile:2)
-      \tat a.b.a(SourceFile:5)
-      \tat a.o.a(SourceFile:3)
-      \tat a.b.a(SourceFile:5)
-      \tat a.b.a(SourceFile:1)
-      \tat a.b.a(SourceFile:5)
-      \tat a.o.a(SourceFile:1)
-      Caused by: java.lang.Error
-      \tat a.b.a(SourceFile:5)
-
-      """
-    stdout = """
-      \tat com.shop.Cart$$Outline0.m(R8$$SyntheticClass)
-      \tat com.shop.Cart.pay(Cart.kt:30)
-      \tat com.shop.Cart$$Outline0.m(R8$$SyntheticClass:1)
-      \tat com.shop.Item.label(Item.java:12)
-      \tat com.shop.Cart.pay(Cart.kt:31)
-      \tat com.shop.Cart$$Outline0.m(R8$$SyntheticClass:2)
-      \tat com.shop.Cart.pay(Cart.kt)
-      \tat com.shop.Cart.pay(Cart.kt:20)
-      \tat com.shop.Cart.pay(Cart.kt)
-      \tat com.shop.Cart$$Outline0.m(R8$$SyntheticClass)
-      Caused by: java.lang.Error
-      \tat com.shop.Cart.pay(Cart.kt)
-
-      """
-
-    expect restore_with(noted_map(), input) == CommandResult { stdout }
-  })
-}
-
-test "notes that can't be used are ignored, and the others apply in order" with scenarios {
-  with_tool(() => {
-    map = map_text([
-      "com.shop.Cart -> a.b:",
-      `# {"id":"sourceFile","fileName":"Cart.kt"}`,
-      "1:1:int com.shop.Item.price():7:7 -> a",
-      "1:1:void pay():21 -> a",
-      null_check(2),
-      "2:2:int com.shop.Item.price():7:7 -> a",
-      "2:2:void pay():22 -> a",
-      null_check(1).replace("(1)", "(x)"),
-      "3:3:int com.shop.Item.price():7:7 -> a",
-      "3:3:void pay():23 -> a",
-      null_check(1).replace("NullPointerException", "Error"),
-      "4:4:int com.shop.Item.price():7:7 -> a",
-      "4:4:void pay():24 -> a",
-      null_check(1),
-      "4:5:void pay(int):24:25 -> a",
-      "6:6:int com.shop.Item.price():7:7 -> a",
-      "6:6:void pay():26 -> a",
-      "6:6:void bridge():0 -> a",
-      synthesized,
-      null_check(2),
-    ])
-
-    input = """
-      java.lang.NullPointerException
-      \tat a.b.a(SourceFile:1)
-      java.lang.NullPointerException
-      \tat a.b.a(SourceFile:2)
-      java.lang.Error
-      \tat a.b.a(SourceFile:3)
-      java.lang.NullPointerException
-      \tat a.b.a(SourceFile:4)
-      java.lang.NullPointerException
-      \tat a.b.a(SourceFile:6)
-
-      """
-    stdout = """
-      java.lang.NullPointerException
-      \tat com.shop.Item.price(Item.java:7)
-      \tat com.shop.Cart.pay(Cart.kt:21)
-      java.lang.NullPointerException
-      \tat com.shop.Item.price(Item.java:7)
-      \tat com.shop.Cart.pay(Cart.kt:22)
-      java.lang.Error
-      \tat com.shop.Item.price(Item.java:7)
-      \tat com.shop.Cart.pay(Cart.kt:23)
-      java.lang.NullPointerException
-      \tat com.shop.Cart.pay(Cart.kt:24)
-      java.lang.NullPointerException
-      \tat com.shop.Cart.bridge(Cart.kt)
-
-      """
-
-    expect restore_with(map, input) == CommandResult { stdout }
-  })
-}
-
-const restored_with_notes = """
-  java.lang.NullPointerException
-  \tat com.shop.Cart.pay(Cart.kt:23)
-  \tat com.shop.Main.lambda$show$0(Main.java:54)
-  java.lang.Error
-  \tat com.shop.Cart$$Outline0.m(R8$$SyntheticClass)
-  \tat com.shop.Cart.pay(Cart.kt:30)
-  java.lang.Error
-  \tat com.shop.Cart$$Outline0.m(R8$$SyntheticClass:1)
-  \tat com.shop.Item.label(Item.java:12)
-  \tat com.shop.Cart.pay(Cart.kt:31)
-  java.lang.Error
-  \tat a.b$$Outline1.m(b.java)
-  \tat com.shop.Cart.pay(Cart.kt:21)
-
-  """
-
-const restored_without_notes = """
-  java.lang.NullPointerException
-  \tat lib.Log.note(Log.java:9)
-  \tat com.shop.Item.price(Item.java:7)
-  \tat com.shop.Cart.pay(Cart.kt:23)
-  \tat com.shop.Main.lambda$show$0(Main.java:54)
-  \tat com.shop.Main$$Lambda0.run(R8$$SyntheticClass)
-  java.lang.Error
-  \tat com.shop.Cart$$Outline0.m(R8$$SyntheticClass)
-  \tat com.shop.Cart.pay(Cart.kt)
-  java.lang.Error
-  \tat com.shop.Cart$$Outline0.m(R8$$SyntheticClass:1)
-  \tat com.shop.Cart.pay(Cart.kt)
-  java.lang.Error
-  \tat a.b$$Outline1.m(b.java)
-  \tat com.shop.Cart.pay(Cart.kt)
-
-  """
-
-test "both tools' notes are used or ignored, also through a combined map" with scenarios {
-  with_tool(() => {
-    write_file("first", noted_map())
-    write_file("second", later_noted_map())
-    expect run_command("compose first second -o both") == CommandResult {}
-    expect run_command("compose both -o again") == CommandResult {}
-    maps = each("-m first -m second", "-m both", "-m again")
-    expect run_command("restore {maps}", input: noted_crash)
-      == CommandResult { stdout: restored_with_notes }
-    expect run_command("restore --ignore-notes {maps}", input: noted_crash)
-      == CommandResult { stdout: restored_without_notes }
-  })
-}
-
 test "joined traces are each restored, and keep their byte-order marks" with scenarios {
   with_tool(() => {
     input = """

@@ -313,53 +313,6 @@ test "a short name with spaces is restored as an exception and as a frame" {
     == crash.replace("%", "app.Test$looks at it$1")
 }
 
-// Returns true if the frame below these lines loses the call that its null check is for.
-fn is_null_checked(lines_above: Str, prefix: Str) -> Bool {
-  crash = "{lines_above}{prefix}\tat a.b.a(SourceFile:4)"
-  not restore_trace([read_map(noted_map())], crash).contains("Item.price")
-}
-
-test "a null pointer may follow a label or a log's prefix" {
-  (early, late) = each(("", ""), ("E Shop: ", "E Shop: "), ("9:59:59 Shop: ", "10:00:00 Shop: "))
-  label = each("", "Caused by: ", "\tSuppressed: ", `Exception in thread "main" `)
-  message = each("", ": no item", ": a.b", ": at a.o.a(SourceFile:1)") + each("\n", "\r\n")
-  expect is_null_checked("{early}{label}java.lang.NullPointerException{message}", late)
-}
-
-test "a null pointer may begin the trace after a byte-order mark, or have another prefix" {
-  expect is_null_checked("\u{feff}java.lang.NullPointerException\n", each("", "E Shop: "))
-  expect is_null_checked(
-    "W: \tat b.c(D)\nW: Caused by: java.lang.NullPointerException\n",
-    "E Shop: ",
-  )
-}
-
-test "a null pointer doesn't count in a message, further up, or as part of a name" {
-  log = each("", "E Shop: ")
-  line = each(
-    "java.lang.Error: %",
-    "Caused by: a.b: %",
-    "Caused by: java.lang.Error: Caused by: %",
-    "caught %",
-    "% was caught",
-    "%s",
-    "kotlin.%",
-    "%\n",
-    "%: two\n{log}lines",
-    "%\n{log}\tat os.Looper.loop(Looper.java:7)",
-  )
-
-  expect not is_null_checked("{log}{line}\n".replace("%", "java.lang.NullPointerException"), log)
-}
-
-test "an outline's line is only used by the very next line" {
-  log = each("", "E Shop: ")
-  between = each("", "\n", "{log}\t... 1 more\n", "{log}\tat os.Looper.loop(Looper.java:1)\n")
-  crash = "{log}\tat a.o.a (SourceFile:1)\r\n{between}{log}\tat a.b.a(SourceFile:5)"
-  expect restore_trace([read_map(noted_map())], crash)
-    .ends_with(if between == "" { "pay(Cart.kt:30)" } else { "pay(Cart.kt)" })
-}
-
 // Each is a line that means something to `noted_map`, to the line below it or to the build's check.
 table SavedLine | text: Str {
   build_id      | "Build-Id: 42"
