@@ -50,27 +50,6 @@ test "restoring a restored trace gives the same calls as the combined map" (seed
   }
 }
 
-test "a Kotlin file stays on the calls of the frame's own class, and on no others" (
-  seed: u64,
-  count: MapCount,
-) {
-  models = random_models(seed, count)
-
-  // A blank file is none, so these maps give no class a file.
-  maps = models.map(each => read_map(each.map_text("")))
-  combined = [saved(maps)]
-  for frame in every_frame() {
-    text = trace_line(frame).replace("SourceFile", "Models.kt")
-    restored = restore_trace(maps, text)
-    expect restore_trace(combined, text) == restored
-
-    own_class = model.original_class(models, frame.class)
-    for line in restored.utf8_lossy().lines()[1..] {
-      expect line.contains("(Models.kt") == line.starts_with("\tat {own_class}.")
-    }
-  }
-}
-
 // The odd names are there so that blanks can't make a frame of a line that isn't one, or unmake it.
 test "blanks before a parenthesis change no call, line or mark" (
   seed: u64,

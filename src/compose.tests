@@ -23,10 +23,3 @@ test "fields are followed by name and type" {
   expect fields_of(compose(earlier, later), "x")
     == ["A next -> p", "int count -> q", "A[] kept -> r", "int size -> b"]
 }
-
-test "a later map's source file counts if it's Kotlin's, or if the class wasn't renamed" {
-  name = each("Late.kt", "Late.java", "Late.kts", "Late.KT", "SourceFile")
-  file = "# \{\"id\":\"sourceFile\",\"fileName\":\"{name}\"}"
-  combined = compose_all([read_map("A -> a:"), read_map("a -> x:\n{file}\nB -> y:\n{file}")])
-  expect combined.source_files.keys().join(" ") == if name == "Late.kt" { "A B" } else { "B" }
-}

@@ -1,7 +1,5 @@
 import ./helpers { read_maps }
-import ./map_reader { read_map }
 import ./samples { first_map, second_map }
-import ./source_files { listed_files }
 
 fn frame_text(frame: Frame) -> Text {
   "{frame.class}.{frame.method}" + (frame.line.map(line => ":{line}") else "")
@@ -42,13 +40,6 @@ test "each candidate for a folded call goes with each for its caller" {
 
 test "overloads that look the same are shown once" {
   expect candidates_of(["A -> a:\n void p(int) -> a\n void p() -> a"], "a", "a", none) == ["A.p"]
-}
-
-test "classes and their files" {
-  maps = [read_map(first_map), read_map(second_map)]
-  expect restore_class(maps, "z") == "com.shop.OutOfStock"
-  expect listed_files(maps).get("com.shop.Cart") == "Cart.kt"
-  expect listed_files(maps).get("com.shop.Item") is none
 }
 
 test "an original range that starts at 0 only lacks its first line" {

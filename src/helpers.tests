@@ -4,6 +4,7 @@ import ./compose { compose_all }
 import ./map_reader { read_map }
 import ./map_writer { write_map }
 import ./mapping { Mapping }
+import ./samples { first_map, second_map, shop_map }
 import ./traces { restore_trace }
 
 pub fn read_maps(texts: [Str]) -> List<Mapping> { texts.map(text => read_map(text)) }
@@ -17,6 +18,10 @@ pub fn saved(maps: [Mapping]) -> Mapping { read_map(combined_text(maps)) }
 pub fn restored(map_texts: [Str], trace: Str) -> Text {
   restore_trace(read_maps(map_texts), trace).utf8_lossy()
 }
+
+pub fn restored_by_both(text: Str) -> Text { restored([first_map, second_map], text) }
+
+pub fn restored_in_shop(text: Str) -> Text { restored([shop_map], text) }
 
 pub fn without_file_names(text: [u8]) -> List<Text> {
   text.utf8_lossy().lines().map(line => {

@@ -1,9 +1,100 @@
-// Puts traces behind the prefixes of several kinds of log, and checks which causes are restored.
-import ./helpers { restored }
+// Puts traces behind the prefixes of several kinds of log, and checks that their causes are
+// restored and their prefixes kept.
+import server/scenarios { CommandResult, run_command, write_file }
+import ./helpers { restored, restored_by_both, restored_in_shop }
+import ./main { restore_with, with_tool }
 import ./map_reader { read_map }
-import ./samples { noted_map }
+import ./samples { build_41_map, noted_map, pay_map }
 import ./trace_lines
 import ./traces { restore_trace }
+
+test "a log's prefix and a line's ending go on each line" {
+  log = "01-09 10:00:00.000  812  812 E AndroidRuntime: "
+  expect restored_by_both("{log}z: sold\r\n{log}\tat x.m(:1)\r\n")
+    == [
+      "{log}com.shop.OutOfStock: sold\r\n",
+      "{log}\tat com.shop.Item.check(Item.java:7)\r\n",
+      "{log}\tat com.shop.Cart.add(Cart.kt:23)\r\n",
+    ].join("")
+}
+
+test "a cause with no frames of its own is restored behind a log's prefix" {
+  earlier = "01-09 10:00:00.123  4242  4242 E AndroidRuntime:"
+  later = "01-09 10:00:00.124  4242  4242 E AndroidRuntime:"
+  expect restored_in_shop("""
+    {earlier} java.lang.IllegalStateException: pay failed
+    {earlier} \tat a.b.a(SourceFile:2)
+    {later} Caused by: a.d: sold out
+    {later} \t... 2 more
+    """)
+    == """
+      {earlier} java.lang.IllegalStateException: pay failed
+      {earlier} \tat com.shop.Cart.pay(Cart.java:21)
+      {later} Caused by: com.shop.OutOfStock: sold out
+      {later} \t... 2 more
+      """
+}
+
+test "a cause is restored when the next frame has another prefix" {
+  expect restored_in_shop("""
+    E AndroidRuntime: \tat a.b.a(SourceFile:1)
+    E AndroidRuntime: \tSuppressed: a.d
+    E AndroidRuntime: \t\t... 1 more
+    E AndroidRuntime: Caused by: a.d: sold out
+    E AndroidRuntime: \t... 1 more
+    W System.err: a.d: again
+    W System.err: \tat a.b.a(SourceFile:3)
+    """)
+    == """
+      E AndroidRuntime: \tat com.shop.Cart.pay(Cart.java:20)
+      E AndroidRuntime: \tSuppressed: com.shop.OutOfStock
+      E AndroidRuntime: \t\t... 1 more
+      E AndroidRuntime: Caused by: com.shop.OutOfStock: sold out
+      E AndroidRuntime: \t... 1 more
+      W System.err: com.shop.OutOfStock: again
+      W System.err: \tat com.shop.Cart.pay(Cart.java:22)
+      """
+}
+
+test "a cause that's quoted in a message stays" {
+  quoted = "E AndroidRuntime: Caused by: java.lang.Error: Caused by: a.d: quoted\n"
+  expect restored_in_shop("E AndroidRuntime: \tat a.b.a(SourceFile:1)\n{quoted}")
+    == "E AndroidRuntime: \tat com.shop.Cart.pay(Cart.java:20)\n{quoted}"
+}
+
+test "a prefixed cause stays if no frame shows where its prefix ends" {
+  expect restored_in_shop("E AndroidRuntime: Caused by: a.d: sold out\nCaused by: a.d: sold out\n")
+    == "E AndroidRuntime: Caused by: a.d: sold out\nCaused by: com.shop.OutOfStock: sold out\n"
+}
+
+test "a class loader doesn't take in the rest of a log's prefix" {
+  log = "10:00:00.123  at    com.shop    E  "
+  expect restored_in_shop("{log}\tat app//a.b.a(SourceFile:1)\n{log}Caused by: a.d")
+    == "{log}\tat app//com.shop.Cart.pay(Cart.java:20)\n{log}Caused by: com.shop.OutOfStock"
+}
+
+test "an exception is restored when the time gets longer before its first frame" {
+  expect restored_in_shop("9:59:59 Shop: a.d: sold\n10:00:00 Shop: \tat a.b.a(SourceFile:1)")
+    == "9:59:59 Shop: com.shop.OutOfStock: sold\n10:00:00 Shop: \tat com.shop.Cart.pay(Cart.java:20)"
+}
+
+test "a word of a message stays, though it begins where the next frame's prefix ends" {
+  log = "I Net: looking up a.d\nI Net: done\nE AndroidRuntime: \tat os.Looper.loop(Looper.java:7)"
+  expect restored_in_shop(log) == log
+}
+
+test "frames right after a bracketed time are restored through three maps" with scenarios {
+  with_tool(() => {
+    write_file("first", pay_map)
+    write_file("second", "a.b -> x:\n")
+    write_file("third", "x -> y:\n")
+    input = "[10:00:01] at a.b.a(SourceFile:2)\n[10:00:01] at y.a(SourceFile:3)\n"
+    stdout = "[10:00:01] at com.shop.Cart.pay(Cart.java:21)\n"
+      + "[10:00:01] at com.shop.Cart.pay(Cart.java:22)\n"
+    expect run_command("restore -m first -m second -m third", input: input)
+      == CommandResult { stdout }
+  })
+}
 
 const app_map = "app.Cart -> a.b:\n    1:3:void pay():20:22 -> a\napp.Sold -> a.d:\napp.Late -> e:"
 
@@ -203,6 +294,41 @@ test "a prefix may differ from the frame's in its words, if they're in the same 
   (start, frame_start) = each(("W Cart: ", "E Shop: "), ("id 9f3c ", "id 07b1 "))
   frame = "\n{frame_start}{Row.library_frame.before()}"
   expect restored_in_app("{start}a.d: sold out{frame}") == "{start}app.Sold: sold out{frame}"
+}
+
+test "a log's prefix stays, though it's a class's short name" with scenarios {
+  with_tool(() => {
+    input = """
+      E: java.lang.IllegalStateException: empty
+      E: \tat a.b.a(S:2)
+      E: Caused by: E: gone
+      E: \t... 3 more
+      a.b: starting
+      a.b: a.d: sold out
+      a.b: \tat a.b.a(S:3)
+      a.b: \t... 3 more
+      a.b: done
+      E: no prefix
+      \tat a.b.a(S:1)
+
+      """
+    stdout = """
+      E: java.lang.IllegalStateException: empty
+      E: \tat com.shop.Cart.pay(Cart.java:21)
+      E: Caused by: com.shop.Wallet: gone
+      E: \t... 3 more
+      a.b: starting
+      a.b: com.shop.OutOfStock: sold out
+      a.b: \tat com.shop.Cart.pay(Cart.java:22)
+      a.b: \t... 3 more
+      a.b: done
+      com.shop.Wallet: no prefix
+      \tat com.shop.Cart.pay(Cart.java:20)
+
+      """
+
+    expect restore_with(build_41_map, input) == CommandResult { stdout }
+  })
 }
 
 // Parts of a prefix that would make an exception at the start of a line.

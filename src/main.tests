@@ -201,55 +201,11 @@ test "a script's stack stays as it is" with scenarios {
   })
 }
 
-test "a trace's Kotlin file is kept for the frame's own class" with scenarios {
-  with_tool(() => {
-    map = """
-      com.shop.Cart -> a.b:
-          1:3:void pay():20:22 -> a
-          4:4:void com.shop.Item.check():7:7 -> a
-          4:4:void pay():23 -> a
-      com.shop.Till -> a.e:
-      # \{"id":"sourceFile","fileName":"Tills.kt"}
-
-      """
-    input = """
-      \tat a.b.a(Models.kt:2)
-      \tat a.b.a(Models.kt:4)
-      \tat a.b.a(b.java:1)
-      \tat a.e.run(Models.kt:9)
-
-      """
-    stdout = """
-      \tat com.shop.Cart.pay(Models.kt:21)
-      \tat com.shop.Item.check(Item.java:7)
-      \tat com.shop.Cart.pay(Models.kt:23)
-      \tat com.shop.Cart.pay(Cart.java:20)
-      \tat com.shop.Till.run(Tills.kt:9)
-
-      """
-
-    expect restore_with(map, input) == CommandResult { stdout }
-  })
-}
-
 test "a folded call is shown with a caller whose lines weren't changed" with scenarios {
   with_tool(() => {
     members = "    4:4:void com.shop.Item.check():7:7 -> a\n    4:4:void pay() -> a\n"
     stdout = "\tat com.shop.Item.check(Item.java:7)\n\tat com.shop.Cart.pay(Cart.java:4)\n"
     expect restore_with("com.shop.Cart -> a.b:\n{members}", "\tat a.b.a(SourceFile:4)\n")
-      == CommandResult { stdout }
-  })
-}
-
-test "frames right after a bracketed time are restored through three maps" with scenarios {
-  with_tool(() => {
-    write_file("first", pay_map)
-    write_file("second", "a.b -> x:\n")
-    write_file("third", "x -> y:\n")
-    input = "[10:00:01] at a.b.a(SourceFile:2)\n[10:00:01] at y.a(SourceFile:3)\n"
-    stdout = "[10:00:01] at com.shop.Cart.pay(Cart.java:21)\n"
-      + "[10:00:01] at com.shop.Cart.pay(Cart.java:22)\n"
-    expect run_command("restore -m first -m second -m third", input: input)
       == CommandResult { stdout }
   })
 }
@@ -273,84 +229,6 @@ test "joined traces are each restored, and keep their byte-order marks" with sce
       \u{feff}\tat com.shop.Item.check(Item.java:7)
       \tat com.shop.Cart.pay(Cart.java:23)
       \u{feff}Build-Id: 41
-
-      """
-
-    expect restore_with(build_41_map, input) == CommandResult { stdout }
-  })
-}
-
-test "a later map's Kotlin file counts for a class that the first tool renamed" with scenarios {
-  with_tool(() => {
-    write_two_tools_maps()
-    expect run_command("compose first second -o both") == CommandResult {}
-    input = """
-      \tat x.m(SourceFile:12)
-      \tat x.m(SourceFile:14)
-      \tat z.run(SourceFile:9)
-      \tat w.run(SourceFile:3)
-
-      """
-    stdout = """
-      \tat com.shop.Cart.pay(Models.kt:21)
-      \tat com.shop.Item.check(Stock.kt:7)
-      \tat com.shop.Cart.pay(Models.kt:23)
-      \tat com.shop.Till.run(Tills.kt:9)
-      \tat com.shop.Main.run(Main.java:3)
-
-      """
-
-    expect run_command("restore {each("-m first -m second", "-m both")}", input: input)
-      == CommandResult { stdout }
-  })
-}
-
-test "a true third map passes after the combined map, which keeps those files" with scenarios {
-  with_tool(() => {
-    write_two_tools_maps()
-    write_file("third", "x -> r:\n    1:7:void m():11:17 -> k\n")
-    expect run_command("compose first second -o both") == CommandResult {}
-    input = "\tat r.k(SourceFile:4)\n\tat r.k(SourceFile:6)\n\tat w.run(SourceFile:3)\n"
-    stdout = """
-      \tat com.shop.Item.check(Stock.kt:7)
-      \tat com.shop.Cart.pay(Models.kt:23)
-      \tat com.shop.Cart.add(Models.kt:31)
-      \tat com.shop.Main.run(Main.java:3)
-
-      """
-
-    expect run_command("restore -m both -m third", input: input) == CommandResult { stdout }
-  })
-}
-
-test "a log's prefix stays, though it's a class's short name" with scenarios {
-  with_tool(() => {
-    input = """
-      E: java.lang.IllegalStateException: empty
-      E: \tat a.b.a(S:2)
-      E: Caused by: E: gone
-      E: \t... 3 more
-      a.b: starting
-      a.b: a.d: sold out
-      a.b: \tat a.b.a(S:3)
-      a.b: \t... 3 more
-      a.b: done
-      E: no prefix
-      \tat a.b.a(S:1)
-
-      """
-    stdout = """
-      E: java.lang.IllegalStateException: empty
-      E: \tat com.shop.Cart.pay(Cart.java:21)
-      E: Caused by: com.shop.Wallet: gone
-      E: \t... 3 more
-      a.b: starting
-      a.b: com.shop.OutOfStock: sold out
-      a.b: \tat com.shop.Cart.pay(Cart.java:22)
-      a.b: \t... 3 more
-      a.b: done
-      com.shop.Wallet: no prefix
-      \tat com.shop.Cart.pay(Cart.java:20)
 
       """
 

@@ -43,6 +43,16 @@ pub const restored_crash = "com.shop.OutOfStock: sold\n"
 
 pub const pay_map = "com.shop.Cart -> a.b:\n    1:3:void pay():20:22 -> a\n"
 
+pub const shop_map = """
+  com.shop.Cart -> a.b:
+      1:3:void pay():20:22 -> a
+      4:4:void com.shop.Item.check():7:7 -> a
+      4:4:void pay():23 -> a
+      5:6:void total():40:41 -> a
+      1:1:void adds up():60:60 -> my test
+  com.shop.OutOfStock -> a.d:
+  """
+
 pub const build_41_map = """
   # build_id: 41
   com.shop.Cart -> a.b:

@@ -1,10 +1,135 @@
-// Follows each of an app's classes through its tools, and checks which file it's given.
+// Tests which file a call is shown with: one that a map gives, the trace's own, or a guess.
 import random
-import ./helpers { saved }
+import server/scenarios { CommandResult, run_command, write_file }
+import ./compose { compose_all }
+import ./helpers { restored_by_both, saved }
+import ./main { restore_with, with_tool, write_two_tools_maps }
 import ./map_reader { read_map }
 import ./mapping { Mapping }
+import ./model
+import ./random_maps { MapCount, every_frame, maps_of, random_models, trace_line }
+import ./samples { first_map, second_map }
 import ./traces { restore_trace }
 
+test "the source file" {
+  expect restored_by_both("at y.hashCode(Native Method)")
+    == "at com.shop.Item.hashCode(Native Method)"
+  expect restored_by_both("at y.m(Item.kt:1)") == "at com.shop.Item.price(Item.kt:12)"
+  expect guess_source_file("app.MainKt$run$1", "Main.kt") == "Main.kt"
+  expect guess_source_file("app.Main$1", each("a.java", "Main", "")) == "Main.java"
+  expect guess_source_file("app.$Proxy", "") == "$Proxy.java"
+}
+
+test "classes and their files" {
+  maps = [read_map(first_map), read_map(second_map)]
+  expect restore_class(maps, "z") == "com.shop.OutOfStock"
+  expect listed_files(maps).get("com.shop.Cart") == "Cart.kt"
+  expect listed_files(maps).get("com.shop.Item") is none
+}
+
+test "a trace's Kotlin file is kept for the frame's own class" with scenarios {
+  with_tool(() => {
+    map = """
+      com.shop.Cart -> a.b:
+          1:3:void pay():20:22 -> a
+          4:4:void com.shop.Item.check():7:7 -> a
+          4:4:void pay():23 -> a
+      com.shop.Till -> a.e:
+      # \{"id":"sourceFile","fileName":"Tills.kt"}
+
+      """
+    input = """
+      \tat a.b.a(Models.kt:2)
+      \tat a.b.a(Models.kt:4)
+      \tat a.b.a(b.java:1)
+      \tat a.e.run(Models.kt:9)
+
+      """
+    stdout = """
+      \tat com.shop.Cart.pay(Models.kt:21)
+      \tat com.shop.Item.check(Item.java:7)
+      \tat com.shop.Cart.pay(Models.kt:23)
+      \tat com.shop.Cart.pay(Cart.java:20)
+      \tat com.shop.Till.run(Tills.kt:9)
+
+      """
+
+    expect restore_with(map, input) == CommandResult { stdout }
+  })
+}
+
+test "a Kotlin file stays on the calls of the frame's own class, and on no others" (
+  seed: u64,
+  count: MapCount,
+) {
+  models = random_models(seed, count)
+
+  // A blank file is none, so these maps give no class a file.
+  maps = models.map(each => read_map(each.map_text("")))
+  combined = [saved(maps)]
+  for frame in every_frame() {
+    text = trace_line(frame).replace("SourceFile", "Models.kt")
+    restored = restore_trace(maps, text)
+    expect restore_trace(combined, text) == restored
+
+    own_class = model.original_class(models, frame.class)
+    for line in restored.utf8_lossy().lines()[1..] {
+      expect line.contains("(Models.kt") == line.starts_with("\tat {own_class}.")
+    }
+  }
+}
+
+test "a later map's source file counts if it's Kotlin's, or if the class wasn't renamed" {
+  name = each("Late.kt", "Late.java", "Late.kts", "Late.KT", "SourceFile")
+  file = "# \{\"id\":\"sourceFile\",\"fileName\":\"{name}\"}"
+  combined = compose_all([read_map("A -> a:"), read_map("a -> x:\n{file}\nB -> y:\n{file}")])
+  expect combined.source_files.keys().join(" ") == if name == "Late.kt" { "A B" } else { "B" }
+}
+
+test "a later map's Kotlin file counts for a class that the first tool renamed" with scenarios {
+  with_tool(() => {
+    write_two_tools_maps()
+    expect run_command("compose first second -o both") == CommandResult {}
+    input = """
+      \tat x.m(SourceFile:12)
+      \tat x.m(SourceFile:14)
+      \tat z.run(SourceFile:9)
+      \tat w.run(SourceFile:3)
+
+      """
+    stdout = """
+      \tat com.shop.Cart.pay(Models.kt:21)
+      \tat com.shop.Item.check(Stock.kt:7)
+      \tat com.shop.Cart.pay(Models.kt:23)
+      \tat com.shop.Till.run(Tills.kt:9)
+      \tat com.shop.Main.run(Main.java:3)
+
+      """
+
+    expect run_command("restore {each("-m first -m second", "-m both")}", input: input)
+      == CommandResult { stdout }
+  })
+}
+
+test "a true third map passes after the combined map, which keeps those files" with scenarios {
+  with_tool(() => {
+    write_two_tools_maps()
+    write_file("third", "x -> r:\n    1:7:void m():11:17 -> k\n")
+    expect run_command("compose first second -o both") == CommandResult {}
+    input = "\tat r.k(SourceFile:4)\n\tat r.k(SourceFile:6)\n\tat w.run(SourceFile:3)\n"
+    stdout = """
+      \tat com.shop.Item.check(Stock.kt:7)
+      \tat com.shop.Cart.pay(Models.kt:23)
+      \tat com.shop.Cart.add(Models.kt:31)
+      \tat com.shop.Main.run(Main.java:3)
+
+      """
+
+    expect run_command("restore -m both -m third", input: input) == CommandResult { stdout }
+  })
+}
+
+// The test below follows each of these classes through its tools.
 const originals: List<Text> = ["Cart", "Item", "Main"]
 
 // `file` is the one that the class should be shown with, going by the tools so far.

@@ -1,9 +1,7 @@
-import ./helpers { read_maps, restored }
+import ./helpers { read_maps, restored_by_both, restored_in_shop }
 import ./map_reader { read_map }
 import ./marks { marks_in }
-import ./samples { first_map, noted_map, second_map }
-
-fn restored_by_both(text: Str) -> Text { restored([first_map, second_map], text) }
+import ./samples { first_map, noted_map, second_map, shop_map }
 
 test "a whole trace" {
   crash = """
@@ -33,25 +31,6 @@ test "candidates are numbered" {
       "\tat com.shop.Cart.add(Cart.kt) [candidate 1 of 2]",
       "\tat com.shop.Cart.total(Cart.kt) [candidate 2 of 2]",
     ].join("\n")
-}
-
-test "a log's prefix and a line's ending go on each line" {
-  log = "01-09 10:00:00.000  812  812 E AndroidRuntime: "
-  expect restored_by_both("{log}z: sold\r\n{log}\tat x.m(:1)\r\n")
-    == [
-      "{log}com.shop.OutOfStock: sold\r\n",
-      "{log}\tat com.shop.Item.check(Item.java:7)\r\n",
-      "{log}\tat com.shop.Cart.add(Cart.kt:23)\r\n",
-    ].join("")
-}
-
-test "the source file" {
-  expect restored_by_both("at y.hashCode(Native Method)")
-    == "at com.shop.Item.hashCode(Native Method)"
-  expect restored_by_both("at y.m(Item.kt:1)") == "at com.shop.Item.price(Item.kt:12)"
-  expect guess_source_file("app.MainKt$run$1", "Main.kt") == "Main.kt"
-  expect guess_source_file("app.Main$1", each("a.java", "Main", "")) == "Main.java"
-  expect guess_source_file("app.$Proxy", "") == "$Proxy.java"
 }
 
 test "a bare word is only an exception above a frame" {
@@ -150,18 +129,6 @@ test "a short name in a message stays, whatever is around it" (scraps: List<Scra
     == concat([start, original, ":", message, frame])
 }
 
-const shop_map = """
-  com.shop.Cart -> a.b:
-      1:3:void pay():20:22 -> a
-      4:4:void com.shop.Item.check():7:7 -> a
-      4:4:void pay():23 -> a
-      5:6:void total():40:41 -> a
-      1:1:void adds up():60:60 -> my test
-  com.shop.OutOfStock -> a.d:
-  """
-
-fn restored_in_shop(text: Str) -> Text { restored([shop_map], text) }
-
 test restored_in_shop {
   "  at a.b.a (SourceFile:2)"        => "  at com.shop.Cart.pay (Cart.java:21)"
   "  at a.b.toString (SourceFile:9)" => "  at com.shop.Cart.toString (Cart.java:9)"
@@ -181,55 +148,6 @@ test "blanks before a parenthesis go on each folded call and each candidate" {
     ].join("")
 }
 
-test "a cause with no frames of its own is restored behind a log's prefix" {
-  earlier = "01-09 10:00:00.123  4242  4242 E AndroidRuntime:"
-  later = "01-09 10:00:00.124  4242  4242 E AndroidRuntime:"
-  expect restored_in_shop("""
-    {earlier} java.lang.IllegalStateException: pay failed
-    {earlier} \tat a.b.a(SourceFile:2)
-    {later} Caused by: a.d: sold out
-    {later} \t... 2 more
-    """)
-    == """
-      {earlier} java.lang.IllegalStateException: pay failed
-      {earlier} \tat com.shop.Cart.pay(Cart.java:21)
-      {later} Caused by: com.shop.OutOfStock: sold out
-      {later} \t... 2 more
-      """
-}
-
-test "a cause is restored when the next frame has another prefix" {
-  expect restored_in_shop("""
-    E AndroidRuntime: \tat a.b.a(SourceFile:1)
-    E AndroidRuntime: \tSuppressed: a.d
-    E AndroidRuntime: \t\t... 1 more
-    E AndroidRuntime: Caused by: a.d: sold out
-    E AndroidRuntime: \t... 1 more
-    W System.err: a.d: again
-    W System.err: \tat a.b.a(SourceFile:3)
-    """)
-    == """
-      E AndroidRuntime: \tat com.shop.Cart.pay(Cart.java:20)
-      E AndroidRuntime: \tSuppressed: com.shop.OutOfStock
-      E AndroidRuntime: \t\t... 1 more
-      E AndroidRuntime: Caused by: com.shop.OutOfStock: sold out
-      E AndroidRuntime: \t... 1 more
-      W System.err: com.shop.OutOfStock: again
-      W System.err: \tat com.shop.Cart.pay(Cart.java:22)
-      """
-}
-
-test "a cause that's quoted in a message stays" {
-  quoted = "E AndroidRuntime: Caused by: java.lang.Error: Caused by: a.d: quoted\n"
-  expect restored_in_shop("E AndroidRuntime: \tat a.b.a(SourceFile:1)\n{quoted}")
-    == "E AndroidRuntime: \tat com.shop.Cart.pay(Cart.java:20)\n{quoted}"
-}
-
-test "a prefixed cause stays if no frame shows where its prefix ends" {
-  expect restored_in_shop("E AndroidRuntime: Caused by: a.d: sold out\nCaused by: a.d: sold out\n")
-    == "E AndroidRuntime: Caused by: a.d: sold out\nCaused by: com.shop.OutOfStock: sold out\n"
-}
-
 // A shrinker can be told to put any text, such as the app's version, in place of the file's name.
 test "a frame's file may have parentheses" {
   file = each("Shop 4.2 (41)", ":com.shop@41@4.2 (040400-3114)")
@@ -240,12 +158,6 @@ test "a frame's file may have parentheses" {
 test "a file's path in a message isn't a frame" {
   line = "java.io.IOException: at /data/user/0/a.b.db (No such file or directory)"
   expect restored_in_shop(line) == line
-}
-
-test "a class loader doesn't take in the rest of a log's prefix" {
-  log = "10:00:00.123  at    com.shop    E  "
-  expect restored_in_shop("{log}\tat app//a.b.a(SourceFile:1)\n{log}Caused by: a.d")
-    == "{log}\tat app//com.shop.Cart.pay(Cart.java:20)\n{log}Caused by: com.shop.OutOfStock"
 }
 
 test "a frame's location ends at the parenthesis that pairs with its first" {
@@ -262,16 +174,6 @@ test "a cause is restored though its message quotes one of the app's frames" {
   frame = "E Shop: \tat os.Looper.loop(Looper.java:7)\n"
   expect restored_in_shop("{frame}E Shop: Caused by: a.d: lost: at a.b.a(SourceFile:2)")
     == "{frame}E Shop: Caused by: com.shop.OutOfStock: lost: at com.shop.Cart.pay(Cart.java:21)"
-}
-
-test "an exception is restored when the time gets longer before its first frame" {
-  expect restored_in_shop("9:59:59 Shop: a.d: sold\n10:00:00 Shop: \tat a.b.a(SourceFile:1)")
-    == "9:59:59 Shop: com.shop.OutOfStock: sold\n10:00:00 Shop: \tat com.shop.Cart.pay(Cart.java:20)"
-}
-
-test "a word of a message stays, though it begins where the next frame's prefix ends" {
-  log = "I Net: looking up a.d\nI Net: done\nE AndroidRuntime: \tat os.Looper.loop(Looper.java:7)"
-  expect restored_in_shop(log) == log
 }
 
 // That's how lines end when `adb shell logcat` is saved on Windows.
