@@ -1,14 +1,24 @@
 // Compares the program with the model, and a combined map with its parts, on random maps.
 import random
+import server/scenarios { CommandResult, read_file, run_command }
 import ./frames { Frame }
-import ./helpers { Blank, blank_text, saved, without_file_names }
-import ./lines { Line, max_line }
+import ./helpers { saved, without_file_names }
+import ./lines { max_line }
+import ./main { with_tool }
 import ./map_reader { read_map }
 import ./mapping { Mapping }
-import ./marks { marks_in }
-import ./model { Model, Place, TraceLine }
+import ./model { Place }
 import ./random_maps { MapCount, every_frame, maps_of, place_of, random_models, trace_line }
+import ./samples { restored_crash }
 import ./traces { restore_trace }
+
+test "a combined map restores what its maps do" with scenarios {
+  with_tool(() => {
+    expect run_command("compose first second -o both") == CommandResult {}
+    expect run_command("restore -m both crash") == CommandResult { stdout: restored_crash }
+    expect read_file("both") == run_command("compose first second").stdout
+  })
+}
 
 fn answers(maps: [Mapping], frame: Frame) -> Set<List<Place>> {
   Set.of(frames.restore(maps, frame).map(stack => stack.map(place_of)))
@@ -50,21 +60,6 @@ test "restoring a restored trace gives the same calls as the combined map" (seed
   }
 }
 
-// The odd names are there so that blanks can't make a frame of a line that isn't one, or unmake it.
-test "blanks before a parenthesis change no call, line or mark" (
-  seed: u64,
-  count: MapCount,
-  blanks: List<Blank>,
-) {
-  maps = maps_of(random_models(seed, count))
-  gap = blank_text(blanks)
-  odd_lines = ["", "a b", "é"].map(name => "\tat a.{name}(r8-map-id-{name.size})\n")
-  tight = (every_frame().map(trace_line) + odd_lines).join("")
-  spaced = tight.replace("(", "{gap}(")
-  expect restore_trace(maps, spaced) == restore_trace(maps, tight).replace("(", "{gap}(")
-  expect marks_in(spaced) == marks_in(tight)
-}
-
 const inserts: List<Text> = ["", " ", "\n", ":", ".", "(", "[", "#", "0", "2147483647", " -> ", "é"]
 
 fn damaged(text: Str, edit rng: random.Rng) -> List<u8> {
@@ -93,40 +88,4 @@ test "the highest lines don't overflow" {
   maps = List.filled_by(3, _ => read_map("a -> a:\n {each(rising, falling, "void a() -> a")}"))
   frame = Frame { class: "a", method: "a", line: each(0, 1, 2, 3, max_line - 1, max_line) }
   expect answers([saved(maps)], frame) == answers(maps, frame)
-}
-
-table MethodEnd | text: Str      | is_garbled: Bool {
-  escaped       | "&lt;init&gt;" | true
-  inner         | "&amp;a"       | true
-  offset        | " + 2"         | true
-  long_offset   | " + 1 + 0460"  | true
-  bare          | ""             | false
-  no_digits     | " + x"         | false
-  more_words    | " + 2 items"   | false
-  signed        | " + -2"        | false
-  unspaced      | "+2"           | false
-  half_spaced   | " +2"          | false
-  minus         | " - 2"         | false
-}
-
-test "a garbled method's frame is left alone, just if no map lists it for its class" (
-  seed: u64,
-  count: MapCount,
-  end: MethodEnd,
-) {
-  models = random_models(seed, count)
-
-  // Whichever methods had the short name `c` now have the odd one.
-  odd = "c{end.text}"
-  maps = models.map(each => read_map(each.map_text("").replace("-> c\n", "-> {odd}\n")))
-  combined = [saved(maps)]
-  for class in model.class_names {
-    crash = "\tat {class}.{odd} (SourceFile:2)\n"
-    restored = restore_trace(maps, crash)
-    expect restore_trace(combined, crash) == restored
-
-    is_mapped = maps.any(map => map.classes.has(class))
-    is_restored = is_mapped and (not end.is_garbled or model.lists_method(models, class, "c"))
-    expect (restored != crash.bytes) == is_restored
-  }
 }

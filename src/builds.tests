@@ -1,6 +1,6 @@
 import random
 import server/scenarios { CommandResult, read_file, run_command, write_file }
-import ./compose { compose, compose_all }
+import ./compose { compose }
 import ./helpers { read_maps, saved }
 import ./main { refusal, with_tool, write_two_tools_maps }
 import ./map_reader { read_map }

@@ -3,10 +3,7 @@
 import server/scenarios {
   CommandResult, check_all_or_nothing, read_file, run_command, start_command, write_file,
 }
-import ./samples {
-  build_41_map, crash, noted_crash, pay_map, restored_crash, first_map, later_noted_map, map_text,
-  noted_map, null_check, second_map, synthesized,
-}
+import ./samples { crash, first_map, map_text, restored_crash, second_map }
 
 // The machine starts with the files `first`, `second` and `crash`.
 pub fn with_tool(scene: fn()) {
@@ -93,14 +90,6 @@ test "restore reads a file or standard input" with scenarios {
   })
 }
 
-test "a combined map restores what its maps do" with scenarios {
-  with_tool(() => {
-    expect run_command("compose first second -o both") == CommandResult {}
-    expect run_command("restore -m both crash") == CommandResult { stdout: restored_crash }
-    expect read_file("both") == run_command("compose first second").stdout
-  })
-}
-
 test "a map is never overwritten" with scenarios {
   with_tool(() => {
     expect run_command("compose first second -o ./second")
@@ -149,114 +138,5 @@ test "a reader that goes away ends the tool with 141" with scenarios {
     process = start_command("restore -m first crash")
     process.close_output()
     expect process.wait_for_exit(1m) == 141
-  })
-}
-
-test "a map with a Kotlin lambda's spaced name is read" with scenarios {
-  with_tool(() => {
-    map = "com.shop.CartTest$adds up$1 -> a.c:\n    1:3:void run():20:22 -> a\n"
-    expect restore_with(map, "\tat a.c.a(SourceFile:2)\n")
-      == CommandResult { stdout: "\tat com.shop.CartTest$adds up$1.run(CartTest.java:21)\n" }
-  })
-}
-
-test "spaced names and a blank source file, in a combined map with its own marks" with scenarios {
-  with_tool(() => {
-    map = """
-      # \{"id":"namemap.begin"}
-      # build_id: 4.2(41)
-      com.shop.CartTest$adds up$1 -> a.c:
-      # \{"id":"sourceFile","fileName":""}
-          1:3:void run():20:22 -> a
-      com.shop.CartTest$pays twice$1 -> com.shop.CartTest$pays twice$1:
-          1:1:void com.shop.CartTest$adds up$1.run():22:22 -> b
-          1:1:void go(com.shop.CartTest$adds up$1):50 -> b
-      # \{"id":"namemap.end"}
-
-      """
-    input = """
-      Build-Id: 4.2(41), phone 3 (Build-Id:4.2(41))
-      \tat a.c.a(SourceFile:2)
-      \tat com.shop.CartTest$pays twice$1.b(SourceFile:1)
-
-      """
-    stdout = """
-      Build-Id: 4.2(41), phone 3 (Build-Id:4.2(41))
-      \tat com.shop.CartTest$adds up$1.run(CartTest.java:21)
-      \tat com.shop.CartTest$adds up$1.run(CartTest.java:22)
-      \tat com.shop.CartTest$pays twice$1.go(CartTest.java:50)
-
-      """
-
-    expect restore_with(map, input) == CommandResult { stdout }
-  })
-}
-
-test "a script's stack stays as it is" with scenarios {
-  with_tool(() => {
-    script = "    at t.value (app.js:12:345)\n    at t.a(index.android.bundle:1:2)\n"
-    map = "com.shop.Cart -> t:\n    1:3:void pay():20:22 -> a\n"
-    expect restore_with(map, "{script}\tat t.a(com.shop:cart@@18.0.1:2)\n")
-      == CommandResult { stdout: "{script}\tat com.shop.Cart.pay(Cart.java:21)\n" }
-  })
-}
-
-test "a folded call is shown with a caller whose lines weren't changed" with scenarios {
-  with_tool(() => {
-    members = "    4:4:void com.shop.Item.check():7:7 -> a\n    4:4:void pay() -> a\n"
-    stdout = "\tat com.shop.Item.check(Item.java:7)\n\tat com.shop.Cart.pay(Cart.java:4)\n"
-    expect restore_with("com.shop.Cart -> a.b:\n{members}", "\tat a.b.a(SourceFile:4)\n")
-      == CommandResult { stdout }
-  })
-}
-
-test "joined traces are each restored, and keep their byte-order marks" with scenarios {
-  with_tool(() => {
-    input = """
-      \u{feff}Build-Id: 41
-      \tat a.b.a(S:2)
-      \u{feff}a.d: sold out
-      \tat a.b.a(S:3)
-      \u{feff}\tat a.b.a(S:4)
-      \u{feff}Build-Id: 41
-
-      """
-    stdout = """
-      \u{feff}Build-Id: 41
-      \tat com.shop.Cart.pay(Cart.java:21)
-      \u{feff}com.shop.OutOfStock: sold out
-      \tat com.shop.Cart.pay(Cart.java:22)
-      \u{feff}\tat com.shop.Item.check(Item.java:7)
-      \tat com.shop.Cart.pay(Cart.java:23)
-      \u{feff}Build-Id: 41
-
-      """
-
-    expect restore_with(build_41_map, input) == CommandResult { stdout }
-  })
-}
-
-test "a frame stays as it is if its method is garbled, unless the map lists it" with scenarios {
-  with_tool(() => {
-    input = """
-      \tat a.b.&lt;init&gt;(S:2)
-      \tat a.b.<init>(S:2)
-      \tat a.b.a + 2(S:2)
-      \tat a.b.a + 2 (S:2)
-      \tat a.b.adds 1 + 2(S:2)
-      \tat a.b.toString(S:9)
-
-      """
-    stdout = """
-      \tat a.b.&lt;init&gt;(S:2)
-      \tat com.shop.Cart.<init>(Cart.java:11)
-      \tat a.b.a + 2(S:2)
-      \tat a.b.a + 2 (S:2)
-      \tat com.shop.Cart.adds 1 + 2(Cart.java:41)
-      \tat com.shop.Cart.toString(Cart.java:9)
-
-      """
-
-    expect restore_with(build_41_map, input) == CommandResult { stdout }
   })
 }

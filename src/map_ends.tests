@@ -1,4 +1,4 @@
-import server/scenarios { CommandResult, read_file, run_command, write_file }
+import server/scenarios { read_file, run_command, write_file }
 import ./main { refusal, restore_with, with_tool }
 import ./map_reader { read_map }
 import ./map_writer { write_map }

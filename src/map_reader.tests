@@ -1,4 +1,6 @@
+import server/scenarios { CommandResult }
 import ./lines { Line }
+import ./main { restore_with, with_tool }
 
 // Returns what `a.b` could mean at this line, in a map with these members of app.Main.
 fn meanings(member_lines: [Str], line: Line) -> List<Text> {
@@ -15,6 +17,15 @@ test "lines with one range are calls that were folded together" {
 test "a caller needs no original line if the call that was folded into it has one" {
   call = "1:2:void log(){each(":7", ":7:7", ":7:8", ":0")} -> b"
   expect meanings([call, "1:2:void run() -> b"], 1) == ["log in run"]
+}
+
+test "a folded call is shown with a caller whose lines weren't changed" with scenarios {
+  with_tool(() => {
+    members = "    4:4:void com.shop.Item.check():7:7 -> a\n    4:4:void pay() -> a\n"
+    stdout = "\tat com.shop.Item.check(Item.java:7)\n\tat com.shop.Cart.pay(Cart.java:4)\n"
+    expect restore_with("com.shop.Cart -> a.b:\n{members}", "\tat a.b.a(SourceFile:4)\n")
+      == CommandResult { stdout }
+  })
 }
 
 test "overloads that share a range are separate candidates" {
@@ -93,6 +104,46 @@ test "a class's name may have spaces, in a header, a parameter or a member's own
 
   symbol = class.methods["b"].owners[0].symbol
   expect symbol.class == name and symbol.name == "run" and symbol.parameters == "int,{name}[]"
+}
+
+test "a map with a Kotlin lambda's spaced name is read" with scenarios {
+  with_tool(() => {
+    map = "com.shop.CartTest$adds up$1 -> a.c:\n    1:3:void run():20:22 -> a\n"
+    expect restore_with(map, "\tat a.c.a(SourceFile:2)\n")
+      == CommandResult { stdout: "\tat com.shop.CartTest$adds up$1.run(CartTest.java:21)\n" }
+  })
+}
+
+test "spaced names and a blank source file, in a combined map with its own marks" with scenarios {
+  with_tool(() => {
+    map = """
+      # \{"id":"namemap.begin"}
+      # build_id: 4.2(41)
+      com.shop.CartTest$adds up$1 -> a.c:
+      # \{"id":"sourceFile","fileName":""}
+          1:3:void run():20:22 -> a
+      com.shop.CartTest$pays twice$1 -> com.shop.CartTest$pays twice$1:
+          1:1:void com.shop.CartTest$adds up$1.run():22:22 -> b
+          1:1:void go(com.shop.CartTest$adds up$1):50 -> b
+      # \{"id":"namemap.end"}
+
+      """
+    input = """
+      Build-Id: 4.2(41), phone 3 (Build-Id:4.2(41))
+      \tat a.c.a(SourceFile:2)
+      \tat com.shop.CartTest$pays twice$1.b(SourceFile:1)
+
+      """
+    stdout = """
+      Build-Id: 4.2(41), phone 3 (Build-Id:4.2(41))
+      \tat com.shop.CartTest$adds up$1.run(CartTest.java:21)
+      \tat com.shop.CartTest$adds up$1.run(CartTest.java:22)
+      \tat com.shop.CartTest$pays twice$1.go(CartTest.java:50)
+
+      """
+
+    expect restore_with(map, input) == CommandResult { stdout }
+  })
 }
 
 test "a map with a blank source file is read as if that line weren't there" {

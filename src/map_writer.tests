@@ -1,4 +1,4 @@
-import ./compose { compose, compose_all }
+import ./compose { compose }
 import ./helpers { combined_text, read_maps }
 import ./map_reader { Malformed, read_map }
 import ./samples {

@@ -1,4 +1,4 @@
-import server/scenarios { CommandResult, read_file, run_command, write_file }
+import server/scenarios { CommandResult, run_command, write_file }
 import ./helpers { Blank, blank_text, read_maps }
 import ./main { refusal, restore_with, with_tool }
 import ./samples { build_41_map, crash, pay_map, restored_crash, second_map }

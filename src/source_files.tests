@@ -7,7 +7,7 @@ import ./main { restore_with, with_tool, write_two_tools_maps }
 import ./map_reader { read_map }
 import ./mapping { Mapping }
 import ./model
-import ./random_maps { MapCount, every_frame, maps_of, random_models, trace_line }
+import ./random_maps { MapCount, every_frame, random_models, trace_line }
 import ./samples { first_map, second_map }
 import ./traces { restore_trace }
 
