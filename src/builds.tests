@@ -4,7 +4,7 @@ import ./compose { compose }
 import ./helpers { read_maps, saved }
 import ./main { refusal, with_tool, write_two_tools_maps }
 import ./map_reader { read_map }
-import ./samples { first_map, restored_crash, second_map }
+import ./samples { first_map, pay_map, restored_crash, second_map, stand_in_map }
 
 fn check_texts(texts: [Str], wanted: Str? = none) { check_maps(read_maps(texts), wanted) }
 
@@ -49,6 +49,15 @@ test "without ids, class names show whether one map follows another" {
   }
 
   expect check_texts([first_map, "org.Other -> a:"]) fails Refusal { map: 1, reason: :unrelated }
+}
+
+test "maps that are given in the wrong order are refused" with scenarios {
+  with_tool(() => {
+    write_file("first", pay_map)
+    write_file("second", stand_in_map)
+    expect run_command("restore -m second -m first", input: "\tat x.m(SourceFile:12)\n")
+      == refusal(1, "first: this map's tool ran first, so it has to come before the other")
+  })
 }
 
 test "maps that only look wrong are accepted" {

@@ -1,11 +1,11 @@
 // Tests frames whose method's name a report has escaped, or added an offset to.
 import server/scenarios { CommandResult }
 import ./helpers { restored_in_shop, saved }
-import ./main { restore_with, with_tool }
+import ./main { refusal, restore_with, with_tool }
 import ./map_reader { read_map }
 import ./model
 import ./random_maps { MapCount, random_models }
-import ./samples { build_41_map }
+import ./samples { build_41_map, null_checked_map, pay_map }
 import ./traces { restore_trace }
 
 test "a frame stays as it is if its method is garbled, unless the map lists it" with scenarios {
@@ -36,6 +36,36 @@ test "a frame stays as it is if its method is garbled, unless the map lists it" 
 test "an exception is restored though the frame that its message quotes is garbled" {
   quote = ": lost: at a.b.{each("&lt;init&gt;", "&#60;init&#62;")}(S:2)"
   expect restored_in_shop("Caused by: a.d{quote}") == "Caused by: com.shop.OutOfStock{quote}"
+}
+
+test "it's a semicolon that makes a method look garbled, and not an ampersand" with scenarios {
+  with_tool(() => {
+    input = """
+      \tat a.b.a;b(S:2)\r
+      \tat a.b.a&b(S:2)\r
+      \tat app//a.b.a(S:4) ~[app.jar]\r
+      \tat a.b.wait(Native Method)\r
+
+      """
+    stdout = """
+      \tat a.b.a;b(S:2)\r
+      \tat com.shop.Cart.a&b(Cart.java:2)\r
+      \tat app//com.shop.Item.price(Item.java:7) ~[app.jar]\r
+      \tat app//com.shop.Cart.pay(Cart.java:23) ~[app.jar]\r
+      \tat com.shop.Cart.wait(Native Method)\r
+
+      """
+
+    expect restore_with(null_checked_map(), input) == CommandResult { stdout }
+  })
+}
+
+test "a garbled frame's R8 map id is still checked" with scenarios {
+  with_tool(() => {
+    input = "\tat a.b.a(r8-map-id-9f3c01a:2)\n\tat a.b.a + 2(r8-map-id-77aa:2)\n"
+    expect restore_with("# pg_map_id: 9f3c\n{pay_map}", input)
+      == refusal(1, "the trace is from R8 map 77aa, not 9f3c")
+  })
 }
 
 table MethodEnd | text: Str      | is_garbled: Bool {

@@ -4,7 +4,7 @@ import server/scenarios { CommandResult, run_command, write_file }
 import ./helpers { restored, restored_by_both, restored_in_shop }
 import ./main { restore_with, with_tool }
 import ./map_reader { read_map }
-import ./samples { build_41_map, noted_map, pay_map }
+import ./samples { build_41_map, noted_map, null_checked_map, pay_map }
 import ./trace_lines
 import ./traces { restore_trace }
 
@@ -328,6 +328,31 @@ test "a log's prefix stays, though it's a class's short name" with scenarios {
       """
 
     expect restore_with(build_41_map, input) == CommandResult { stdout }
+  })
+}
+
+test "a prefix that reads as a null pointer is none, though one may follow it" with scenarios {
+  with_tool(() => {
+    prefix = "java.lang.NullPointerException:"
+    input = """
+      {prefix} starting
+      {prefix} \tat a.b.a(S:4)
+      {prefix} java.lang.NullPointerException
+      {prefix} \tat a.b.a(S:4)
+      {prefix} Caused by: a.d: lost: at a.b.a(S:2)
+
+      """
+    stdout = """
+      {prefix} starting
+      {prefix} \tat com.shop.Item.price(Item.java:7)
+      {prefix} \tat com.shop.Cart.pay(Cart.java:23)
+      {prefix} java.lang.NullPointerException
+      {prefix} \tat com.shop.Cart.pay(Cart.java:23)
+      {prefix} Caused by: com.shop.OutOfStock: lost: at com.shop.Cart.pay(Cart.java:21)
+
+      """
+
+    expect restore_with(null_checked_map(), input) == CommandResult { stdout }
   })
 }
 

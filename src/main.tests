@@ -3,7 +3,7 @@
 import server/scenarios {
   CommandResult, check_all_or_nothing, read_file, run_command, start_command, write_file,
 }
-import ./samples { crash, first_map, map_text, restored_crash, second_map }
+import ./samples { crash, first_map, map_text, pay_map, restored_crash, second_map, stand_in_map }
 
 // The machine starts with the files `first`, `second` and `crash`.
 pub fn with_tool(scene: fn()) {
@@ -92,9 +92,12 @@ test "restore reads a file or standard input" with scenarios {
 
 test "a map is never overwritten" with scenarios {
   with_tool(() => {
+    (first, second) = each((first_map, second_map), (pay_map, stand_in_map))
+    write_file("first", first)
+    write_file("second", second)
     expect run_command("compose first second -o ./second")
       == refusal(2, "./second is one of the maps to combine")
-    expect read_file("second") == second_map
+    expect read_file("second") == second
   })
 }
 

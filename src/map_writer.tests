@@ -1,5 +1,7 @@
+import server/scenarios { CommandResult }
 import ./compose { compose }
 import ./helpers { combined_text, read_maps }
+import ./main { restore_with, with_tool }
 import ./map_reader { Malformed, read_map }
 import ./samples {
   begin_mark, end_mark, first_map, later_noted_map, map_text, noted_map, second_map, synthesized,
@@ -160,6 +162,36 @@ test "a class that's added to a combined map isn't mistaken for one of its steps
   )
   expect restore_trace([map], "at x.b(:1)\nat A.log(:1)")
     == "at A.log(A.java:7)\nat x.stop(x.java:1)".bytes
+}
+
+test "the command restores a class that's added below a combined map, and its steps'"
+    with scenarios {
+  with_tool(() => {
+    map = """
+      # \{"id":"namemap.begin"}
+      # \{"id":"namemap.renamed","class":"a"}
+      A -> x:
+          1:1:void log():7:7 -> b
+          1:1:void run():9 -> b
+      A -> a:
+          1:1:void log():7:7 -> b
+          1:1:void run():9 -> b
+      # \{"id":"namemap.step"}
+      #| A -> a:
+      #|     1:1:void log():7:7 -> b
+      #|     1:1:void run():9 -> b
+      #|     # \{"id":"com.android.tools.r8.synthesized"}
+      # \{"id":"namemap.step"}
+      #| a -> x:
+      # \{"id":"namemap.end"}
+      x -> A:
+          void stop() -> log
+
+      """
+
+    expect restore_with(map, "\tat x.b(S:1)\n\tat A.log(S:1)\n")
+      == CommandResult { stdout: "\tat A.log(A.java:7)\n\tat x.stop(x.java:1)\n" }
+  })
 }
 
 test "a combined map whose step can't be read is refused, with the line" {

@@ -43,6 +43,14 @@ pub const restored_crash = "com.shop.OutOfStock: sold\n"
 
 pub const pay_map = "com.shop.Cart -> a.b:\n    1:3:void pay():20:22 -> a\n"
 
+// The map of a second tool that ran after that of `pay_map`, and only saw a stand-in for the file.
+pub const stand_in_map = """
+  a.b -> x:
+  # \{"id":"sourceFile","fileName":"SourceFile"}
+      11:13:void a():1:3 -> m
+
+  """
+
 pub const shop_map = """
   com.shop.Cart -> a.b:
       1:3:void pay():20:22 -> a
@@ -84,6 +92,18 @@ pub fn outline_call(positions: [(Int, Int)]) -> Text {
 // Indents every line but the headers.
 pub fn map_text(lines: [Text]) -> Text {
   lines.map(line => if line.ends_with(":") { "{line}\n" } else { "    {line}\n" }).join("")
+}
+
+// A small app with a null check, on line 4 of `a.b.a`.
+pub fn null_checked_map() -> Text {
+  map_text([
+    "com.shop.Cart -> a.b:",
+    "1:3:void pay():20:22 -> a",
+    "4:4:int com.shop.Item.price():7:7 -> a",
+    "4:4:void pay():23 -> a",
+    null_check(1),
+    "com.shop.OutOfStock -> a.d:",
+  ])
 }
 
 // An app that R8 shrank, with each kind of note.

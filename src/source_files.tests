@@ -8,7 +8,7 @@ import ./map_reader { read_map }
 import ./mapping { Mapping }
 import ./model
 import ./random_maps { MapCount, every_frame, random_models, trace_line }
-import ./samples { first_map, second_map }
+import ./samples { first_map, map_text, pay_map, second_map, stand_in_map }
 import ./traces { restore_trace }
 
 test "the source file" {
@@ -126,6 +126,38 @@ test "a true third map passes after the combined map, which keeps those files" w
       """
 
     expect run_command("restore -m both -m third", input: input) == CommandResult { stdout }
+  })
+}
+
+test "a combined map keeps a Kotlin file that a stand-in hides, for an earlier map" with scenarios {
+  with_tool(() => {
+    write_file("first", pay_map)
+    write_file("second", stand_in_map)
+    write_file("third", map_text([
+      "x -> r:",
+      `# {"id":"sourceFile","fileName":"Models.kt"}`,
+      "1:3:void m():11:13 -> k",
+    ]))
+
+    later = """
+      # \{"id":"namemap.begin"}
+      # \{"id":"namemap.renamed","class":"x"}
+      # \{"id":"namemap.kotlinFile","class":"a.b","fileName":"Models.kt"}
+      a.b -> r:
+      # \{"id":"sourceFile","fileName":"SourceFile"}
+          1:3:void a():1:3 -> k
+          11:13:void a():1:3 -> m
+      a.b -> x:
+      # \{"id":"sourceFile","fileName":"SourceFile"}
+          11:13:void a():1:3 -> m
+      # \{"id":"namemap.end"}
+
+      """
+    expect run_command("compose second third") == CommandResult { stdout: later }
+
+    write_file("later", later)
+    expect run_command("restore -m first -m later", input: "\tat r.k(SourceFile:2)\n")
+      == CommandResult { stdout: "\tat com.shop.Cart.pay(Models.kt:21)\n" }
   })
 }
 
