@@ -1,7 +1,7 @@
 // Tests frames that have blanks before their parenthesis.
 import ./helpers { Blank, blank_text, restored_in_shop }
 import ./map_reader { read_map }
-import ./marks { marks_in }
+import ./build_marks { build_marks_in }
 import ./random_maps { MapCount, every_frame, maps_of, random_models, trace_line }
 import ./samples { shop_map }
 import ./traces { restore_trace }
@@ -26,7 +26,7 @@ test "blanks before a parenthesis go on each folded call and each candidate" {
 }
 
 // The odd names are there so that blanks can't make a frame of a line that isn't one, or unmake it.
-test "blanks before a parenthesis change no call, line or mark" (
+test "blanks before a parenthesis change no call, line or build mark" (
   seed: u64,
   count: MapCount,
   blanks: List<Blank>,
@@ -37,5 +37,5 @@ test "blanks before a parenthesis change no call, line or mark" (
   tight = (every_frame().map(trace_line) + odd_lines).join("")
   spaced = tight.replace("(", "{gap}(")
   expect restore_trace(maps, spaced) == restore_trace(maps, tight).replace("(", "{gap}(")
-  expect marks_in(spaced) == marks_in(tight)
+  expect build_marks_in(spaced) == build_marks_in(tight)
 }

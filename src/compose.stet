@@ -152,7 +152,7 @@ pub fn compose(earlier: Mapping, later: Mapping) -> Mapping {
 
   Mapping {
     build: earlier.build else later.build,
-    map_id: later.map_id else earlier.map_id,  // The last tool to mark the frames wins.
+    map_id: later.map_id else earlier.map_id,  // The last tool to put its id in frames wins.
     classes: compose_classes(earlier, later),
   }
 }

@@ -2,7 +2,7 @@
 import server/scenarios { CommandResult }
 import ./main { restore_with, with_tool }
 import ./map_reader { read_map }
-import ./marks { marks_in }
+import ./build_marks { build_marks_in }
 import ./samples { build_41_map, noted_map }
 import ./traces { restore_trace }
 
@@ -51,23 +51,23 @@ test "a byte-order mark before any line stays there once, and changes nothing el
   maps = [read_map(noted_map())]
   log = each("", "E Shop: ")
   var plain = "", joined = ""
-  for (line, is_marked) in lines {
-    mark = if is_marked { "\u{feff}" } else { "" }
+  for (line, begins_file) in lines {
+    byte_order_mark = if begins_file { "\u{feff}" } else { "" }
     plain.add("{log}{line.text}\n")
-    joined.add("{mark}{log}{line.text}\n")
+    joined.add("{byte_order_mark}{log}{line.text}\n")
   }
 
   // A line becomes several only if it's a folded call and its caller.
   output = restore_trace(maps, plain).utf8_lossy()
   var restored_lines = output.lines().reversed(), expected = ""
-  for (_, is_marked) in lines {
-    if is_marked { expected.add("\u{feff}") }
+  for (_, begins_file) in lines {
+    if begins_file { expected.add("\u{feff}") }
     while restored_lines.pop() is some(line) {
       expected.add("{line}\n")
       if not line.contains("Item.") { break }
     }
   }
 
-  expect marks_in(joined) == marks_in(plain)
+  expect build_marks_in(joined) == build_marks_in(plain)
   expect restore_trace(maps, joined).utf8_lossy() == expected
 }

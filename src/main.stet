@@ -9,7 +9,7 @@ import ./map_ends
 import ./map_reader
 import ./map_writer
 import ./mapping { Mapping }
-import ./marks
+import ./build_marks
 import ./traces
 
 // Combines the maps that code shrinkers leave, and restores crash traces with them.
@@ -59,11 +59,11 @@ claim before map_reader.read_map(text) { map_ends.is_whole(text) }
 // Nothing is printed or saved until the maps have passed their check.
 claim before io.save_or_print(_, _) { builds.check_maps returned _ }
 
-// The maps that are used are of one build, and a trace that's restored has no mark of another.
+// The maps that are used are of one build, and a trace that's restored names no other.
 claim before compose.compose_all(maps) { builds.are_one_build(maps, none) }
 
 claim before traces.restore_trace(maps, text, _) {
-  builds.are_one_build(maps, none) and marks.is_own_trace(text, maps)
+  builds.are_one_build(maps, none) and build_marks.is_own_trace(text, maps)
 }
 
 // All that's written is a restored trace or a combined map, and only if every map could be read. A
@@ -175,21 +175,21 @@ fn run_compose(options: Compose) {
 }
 
 fn check_trace(maps: [Mapping], text: [u8]) {
-  claim succeeds == marks.is_own_trace(text, maps)
+  claim succeeds == build_marks.is_own_trace(text, maps)
 
-  found = marks.marks_in(text)
-  marks.check_marks(maps, found) catch e {
+  found = build_marks.build_marks_in(text)
+  build_marks.check_build_marks(maps, found) catch e {
     fail Failure.refused("the trace is from {e.mark.description()}, not {e.expected}")
   }
 
-  if found.first_where(mark => marks.expected_id(maps, mark) is none) is some(mark) {
+  if found.first_where(mark => build_marks.expected_id(maps, mark) is none) is some(mark) {
     warning = "the trace is from {mark.description()}, but no map has an id to compare with"
     Log.line("namemap: warning: {system.unquoted_line(warning)}")
   }
 }
 
 fn run_restore(options: Restore) {
-  claim before write_output(_, _) { marks.check_marks returned _ }
+  claim before write_output(_, _) { build_marks.check_build_marks returned _ }
   claim before traces.restore_trace(maps, _, _) { are_checked(maps, options.build) }
   claim before traces.restore_trace(_, _, ignores_notes) { ignores_notes == options.ignore_notes }
   claim before write_output(path, _) { path is none }

@@ -114,7 +114,7 @@ test "a map with a Kotlin lambda's spaced name is read" with scenarios {
   })
 }
 
-test "spaced names and a blank source file, in a combined map with its own marks" with scenarios {
+test "spaced names and a blank source file, between a begin and an end mark" with scenarios {
   with_tool(() => {
     map = """
       # \{"id":"namemap.begin"}

@@ -70,7 +70,7 @@ pub table NamePart | text: Str {
   bracket          | "[]"
   quote            | "\""
   accent           | "é"
-  mark             | "\u{feff}"
+  byte_order_mark  | "\u{feff}"
 }
 
 pub type Name = List<NamePart> where it.size <= 3

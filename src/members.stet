@@ -44,7 +44,7 @@ pub fn parse_header(line: Str) -> Header? {
   (original, short_name) = try cut_arrow(try line.strip_suffix(":"))
   if not is_class_name(original) or not is_class_name(short_name) { return none }
 
-  // The mark isn't part of the name, and would be dropped if this header began its file.
+  // A byte-order mark isn't part of the name, and would be dropped if this header began its file.
   if original.starts_with("\u{feff}") { return none }
   Header { original, short_name }
 }

@@ -226,10 +226,10 @@ fn Model.entries(self, place: Place) -> List<Group> {
 
 fn Row.signature(self) -> Text { "{@return_type} {@class}.{@method}({@parameters})" }
 
-fn Model.is_marked(self, place: Place, entry: Group, mark: Note) -> Bool {
+fn Model.has_method_note(self, place: Place, entry: Group, note: Note) -> Bool {
   outermost = entry.rows[entry.rows.size - 1]
   @groups_named(place).any(group => {
-    group.rows.any(row => row.signature() == outermost.signature() and row.notes.has(mark))
+    group.rows.any(row => row.signature() == outermost.signature() and row.notes.has(note))
   })
 }
 
@@ -256,7 +256,7 @@ fn Model.noted_meanings(
       }
     }
 
-    if rows.size > 1 and @is_marked(place, entry, :synthesized) { _ = rows.pop() }
+    if rows.size > 1 and @has_method_note(place, entry, :synthesized) { _ = rows.pop() }
     [
       rows.map(row => {
         Place { class: row.class, method: row.method, line: original_line(row, entry.range, line) }
@@ -285,7 +285,8 @@ fn Model.restore_trace(self, trace: [TraceLine]) -> List<TraceLine> {
         stacks = stacks.flat_map(inner => meanings.map(outer => inner + outer))
 
         entries = @entries(place)
-        is_outline = entries.size > 0 and entries.all(entry => @is_marked(place, entry, :outline))
+        is_outline =
+          entries.size > 0 and entries.all(entry => @has_method_note(place, entry, :outline))
         outline_line = if is_outline and Set.of(meanings).size == 1 { place.line } else { none }
       }
 

@@ -11,7 +11,7 @@ pub type Note =
   | null_check(calls: Int)  // this many of the innermost calls never began if a pointer was null
   | outline_call(Positions)
 
-// All that the notes say of one entry. The marks are those of its outermost call's method.
+// All that the notes say of one entry. The two flags are about its outermost call's method.
 pub data EntryNotes {
   is_synthesized: Bool = false,
   is_outline: Bool = false,
@@ -23,11 +23,11 @@ pub const id_prefix = "com.android.tools.r8."
 const null_condition = "throws(Ljava/lang/NullPointerException;)"
 
 // Each kind has a record of its own, so that no other key is checked.
-data Mark { id: Text }
+data BareNote { id: Text }
 data Rewrite { id: Text, conditions: List<Text>, actions: List<Text> }
 data Callsite { id: Text, positions: Map<Text, Line> }
 
-Mark is Json
+BareNote is Json
 Rewrite is Json
 Callsite is Json
 
@@ -74,8 +74,8 @@ pub fn EntryNotes.list(self) -> List<Note> {
 
 pub fn Note.json(self) -> Text {
   match self {
-    :synthesized => json.encode(Mark { id: "{id_prefix}synthesized" })
-    :outline => json.encode(Mark { id: "{id_prefix}outline" })
+    :synthesized => json.encode(BareNote { id: "{id_prefix}synthesized" })
+    :outline => json.encode(BareNote { id: "{id_prefix}outline" })
     :null_check(calls) => json.encode(Rewrite {
       id: "{id_prefix}rewriteFrame",
       conditions: [null_condition],

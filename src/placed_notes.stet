@@ -5,14 +5,14 @@ import ./notes { EntryNotes, Note }
 // A note, with the method of the line above it. `entry` is that line's, if it has a range.
 pub data PlacedNote { note: Note, symbol: Frozen<Symbol>, entry: Size? }
 
-fn marked_as(mark: Note, placed: [PlacedNote]) -> Set<Frozen<Symbol>> {
-  Set.of(placed.filter(each => each.note == mark).map(each => each.symbol))
+fn methods_with(note: Note, placed: [PlacedNote]) -> Set<Frozen<Symbol>> {
+  Set.of(placed.filter(each => each.note == note).map(each => each.symbol))
 }
 
 // Returns what the notes say of each entry.
 fn notes_of_each(entries: [Entry], placed: [PlacedNote]) -> List<EntryNotes> {
-  synthesized = marked_as(:synthesized, placed)
-  outlines = marked_as(:outline, placed)
+  synthesized = methods_with(:synthesized, placed)
+  outlines = methods_with(:outline, placed)
   var all = entries.map(entry => {
     outermost = entry.chain[entry.chain.size - 1].symbol
     EntryNotes { is_synthesized: synthesized.has(outermost), is_outline: outlines.has(outermost) }

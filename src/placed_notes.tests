@@ -14,7 +14,7 @@ const folded = "1:1:void log():7 -> b"
 const caller = "1:1:void run():20 -> b"
 const alternative = `# {"id":"namemap.alternative"}`
 
-test "a mark covers its method's ranges under that header and short name, and no others" {
+test "a note on a method covers that method's ranges under that header and short name, and no others" {
   expect notes_on([
     "1:1:void run():5 -> b",
     "2:2:void run():6 -> b",
@@ -33,7 +33,7 @@ test "a mark covers its method's ranges under that header and short name, and no
   ]) == [[:synthesized], [:synthesized], [], [], [], [:synthesized]]
 }
 
-test "a method is marked by a line that's folded in, or has no range" {
+test "a method gets its note from a line that's folded in, or has no range" {
   expect notes_on([folded, outline, caller, "2:2:void log():8 -> b"]) == [[], [:outline]]
   expect notes_on([caller, "void run() -> b", outline]) == [[:outline]]
 }

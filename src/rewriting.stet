@@ -107,7 +107,7 @@ const breaks = ascii_set("\r\n")
 pub spec fn ending_of(line: [u8]) -> [u8] { line[line.trim_end_chars(breaks).size..] }
 
 // How much of the line is a byte-order mark at its start.
-pub spec fn mark_size(line: [u8]) -> Int {
+pub spec fn byte_order_mark_size(line: [u8]) -> Int {
   if line.starts_with("\u{feff}") { 3 } else { 0 }
 }
 
@@ -120,8 +120,8 @@ pub spec fn is_rewritten(maps: [Mapping], context: Context, line: [u8], output: 
   between = if ending.ends_with("\n") { ending } else { ending + "\n" }
   any shown: List<List<u8>> {
     shown.size > 0
-      and shows_line(maps, context, content[mark_size(content)..], shown)
-      and output == content[..mark_size(content)] + shown.join(between) + ending
+      and shows_line(maps, context, content[byte_order_mark_size(content)..], shown)
+      and output == content[..byte_order_mark_size(content)] + shown.join(between) + ending
   }
 }
 
@@ -159,7 +159,7 @@ pub spec fn are_rewritten(
       cues.size == steps.size
         and are_rewritten(maps, steps, lines[..lines.size - 1], output[..cut], cues)
         and is_rewritten(maps, Context { steps, cues }, last, output[cut..])
-        and leaves_cues(Context { steps, cues }, last[mark_size(last)..], below)
+        and leaves_cues(Context { steps, cues }, last[byte_order_mark_size(last)..], below)
     }
   }
 }

@@ -14,8 +14,8 @@ import ./noted_frames { Context, Cue }
 import ./noted_meanings { has_steps_of, noted_steps }
 import ./rewriting {
   are_rewritten, leaves_cues, meanings_in, names_null_pointer, call_line, ending_of, frame_lines,
-  is_known, is_mapped, is_rewritten, location_text, mark_size, shows_exception, shows_frame,
-  shows_line,
+  is_known, is_mapped, is_rewritten, location_text, byte_order_mark_size, shows_exception,
+  shows_frame, shows_line,
 }
 import ./source_files { guess_source_file, is_kotlin, listed_files }
 import ./trace_lines { ExceptionName, FrameLine, names_exception }

@@ -53,19 +53,19 @@ test "any bytes pass through a map that doesn't name them" (text: List<u8>) {
 }
 
 // Bytes alone hardly ever make a frame or an exception, so these are mixed in.
-pub table Piece | text: Str {
-  name          | "a"
-  dotted        | "a.b"
-  cause         | "Caused by: "
-  thread        | "Exception in thread \"a\" "
-  call          | "\tat a.a("
-  frame         | "\tat a.b.a (a:1)"
-  close         | ")"
-  colon         | ": "
-  space         | " "
-  newline       | "\n"
-  crlf          | "\r\n"
-  marked        | "\u{feff}"
+pub table Piece   | text: Str {
+  name            | "a"
+  dotted          | "a.b"
+  cause           | "Caused by: "
+  thread          | "Exception in thread \"a\" "
+  call            | "\tat a.a("
+  frame           | "\tat a.b.a (a:1)"
+  close           | ")"
+  colon           | ": "
+  space           | " "
+  newline         | "\n"
+  crlf            | "\r\n"
+  byte_order_mark | "\u{feff}"
 }
 
 pub type Scrap = piece(Piece) | line(Piece, Piece) | noise(u8)

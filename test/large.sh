@@ -87,7 +87,7 @@ timeout 50 "$PROGRAM" compose first second --stamp 41 -o stamped
 awk '{ print } NR == 1 { print "# build_id: 41" }' both | cmp stamped -
 timeout 50 "$PROGRAM" restore -m stamped --build 41 crash | cmp expected -
 
-# One outline with a mark on each of its many ranges, and one call of it with a position for each.
+# One outline with a note on each of its many ranges, and one call of it with a position for each.
 awk 'BEGIN {
   print "A -> a:" > "first"
   print "a -> x:" > "second"
@@ -126,7 +126,7 @@ awk 'BEGIN {
 cp crash expected
 check
 
-# One long word of many marks, which are all the maps' own.
+# One long word of many build marks, which are all the maps' own.
 printf '# build_id: 42\nA -> a:\n' > first
 awk 'BEGIN { for (i = 0; i < 500000; i++) printf "Build-Id:42," i ";"; print "" }' > crash
 cp crash expected

@@ -17,7 +17,7 @@ proof fn one_more_line(
   require cues.size == steps.size,
     are_rewritten(maps, steps, lines[..lines.size - 1], done, cues),
     is_rewritten(maps, Context { steps, cues }, last, more),
-    leaves_cues(Context { steps, cues }, last[mark_size(last)..], below)
+    leaves_cues(Context { steps, cues }, last[byte_order_mark_size(last)..], below)
 
   claim are_rewritten(maps, steps, lines, done + more, below)
 

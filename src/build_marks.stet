@@ -1,4 +1,5 @@
-// The marks in a trace that say which build crashed.
+// Finds and checks a trace's build marks, which say which build crashed. One is either a
+// `Build-Id:` or the R8 map id in a frame.
 import ./builds
 import ./encoding { without_byte_order_mark }
 import ./mapping { Mapping }
@@ -6,9 +7,9 @@ import ./meanings { first_build, last_map_id }
 import ./trace_lines
 
 // A build's text may go on after its id, as `41],` does. It takes the maps' id to tell where.
-pub type Mark = build(Text) | map_id(Text)
+pub type BuildMark = build(Text) | map_id(Text)
 
-pub data ForeignMark { mark: Mark, expected: Text }
+pub data ForeignBuildMark { mark: BuildMark, expected: Text }
 
 const before_label = ascii_set(" \t\n\r\u{c}([\{\",;")
 const after_id = ascii_set(")]}\",;")
@@ -21,7 +22,7 @@ fn likely_id(text: Str) -> Str {
   if bare.is_empty() { text } else { text.first_bytes(bare.size + max(opened - closed, 0)) }
 }
 
-pub fn Mark.description(self) -> Text {
+pub fn BuildMark.description(self) -> Text {
   match self {
     :build(text) => "build {likely_id(text)}"
     :map_id(id) => "R8 map {id}"
@@ -38,33 +39,33 @@ spec fn is_label_at(line: [u8], at: Int) -> Bool {
 }
 
 // A mark runs up to a blank, the line's end or the next mark.
-spec fn mark_end(line: [u8], from: Int) -> Int {
+spec fn build_id_end(line: [u8], from: Int) -> Int {
   require 0 <= from <= line.size
   decreases line.size - from
   claim from <= result <= line.size
 
   if from == line.size or line[from].is_space() or is_label_at(line, from) { return from }
-  mark_end(line, from + 1)
+  build_id_end(line, from + 1)
 }
 
-spec fn is_build_mark_at(line: [u8], at: Int, text: Text) -> Bool {
+spec fn is_build_id_at(line: [u8], at: Int, text: Text) -> Bool {
   if not is_label_at(line, at) { return false }
   start = line.word_start(at + build_label.size)
-  start < line.size and text == line[start..mark_end(line, start + 1)].utf8_lossy()
+  start < line.size and text == line[start..build_id_end(line, start + 1)].utf8_lossy()
 }
 
 // The line has `Build-Id: 41` or `[Build-Id:41]`, or is a frame such as
 // `at a.b(r8-map-id-9f3c01a:7)`.
-spec fn has_mark(line: [u8], mark: Mark) -> Bool {
+spec fn has_build_mark(line: [u8], mark: BuildMark) -> Bool {
   match mark {
-    :build(text) => any at in 0..line.size { is_build_mark_at(line, at, text) }
+    :build(text) => any at in 0..line.size { is_build_id_at(line, at, text) }
     :map_id(id) =>
       trace_lines.parse_frame(line) is some(parsed) and parsed.source == "r8-map-id-" + id
   }
 }
 
-pub spec fn is_marked(trace_text: [u8], mark: Mark) -> Bool {
-  any line in trace_text.parts('\n') { has_mark(without_byte_order_mark(line), mark) }
+pub spec fn trace_has_build_mark(trace_text: [u8], mark: BuildMark) -> Bool {
+  any line in trace_text.parts('\n') { has_build_mark(without_byte_order_mark(line), mark) }
 }
 
 proof fn has_no_label(line: [u8]) {
@@ -83,9 +84,9 @@ fn has_label(line: [u8], at: Size) -> Bool {
 }
 
 // Stopping at the next label keeps a long word of many marks from being copied for each of them.
-fn build_mark_at(line: [u8], at: Size) -> Text? {
+fn build_id_at(line: [u8], at: Size) -> Text? {
   proved require at < line.size
-  claim every text: Text { (result == text) == is_build_mark_at(line, at, text) }
+  claim every text: Text { (result == text) == is_build_id_at(line, at, text) }
 
   if not has_label(line, at) { return none }
   start = line.size - line[at + build_label.size..].trim_start().size
@@ -93,7 +94,7 @@ fn build_mark_at(line: [u8], at: Size) -> Text? {
 
   var end = start + 1
   while end < line.size and not line[end].is_space() and not has_label(line, end) {
-    invariant start < end <= line.size and mark_end(line, end) == mark_end(line, start + 1)
+    invariant start < end <= line.size and build_id_end(line, end) == build_id_end(line, start + 1)
 
     end += 1
   }
@@ -101,10 +102,10 @@ fn build_mark_at(line: [u8], at: Size) -> Text? {
   line[start..end].utf8_lossy()
 }
 
-fn marks_on(line: [u8]) -> List<Mark> {
-  claim every mark: Mark { result.has(mark) == has_mark(line, mark) }
+fn build_marks_on(line: [u8]) -> List<BuildMark> {
+  claim every mark: BuildMark { result.has(mark) == has_build_mark(line, mark) }
 
-  var marks = List<Mark>()
+  var marks = List<BuildMark>()
   if trace_lines.parse_frame(line)?.source.strip_prefix("r8-map-id-") is some(id) {
     marks.push(:map_id(id))
   }
@@ -116,27 +117,27 @@ fn marks_on(line: [u8]) -> List<Mark> {
   }
 
   for at in 0..line.size {
-    if build_mark_at(line, at) is some(text) { marks.push(:build(text)) }
+    if build_id_at(line, at) is some(text) { marks.push(:build(text)) }
   }
 
   marks
 }
 
-pub fn marks_in(trace_text: [u8]) -> List<Mark> {
+pub fn build_marks_in(trace_text: [u8]) -> List<BuildMark> {
   // No mark is missed, and none is made up.
-  claim every mark: Mark { result.has(mark) == is_marked(trace_text, mark) }
+  claim every mark: BuildMark { result.has(mark) == trace_has_build_mark(trace_text, mark) }
 
   spec lines = trace_text.parts('\n')
   spec var count = 0
-  var marks = Set<Mark>()
+  var marks = Set<BuildMark>()
   for line in trace_text.split('\n') {
     invariant 0 <= count <= lines.size and _rest.remaining() == lines[count..]
-    invariant every mark: Mark {
+    invariant every mark: BuildMark {
       marks.has(mark)
-        == any done in lines[..count] { has_mark(without_byte_order_mark(done), mark) }
+        == any done in lines[..count] { has_build_mark(without_byte_order_mark(done), mark) }
     }
 
-    marks.extend(marks_on(without_byte_order_mark(line)))
+    marks.extend(build_marks_on(without_byte_order_mark(line)))
     spec count += 1
   }
 
@@ -144,7 +145,7 @@ pub fn marks_in(trace_text: [u8]) -> List<Mark> {
 }
 
 // Returns the id to compare the mark with, if the maps have one.
-pub fn expected_id(maps: [Mapping], mark: Mark) -> Text? {
+pub fn expected_id(maps: [Mapping], mark: BuildMark) -> Text? {
   claim result == if mark is :build(_) { first_build(maps) } else { last_map_id(maps) }
 
   match mark {
@@ -154,7 +155,7 @@ pub fn expected_id(maps: [Mapping], mark: Mark) -> Text? {
 }
 
 // In a map, R8 may give only the start of the id that it puts in frames.
-fn Mark.matches(self, expected: Str) -> Bool {
+fn BuildMark.matches(self, expected: Str) -> Bool {
   match self {
     :build(text) =>
       text.strip_prefix(expected) is some(rest) and (rest.is_empty() or after_id.has(rest[0]))
@@ -169,7 +170,7 @@ spec fn gives_id(text: [u8], id: [u8]) -> Bool {
 }
 
 // The mark names another build than the maps do, or another R8 map than the last that has an id.
-pub spec fn is_foreign(mark: Mark, maps: [Mapping]) -> Bool {
+pub spec fn is_foreign(mark: BuildMark, maps: [Mapping]) -> Bool {
   match mark {
     :build(text) => first_build(maps) is some(own) and not gives_id(text, own)
     :map_id(id) => last_map_id(maps) is some(own) and not own.bytes.is_prefix_of(id)
@@ -177,10 +178,12 @@ pub spec fn is_foreign(mark: Mark, maps: [Mapping]) -> Bool {
 }
 
 pub spec fn is_own_trace(trace_text: [u8], maps: [Mapping]) -> Bool {
-  every mark: Mark { not (is_marked(trace_text, mark) and is_foreign(mark, maps)) }
+  every mark: BuildMark {
+    not (trace_has_build_mark(trace_text, mark) and is_foreign(mark, maps))
+  }
 }
 
-pub fn check_marks(maps: [Mapping], marks: [Mark]) {
+pub fn check_build_marks(maps: [Mapping], marks: [BuildMark]) {
   claim fails == any mark in marks { is_foreign(mark, maps) }
 
   // A build that the trace names is refused just when it isn't the maps' own.
@@ -196,7 +199,7 @@ pub fn check_marks(maps: [Mapping], marks: [Mark]) {
 
   for mark in marks {
     if expected_id(maps, mark) is some(expected) and not mark.matches(expected) {
-      fail ForeignMark { mark, expected }
+      fail ForeignBuildMark { mark, expected }
     }
   }
 }

@@ -4,26 +4,29 @@ import ./main { refusal, restore_with, with_tool }
 import ./samples { build_41_map, crash, pay_map, restored_crash, second_map }
 
 fn check_trace_text(map_texts: [Str], trace_text: Str) {
-  check_marks(read_maps(map_texts), marks_in(trace_text))
+  check_build_marks(read_maps(map_texts), build_marks_in(trace_text))
 }
 
 test "marks are found behind a log's prefix, once each" {
-  expect marks_in("I Lab: build-id: 41\r\n\tat a.b(r8-map-id-9f:1)\n\tat a.c(r8-map-id-9f)")
-    == [Mark.build("41"), Mark.map_id("9f")]
-  expect marks_in("\u{feff}Build-Id: 41") == [Mark.build("41")]
-  expect marks_in("Build-Id:\n#00 pc 01 libc.so (BuildId: 7a)\n\tat a.b(SourceFile:1)").is_empty()
+  expect build_marks_in("I Lab: build-id: 41\r\n\tat a.b(r8-map-id-9f:1)\n\tat a.c(r8-map-id-9f)")
+    == [BuildMark.build("41"), BuildMark.map_id("9f")]
+  expect build_marks_in("\u{feff}Build-Id: 41") == [BuildMark.build("41")]
+  expect build_marks_in("Build-Id:\n#00 pc 01 libc.so (BuildId: 7a)\n\tat a.b(SourceFile:1)")
+    .is_empty()
 }
 
 test "a mark is found beside a frame, or beside another mark" {
-  expect marks_in("Build-Id: 41 \tat a.b(SourceFile:1)") == [Mark.build("41")]
-  expect marks_in("Build-Id: 42 Build-Id: 41") == [Mark.build("42"), Mark.build("41")]
-  expect marks_in("\tat a.b(r8-map-id-9f:1) Build-Id: 41") == [Mark.map_id("9f"), Mark.build("41")]
+  expect build_marks_in("Build-Id: 41 \tat a.b(SourceFile:1)") == [BuildMark.build("41")]
+  expect build_marks_in("Build-Id: 42 Build-Id: 41")
+    == [BuildMark.build("42"), BuildMark.build("41")]
+  expect build_marks_in("\tat a.b(r8-map-id-9f:1) Build-Id: 41")
+    == [BuildMark.map_id("9f"), BuildMark.build("41")]
 }
 
 test "every build that a trace names has to be the maps' own" {
   maps: List<Str> = ["", "# build_id: 41"]
   check_trace_text(maps, "Build-Id: 41")
-  expect check_trace_text(maps, "Build-Id: 41\nBuild-Id: 412") fails ForeignMark {
+  expect check_trace_text(maps, "Build-Id: 41\nBuild-Id: 412") fails ForeignBuildMark {
     mark: :build("412"),
     expected: "41",
   }
@@ -32,15 +35,15 @@ test "every build that a trace names has to be the maps' own" {
 test "a frame's id has to be that of the last map that has one" {
   maps: List<Str> = ["# pg_map_id: aa", "# pg_map_id: bb", ""]
   check_trace_text(maps, "at a.b(r8-map-id-bb:1)\nat a.b(r8-map-id-bb07:1)")
-  expect check_trace_text(maps, "at a.b(r8-map-id-aa:1)") fails ForeignMark {
+  expect check_trace_text(maps, "at a.b(r8-map-id-aa:1)") fails ForeignBuildMark {
     mark: :map_id("aa"),
     expected: "bb",
   }
 }
 
 test "a build's id needs no blank before it" {
-  expect marks_in("Build-Id:41\n\tat a.b(SourceFile:1)") == [Mark.build("41")]
-  expect check_trace_text(["# build_id:42"], "I Lab: build-id:41") fails ForeignMark {
+  expect build_marks_in("Build-Id:41\n\tat a.b(SourceFile:1)") == [BuildMark.build("41")]
+  expect check_trace_text(["# build_id:42"], "I Lab: build-id:41") fails ForeignBuildMark {
     mark: :build("41"),
     expected: "42",
   }
@@ -56,7 +59,7 @@ test "a trace that's marked as a map would be is refused by every other build's 
   end = each("", "\r\n", " on phone 3")
   check_trace_text([map], "{start}{own}{end}")
   if other != own {
-    expect check_trace_text([map], "{start}{other}{end}") fails ForeignMark { .. }
+    expect check_trace_text([map], "{start}{other}{end}") fails ForeignBuildMark { .. }
   }
 }
 
@@ -82,7 +85,7 @@ test "whatever punctuation is around a mark, just its own build's map accepts it
   end = each("", "\r\n", " on", ")", "]", "}", "\"", ",", ";") + each("", "\tphone 3")
   check_trace_text([map], "{start}{id_text(own)}{end}")
   if other != own {
-    expect check_trace_text([map], "{start}{id_text(other)}{end}") fails ForeignMark { .. }
+    expect check_trace_text([map], "{start}{id_text(other)}{end}") fails ForeignBuildMark { .. }
   }
 }
 
@@ -94,16 +97,16 @@ test "each of several marks in one word counts" (own: Id, other: Id) {
   if other != own {
     var all = [ours, ours, ours]
     all[each(0..3)] = theirs
-    expect check_trace_text([map], all.join(between)) fails ForeignMark { .. }
+    expect check_trace_text([map], all.join(between)) fails ForeignBuildMark { .. }
   }
 }
 
 test "no other character may stand before a label, or end an id" {
   byte = u8(each(33..127))
   next = Char(byte)
-  expect marks_in("x{next}Build-Id: 41").is_empty() == not `([{",;`.has(byte)
+  expect build_marks_in("x{next}Build-Id: 41").is_empty() == not `([{",;`.has(byte)
   if not `)]}",;`.has(byte) {
-    expect check_trace_text(["# build_id: 42"], "Build-Id: 42{next}") fails ForeignMark { .. }
+    expect check_trace_text(["# build_id: 42"], "Build-Id: 42{next}") fails ForeignBuildMark { .. }
   }
 }
 
