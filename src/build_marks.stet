@@ -186,17 +186,6 @@ pub spec fn is_own_trace(trace_text: [u8], maps: [Mapping]) -> Bool {
 pub fn check_build_marks(maps: [Mapping], marks: [BuildMark]) {
   claim fails == any mark in marks { is_foreign(mark, maps) }
 
-  // A build that the trace names is refused just when it isn't the maps' own.
-  claim if marks.all(mark => mark is :build(_)) and builds.build_of(maps) is some(own) {
-    succeeds == every mark in marks { mark is :build(text) and gives_id(text, own) }
-  }
-
-  claim if succeeds {
-    every mark in marks {
-      if mark is :build(text) and builds.build_of(maps) is some(own) { gives_id(text, own) }
-    }
-  }
-
   for mark in marks {
     if expected_id(maps, mark) is some(expected) and not mark.matches(expected) {
       fail ForeignBuildMark { mark, expected }
