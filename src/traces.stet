@@ -10,6 +10,7 @@ import ./meanings {
   are_files_of, class_in_turn, file_in_turn, has_files_of, has_frames_of, has_names_of,
   is_listed_in_turn,
 }
+import ./neighbors { Neighbors, frames_below, prefix_of_frame }
 import ./noted_frames { Context, Cue }
 import ./noted_meanings { has_steps_of, noted_steps }
 import ./rewriting {
@@ -23,9 +24,6 @@ import ./trace_lines { ExceptionName, FrameLine, names_exception }
 const line_breaks = ascii_set("\r\n")
 
 const null_pointer = "java.lang.NullPointerException"
-
-// The next frame below a line. It shows where the log's prefix ends.
-data FrameBelow { prefix: Prefix, is_adjacent: Bool }
 
 fn knows_class(maps: [Mapping], short_name: Str) -> Bool {
   claim result == is_mapped(maps, short_name)
@@ -137,20 +135,14 @@ fn exception_at(maps: [Mapping], line: [u8], margin: Size, is_above_frame: Bool)
   if is_certain and knows_class(maps, found.name) { found } else { none }
 }
 
-// `above` has the log's prefixes, as the frames above show them, shortest first.
-fn find_exception(
-  maps: [Mapping],
-  line: [u8],
-  above: [Prefix],
-  below: FrameBelow?,
-) -> ExceptionName? {
+fn find_exception(maps: [Mapping], line: [u8], around: Neighbors) -> ExceptionName? {
   claim if result is some(found) {
     is_mapped(maps, found.name) and names_exception(line, found.name, found.start)
   }
 
   // Behind the prefix of the frames above, a cause is the one that it would be with no prefix.
   claim every name: Text {
-    if above.first() is some(prefix)
+    if around.above.first() is some(prefix)
         and line.strip_prefix(prefix.text) is some(rest)
         and trace_lines.cause_in(rest) == name.bytes {
       if is_mapped(maps, name) {
@@ -162,32 +154,21 @@ fn find_exception(
   }
 
   // The rest of a cause's line is its message, whatever comes below.
-  if find_cause(line, above) is some(cause) {
+  if find_cause(line, around.above) is some(cause) {
     return if knows_class(maps, cause.name) { cause } else { none }
   }
 
-  is_above_frame = below?.is_adjacent == true
-  margin = log_prefixes.margin_like(line, below?.prefix.text else "") else 0
+  is_above_frame = around.is_above_frame()
+  margin = log_prefixes.margin_like(line, around.below?.prefix.text else "") else 0
   exception_at(maps, line, margin, is_above_frame) else exception_at(maps, line, 0, is_above_frame)
 }
 
-fn prefix_of_frame(line: [u8]) -> Prefix? {
-  parsed = try trace_lines.parse_frame(line)
-  Prefix { text: line[..parsed.margin], is_indented: parsed.is_indented }
-}
-
 // A name in the log's prefix is no exception, though a class may have that name.
-fn is_in_prefix(found: ExceptionName, line: [u8], above: [Prefix], below: FrameBelow?) -> Bool {
-  if above.any(prefix => prefix.begins(line) and found.start < prefix.text.size) { return true }
-  if below is some(next) and next.prefix.begins(line) and found.start < next.prefix.text.size {
-    return true
-  }
+fn is_in_prefix(found: ExceptionName, line: [u8], around: Neighbors) -> Bool {
+  if around.is_in_prefix(line, found.start) { return true }
 
   // A log's only frame shows its own prefix, if that's just the name and a colon.
-  found.start == 0
-    and prefix_of_frame(line) is some(own)
-    and own.is_indented
-    and own.text == "{found.name}:"
+  found.start == 0 and around.own is some(own) and own.is_indented and own.text == "{found.name}:"
 }
 
 fn restore_exception(maps: [Mapping], line: [u8], found: ExceptionName) -> List<u8> {
@@ -200,26 +181,21 @@ fn restore_exception(maps: [Mapping], line: [u8], found: ExceptionName) -> List<
 
 // Finds the exception whose message quotes this frame, if there is one. Before an indented frame, a
 // name with no label is just a log's tag.
-fn find_quoter(
-  maps: [Mapping],
-  line: FrameLine,
-  above: [Prefix],
-  below: FrameBelow?,
-) -> ExceptionName? {
+fn find_quoter(maps: [Mapping], line: FrameLine, around: Neighbors) -> ExceptionName? {
   claim if result is some(found) {
     is_mapped(maps, found.name) and names_exception(line.before, found.name, found.start)
   }
 
-  found = try find_exception(maps, line.before, above, below)
+  found = try find_exception(maps, line.before, around)
   has_message = line.before[found.start..].has(':')
   if has_message and (found.is_labeled or not line.is_indented) { found } else { none }
 }
 
 // Each of the lines has any prefix that this one does, if a frame above or below shows it. But a
 // frame of the line's own is restored, even if it's inside that prefix.
-spec fn keeps_prefixes(line: [u8], shown: [[u8]], above: [Prefix], below: FrameBelow?) -> Bool {
-  (every prefix in above { keeps_prefix(line, shown, prefix) })
-    and if below is some(next) { keeps_prefix(line, shown, next.prefix) }
+spec fn keeps_prefixes(line: [u8], shown: [[u8]], around: Neighbors) -> Bool {
+  (every prefix in around.above { keeps_prefix(line, shown, prefix) })
+    and if around.below is some(next) { keeps_prefix(line, shown, next.prefix) }
 }
 
 spec fn keeps_prefix(line: [u8], shown: [[u8]], prefix: Prefix) -> Bool {
@@ -237,8 +213,7 @@ fn restore_line(
   files: Map<Text, Text>,
   context: Context,
   line: [u8],
-  above: [Prefix],
-  below: FrameBelow?,
+  around: Neighbors,
 ) -> List<List<u8>>? {
   claim if are_files_of(files, maps) {
     match result {
@@ -247,11 +222,11 @@ fn restore_line(
     }
   }
 
-  claim if result is some(shown) { keeps_prefixes(line, shown, above, below) }
+  claim if result is some(shown) { keeps_prefixes(line, shown, around) }
 
   if trace_lines.parse_frame(line) is some(parsed) and knows_frame(maps, parsed.frame) {
-    if find_quoter(maps, parsed, above, below) is some(quoter)
-        and not is_in_prefix(quoter, line, above, below) {
+    if find_quoter(maps, parsed, around) is some(quoter)
+        and not is_in_prefix(quoter, line, around) {
       before = restore_exception(maps, parsed.before, quoter)
       return restore_frame(maps, files, context, FrameLine { ..parsed, before })
     }
@@ -259,8 +234,8 @@ fn restore_line(
     return restore_frame(maps, files, context, parsed)
   }
 
-  found = try find_exception(maps, line, above, below)
-  if is_in_prefix(found, line, above, below) { return none }
+  found = try find_exception(maps, line, around)
+  if is_in_prefix(found, line, around) { return none }
   [restore_exception(maps, line, found)]
 }
 
@@ -270,41 +245,26 @@ fn rewrite(
   files: Map<Text, Text>,
   context: Context,
   line: [u8],
-  above: [Prefix],
-  below: FrameBelow?,
+  around: Neighbors,
 ) -> List<u8> {
   claim if are_files_of(files, maps) { is_rewritten(maps, context, line, result) }
   claim if maps.all(map => map.classes.is_empty()) { result == line }
 
   content = line.trim_end_chars(line_breaks)
   body = without_byte_order_mark(content)
-  restored = restore_line(maps, files, context, body, above, below) else return copy line
+  restored = restore_line(maps, files, context, body, around) else return copy line
   ending = line[content.size..]
   between = concat([ending.strip_suffix("\n") else ending, "\n"])
   concat([content[..content.size - body.size], restored.join(between), ending])
 }
 
-// Takes the log's prefix of each line that's a frame.
-fn frames_below(prefixes: [Prefix?]) -> List<FrameBelow?> {
-  var found = List<FrameBelow?>(), next: FrameBelow? = none
-  for line_prefix in reverse prefixes {
-    found.push(next)
-    next = match line_prefix {
-      some(prefix) => FrameBelow { prefix, is_adjacent: true }
-      none => next.map(below => FrameBelow { ..below, is_adjacent: false })
-    }
-  }
-
-  found.reversed()
-}
-
 // Looks for the exception where `find_exception` does, though no map has this one.
-fn find_null_pointer(line: [u8], above: [Prefix], below: FrameBelow) -> ExceptionName? {
-  if find_cause(line, above) is some(cause) {
+fn find_null_pointer(line: [u8], around: Neighbors) -> ExceptionName? {
+  if find_cause(line, around.above) is some(cause) {
     return if cause.name == null_pointer { cause } else { none }
   }
 
-  for margin in [log_prefixes.margin_like(line, below.prefix.text) else 0, 0] {
+  for margin in [log_prefixes.margin_like(line, around.below?.prefix.text else "") else 0, 0] {
     found = trace_lines.parse_exception(line, margin) else continue
     if found.name == null_pointer { return found }
   }
@@ -312,19 +272,19 @@ fn find_null_pointer(line: [u8], above: [Prefix], below: FrameBelow) -> Exceptio
   none
 }
 
-fn is_null_pointer(line: [u8], above: [Prefix], below: FrameBelow) -> Bool {
+fn is_null_pointer(line: [u8], around: Neighbors) -> Bool {
   claim if result { names_null_pointer(line) }
 
-  found = find_null_pointer(line, above, below) else return false
-  not is_in_prefix(found, line, above, below)
+  found = find_null_pointer(line, around) else return false
+  not is_in_prefix(found, line, around)
 }
 
 // Returns what a line is to a frame right below it, for each step.
-fn cues_below(context: Context, line: [u8], above: [Prefix], below: FrameBelow?) -> List<Cue> {
+fn cues_below(context: Context, line: [u8], around: Neighbors) -> List<Cue> {
   claim result.size == context.steps.size and leaves_cues(context, line, result)
 
   if context.steps.is_empty() { return [] }
-  if below is some(next) and next.is_adjacent and is_null_pointer(line, above, next) {
+  if around.is_above_frame() and is_null_pointer(line, around) {
     return List.filled(context.steps.size, :null_pointer)
   }
 
@@ -351,8 +311,9 @@ pub fn restore_trace(maps: [Mapping], text: [u8], ignores_notes: Bool = false) -
     invariant cues.size == steps.size and are_rewritten(maps, steps, lines[..at], output, cues)
 
     context = Context { steps, cues }
-    rewritten = rewrite(maps, files, context, line, above, below[at])
-    next_cues = cues_below(context, without_byte_order_mark(line), above, below[at])
+    around = Neighbors { above, own: prefixes[at], below: below[at] }
+    rewritten = rewrite(maps, files, context, line, around)
+    next_cues = cues_below(context, without_byte_order_mark(line), around)
     proof one_more_line(maps, steps, lines[..at + 1], output, rewritten, cues, next_cues)
     output.append(rewritten)
     cues = next_cues

@@ -58,15 +58,9 @@ proof fn same_frame(combined: Mapping, maps: [Mapping], context: Context, line: 
   same_frame_lines(combined, maps, line, stacks, stacks.size)
 }
 
-proof fn same_exception(
-  combined: Mapping,
-  maps: [Mapping],
-  line: [u8],
-  above: [Prefix],
-  below: FrameBelow?,
-) {
+proof fn same_exception(combined: Mapping, maps: [Mapping], line: [u8], around: Neighbors) {
   require has_names_of(combined, maps)
-  claim find_exception([combined], line, above, below) == find_exception(maps, line, above, below)
+  claim find_exception([combined], line, around) == find_exception(maps, line, around)
 }
 
 proof fn same_line(
@@ -74,19 +68,18 @@ proof fn same_line(
   maps: [Mapping],
   context: Context,
   line: [u8],
-  above: [Prefix],
-  below: FrameBelow?,
+  around: Neighbors,
 ) {
   require has_frames_of(combined, maps), has_names_of(combined, maps), has_files_of(combined, maps)
-  claim restore_line([combined], listed_files([combined]), context, line, above, below)
-    == restore_line(maps, listed_files(maps), context, line, above, below)
+  claim restore_line([combined], listed_files([combined]), context, line, around)
+    == restore_line(maps, listed_files(maps), context, line, around)
 
   names_of_one(combined, maps)
-  same_exception(combined, maps, line, above, below)
+  same_exception(combined, maps, line, around)
   if trace_lines.parse_frame(line) is some(parsed) {
-    same_exception(combined, maps, parsed.before, above, below)
+    same_exception(combined, maps, parsed.before, around)
     same_frame(combined, maps, context, parsed)
-    if find_quoter(maps, parsed, above, below) is some(quoter) {
+    if find_quoter(maps, parsed, around) is some(quoter) {
       before = restore_exception(maps, parsed.before, quoter)
       same_frame(combined, maps, context, FrameLine { ..parsed, before })
     }
@@ -98,20 +91,18 @@ proof fn same_rewriting(
   maps: [Mapping],
   context: Context,
   line: [u8],
-  above: [Prefix],
-  below: FrameBelow?,
+  around: Neighbors,
 ) {
   require has_frames_of(combined, maps), has_names_of(combined, maps), has_files_of(combined, maps)
-  claim rewrite([combined], listed_files([combined]), context, line, above, below)
-    == rewrite(maps, listed_files(maps), context, line, above, below)
+  claim rewrite([combined], listed_files([combined]), context, line, around)
+    == rewrite(maps, listed_files(maps), context, line, around)
 
   same_line(
     combined,
     maps,
     context,
     without_byte_order_mark(line[..line.size - ending_of(line).size]),
-    above,
-    below,
+    around,
   )
 }
 
@@ -139,17 +130,16 @@ proof fn same_passes(
   if count > 0 {
     same_passes(combined, maps, text, ignores_notes, count - 1)
     lines = text.split_inclusive('\n')
-    below = frames_below(lines.map(line => prefix_of_frame(without_byte_order_mark(line))))
+    prefixes = lines.map(line => prefix_of_frame(without_byte_order_mark(line)))
+    below = frames_below(prefixes)
     steps = if ignores_notes { List<Step>() } else { mapping.steps_of(maps) }
     cues = restore_trace.given(maps, text, ignores_notes).after(count - 1).cues
-    same_rewriting(
-      combined,
-      maps,
-      Context { steps, cues },
-      lines[count - 1],
-      restore_trace.given(maps, text, ignores_notes).after(count - 1).above,
-      below[count - 1],
-    )
+    above = restore_trace.given(maps, text, ignores_notes).after(count - 1).above
+    same_rewriting(combined, maps, Context { steps, cues }, lines[count - 1], Neighbors {
+      above,
+      own: prefixes[count - 1],
+      below: below[count - 1],
+    })
   }
 }
 
