@@ -10,6 +10,7 @@ import ./meanings {
   same_stacks_through, stack_meanings, through,
 }
 import ./methods { Call }
+import ./rewriting { is_mapped }
 
 pub data Frame { class: Text, method: Text, line: Line? }
 
@@ -98,6 +99,12 @@ pub fn restore(maps: [Mapping], frame: Frame) -> List<Stack> {
   }
 
   in_order(stacks)
+}
+
+pub fn knows_class(maps: [Mapping], short_name: Str) -> Bool {
+  claim result == is_mapped(maps, short_name)
+
+  maps.any(map => map.classes.has(short_name))
 }
 
 pub fn restore_class(maps: [Mapping], short_name: Str) -> Text {

@@ -61,6 +61,9 @@ proof fn same_frame(combined: Mapping, maps: [Mapping], context: Context, line: 
 proof fn same_exception(combined: Mapping, maps: [Mapping], line: [u8], around: Neighbors) {
   require has_names_of(combined, maps)
   claim find_exception([combined], line, around) == find_exception(maps, line, around)
+  claim if trace_lines.parse_frame(line) is some(parsed) {
+    find_quoter([combined], line, parsed, around) == find_quoter(maps, line, parsed, around)
+  }
 }
 
 proof fn same_line(
@@ -77,9 +80,8 @@ proof fn same_line(
   names_of_one(combined, maps)
   same_exception(combined, maps, line, around)
   if trace_lines.parse_frame(line) is some(parsed) {
-    same_exception(combined, maps, parsed.before, around)
     same_frame(combined, maps, context, parsed)
-    if find_quoter(maps, parsed, around) is some(quoter) {
+    if find_quoter(maps, line, parsed, around) is some(quoter) {
       before = restore_exception(maps, parsed.before, quoter)
       same_frame(combined, maps, context, FrameLine { ..parsed, before })
     }
