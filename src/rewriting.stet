@@ -20,16 +20,19 @@ pub spec fn is_known(maps: [Mapping], frame: Frame) -> Bool {
 }
 
 // A map's file comes first, then the trace's Kotlin file for the frame's own class, then a guess.
-pub spec fn location_text(maps: [Mapping], line: FrameLine, call: Frame) -> [u8] {
-  if line.source == "Native Method" { return line.source }
-  file = if file_in_turn(maps, call.class) is some(listed) {
+pub spec fn file_text(maps: [Mapping], line: FrameLine, class: Text) -> [u8] {
+  if file_in_turn(maps, class) is some(listed) {
     listed.bytes
-  } else if line.source.ends_with(".kt") and call.class == class_in_turn(maps, line.frame.class) {
+  } else if line.source.ends_with(".kt") and class == class_in_turn(maps, line.frame.class) {
     line.source.bytes
   } else {
-    guessed_file(call.class, line.source)
+    guessed_file(class, line.source)
   }
+}
 
+pub spec fn location_text(maps: [Mapping], line: FrameLine, call: Frame) -> [u8] {
+  if line.source == "Native Method" { return line.source }
+  file = file_text(maps, line, call.class)
   if call.line is some(number) { file + ":" + signed_decimal(number) } else { file }
 }
 

@@ -2,8 +2,10 @@
 import ./frames { restore_class }
 import ./mapping { Mapping }
 import ./meanings { are_files_of, file_among, file_in_turn }
+import ./rewriting { file_text }
+import ./trace_lines { FrameLine }
 
-pub fn is_kotlin(file: Str) -> Bool { file.ends_with(".kt") }
+fn is_kotlin(file: Str) -> Bool { file.ends_with(".kt") }
 
 fn kotlin_file(map: Mapping, name: Str) -> Str? {
   file = try map.source_files.get(name)
@@ -67,8 +69,33 @@ pub spec fn guessed_file(class: Str, in_trace: Str) -> [u8] {
 }
 
 // The trace's own file is kept if it suits the class.
-pub fn guess_source_file(class: Str, in_trace: Str) -> Text {
+fn guess_source_file(class: Str, in_trace: Str) -> Text {
   claim result == guessed_file(class, in_trace)
 
   if is_named_after(in_trace, class) { in_trace } else { "{outermost_name(class)}.java" }
+}
+
+// The maps that a trace is restored with, and the files that they give, which are worked out once.
+pub type AppliedMaps { pub readonly maps: [Mapping], files: Map<Text, Text> }
+  claim are_files_of(@files, @maps)
+
+pub fn AppliedMaps.new(maps: [Mapping]) -> AppliedMaps {
+  claim identical(result.maps, maps)
+
+  AppliedMaps { maps, files: listed_files(maps) }
+}
+
+// Returns the file to show for one of a frame's calls, which is of this original class.
+pub fn AppliedMaps.file_of(self, class: Text, line: FrameLine) -> Text {
+  claim result == file_text(@maps, line, class)
+
+  if @files.get(class) is some(listed) { return listed }
+
+  // A Kotlin file may hold any class, whatever its name, but it's only the frame's own class that
+  // the trace gives a file for.
+  if is_kotlin(line.source) and class == restore_class(@maps, line.frame.class) {
+    line.source
+  } else {
+    guess_source_file(class, line.source)
+  }
 }

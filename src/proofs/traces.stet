@@ -48,14 +48,23 @@ proof fn same_frame_lines(
   if count > 0 { same_frame_lines(combined, maps, line, stacks, count - 1) }
 }
 
-proof fn same_frame(combined: Mapping, maps: [Mapping], context: Context, line: FrameLine) {
-  require has_frames_of(combined, maps), has_names_of(combined, maps), has_files_of(combined, maps)
-  claim restore_frame([combined], listed_files([combined]), context, line)
-    == restore_frame(maps, listed_files(maps), context, line)
+// `one` is a combined map that can take the place of `all`.
+spec fn stands_for(one: AppliedMaps, all: AppliedMaps) -> Bool {
+  one.maps.size == 1
+    and has_frames_of(one.maps[0], all.maps)
+    and has_names_of(one.maps[0], all.maps)
+    and has_files_of(one.maps[0], all.maps)
+}
 
-  frames.restores_the_same(combined, maps, line.frame)
-  stacks = candidates(maps, context, line.frame)
-  same_frame_lines(combined, maps, line, stacks, stacks.size)
+proof fn same_frame(one: AppliedMaps, all: AppliedMaps, context: Context, line: FrameLine) {
+  require stands_for(one, all)
+  claim restore_frame(one, context, line) == restore_frame(all, context, line)
+
+  prove identical(one.maps, [one.maps[0]])
+
+  frames.restores_the_same(one.maps[0], all.maps, line.frame)
+  stacks = candidates(all.maps, context, line.frame)
+  same_frame_lines(one.maps[0], all.maps, line, stacks, stacks.size)
 }
 
 proof fn same_exception(combined: Mapping, maps: [Mapping], line: [u8], around: Neighbors) {
@@ -67,45 +76,40 @@ proof fn same_exception(combined: Mapping, maps: [Mapping], line: [u8], around: 
 }
 
 proof fn same_line(
-  combined: Mapping,
-  maps: [Mapping],
+  one: AppliedMaps,
+  all: AppliedMaps,
   context: Context,
   line: [u8],
   around: Neighbors,
 ) {
-  require has_frames_of(combined, maps), has_names_of(combined, maps), has_files_of(combined, maps)
-  claim restore_line([combined], listed_files([combined]), context, line, around)
-    == restore_line(maps, listed_files(maps), context, line, around)
+  require stands_for(one, all)
+  claim restore_line(one, context, line, around) == restore_line(all, context, line, around)
 
-  names_of_one(combined, maps)
-  same_exception(combined, maps, line, around)
+  prove identical(one.maps, [one.maps[0]])
+
+  names_of_one(one.maps[0], all.maps)
+  same_exception(one.maps[0], all.maps, line, around)
   if trace_lines.parse_frame(line) is some(parsed) {
-    same_frame(combined, maps, context, parsed)
-    if find_quoter(maps, line, parsed, around) is some(quoter) {
-      before = restore_exception(maps, parsed.before, quoter)
-      same_frame(combined, maps, context, FrameLine { ..parsed, before })
+    same_frame(one, all, context, parsed)
+    if find_quoter(all.maps, line, parsed, around) is some(quoter) {
+      before = restore_exception(all.maps, parsed.before, quoter)
+      same_frame(one, all, context, FrameLine { ..parsed, before })
     }
   }
 }
 
 proof fn same_rewriting(
-  combined: Mapping,
-  maps: [Mapping],
+  one: AppliedMaps,
+  all: AppliedMaps,
   context: Context,
   line: [u8],
   around: Neighbors,
 ) {
-  require has_frames_of(combined, maps), has_names_of(combined, maps), has_files_of(combined, maps)
-  claim rewrite([combined], listed_files([combined]), context, line, around)
-    == rewrite(maps, listed_files(maps), context, line, around)
+  require stands_for(one, all)
+  claim rewrite(one, context, line, around) == rewrite(all, context, line, around)
 
-  same_line(
-    combined,
-    maps,
-    context,
-    without_byte_order_mark(line[..line.size - ending_of(line).size]),
-    around,
-  )
+  body = without_byte_order_mark(line[..line.size - ending_of(line).size])
+  same_line(one, all, context, body, around)
 }
 
 proof fn same_passes(
@@ -137,11 +141,9 @@ proof fn same_passes(
     steps = if ignores_notes { List<Step>() } else { mapping.steps_of(maps) }
     cues = restore_trace.given(maps, text, ignores_notes).after(count - 1).cues
     above = restore_trace.given(maps, text, ignores_notes).after(count - 1).above
-    same_rewriting(combined, maps, Context { steps, cues }, lines[count - 1], Neighbors {
-      above,
-      own: prefixes[count - 1],
-      below: below[count - 1],
-    })
+    around = Neighbors { above, own: prefixes[count - 1], below: below[count - 1] }
+    (one, all) = (AppliedMaps([combined]), AppliedMaps(maps))
+    same_rewriting(one, all, Context { steps, cues }, lines[count - 1], around)
   }
 }
 
