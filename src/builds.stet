@@ -101,24 +101,21 @@ fn renamed_earlier(earlier: [Mapping], later: Mapping) -> Text? {
   none
 }
 
-// Class names are all there is to go by when maps have no ids. A map with none is passed over.
+// Class names are all there is to go by when maps have no ids. A map with none is passed over. The
+// first reason that applies is given.
 fn why_not_successive(earlier: [Mapping], later: Mapping) -> Reason? {
   previous = try earlier.last_where(map => not map.classes.is_empty())
   renamed = renamed_earlier(earlier, later)
+  handed_on = count_handed_on(previous, later)
 
   // A map that starts from a name between a combined map's tools didn't run before them.
-  if renamed is some(class) and previous.renamed.has(class) { return :renamed_earlier(class) }
-
-  handed_on = count_handed_on(previous, later)
-  if count_handed_on(later, previous) > handed_on { return :wrong_order }
-  if renamed is some(class) { return :renamed_earlier(class) }
-
+  may_have_run_first = not (renamed is some(class) and previous.renamed.has(class))
   have_same_id = previous.build is not none and previous.build == later.build
-  if handed_on == 0 and not have_same_id and not later.classes.is_empty() {
-    :unrelated
-  } else {
-    none
-  }
+
+  if may_have_run_first and count_handed_on(later, previous) > handed_on { return :wrong_order }
+  if renamed is some(class) { return :renamed_earlier(class) }
+  if handed_on == 0 and not have_same_id and not later.classes.is_empty() { return :unrelated }
+  none
 }
 
 // `wanted` is the build that the user asked for, if any.

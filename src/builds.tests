@@ -60,6 +60,15 @@ test "maps that are given in the wrong order are refused" with scenarios {
   })
 }
 
+test "the wrong order is reported before a renamed class, and that before unrelated maps" {
+  expect check_texts(["a -> p:\nb -> q:", "a -> a:\nz -> b:"]) fails Refusal {
+    map: 1,
+    reason: :wrong_order,
+  }
+
+  expect check_texts(["a -> p:", "a -> q:"]) fails Refusal { map: 1, reason: :renamed_earlier("a") }
+}
+
 test "maps that only look wrong are accepted" {
   check_texts(["A -> a:\nB -> b:", "a -> b:\nb -> a:\nLibrary -> c:"])
   check_texts(["A -> a:\nA$$Outline0 -> b:", "a -> x:\nA$$Outline0 -> y:"])
