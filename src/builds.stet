@@ -1,6 +1,7 @@
 // Decides whether maps are from one build, and were given in the order that their tools ran.
-import ./mapping { Mapping }
+import ./mapping { Mapping, originals_of }
 import ./meanings { first_build, has_names_of, has_renamed_of, is_renamed }
+import ./renames { renamed_classes }
 
 pub type Reason =
   | other_build(found: Text, expected: Text)
@@ -68,22 +69,7 @@ pub fn check_stamp(maps: [Mapping], id: Str) {
 // Counts the classes that `later` starts from, and that `earlier` left under that name. An app may
 // have short names before any tool runs, so a few of those fit in the wrong order too.
 fn count_handed_on(earlier: Mapping, later: Mapping) -> Int {
-  later.originals().count(name => earlier.classes.has(name))
-}
-
-pub fn renamed_classes(maps: [Mapping]) -> Set<Text> {
-  claim every name: Text { result.has(name) == is_renamed(maps, name) }
-
-  var gone = Set<Text>()
-  for at, map in maps {
-    invariant every name: Text { gone.has(name) == is_renamed(maps[..at], name) }
-
-    gone.add_all(map.originals())
-    gone.retain(name => not map.classes.has(name))
-    gone.add_all(map.renamed)
-  }
-
-  gone
+  originals_of(later.classes).count(name => earlier.classes.has(name))
 }
 
 // Returns a class that `later` starts from, though the earlier tools left none of that name. Tools
@@ -109,7 +95,7 @@ fn why_not_successive(earlier: [Mapping], later: Mapping) -> Reason? {
   handed_on = count_handed_on(previous, later)
 
   // A map that starts from a name between a combined map's tools didn't run before them.
-  may_have_run_first = not (renamed is some(class) and previous.renamed.has(class))
+  may_have_run_first = not (renamed is some(class) and previous.hidden_renames.has(class))
   have_same_id = previous.build is not none and previous.build == later.build
 
   if may_have_run_first and count_handed_on(later, previous) > handed_on { return :wrong_order }

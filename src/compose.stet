@@ -4,7 +4,6 @@
 // also has each of the earlier map's classes and methods whose short name the later doesn't use.
 part proofs/compose
 
-import ./builds
 import ./compose_methods { compose_method, is_composed_method }
 import ./frames { Frame }
 import ./lists { same_members }
@@ -14,8 +13,9 @@ import ./meanings {
   has_names_of, has_renamed_of, in_turn, is_renamed, meanings, one_frame_through, through,
   two_in_one_step,
 }
-import ./noted_meanings { has_steps_of }
 import ./methods { Method }
+import ./noted_meanings { has_steps_of }
+import ./renames { hidden_renames, renamed_classes }
 import ./source_files
 
 // Fields may share a short name if their types differ.
@@ -198,7 +198,7 @@ pub fn compose_all(take maps: List<Mapping>) -> Mapping {
   if maps.size == 1 { return compose_without_notes(maps) }
 
   steps = mapping.steps_of(maps).map(step => copy step.classes)
-  renamed = builds.renamed_classes(maps)
+  renamed = renamed_classes(maps)
   (files, kotlin_files) = (source_files.listed_files(maps), source_files.kotlin_files(maps))
   spec all = maps
   var combined = compose_without_notes(maps)
@@ -206,10 +206,7 @@ pub fn compose_all(take maps: List<Mapping>) -> Mapping {
   combined.source_files = files
   proof files_of_one(combined)
   combined.notes = if steps.is_empty() { :nowhere } else { :in_steps(steps) }
-
-  // The headers already show that an original was renamed, unless that's a short name too.
   proof originals_are_renamed(combined, all)
-  originals = combined.originals()
-  combined.renamed = renamed.filter(name => combined.classes.has(name) or not originals.has(name))
+  combined.hidden_renames = hidden_renames(renamed, combined.classes)
   combined
 }

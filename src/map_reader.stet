@@ -187,7 +187,7 @@ fn Reader.add_annotation(edit self, annotation: Annotation) {
     }
     :source_file_of(class, file) => set_file(edit @map.source_files, class, file)
     :kotlin_file_of(class, file) => set_file(edit @map.kotlin_files, class, file)
-    :renamed(class) => @map.renamed.add(class)
+    :renamed(class) => @map.hidden_renames.add(class)
     :note(note) => if edit @class is some(class) { class.add_note(note) }
     :alternative => if edit @class is some(class) { class.is_chain_ended = true }
     :step => {}          // Steps are read afterward.

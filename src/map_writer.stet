@@ -93,13 +93,13 @@ pub fn write_map(map: Mapping) -> Text {
   var text = "{Annotation.begin.comment()}\n"
   if map.build is some(id) { text.add("{Annotation.build(id).comment()}\n") }
   if map.map_id is some(id) { text.add("{Annotation.map_id(id).comment()}\n") }
-  for class in map.renamed { text.add("{Annotation.renamed(class).comment()}\n") }
+  for class in map.hidden_renames { text.add("{Annotation.renamed(class).comment()}\n") }
 
   for class, file in map.kotlin_files {
     text.add("{Annotation.kotlin_file_of(class, file).comment()}\n")
   }
 
-  with_header = map.originals()
+  with_header = mapping.originals_of(map.classes)
   for class, file in map.source_files {
     if not with_header.has(class) {
       text.add("{Annotation.source_file_of(class, file).comment()}\n")

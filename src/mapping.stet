@@ -30,7 +30,8 @@ pub data Mapping {
   notes: NotePlace = :nowhere,
 
   // The classes that a combined map's tools renamed, where its headers don't show that.
-  renamed: Set<Text> = Set(),
+  // `renames.renamed_classes` returns the others too.
+  hidden_renames: Set<Text> = Set(),
 
   // A combined map's first Kotlin file for a class whose source file is another kind. It's needed
   // if the map is put behind one that renamed the class.
@@ -43,14 +44,16 @@ pub fn has_notes(classes: Classes) -> Bool {
   })
 }
 
+// A combined map may list a class more than once.
+pub fn originals_of(classes: Classes) -> Set<Text> {
+  Set.of(classes.map((_, class) => class.original))
+}
+
 // A class that the map doesn't list kept its name.
 pub fn Mapping.original_class(self, short_name: Str) -> Str {
   class = @classes.get(short_name) else return short_name
   class.original
 }
-
-// A combined map may list a class more than once.
-pub fn Mapping.originals(self) -> Set<Text> { Set.of(@classes.map((_, class) => class.original)) }
 
 pub fn Mapping.method(self, class: Str, short_name: Str) -> read Method? {
   (try @classes.get(class)).methods.get(short_name)

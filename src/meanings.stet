@@ -91,7 +91,7 @@ pub spec fn file_in_turn(maps: [Mapping], class: Text) -> Text? {
 // A tool renamed this class, and none since has left a class of that name.
 pub spec fn is_renamed(maps: [Mapping], name: Text) -> Bool {
   last = maps.last() else return false
-  if last.renamed.has(name) { return true }
+  if last.hidden_renames.has(name) { return true }
   if last.classes.has(name) { return false }
   (any _, class in last.classes { class.original == name })
     or is_renamed(maps[..maps.size - 1], name)
