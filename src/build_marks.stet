@@ -150,7 +150,7 @@ pub fn expected_id(maps: [Mapping], mark: BuildMark) -> Text? {
 
   match mark {
     :build(_) => builds.build_of(maps)
-    :map_id(_) => (try maps.last_where(map => map.map_id is not none)).map_id
+    :map_id(_) => builds.map_id_of(maps)
   }
 }
 

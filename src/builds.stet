@@ -1,6 +1,6 @@
 // Decides whether maps are from one build, and were given in the order that their tools ran.
 import ./mapping { Mapping, originals_of }
-import ./meanings { first_build, has_names_of, has_renamed_of, is_renamed }
+import ./meanings { first_build, has_names_of, has_renamed_of, is_renamed, last_map_id }
 import ./renames { renamed_classes }
 
 pub type Reason =
@@ -31,6 +31,14 @@ pub fn build_of(maps: [Mapping]) -> Text? {
   claim result is none or maps.any(map => map.build == result)
 
   (try maps.first_where(map => map.build is not none)).build
+}
+
+// Returns the last R8 map id that any of the maps has, since the last tool to put its id in the
+// frames wins.
+pub fn map_id_of(maps: [Mapping]) -> Text? {
+  claim result == last_map_id(maps)
+
+  (try maps.last_where(map => map.map_id is not none)).map_id
 }
 
 // No two of the maps name different builds, and they name the one that's wanted, if any is.

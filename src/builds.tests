@@ -120,7 +120,7 @@ test "a third tool's map is accepted after the combined map of the first two" (s
   count = 1 + rng.below(4)
   names = List.filled_by(4, _ => some_names(edit rng, count))
   maps = List.filled_by(3, at => read_map(map_between(names[at], names[at + 1])))
-  check_maps([compose(maps[0], maps[1]), maps[2]], none)
+  check_maps([compose([maps[0], maps[1]]), maps[2]], none)
 }
 
 // A tool that renames nothing leaves a map with few classes, or none.

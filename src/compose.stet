@@ -1,13 +1,14 @@
-// Combines two maps into one that answers as they do when they're applied in turn.
+// Combines maps into one that answers as they do when they're applied in turn.
 //
 // A name that the later map doesn't list reaches the earlier map unchanged. So the combined map
 // also has each of the earlier map's classes and methods whose short name the later doesn't use.
 part proofs/compose
 
+import ./builds
 import ./compose_methods { compose_method, is_composed_method }
 import ./frames { Frame }
 import ./lists { same_members }
-import ./mapping { Class, Field, Mapping }
+import ./mapping { Class, Classes, Field, Mapping, NotePlace }
 import ./meanings {
   class_in_turn, does_both, file_among, file_in_turn, has_files_of, has_frames_of, has_ids_of,
   has_names_of, has_renamed_of, in_turn, is_renamed, meanings, one_frame_through, through,
@@ -88,7 +89,7 @@ fn compose_class(earlier: Mapping, later: Class) -> Class {
   class
 }
 
-spec fn has_classes_of(classes: Map<Text, Class>, earlier: Mapping, later: Mapping) -> Bool {
+spec fn has_classes_of(classes: Classes, earlier: Mapping, later: Mapping) -> Bool {
   every name: Text {
     match later.classes.get(name) {
       some(class) =>
@@ -98,10 +99,10 @@ spec fn has_classes_of(classes: Map<Text, Class>, earlier: Mapping, later: Mappi
   }
 }
 
-fn compose_classes(earlier: Mapping, later: Mapping) -> Map<Text, Class> {
+fn compose_classes(earlier: Mapping, later: Mapping) -> Classes {
   claim has_classes_of(result, earlier, later)
 
-  var classes = Map<Text, Class>()
+  var classes = Classes()
   for name, class in later.classes {
     invariant every key: Text {
       classes.has(key) == (later.classes.has(key) and not _rest.has(key))
@@ -131,56 +132,34 @@ fn compose_classes(earlier: Mapping, later: Mapping) -> Map<Text, Class> {
   classes
 }
 
-spec fn has_names_of_both(combined: Mapping, earlier: Mapping, later: Mapping) -> Bool {
-  combined.build == (earlier.build else later.build)
-    and combined.map_id == (later.map_id else earlier.map_id)
-    and every name: Text {
-      combined.classes.has(name) == (earlier.classes.has(name) or later.classes.has(name))
-        and combined.original_class(name) == earlier.original_class(later.original_class(name))
-        and every method: Text {
-          (combined.method(name, method) is none)
-            == (later.method(name, method) is none
-              and earlier.method(later.original_class(name), method) is none)
-        }
-    }
-}
-
-// Leaves out the files, the notes and the renamed classes, which `compose_all` adds.
-pub fn compose(earlier: Mapping, later: Mapping) -> Mapping {
-  claim does_both(result, earlier, later) by { frames_in_one_step(result, earlier, later) }
-  claim has_names_of_both(result, earlier, later)
-
-  Mapping {
-    build: earlier.build else later.build,
-    map_id: later.map_id else earlier.map_id,  // The last tool to put its id in frames wins.
-    classes: compose_classes(earlier, later),
-  }
-}
-
-fn compose_without_notes(take maps: List<Mapping>) -> Mapping {
+fn combined_classes(take maps: List<Mapping>) -> Classes {
   require maps.size > 0
-  claim has_frames_of(result, old maps) and has_names_of(result, old maps)
-  claim has_ids_of(result, old maps)
-  claim if (old maps).size == 1 { identical(result, (old maps)[0]) }
+  claim has_frames_of(Mapping { classes: result }, old maps)
+  claim has_names_of(Mapping { classes: result }, old maps)
 
   spec all = maps
-  var combined = maps.remove(0)
+  var so_far = maps.remove(0)
   proof starts_with_first(all)
   for at, later in take maps {
     // What's been combined so far can take the place of the maps that went into it.
-    invariant stands_for_first(combined, all, at + 1)
+    invariant stands_for_first(so_far, all, at + 1)
 
-    spec earlier = combined
-    combined = compose(combined, later)
-    proof one_more_map(combined, earlier, all, at + 1)
+    spec earlier = so_far
+    so_far = Mapping { classes: compose_classes(so_far, later) }
+    proof one_more_map(so_far, earlier, all, at + 1)
   }
 
-  proof ends_with_last(combined, all)
-  combined
+  proof ends_with_last(so_far, all)
+  so_far.classes
+}
+
+fn combined_notes(maps: [Mapping]) -> NotePlace {
+  steps = mapping.steps_of(maps).map(step => copy step.classes)
+  if steps.is_empty() { :nowhere } else { :in_steps(steps) }
 }
 
 // Takes the maps in the order that their tools ran.
-pub fn compose_all(take maps: List<Mapping>) -> Mapping {
+pub fn compose(take maps: List<Mapping>) -> Mapping {
   require maps.size > 0
 
   // The combined map gives every frame, class name and source file the same meanings as its maps
@@ -194,19 +173,32 @@ pub fn compose_all(take maps: List<Mapping>) -> Mapping {
   // A later map can start from just the classes that it could after them.
   claim has_renamed_of(result, old maps)
 
-  // One map keeps its notes where they are.
-  if maps.size == 1 { return compose_without_notes(maps) }
+  // One map stays as it is, with its notes where they are.
+  claim if (old maps).size == 1 { identical(result, (old maps)[0]) }
 
-  steps = mapping.steps_of(maps).map(step => copy step.classes)
-  renamed = renamed_classes(maps)
-  (files, kotlin_files) = (source_files.listed_files(maps), source_files.kotlin_files(maps))
+  if maps.size == 1 { return maps.remove(0) }
+
+  // The classes come last, since that uses up the maps and so needn't copy them.
   spec all = maps
-  var combined = compose_without_notes(maps)
-  combined.kotlin_files = kotlin_files.filter((class, file) => files.get(class) != file)
-  combined.source_files = files
+  (build, map_id) = (builds.build_of(maps), builds.map_id_of(maps))
+  files = source_files.listed_files(maps)
+  kotlin_files = source_files.kotlin_files(maps).filter((class, file) => files.get(class) != file)
+  notes = combined_notes(maps)
+  renamed = renamed_classes(maps)
+  classes = combined_classes(maps)
+  hidden = hidden_renames(renamed, classes)
+
+  combined = Mapping {
+    build,
+    map_id,
+    classes,
+    source_files: files,
+    kotlin_files,
+    notes,
+    hidden_renames: hidden,
+  }
+
   proof files_of_one(combined)
-  combined.notes = if steps.is_empty() { :nowhere } else { :in_steps(steps) }
   proof originals_are_renamed(combined, all)
-  combined.hidden_renames = hidden_renames(renamed, combined.classes)
   combined
 }

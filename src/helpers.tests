@@ -1,6 +1,6 @@
 // What the tests of several modules share. Sample maps are in samples.tests, and the helpers that
 // run the command are in main.tests.
-import ./compose { compose_all }
+import ./compose { compose }
 import ./map_reader { read_map }
 import ./map_writer { write_map }
 import ./mapping { Mapping }
@@ -10,7 +10,7 @@ import ./traces { restore_trace }
 pub fn read_maps(texts: [Str]) -> List<Mapping> { texts.map(text => read_map(text)) }
 
 // Returns the text that `namemap compose` writes for these maps.
-pub fn combined_text(maps: [Mapping]) -> Text { write_map(compose_all(copy maps)) }
+pub fn combined_text(maps: [Mapping]) -> Text { write_map(compose(copy maps)) }
 
 // Returns the combined map as it is once it's been saved and read back.
 pub fn saved(maps: [Mapping]) -> Mapping { read_map(combined_text(maps)) }

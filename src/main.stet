@@ -60,7 +60,7 @@ claim before map_reader.read_map(text) { map_ends.is_whole(text) }
 claim before io.save_or_print(_, _) { builds.check_maps returned _ }
 
 // The maps that are used are of one build, and a trace that's restored names no other.
-claim before compose.compose_all(maps) { builds.are_one_build(maps, none) }
+claim before compose.compose(maps) { builds.are_one_build(maps, none) }
 
 claim before traces.restore_trace(maps, text, _) {
   builds.are_one_build(maps, none) and build_marks.is_own_trace(text, maps)
@@ -72,7 +72,7 @@ claim before write_output(_, bytes) {
   (last traces.restore_trace returned restored and restored == bytes)
     or (last map_writer.write_map(map) returned text
       and text == bytes
-      and last compose.compose_all returned combined
+      and last compose.compose returned combined
       and identical(map, Mapping { ..combined, build: combined.build else map.build }))
 }
 
@@ -151,11 +151,11 @@ fn refuse_to_overwrite(out: cli.File, maps: [cli.File]) {
 }
 
 fn run_compose(options: Compose) {
-  claim before compose.compose_all(maps) { are_checked(maps, options.build) }
+  claim before compose.compose(maps) { are_checked(maps, options.build) }
 
   // The stamp is all that's added, and with none the map is written as it was combined.
   claim before map_writer.write_map(map) {
-    last compose.compose_all returned plain
+    last compose.compose returned plain
       and identical(map, Mapping { ..plain, build: options.stamp else plain.build })
   }
 
@@ -169,7 +169,7 @@ fn run_compose(options: Compose) {
   }
 
   if options.out is some(out) { refuse_to_overwrite(out, options.maps) }
-  var combined = compose.compose_all(maps)
+  var combined = compose.compose(maps)
   if options.stamp is some(id) { combined.build = id }
   write_output(options.out?.path(), map_writer.write_map(combined))
 }

@@ -1,6 +1,6 @@
 import server/scenarios { CommandResult }
 import ./compose { compose }
-import ./helpers { combined_text, read_maps }
+import ./helpers { combined_text, read_maps, saved }
 import ./main { restore_with, with_tool }
 import ./map_reader { Malformed, read_map }
 import ./samples {
@@ -48,15 +48,15 @@ test "a combined map" {
 }
 
 test "a space in a member's type is written as an underscore" {
-  combined = compose(read_map("A b -> a:"), read_map("B -> b:\n a[] all -> c\n a like(a) -> d"))
+  combined = compose([read_map("A b -> a:"), read_map("B -> b:\n a[] all -> c\n a like(a) -> d")])
   expect write_map(combined).contains("    A_b[] all -> c\n    A_b like(A b) -> d\n")
 }
 
 test "a combined map keeps the build's id, and the last map id" {
-  combined = compose(read_map("# build_id: 41\n# pg_map_id: aa"), read_map("# pg_map_id: bb"))
+  combined = compose([read_map("# build_id: 41\n# pg_map_id: aa"), read_map("# pg_map_id: bb")])
   expect write_map(combined) == "{begin_mark}# build_id: 41\n# pg_map_id: bb\n{end_mark}"
-  expect write_map(compose(combined, read_map(""))) == write_map(combined)
-  expect write_map(compose(read_map(""), combined)) == write_map(combined)
+  expect write_map(compose([combined, read_map("")])) == write_map(combined)
+  expect write_map(compose([read_map(""), combined])) == write_map(combined)
 }
 
 // Parts of names that mean something in a map's text.
@@ -102,7 +102,7 @@ test "a class's odd name changes no member whose type it is, once the combined m
 ) {
   earlier = read_map("A{spelled(name)}1 -> a:") catch _ { return }
   later = read_map("B -> b:\n a[] count -> c\n a make(a) -> m\n 1:2:a a.find():7 -> n")
-  class = read_map(write_map(compose(earlier, later))).classes["b"]
+  class = saved([earlier, later]).classes["b"]
   original = earlier.original_class("a")
   expect class.fields["c"].map(field => "{field.class}.{field.name}") == ["B.count"]
 

@@ -1,7 +1,7 @@
 // Tests which file a call is shown with: one that a map gives, the trace's own, or a guess.
 import random
 import server/scenarios { CommandResult, run_command, write_file }
-import ./compose { compose_all }
+import ./compose { compose }
 import ./helpers { restored_by_both, saved }
 import ./main { restore_with, with_tool, write_two_tools_maps }
 import ./map_reader { read_map }
@@ -82,7 +82,7 @@ test "a Kotlin file stays on the calls of the frame's own class, and on no other
 test "a later map's source file counts if it's Kotlin's, or if the class wasn't renamed" {
   name = each("Late.kt", "Late.java", "Late.kts", "Late.KT", "SourceFile")
   file = "# \{\"id\":\"sourceFile\",\"fileName\":\"{name}\"}"
-  combined = compose_all([read_map("A -> a:"), read_map("a -> x:\n{file}\nB -> y:\n{file}")])
+  combined = compose([read_map("A -> a:"), read_map("a -> x:\n{file}\nB -> y:\n{file}")])
   expect combined.source_files.keys().join(" ") == if name == "Late.kt" { "A B" } else { "B" }
 }
 

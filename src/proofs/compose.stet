@@ -26,15 +26,29 @@ proof fn frames_in_one_step(combined: Mapping, earlier: Mapping, later: Mapping)
   }
 }
 
+spec fn has_names_of_both(combined: Mapping, earlier: Mapping, later: Mapping) -> Bool {
+  every name: Text {
+    combined.classes.has(name) == (earlier.classes.has(name) or later.classes.has(name))
+      and combined.original_class(name) == earlier.original_class(later.original_class(name))
+      and every method: Text {
+        (combined.method(name, method) is none)
+          == (later.method(name, method) is none
+            and earlier.method(later.original_class(name), method) is none)
+      }
+  }
+}
+
+proof fn names_in_one_step(combined: Mapping, earlier: Mapping, later: Mapping) {
+  require has_classes_of(combined.classes, earlier, later)
+  claim has_names_of_both(combined, earlier, later)
+}
+
 // `combined` can take the place of the first `count` maps.
 spec fn stands_for_first(combined: Mapping, maps: [Mapping], count: Int) -> Bool {
   opaque
-  1 <= count <= maps.size
-    and has_names_of(combined, maps[..count])
-    and has_ids_of(combined, maps[..count])
-    and every frame: Frame {
-      same_members(through(combined, in_turn(maps[count..], frame)), in_turn(maps, frame))
-    }
+  1 <= count <= maps.size and has_names_of(combined, maps[..count]) and every frame: Frame {
+    same_members(through(combined, in_turn(maps[count..], frame)), in_turn(maps, frame))
+  }
 }
 
 proof fn starts_with_first(maps: [Mapping]) {
@@ -44,10 +58,11 @@ proof fn starts_with_first(maps: [Mapping]) {
 
 proof fn one_more_map(combined: Mapping, earlier: Mapping, maps: [Mapping], count: Int) {
   require 1 <= count < maps.size, stands_for_first(earlier, maps, count)
-  require does_both(combined, earlier, maps[count]),
-    has_names_of_both(combined, earlier, maps[count])
+  require has_classes_of(combined.classes, earlier, maps[count])
   claim stands_for_first(combined, maps, count + 1)
 
+  frames_in_one_step(combined, earlier, maps[count])
+  names_in_one_step(combined, earlier, maps[count])
   unfold stands_for_first(earlier, maps, count)
   prove every frame: Frame {
     same_members(through(combined, in_turn(maps[count + 1..], frame)), in_turn(maps, frame))
@@ -58,9 +73,7 @@ proof fn one_more_map(combined: Mapping, earlier: Mapping, maps: [Mapping], coun
 
 proof fn ends_with_last(combined: Mapping, maps: [Mapping]) {
   require stands_for_first(combined, maps, maps.size)
-  claim has_frames_of(combined, maps)
-    and has_names_of(combined, maps)
-    and has_ids_of(combined, maps)
+  claim has_frames_of(combined, maps) and has_names_of(combined, maps)
 
   prove every frame: Frame {
     same_members(meanings(combined, frame), in_turn(maps, frame))
