@@ -16,7 +16,7 @@ import ./meanings {
 }
 import ./methods { Method }
 import ./noted_meanings { has_steps_of }
-import ./renames { hidden_renames, renamed_classes }
+import ./renames
 import ./source_files
 
 // Fields may share a short name if their types differ.
@@ -181,23 +181,12 @@ pub fn compose(take maps: List<Mapping>) -> Mapping {
   // The classes come last, since that uses up the maps and so needn't copy them.
   spec all = maps
   (build, map_id) = (builds.build_of(maps), builds.map_id_of(maps))
-  files = source_files.listed_files(maps)
-  kotlin_files = source_files.kotlin_files(maps).filter((class, file) => files.get(class) != file)
+  files = source_files.combined_files(maps)
   notes = combined_notes(maps)
-  renamed = renamed_classes(maps)
+  renamed = renames.renamed_classes(maps)
   classes = combined_classes(maps)
-  hidden = hidden_renames(renamed, classes)
-
-  combined = Mapping {
-    build,
-    map_id,
-    classes,
-    source_files: files,
-    kotlin_files,
-    notes,
-    hidden_renames: hidden,
-  }
-
+  hidden_renames = renames.hidden_among(renamed, classes)
+  combined = Mapping { build, map_id, classes, files, notes, hidden_renames }
   proof files_of_one(combined)
   proof originals_are_renamed(combined, all)
   combined

@@ -183,10 +183,10 @@ fn Reader.add_annotation(edit self, annotation: Annotation) {
     :build(id) => set_id(edit @map.build, id)
     :map_id(id) => set_id(edit @map.map_id, id)
     :source_file(file) => if @class is some(class) {
-      set_file(edit @map.source_files, class.original, file)
+      set_file(edit @map.files.first, class.original, file)
     }
-    :source_file_of(class, file) => set_file(edit @map.source_files, class, file)
-    :kotlin_file_of(class, file) => set_file(edit @map.kotlin_files, class, file)
+    :source_file_of(class, file) => set_file(edit @map.files.first, class, file)
+    :kotlin_file_of(class, file) => set_file(edit @map.files.kotlin, class, file)
     :renamed(class) => @map.hidden_renames.add(class)
     :note(note) => if edit @class is some(class) { class.add_note(note) }
     :alternative => if edit @class is some(class) { class.is_chain_ended = true }

@@ -53,8 +53,8 @@ test "classes, fields and source files, in a map that was saved on Windows" {
   expect map.original_class("b") == "app.Cart"
   expect map.original_class("c") == "c"
   expect map.classes["a"].fields["b"].map(field => field.name) == ["count"]
-  expect map.source_files.keys() == ["app.Gone", "app.Main"]
-  expect map.source_files.values() == ["Gone.kt", "Main.kt"]
+  expect map.files.first.keys() == ["app.Gone", "app.Main"]
+  expect map.files.first.values() == ["Gone.kt", "Main.kt"]
 }
 
 test "a damaged map is refused, with the line" {

@@ -95,12 +95,12 @@ pub fn write_map(map: Mapping) -> Text {
   if map.map_id is some(id) { text.add("{Annotation.map_id(id).comment()}\n") }
   for class in map.hidden_renames { text.add("{Annotation.renamed(class).comment()}\n") }
 
-  for class, file in map.kotlin_files {
+  for class, file in map.files.kotlin {
     text.add("{Annotation.kotlin_file_of(class, file).comment()}\n")
   }
 
   with_header = mapping.originals_of(map.classes)
-  for class, file in map.source_files {
+  for class, file in map.files.first {
     if not with_header.has(class) {
       text.add("{Annotation.source_file_of(class, file).comment()}\n")
     }
@@ -108,7 +108,7 @@ pub fn write_map(map: Mapping) -> Text {
 
   for short_name, class in map.classes {
     text.add(header_line(class, short_name))
-    if map.source_files.get(class.original) is some(file) {
+    if map.files.first.get(class.original) is some(file) {
       text.add("{Annotation.source_file(file).comment()}\n")
     }
 

@@ -1,6 +1,7 @@
 // A map that's been read, or combined from others. Everything is found by its short name.
 import ./methods { Method }
 import ./noted_meanings { noted_steps, own_steps }
+import ./source_files { SourceFiles }
 
 pub data Field { class: Text, name: Text, field_type: Text }
 
@@ -26,16 +27,12 @@ pub data Mapping {
   build: Text? = none,   // the same in every map of one build
   map_id: Text? = none,  // R8's id for this one map, which it also puts in frames
   classes: Classes = Map(),
-  source_files: Map<Text, Text> = Map(),  // by the class's original name
+  files: SourceFiles = SourceFiles {},
   notes: NotePlace = :nowhere,
 
   // The classes that a combined map's tools renamed, where its headers don't show that.
   // `renames.renamed_classes` returns the others too.
   hidden_renames: Set<Text> = Set(),
-
-  // A combined map's first Kotlin file for a class whose source file is another kind. It's needed
-  // if the map is put behind one that renamed the class.
-  kotlin_files: Map<Text, Text> = Map(),
 }
 
 pub fn has_notes(classes: Classes) -> Bool {

@@ -67,16 +67,16 @@ pub spec fn is_listed_in_turn(maps: [Mapping], class: Text, method: Text) -> Boo
 // The file that counts for the class that a map knows by this name. If the earlier tools renamed
 // the class, only a Kotlin file does.
 pub spec fn file_under(earlier: [Mapping], map: Mapping, name: Text) -> Text? {
-  file = try map.source_files.get(name)
+  file = try map.files.first.get(name)
   if class_in_turn(earlier, name) == name or file.ends_with(".kt") { return file }
-  map.kotlin_files.get(name)
+  map.files.kotlin.get(name)
 }
 
 // The first file that counts for an original class, among the first `count` that a map gives.
 pub spec fn file_among(earlier: [Mapping], map: Mapping, class: Text, count: Int) -> Text? {
-  if count <= 0 or count > map.source_files.size { return none }
+  if count <= 0 or count > map.files.first.size { return none }
   if file_among(earlier, map, class, count - 1) is some(file) { return file }
-  name = map.source_files.key_at(count - 1)
+  name = map.files.first.key_at(count - 1)
   if class_in_turn(earlier, name) == class { file_under(earlier, map, name) } else { none }
 }
 
@@ -85,7 +85,7 @@ pub spec fn file_in_turn(maps: [Mapping], class: Text) -> Text? {
   last = maps.last() else return none
   earlier = maps[..maps.size - 1]
   if file_in_turn(earlier, class) is some(file) { return file }
-  file_among(earlier, last, class, last.source_files.size)
+  file_among(earlier, last, class, last.files.first.size)
 }
 
 // A tool renamed this class, and none since has left a class of that name.

@@ -20,7 +20,7 @@ pub fn renamed_classes(maps: [Mapping]) -> Set<Text> {
 
 // Takes all the renamed classes, and returns those that a combined map has to list. Its headers
 // already show that an original was renamed, unless that's a short name too.
-pub fn hidden_renames(renamed: Set<Text>, classes: Classes) -> Set<Text> {
+pub fn hidden_among(renamed: Set<Text>, classes: Classes) -> Set<Text> {
   originals = originals_of(classes)
   renamed.filter(name => classes.has(name) or not originals.has(name))
 }

@@ -1,54 +1,49 @@
-// Finds a class's source file in the maps, and guesses it if none of them gives one.
+// Decides which source file a call is shown with: one that the maps give, the trace's, or a guess.
 import ./frames { restore_class }
 import ./mapping { Mapping }
 import ./meanings { are_files_of, file_among, file_in_turn }
 import ./rewriting { file_text }
 import ./trace_lines { FrameLine }
 
-fn is_kotlin(file: Str) -> Bool { file.ends_with(".kt") }
+// The files that one map gives, by their classes' original names. A combined map writes each kind
+// in the order that it found them, so the two can't share one table.
+pub data SourceFiles {
+  first: Map<Text, Text> = Map(),
 
-fn kotlin_file(map: Mapping, name: Str) -> Str? {
-  file = try map.source_files.get(name)
-  if is_kotlin(file) { file } else { try map.kotlin_files.get(name) }
+  // A later tool's Kotlin file, for a class whose first file is another kind. It takes that one's
+  // place if this map is put behind one that renamed the class.
+  kotlin: Map<Text, Text> = Map(),
 }
 
-// Returns the file of each original class that the maps give one for. Once a class is renamed, a
-// later tool may only have seen a stand-in such as `SourceFile`, so just its Kotlin files count.
-pub fn listed_files(maps: [Mapping]) -> Map<Text, Text> {
-  claim are_files_of(result, maps)
+fn is_kotlin(file: Str) -> Bool { file.ends_with(".kt") }
 
-  var files = Map<Text, Text>()
+// Returns the files of the maps in turn. Once a class is renamed, a later tool may only have seen a
+// stand-in such as `SourceFile`, so just its Kotlin files count.
+pub fn combined_files(maps: [Mapping]) -> SourceFiles {
+  claim are_files_of(result.first, maps)
+
+  var first = Map<Text, Text>(), kotlin = Map<Text, Text>()
   for at, map in maps {
-    invariant are_files_of(files, maps[..at])
+    invariant are_files_of(first, maps[..at])
 
-    for index in 0..map.source_files.size {
+    given = map.files
+    for index in 0..given.first.size {
       invariant every class: Text {
-        files.get(class)
+        first.get(class)
           == (file_in_turn(maps[..at], class) else file_among(maps[..at], map, class, index))
       }
 
-      (name, own) = (map.source_files.key_at(index), map.source_files.value_at(index))
+      (name, own) = (given.first.key_at(index), given.first.value_at(index))
+      own_kotlin = if is_kotlin(own) { own } else { given.kotlin.get(name) }
       class = restore_class(maps[..at], name)
-      file: Str = if class == name { own } else { kotlin_file(map, name) else continue }
-      if not files.has(class) { files[class] = file }
+      kept = first.get_or_insert(class, if class == name { own } else { own_kotlin else continue })
+      if own_kotlin is some(file) and not is_kotlin(kept) { _ = kotlin.get_or_insert(class, file) }
     }
   }
 
-  files
-}
-
-// Returns the first file that the maps give each original class, of those that are Kotlin's.
-pub fn kotlin_files(maps: [Mapping]) -> Map<Text, Text> {
-  var files = Map<Text, Text>()
-  for at, map in maps {
-    for name, _ in map.source_files {
-      file = kotlin_file(map, name) else continue
-      class = restore_class(maps[..at], name)
-      if not files.has(class) { files[class] = file }
-    }
-  }
-
-  files
+  // A `kotlin` file that was written by hand needn't end in `.kt`, and may have become the first.
+  kotlin.retain((class, file) => first.get(class) != file)
+  SourceFiles { first, kotlin }
 }
 
 // Returns `Main` for `com.example.Main$Listener`.
@@ -76,20 +71,20 @@ fn guess_source_file(class: Str, in_trace: Str) -> Text {
 }
 
 // The maps that a trace is restored with, and the files that they give, which are worked out once.
-pub type AppliedMaps { pub readonly maps: [Mapping], files: Map<Text, Text> }
-  claim are_files_of(@files, @maps)
+pub type AppliedMaps { pub readonly maps: [Mapping], files: SourceFiles }
+  claim are_files_of(@files.first, @maps)
 
 pub fn AppliedMaps.new(maps: [Mapping]) -> AppliedMaps {
   claim identical(result.maps, maps)
 
-  AppliedMaps { maps, files: listed_files(maps) }
+  AppliedMaps { maps, files: combined_files(maps) }
 }
 
 // Returns the file to show for one of a frame's calls, which is of this original class.
 pub fn AppliedMaps.file_of(self, class: Text, line: FrameLine) -> Text {
   claim result == file_text(@maps, line, class)
 
-  if @files.get(class) is some(listed) { return listed }
+  if @files.first.get(class) is some(listed) { return listed }
 
   // A Kotlin file may hold any class, whatever its name, but it's only the frame's own class that
   // the trace gives a file for.

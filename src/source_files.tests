@@ -2,7 +2,7 @@
 import random
 import server/scenarios { CommandResult, run_command, write_file }
 import ./compose { compose }
-import ./helpers { restored_by_both, saved }
+import ./helpers { read_maps, restored_by_both, saved }
 import ./main { restore_with, with_tool, write_two_tools_maps }
 import ./map_reader { read_map }
 import ./mapping { Mapping }
@@ -23,8 +23,8 @@ test "the source file" {
 test "classes and their files" {
   maps = [read_map(first_map), read_map(second_map)]
   expect restore_class(maps, "z") == "com.shop.OutOfStock"
-  expect listed_files(maps).get("com.shop.Cart") == "Cart.kt"
-  expect listed_files(maps).get("com.shop.Item") is none
+  expect combined_files(maps).first.get("com.shop.Cart") == "Cart.kt"
+  expect combined_files(maps).first.get("com.shop.Item") is none
 }
 
 test "a trace's Kotlin file is kept for the frame's own class" with scenarios {
@@ -83,7 +83,7 @@ test "a later map's source file counts if it's Kotlin's, or if the class wasn't 
   name = each("Late.kt", "Late.java", "Late.kts", "Late.KT", "SourceFile")
   file = "# \{\"id\":\"sourceFile\",\"fileName\":\"{name}\"}"
   combined = compose([read_map("A -> a:"), read_map("a -> x:\n{file}\nB -> y:\n{file}")])
-  expect combined.source_files.keys().join(" ") == if name == "Late.kt" { "A B" } else { "B" }
+  expect combined.files.first.keys().join(" ") == if name == "Late.kt" { "A B" } else { "B" }
 }
 
 test "a later map's Kotlin file counts for a class that the first tool renamed" with scenarios {
@@ -159,6 +159,24 @@ test "a combined map keeps a Kotlin file that a stand-in hides, for an earlier m
     expect run_command("restore -m first -m later", input: "\tat r.k(SourceFile:2)\n")
       == CommandResult { stdout: "\tat com.shop.Cart.pay(Models.kt:21)\n" }
   })
+}
+
+fn header_with_file(original: Str, short_name: Str, file: Str) -> Text {
+  "{original} -> {short_name}:\n# \{\"id\":\"sourceFile\",\"fileName\":\"{file}\"}\n"
+}
+
+test "a combined map has first files and Kotlin files each in the order that they were found" {
+  earlier = header_with_file("A", "a", "SourceFile") + header_with_file("B", "b", "SourceFile")
+  later = header_with_file("b", "y", "B.kt") + header_with_file("a", "x", "A.kt")
+  files = combined_files(read_maps([earlier, later]))
+  expect files.first.keys() == ["A", "B"] and files.kotlin.keys() == ["B", "A"]
+}
+
+test "a Kotlin file that's written by hand counts whatever it's called, and is kept once" {
+  by_hand = `# {"id":"namemap.kotlinFile","class":"a","fileName":"A.java"}` + "\n"
+  second = by_hand + header_with_file("a", "x", "SourceFile")
+  files = combined_files(read_maps(["A -> a:", second, header_with_file("x", "y", "A.kt")]))
+  expect files.first.get("A") == "A.java" and files.kotlin.is_empty()
 }
 
 // The test below follows each of these classes through its tools.

@@ -102,10 +102,10 @@ proof fn originals_are_renamed(combined: Mapping, maps: [Mapping]) {
 }
 
 proof fn own_files(map: Mapping, class: Text, count: Int) {
-  require 0 <= count <= map.source_files.size
+  require 0 <= count <= map.files.first.size
   claim file_among([], map, class, count)
-    == if map.source_files.position(class) is some(at) and at < count {
-      map.source_files.get(class)
+    == if map.files.first.position(class) is some(at) and at < count {
+      map.files.first.get(class)
     } else {
       none
     }
@@ -115,7 +115,7 @@ proof fn own_files(map: Mapping, class: Text, count: Int) {
 
 // On its own, a map gives each class the file that it lists.
 proof fn files_of_one(map: Mapping) {
-  claim every class: Text { file_in_turn([map], class) == map.source_files.get(class) } by {
-    own_files(map, class, map.source_files.size)
+  claim every class: Text { file_in_turn([map], class) == map.files.first.get(class) } by {
+    own_files(map, class, map.files.first.size)
   }
 }
