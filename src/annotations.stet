@@ -17,6 +17,7 @@ pub type Annotation =
   | begin  // the first line, which promises the last
   | end
 
+const step_id = "namemap.step"
 pub const step_prefix = "#| "
 
 // An id is one word. Any blank but a space is a control character.
@@ -47,12 +48,24 @@ pub fn parse(comment: Str) -> Annotation? {
     "namemap.kotlinFile" => :kotlin_file_of(try metadata.class, try metadata.file_name)
     "namemap.renamed" => :renamed(try metadata.class)
     "namemap.alternative" => :alternative
-    "namemap.step" => :step
+    annotations.step_id => :step
     "namemap.begin" => :begin
     "namemap.end" => :end
     else => none
   }
 }
+
+// Takes a whole line, and returns what it says if it may be one of our own comments.
+pub fn parse_own(line: [u8]) -> Annotation? {
+  comment = try line.trim_start().strip_prefix("#")
+
+  // R8 writes a great many comments, which would be slow to decode a second time.
+  if not comment.contains("namemap.") { return none }
+  parse(try comment.utf8())
+}
+
+// Takes a map's whole text. Most have no steps, which is quick to see.
+pub fn may_have_steps(text: [u8]) -> Bool { text.contains(step_id) }
 
 // Returns the whole line.
 pub fn Annotation.comment(self) -> Text {
@@ -65,7 +78,7 @@ pub fn Annotation.comment(self) -> Text {
     :kotlin_file_of(class, file) => Metadata { id: "namemap.kotlinFile", class, file_name: file }
     :renamed(class) => Metadata { id: "namemap.renamed", class }
     :alternative => Metadata { id: "namemap.alternative" }
-    :step => Metadata { id: "namemap.step" }
+    :step => Metadata { id: step_id }
     :begin => Metadata { id: "namemap.begin" }
     :end => Metadata { id: "namemap.end" }
   }

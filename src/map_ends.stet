@@ -1,5 +1,5 @@
 // Decides whether a map's text is all there, or was cut short while it was being copied.
-import ./annotations { Annotation }
+import ./annotations { parse_own }
 import ./encoding { without_byte_order_mark }
 
 pub table CutShort | message: Str {
@@ -8,22 +8,13 @@ pub table CutShort | message: Str {
   no_end_mark      | "it has a begin mark with no end mark below it"
 }
 
-// Returns what a line says, if it's one of the comments that only a combined map has.
-pub fn own_annotation(line: [u8]) -> Annotation? {
-  comment = try line.trim_start().strip_prefix("#")
-
-  // R8 writes a great many comments, which would be slow to decode both here and in the reader.
-  if not comment.contains("namemap.") { return none }
-  annotations.parse(try comment.utf8())
-}
-
 // Among the first `count` lines, each begin mark has an end mark below it.
 spec fn is_each_ended(lines: [[u8]], count: Int) -> Bool {
   require 0 <= count <= lines.size
 
   every at in 0..count {
-    if own_annotation(lines[at]) is some(:begin) {
-      any below in at + 1..count { own_annotation(lines[below]) is some(:end) }
+    if parse_own(lines[at]) is some(:begin) {
+      any below in at + 1..count { parse_own(lines[below]) is some(:end) }
     }
   }
 }
@@ -46,7 +37,7 @@ pub fn check_whole(text: [u8]) {
     invariant 0 <= count <= lines.size and _rest.remaining() == lines[count..]
     invariant awaits_end == not is_each_ended(lines, count)
 
-    match own_annotation(line) {
+    match parse_own(line) {
       some(:begin) => awaits_end = true
       some(:end) => awaits_end = false
       else => {}

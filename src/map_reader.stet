@@ -1,10 +1,9 @@
 // Reads the text of a map.
-part proofs/map_reader
+part step_reader, proofs/map_reader
 
 import ./annotations { Annotation, step_prefix }
 import ./encoding { without_byte_order_mark }
 import ./lines { Line, Range, line_by }
-import ./map_ends { own_annotation }
 import ./mapping { Class, Classes, Field, Mapping, NotePlace }
 import ./members { MethodLine }
 import ./methods { Call, Entry, Method }
@@ -190,7 +189,7 @@ fn Reader.add_annotation(edit self, annotation: Annotation) {
     :renamed(class) => @map.hidden_renames.add(class)
     :note(note) => if edit @class is some(class) { class.add_note(note) }
     :alternative => if edit @class is some(class) { class.is_chain_ended = true }
-    :step => {}          // Steps are read afterward.
+    :step => {}          // This is for the StepReader.
     :begin | :end => {}  // These are for map_ends, which looks at the text before it's read.
   }
 }
@@ -211,52 +210,7 @@ fn Reader.add_line(edit self, bytes: [u8]) {
   }
 }
 
-// Returns the classes of each map that a combined map keeps in its comments.
-fn read_steps(text: [u8]) -> List<Classes> {
-  var readers = List<Reader>(), is_in_step = false, line_number = 0
-  for line in without_byte_order_mark(text).split('\n') {
-    line_number += 1
-    if is_in_step and line.trim_start().strip_prefix(step_prefix) is some(rest) {
-      readers[readers.size - 1].add_line(rest) catch problem {
-        fail Malformed { line_number, problem }
-      }
-    } else if own_annotation(line) is some(annotation) {
-      is_in_step = annotation is :step
-      if is_in_step { readers.push(Reader {}) }
-    }
-  }
-
-  var steps = List<Classes>()
-  for edit reader in readers {
-    reader.finish_class()
-    steps.push(replace(edit reader.map.classes, Map()))
-  }
-
-  steps
-}
-
-// No step has the classes that were added above or below a combined map. Their frames go past the
-// steps under a name of our own, so that neither part of the file restores what the other gave.
-fn with_added_classes(take steps: List<Classes>, classes: Classes) -> List<Classes> {
-  var added = Classes(), renamed = Classes()
-  for name, class in classes {
-    if steps.any(step => step.has(name)) { continue }
-    passing_name = "namemap$added${name}"
-    added[passing_name] = class
-    renamed[name] = Class { original: passing_name }
-  }
-
-  if not added.is_empty() {
-    steps.insert(0, added)
-    steps.push(renamed)
-  }
-
-  steps
-}
-
-// Takes a map's text, and the classes that were read from it.
-fn find_notes(text: [u8], classes: Classes) -> NotePlace {
-  steps = if text.contains("namemap.step") { read_steps(text) } else { List<Classes>() }
+fn place_of_notes(take steps: List<Classes>, classes: Classes) -> NotePlace {
   if not steps.is_empty() { return :in_steps(with_added_classes(steps, classes)) }
   if mapping.has_notes(classes) { :on_entries } else { :nowhere }
 }
@@ -316,7 +270,8 @@ pub fn read_map(text: [u8]) -> Mapping {
   }
 
   spec lines = without_byte_order_mark(text).parts('\n')
-  var reader = Reader {}, line_number = 0
+  may_have_steps = annotations.may_have_steps(text)
+  var reader = Reader {}, steps = StepReader {}, line_number = 0
   for line in without_byte_order_mark(text).split('\n') {
     invariant 0 <= line_number <= lines.size and _rest.remaining() == lines[line_number..]
 
@@ -327,6 +282,7 @@ pub fn read_map(text: [u8]) -> Mapping {
     line_number += 1
     reader.add_line(line) catch problem { fail Malformed { line_number, problem } }
     proof keeps_lines(reader, before, lines[..line_number - 1])
+    if may_have_steps { steps.add_line(line, line_number) }
   }
 
   reader.finish_class()
@@ -334,6 +290,6 @@ pub fn read_map(text: [u8]) -> Mapping {
     is_in_finished_map(reader, line)
   }
 
-  reader.map.notes = find_notes(text, reader.map.classes)
+  reader.map.notes = place_of_notes(steps.finish(), reader.map.classes)
   reader.map
 }

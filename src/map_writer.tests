@@ -1,4 +1,3 @@
-import server/scenarios
 import ./compose { compose }
 import ./helpers { combined_text, read_maps, saved }
 import ./map_reader { read_map }
