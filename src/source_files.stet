@@ -17,6 +17,11 @@ pub data SourceFiles {
 
 fn is_kotlin(file: Str) -> Bool { file.ends_with(".kt") }
 
+// Takes a class and its first file.
+fn SourceFiles.kotlin_file(self, class: Str, first: Str) -> Str? {
+  if is_kotlin(first) { first } else { try @kotlin.get(class) }
+}
+
 // Returns the files of the maps in turn. Once a class is renamed, a later tool may only have seen a
 // stand-in such as `SourceFile`, so just its Kotlin files count.
 pub fn combined_files(maps: [Mapping]) -> SourceFiles {
@@ -34,9 +39,10 @@ pub fn combined_files(maps: [Mapping]) -> SourceFiles {
       }
 
       (name, own) = (given.first.key_at(index), given.first.value_at(index))
-      own_kotlin = if is_kotlin(own) { own } else { given.kotlin.get(name) }
+      own_kotlin = given.kotlin_file(name, own)
       class = restore_class(maps[..at], name)
-      kept = first.get_or_insert(class, if class == name { own } else { own_kotlin else continue })
+      counted: Str = if class == name { own } else { own_kotlin else continue }
+      kept = first.get_or_insert(class, counted)
       if own_kotlin is some(file) and not is_kotlin(kept) { _ = kotlin.get_or_insert(class, file) }
     }
   }
