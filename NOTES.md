@@ -47,11 +47,16 @@ README.md's "Limits" gives the known cases in which the program falls short of t
 - A map is refused if two classes have one short name, if it has two different ids of one kind, if an
   original class begins with a byte-order mark (after the file's own), if `->` is one of several words in
   a class's name, or if a member's short name begins with `-> `.
+- A class's name may have spaces, as Kotlin's `CartTest$adds up$1` does. But a member's type ends at its
+  first space, and the rest is taken for part of the member's name. So a combined map writes `_` for a
+  space in a return type or a field's type.
 - A blank source file is taken as giving none.
 
 ### Combined maps
 
 - Composing doesn't tell overloads apart by their signatures, since a frame has none.
+- A combined map may list a class or a method a second time, under the name that the first tool gave it,
+  because the maps in turn would restore that name too.
 - A combined map keeps the ids, the source files, R8's four notes and which classes were renamed, and
   drops other comments. It's refused if one of the lines that it keeps in `#|` comments can't be read.
 - A begin mark counts on any line, so lines may be added above or below a combined map, and classes that
@@ -62,14 +67,19 @@ README.md's "Limits" gives the known cases in which the program falls short of t
 
 ### R8's notes
 
-- A `synthesized` or `outline` note covers a method by its class, name and signature, and so not its
-  overloads. A frame is an outline's if the outermost call of each entry that has its line is an outline.
-  If none of an outline's ranges has the frame's line, it isn't, so an outline with no range gives its
-  caller no line.
+- A `synthesized` or `outline` note covers its method in all its ranges, under that header and short name.
+  It goes by class, name and signature, and so doesn't cover overloads. The other two kinds cover just
+  their entry.
+- A note is ignored if it's malformed, is right below a header or a field, has other conditions or
+  actions, or would leave no call. Notes change nothing for a frame that has no line, or a line that no
+  entry has.
+- A frame is an outline's if the outermost call of each entry that has its line is an outline. If none of
+  an outline's ranges has the frame's line, it isn't, so an outline with no range gives its caller no line.
+- Each map's notes apply to the calls that the later maps gave, as though those were frames of the trace.
 - With several maps, the candidates of the frame above are counted as each map is applied. So a map's
   positions aren't used if the later maps gave that frame several candidates, even ones that end up
   alike. They are used if only an earlier map does.
-- Of an entry's null checks, the one that leaves out the most calls counts, unless it would leave none.
+- Of an entry's null checks, the one that leaves out the most calls, but not all, counts.
   Its positions are put together, and the first to list a line counts.
 - One position that isn't a line makes its whole note malformed. A `rewriteFrame` or an
   `outlineCallsite` below a method with no range is ignored.
@@ -110,15 +120,18 @@ README.md's "Limits" gives the known cases in which the program falls short of t
   the next frame's prefix is `E Shop:`.
 - If a log's prefix has the word `at` where a frame could begin, the frame is the last `at` of the
   line that follows a tab or two spaces. Such an `at` inside a class's name is taken that way too.
-- A name in a prefix that rule 8 keeps is no exception, and no null pointer. Nor is a name that has just
-  a colon and an indented frame after it, at the start of a line.
+- A name in a prefix that rule 8 keeps is no exception, and no null pointer, though one after the prefix
+  is. Nor is a name that has just a colon and an indented frame after it, at the start of a line.
 - For rule 8, a prefix with no colon needs a blank or the line's end after it, so `a.d` doesn't begin
   with the prefix `a`. And a line's own frame is restored, even if it's inside a neighbor's prefix.
 
 ### Builds
 
-- `Build-Id:` counts in any case of letters, and even beside a frame or another build mark. Blanks after
-  it are skipped, and with nothing more on its line it's no mark.
+- `Build-Id:` counts at the start of a word, and right after any of `([{",;`. It counts in any case of
+  letters, and even beside a frame or another build mark. Blanks after it are skipped, and with nothing
+  more on its line it's no mark.
+- It agrees with the maps just if it gives their whole id, followed by a blank, the line's end, the next
+  build mark or one of `)]}",;`. An id may itself hold punctuation, as `4.2(41)` does.
 - One mark of another build refuses the whole trace. If the maps have no id to compare a mark with,
   the trace is restored with a warning.
 - One id is enough for a chain of maps, but `--build` refuses a chain that has none. So another
@@ -127,8 +140,10 @@ README.md's "Limits" gives the known cases in which the program falls short of t
   classes is no neighbor.
   1. It's out of order, since more classes fit with it before its neighbor than after. That doesn't apply
      if it starts from a renamed class for which its neighbor has a `namemap.renamed`.
-  2. It starts from a class that an earlier tool had renamed.
-  3. It has no class in common with its neighbor. That's allowed if both name the same build, which a
-     stamp doesn't make them do.
+  2. It starts from a class that an earlier tool had renamed, unless that has `$$` in its name. A
+     combined map lists such classes in `namemap.renamed` comments, where its headers don't show them.
+  3. It has no class in common with its neighbor, unless both name the same build.
+- A stamp is written right below the begin mark, and from then on counts like an id that was written by
+  hand. In the run that writes it, it doesn't satisfy `--build`, or make two maps name the same build.
 - A stamp has to be UTF-8, not empty, and with no space or control character, even at either end. Any
   other is a wrong command line, whatever is wrong with the maps.

@@ -287,3 +287,17 @@ test "another build's second map is refused after the combined map too" with sce
 test "an older combined map still opens, though it doesn't say which classes were renamed" {
   check_texts(["Cart -> x:\nCart -> a.b:", each("x -> r:", "a.b -> q:")])
 }
+
+// README.md gives this as a limit.
+test "a map passes again after its combined map, if it starts from the names that it gives" {
+  maps = read_maps(["Cart -> a:\nItem -> b:", "a -> b:\nb -> a:"])
+  check_maps([saved(maps), maps[1]], none)
+}
+
+// README.md gives this as a limit.
+test "maps pass in either order if both tools keep every class's name" {
+  first = "Cart -> Cart:\n void pay() -> a"
+  second = "Cart -> Cart:\n void a() -> b"
+  check_texts([first, second])
+  check_texts([second, first])
+}

@@ -71,3 +71,8 @@ test "a byte-order mark before any line stays there once, and changes nothing el
   expect build_marks_in(joined) == build_marks_in(plain)
   expect restore_trace(maps, joined).utf8_lossy() == expected
 }
+
+// README.md gives this as a limit.
+test "two byte-order marks in a row hide a build mark" {
+  expect build_marks_in("\u{feff}\u{feff}Build-Id: 42\n").is_empty()
+}

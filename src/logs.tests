@@ -409,6 +409,12 @@ test "one frame is enough to show a prefix, whichever class it's of" {
   expect restored_in_app(log.replace("app.Cart.pay(Cart.java:20)", "a.b.a(S:1)")) == log
 }
 
+// README.md gives this as a limit.
+test "a lone library frame doesn't show a prefix that's longer than a name" {
+  frame = "main: \tat os.Looper.loop(Looper.java:7)\n"
+  expect restored_in_shop("a.b: {frame}") == "com.shop.Cart: {frame}"
+}
+
 test "a prefix stays below a message that quotes a frame" {
   log = "a.d: \tat os.A.b(A.java)\na.d: os.Error: at os.A.b(A.java)\na.d: \t... 3 more"
   expect restored_in_app(log) == log
