@@ -74,6 +74,20 @@ pub fn find_exception(maps: [Mapping], line: [u8], around: Neighbors) -> Excepti
     is_mapped(maps, found.name) and names_exception(line, found.name, found.start)
   }
 
+  // A cause right after the prefix of the frames above is found, unless a longer prefix hides it.
+  claim every name: Text {
+    if around.above.first() is some(prefix)
+        and line.strip_prefix(prefix.text) is some(rest)
+        and trace_lines.cause_in(rest) == name.bytes {
+      if is_mapped(maps, name) {
+        (result is some(found) and found.name == name)
+          or around.is_in_prefix(line, prefix.text.size)
+      } else {
+        result is none
+      }
+    }
+  }
+
   search(line, line, around, name => knows_class(maps, name))
 }
 

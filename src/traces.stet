@@ -5,7 +5,6 @@ import ./encoding { without_byte_order_mark }
 import ./exceptions { find_exception, find_quoter, is_null_pointer, restore_exception }
 import ./frame_writer { candidates, restore_frame }
 import ./frames { Frame, Stack }
-import ./lists
 import ./log_prefixes { Prefix }
 import ./mapping { Mapping, Step }
 import ./meanings { class_in_turn, has_files_of, has_frames_of, has_names_of, is_listed_in_turn }
