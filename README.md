@@ -273,10 +273,10 @@ class. The guess at any other file is only tested.
 ### Notes (rule 2)
 
 It's proved that, given an entry's notes and what's above the frame, its candidates are just those that
-"R8's notes" describes, map by map, and that each has at least one call. An entry with no notes is shown in full. A
-null check is never used unless the line right above has `java.lang.NullPointerException` as a whole name,
-and positions are never used unless that line is an outline's frame. With `--ignore-notes`, only the maps'
-ranges and calls count.
+"R8's notes" describes, map by map, and that each has at least one call. An entry with no notes is shown
+in full. A null check is never used unless the line right above has `java.lang.NullPointerException` as a
+whole name, and positions are never used unless that line is an outline's frame. With `--ignore-notes`,
+only the maps' ranges and calls count.
 
 It's only tested that a map's notes are found and put on the right entries, and that reading them changes
 nothing else. It's also only tested that a null check is used when that name is the line's exception, and
