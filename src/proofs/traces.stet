@@ -60,8 +60,6 @@ proof fn same_frame(one: AppliedMaps, all: AppliedMaps, context: Context, line: 
   require stands_for(one, all)
   claim restore_frame(one, context, line) == restore_frame(all, context, line)
 
-  prove identical(one.maps, [one.maps[0]])
-
   frames.restores_the_same(one.maps[0], all.maps, line.frame)
   stacks = candidates(all.maps, context, line.frame)
   same_frame_lines(one.maps[0], all.maps, line, stacks, stacks.size)
